@@ -1,0 +1,13 @@
+# Notes
+
+## Open questions
+- **Does "later" include another process?** SPEC.md doesn't ask for a saved form, so there's none: a braid is decoded by the program that filled it.
+- **What should happen after the top layer overflows?** SPEC.md says only that it's reported. Here counting goes on, decoding is refused, and a call with another name decodes anyway, to bounds that are still true.
+
+## Rules that must always hold
+1. If I list every key that I counted, each key's true count is within its bounds, however small the braid is.
+2. Decoding further never widens a key's bounds.
+3. A count is called exact only when its bounds meet.
+4. If the top layer overflows, I'm told, and I can't get counts out without knowing it.
+5. A complete key list is never refused as incomplete.
+6. A call that's refused counts nothing.
