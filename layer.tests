@@ -1,0 +1,47 @@
+test "a counter of 4 bits goes from 15 back to 8, and carries" {
+  var layer = Layer.new(LayerShape { counters: 3, bits: 4 }, 0)
+  expect layer.add(7, 15).map(carry => carry.amount) == [0, 0, 0] and layer.cells.get(0) == 15
+  expect layer.add(7, 1).map(carry => carry.amount) == [1, 1, 1] and layer.cells.get(0) == 8
+  expect layer.add(7, 27).map(carry => carry.amount) == [3, 3, 3] and layer.cells.get(0) == 11
+  expect layer.total == 43 and layer.carried == 12
+}
+
+test "a reading and its carries account for all that a counter got" (
+  bits: Bits,
+  seed: u64,
+  events: List<(u8, u32)>,
+) {
+  var layer = Layer.new(LayerShape { counters: 12, bits }, seed)
+  var added = List.filled(12, 0), carried = List.filled(12, 0)
+  for (key, amount) in events {
+    for counter in layer.wiring.counters_of(key) { added[counter] += amount }
+    for carry in layer.add(key, amount) { carried[carry.counter] += carry.amount }
+  }
+
+  half = 1 << (bits - 1)
+  for counter in 0..12 {
+    reading = layer.cells.get(u32(counter))
+    expect reading + half * carried[counter] == added[counter]
+    expect reading >= half or carried[counter] == 0
+  }
+
+  expect layer.carried == carried.sum()
+}
+
+test "a key has one counter in each strand" (wiring: Wiring, key: u64) {
+  for strand, counter in wiring.counters_of(key) { expect counter / wiring.strand_size == strand }
+}
+
+test "keys in a pattern are spread evenly, and the strands are independent" {
+  stride: u64 = each(1, 1 << 8, 1 << 32, 1 << 48)
+  wiring = Wiring { strand_size: 4, seed: 0 }
+  var keys_with = Map<[u32; 3], Int>()
+  for i in 0..25_600 { keys_with.increment(wiring.counters_of(u64(i) * stride)) }
+
+  // Each of the 64 choices should get 400 keys, with a standard deviation of 20.
+  expect keys_with.size == 64 and keys_with.all((_, keys) => 320 <= keys <= 480)
+}
+
+test "the number of counters is rounded up to fill three strands" {
+  expect Layer.new(LayerShape { counters: each(7, 8, 9), bits: 4 }, 0).cells.size == 9
+}
