@@ -1,0 +1,110 @@
+import ./layer { Layer, LayerShape }
+
+fn wiring_for(counters: Int, seed: u64) -> Wiring {
+  Layer.new(LayerShape { counters, bits: 3 }, seed).wiring
+}
+
+// Each key in these tests is its own position in the list.
+fn keys_for(counts: [Int]) -> List<u64> { List.filled_by(counts.size, i => u64(i)) }
+
+// What each counter would hold, give or take `blur`.
+fn sums_for(wiring: Wiring, size: Size, counts: [Int], blur: Int = 0) -> List<Bounds> {
+  var sums = List.filled(size, 0)
+  for key, count in counts {
+    for counter in wiring.counters_of(u64(key)) { sums[counter] += count }
+  }
+
+  sums.map(sum => Bounds { lower: max(sum - blur, 0), upper: sum + blur })
+}
+
+fn Solver.all(self) -> List<Bounds> { @unknowns.map(unknown => unknown.bounds) }
+
+// The paper's decoder, in which each key sends each of its counters what the other two told it.
+fn plain_decode(wiring: Wiring, sums: [Bounds], keys: [u64]) -> List<Bounds> {
+  counters = keys.map(key => wiring.counters_of(key))
+  var to_keys = counters.map(own => own.map(counter => (0, Int(sums[counter].upper))))
+  loop {
+    before = copy to_keys
+    for key, own in counters {
+      for strand, counter in own {
+        var low = Int(sums[counter].lower), high = Int(sums[counter].upper)
+        for other, told in before {
+          if other == key or counters[other][strand] != counter { continue }
+          (a, b) = (told[(strand + 1) % 3], told[(strand + 2) % 3])
+          low -= min(a.1, b.1)
+          high -= max(a.0, b.0)
+        }
+
+        to_keys[key][strand] = (max(low, 0), high)
+      }
+    }
+
+    if to_keys == before { break }
+  }
+
+  to_keys.map(told => Bounds {
+    lower: max(told[0].0, max(told[1].0, told[2].0)),
+    upper: min(told[0].1, min(told[1].1, told[2].1)),
+  })
+}
+
+type Blur = Int where 0 <= it <= 2
+
+test "it settles on the same bounds as the paper's decoder" (few: List<u8>, blur: Blur, seed: u64) {
+  counts = few.map(count => Int(count))
+  size: Size = each(6, 12, 30)
+  wiring = wiring_for(size, seed)
+  sums = sums_for(wiring, size, counts, blur)
+  var solver = Solver.new(wiring, sums, keys_for(counts))
+  solver.tighten(1000)
+  expect solver.is_settled
+  expect solver.all() == plain_decode(wiring, sums, keys_for(counts))
+}
+
+test "each round keeps the true counts, and widens nothing" (
+  few: List<u32>,
+  blur: Blur,
+  seed: u64,
+) {
+  counts = few.map(count => Int(count))
+  wiring = wiring_for(12, seed)
+  var solver = Solver.new(wiring, sums_for(wiring, 12, counts, blur), keys_for(counts))
+  while not solver.is_settled {
+    before = solver.all()
+    solver.tighten(1)
+    for key, now in solver.all() {
+      expect before[key].lower <= now.lower <= counts[key] <= now.upper <= before[key].upper
+    }
+  }
+}
+
+test "keys that share all their counters can't be told apart" {
+  wiring = wiring_for(3, 0)
+  var solver = Solver.new(wiring, sums_for(wiring, 3, [4, 5]), [0, 1])
+  solver.tighten(1000)
+  expect solver.all().map(bounds => "{bounds}") == ["0 to 9", "0 to 9"]
+}
+
+test "upper bounds may add up to more than an Int" {
+  counts = [Int.max_value(), 0, 0, 0, 0]
+  wiring = wiring_for(3, 0)
+  var solver = Solver.new(wiring, sums_for(wiring, 3, counts), keys_for(counts))
+  solver.tighten(1000)
+  expect solver.all().all(bounds => bounds == Bounds { lower: 0, upper: Int.max_value() })
+}
+
+test "a sum that no key explains is a contradiction" {
+  wiring = wiring_for(3, 0)
+  expect Solver.new(wiring, sums_for(wiring, 3, [1]), []) fails Contradiction {}
+}
+
+test "bounds that would cross are a contradiction" {
+  sums = [5, 5, 6].map(sum => Bounds { lower: sum, upper: sum })
+  var solver = Solver.new(wiring_for(3, 0), sums, [0, 1])
+  expect solver.tighten(1000) fails Contradiction {}
+  expect not solver.is_settled
+}
+
+expect Bounds { lower: 3, upper: 3 }.exact() == 3
+expect Bounds { lower: 3, upper: 4 }.exact() is none
+expect "{Bounds { lower: 3, upper: 3 }}" == "3"
