@@ -5,13 +5,16 @@
 pub module
 
 import splitmix
-import ./layer as layers { Carry, Layer }
+import ./bounds as counts
+import ./layer as layers { Layer }
+import ./solver { Solver }
 
 pub type Bits = layers.Bits
 
 pub type CounterCount = layers.CounterCount
 
-pub type Count = layers.Count
+pub type Bounds = counts.Bounds
+pub type Count = counts.Count
 pub type LayerShape = layers.LayerShape
 
 // A large amount may carry from three counters in every layer, so each one can triple its work.
@@ -66,3 +69,89 @@ pub fn Braid.has_overflowed(self) -> Bool {
 pub fn Braid.size_in_bytes(self) -> Int {
   @layer.cells.size_in_bytes() + if @above is some(above) { above.size_in_bytes() } else { 0 }
 }
+
+// A list with a key missing can make bounds creep by 1 in each round, so decoding stops somewhere.
+// A complete one usually settles in under 100 rounds.
+pub const default_rounds = 1000
+
+pub type DecodeError = overflowed | repeated_key(u64) | missing_keys
+
+DecodeError is Shown {
+  fn text(self) -> Text {
+    match self {
+      :overflowed => "the braid's top layer overflowed"
+      :repeated_key(key) => "the key {key} is listed twice"
+      :missing_keys => "a key that was counted isn't in the list"
+    }
+  }
+}
+
+// Bounds on the count of each listed key, as it was when decoding began.
+pub type Decoding { positions: Map<u64, Size>, solver: Solver, pub readonly has_overflowed: Bool }
+
+// Recovers the counts. `keys` has to have every key that was counted, once, and may have others.
+//
+// Careful: a missing key usually fails with `:missing_keys`, but it can go unnoticed, and then
+// other keys' bounds may be wrong.
+pub fn Braid.decode(self, keys: [u64], max_rounds: Count = default_rounds) -> Decoding
+    fails DecodeError {
+  if @has_overflowed() { fail :overflowed }
+  @decode_despite_overflow(keys, max_rounds)
+}
+
+// Decodes a braid even if it has overflowed. The bounds are still true, but some may be far apart.
+pub fn Braid.decode_despite_overflow(
+  self,
+  keys: [u64],
+  max_rounds: Count = default_rounds,
+) -> Decoding fails DecodeError {
+  positions = positions_of(keys)
+  solver = Solver.new(@layer.wiring, @sums(), keys) catch _ { fail :missing_keys }
+  var decoding = Decoding { positions, solver, has_overflowed: @has_overflowed() }
+  decoding.tighten(max_rounds)
+  decoding
+}
+
+// A repeat is refused because it may be two names with one hash, and each would get the total of
+// both.
+fn positions_of(keys: [u64]) -> Map<u64, Size> fails DecodeError {
+  var positions = Map<u64, Size>()
+  for position, key in keys {
+    if positions.put(key, position) is not none { fail :repeated_key(key) }
+  }
+
+  positions
+}
+
+// Returns bounds on all that was added to each counter of the bottom layer.
+fn Braid.sums(self) -> List<Bounds> {
+  suspects = @layer.counters_that_may_have_carried()
+  carries = if @above is some(above) {
+    above.settled_bounds(suspects)
+  } else {
+    List.filled(suspects.size, Bounds { lower: 0, upper: @layer.carried })
+  }
+
+  @layer.sums(suspects, carries)
+}
+
+// Decodes an upper layer, whose keys are always all known.
+fn Braid.settled_bounds(self, keys: [u64]) -> List<Bounds> {
+  var solver = Solver.new(@layer.wiring, @sums(), keys) catch _ { never }
+  solver.tighten(Int.max_value()) catch _ { never }
+  solver.all_bounds()
+}
+
+// Decodes further, until a round changes nothing or `max_rounds` more have run.
+pub fn Decoding.tighten(edit self, max_rounds: Count = default_rounds) fails DecodeError {
+  @solver.tighten(max_rounds) catch _ { fail :missing_keys }
+}
+
+// Whether a round has changed nothing, so that more of them wouldn't help.
+pub fn Decoding.is_settled(self) -> Bool { @solver.is_settled }
+
+// Returns none if the key wasn't in the list.
+pub fn Decoding.bounds(self, key: u64) -> Bounds? { @solver.bounds(try @positions.get(key)) }
+
+// Returns the bounds of all the keys, in the list's order.
+pub fn Decoding.all_bounds(self) -> List<Bounds> { @solver.all_bounds() }

@@ -47,3 +47,96 @@ test "a braid takes the bits of its counters, and eight bytes for each layer" {
   shapes = [LayerShape { counters: 1200, bits: 6 }, LayerShape { counters: 120, bits: 10 }]
   expect Braid.new(shapes).size_in_bytes() == 900 + 150 + 16
 }
+
+const roomy = [LayerShape { counters: 300, bits: 4 }, LayerShape { counters: 90, bits: 20 }]
+
+fn exactly(count: Count) -> Bounds { Bounds { lower: count, upper: count } }
+
+test "counts are recovered through the layers, and an uncounted key gets 0" {
+  var braid = Braid.new(roomy)
+  braid.add(10)
+  braid.add(20, 100_000)
+  braid.add(10, 2)
+  decoding = braid.decode([30, 20, 10])
+  expect decoding.all_bounds() == [exactly(0), exactly(100_000), exactly(3)]
+  expect decoding.bounds(10) == exactly(3) and decoding.bounds(40) is none
+  expect decoding.is_settled() and not decoding.has_overflowed
+}
+
+test "an empty braid decodes with no keys" { expect Braid.new(roomy).decode([]).all_bounds() == [] }
+
+test "an overflowed braid is decoded only on request, and its light keys are still exact" {
+  var braid = Braid.new(roomy)
+  braid.add(1, 5)
+  braid.add(2, 1 << 40)
+  expect braid.decode([1, 2]) fails :overflowed
+
+  decoding = braid.decode_despite_overflow([1, 2])
+  expect decoding.has_overflowed and decoding.bounds(1) == exactly(5)
+  expect decoding.bounds(2) is some(heavy) and heavy.lower < 1 << 40 <= heavy.upper
+}
+
+test "a key that's listed twice is refused" {
+  expect Braid.new(roomy).decode([1, 2, 3, 2]) fails :repeated_key(2)
+}
+
+test "a missing key is noticed where the listed ones can't explain the counters" {
+  var braid = Braid.new(roomy)
+  for key in 0..150 { braid.add(u64(key), 1 + key % 3) }
+  missing = each(0..150)
+  keys = List.filled_by(150, key => u64(key)).filter(key => key != missing)
+  expect braid.decode(keys) fails :missing_keys
+}
+
+test "a missing key goes unnoticed if a listed key has the same counters" {
+  var braid = Braid.new([tiny])
+  braid.add(1, 2)
+  braid.add(2, 3)
+  expect braid.decode([1]).bounds(1) == exactly(5)
+}
+
+// Braids this small are often overloaded, and often overflow.
+type FewCounters = Int where 1 <= it <= 40
+type Shapes = List<(FewCounters, Bits)> where 1 <= it.size <= 4
+type Key = u64 where it < 12
+
+test "whatever the layers, each round's bounds hold the true counts and are no wider" (
+  shapes: Shapes,
+  events: List<(Key, Count)>,
+  seed: u64,
+) {
+  // The wider counters seldom fill, so each case is also tried with narrow ones.
+  widest = each(3, 5, 56)
+  var braid = Braid.new(
+    shapes.map(((counters, bits)) => LayerShape { counters, bits: min(bits, widest) }),
+    seed,
+  )
+
+  var truth = List.filled(12, 0)
+  for (key, amount) in events {
+    if truth.sum().checked_add(amount) is none {
+      expect braid.add(key, amount) fails TotalTooLarge {}
+      continue
+    }
+
+    braid.add(key, amount)
+    truth[key] += amount
+  }
+
+  keys = List.filled_by(12, key => u64(key))
+  var decoding = braid.decode_despite_overflow(keys, max_rounds: 0)
+  expect decoding.has_overflowed == braid.has_overflowed()
+  while not decoding.is_settled() {
+    before = decoding.all_bounds()
+    decoding.tighten(1)
+    for key, now in decoding.all_bounds() {
+      expect before[key].lower <= now.lower <= truth[key] <= now.upper <= before[key].upper
+    }
+  }
+
+  if braid.has_overflowed() {
+    expect braid.decode(keys) fails :overflowed
+  } else {
+    expect braid.decode(keys).all_bounds() == decoding.all_bounds()
+  }
+}

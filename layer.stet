@@ -5,9 +5,8 @@
 // not to 0, tells the decoder that a counter which reads less than half has never carried.
 
 import splitmix
+import ./bounds { Bounds, Count }
 import ./cells { Cells }
-
-pub type Count = Int where it >= 0
 
 // A counter's position is a u32.
 pub type CounterCount = Int where 1 <= it <= 0xffff_ffff
@@ -66,8 +65,35 @@ pub inline fn Layer.add(edit self, key: u64, amount: Count) -> [Carry; 3] {
   carries
 }
 
+// Lists the counters that read half or more. They're the keys of the layer above.
+pub fn Layer.counters_that_may_have_carried(self) -> List<u64> {
+  var suspects = List<u64>()
+  for counter in 0..@cells.size {
+    if @cells.get(counter) >= carry_worth(@cells) { suspects.push(counter) }
+  }
+
+  suspects
+}
+
+// Returns bounds on all that was added to each counter, given bounds on each suspect's carries.
+pub fn Layer.sums(self, suspects: [u64], carries: [Bounds]) -> List<Bounds> {
+  var sums =
+    List.filled_by(@cells.size, counter => @sum(u32(counter), Bounds { lower: 0, upper: 0 }))
+  for position, counter in suspects { sums[counter] = @sum(u32(counter), carries[position]) }
+  sums
+}
+
+inline fn Layer.sum(self, counter: u32, carries: Bounds) -> Bounds {
+  reading = @cells.get(counter)
+  half = carry_worth(@cells)
+
+  // No counter got more than the whole layer did.
+  most = min(carries.upper, (@total - reading) / half)
+  Bounds { lower: reading + half * carries.lower, upper: reading + half * most }
+}
+
 // What one carry is worth, which is half of a counter's range.
-pub inline fn carry_worth(cells: Cells) -> Int { 1 << (cells.width - 1) }
+inline fn carry_worth(cells: Cells) -> Int { 1 << (cells.width - 1) }
 
 inline fn bump(edit cells: Cells, counter: u32, amount: Count) -> Carry {
   half = carry_worth(cells)

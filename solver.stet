@@ -5,21 +5,8 @@
 // have less than the counter holds less the most that they have. Each counter keeps those two
 // differences for all of its keys together, so a key's step reads only its own three counters.
 
-import ./layer { Count, Wiring }
-
-// A count is from `lower` to `upper`, and may be either.
-pub data Bounds { lower: Count, upper: Count } where lower <= upper
-
-// Returns the count if the bounds meet.
-pub fn Bounds.exact(self) -> Count? {
-  if @lower == @upper { @lower } else { none }
-}
-
-Bounds is Shown {
-  fn text(self) -> Text {
-    if @exact() is some(count) { "{count}" } else { "{@lower} to {@upper}" }
-  }
-}
+import ./bounds { Bounds, Count }
+import ./layer { Wiring }
 
 // No counts for these keys could have made these sums.
 pub data Contradiction {}
@@ -58,6 +45,8 @@ pub fn Solver.new(wiring: Wiring, sums: [Bounds], keys: [u64]) -> Solver fails C
 
 // Returns the bounds of the key at this position in the list.
 pub fn Solver.bounds(self, position: Size) -> Bounds { @unknowns[position].bounds }
+
+pub fn Solver.all_bounds(self) -> List<Bounds> { @unknowns.map(unknown => unknown.bounds) }
 
 // Runs rounds until one changes nothing, or `max_rounds` have run.
 pub fn Solver.tighten(edit self, max_rounds: Count) fails Contradiction {

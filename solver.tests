@@ -17,8 +17,6 @@ fn sums_for(wiring: Wiring, size: Size, counts: [Int], blur: Int = 0) -> List<Bo
   sums.map(sum => Bounds { lower: max(sum - blur, 0), upper: sum + blur })
 }
 
-fn Solver.all(self) -> List<Bounds> { @unknowns.map(unknown => unknown.bounds) }
-
 // The paper's decoder, in which each key sends each of its counters what the other two told it.
 fn plain_decode(wiring: Wiring, sums: [Bounds], keys: [u64]) -> List<Bounds> {
   counters = keys.map(key => wiring.counters_of(key))
@@ -58,7 +56,7 @@ test "it settles on the same bounds as the paper's decoder" (few: List<u8>, blur
   var solver = Solver.new(wiring, sums, keys_for(counts))
   solver.tighten(1000)
   expect solver.is_settled
-  expect solver.all() == plain_decode(wiring, sums, keys_for(counts))
+  expect solver.all_bounds() == plain_decode(wiring, sums, keys_for(counts))
 }
 
 test "each round keeps the true counts, and widens nothing" (
@@ -70,9 +68,9 @@ test "each round keeps the true counts, and widens nothing" (
   wiring = wiring_for(12, seed)
   var solver = Solver.new(wiring, sums_for(wiring, 12, counts, blur), keys_for(counts))
   while not solver.is_settled {
-    before = solver.all()
+    before = solver.all_bounds()
     solver.tighten(1)
-    for key, now in solver.all() {
+    for key, now in solver.all_bounds() {
       expect before[key].lower <= now.lower <= counts[key] <= now.upper <= before[key].upper
     }
   }
@@ -82,7 +80,7 @@ test "keys that share all their counters can't be told apart" {
   wiring = wiring_for(3, 0)
   var solver = Solver.new(wiring, sums_for(wiring, 3, [4, 5]), [0, 1])
   solver.tighten(1000)
-  expect solver.all().map(bounds => "{bounds}") == ["0 to 9", "0 to 9"]
+  expect solver.all_bounds().map(bounds => "{bounds}") == ["0 to 9", "0 to 9"]
 }
 
 test "upper bounds may add up to more than an Int" {
@@ -90,7 +88,7 @@ test "upper bounds may add up to more than an Int" {
   wiring = wiring_for(3, 0)
   var solver = Solver.new(wiring, sums_for(wiring, 3, counts), keys_for(counts))
   solver.tighten(1000)
-  expect solver.all().all(bounds => bounds == Bounds { lower: 0, upper: Int.max_value() })
+  expect solver.all_bounds().all(bounds => bounds == Bounds { lower: 0, upper: Int.max_value() })
 }
 
 test "a sum that no key explains is a contradiction" {
@@ -104,7 +102,3 @@ test "bounds that would cross are a contradiction" {
   expect solver.tighten(1000) fails Contradiction {}
   expect not solver.is_settled
 }
-
-expect Bounds { lower: 3, upper: 3 }.exact() == 3
-expect Bounds { lower: 3, upper: 4 }.exact() is none
-expect "{Bounds { lower: 3, upper: 3 }}" == "3"
