@@ -5,8 +5,10 @@
 pub module
 
 import splitmix
+import xxh
 import ./bounds as counts
 import ./layer as layers { Layer }
+import ./sizing
 import ./solver { Solver }
 
 pub type Bits = layers.Bits
@@ -15,6 +17,7 @@ pub type CounterCount = layers.CounterCount
 
 pub type Bounds = counts.Bounds
 pub type Count = counts.Count
+pub type KeyCount = sizing.KeyCount
 pub type LayerShape = layers.LayerShape
 
 // A large amount may carry from three counters in every layer, so each one can triple its work.
@@ -31,6 +34,11 @@ TotalTooLarge is Shown {
   fn text(self) -> Text { "a braid can't count more than 2^63 - 1 in all" }
 }
 
+// Returns the key for a name, such as a path or an address. It's the name's XXH64 hash.
+//
+// Careful: an attacker can find two names with one key. A list that has both is then refused.
+pub fn key_of(name: [u8]) -> u64 { xxh.xxh64(name) }
+
 // Returns an empty braid with these layers, the bottom one first. The seed decides which keys share
 // counters.
 pub fn Braid.new(shapes: [LayerShape], seed: u64 = 0) -> Braid {
@@ -40,6 +48,13 @@ pub fn Braid.new(shapes: [LayerShape], seed: u64 = 0) -> Braid {
   layer = Layer.new(shapes[0], layer_seed)
   if shapes.size == 1 { return Braid { layer, above: none } }
   Braid { layer, above: Box.of(Braid.new(shapes[1..], layer_seed)) }
+}
+
+// Returns an empty braid for a list of up to `keys` keys, and amounts that add up to at most
+// `total`. Within those limits it can't overflow, and every count is nearly always recovered
+// exactly.
+pub fn Braid.sized_for(keys: KeyCount, total: Count, seed: u64 = 0) -> Braid {
+  Braid.new(sizing.shapes_for(keys, total), seed)
 }
 
 // Counts an event. If it fails, nothing is counted.

@@ -140,3 +140,38 @@ test "whatever the layers, each round's bounds hold the true counts and are no w
     expect braid.decode(keys).all_bounds() == decoding.all_bounds()
   }
 }
+
+type Spread = even | one_key | harmonic | a_tenth
+
+fn share(spread: Spread, key: Int, keys: Int, total: Int) -> Int {
+  match spread {
+    :even => total / keys
+    :one_key => if key == 0 { total } else { 0 }
+    :harmonic => total / 10 / (key + 1)
+    :a_tenth => if key % 10 == 0 { total / (keys / 10) } else { 0 }
+  }
+}
+
+test "a braid that's sized for its work recovers every count, however they're spread" {
+  total = each(5000, 100_000, Int.max_value())
+  spread = each(Spread.all)
+  counts = List.filled_by(5000, key => share(spread, key, 5000, total))
+  var braid = Braid.sized_for(5000, total)
+  for key, count in counts { braid.add(u64(key), count) }
+
+  decoding = braid.decode(List.filled_by(5000, key => u64(key)))
+  expect decoding.all_bounds() == counts.map(count => exactly(count))
+}
+
+test "a braid never overflows within the total that it's sized for" (
+  keys: u16,
+  events: List<(u64, Count)>,
+) {
+  kept = events.map(((key, amount)) => (key, amount / events.size))
+  var braid = Braid.sized_for(keys, kept.sum(event => event.1))
+  for (key, amount) in kept { braid.add(key, amount) }
+  expect not braid.has_overflowed()
+}
+
+expect key_of("") == 0xef46_db37_51d8_e999
+expect key_of("a") == 0xd24e_c4f1_a98c_6e5b

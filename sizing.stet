@@ -1,0 +1,47 @@
+// Chooses a braid's layers from how many keys and events it has to count.
+//
+// Nothing is assumed about how the events are spread over the keys. A layer that gets n events adds
+// 3n to its counters, so at most 3n / half of them can reach half, and they carry at most that
+// often. Those are the most keys and events that the next layer can get.
+
+import ./bounds { Count }
+import ./layer { CounterCount, LayerShape }
+
+// The counters for this many keys still fit in one layer.
+pub type KeyCount = Int where 0 <= it <= 3_000_000_000
+
+// A fourth layer saves up to 5%. A fifth would save under 1%, and make the search many times
+// longer.
+const most_layers = 4
+
+// Returns the smallest layers that can't overflow within `events`, and have enough counters to give
+// exact counts for `keys` keys nearly every time.
+pub fn shapes_for(keys: KeyCount, events: Count) -> List<LayerShape> {
+  cheapest(keys, events, most_layers) else panic("two of the widest layers can hold any Count")
+}
+
+// Returns none if that many layers can't hold the keys and events.
+fn cheapest(keys: Int, events: Count, layers: Int) -> List<LayerShape>? {
+  counters = try CounterCount.of(counters_for(keys))
+  var choices = List<List<LayerShape>>()
+  for bits in 3..=56 {
+    shape = LayerShape { counters, bits }
+    if events < 1 << bits {
+      choices.push([shape])
+      break
+    }
+
+    if layers == 1 { continue }
+
+    carries = Int((i128(events) * 3) / (1 << (bits - 1)))
+    if cheapest(min(counters, carries), carries, layers - 1) is some(above) {
+      choices.push([shape] + above)
+    }
+  }
+
+  choices.min_by(shapes => shapes.sum(shape => shape.counters * shape.bits))
+}
+
+// Decoding needs 1.222 counters for each key. In a small layer, the spare ones keep the chance that
+// two keys share all three counters near 1 in 1,000.
+fn counters_for(keys: Int) -> Int { keys + keys / 4 + 1000 }
