@@ -1,0 +1,53 @@
+// Times counting and decoding beside a Map, and fails unless every count is recovered exactly.
+//
+//     bench KEYS EVENTS
+import braid { Braid, KeyCount }
+import random
+import splitmix
+
+data WrongCounts { keys: Int }
+
+fn timed<E>(title: Str, items: Int, work: fn() fails E) fails E {
+  start = Clock.monotonic()
+  work()
+  each_ns = (Clock.monotonic() - start).float_seconds() * 1e9 / F64(items)
+  Console.print("{title.pad_end(16)} {each_ns.to_fixed(1)} ns each")
+}
+
+fn run(key_count: KeyCount, event_count: Int) {
+  keys = List.filled_by(key_count, i => splitmix.mix(u64(i)))
+
+  // The earlier keys get most of the events.
+  var rng = random.new(1), events = List<u64>()
+  for _ in 0..event_count { events.push(keys[Int(rng.below(rng.below(key_count) + 1))]) }
+
+  var truth = Map<u64, Int>()
+  timed("Map.increment", event_count, () => for key in events { truth.increment(key) })
+
+  var braid = Braid.sized_for(key_count, event_count)
+  timed("Braid.add", event_count, () => for key in events { braid.add(key) })
+
+  var decoding = Braid.sized_for(0, 0).decode([])
+  timed("Braid.decode", key_count, () => { decoding = braid.decode(keys) })
+
+  bits = F64(braid.size_in_bytes()) * 8.0 / F64(key_count)
+  Console.print("{braid.size_in_bytes()} bytes, which is {bits.to_fixed(1)} bits a key")
+
+  wrong = keys.count(key => decoding.bounds(key)?.exact() != (truth.get(key) else 0))
+  if wrong > 0 { fail WrongCounts { keys: wrong } }
+  Console.print("all {key_count} counts are exact")
+}
+
+fn main() -> u8 {
+  if Env.args() is [first, second]
+      and KeyCount.of(first.to_int() else 0) is some(keys)
+      and keys > 0
+      and second.to_int() is some(events)
+      and events > 0 {
+    run(keys, events)
+    return 0
+  }
+
+  Log.line("usage: bench KEYS EVENTS")
+  2
+}
