@@ -58,9 +58,9 @@ pub fn Braid.sized_for(keys: KeyCount, total: Count, seed: u64 = 0) -> Braid {
 }
 
 // Counts an event. If it fails, nothing is counted.
-pub fn Braid.add(edit self, key: u64, amount: Count = 1) fails TotalTooLarge {
+pub inline fn Braid.add(edit self, key: u64, amount: Count = 1) fails TotalTooLarge {
   if amount > Int.max_value() - @layer.total { fail TotalTooLarge {} }
-  @count(key, amount)
+  if not @layer.add_without_carrying(key, amount) { @count(key, amount) }
 }
 
 fn Braid.count(edit self, key: u64, amount: Count) {

@@ -4,10 +4,11 @@
 pub type Width = Int where 1 <= it <= 56
 
 pub type Cells { bytes: List<u8>, pub readonly size: u32, pub readonly width: Width }
+  // The spare bytes let the last cell be loaded like any other.
+  where bytes.size == Int(size) * width / 8 + 8
 
 // Returns a row of zeros.
 pub fn Cells.new(size: u32, width: Width) -> Cells {
-  // The spare bytes let the last cell be loaded like any other.
   Cells { bytes: List.filled(Int(size) * width / 8 + 8, u8(0)), size, width }
 }
 
@@ -23,16 +24,24 @@ pub inline fn Cells.set(edit self, index: u32, value: Int) {
   write_bits(edit @bytes, Int(index) * @width, @width, u64(value))
 }
 
+// A faster `set`, for a sum that's known to fit.
+pub inline fn Cells.increase(edit self, index: u32, amount: Size) {
+  require index < @size
+
+  start = Int(index) * @width
+  @bytes.store_le64(start >> 3, @bytes.load_le64(start >> 3) +% (u64(amount) <<% (start & 7)))
+}
+
 pub fn Cells.size_in_bytes(self) -> Size { @bytes.size }
 
 inline fn mask(width: Width) -> u64 { (u64(1) << width) - 1 }
 
 inline fn read_bits(bytes: [u8], start: Size, width: Width) -> Int {
-  Int((bytes.load_le64(start / 8) >> (start % 8)) & mask(width))
+  Int((bytes.load_le64(start >> 3) >> (start & 7)) & mask(width))
 }
 
 inline fn write_bits(edit bytes: [u8], start: Size, width: Width, value: u64) {
-  shift = start % 8
-  others = bytes.load_le64(start / 8) & ~(mask(width) <<% shift)
-  bytes.store_le64(start / 8, others | (value <<% shift))
+  shift = start & 7
+  others = bytes.load_le64(start >> 3) & ~(mask(width) <<% shift)
+  bytes.store_le64(start >> 3, others | (value <<% shift))
 }

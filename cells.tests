@@ -24,3 +24,14 @@ test "filling or clearing a cell leaves its neighbors alone, at every width and 
 }
 
 expect Cells.new(8000, 5).size_in_bytes() == 5008
+
+test "increasing a cell up to its largest value is the same as setting it" {
+  width: Width = each(1..=56)
+  var increased = Cells.new(9, width), set = Cells.new(9, width)
+  for index in 0..9 {
+    increased.increase(u32(index), 1)
+    increased.increase(u32(index), (1 << width) - 2)
+    set.set(u32(index), (1 << width) - 1)
+    expect increased == set
+  }
+}

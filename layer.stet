@@ -31,7 +31,11 @@ pub inline fn Wiring.counters_of(self, key: u64) -> [u32; 3] {
   ]
 }
 
-inline fn Wiring.place(self, hash: u64) -> Int { Int(hash.mul_high(u64(@strand_size))) }
+inline fn Wiring.place(self, hash: u64) -> Int {
+  claim 0 <= result < @strand_size
+
+  Int(hash.mul_high(u64(@strand_size)))
+}
 
 // What one counter passes to the layer above.
 pub data Carry { counter: u32, amount: Count }
@@ -42,15 +46,30 @@ pub type Layer {
   // The sum of the amounts that were added, and the sum of the carries that they caused.
   pub readonly total: Count = 0,
   pub readonly carried: Count = 0,
-}
+} where cells.size == 3 * wiring.strand_size
 
 pub fn Layer.new(shape: LayerShape, seed: u64) -> Layer {
   strand_size = shape.counters.ceil_div(3)
   Layer { wiring: Wiring { strand_size, seed }, cells: Cells.new(u32(3 * strand_size), shape.bits) }
 }
 
-// Adds the amount to each of the key's counters, and returns their carries, which are usually 0.
-pub inline fn Layer.add(edit self, key: u64, amount: Count) -> [Carry; 3] {
+// Does what `add` does if no counter would carry. Otherwise it does nothing, and returns false.
+pub inline fn Layer.add_without_carrying(edit self, key: u64, amount: Count) -> Bool {
+  require amount <= Int.max_value() - @total
+
+  [a, b, c] = @wiring.counters_of(key)
+  (x, y, z) = (@cells.get(a), @cells.get(b), @cells.get(c))
+  if max(x, max(y, z)) >= (1 << @cells.width) - amount { return false }
+
+  @cells.increase(a, amount)
+  @cells.increase(b, amount)
+  @cells.increase(c, amount)
+  @total += amount
+  true
+}
+
+// Adds the amount to each of the key's counters, and returns their carries.
+pub fn Layer.add(edit self, key: u64, amount: Count) -> [Carry; 3] {
   require amount <= Int.max_value() - @total
 
   [a, b, c] = @wiring.counters_of(key)

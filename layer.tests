@@ -45,3 +45,19 @@ test "keys in a pattern are spread evenly, and the strands are independent" {
 test "the number of counters is rounded up to fill three strands" {
   expect Layer.new(LayerShape { counters: each(7, 8, 9), bits: 4 }, 0).cells.size == 9
 }
+
+test "the fast path does what add does, and declines exactly when a counter would carry" (
+  seed: u64,
+  events: List<(u8, Count)>,
+) {
+  var layer = Layer.new(LayerShape { counters: 12, bits: each(3, 7, 56) }, seed)
+  for (key, amount) in events {
+    if amount > Int.max_value() - layer.total { continue }
+
+    before = copy layer
+    var fast = copy layer
+    has_carried = layer.add(key, amount).any(carry => carry.amount > 0)
+    expect fast.add_without_carrying(key, amount) == not has_carried
+    expect fast == if has_carried { before } else { layer }
+  }
+}
