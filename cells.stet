@@ -1,5 +1,9 @@
 // A row of small numbers of one width, packed end to end with no bits between them.
 
+part proofs/cells
+
+import cursor/low_bits { bit_at, number_at }
+
 // A cell is reached by one load of eight bytes, and may start at the last bit of the first of them.
 pub type Width = Int where 1 <= it <= 56
 
@@ -7,41 +11,88 @@ pub type Cells { bytes: List<u8>, pub readonly size: u32, pub readonly width: Wi
   // The spare bytes let the last cell be loaded like any other.
   where bytes.size == Int(size) * width / 8 + 8
 
+// The numbers in the row.
+pub spec fn Cells.values(self) -> [Int] {
+  opaque
+
+  claim result.size == @size
+  claim every value in result { 0 <= value < 1 << @width }
+
+  range_list(0, @size).map(index => number_at(@bytes, index * @width, @width))
+}
+
 // Returns a row of zeros.
 pub fn Cells.new(size: u32, width: Width) -> Cells {
-  Cells { bytes: List.filled(Int(size) * width / 8 + 8, u8(0)), size, width }
+  claim result.size == size and result.width == width
+  claim every value in result.values() { value == 0 }
+
+  bytes = List.filled(Int(size) * width / 8 + 8, u8(0))
+  prove every index in 0..Int(size) { number_at(bytes, index * width, width) == 0 } by {
+    zeros_read_as_zero(bytes, index * width, width)
+  }
+
+  Cells { bytes, size, width }
 }
 
 pub inline fn Cells.get(self, index: u32) -> Int {
   require index < @size
+  claim result == @values()[index]
 
-  read_bits(@bytes, Int(index) * @width, @width)
+  start = Int(index) * @width
+  proof field_is_in_word(@bytes, start, @width)
+  Int(field(@bytes.load_le64(start >> 3), start & 7, @width))
 }
 
 pub inline fn Cells.set(edit self, index: u32, value: Int) {
   require index < @size, 0 <= value < 1 << @width
+  claim @values() == (old self).values().with_item_at(index, value)
+  claim @size == old @size and @width == old @width
 
-  write_bits(edit @bytes, Int(index) * @width, @width, u64(value))
+  start = Int(index) * @width
+  word = with_field(@bytes.load_le64(start >> 3), start & 7, @width, u64(value))
+  @bytes.store_le64(start >> 3, word)
+  proof one_cell_changed(old self, self, index, word)
 }
 
 // A faster `set`, for a sum that's known to fit.
 pub inline fn Cells.increase(edit self, index: u32, amount: Size) {
   require index < @size
+  proved require @values()[index] + amount < 1 << @width
+  claim @values() == (old self).values().with_item_at(index, (old self).values()[index] + amount)
+  claim @size == old @size and @width == old @width
 
   start = Int(index) * @width
-  @bytes.store_le64(start >> 3, @bytes.load_le64(start >> 3) +% (u64(amount) <<% (start & 7)))
+  proof field_is_in_word(@bytes, start, @width)
+  word = with_field_increased(@bytes.load_le64(start >> 3), start & 7, @width, u64(amount))
+  @bytes.store_le64(start >> 3, word)
+  proof one_cell_changed(old self, self, index, word)
 }
 
 pub fn Cells.size_in_bytes(self) -> Size { @bytes.size }
 
-inline fn mask(width: Width) -> u64 { (u64(1) << width) - 1 }
+// Where a cell starts in its first byte.
+type Shift = Int where 0 <= it < 8
 
-inline fn read_bits(bytes: [u8], start: Size, width: Width) -> Int {
-  Int((bytes.load_le64(start >> 3) >> (start & 7)) & mask(width))
+inline fn mask(width: Width) -> u64 { (u64(1) <<% width) -% 1 }
+
+inline fn field(word: u64, shift: Shift, width: Width) -> u64 { (word >> shift) & mask(width) }
+
+spec fn differ_only_in_field(a: u64, b: u64, shift: Shift, width: Width) -> Bool {
+  (a ^ b) & ~(mask(width) <<% shift) == 0
 }
 
-inline fn write_bits(edit bytes: [u8], start: Size, width: Width, value: u64) {
-  shift = start & 7
-  others = bytes.load_le64(start >> 3) & ~(mask(width) <<% shift)
-  bytes.store_le64(start >> 3, others | (value <<% shift))
+inline fn with_field(word: u64, shift: Shift, width: Width, value: u64) -> u64 {
+  proved require value <= mask(width)
+  claim field(result, shift, width) == value by bits
+  claim differ_only_in_field(word, result, shift, width) by bits
+
+  (word & ~(mask(width) <<% shift)) | (value <<% shift)
+}
+
+inline fn with_field_increased(word: u64, shift: Shift, width: Width, amount: u64) -> u64 {
+  proved require amount <= mask(width) -% field(word, shift, width)
+  claim field(result, shift, width) == field(word, shift, width) +% amount by bits
+  claim differ_only_in_field(word, result, shift, width) by bits
+
+  word +% (amount <<% shift)
 }
