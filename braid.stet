@@ -67,7 +67,7 @@ fn Braid.count(edit self, key: u64, amount: Count) {
   carries = @layer.add(key, amount)
   if edit @above is some(above) {
     for carry in carries {
-      if carry.amount > 0 { above.count(carry.counter, carry.amount) }
+      if carry.amount > 0 { above.count(carry.key, carry.amount) }
     }
   }
 }

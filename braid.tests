@@ -1,3 +1,5 @@
+import ./cells { Cells }
+
 // Every key has all three counters of this layer.
 const tiny = LayerShape { counters: 3, bits: 4 }
 
@@ -22,6 +24,13 @@ test "a carry that a layer above can hold isn't an overflow" {
   expect braid.has_overflowed()
 }
 
+// All that counting changes in each layer.
+fn Braid.state(self) -> List<(Cells, Count, Count)> {
+  var layers = if @above is some(above) { above.state() } else { [] }
+  layers.push((@layer.cells, @layer.total, @layer.carried))
+  layers
+}
+
 test "an amount is the same as that many single events" (events: List<(u8, u8)>, seed: u64) {
   shapes = [LayerShape { counters: 9, bits: 3 }, LayerShape { counters: 6, bits: 5 }, tiny]
   var at_once = Braid.new(shapes, seed), singly = Braid.new(shapes, seed)
@@ -30,15 +39,15 @@ test "an amount is the same as that many single events" (events: List<(u8, u8)>,
     for _ in 0..amount { singly.add(key) }
   }
 
-  expect at_once == singly
+  expect at_once.state() == singly.state()
 }
 
 test "an amount that would take the total past an Int is refused, and counts nothing" {
   var braid = Braid.new(List.filled(each(1, max_layers), LayerShape { counters: 3, bits: 3 }))
   braid.add(1, Int.max_value() - 1)
-  before = copy braid
+  before = braid.state()
   expect braid.add(2, 2) fails TotalTooLarge {}
-  expect braid == before
+  expect braid.state() == before
   braid.add(2)
   expect braid.total() == Int.max_value()
 }

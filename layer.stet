@@ -7,6 +7,7 @@
 import splitmix
 import ./bounds { Bounds, Count }
 import ./cells { Cells }
+import ./events { Event, total_of, true_count }
 
 // A counter's position is a u32.
 pub type CounterCount = Int where 1 <= it <= 0xffff_ffff
@@ -23,6 +24,8 @@ pub type Wiring { strand_size: StrandSize, seed: u64 }
 type StrandSize = Int where 1 <= it <= 0xffff_ffff / 3
 
 pub inline fn Wiring.counters_of(self, key: u64) -> [u32; 3] {
+  claim result[0] < @strand_size <= result[1] < 2 * @strand_size <= result[2] < 3 * @strand_size
+
   hash = splitmix.mix(key ^ @seed)
   [
     u32(@place(hash)),
@@ -37,18 +40,43 @@ inline fn Wiring.place(self, hash: u64) -> Int {
   Int(hash.mul_high(u64(@strand_size)))
 }
 
-// What one counter passes to the layer above.
-pub data Carry { counter: u32, amount: Count }
+pub spec fn is_among(counter: Int, counters: [u32; 3]) -> Bool {
+  counter == counters[0] or counter == counters[1] or counter == counters[2]
+}
+
+// What a counter would hold if it had no limit.
+pub spec fn Wiring.true_sum(self, events: [Event], counter: Int) -> Int {
+  claim 0 <= result <= total_of(events)
+
+  events.sum(event => if is_among(counter, @counters_of(event.key)) { event.amount } else { 0 })
+}
 
 pub type Layer {
   pub readonly wiring: Wiring,
   pub readonly cells: Cells,
-  // The sum of the amounts that were added, and the sum of the carries that they caused.
   pub readonly total: Count = 0,
   pub readonly carried: Count = 0,
-} where cells.size == 3 * wiring.strand_size
+  pub readonly events: ProofOnly<List<Event>> = proof_only([]),
+  // Each carry's key is the counter that it came from.
+  pub readonly carries: ProofOnly<List<Event>> = proof_only([]),
+} where cells.size == 3 * wiring.strand_size and cells.width >= 3
+  claim @total == total_of(@events) and @carried == total_of(@carries)
+  // A counter's reading and its carries account for all that was added to it.
+  claim every counter, reading in @cells.values() {
+    reading + carry_worth(@cells) * true_count(@carries, counter)
+      == @wiring.true_sum(@events, counter)
+  }
+  // A counter that has carried reads half or more.
+  claim every carry in @carries {
+    carry.amount > 0
+      and carry.key < @cells.size
+      and @cells.values()[carry.key] >= carry_worth(@cells)
+  }
+  claim @cells.values().sum() + carry_worth(@cells) * @carried == 3 * @total
 
 pub fn Layer.new(shape: LayerShape, seed: u64) -> Layer {
+  claim result.events == [] and result.carries == []
+
   strand_size = shape.counters.ceil_div(3)
   Layer { wiring: Wiring { strand_size, seed }, cells: Cells.new(u32(3 * strand_size), shape.bits) }
 }
@@ -56,6 +84,13 @@ pub fn Layer.new(shape: LayerShape, seed: u64) -> Layer {
 // Does what `add` does if no counter would carry. Otherwise it does nothing, and returns false.
 pub inline fn Layer.add_without_carrying(edit self, key: u64, amount: Count) -> Bool {
   require amount <= Int.max_value() - @total
+  claim if result {
+    @events == old @events + [Event { key, amount }]
+  } else {
+    identical(self, old self)
+  }
+
+  claim @carries == old @carries
 
   [a, b, c] = @wiring.counters_of(key)
   (x, y, z) = (@cells.get(a), @cells.get(b), @cells.get(c))
@@ -65,12 +100,15 @@ pub inline fn Layer.add_without_carrying(edit self, key: u64, amount: Count) -> 
   @cells.increase(b, amount)
   @cells.increase(c, amount)
   @total += amount
+  @events = proof_only(@events + [Event { key, amount }])
   true
 }
 
-// Adds the amount to each of the key's counters, and returns their carries.
-pub fn Layer.add(edit self, key: u64, amount: Count) -> [Carry; 3] {
+// Adds the amount to each of the key's counters, and returns their carries, any of which may be 0.
+pub fn Layer.add(edit self, key: u64, amount: Count) -> [Event; 3] {
   require amount <= Int.max_value() - @total
+  claim @events == old @events + [Event { key, amount }]
+  claim @carries == old @carries + result.filter(carry => carry.amount > 0)
 
   [a, b, c] = @wiring.counters_of(key)
   carries = [
@@ -81,6 +119,21 @@ pub fn Layer.add(edit self, key: u64, amount: Count) -> [Carry; 3] {
 
   @total += amount
   @carried += carries[0].amount + carries[1].amount + carries[2].amount
+  spec passed = carries.filter(carry => carry.amount > 0)
+  prove every counter in 0..Int(@cells.size) {
+    @cells.values()[counter] + carry_worth(@cells) * true_count(@carries + passed, counter)
+      == @wiring.true_sum(@events + [Event { key, amount }], counter)
+  } by {
+    counts_with_carries(@carries, carries, counter)
+    prove @wiring.true_sum(@events + [Event { key, amount }], counter)
+      == @wiring.true_sum(@events, counter) + if is_among(counter, [a, b, c]) { amount } else { 0 }
+    cases counter == a
+    cases counter == b
+    cases counter == c
+  }
+
+  @events = proof_only(@events + [Event { key, amount }])
+  @carries = proof_only(@carries + passed)
   carries
 }
 
@@ -114,14 +167,33 @@ inline fn Layer.sum(self, counter: u32, carries: Bounds) -> Bounds {
 // What one carry is worth, which is half of a counter's range.
 inline fn carry_worth(cells: Cells) -> Int { 1 << (cells.width - 1) }
 
-inline fn bump(edit cells: Cells, counter: u32, amount: Count) -> Carry {
+// Adds to one counter, and returns its carry.
+inline fn bump(edit cells: Cells, counter: u32, amount: Count) -> Event {
+  require counter < cells.size
+  spec before = (old cells).values()
+  claim cells.size == old cells.size and cells.width == old cells.width
+  claim cells.values()
+    == before.with_item_at(counter, before[counter] + amount - carry_worth(cells) * result.amount)
+  claim result.key == counter
+  claim if result.amount > 0 or before[counter] >= carry_worth(cells) {
+    cells.values()[counter] >= carry_worth(cells)
+  }
+
   half = carry_worth(cells)
   sum = cells.get(counter) + amount
   if sum < 2 * half {
     cells.set(counter, sum)
-    return Carry { counter, amount: 0 }
+    return Event { key: counter, amount: 0 }
   }
 
   cells.set(counter, half + sum % half)
-  Carry { counter, amount: sum / half - 1 }
+  Event { key: counter, amount: sum / half - 1 }
+}
+
+proof fn counts_with_carries(earlier: [Event], three: [Event; 3], counter: Int) {
+  claim true_count(earlier + three.filter(carry => carry.amount > 0), counter)
+    == true_count(earlier, counter)
+      + (if three[0].key == counter { three[0].amount } else { 0 })
+      + (if three[1].key == counter { three[1].amount } else { 0 })
+      + (if three[2].key == counter { three[2].amount } else { 0 })
 }

@@ -15,7 +15,7 @@ test "a reading and its carries account for all that a counter got" (
   var added = List.filled(12, 0), carried = List.filled(12, 0)
   for (key, amount) in events {
     for counter in layer.wiring.counters_of(key) { added[counter] += amount }
-    for carry in layer.add(key, amount) { carried[carry.counter] += carry.amount }
+    for carry in layer.add(key, amount) { carried[carry.key] += carry.amount }
   }
 
   half = 1 << (bits - 1)
@@ -46,6 +46,9 @@ test "the number of counters is rounded up to fill three strands" {
   expect Layer.new(LayerShape { counters: each(7, 8, 9), bits: 4 }, 0).cells.size == 9
 }
 
+// All of a layer that exists at run time.
+fn Layer.state(self) -> (Wiring, Cells, Count, Count) { (@wiring, @cells, @total, @carried) }
+
 test "the fast path does what add does, and declines exactly when a counter would carry" (
   seed: u64,
   events: List<(u8, Count)>,
@@ -58,6 +61,6 @@ test "the fast path does what add does, and declines exactly when a counter woul
     var fast = copy layer
     has_carried = layer.add(key, amount).any(carry => carry.amount > 0)
     expect fast.add_without_carrying(key, amount) == not has_carried
-    expect fast == if has_carried { before } else { layer }
+    expect fast.state() == if has_carried { before.state() } else { layer.state() }
   }
 }

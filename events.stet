@@ -1,0 +1,25 @@
+// What a braid was given. It never stores this, but its claims are about it.
+
+import ./bounds { Count }
+
+pub data Event { key: u64, amount: Count }
+
+// A key's true count.
+pub spec fn true_count(events: [Event], key: Int) -> Int {
+  claim 0 <= result <= total_of(events)
+
+  events.sum(event => if event.key == key { event.amount } else { 0 })
+}
+
+pub spec fn total_of(events: [Event]) -> Int { events.sum(event => event.amount) }
+
+// Whether the list has every key that was counted.
+pub spec fn is_complete(keys: [u64], events: [Event]) -> Bool {
+  every event in events { keys.has(event.key) }
+}
+
+pub spec fn has_no_repeats(keys: [u64]) -> Bool {
+  every j in 0..keys.size {
+    every i in 0..j { keys[i] != keys[j] }
+  }
+}
