@@ -121,7 +121,7 @@ pub fn Braid.decode_despite_overflow(
   max_rounds: Count = default_rounds,
 ) -> Decoding fails DecodeError {
   positions = positions_of(keys)
-  solver = Solver.new(@layer.wiring, @sums(), keys) catch _ { fail :missing_keys }
+  solver = Solver.new(@layer.wiring, @sums(), keys, @layer.events) catch _ { fail :missing_keys }
   var decoding = Decoding { positions, solver, has_overflowed: @has_overflowed() }
   decoding.tighten(max_rounds)
   decoding
@@ -152,7 +152,7 @@ fn Braid.sums(self) -> List<Bounds> {
 
 // Decodes an upper layer, whose keys are always all known.
 fn Braid.settled_bounds(self, keys: [u64]) -> List<Bounds> {
-  var solver = Solver.new(@layer.wiring, @sums(), keys) catch _ { never }
+  var solver = Solver.new(@layer.wiring, @sums(), keys, @layer.events) catch _ { never }
   solver.tighten(Int.max_value()) catch _ { never }
   solver.all_bounds()
 }

@@ -23,6 +23,9 @@ pub type Wiring { strand_size: StrandSize, seed: u64 }
 
 type StrandSize = Int where 1 <= it <= 0xffff_ffff / 3
 
+// The number of counters.
+pub fn Wiring.size(self) -> Int { 3 * @strand_size }
+
 pub inline fn Wiring.counters_of(self, key: u64) -> [u32; 3] {
   claim result[0] < @strand_size <= result[1] < 2 * @strand_size <= result[2] < 3 * @strand_size
 
@@ -49,6 +52,11 @@ pub spec fn Wiring.true_sum(self, events: [Event], counter: Int) -> Int {
   claim 0 <= result <= total_of(events)
 
   events.sum(event => if is_among(counter, @counters_of(event.key)) { event.amount } else { 0 })
+}
+
+// Whether each counter's true sum is within its bounds.
+pub spec fn Wiring.has_sums(self, events: [Event], sums: [Bounds]) -> Bool {
+  every counter, sum in sums { sum.has(@true_sum(events, counter)) }
 }
 
 pub type Layer {

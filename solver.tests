@@ -17,6 +17,10 @@ fn sums_for(wiring: Wiring, size: Size, counts: [Int], blur: Int = 0) -> List<Bo
   sums.map(sum => Bounds { lower: max(sum - blur, 0), upper: sum + blur })
 }
 
+fn start(wiring: Wiring, sums: [Bounds], keys: [u64]) -> Solver {
+  Solver.new(wiring, sums, keys, proof_only([]))
+}
+
 // The paper's decoder, in which each key sends each of its counters what the other two told it.
 fn plain_decode(wiring: Wiring, sums: [Bounds], keys: [u64]) -> List<Bounds> {
   counters = keys.map(key => wiring.counters_of(key))
@@ -53,7 +57,7 @@ test "it settles on the same bounds as the paper's decoder" (few: List<u8>, blur
   size: Size = each(6, 12, 30)
   wiring = wiring_for(size, seed)
   sums = sums_for(wiring, size, counts, blur)
-  var solver = Solver.new(wiring, sums, keys_for(counts))
+  var solver = start(wiring, sums, keys_for(counts))
   solver.tighten(1000)
   expect solver.is_settled
   expect solver.all_bounds() == plain_decode(wiring, sums, keys_for(counts))
@@ -66,7 +70,7 @@ test "each round keeps the true counts, and widens nothing" (
 ) {
   counts = few.map(count => Int(count))
   wiring = wiring_for(12, seed)
-  var solver = Solver.new(wiring, sums_for(wiring, 12, counts, blur), keys_for(counts))
+  var solver = start(wiring, sums_for(wiring, 12, counts, blur), keys_for(counts))
   while not solver.is_settled {
     before = solver.all_bounds()
     solver.tighten(1)
@@ -78,7 +82,7 @@ test "each round keeps the true counts, and widens nothing" (
 
 test "keys that share all their counters can't be told apart" {
   wiring = wiring_for(3, 0)
-  var solver = Solver.new(wiring, sums_for(wiring, 3, [4, 5]), [0, 1])
+  var solver = start(wiring, sums_for(wiring, 3, [4, 5]), [0, 1])
   solver.tighten(1000)
   expect solver.all_bounds().map(bounds => "{bounds}") == ["0 to 9", "0 to 9"]
 }
@@ -86,19 +90,19 @@ test "keys that share all their counters can't be told apart" {
 test "upper bounds may add up to more than an Int" {
   counts = [Int.max_value(), 0, 0, 0, 0]
   wiring = wiring_for(3, 0)
-  var solver = Solver.new(wiring, sums_for(wiring, 3, counts), keys_for(counts))
+  var solver = start(wiring, sums_for(wiring, 3, counts), keys_for(counts))
   solver.tighten(1000)
   expect solver.all_bounds().all(bounds => bounds == Bounds { lower: 0, upper: Int.max_value() })
 }
 
 test "a sum that no key explains is a contradiction" {
   wiring = wiring_for(3, 0)
-  expect Solver.new(wiring, sums_for(wiring, 3, [1]), []) fails Contradiction {}
+  expect start(wiring, sums_for(wiring, 3, [1]), []) fails Contradiction {}
 }
 
 test "bounds that would cross are a contradiction" {
   sums = [5, 5, 6].map(sum => Bounds { lower: sum, upper: sum })
-  var solver = Solver.new(wiring_for(3, 0), sums, [0, 1])
+  var solver = start(wiring_for(3, 0), sums, [0, 1])
   expect solver.tighten(1000) fails Contradiction {}
   expect not solver.is_settled
 }
