@@ -7,16 +7,16 @@ pub module
 import splitmix
 import xxh
 import ./bounds as counts
+import ./events as history { total_of }
 import ./layer as layers { Layer }
 import ./sizing
 import ./solver { Solver }
 
 pub type Bits = layers.Bits
-
-pub type CounterCount = layers.CounterCount
-
 pub type Bounds = counts.Bounds
 pub type Count = counts.Count
+pub type CounterCount = layers.CounterCount
+pub type Event = history.Event
 pub type KeyCount = sizing.KeyCount
 pub type LayerShape = layers.LayerShape
 
@@ -26,6 +26,15 @@ pub const max_layers = 8
 // The layers above the first are a braid too. Its keys are the first layer's counters, and its
 // events are their carries.
 pub type Braid { layer: Layer, above: Box<Braid>? }
+  claim if @above is some(above) { above.layer.events == @layer.carries }
+
+// Every event that was counted, in order.
+pub spec fn Braid.events(self) -> [Event] { @layer.events }
+
+// Whether some counter in the top layer has been given more than its bits can hold.
+pub spec fn Braid.is_top_overfilled(self) -> Bool {
+  if @above is some(above) { above.is_top_overfilled() } else { @layer.is_overfilled() }
+}
 
 // The amounts that one braid counts have to add up to an Int.
 pub data TotalTooLarge {}
@@ -43,6 +52,8 @@ pub fn key_of(name: [u8]) -> u64 { xxh.xxh64(name) }
 // counters.
 pub fn Braid.new(shapes: [LayerShape], seed: u64 = 0) -> Braid {
   require 1 <= shapes.size <= max_layers
+  decreases shapes.size
+  claim result.events() == [] and not result.is_top_overfilled()
 
   layer_seed = splitmix.mix(seed +% splitmix.increment)
   layer = Layer.new(shapes[0], layer_seed)
@@ -54,30 +65,55 @@ pub fn Braid.new(shapes: [LayerShape], seed: u64 = 0) -> Braid {
 // `total`. Within those limits it can't overflow, and every count is nearly always recovered
 // exactly.
 pub fn Braid.sized_for(keys: KeyCount, total: Count, seed: u64 = 0) -> Braid {
+  claim result.events() == [] and not result.is_top_overfilled()
+
   Braid.new(sizing.shapes_for(keys, total), seed)
 }
 
 // Counts an event. If it fails, nothing is counted.
 pub inline fn Braid.add(edit self, key: u64, amount: Count = 1) fails TotalTooLarge {
+  claim fails == (total_of((old self).events()) + amount > Int.max_value())
+  claim if succeeds {
+    @events() == (old self).events() + [Event { key, amount }]
+  } else {
+    identical(self, old self)
+  }
+
+  // An overflow is never forgotten.
+  claim if (old self).is_top_overfilled() { @is_top_overfilled() }
+
   if amount > Int.max_value() - @layer.total { fail TotalTooLarge {} }
   if not @layer.add_without_carrying(key, amount) { @count(key, amount) }
 }
 
 fn Braid.count(edit self, key: u64, amount: Count) {
+  require amount <= Int.max_value() - @layer.total
+  claim @events() == (old self).events() + [Event { key, amount }]
+  claim if (old self).is_top_overfilled() { @is_top_overfilled() }
+
   carries = @layer.add(key, amount)
   if edit @above is some(above) {
-    for carry in carries {
+    for at, carry in carries {
+      invariant above.events() == old @layer.carries + carries[..at].filter(done => done.amount > 0)
+      invariant if (old self).is_top_overfilled() { above.is_top_overfilled() }
+
       if carry.amount > 0 { above.count(carry.key, carry.amount) }
     }
   }
 }
 
 // The sum of all the amounts that were counted. It's exact even after an overflow.
-pub fn Braid.total(self) -> Count { @layer.total }
+pub fn Braid.total(self) -> Count {
+  claim result == total_of(@events())
+
+  @layer.total
+}
 
 // Whether a counter in the top layer has ever passed its largest value.
 pub fn Braid.has_overflowed(self) -> Bool {
-  if @above is some(above) { above.has_overflowed() } else { @layer.carried > 0 }
+  claim result == @is_top_overfilled()
+
+  if @above is some(above) { above.has_overflowed() } else { @layer.has_carried() }
 }
 
 // The memory that the counters take, which never changes.

@@ -82,8 +82,13 @@ pub type Layer {
   }
   claim @cells.values().sum() + carry_worth(@cells) * @carried == 3 * @total
 
+// Whether some counter has been given more than its bits can hold.
+pub spec fn Layer.is_overfilled(self) -> Bool {
+  any counter in 0..Int(@cells.size) { @wiring.true_sum(@events, counter) >= 1 << @cells.width }
+}
+
 pub fn Layer.new(shape: LayerShape, seed: u64) -> Layer {
-  claim result.events == [] and result.carries == []
+  claim result.events == [] and result.carries == [] and not result.is_overfilled()
 
   strand_size = shape.counters.ceil_div(3)
   Layer { wiring: Wiring { strand_size, seed }, cells: Cells.new(u32(3 * strand_size), shape.bits) }
@@ -99,6 +104,7 @@ pub inline fn Layer.add_without_carrying(edit self, key: u64, amount: Count) -> 
   }
 
   claim @carries == old @carries
+  claim if (old self).is_overfilled() { @is_overfilled() }
 
   [a, b, c] = @wiring.counters_of(key)
   (x, y, z) = (@cells.get(a), @cells.get(b), @cells.get(c))
@@ -117,6 +123,7 @@ pub fn Layer.add(edit self, key: u64, amount: Count) -> [Event; 3] {
   require amount <= Int.max_value() - @total
   claim @events == old @events + [Event { key, amount }]
   claim @carries == old @carries + result.filter(carry => carry.amount > 0)
+  claim if (old self).is_overfilled() { @is_overfilled() }
 
   [a, b, c] = @wiring.counters_of(key)
   carries = [
@@ -143,6 +150,17 @@ pub fn Layer.add(edit self, key: u64, amount: Count) -> [Event; 3] {
   @events = proof_only(@events + [Event { key, amount }])
   @carries = proof_only(@carries + passed)
   carries
+}
+
+pub fn Layer.has_carried(self) -> Bool {
+  claim result == @is_overfilled()
+
+  prove if @carries.first() is some(first) {
+    true_count(@carries, first.key) >= 1
+      and @wiring.true_sum(@events, first.key) >= 1 << @cells.width
+  }
+
+  @carried > 0
 }
 
 // Lists the counters that read half or more. They're the keys of the layer above.
