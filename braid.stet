@@ -6,8 +6,8 @@ pub module
 
 import splitmix
 import xxh
-import ./bounds as counts
-import ./events as history { total_of }
+import ./bounds as counts { are_within }
+import ./events as history { are_true, has_no_repeats, is_complete, total_of, true_count }
 import ./layer as layers { Layer }
 import ./sizing
 import ./solver { Solver }
@@ -138,7 +138,21 @@ DecodeError is Shown {
 }
 
 // Bounds on the count of each listed key, as it was when decoding began.
-pub type Decoding { positions: Map<u64, Size>, solver: Solver, pub readonly has_overflowed: Bool }
+pub type Decoding {
+  positions: Map<u64, Size>,
+  solver: Solver,
+  pub readonly has_overflowed: Bool,
+  pub readonly keys: ProofOnly<List<u64>>,
+  pub readonly events: ProofOnly<List<Event>>,
+}
+  claim are_positions(@positions, @keys)
+  claim @solver.truths() == @keys.map(key => true_count(@events, key))
+  claim if is_complete(@keys, @events) { @solver.is_sound() }
+
+spec fn are_positions(positions: Map<u64, Size>, keys: [u64]) -> Bool {
+  (every position, key in keys { positions.get(key) is some(found) and found == position })
+    and every key, position in positions { position < keys.size and keys[position] == key }
+}
 
 // Recovers the counts. `keys` has to have every key that was counted, once, and may have others.
 //
@@ -146,6 +160,15 @@ pub type Decoding { positions: Map<u64, Size>, solver: Solver, pub readonly has_
 // other keys' bounds may be wrong.
 pub fn Braid.decode(self, keys: [u64], max_rounds: Count = default_rounds) -> Decoding
     fails DecodeError {
+  claim (fails :overflowed) == @is_top_overfilled()
+  claim if is_complete(keys, @events()) and has_no_repeats(keys) and not @is_top_overfilled() {
+    succeeds
+  }
+
+  claim if succeeds {
+    result.keys == keys and result.events == @events() and not result.has_overflowed
+  }
+
   if @has_overflowed() { fail :overflowed }
   @decode_despite_overflow(keys, max_rounds)
 }
@@ -156,9 +179,25 @@ pub fn Braid.decode_despite_overflow(
   keys: [u64],
   max_rounds: Count = default_rounds,
 ) -> Decoding fails DecodeError {
+  claim never (fails :overflowed)
+  claim if is_complete(keys, @events()) and has_no_repeats(keys) { succeeds }
+  claim (fails :repeated_key(_)) == not has_no_repeats(keys)
+  claim if succeeds {
+    result.keys == keys
+      and result.events == @events()
+      and result.has_overflowed == @is_top_overfilled()
+  }
+
   positions = positions_of(keys)
   solver = Solver.new(@layer.wiring, @sums(), keys, @layer.events) catch _ { fail :missing_keys }
-  var decoding = Decoding { positions, solver, has_overflowed: @has_overflowed() }
+  var decoding = Decoding {
+    positions,
+    solver,
+    has_overflowed: @has_overflowed(),
+    keys: proof_only(keys),
+    events: @layer.events,
+  }
+
   decoding.tighten(max_rounds)
   decoding
 }
@@ -166,8 +205,16 @@ pub fn Braid.decode_despite_overflow(
 // A repeat is refused because it may be two names with one hash, and each would get the total of
 // both.
 fn positions_of(keys: [u64]) -> Map<u64, Size> fails DecodeError {
+  claim if has_no_repeats(keys) {
+    succeeds and are_positions(result, keys)
+  } else {
+    fails :repeated_key(_)
+  }
+
   var positions = Map<u64, Size>()
   for position, key in keys {
+    invariant are_positions(positions, keys[..position])
+
     if positions.put(key, position) is not none { fail :repeated_key(key) }
   }
 
@@ -176,6 +223,8 @@ fn positions_of(keys: [u64]) -> Map<u64, Size> fails DecodeError {
 
 // Returns bounds on all that was added to each counter of the bottom layer.
 fn Braid.sums(self) -> List<Bounds> {
+  claim result.size == @layer.wiring.size() and @layer.wiring.has_sums(@events(), result)
+
   suspects = @layer.counters_that_may_have_carried()
   carries = if @above is some(above) {
     above.settled_bounds(suspects)
@@ -188,6 +237,9 @@ fn Braid.sums(self) -> List<Bounds> {
 
 // Decodes an upper layer, whose keys are always all known.
 fn Braid.settled_bounds(self, keys: [u64]) -> List<Bounds> {
+  proved require is_complete(keys, @events()) and has_no_repeats(keys)
+  claim are_true(result, keys, @events())
+
   var solver = Solver.new(@layer.wiring, @sums(), keys, @layer.events) catch _ { never }
   solver.tighten(Int.max_value()) catch _ { never }
   solver.all_bounds()
@@ -195,6 +247,17 @@ fn Braid.settled_bounds(self, keys: [u64]) -> List<Bounds> {
 
 // Decodes further, until a round changes nothing or `max_rounds` more have run.
 pub fn Decoding.tighten(edit self, max_rounds: Count = default_rounds) fails DecodeError {
+  claim if is_complete(@keys, @events) { succeeds } else { succeeds or fails :missing_keys }
+  claim @keys == old @keys and @events == old @events and @has_overflowed == old @has_overflowed
+
+  // No key's bounds are wider than they were, even if the list is incomplete.
+  claim are_within(@all_bounds(), (old self).all_bounds())
+  claim every key: u64 {
+    if (old self).bounds(key) is some(before) {
+      @bounds(key) is some(now) and before.lower <= now.lower and now.upper <= before.upper
+    }
+  }
+
   @solver.tighten(max_rounds) catch _ { fail :missing_keys }
 }
 
@@ -202,7 +265,18 @@ pub fn Decoding.tighten(edit self, max_rounds: Count = default_rounds) fails Dec
 pub fn Decoding.is_settled(self) -> Bool { @solver.is_settled }
 
 // Returns none if the key wasn't in the list.
-pub fn Decoding.bounds(self, key: u64) -> Bounds? { @solver.bounds(try @positions.get(key)) }
+pub fn Decoding.bounds(self, key: u64) -> Bounds? {
+  claim (result is not none) == @keys.has(key)
+  claim if is_complete(@keys, @events) and result is some(bounds) {
+    bounds.has(true_count(@events, key))
+  }
+
+  @solver.bounds(try @positions.get(key))
+}
 
 // Returns the bounds of all the keys, in the list's order.
-pub fn Decoding.all_bounds(self) -> List<Bounds> { @solver.all_bounds() }
+pub fn Decoding.all_bounds(self) -> List<Bounds> {
+  claim if is_complete(@keys, @events) { are_true(result, @keys, @events) }
+
+  @solver.all_bounds()
+}

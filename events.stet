@@ -1,6 +1,6 @@
 // What a braid was given. It never stores this, but its claims are about it.
 
-import ./bounds { Count }
+import ./bounds { Bounds, Count }
 
 pub data Event { key: u64, amount: Count }
 
@@ -22,4 +22,10 @@ pub spec fn has_no_repeats(keys: [u64]) -> Bool {
   every j in 0..keys.size {
     every i in 0..j { keys[i] != keys[j] }
   }
+}
+
+// Whether each listed key's true count is within the bounds at its position.
+pub spec fn are_true(bounds: [Bounds], keys: [u64], events: [Event]) -> Bool {
+  bounds.size == keys.size
+    and every position, key in keys { bounds[position].has(true_count(events, key)) }
 }

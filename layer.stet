@@ -7,7 +7,7 @@
 import splitmix
 import ./bounds { Bounds, Count }
 import ./cells { Cells }
-import ./events { Event, total_of, true_count }
+import ./events { Event, are_true, has_no_repeats, is_complete, total_of, true_count }
 
 // A counter's position is a u32.
 pub type CounterCount = Int where 1 <= it <= 0xffff_ffff
@@ -165,8 +165,14 @@ pub fn Layer.has_carried(self) -> Bool {
 
 // Lists the counters that read half or more. They're the keys of the layer above.
 pub fn Layer.counters_that_may_have_carried(self) -> List<u64> {
+  claim is_complete(result, @carries) and has_no_repeats(result)
+  claim every suspect in result { suspect < @cells.size }
+
   var suspects = List<u64>()
   for counter in 0..@cells.size {
+    invariant has_no_repeats(suspects) and every suspect in suspects { suspect < counter }
+    invariant every carry in @carries { carry.key >= counter or suspects.has(carry.key) }
+
     if @cells.get(counter) >= carry_worth(@cells) { suspects.push(counter) }
   }
 
@@ -175,13 +181,33 @@ pub fn Layer.counters_that_may_have_carried(self) -> List<u64> {
 
 // Returns bounds on all that was added to each counter, given bounds on each suspect's carries.
 pub fn Layer.sums(self, suspects: [u64], carries: [Bounds]) -> List<Bounds> {
-  var sums =
-    List.filled_by(@cells.size, counter => @sum(u32(counter), Bounds { lower: 0, upper: 0 }))
-  for position, counter in suspects { sums[counter] = @sum(u32(counter), carries[position]) }
+  proved require is_complete(suspects, @carries) and are_true(carries, suspects, @carries)
+  claim result.size == @wiring.size() and @wiring.has_sums(@events, result)
+
+  var sums = List.filled_by(@cells.size, counter => @reading(u32(counter)))
+  for position, counter in suspects {
+    invariant sums.size == @cells.size
+    invariant every other, sum in sums {
+      sum.has(@wiring.true_sum(@events, other)) or suspects[position..].has(u64(other))
+    }
+
+    sums[counter] = @sum(u32(counter), carries[position])
+  }
+
   sums
 }
 
+// The sum of a counter that has never carried.
+inline fn Layer.reading(self, counter: u32) -> Bounds {
+  reading = @cells.get(counter)
+  Bounds { lower: reading, upper: reading }
+}
+
 inline fn Layer.sum(self, counter: u32, carries: Bounds) -> Bounds {
+  require counter < @cells.size
+  proved require carries.has(true_count(@carries, counter))
+  claim result.has(@wiring.true_sum(@events, counter))
+
   reading = @cells.get(counter)
   half = carry_worth(@cells)
 
