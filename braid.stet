@@ -4,6 +4,8 @@
 
 pub module
 
+must only panic explicitly
+
 import splitmix
 import xxh
 import ./bounds as counts { are_within }
@@ -92,11 +94,17 @@ fn Braid.count(edit self, key: u64, amount: Count) {
   claim if (old self).is_top_overfilled() { @is_top_overfilled() }
 
   carries = @layer.add(key, amount)
+
+  // The layer above has room, since it gets no more than this one did.
+  proof layers.carries_no_more_than_it_gets(@layer)
   if edit @above is some(above) {
     for at, carry in carries {
       invariant above.events() == old @layer.carries + carries[..at].filter(done => done.amount > 0)
       invariant if (old self).is_top_overfilled() { above.is_top_overfilled() }
 
+      prove if carry.amount > 0 { above.layer.total + carry.amount <= @layer.carried }
+
+      // allow(may-not-terminate): each call goes up a layer, and there are at most `max_layers`.
       if carry.amount > 0 { above.count(carry.key, carry.amount) }
     }
   }
@@ -117,8 +125,9 @@ pub fn Braid.has_overflowed(self) -> Bool {
 }
 
 // The memory that the counters take, which never changes.
-pub fn Braid.size_in_bytes(self) -> Int {
-  @layer.cells.size_in_bytes() + if @above is some(above) { above.size_in_bytes() } else { 0 }
+pub fn Braid.size_in_bytes(self) -> Size {
+  upper_bytes = if @above is some(above) { above.size_in_bytes() } else { 0 }
+  Size.of(@layer.cells.size_in_bytes() + upper_bytes) else panic("the layers are all in memory")
 }
 
 // A list with a key missing can make bounds creep by 1 in each round, so decoding stops somewhere.

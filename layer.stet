@@ -181,6 +181,7 @@ pub fn Layer.counters_that_may_have_carried(self) -> List<u64> {
 
 // Returns bounds on all that was added to each counter, given bounds on each suspect's carries.
 pub fn Layer.sums(self, suspects: [u64], carries: [Bounds]) -> List<Bounds> {
+  proved require every suspect in suspects { suspect < @cells.size }
   proved require is_complete(suspects, @carries) and are_true(carries, suspects, @carries)
   claim result.size == @wiring.size() and @wiring.has_sums(@events, result)
 
@@ -222,6 +223,7 @@ inline fn carry_worth(cells: Cells) -> Int { 1 << (cells.width - 1) }
 // Adds to one counter, and returns its carry.
 inline fn bump(edit cells: Cells, counter: u32, amount: Count) -> Event {
   require counter < cells.size
+  proved require cells.values()[counter] + amount <= Int.max_value()
   spec before = (old cells).values()
   claim cells.size == old cells.size and cells.width == old cells.width
   claim cells.values()
@@ -248,4 +250,12 @@ proof fn counts_with_carries(earlier: [Event], three: [Event; 3], counter: Int) 
       + (if three[0].key == counter { three[0].amount } else { 0 })
       + (if three[1].key == counter { three[1].amount } else { 0 })
       + (if three[2].key == counter { three[2].amount } else { 0 })
+}
+
+pub proof fn carries_no_more_than_it_gets(layer: Layer) {
+  claim layer.carried <= layer.total
+
+  prove layer.cells.values().sum() >= 0
+  prove carry_worth(layer.cells) >= 4
+  prove carry_worth(layer.cells) * layer.carried >= 4 * layer.carried
 }

@@ -17,11 +17,17 @@ const most_layers = 4
 // Returns the smallest layers that can't overflow within `events`, and have enough counters to give
 // exact counts for `keys` keys nearly every time.
 pub fn shapes_for(keys: KeyCount, events: Count) -> List<LayerShape> {
+  claim 1 <= result.size <= most_layers
+
   cheapest(keys, events, most_layers) else panic("two of the widest layers can hold any Count")
 }
 
 // Returns none if that many layers can't hold the keys and events.
-fn cheapest(keys: Int, events: Count, layers: Int) -> List<LayerShape>? {
+fn cheapest(keys: Size, events: Count, layers: Int) -> List<LayerShape>? {
+  require layers >= 1
+  decreases layers
+  claim if result is some(shapes) { 1 <= shapes.size <= layers }
+
   counters = try CounterCount.of(counters_for(keys))
   var choices = List<List<LayerShape>>()
   for bits in 3..=56 {
@@ -34,14 +40,22 @@ fn cheapest(keys: Int, events: Count, layers: Int) -> List<LayerShape>? {
     if layers == 1 { continue }
 
     carries = Int((i128(events) * 3) / (1 << (bits - 1)))
+
+    // allow(deep-input): each call has one layer fewer, and starts from `most_layers`.
     if cheapest(min(counters, carries), carries, layers - 1) is some(above) {
       choices.push([shape] + above)
     }
   }
 
-  choices.min_by(shapes => shapes.sum(shape => shape.counters * shape.bits))
+  choices.min_by(shapes => bits_in(shapes))
+}
+
+fn bits_in(shapes: [LayerShape]) -> i128 {
+  var bits = i128(0)
+  for shape in shapes { bits += shape.counters * shape.bits }
+  bits
 }
 
 // Decoding needs 1.222 counters for each key. In a small layer, the spare ones keep the chance that
 // two keys share all three counters near 1 in 1,000.
-fn counters_for(keys: Int) -> Int { keys + keys / 4 + 1000 }
+fn counters_for(keys: Size) -> Int { keys + keys / 4 + 1000 }

@@ -1,5 +1,3 @@
-fn bits_in(shapes: [LayerShape]) -> Int { shapes.sum(shape => shape.counters * shape.bits) }
-
 test "a million keys with ten events each take under 12 bits a key" {
   expect bits_in(shapes_for(1_000_000, 10_000_000)) < 12_000_000
 }

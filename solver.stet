@@ -199,10 +199,15 @@ inline fn least_excess(slacks: [Slack], counters: [u32; 3]) -> i128 {
 // Tells a key's counters how far its bounds have moved.
 inline fn shift(edit slacks: [Slack], counters: [u32; 3], lower_change: Int, upper_change: Int) {
   proved require are_in_order(counters, slacks.size)
+  proved require 0 <= lower_change <= least_room(slacks, counters)
   claim is_shifted(old slacks, slacks, counters, lower_change, upper_change)
 
-  for counter in counters {
-    slacks[counter].room -= lower_change
-    slacks[counter].excess += upper_change
-  }
+  slacks[counters[0]].shift(lower_change, upper_change)
+  slacks[counters[1]].shift(lower_change, upper_change)
+  slacks[counters[2]].shift(lower_change, upper_change)
+}
+
+inline fn Slack.shift(edit self, lower_change: Int, upper_change: Int) {
+  @room -= lower_change
+  @excess += upper_change
 }
