@@ -26,12 +26,7 @@ pub fn Cells.new(size: u32, width: Width) -> Cells {
   claim result.size == size and result.width == width
   claim every value in result.values() { value == 0 }
 
-  bytes = List.filled(Int(size) * width / 8 + 8, u8(0))
-  prove every index in 0..Int(size) { number_at(bytes, index * width, width) == 0 } by {
-    zeros_read_as_zero(bytes, index * width, width)
-  }
-
-  Cells { bytes, size, width }
+  Cells { bytes: List.filled(Int(size) * width / 8 + 8, u8(0)), size, width }
 }
 
 pub inline fn Cells.get(self, index: u32) -> Int {

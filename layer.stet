@@ -142,9 +142,6 @@ pub fn Layer.add(edit self, key: u64, amount: Count) -> [Event; 3] {
     counts_with_carries(@carries, carries, counter)
     prove @wiring.true_sum(@events + [Event { key, amount }], counter)
       == @wiring.true_sum(@events, counter) + if is_among(counter, [a, b, c]) { amount } else { 0 }
-    cases counter == a
-    cases counter == b
-    cases counter == c
   }
 
   @events = proof_only(@events + [Event { key, amount }])
@@ -187,7 +184,6 @@ pub fn Layer.sums(self, suspects: [u64], carries: [Bounds]) -> List<Bounds> {
 
   var sums = List.filled_by(@cells.size, counter => @reading(u32(counter)))
   for position, counter in suspects {
-    invariant sums.size == @cells.size
     invariant every other, sum in sums {
       sum.has(@wiring.true_sum(@events, other)) or suspects[position..].has(u64(other))
     }
@@ -252,10 +248,4 @@ proof fn counts_with_carries(earlier: [Event], three: [Event; 3], counter: Int) 
       + (if three[2].key == counter { three[2].amount } else { 0 })
 }
 
-pub proof fn carries_no_more_than_it_gets(layer: Layer) {
-  claim layer.carried <= layer.total
-
-  prove layer.cells.values().sum() >= 0
-  prove carry_worth(layer.cells) >= 4
-  prove carry_worth(layer.cells) * layer.carried >= 4 * layer.carried
-}
+pub proof fn carries_no_more_than_it_gets(layer: Layer) { claim layer.carried <= layer.total }

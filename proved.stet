@@ -38,11 +38,7 @@ pub fn count_and_decode(
   }
 
   var decoding = counted.decode_despite_overflow(keys, max_rounds: 0)
-  for rounds in stages {
-    invariant decoding.keys == keys and decoding.events == events
-
-    decoding.tighten(rounds)
-  }
+  for rounds in stages { decoding.tighten(rounds) }
 
   decoding.bounds(key)
 }

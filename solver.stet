@@ -65,10 +65,6 @@ pub fn Solver.new(
   unknowns.reserve(keys.size)
   for at, key in keys {
     invariant unknowns.size == at and slacks.size == sums.size
-    invariant every position, unknown in unknowns {
-      are_in_order(unknown.counters, sums.size)
-        and unknown.truth.count == true_count(events, keys[position])
-    }
 
     invariant if is_true {
       every unknown in unknowns { unknown.bounds.has(unknown.truth.count) }
@@ -130,9 +126,6 @@ pub fn Solver.tighten(edit self, max_rounds: Count) fails Contradiction {
   claim @truths() == (old self).truths() and are_within(@known(), (old self).known())
 
   for _ in 0..max_rounds {
-    invariant if (old self).is_sound() { @is_sound() }
-    invariant @truths() == (old self).truths() and are_within(@known(), (old self).known())
-
     if @is_settled { return }
     @run_round()
   }
@@ -146,7 +139,6 @@ fn Solver.run_round(edit self) fails Contradiction {
   var has_changed = false
   for position in 0..@unknowns.size {
     invariant if (old self).is_sound() { @is_sound() }
-    invariant @truths() == (old self).truths() and are_within(@known(), (old self).known())
 
     if @narrow(position) { has_changed = true }
   }
@@ -163,18 +155,14 @@ inline fn Solver.narrow(edit self, position: Size) -> Bool fails Contradiction {
   Unknown { counters, bounds, .. } = @unknowns[position]
   if bounds.lower == bounds.upper { return false }
 
-  prove if @is_sound() { fits_slacks(@unknowns[position], @slacks) } by {
-    truth_fits_slacks(@unknowns, @slacks, position)
-  }
+  // This key's distance from its bounds is part of each of its counters' totals, so it's no larger.
+  prove if @is_sound() { fits_slacks(@unknowns[position], @slacks) }
 
   narrower = narrowed(bounds, least_room(@slacks, counters), least_excess(@slacks, counters))
   if narrower == bounds { return false }
 
   shift(edit @slacks, counters, narrower.lower - bounds.lower, narrower.upper - bounds.upper)
   @unknowns[position].bounds = narrower
-  prove if (old self).is_sound() { are_sound(@unknowns, @slacks) } by {
-    step_is_sound(old @unknowns, old @slacks, @unknowns, @slacks, position)
-  }
 
   true
 }

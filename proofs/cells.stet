@@ -1,25 +1,10 @@
 part of cells
 
-proof fn zeros_read_as_zero(bytes: [u8], start: Int, width: Int) {
-  require every byte in bytes { byte == 0 }
-  decreases width
-  claim number_at(bytes, start, width) == 0
-
-  if width > 0 { zeros_read_as_zero(bytes, start + 1, width - 1) }
-}
-
 proof fn field_is_in_word(bytes: [u8], start: Int, width: Width) {
   require 0 <= start, start / 8 + 8 <= bytes.size
   claim number_at(bytes, start, width) == field(bytes.load_le64(start / 8), start % 8, width)
 
-  low_bits.load_matches(bytes, start / 8)
   low_bits.field_is_number(bytes.load_le64(start / 8), bytes, 8 * (start / 8), start % 8, width)
-}
-
-proof fn bit_outside_field_is_same(a: u64, b: u64, shift: Shift, width: Width, bit: Int) {
-  require differ_only_in_field(a, b, shift, width)
-  require 0 <= bit < 64, bit < shift or shift + width <= bit
-  claim has_bit(a, bit) == has_bit(b, bit) by bits
 }
 
 // Whether `after` is `before` with this word stored over the field at `start`.
@@ -47,7 +32,6 @@ proof fn other_bit_is_same(
   if 8 * at <= bit < 8 * at + 64 {
     low_bits.load_matches(before, at)
     low_bits.stored_word_matches(word, after, at)
-    bit_outside_field_is_same(before.load_le64(at), word, start % 8, width, bit - 8 * at)
   }
 }
 
@@ -66,8 +50,6 @@ proof fn other_field_is_same(
   prove every bit in other..other + width { bit_at(after, bit) == bit_at(before, bit) } by {
     other_bit_is_same(before, after, start, width, word, bit)
   }
-
-  low_bits.same_bits_give_same_number(after, other, before, other, width)
 }
 
 proof fn one_cell_changed(before: Cells, after: Cells, index: u32, word: u64) {

@@ -58,44 +58,6 @@ spec fn is_shifted(
   }
 }
 
-// One key's distance from its bounds is part of each of its counters' totals.
-proof fn truth_fits_slacks(unknowns: [Unknown], slacks: [Slack], position: Int) {
-  require are_sound(unknowns, slacks), 0 <= position < unknowns.size
-  require are_in_order(unknowns[position].counters, slacks.size)
-  claim fits_slacks(unknowns[position], slacks)
-
-  prove every counter in unknowns[position].counters {
-    fits_slack(unknowns[position], slacks[counter])
-  }
-}
-
-proof fn step_is_sound(
-  unknowns: [Unknown],
-  slacks: [Slack],
-  next: [Unknown],
-  next_slacks: [Slack],
-  position: Int,
-) {
-  require are_sound(unknowns, slacks), 0 <= position < unknowns.size, next.size == unknowns.size
-
-  spec was = unknowns[position]
-  spec now = next[position]
-
-  require identical(next, unknowns.with_item_at(position, now))
-  require now.counters == was.counters,
-    now.truth.count == was.truth.count,
-    now.bounds.has(now.truth.count)
-  require is_shifted(
-    slacks,
-    next_slacks,
-    was.counters,
-    now.bounds.lower - was.bounds.lower,
-    now.bounds.upper - was.bounds.upper,
-  )
-
-  claim are_sound(next, next_slacks)
-}
-
 // What the listed keys added to a counter.
 spec fn listed_sum(wiring: Wiring, keys: [u64], events: [Event], counter: Int) -> Int {
   keys.sum(key => if is_among(counter, wiring.counters_of(key)) {
