@@ -184,3 +184,28 @@ test "a braid never overflows within the total that it's sized for" (
 
 expect key_of("") == 0xef46_db37_51d8_e999
 expect key_of("a") == 0xd24e_c4f1_a98c_6e5b
+
+test "another seed separates keys that shared all their counters" {
+  outcomes = List.filled_by(40, seed => {
+    var braid = Braid.new([LayerShape { counters: 6, bits: 8 }], u64(seed))
+    braid.add(1, 2)
+    braid.add(2, 3)
+    "{braid.decode([1, 2]).all_bounds()}"
+  })
+
+  expect Set.of(outcomes) == Set.of(["[2, 3]", "[0 to 5, 0 to 5]"])
+}
+
+test "a decoding isn't changed by later counting" {
+  var braid = Braid.new(roomy)
+  braid.add(1, 100)
+  var earlier = braid.decode([1], max_rounds: 0)
+  braid.add(1, 100)
+  earlier.tighten()
+  expect earlier.bounds(1) == exactly(100) and braid.decode([1]).bounds(1) == exactly(200)
+}
+
+expect "{DecodeError.overflowed}" == "the braid's top layer overflowed"
+expect "{DecodeError.repeated_key(7)}" == "the key 7 is listed twice"
+expect "{DecodeError.missing_keys}" == "a key that was counted isn't in the list"
+expect "{TotalTooLarge {}}" == "a braid can't count more than 2^63 - 1 in all"

@@ -106,3 +106,10 @@ test "bounds that would cross are a contradiction" {
   expect solver.tighten(1000) fails Contradiction {}
   expect not solver.is_settled
 }
+
+test "bounds that creep toward a distant contradiction stop at the round limit, unsettled" {
+  sums = [1 << 50, 1 << 50, (1 << 50) + 1].map(sum => Bounds { lower: sum, upper: sum })
+  var solver = start(wiring_for(3, 0), sums, [0, 1])
+  solver.tighten(1000)
+  expect not solver.is_settled
+}
