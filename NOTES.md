@@ -11,3 +11,11 @@
 4. If the top layer overflows, I'm told, and I can't get counts out without knowing it.
 5. A complete key list is never refused as incomplete.
 6. A call that's refused counts nothing.
+
+## Other rules
+- A key that's listed twice is refused, and not merged, since it may be two names with one hash.
+- Decoding leaves the braid as it was, and later counting doesn't change a decoding that has begun.
+- `max_rounds` counts rounds of the bottom layer. The layers above are always decoded in full first.
+- Reaching `max_rounds` isn't a failure: the bounds are true, and `is_settled()` is false.
+- A layer's number of counters is rounded up to a multiple of three, and is at most 2^32 - 1. `sized_for` takes at most three billion keys.
+- An amount may be 0, and is never negative.

@@ -1,2 +1,78 @@
 # braid
-Counts events for many keys in a few shared layers of tiny counters, and recovers the totals afterward. SPEC.md describes it.
+Counts events for many keys in a few shared layers of tiny counters, and recovers each key's total afterward. It stores no keys, so a million of them with ten million events take 1.5 MB. Use it where counting has to be quick and small, and where you'll have time and a list of the keys later. It's the counter braid of Lu, Montanari, Prabhakar, Dharmapurikar and Kabbani (2008).
+
+Add it to a project with `stet add PATH/TO/THIS/FOLDER local/braid`.
+
+```stet
+import local/braid { Braid, key_of }
+
+fn main() {
+  var views = Braid.sized_for(keys: 1000, total: 1_000_000)
+  views.add(key_of("/home"))
+  views.add(key_of("/home"))
+  views.add(key_of("/news"), 500)
+
+  // Later, list every page that was counted. It's fine to list others too.
+  pages = ["/home", "/news", "/about"]
+  decoding = views.decode(pages.map(page => key_of(page)))
+  for position, bounds in decoding.all_bounds() { Console.print("{pages[position]} {bounds}") }
+}
+```
+```text
+/home 2
+/news 500
+/about 0
+```
+
+Each key gets a `Bounds`, with a `lower` and an `upper`. If they meet, `exact()` returns the count, and otherwise it returns none and the bounds print as `80 to 107`. demo/main.stet shows both, and an overflow.
+
+**The list has to be complete.** If a key that was counted is missing, decoding usually fails with `:missing_keys`. But that can go unnoticed, and then other keys' bounds may be wrong, even where they meet.
+
+## Calls
+A key is a `u64`. Use a number as it is, and `key_of(name)` for text or bytes.
+
+| Call | What it does |
+|-|-|
+| `Braid.sized_for(keys, total, seed = 0)` | Chooses layers for a list of up to `keys` keys, and amounts that add up to at most `total`, however they're spread. |
+| `Braid.new(shapes, seed = 0)` | Uses 1 to 8 layers of your own, bottom first, such as `LayerShape { counters: 9000, bits: 8 }`. A counter has 3 to 56 bits. |
+| `add(key, amount = 1)` | Counts an event. It fails only if the total would pass 2^63 - 1. |
+| `total()`, `size_in_bytes()` | The sum of the amounts, and the memory that the counters take. |
+| `has_overflowed()` | Whether a counter in the top layer has ever passed its largest value. Counting goes on after that. |
+| `decode(keys, max_rounds = 1000)` | Returns a `Decoding`, or fails with `:overflowed`, `:repeated_key(key)` or `:missing_keys`. |
+| `decode_despite_overflow(keys, max_rounds = 1000)` | The same, but accepts an overflow. The bounds are still true, and `decoding.has_overflowed` is set. |
+| `decoding.bounds(key)` | One key's bounds, or none if it wasn't listed. |
+| `decoding.all_bounds()` | Every key's bounds, in the list's order. |
+| `decoding.tighten(max_rounds = 1000)` | Decodes further, if `decoding.is_settled()` is still false. |
+
+## How it works
+Each key adds to three counters of the bottom layer, which it shares with other keys. A counter that fills carries to three counters of the next layer, as if it were a key there. The decoder starts at the top. A key has at most what a counter holds less its neighbors' lower bounds, and at least what it holds less their upper bounds. Repeating that recovers the carries of the layer below, and in the end the counts.
+
+Exact counts take a little over 1.22 counters for each key in the bottom layer, and in each other layer for each counter below it that's at least half full. With fewer, the bounds stay true but many don't meet. Even with enough, two keys may share all three counters. That leaves two intervals in about 1 in 1,000 braids of a few thousand keys, and fewer large ones. Someone who knows the seed can choose such keys, so pass a random one if the keys come from outside.
+
+## Speed
+bench/main.stet measured these on one core of a shared server, with ten or more events for each key. Decoding takes about 100 bytes a key while it runs.
+
+| Keys | Counters | `add` | A Map's `increment` | `decode` |
+|-:|-:|-:|-:|-:|
+| 10,000 | 31 KB | 11 ns | 8 ns | 2 ms |
+| 1,000,000 | 1.5 MB | 15 ns | 45 ns | 0.4 s |
+| 10,000,000 | 15 MB | 25 ns | 110 ns | 6 s |
+
+## What's proved
+These hold for any layers, seed and events, from the packed bits up. The claims are in braid.stet and bounds.stet, and proved.stet states the first over a whole run.
+- Given a complete list with no repeats, every key's true count lies within its bounds, after any number of rounds, and even after an overflow. So a count that's called exact is the true one.
+- Such a list is never refused, except by `decode` after an overflow.
+- Decoding further never widens a key's bounds, even if the list is incomplete.
+- `exact()` returns a count exactly when the bounds meet.
+- `has_overflowed()` is true, and `decode` fails with `:overflowed`, exactly when a top counter has been given more than its bits can hold. Later counting never undoes that.
+- `add` counts the event once, or fails and changes nothing.
+- No index is out of range, and no sum of counts overflows.
+
+## What's only tested
+The proofs say that the bounds are true, and not that they're narrow. These are tested:
+- The decoder of one layer settles on the same bounds as a plain version of the paper's.
+- A braid from `sized_for` doesn't overflow within its total, and recovers every count, for even and skewed counts and for a million keys.
+- A braid has the layers that were asked for, and takes the memory that they need.
+- The hash spreads keys evenly, and a missing key is noticed where the others can't explain the counters.
+
+The number of layers, and the ranges of a shape and an amount, are checked at run time, and a call that breaks them panics.
