@@ -66,7 +66,7 @@ These hold for any layers, seed and events, from the packed bits up. The claims 
 - `exact()` returns a count exactly when the bounds meet.
 - `has_overflowed()` is true, and `decode` fails with `:overflowed`, exactly when a top counter has been given more than its bits can hold. Later counting never undoes that.
 - `add` counts the event once, or fails and changes nothing.
-- No index is out of range, and no sum of counts overflows.
+- No index is out of range, and no 64-bit sum overflows.
 
 ## What's only tested
 The proofs say that the bounds are true, and not that they're narrow. These are tested:
@@ -75,4 +75,4 @@ The proofs say that the bounds are true, and not that they're narrow. These are 
 - A braid has the layers that were asked for, and takes the memory that they need.
 - The hash spreads keys evenly, and a missing key is noticed where the others can't explain the counters.
 
-The number of layers, and the ranges of a shape and an amount, are checked at run time, and a call that breaks them panics.
+The number of layers, and the ranges of a shape and an amount, are checked at run time, and a call that breaks them panics. The decoder's 128-bit sum of a counter's upper bounds is checked at run time too, though no list that fits in memory could fill it.
