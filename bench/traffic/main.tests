@@ -1,0 +1,8 @@
+import system { FakeLog, FakeStdout }
+
+test "a small run recovers every count" {
+  unit = each(Unit.all)
+  var stdout = FakeStdout.new()
+  with Console = edit stdout, Log = FakeLog.new() { meter(unit, 2000, 30_000) }
+  expect stdout.out.starts_with("{unit}: 2000 exact counts")
+}
