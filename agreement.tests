@@ -1,0 +1,97 @@
+// Compares the package with the plain braid, through public calls alone.
+
+import random
+import ./braid { Braid, DecodeError, Event, LayerShape }
+import ./plain { PlainBraid, PlainError }
+
+// Both kinds of braid, which get the same events.
+type Twins { fast: Braid, plain: PlainBraid }
+
+fn Twins.new(shapes: [LayerShape], seed: u64) -> Twins {
+  Twins { fast: Braid.new(shapes, seed), plain: PlainBraid.new(shapes, seed) }
+}
+
+fn Twins.add(edit self, key: u64, amount: Int) {
+  if @plain.total().checked_add(amount) is none {
+    expect @fast.add(key, amount) fails
+  } else {
+    @fast.add(key, amount)
+    @plain.add(key, amount)
+  }
+
+  expect @fast.total() == @plain.total() and @fast.has_overflowed() == @plain.has_overflowed()
+}
+
+// Bounds can creep for very many rounds if a key is missing.
+const most_rounds = 40
+
+fn Twins.expect_same_decoding(self, keys: [u64]) {
+  var plain = @plain.start_decoding(keys) catch e {
+    match e {
+      :repeated_key(key) =>
+        expect @fast.decode_despite_overflow(keys, 0) fails :repeated_key(found) and found == key
+      :missing_keys => expect @fast.decode_despite_overflow(keys, 0) fails :missing_keys
+    }
+
+    return
+  }
+
+  var fast = @fast.decode_despite_overflow(keys, max_rounds: 0)
+  for _ in 0..most_rounds {
+    expect fast.all_bounds() == plain.bounds and fast.is_settled() == plain.is_settled
+    if plain.is_settled { break }
+
+    plain.run_round() catch _ {
+      expect fast.tighten(1) fails :missing_keys
+      expect fast.all_bounds() == plain.bounds and not fast.is_settled()
+      expect @fast.decode_despite_overflow(keys) fails :missing_keys
+      return
+    }
+
+    fast.tighten(1)
+  }
+
+  at_once = @fast.decode_despite_overflow(keys, most_rounds)
+  for position, key in keys { expect at_once.bounds(key) == plain.bounds[position] }
+}
+
+type FewCounters = Int where 1 <= it <= 40
+type Shapes = List<(FewCounters, braid.Bits)> where 1 <= it.size <= 4
+type Key = u64 where it < 12
+
+test "tiny braids agree, whether the list is complete, short of keys or has repeats" (
+  shapes: Shapes,
+  events: List<(Key, braid.Count)>,
+  listed: List<Key>,
+  seed: u64,
+) {
+  widest = each(4, 56)
+  var twins = Twins.new(
+    shapes.map(((counters, bits)) => LayerShape { counters, bits: min(bits, widest) }),
+    seed,
+  )
+
+  for (key, amount) in events { twins.add(key, amount) }
+  twins.expect_same_decoding(List.filled_by(12, key => u64(key)))
+  twins.expect_same_decoding(listed.map(key => u64(key)))
+  twins.expect_same_decoding(Set.of(listed).map(key => u64(key)))
+}
+
+// The early keys get most of the events, and each amount is below `limit`.
+fn Twins.add_skewed(edit self, keys: [u64], events: Int, limit: Int, edit rng: random.Rng) {
+  for _ in 0..events {
+    @add(keys[rng.below(min(2 << rng.below(12), keys.size))], rng.below(limit))
+  }
+}
+
+test "braids of many keys agree, with sums on both sides of 32 bits, crowded or not" {
+  limit = each(3, 1500, 1 << 28, 1 << 50)
+  counters = each(600, 1200)
+  bits = min(limit.bit_width() + 3, 56)
+  var twins = Twins.new([LayerShape { counters, bits }, LayerShape { counters: 900, bits: 20 }], 7)
+  var rng = random.new(limit)
+  keys = List.filled_by(800, _ => rng.next())
+  twins.add_skewed(keys, 4000, limit, edit rng)
+  twins.expect_same_decoding(keys)
+  twins.expect_same_decoding(keys[..keys.size - 5])
+}
