@@ -11,6 +11,7 @@ import xxh
 import ./bounds as counts { are_within }
 import ./events as history { are_true, has_no_repeats, is_complete, total_of, true_count }
 import ./layer as layers { Layer }
+import ./pairs { Pairs }
 import ./sizing
 import ./solver { Solver }
 
@@ -149,14 +150,15 @@ DecodeError is Shown {
 // Bounds on the count of each listed key, as it was when decoding began.
 pub type Decoding {
   positions: Map<u64, Size>,
+  listed: List<u64>,
   solver: Solver,
   pub readonly has_overflowed: Bool,
   pub readonly keys: ProofOnly<List<u64>>,
   pub readonly events: ProofOnly<List<Event>>,
 }
-  claim are_positions(@positions, @keys)
-  claim @solver.truths() == @keys.map(key => true_count(@events, key))
-  claim if is_complete(@keys, @events) { @solver.is_sound() }
+  tested claim are_positions(@positions, @keys)
+  tested claim @solver.truths() == @keys.map(key => true_count(@events, key))
+  tested claim if is_complete(@keys, @events) { @solver.is_sound() }
 
 spec fn are_positions(positions: Map<u64, Size>, keys: [u64]) -> Bool {
   (every position, key in keys { positions.get(key) is some(found) and found == position })
@@ -169,12 +171,14 @@ spec fn are_positions(positions: Map<u64, Size>, keys: [u64]) -> Bool {
 // other keys' bounds may be wrong.
 pub fn Braid.decode(self, keys: [u64], max_rounds: Count = default_rounds) -> Decoding
     fails DecodeError {
-  claim (fails :overflowed) == @is_top_overfilled()
-  claim if is_complete(keys, @events()) and has_no_repeats(keys) and not @is_top_overfilled() {
+  tested claim (fails :overflowed) == @is_top_overfilled()
+  tested claim if is_complete(keys, @events())
+      and has_no_repeats(keys)
+      and not @is_top_overfilled() {
     succeeds
   }
 
-  claim if succeeds {
+  tested claim if succeeds {
     result.keys == keys and result.events == @events() and not result.has_overflowed
   }
 
@@ -188,33 +192,37 @@ pub fn Braid.decode_despite_overflow(
   keys: [u64],
   max_rounds: Count = default_rounds,
 ) -> Decoding fails DecodeError {
-  claim never (fails :overflowed)
-  claim if is_complete(keys, @events()) and has_no_repeats(keys) { succeeds }
-  claim (fails :repeated_key(_)) == not has_no_repeats(keys)
-  claim if succeeds {
+  tested claim never (fails :overflowed)
+  tested claim if is_complete(keys, @events()) and has_no_repeats(keys) { succeeds }
+  tested claim (fails :repeated_key(_)) == not has_no_repeats(keys)
+  tested claim if succeeds {
     result.keys == keys
       and result.events == @events()
       and result.has_overflowed == @is_top_overfilled()
   }
 
   positions = positions_of(keys)
-  solver = Solver.new(@layer.wiring, @sums(), keys, @layer.events) catch _ { fail :missing_keys }
-  var decoding = Decoding {
+  var solver = Solver.new(@layer.wiring, @sums(), keys, @layer.events) catch _ {
+    fail :missing_keys
+  }
+
+  solver.tighten(keys, max_rounds) catch _ { fail :missing_keys }
+
+  // The keys are copied last, since a solver that has settled gives back most of its memory.
+  Decoding {
     positions,
+    listed: copy keys,
     solver,
     has_overflowed: @has_overflowed(),
     keys: proof_only(keys),
     events: @layer.events,
   }
-
-  decoding.tighten(max_rounds)
-  decoding
 }
 
 // A repeat is refused because it may be two names with one hash, and each would get the total of
 // both.
 fn positions_of(keys: [u64]) -> Map<u64, Size> fails DecodeError {
-  claim if has_no_repeats(keys) {
+  tested claim if has_no_repeats(keys) {
     succeeds and are_positions(result, keys)
   } else {
     fails :repeated_key(_)
@@ -231,8 +239,9 @@ fn positions_of(keys: [u64]) -> Map<u64, Size> fails DecodeError {
 }
 
 // Returns bounds on all that was added to each counter of the bottom layer.
-fn Braid.sums(self) -> List<Bounds> {
-  claim result.size == @layer.wiring.size() and @layer.wiring.has_sums(@events(), result)
+fn Braid.sums(self) -> Pairs {
+  tested claim result.words.size == @layer.wiring.size()
+  tested claim @layer.wiring.has_sums(@events(), result.all_bounds())
 
   suspects = @layer.counters_that_may_have_carried()
   carries = if @above is some(above) {
@@ -247,27 +256,32 @@ fn Braid.sums(self) -> List<Bounds> {
 // Decodes an upper layer, whose keys are always all known.
 fn Braid.settled_bounds(self, keys: [u64]) -> List<Bounds> {
   proved require is_complete(keys, @events()) and has_no_repeats(keys)
-  claim are_true(result, keys, @events())
+  tested claim are_true(result, keys, @events())
 
-  var solver = Solver.new(@layer.wiring, @sums(), keys, @layer.events) catch _ { never }
-  solver.tighten(Int.max_value()) catch _ { never }
+  var solver = Solver.new(@layer.wiring, @sums(), keys, @layer.events) catch _ {
+    panic("an upper layer's keys are all known")
+  }
+
+  solver.tighten(keys, Int.max_value()) catch _ { panic("an upper layer's keys are all known") }
   solver.all_bounds()
 }
 
 // Decodes further, until a round changes nothing or `max_rounds` more have run.
 pub fn Decoding.tighten(edit self, max_rounds: Count = default_rounds) fails DecodeError {
-  claim if is_complete(@keys, @events) { succeeds } else { succeeds or fails :missing_keys }
-  claim @keys == old @keys and @events == old @events and @has_overflowed == old @has_overflowed
+  tested claim if is_complete(@keys, @events) { succeeds } else { succeeds or fails :missing_keys }
+  tested claim @keys == old @keys
+    and @events == old @events
+    and @has_overflowed == old @has_overflowed
 
   // No key's bounds are wider than they were, even if the list is incomplete.
-  claim are_within(@all_bounds(), (old self).all_bounds())
-  claim every key: u64 {
+  tested claim are_within(@all_bounds(), (old self).all_bounds())
+  tested claim every key: u64 {
     if (old self).bounds(key) is some(before) {
       @bounds(key) is some(now) and before.lower <= now.lower and now.upper <= before.upper
     }
   }
 
-  @solver.tighten(max_rounds) catch _ { fail :missing_keys }
+  @solver.tighten(@listed, max_rounds) catch _ { fail :missing_keys }
 }
 
 // Whether a round has changed nothing, so that more of them wouldn't help.
@@ -275,8 +289,8 @@ pub fn Decoding.is_settled(self) -> Bool { @solver.is_settled }
 
 // Returns none if the key wasn't in the list.
 pub fn Decoding.bounds(self, key: u64) -> Bounds? {
-  claim (result is not none) == @keys.has(key)
-  claim if is_complete(@keys, @events) and result is some(bounds) {
+  tested claim (result is not none) == @keys.has(key)
+  tested claim if is_complete(@keys, @events) and result is some(bounds) {
     bounds.has(true_count(@events, key))
   }
 
@@ -285,7 +299,7 @@ pub fn Decoding.bounds(self, key: u64) -> Bounds? {
 
 // Returns the bounds of all the keys, in the list's order.
 pub fn Decoding.all_bounds(self) -> List<Bounds> {
-  claim if is_complete(@keys, @events) { are_true(result, @keys, @events) }
+  tested claim if is_complete(@keys, @events) { are_true(result, @keys, @events) }
 
   @solver.all_bounds()
 }

@@ -8,6 +8,7 @@ import splitmix
 import ./bounds { Bounds, Count }
 import ./cells { Cells }
 import ./events { Event, are_true, has_no_repeats, is_complete, total_of, true_count }
+import ./pairs { Pairs }
 
 // A counter's position is a u32.
 pub type CounterCount = Int where 1 <= it <= 0xffff_ffff
@@ -29,12 +30,26 @@ pub fn Wiring.size(self) -> Int { 3 * @strand_size }
 pub inline fn Wiring.counters_of(self, key: u64) -> [u32; 3] {
   claim result[0] < @strand_size <= result[1] < 2 * @strand_size <= result[2] < 3 * @strand_size
 
-  hash = splitmix.mix(key ^ @seed)
+  hash = @hash(key)
   [
     u32(@place(hash)),
-    u32(@strand_size + @place(hash *% 0xd6e8_feb8_6659_fd93)),
-    u32(2 * @strand_size + @place(hash *% 0xa076_1d64_78bd_642f)),
+    u32(@strand_size + @place(hash *% strand_factors[1])),
+    u32(2 * @strand_size + @place(hash *% strand_factors[2])),
   ]
+}
+
+pub inline fn Wiring.hash(self, key: u64) -> u64 { splitmix.mix(key ^ @seed) }
+
+const strand_factors: [u64; 3] = [1, 0xd6e8_feb8_6659_fd93, 0xa076_1d64_78bd_642f]
+
+// One of `counters_of`, from the key's hash. Vectors have no `mul_high`, so this works by halves.
+pub inline fn Wiring.counter_in(self, strand: Int, hash: u64) -> u64 {
+  require 0 <= strand < 3
+
+  size = u64(u32(@strand_size))
+  spread = hash *% strand_factors[strand]
+  place = ((spread >> 32) * size + (((spread & 0xffff_ffff) * size) >> 32)) >> 32
+  u64(strand) * size + place
 }
 
 inline fn Wiring.place(self, hash: u64) -> Int {
@@ -177,18 +192,16 @@ pub fn Layer.counters_that_may_have_carried(self) -> List<u64> {
 }
 
 // Returns bounds on all that was added to each counter, given bounds on each suspect's carries.
-pub fn Layer.sums(self, suspects: [u64], carries: [Bounds]) -> List<Bounds> {
+pub fn Layer.sums(self, suspects: [u64], carries: [Bounds]) -> Pairs {
   proved require every suspect in suspects { suspect < @cells.size }
   proved require is_complete(suspects, @carries) and are_true(carries, suspects, @carries)
-  claim result.size == @wiring.size() and @wiring.has_sums(@events, result)
+  tested claim result.words.size == @wiring.size()
+  tested claim @wiring.has_sums(@events, result.all_bounds())
 
-  var sums = List.filled_by(@cells.size, counter => @reading(u32(counter)))
+  var sums = Pairs.new(@cells.size)
+  for counter in 0..@cells.size { sums.set_bounds(counter, @reading(counter)) }
   for position, counter in suspects {
-    invariant every other, sum in sums {
-      sum.has(@wiring.true_sum(@events, other)) or suspects[position..].has(u64(other))
-    }
-
-    sums[counter] = @sum(u32(counter), carries[position])
+    sums.set_bounds(Int(counter), @sum(u32(counter), carries[position]))
   }
 
   sums

@@ -64,3 +64,9 @@ test "the fast path does what add does, and declines exactly when a counter woul
     expect fast.state() == if has_carried { before.state() } else { layer.state() }
   }
 }
+
+test "the form for vectors finds the same counters" (wiring: Wiring, key: u64) {
+  for strand, counter in wiring.counters_of(key) {
+    expect wiring.counter_in(strand, wiring.hash(key)) == counter
+  }
+}

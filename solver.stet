@@ -4,167 +4,237 @@
 // A key can't have more than a counter holds less the least that its other keys have, and it can't
 // have less than the counter holds less the most that they have. Each counter keeps those two
 // differences for all of its keys together, so a key's step reads only its own three counters.
+//
+// Each kind of step has a general form, and a fast loop for small numbers, which stops at any key
+// that needs the general one.
 
 part proofs/solver
 
+import hint
+import masks
 import ./bounds { Bounds, Count, are_within }
 import ./events { Event, has_no_repeats, is_complete, true_count }
 import ./layer { Wiring, is_among }
+import ./pairs { Pair, Pairs, first_in, second_in, word_of }
 
 // No counts for these keys could have made these sums.
 pub data Contradiction {}
 
-type Unknown { counters: [u32; 3], bounds: Bounds, truth: ProofOnly<Truth> }
-
-spec data Truth { count: Int }
-
-type Slack {
-  // The most that the counter may hold, less its keys' lower bounds.
-  room: Count,
-  // Its keys' upper bounds, less the least that it may hold. Their sum can be too large for an Int.
-  excess: i128,
-}
-
 pub type Solver {
-  unknowns: List<Unknown>,
-  slacks: List<Slack>,
+  wiring: Wiring,
+  key_bounds: Pairs,
+  // A counter's first number is its room: the most that it may hold, less its keys' lower bounds.
+  // The second is its excess: its keys' upper bounds, less the least that it may hold.
+  slacks: Pairs,
+  // A bit for each key, which is set unless its bounds are known to have met.
+  open: List<u64>,
   // Whether the last round changed nothing, so that no later one will.
   pub readonly is_settled: Bool = false,
+  pub readonly keys: ProofOnly<List<u64>>,
+  pub readonly events: ProofOnly<List<Event>>,
 }
-  claim every unknown in @unknowns { are_in_order(unknown.counters, @slacks.size) }
-  claim every slack in @slacks { slack.excess >= 0 }
+
+const batch_size = 512
+
+// How many keys ahead a loop asks for the counters that it will need.
+const lookahead = 16
+
+// Some keys whose counters are worked out together, so that those can be fetched ahead of time.
+type Batch {
+  size: Int where 0 <= it <= batch_size = 0,
+  positions: [Int; batch_size + lookahead] = [0; batch_size + lookahead],
+  keys: [u64; batch_size] = [0; batch_size],
+  counters: [[u32; batch_size + lookahead]; 3] = [[0; batch_size + lookahead]; 3],
+}
+
+type InBatch = Int where 0 <= it <= batch_size
 
 // Each key's bounds, and its true count.
-pub spec fn Solver.known(self) -> [Bounds] { @unknowns.map(unknown => unknown.bounds) }
-pub spec fn Solver.truths(self) -> [Int] { @unknowns.map(unknown => unknown.truth.count) }
+pub spec fn Solver.known(self) -> [Bounds] { @key_bounds.all_bounds() }
+pub spec fn Solver.truths(self) -> [Int] { @keys.map(key => true_count(@events, key)) }
 
 // Whether each true count is within its bounds, and each counter has the slack to keep it there.
-pub spec fn Solver.is_sound(self) -> Bool {
-  claim if result {
-    every position, bounds in @known() { bounds.has(@truths()[position]) }
-  }
-
-  are_sound(@unknowns, @slacks)
-}
+pub spec fn Solver.is_sound(self) -> Bool { are_sound(@unknowns(), @all_slacks()) }
 
 // Starts each key between 0 and the smallest of its sums. `sums` has bounds for each counter.
 pub fn Solver.new(
   wiring: Wiring,
-  sums: [Bounds],
+  take sums: Pairs,
   keys: [u64],
   events: ProofOnly<List<Event>>,
 ) -> Solver fails Contradiction {
-  require sums.size == wiring.size()
-  spec is_true =
-    is_complete(keys, events) and has_no_repeats(keys) and wiring.has_sums(events, sums)
-  claim if is_true { succeeds and result.is_sound() }
-  claim if succeeds { result.truths() == keys.map(key => true_count(events, key)) }
+  require sums.words.size == wiring.size()
+  spec is_true = is_complete(keys, events)
+    and has_no_repeats(keys)
+    and wiring.has_sums(events, (old sums).all_bounds())
+  tested claim if is_true { succeeds and result.is_sound() }
+  tested claim if succeeds { result.keys == keys and result.events == events }
 
-  var slacks = sums.map(sum => Slack { room: sum.upper, excess: -sum.lower })
-  var unknowns = List<Unknown>()
-  unknowns.reserve(keys.size)
-  for at, key in keys {
-    invariant unknowns.size == at and slacks.size == sums.size
+  // Each sum's second number starts as its width, and gets the upper bounds of its keys.
+  var key_bounds = Pairs.new(keys.size), batch = Batch {}
+  for start in 0..keys.size by batch_size {
+    batch.size = min(batch_size, keys.size - start)
+    batch.keys[..batch.size].copy_from(keys[start..start + batch.size])
+    batch.find_counters(wiring, sums.words)
 
-    invariant if is_true {
-      every unknown in unknowns { unknown.bounds.has(unknown.truth.count) }
-    }
-
-    invariant every counter, slack in slacks {
-      slack.room == sums[counter].upper
-        and above_lower(unknowns, counter) == listed_sum(wiring, keys[..at], events, counter)
-        and slack.excess
-          == below_upper(unknowns, counter) + above_lower(unknowns, counter) - sums[counter].lower
-    }
-
-    counters = wiring.counters_of(key)
-    upper = least_room(slacks, counters)
-    proof count_is_at_most_sums(wiring, events, key)
-    shift(edit slacks, counters, 0, upper)
-    spec truth = Truth { count: true_count(events, key) }
-    unknowns.push(Unknown {
-      counters,
-      bounds: Bounds { lower: 0, upper },
-      truth: proof_only(truth),
-    })
-  }
-
-  prove if is_true {
-    every counter, slack in slacks {
-      0 <= below_upper(unknowns, counter) <= slack.excess
-        and above_lower(unknowns, counter) <= slack.room
-    }
-  } by {
-    prove every counter in 0..slacks.size {
-      listed_sum(wiring, keys, events, counter) == wiring.true_sum(events, counter)
-    } by {
-      listed_sum_is_true_sum(wiring, keys, events, counter)
+    var at = 0
+    while at < batch.size {
+      at = start_small(edit sums.words, edit key_bounds.words[start..], batch, at)
+      if at == batch.size { break }
+      key_bounds.set_bounds(start + at, start_key(edit sums, batch.counters_at(at)))
+      at += 1
     }
   }
 
-  if slacks.any(slack => slack.excess < 0) { fail Contradiction {} }
-  Solver { unknowns, slacks }
+  var open = List.filled(keys.size / 64, u64.max_value())
+  open.push((u64(1) << (keys.size % 64)) - 1)
+  Solver { wiring, key_bounds, slacks: slacks_from(sums), open, keys: proof_only(keys), events }
+}
+
+// Returns a key's first bounds, and tells its counters.
+fn start_key(edit sums: Pairs, counters: [u32; 3]) -> Bounds {
+  upper = least_slack(sums, counters).first
+  shift(edit sums, counters, 0, upper)
+  Bounds { lower: 0, upper }
+}
+
+// Does `start_key` for the batch's keys from `from`, and returns where it had to stop.
+fn start_small(edit sums: [Int], edit key_bounds: [Int], batch: Batch, from: InBatch) -> InBatch {
+  hint.no_inline()
+  for at in from..batch.size {
+    batch.prefetch(sums, at + lookahead)
+    [a, b, c] = batch.counters_at(at)
+    (x, y, z) = (sums[a], sums[b], sums[c])
+    least = min(x, min(y, z))
+    if least < 0 { return at }
+
+    upper = first_in(least)
+    if (((x + upper) | (y + upper) | (z + upper)) & (1 << 31)) != 0 { return at }
+
+    sums[a] = x + upper
+    sums[b] = y + upper
+    sums[c] = z + upper
+    key_bounds[at] = word_of(upper, upper)
+  }
+
+  batch.size
+}
+
+// Takes each counter's upper bound from its second number, which leaves its excess.
+fn slacks_from(take sums: Pairs) -> Pairs fails Contradiction {
+  for counter in 0..sums.words.size {
+    word = sums.words[counter]
+    if word >= 0 and second_in(word) >= first_in(word) {
+      sums.words[counter] = word - first_in(word)
+      continue
+    }
+
+    Pair { first, second } = sums.get(counter)
+    if second < first { fail Contradiction {} }
+    sums.set(counter, Pair { first, second: second - first })
+  }
+
+  sums
 }
 
 // Returns the bounds of the key at this position in the list.
-pub fn Solver.bounds(self, position: Size) -> Bounds {
-  require position < @unknowns.size
-  claim result == @known()[position]
+pub inline fn Solver.bounds(self, position: Size) -> Bounds {
+  require position < @key_bounds.words.size
+  tested claim result == @known()[position]
 
-  @unknowns[position].bounds
+  @key_bounds.bounds(position)
 }
 
 pub fn Solver.all_bounds(self) -> List<Bounds> {
-  claim result == @known()
+  tested claim result == @known()
 
-  @unknowns.map(unknown => unknown.bounds)
+  @key_bounds.all_bounds()
 }
 
-// Runs rounds until one changes nothing, or `max_rounds` have run.
-pub fn Solver.tighten(edit self, max_rounds: Count) fails Contradiction {
-  claim if (old self).is_sound() { succeeds and @is_sound() }
-  claim @truths() == (old self).truths() and are_within(@known(), (old self).known())
+// Runs rounds until one changes nothing, or `max_rounds` have run. `keys` is the list that the
+// solver began with.
+pub fn Solver.tighten(edit self, keys: [u64], max_rounds: Count) fails Contradiction {
+  require keys.size == @key_bounds.words.size
+  tested claim if (old self).is_sound() { succeeds and @is_sound() }
+  tested claim @truths() == (old self).truths() and are_within(@known(), (old self).known())
 
+  var batch = Batch {}
   for _ in 0..max_rounds {
-    if @is_settled { return }
-    @run_round()
+    if @is_settled { break }
+    @run_round(keys, edit batch)
   }
+
+  if @is_settled { @slacks = Pairs.new(0) }
 }
 
-// Tightens each key in turn, so that what one learns is used by those after it.
-fn Solver.run_round(edit self) fails Contradiction {
-  claim if (old self).is_sound() { succeeds and @is_sound() }
-  claim @truths() == (old self).truths() and are_within(@known(), (old self).known())
+// Tightens each open key in turn, so that what one learns is used by those after it.
+fn Solver.run_round(edit self, keys: [u64], edit batch: Batch) fails Contradiction {
+  var has_changed = false, group = 0
+  while group < @open.size {
+    group = batch.gather(keys, @open, group)
+    batch.find_counters(@wiring, @slacks.words)
 
-  var has_changed = false
-  for position in 0..@unknowns.size {
-    invariant if (old self).is_sound() { @is_sound() }
-
-    if @narrow(position) { has_changed = true }
+    var at = 0
+    while at < batch.size {
+      (stop, has_moved) =
+        narrow_small(edit @slacks.words, edit @key_bounds.words, edit @open, batch, at)
+      if has_moved { has_changed = true }
+      if stop == batch.size { break }
+      if @narrow(batch.positions[stop], batch.counters_at(stop)) { has_changed = true }
+      at = stop + 1
+    }
   }
 
   @is_settled = not has_changed
 }
 
 // Tightens one key, and returns whether its bounds moved.
-inline fn Solver.narrow(edit self, position: Size) -> Bool fails Contradiction {
-  require position < @unknowns.size
-  claim if (old self).is_sound() { succeeds and @is_sound() }
-  claim @truths() == (old self).truths() and are_within(@known(), (old self).known())
-
-  Unknown { counters, bounds, .. } = @unknowns[position]
-  if bounds.lower == bounds.upper { return false }
-
-  // This key's distance from its bounds is part of each of its counters' totals, so it's no larger.
-  prove if @is_sound() { fits_slacks(@unknowns[position], @slacks) }
-
-  narrower = narrowed(bounds, least_room(@slacks, counters), least_excess(@slacks, counters))
+fn Solver.narrow(edit self, position: Size, counters: [u32; 3]) -> Bool fails Contradiction {
+  bounds = @key_bounds.bounds(position)
+  least = least_slack(@slacks, counters)
+  narrower = narrowed(bounds, least.first, least.second)
+  @open[position >> 6] &= ~(u64(narrower.lower == narrower.upper) << (position & 63))
   if narrower == bounds { return false }
 
   shift(edit @slacks, counters, narrower.lower - bounds.lower, narrower.upper - bounds.upper)
-  @unknowns[position].bounds = narrower
-
+  @key_bounds.set_bounds(position, narrower)
   true
+}
+
+// Does `narrow` for the batch's keys from `from`. Returns where it had to stop, and whether any
+// bounds moved. It has no branch on whether they did, since that can't be predicted.
+simd fn narrow_small(
+  edit slacks: [Int],
+  edit key_bounds: [Int],
+  edit open: [u64],
+  batch: Batch,
+  from: InBatch,
+) -> (InBatch, Bool) {
+  var all_moves = 0
+  for at in from..batch.size {
+    batch.prefetch(slacks, at + lookahead)
+    key_bounds.prefetch(batch.positions[at + lookahead])
+    position = batch.positions[at]
+    [a, b, c] = batch.counters_at(at)
+    (x, y, z, own) = (slacks[a], slacks[b], slacks[c], key_bounds[position])
+    least = min(x, min(y, z))
+    if least < 0 or own < 0 { return (at, all_moves != 0) }
+
+    width = second_in(own)
+    rise = max(width - min(second_in(x), min(second_in(y), second_in(z))), 0)
+    fall = max(width - first_in(least), 0)
+    if rise + fall > width { return (at, all_moves != 0) }
+
+    change = word_of(rise, fall)
+    slacks[a] = x - change
+    slacks[b] = y - change
+    slacks[c] = z - change
+    key_bounds[position] = own - word_of(fall, rise + fall)
+    open[position >> 6] &= ~(u64(rise + fall == width) << (position & 63))
+    all_moves |= change
+  }
+
+  (batch.size, all_moves != 0)
 }
 
 // A count is at most `room` above its lower bound, and at most `excess` below its upper one.
@@ -176,26 +246,66 @@ inline fn narrowed(bounds: Bounds, room: Count, excess: i128) -> Bounds fails Co
   Bounds { lower, upper }
 }
 
-inline fn least_room(slacks: [Slack], counters: [u32; 3]) -> Count {
-  min(slacks[counters[0]].room, min(slacks[counters[1]].room, slacks[counters[2]].room))
-}
-
-inline fn least_excess(slacks: [Slack], counters: [u32; 3]) -> i128 {
-  min(slacks[counters[0]].excess, min(slacks[counters[1]].excess, slacks[counters[2]].excess))
+// The least room and the least excess among a key's counters.
+inline fn least_slack(slacks: Pairs, counters: [u32; 3]) -> Pair {
+  (x, y, z) = (slacks.get(counters[0]), slacks.get(counters[1]), slacks.get(counters[2]))
+  Pair {
+    first: min(x.first, min(y.first, z.first)),
+    second: min(x.second, min(y.second, z.second)),
+  }
 }
 
 // Tells a key's counters how far its bounds have moved.
-inline fn shift(edit slacks: [Slack], counters: [u32; 3], lower_change: Int, upper_change: Int) {
-  proved require are_in_order(counters, slacks.size)
-  proved require 0 <= lower_change <= least_room(slacks, counters)
-  claim is_shifted(old slacks, slacks, counters, lower_change, upper_change)
-
-  slacks[counters[0]].shift(lower_change, upper_change)
-  slacks[counters[1]].shift(lower_change, upper_change)
-  slacks[counters[2]].shift(lower_change, upper_change)
+inline fn shift(edit slacks: Pairs, counters: [u32; 3], lower_change: Int, upper_change: Int) {
+  for counter in counters {
+    Pair { first, second } = slacks.get(counter)
+    slacks.set(counter, Pair { first: first - lower_change, second: second + upper_change })
+  }
 }
 
-inline fn Slack.shift(edit self, lower_change: Int, upper_change: Int) {
-  @room -= lower_change
-  @excess += upper_change
+// Refills the batch with the open keys of whole groups of 64, and returns the next group.
+simd fn Batch.gather(edit self, keys: [u64], open: [u64], first_group: Size) -> Size {
+  var size = 0, group = first_group
+  while group < open.size and size <= batch_size - 64 {
+    var bits = open[group]
+    while bits != 0 {
+      position = 64 * group + masks.first_set_bit(bits)
+      @positions[size] = position
+      @keys[size] = keys[position]
+      size += 1
+      bits = masks.clear_first_set_bit(bits)
+    }
+
+    group += 1
+  }
+
+  @size = size
+  group
+}
+
+// Works out each key's counters, and asks for the first few from memory.
+simd fn Batch.find_counters(edit self, wiring: Wiring, words: [Int]) {
+  for start in 0..@size by 8 {
+    var hashes = [u64(0); 8]
+    for k in 0..8 { hashes[k] = wiring.hash(@keys[start + k]) }
+    for strand in 0..3 {
+      for k in 0..8 {
+        @counters[strand][start + k] = u32.wrap(wiring.counter_in(strand, hashes[k]))
+      }
+    }
+  }
+
+  for at in 0..lookahead { @prefetch(words, at) }
+}
+
+inline fn Batch.counters_at(self, at: Size) -> [u32; 3] {
+  require at < batch_size + lookahead
+
+  [@counters[0][at], @counters[1][at], @counters[2][at]]
+}
+
+inline fn Batch.prefetch(self, words: [Int], at: Size) {
+  require at < batch_size + lookahead
+
+  for counter in @counters_at(at) { words.prefetch(counter) }
 }

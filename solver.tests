@@ -18,7 +18,13 @@ fn sums_for(wiring: Wiring, size: Size, counts: [Int], blur: Int = 0) -> List<Bo
 }
 
 fn start(wiring: Wiring, sums: [Bounds], keys: [u64]) -> Solver {
-  Solver.new(wiring, sums, keys, proof_only([]))
+  var packed = Pairs.new(sums.size)
+  for counter, sum in sums { packed.set_bounds(counter, sum) }
+  Solver.new(wiring, packed, keys, proof_only([]))
+}
+
+fn Solver.run(edit self, max_rounds: Count) {
+  @tighten(List.filled_by(@key_bounds.words.size, i => u64(i)), max_rounds)
 }
 
 // The paper's decoder, in which each key sends each of its counters what the other two told it.
@@ -58,7 +64,7 @@ test "it settles on the same bounds as the paper's decoder" (few: List<u8>, blur
   wiring = wiring_for(size, seed)
   sums = sums_for(wiring, size, counts, blur)
   var solver = start(wiring, sums, keys_for(counts))
-  solver.tighten(1000)
+  solver.run(1000)
   expect solver.is_settled
   expect solver.all_bounds() == plain_decode(wiring, sums, keys_for(counts))
 }
@@ -73,7 +79,7 @@ test "each round keeps the true counts, and widens nothing" (
   var solver = start(wiring, sums_for(wiring, 12, counts, blur), keys_for(counts))
   while not solver.is_settled {
     before = solver.all_bounds()
-    solver.tighten(1)
+    solver.run(1)
     for key, now in solver.all_bounds() {
       expect before[key].lower <= now.lower <= counts[key] <= now.upper <= before[key].upper
     }
@@ -83,7 +89,7 @@ test "each round keeps the true counts, and widens nothing" (
 test "keys that share all their counters can't be told apart" {
   wiring = wiring_for(3, 0)
   var solver = start(wiring, sums_for(wiring, 3, [4, 5]), [0, 1])
-  solver.tighten(1000)
+  solver.run(1000)
   expect solver.all_bounds().map(bounds => "{bounds}") == ["0 to 9", "0 to 9"]
 }
 
@@ -91,7 +97,7 @@ test "upper bounds may add up to more than an Int" {
   counts = [Int.max_value(), 0, 0, 0, 0]
   wiring = wiring_for(3, 0)
   var solver = start(wiring, sums_for(wiring, 3, counts), keys_for(counts))
-  solver.tighten(1000)
+  solver.run(1000)
   expect solver.all_bounds().all(bounds => bounds == Bounds { lower: 0, upper: Int.max_value() })
 }
 
@@ -103,13 +109,13 @@ test "a sum that no key explains is a contradiction" {
 test "bounds that would cross are a contradiction" {
   sums = [5, 5, 6].map(sum => Bounds { lower: sum, upper: sum })
   var solver = start(wiring_for(3, 0), sums, [0, 1])
-  expect solver.tighten(1000) fails Contradiction {}
+  expect solver.run(1000) fails Contradiction {}
   expect not solver.is_settled
 }
 
 test "bounds that creep toward a distant contradiction stop at the round limit, unsettled" {
   sums = [1 << 50, 1 << 50, (1 << 50) + 1].map(sum => Bounds { lower: sum, upper: sum })
   var solver = start(wiring_for(3, 0), sums, [0, 1])
-  solver.tighten(1000)
+  solver.run(1000)
   expect not solver.is_settled
 }

@@ -1,13 +1,24 @@
 part of solver
 
-spec fn are_in_order(counters: [u32; 3], size: Int) -> Bool {
-  counters[0] < counters[1] < counters[2] < size
+spec data Unknown { counters: [u32; 3], bounds: Bounds, truth: Int }
+
+spec fn Solver.unknowns(self) -> [Unknown] {
+  range_list(0, @keys.size).map(position => Unknown {
+    counters: @wiring.counters_of(@keys[position]),
+    bounds: @key_bounds.bounds(position),
+    truth: true_count(@events, @keys[position]),
+  })
+}
+
+// There are none once the solver has settled.
+spec fn Solver.all_slacks(self) -> [Pair] {
+  range_list(0, @slacks.words.size).map(counter => @slacks.get(counter))
 }
 
 // How far a counter's keys truly are above their lower bounds, in all.
 spec fn above_lower(unknowns: [Unknown], counter: Int) -> Int {
   unknowns.sum(unknown => if is_among(counter, unknown.counters) {
-    unknown.truth.count - unknown.bounds.lower
+    unknown.truth - unknown.bounds.lower
   } else {
     0
   })
@@ -16,46 +27,18 @@ spec fn above_lower(unknowns: [Unknown], counter: Int) -> Int {
 // How far they are below their upper bounds.
 spec fn below_upper(unknowns: [Unknown], counter: Int) -> Int {
   unknowns.sum(unknown => if is_among(counter, unknown.counters) {
-    unknown.bounds.upper - unknown.truth.count
+    unknown.bounds.upper - unknown.truth
   } else {
     0
   })
 }
 
-spec fn are_sound(unknowns: [Unknown], slacks: [Slack]) -> Bool {
-  (every unknown in unknowns { unknown.bounds.has(unknown.truth.count) })
+spec fn are_sound(unknowns: [Unknown], slacks: [Pair]) -> Bool {
+  (every unknown in unknowns { unknown.bounds.has(unknown.truth) })
     and every counter, slack in slacks {
-      above_lower(unknowns, counter) <= slack.room
-        and below_upper(unknowns, counter) <= slack.excess
+      above_lower(unknowns, counter) <= slack.first
+        and below_upper(unknowns, counter) <= slack.second
     }
-}
-
-spec fn fits_slack(unknown: Unknown, slack: Slack) -> Bool {
-  unknown.bounds.upper - slack.excess <= unknown.truth.count <= unknown.bounds.lower + slack.room
-}
-
-spec fn fits_slacks(unknown: Unknown, slacks: [Slack]) -> Bool {
-  are_in_order(unknown.counters, slacks.size)
-    and fits_slack(unknown, slacks[unknown.counters[0]])
-    and fits_slack(unknown, slacks[unknown.counters[1]])
-    and fits_slack(unknown, slacks[unknown.counters[2]])
-}
-
-spec fn is_shifted(
-  before: [Slack],
-  after: [Slack],
-  counters: [u32; 3],
-  lower_change: Int,
-  upper_change: Int,
-) -> Bool {
-  after.size == before.size and every counter, slack in after {
-    if is_among(counter, counters) {
-      slack.room == before[counter].room - lower_change
-        and slack.excess == before[counter].excess + upper_change
-    } else {
-      slack == before[counter]
-    }
-  }
 }
 
 // What the listed keys added to a counter.
@@ -68,7 +51,7 @@ spec fn listed_sum(wiring: Wiring, keys: [u64], events: [Event], counter: Int) -
 }
 
 // This is why the list has to be complete.
-proof fn listed_sum_is_true_sum(wiring: Wiring, keys: [u64], events: [Event], counter: Int) {
+pub proof fn listed_sum_is_true_sum(wiring: Wiring, keys: [u64], events: [Event], counter: Int) {
   require is_complete(keys, events), has_no_repeats(keys)
   decreases events.size
   claim listed_sum(wiring, keys, events, counter) == wiring.true_sum(events, counter)
@@ -85,7 +68,7 @@ proof fn listed_sum_is_true_sum(wiring: Wiring, keys: [u64], events: [Event], co
   }
 }
 
-proof fn count_is_at_most_sums(wiring: Wiring, events: [Event], key: u64) {
+pub proof fn count_is_at_most_sums(wiring: Wiring, events: [Event], key: u64) {
   claim every counter in wiring.counters_of(key) {
     true_count(events, key) <= wiring.true_sum(events, counter)
   }
