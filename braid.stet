@@ -12,6 +12,7 @@ import ./bounds as counts { are_within }
 import ./events as history { are_true, has_no_repeats, is_complete, total_of, true_count }
 import ./layer as layers { Layer }
 import ./pairs { Pairs }
+import ./positions { Positions }
 import ./sizing
 import ./solver { Solver }
 
@@ -149,21 +150,16 @@ DecodeError is Shown {
 
 // Bounds on the count of each listed key, as it was when decoding began.
 pub type Decoding {
-  positions: Map<u64, Size>,
+  positions: Positions,
   listed: List<u64>,
   solver: Solver,
   pub readonly has_overflowed: Bool,
   pub readonly keys: ProofOnly<List<u64>>,
   pub readonly events: ProofOnly<List<Event>>,
 }
-  tested claim are_positions(@positions, @keys)
+  tested claim @listed == @keys
   tested claim @solver.truths() == @keys.map(key => true_count(@events, key))
   tested claim if is_complete(@keys, @events) { @solver.is_sound() }
-
-spec fn are_positions(positions: Map<u64, Size>, keys: [u64]) -> Bool {
-  (every position, key in keys { positions.get(key) is some(found) and found == position })
-    and every key, position in positions { position < keys.size and keys[position] == key }
-}
 
 // Recovers the counts. `keys` has to have every key that was counted, once, and may have others.
 //
@@ -201,7 +197,9 @@ pub fn Braid.decode_despite_overflow(
       and result.has_overflowed == @is_top_overfilled()
   }
 
-  positions = positions_of(keys)
+  // A repeat is refused because it may be two names with one hash, and each would get the total of
+  // both.
+  positions = Positions.of(keys) catch repeat { fail :repeated_key(repeat.key) }
   var solver = Solver.new(@layer.wiring, @sums(), keys, @layer.events) catch _ {
     fail :missing_keys
   }
@@ -217,25 +215,6 @@ pub fn Braid.decode_despite_overflow(
     keys: proof_only(keys),
     events: @layer.events,
   }
-}
-
-// A repeat is refused because it may be two names with one hash, and each would get the total of
-// both.
-fn positions_of(keys: [u64]) -> Map<u64, Size> fails DecodeError {
-  tested claim if has_no_repeats(keys) {
-    succeeds and are_positions(result, keys)
-  } else {
-    fails :repeated_key(_)
-  }
-
-  var positions = Map<u64, Size>()
-  for position, key in keys {
-    invariant are_positions(positions, keys[..position])
-
-    if positions.put(key, position) is not none { fail :repeated_key(key) }
-  }
-
-  positions
 }
 
 // Returns bounds on all that was added to each counter of the bottom layer.
@@ -288,13 +267,13 @@ pub fn Decoding.tighten(edit self, max_rounds: Count = default_rounds) fails Dec
 pub fn Decoding.is_settled(self) -> Bool { @solver.is_settled }
 
 // Returns none if the key wasn't in the list.
-pub fn Decoding.bounds(self, key: u64) -> Bounds? {
+pub inline fn Decoding.bounds(self, key: u64) -> Bounds? {
   tested claim (result is not none) == @keys.has(key)
   tested claim if is_complete(@keys, @events) and result is some(bounds) {
     bounds.has(true_count(@events, key))
   }
 
-  @solver.bounds(try @positions.get(key))
+  @solver.bounds(try @positions.find(@listed, key))
 }
 
 // Returns the bounds of all the keys, in the list's order.
