@@ -6,15 +6,14 @@ pub module
 
 must only panic explicitly
 
-import splitmix
 import xxh
 import ./bounds as counts { are_within }
 import ./events as history { are_true, has_no_repeats, is_complete, total_of, true_count }
-import ./layer as layers { Layer }
-import ./pairs { Pairs }
+import ./layer as layers
 import ./positions { Positions }
 import ./sizing
 import ./solver { Solver }
+import ./stack { Stack }
 
 pub type Bits = layers.Bits
 pub type Bounds = counts.Bounds
@@ -24,21 +23,15 @@ pub type Event = history.Event
 pub type KeyCount = sizing.KeyCount
 pub type LayerShape = layers.LayerShape
 
-// A large amount may carry from three counters in every layer, so each one can triple its work.
-pub const max_layers = 8
+pub const max_layers = stack.max_layers
 
-// The layers above the first are a braid too. Its keys are the first layer's counters, and its
-// events are their carries.
-pub type Braid { layer: Layer, above: Box<Braid>? }
-  claim if @above is some(above) { above.layer.events == @layer.carries }
+pub type Braid { stack: Stack }
 
 // Every event that was counted, in order.
-pub spec fn Braid.events(self) -> [Event] { @layer.events }
+pub spec fn Braid.events(self) -> [Event] { @stack.events() }
 
 // Whether some counter in the top layer has been given more than its bits can hold.
-pub spec fn Braid.is_top_overfilled(self) -> Bool {
-  if @above is some(above) { above.is_top_overfilled() } else { @layer.is_overfilled() }
-}
+pub spec fn Braid.is_top_overfilled(self) -> Bool { @stack.is_top_overfilled() }
 
 // The amounts that one braid counts have to add up to an Int.
 pub data TotalTooLarge {}
@@ -56,13 +49,9 @@ pub fn key_of(name: [u8]) -> u64 { xxh.xxh64(name) }
 // counters.
 pub fn Braid.new(shapes: [LayerShape], seed: u64 = 0) -> Braid {
   require 1 <= shapes.size <= max_layers
-  decreases shapes.size
   claim result.events() == [] and not result.is_top_overfilled()
 
-  layer_seed = splitmix.mix(seed +% splitmix.increment)
-  layer = Layer.new(shapes[0], layer_seed)
-  if shapes.size == 1 { return Braid { layer, above: none } }
-  Braid { layer, above: Box.of(Braid.new(shapes[1..], layer_seed)) }
+  Braid { stack: Stack.new(shapes, seed) }
 }
 
 // Returns an empty braid for a list of up to `keys` keys, and amounts that add up to at most
@@ -86,51 +75,26 @@ pub inline fn Braid.add(edit self, key: u64, amount: Count = 1) fails TotalTooLa
   // An overflow is never forgotten.
   claim if (old self).is_top_overfilled() { @is_top_overfilled() }
 
-  if amount > Int.max_value() - @layer.total { fail TotalTooLarge {} }
-  if not @layer.add_without_carrying(key, amount) { @count(key, amount) }
-}
-
-fn Braid.count(edit self, key: u64, amount: Count) {
-  require amount <= Int.max_value() - @layer.total
-  claim @events() == (old self).events() + [Event { key, amount }]
-  claim if (old self).is_top_overfilled() { @is_top_overfilled() }
-
-  carries = @layer.add(key, amount)
-
-  // The layer above has room, since it gets no more than this one did.
-  proof layers.carries_no_more_than_it_gets(@layer)
-  if edit @above is some(above) {
-    for at, carry in carries {
-      invariant above.events() == old @layer.carries + carries[..at].filter(done => done.amount > 0)
-      invariant if (old self).is_top_overfilled() { above.is_top_overfilled() }
-
-      prove if carry.amount > 0 { above.layer.total + carry.amount <= @layer.carried }
-
-      // allow(may-not-terminate): each call goes up a layer, and there are at most `max_layers`.
-      if carry.amount > 0 { above.count(carry.key, carry.amount) }
-    }
-  }
+  if amount > Int.max_value() - @stack.layer.total { fail TotalTooLarge {} }
+  @stack.add(key, amount)
 }
 
 // The sum of all the amounts that were counted. It's exact even after an overflow.
 pub fn Braid.total(self) -> Count {
   claim result == total_of(@events())
 
-  @layer.total
+  @stack.layer.total
 }
 
 // Whether a counter in the top layer has ever passed its largest value.
 pub fn Braid.has_overflowed(self) -> Bool {
   claim result == @is_top_overfilled()
 
-  if @above is some(above) { above.has_overflowed() } else { @layer.has_carried() }
+  @stack.has_overflowed()
 }
 
 // The memory that the counters take, which never changes.
-pub fn Braid.size_in_bytes(self) -> Size {
-  upper_bytes = if @above is some(above) { above.size_in_bytes() } else { 0 }
-  Size.of(@layer.cells.size_in_bytes() + upper_bytes) else panic("the layers are all in memory")
-}
+pub fn Braid.size_in_bytes(self) -> Size { @stack.size_in_bytes() }
 
 // A list with a key missing can make bounds creep by 1 in each round, so decoding stops somewhere.
 // A complete one usually settles in under 100 rounds.
@@ -200,7 +164,7 @@ pub fn Braid.decode_despite_overflow(
   // A repeat is refused because it may be two names with one hash, and each would get the total of
   // both.
   positions = Positions.of(keys) catch repeat { fail :repeated_key(repeat.key) }
-  var solver = Solver.new(@layer.wiring, @sums(), keys, @layer.events) catch _ {
+  var solver = Solver.new(@stack.layer.wiring, @stack.sums(), keys, @stack.layer.events) catch _ {
     fail :missing_keys
   }
 
@@ -213,36 +177,8 @@ pub fn Braid.decode_despite_overflow(
     solver,
     has_overflowed: @has_overflowed(),
     keys: proof_only(keys),
-    events: @layer.events,
+    events: @stack.layer.events,
   }
-}
-
-// Returns bounds on all that was added to each counter of the bottom layer.
-fn Braid.sums(self) -> Pairs {
-  tested claim result.words.size == @layer.wiring.size()
-  tested claim @layer.wiring.has_sums(@events(), result.all_bounds())
-
-  suspects = @layer.counters_that_may_have_carried()
-  carries = if @above is some(above) {
-    above.settled_bounds(suspects)
-  } else {
-    List.filled(suspects.size, Bounds { lower: 0, upper: @layer.carried })
-  }
-
-  @layer.sums(suspects, carries)
-}
-
-// Decodes an upper layer, whose keys are always all known.
-fn Braid.settled_bounds(self, keys: [u64]) -> List<Bounds> {
-  proved require is_complete(keys, @events()) and has_no_repeats(keys)
-  tested claim are_true(result, keys, @events())
-
-  var solver = Solver.new(@layer.wiring, @sums(), keys, @layer.events) catch _ {
-    panic("an upper layer's keys are all known")
-  }
-
-  solver.tighten(keys, Int.max_value()) catch _ { panic("an upper layer's keys are all known") }
-  solver.all_bounds()
 }
 
 // Decodes further, until a round changes nothing or `max_rounds` more have run.

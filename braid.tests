@@ -25,10 +25,12 @@ test "a carry that a layer above can hold isn't an overflow" {
 }
 
 // All that counting changes in each layer.
-fn Braid.state(self) -> List<(Cells, Count, Count)> {
-  var layers = if @above is some(above) { above.state() } else { [] }
-  layers.push((@layer.cells, @layer.total, @layer.carried))
-  layers
+fn Braid.state(self) -> List<(Cells, Count, Count)> { state_of(@stack) }
+
+fn state_of(upper: Stack) -> List<(Cells, Count, Count)> {
+  var state = if upper.above is some(above) { state_of(above) } else { [] }
+  state.push((upper.layer.cells, upper.layer.total, upper.layer.carried))
+  state
 }
 
 test "an amount is the same as that many single events" (events: List<(u8, u8)>, seed: u64) {

@@ -1,0 +1,103 @@
+// A braid's layers, each of which counts the carries of the one below.
+
+import splitmix
+import ./bounds { Bounds, Count }
+import ./events { Event, are_true, has_no_repeats, is_complete }
+import ./layer as layers { Layer, LayerShape }
+import ./pairs { Pairs }
+import ./solver { Solver }
+
+// A large amount may carry from three counters in every layer, so each one can triple its work.
+pub const max_layers = 8
+
+// The layers above the first are a stack too. Its keys are the first layer's counters, and its
+// events are their carries.
+pub type Stack { pub readonly layer: Layer, pub readonly above: Box<Stack>? }
+  claim if @above is some(above) { above.layer.events == @layer.carries }
+
+pub spec fn Stack.events(self) -> [Event] { @layer.events }
+
+// Whether some counter in the top layer has been given more than its bits can hold.
+pub spec fn Stack.is_top_overfilled(self) -> Bool {
+  if @above is some(above) { above.is_top_overfilled() } else { @layer.is_overfilled() }
+}
+
+pub fn Stack.new(shapes: [LayerShape], seed: u64) -> Stack {
+  require 1 <= shapes.size <= max_layers
+  decreases shapes.size
+  claim result.events() == [] and not result.is_top_overfilled()
+
+  layer_seed = splitmix.mix(seed +% splitmix.increment)
+  layer = Layer.new(shapes[0], layer_seed)
+  if shapes.size == 1 { return Stack { layer, above: none } }
+  Stack { layer, above: Box.of(Stack.new(shapes[1..], layer_seed)) }
+}
+
+pub inline fn Stack.add(edit self, key: u64, amount: Count) {
+  require amount <= Int.max_value() - @layer.total
+  claim @events() == (old self).events() + [Event { key, amount }]
+  claim if (old self).is_top_overfilled() { @is_top_overfilled() }
+
+  if not @layer.add_without_carrying(key, amount) { @count(key, amount) }
+}
+
+fn Stack.count(edit self, key: u64, amount: Count) {
+  require amount <= Int.max_value() - @layer.total
+  claim @events() == (old self).events() + [Event { key, amount }]
+  claim if (old self).is_top_overfilled() { @is_top_overfilled() }
+
+  carries = @layer.add(key, amount)
+
+  // The layer above has room, since it gets no more than this one did.
+  proof layers.carries_no_more_than_it_gets(@layer)
+  if edit @above is some(above) {
+    for at, carry in carries {
+      invariant above.events() == old @layer.carries + carries[..at].filter(done => done.amount > 0)
+      invariant if (old self).is_top_overfilled() { above.is_top_overfilled() }
+
+      prove if carry.amount > 0 { above.layer.total + carry.amount <= @layer.carried }
+
+      // allow(may-not-terminate): each call goes up a layer, and there are at most `max_layers`.
+      if carry.amount > 0 { above.count(carry.key, carry.amount) }
+    }
+  }
+}
+
+pub fn Stack.has_overflowed(self) -> Bool {
+  claim result == @is_top_overfilled()
+
+  if @above is some(above) { above.has_overflowed() } else { @layer.has_carried() }
+}
+
+pub fn Stack.size_in_bytes(self) -> Size {
+  upper_bytes = if @above is some(above) { above.size_in_bytes() } else { 0 }
+  Size.of(@layer.cells.size_in_bytes() + upper_bytes) else panic("the layers are all in memory")
+}
+
+// Returns bounds on all that was added to each counter of the bottom layer.
+pub fn Stack.sums(self) -> Pairs {
+  tested claim result.words.size == @layer.wiring.size()
+  tested claim @layer.wiring.has_sums(@events(), result.all_bounds())
+
+  suspects = @layer.counters_that_may_have_carried()
+  carries = if @above is some(above) {
+    above.settled_bounds(suspects)
+  } else {
+    List.filled(suspects.size, Bounds { lower: 0, upper: @layer.carried })
+  }
+
+  @layer.sums(suspects, carries)
+}
+
+// Decodes an upper layer, whose keys are always all known.
+fn Stack.settled_bounds(self, keys: [u64]) -> List<Bounds> {
+  proved require is_complete(keys, @events()) and has_no_repeats(keys)
+  tested claim are_true(result, keys, @events())
+
+  var solver = Solver.new(@layer.wiring, @sums(), keys, @layer.events) catch _ {
+    panic("an upper layer's keys are all known")
+  }
+
+  solver.tighten(keys, Int.max_value()) catch _ { panic("an upper layer's keys are all known") }
+  solver.all_bounds()
+}
