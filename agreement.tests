@@ -95,3 +95,36 @@ test "braids of many keys agree, with sums on both sides of 32 bits, crowded or 
   twins.expect_same_decoding(keys)
   twins.expect_same_decoding(keys[..keys.size - 5])
 }
+
+// This is just large enough to have a backlog.
+fn large_layer(bits: braid.Bits) -> LayerShape { LayerShape { counters: 132_000 / bits, bits } }
+
+test "braids with a backlog agree, whenever they're decoded" {
+  set_time_limit(120s)
+  (bits, limit) = each((6, 2), (10, 3), (13, 1500), (21, 1 << 23), (56, 1 << 50))
+  var twins = Twins.new([large_layer(bits), LayerShape { counters: 900, bits: 30 }], 7)
+  var rng = random.new(bits)
+  keys = List.filled_by(300, key => if key == 0 { 0 } else { rng.next() })
+  for events in [100, 4000] {
+    twins.add_skewed(keys, events, limit, edit rng)
+    twins.expect_same_decoding(keys)
+  }
+}
+
+test "a braid with a backlog reports an overflow at the very event that causes it" {
+  shapes = [large_layer(10), LayerShape { counters: 3, bits: 7 }]
+  var twins = Twins.new(shapes[..each(1, 2)], 7), rng = random.new(1)
+  key_count = each(1, 300)
+  keys = List.filled_by(key_count, key => u64(key))
+  while not twins.plain.has_overflowed() { twins.add_skewed(keys, 100, 6, edit rng) }
+  twins.expect_same_decoding(keys)
+}
+
+test "a braid with a backlog refuses too large a total, and loses nothing" {
+  var twins = Twins.new([large_layer(56), LayerShape { counters: 30, bits: each(3, 56) }], 7)
+  for amount in [5, Int.max_value(), Int.max_value() - 6, 2, 1, 0] {
+    twins.add(u64(amount), amount)
+  }
+
+  twins.expect_same_decoding([5, u64(Int.max_value() - 6), 1])
+}

@@ -6,10 +6,13 @@ pub module
 
 must only panic explicitly
 
+import hint
 import xxh
+import ./backlog { Backlog }
 import ./bounds as counts { are_within }
 import ./events as history { are_true, has_no_repeats, is_complete, total_of, true_count }
 import ./layer as layers
+import ./pairs { Pairs }
 import ./positions { Positions }
 import ./sizing
 import ./solver { Solver }
@@ -25,10 +28,10 @@ pub type LayerShape = layers.LayerShape
 
 pub const max_layers = stack.max_layers
 
-pub type Braid { stack: Stack }
+pub type Braid { stack: Stack, backlog: Box<Backlog>?, given: ProofOnly<List<Event>> }
 
 // Every event that was counted, in order.
-pub spec fn Braid.events(self) -> [Event] { @stack.events() }
+pub spec fn Braid.events(self) -> [Event] { @given }
 
 // Whether some counter in the top layer has been given more than its bits can hold.
 pub spec fn Braid.is_top_overfilled(self) -> Bool { @stack.is_top_overfilled() }
@@ -49,46 +52,61 @@ pub fn key_of(name: [u8]) -> u64 { xxh.xxh64(name) }
 // counters.
 pub fn Braid.new(shapes: [LayerShape], seed: u64 = 0) -> Braid {
   require 1 <= shapes.size <= max_layers
-  claim result.events() == [] and not result.is_top_overfilled()
+  tested claim result.events() == [] and not result.is_top_overfilled()
 
-  Braid { stack: Stack.new(shapes, seed) }
+  empty = Stack.new(shapes, seed)
+  backlog = Backlog.sized_for(empty)
+  Braid { stack: empty, backlog, given: proof_only([]) }
 }
 
 // Returns an empty braid for a list of up to `keys` keys, and amounts that add up to at most
 // `total`. Within those limits it can't overflow, and every count is nearly always recovered
 // exactly.
 pub fn Braid.sized_for(keys: KeyCount, total: Count, seed: u64 = 0) -> Braid {
-  claim result.events() == [] and not result.is_top_overfilled()
+  tested claim result.events() == [] and not result.is_top_overfilled()
 
   Braid.new(sizing.shapes_for(keys, total), seed)
 }
 
 // Counts an event. If it fails, nothing is counted.
 pub inline fn Braid.add(edit self, key: u64, amount: Count = 1) fails TotalTooLarge {
-  claim fails == (total_of((old self).events()) + amount > Int.max_value())
-  claim if succeeds {
+  tested claim fails == (total_of((old self).events()) + amount > Int.max_value())
+  tested claim if succeeds {
     @events() == (old self).events() + [Event { key, amount }]
   } else {
     identical(self, old self)
   }
 
   // An overflow is never forgotten.
-  claim if (old self).is_top_overfilled() { @is_top_overfilled() }
+  tested claim if (old self).is_top_overfilled() { @is_top_overfilled() }
 
-  if amount > Int.max_value() - @stack.layer.total { fail TotalTooLarge {} }
+  if edit @backlog is some(backlog) and amount <= backlog.allowance {
+    backlog.add(edit @stack, key, amount)
+  } else {
+    @add_at_once(key, amount)
+  }
+
+  @given = proof_only(@given + [Event { key, amount }])
+}
+
+// Counts for a braid that has no backlog, or that may overflow from this event on.
+fn Braid.add_at_once(edit self, key: u64, amount: Count) fails TotalTooLarge {
+  hint.no_inline()
+  if amount > Int.max_value() - @total() { fail TotalTooLarge {} }
+  if @backlog.take() is some(backlog) { backlog.pour_into(edit @stack) }
   @stack.add(key, amount)
 }
 
 // The sum of all the amounts that were counted. It's exact even after an overflow.
 pub fn Braid.total(self) -> Count {
-  claim result == total_of(@events())
+  tested claim result == total_of(@events())
 
-  @stack.layer.total
+  if @backlog is some(backlog) { backlog.total() } else { @stack.layer.total }
 }
 
 // Whether a counter in the top layer has ever passed its largest value.
 pub fn Braid.has_overflowed(self) -> Bool {
-  claim result == @is_top_overfilled()
+  tested claim result == @is_top_overfilled()
 
   @stack.has_overflowed()
 }
@@ -164,9 +182,7 @@ pub fn Braid.decode_despite_overflow(
   // A repeat is refused because it may be two names with one hash, and each would get the total of
   // both.
   positions = Positions.of(keys) catch repeat { fail :repeated_key(repeat.key) }
-  var solver = Solver.new(@stack.layer.wiring, @stack.sums(), keys, @stack.layer.events) catch _ {
-    fail :missing_keys
-  }
+  var solver = Solver.new(@stack.layer.wiring, @sums(), keys, @given) catch _ { fail :missing_keys }
 
   solver.tighten(keys, max_rounds) catch _ { fail :missing_keys }
 
@@ -177,8 +193,18 @@ pub fn Braid.decode_despite_overflow(
     solver,
     has_overflowed: @has_overflowed(),
     keys: proof_only(keys),
-    events: @stack.layer.events,
+    events: @given,
   }
+}
+
+// Returns bounds on all that was added to each counter of the bottom layer.
+fn Braid.sums(self) -> Pairs {
+  tested claim @stack.layer.wiring.has_sums(@events(), result.all_bounds())
+
+  backlog = @backlog else return @stack.sums()
+  var caught_up = copy @stack
+  backlog.pour_into(edit caught_up)
+  caught_up.sums()
 }
 
 // Decodes further, until a round changes nothing or `max_rounds` more have run.

@@ -2,6 +2,7 @@
 
 part proofs/cells
 
+import hint
 import cursor/low_bits { bit_at, number_at }
 
 // A cell is reached by one load of eight bytes, and may start at the last bit of the first of them.
@@ -61,6 +62,63 @@ pub inline fn Cells.increase(edit self, index: u32, amount: Size) {
   word = with_field_increased(@bytes.load_le64(start >> 3), start & 7, @width, u64(amount))
   @bytes.store_le64(start >> 3, word)
   proof one_cell_changed(old self, self, index, word)
+}
+
+pub const most_increases = 768
+
+// How many increases ahead their bytes are asked for.
+const lookahead = 48
+
+// Increases that are worked out ahead, so that making one takes only a few instructions. Each adds
+// to the word at an offset, and doesn't fit if that flips the bit above its cell.
+pub type Increases {
+  offsets: [u64; most_increases + lookahead] = [0; most_increases + lookahead],
+  addends: [u64; most_increases] = [0; most_increases],
+  bits_above: [u64; most_increases] = [0; most_increases],
+}
+
+pub fn Increases.new() -> Increases { Increases {} }
+
+// Sets eight increases for cells of this width, in a form that compiles to vector instructions.
+pub inline fn Increases.set_eight(
+  edit self,
+  at: Size,
+  width: Width,
+  indexes: [u64; 8],
+  amounts: [u64; 8],
+) {
+  require at + 8 <= most_increases
+
+  // Any amount from here up flips the bit above, as this one does.
+  too_large = u64(1) << width
+  var starts = [u64(0); 8]
+  for k in 0..8 { starts[k] = u64(u32.wrap(indexes[k])) * u64(width) }
+  for k in 0..8 { @offsets[at + k] = starts[k] >> 3 }
+  for k in 0..8 {
+    @addends[at + k] = min(amounts[k], too_large) <<% Int(starts[k] & 7)
+  }
+
+  for k in 0..8 { @bits_above[at + k] = too_large <<% Int(starts[k] & 7) }
+}
+
+// Makes the increases from `from` on, and returns the position of the first that doesn't fit.
+pub fn Cells.increase_while_fitting(edit self, increases: Increases, from: Size) -> Size? {
+  hint.no_inline()
+  edit bytes = @bytes[..]
+  if from == 0 {
+    for at in 0..lookahead { bytes.prefetch(Int.wrap(increases.offsets[at])) }
+  }
+
+  for at in from..most_increases {
+    bytes.prefetch(Int.wrap(increases.offsets[at + lookahead]))
+    offset = Int.wrap(increases.offsets[at])
+    word = bytes.load_le64(offset)
+    sum = word +% increases.addends[at]
+    if ((word ^ sum) & increases.bits_above[at]) != 0 { return at }
+    bytes.store_le64(offset, sum)
+  }
+
+  none
 }
 
 pub fn Cells.size_in_bytes(self) -> Size { @bytes.size }

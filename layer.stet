@@ -6,7 +6,7 @@
 
 import splitmix
 import ./bounds { Bounds, Count }
-import ./cells { Cells }
+import ./cells { Cells, Increases, most_increases }
 import ./events { Event, are_true, has_no_repeats, is_complete, total_of, true_count }
 import ./pairs { Pairs }
 
@@ -161,6 +161,50 @@ pub fn Layer.add(edit self, key: u64, amount: Count) -> [Event; 3] {
 
   @events = proof_only(@events + [Event { key, amount }])
   @carries = proof_only(@carries + passed)
+  carries
+}
+
+pub const batch_size = most_increases / 3
+
+pub data EventBatch {
+  keys: [u64; batch_size] = [0; batch_size],
+  amounts: [Count; batch_size] = [0; batch_size],
+}
+
+pub spec fn EventBatch.events(self) -> [Event] {
+  range_list(0, batch_size).map(at => Event { key: @keys[at], amount: @amounts[at] })
+}
+
+// Does what `add` would for each event, and returns the carries, none of which is 0. `sum` is the
+// sum of the amounts.
+pub simd fn Layer.add_batch(edit self, batch: EventBatch, sum: Count) -> List<Event> {
+  require sum <= Int.max_value() - @total
+  tested claim @events == old @events + batch.events() and @carries == old @carries + result
+
+  var increases = Increases.new()
+  (wiring, width) = (@wiring, @cells.width)
+  for start in 0..batch_size by 8 {
+    var hashes = [u64(0); 8], amounts = [u64(0); 8], counters = [u64(0); 8]
+    for k in 0..8 { hashes[k] = wiring.hash(batch.keys[start + k]) }
+    for k in 0..8 { amounts[k] = u64(batch.amounts[start + k]) }
+    for strand in 0..3 {
+      for k in 0..8 { counters[k] = wiring.counter_in(strand, hashes[k]) }
+      increases.set_eight(strand * batch_size + start, width, counters, amounts)
+    }
+  }
+
+  var carries = List<Event>(), from: Size = 0
+  while @cells.increase_while_fitting(increases, from) is some(full) {
+    (strand, at) = (full / batch_size, full % batch_size)
+    carry = bump(edit @cells, wiring.counters_of(batch.keys[at])[strand], batch.amounts[at])
+    @carried += carry.amount
+    carries.push(carry)
+    from = full + 1
+  }
+
+  @total += sum
+  @events = proof_only(@events + batch.events())
+  @carries = proof_only(@carries + carries)
   carries
 }
 

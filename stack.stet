@@ -3,7 +3,7 @@
 import splitmix
 import ./bounds { Bounds, Count }
 import ./events { Event, are_true, has_no_repeats, is_complete }
-import ./layer as layers { Layer, LayerShape }
+import ./layer as layers { EventBatch, Layer, LayerShape }
 import ./pairs { Pairs }
 import ./solver { Solver }
 
@@ -61,6 +61,25 @@ fn Stack.count(edit self, key: u64, amount: Count) {
       if carry.amount > 0 { above.count(carry.key, carry.amount) }
     }
   }
+}
+
+// `sum` is the sum of the batch's amounts.
+pub fn Stack.add_batch(edit self, batch: EventBatch, sum: Count) {
+  require sum <= Int.max_value() - @layer.total
+  tested claim @events() == (old self).events() + batch.events()
+
+  carries = @layer.add_batch(batch, sum)
+  if edit @above is some(above) {
+    for carry in carries { above.add(carry.key, carry.amount) }
+  }
+}
+
+// The largest total that can't overflow the top layer, however it's spread. A layer that gets n
+// adds 3n to its counters, and each carry takes away half of a counter's range.
+pub fn Stack.safe_total(self) -> Count {
+  range = 1 << @layer.cells.width
+  above = @above else return range - 1
+  Int(min(((i128(above.safe_total()) + 1) * (range / 2) - 1) / 3, Int.max_value()))
 }
 
 pub fn Stack.has_overflowed(self) -> Bool {

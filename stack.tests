@@ -1,0 +1,35 @@
+import ./layer { Bits, batch_size }
+import ./sizing
+
+type FewBits = List<Bits> where 1 <= it.size <= 4
+
+test "the safe total doesn't overflow even layers whose keys all share their counters" (
+  widths: FewBits,
+) {
+  var stack = Stack.new(widths.map(bits => LayerShape { counters: 3, bits }), 0)
+  stack.add(1, stack.safe_total())
+  expect not stack.has_overflowed()
+}
+
+test "layers that are sized for a total are known to be safe for it" (keys: u8, total: Count) {
+  expect Stack.new(sizing.shapes_for(keys, total), 0).safe_total() >= total
+}
+
+test "a batch leaves the counters as its events would singly" (
+  bits: Bits,
+  events: List<(u64, Count)>,
+  seed: u64,
+) {
+  shapes = [LayerShape { counters: 30, bits }, LayerShape { counters: 9, bits: 56 }]
+  var at_once = Stack.new(shapes, seed), singly = Stack.new(shapes, seed), batch = EventBatch {}
+  for at in 0..batch_size {
+    (key, amount) = events.get(at % (events.size + 1)) else (u64(at), 1)
+    batch.keys[at] = key
+    batch.amounts[at] = amount % (Int.max_value() / batch_size)
+    singly.add(key, batch.amounts[at])
+  }
+
+  at_once.add_batch(batch, batch.amounts.sum())
+  expect at_once.layer.cells == singly.layer.cells and at_once.layer.carried == singly.layer.carried
+  expect at_once.above?.layer.cells == singly.above?.layer.cells
+}
