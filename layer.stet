@@ -175,15 +175,15 @@ pub spec fn EventBatch.events(self) -> [Event] {
   range_list(0, batch_size).map(at => Event { key: @keys[at], amount: @amounts[at] })
 }
 
-// Does what `add` would for each event, and returns the carries, none of which is 0. `sum` is the
-// sum of the amounts.
-pub simd fn Layer.add_batch(edit self, batch: EventBatch, sum: Count) -> List<Event> {
-  require sum <= Int.max_value() - @total
+// Does what `add` would for each event, and returns the carries, none of which is 0.
+pub simd fn Layer.add_batch(edit self, batch: EventBatch) -> List<Event> {
   tested claim @events == old @events + batch.events() and @carries == old @carries + result
 
+  @total += batch.amounts.sum()
   var increases = Increases.new()
   (wiring, width) = (@wiring, @cells.width)
-  for start in 0..batch_size by 8 {
+  var start: Size = 0
+  while start + 8 <= batch_size {
     var hashes = [u64(0); 8], amounts = [u64(0); 8], counters = [u64(0); 8]
     for k in 0..8 { hashes[k] = wiring.hash(batch.keys[start + k]) }
     for k in 0..8 { amounts[k] = u64(batch.amounts[start + k]) }
@@ -191,6 +191,8 @@ pub simd fn Layer.add_batch(edit self, batch: EventBatch, sum: Count) -> List<Ev
       for k in 0..8 { counters[k] = wiring.counter_in(strand, hashes[k]) }
       increases.set_eight(strand * batch_size + start, width, counters, amounts)
     }
+
+    start += 8
   }
 
   var carries = List<Event>(), from: Size = 0
@@ -202,7 +204,6 @@ pub simd fn Layer.add_batch(edit self, batch: EventBatch, sum: Count) -> List<Ev
     from = full + 1
   }
 
-  @total += sum
   @events = proof_only(@events + batch.events())
   @carries = proof_only(@carries + carries)
   carries

@@ -63,12 +63,10 @@ fn Stack.count(edit self, key: u64, amount: Count) {
   }
 }
 
-// `sum` is the sum of the batch's amounts.
-pub fn Stack.add_batch(edit self, batch: EventBatch, sum: Count) {
-  require sum <= Int.max_value() - @layer.total
+pub fn Stack.add_batch(edit self, batch: EventBatch) {
   tested claim @events() == (old self).events() + batch.events()
 
-  carries = @layer.add_batch(batch, sum)
+  carries = @layer.add_batch(batch)
   if edit @above is some(above) {
     for carry in carries { above.add(carry.key, carry.amount) }
   }

@@ -29,7 +29,7 @@ test "a batch leaves the counters as its events would singly" (
     singly.add(key, batch.amounts[at])
   }
 
-  at_once.add_batch(batch, batch.amounts.sum())
+  at_once.add_batch(batch)
   expect at_once.layer.cells == singly.layer.cells and at_once.layer.carried == singly.layer.carried
   expect at_once.above?.layer.cells == singly.above?.layer.cells
 }
