@@ -27,7 +27,7 @@ const least_bytes = 16 * 1024
 
 // The tallies add at most a 32nd to the counters' memory. More than the limit would be slower.
 const bytes_per_tally = 512
-const most_tallies = 16_384
+const most_tallies = 8192
 
 // How many keys of each batch try to get a tally. A busier key is likelier to be among them.
 const candidates = 4

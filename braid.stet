@@ -89,12 +89,18 @@ pub inline fn Braid.add(edit self, key: u64, amount: Count = 1) fails TotalTooLa
   @given = proof_only(@given + [Event { key, amount }])
 }
 
-// Counts for a braid that has no backlog, or that may overflow from this event on.
+// Counts for a braid that has no backlog, or that may overflow from this event on. Inlining this
+// would take registers from the caller's loop.
 fn Braid.add_at_once(edit self, key: u64, amount: Count) fails TotalTooLarge {
   hint.no_inline()
   if amount > Int.max_value() - @total() { fail TotalTooLarge {} }
-  if @backlog.take() is some(backlog) { backlog.pour_into(edit @stack) }
+  if @backlog is not none { @give_up_backlog() }
   @stack.add(key, amount)
+}
+
+fn Braid.give_up_backlog(edit self) {
+  hint.no_inline()
+  if @backlog.take() is some(backlog) { backlog.pour_into(edit @stack) }
 }
 
 // The sum of all the amounts that were counted. It's exact even after an overflow.

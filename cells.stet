@@ -67,7 +67,7 @@ pub inline fn Cells.increase(edit self, index: u32, amount: Size) {
 pub const most_increases = 768
 
 // How many increases ahead their bytes are asked for.
-const lookahead = 48
+const lookahead = 64
 
 // Increases that are worked out ahead, so that making one takes only a few instructions. Each adds
 // to the word at an offset, and doesn't fit if that flips the bit above its cell.

@@ -41,6 +41,11 @@ pub inline fn Pairs.set(edit self, index: Int, pair: Pair) {
   }
 }
 
+// Asks for a large pair from memory. It's only a hint, so the index may be out of range.
+pub inline fn Pairs.prefetch_if_large(self, index: Int) {
+  if @words.get(index) is some(word) { @large.prefetch(max(~word, 0)) }
+}
+
 // Bounds are kept as their upper end and their width.
 pub inline fn Pairs.bounds(self, index: Int) -> Bounds {
   require 0 <= index < @words.size

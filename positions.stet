@@ -13,7 +13,7 @@ const bucket_size = 16
 const keys_per_bucket = 10
 
 // How far ahead in the list a key's bucket is asked for.
-const lookahead = 16
+const lookahead = 32
 
 // A slot has 0, or one more than a position in its low bits and some of the key's hash in the rest.
 type Bucket = [u32; bucket_size]

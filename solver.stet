@@ -37,7 +37,7 @@ pub type Solver {
 const batch_size = 512
 
 // How many keys ahead a loop asks for the counters that it will need.
-const lookahead = 16
+const lookahead = 32
 
 // Some keys whose counters are worked out together, so that those can be fetched ahead of time.
 type Batch {
@@ -81,6 +81,7 @@ pub fn Solver.new(
     while at < batch.size {
       at = start_small(edit sums.words, edit key_bounds.words[start..], batch, at)
       if at == batch.size { break }
+      batch.prefetch_large(sums, at + lookahead / 2)
       key_bounds.set_bounds(start + at, start_key(edit sums, batch.counters_at(at)))
       at += 1
     }
@@ -180,6 +181,7 @@ fn Solver.run_round(edit self, keys: [u64], edit batch: Batch) fails Contradicti
         narrow_small(edit @slacks.words, edit @key_bounds.words, edit @open, batch, at)
       if has_moved { has_changed = true }
       if stop == batch.size { break }
+      batch.prefetch_large(@slacks, stop + lookahead / 2)
       if @narrow(batch.positions[stop], batch.counters_at(stop)) { has_changed = true }
       at = stop + 1
     }
@@ -308,4 +310,11 @@ inline fn Batch.prefetch(self, words: [Int], at: Size) {
   require at < batch_size + lookahead
 
   for counter in @counters_at(at) { words.prefetch(counter) }
+}
+
+// This reads the counters' words, so it follows some way behind `prefetch`.
+inline fn Batch.prefetch_large(self, pairs: Pairs, at: Size) {
+  require at < batch_size + lookahead
+
+  for counter in @counters_at(at) { pairs.prefetch_if_large(counter) }
 }
