@@ -111,6 +111,20 @@ test "braids with a backlog agree, whenever they're decoded" {
   }
 }
 
+test "generated braids with a backlog agree, across the end of their safe total" (
+  bits: braid.Bits,
+  top: braid.Bits,
+  amount_bits: braid.Bits,
+  seed: u64,
+) {
+  // Wide counters keep the plain braid short.
+  shapes = [large_layer(max(bits, 24)), LayerShape { counters: 30, bits: top }]
+  var twins = Twins.new(shapes, seed), rng = random.new(seed)
+  keys = List.filled_by(200, _ => rng.next())
+  twins.add_skewed(keys, 1000, 1 << amount_bits, edit rng)
+  twins.expect_same_decoding(keys[..keys.size - rng.below(2)])
+}
+
 test "a braid with a backlog reports an overflow at the very event that causes it" {
   shapes = [large_layer(10), LayerShape { counters: 3, bits: 7 }]
   var twins = Twins.new(shapes[..each(1, 2)], 7), rng = random.new(1)

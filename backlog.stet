@@ -4,7 +4,6 @@
 // counters, since those depend only on each key's total. For the same reason, the busiest keys can
 // each have a tally that sums their amounts, and reaches the counters now and then as one event.
 
-import hint
 import splitmix
 import ./bounds { Count }
 import ./events { Event }
@@ -68,7 +67,6 @@ inline fn Backlog.tally_for(self, key: u64) -> Int {
 }
 
 fn Backlog.count_queue(edit self, edit stack: Stack) {
-  hint.no_inline()
   stack.add_batch(@queue)
 
   // A candidate takes a tally that's at 0. Otherwise it sends the tally's amount to the next batch,

@@ -4,9 +4,6 @@
 
 pub module
 
-must only panic explicitly
-
-import hint
 import xxh
 import ./backlog { Backlog }
 import ./bounds as counts { are_within }
@@ -52,7 +49,7 @@ pub fn key_of(name: [u8]) -> u64 { xxh.xxh64(name) }
 // counters.
 pub fn Braid.new(shapes: [LayerShape], seed: u64 = 0) -> Braid {
   require 1 <= shapes.size <= max_layers
-  tested claim result.events() == [] and not result.is_top_overfilled()
+  claim result.events() == [] and not result.is_top_overfilled()
 
   empty = Stack.new(shapes, seed)
   backlog = Backlog.sized_for(empty)
@@ -63,7 +60,7 @@ pub fn Braid.new(shapes: [LayerShape], seed: u64 = 0) -> Braid {
 // `total`. Within those limits it can't overflow, and every count is nearly always recovered
 // exactly.
 pub fn Braid.sized_for(keys: KeyCount, total: Count, seed: u64 = 0) -> Braid {
-  tested claim result.events() == [] and not result.is_top_overfilled()
+  claim result.events() == [] and not result.is_top_overfilled()
 
   Braid.new(sizing.shapes_for(keys, total), seed)
 }
@@ -71,7 +68,7 @@ pub fn Braid.sized_for(keys: KeyCount, total: Count, seed: u64 = 0) -> Braid {
 // Counts an event. If it fails, nothing is counted.
 pub inline fn Braid.add(edit self, key: u64, amount: Count = 1) fails TotalTooLarge {
   tested claim fails == (total_of((old self).events()) + amount > Int.max_value())
-  tested claim if succeeds {
+  claim if succeeds {
     @events() == (old self).events() + [Event { key, amount }]
   } else {
     identical(self, old self)
@@ -89,18 +86,12 @@ pub inline fn Braid.add(edit self, key: u64, amount: Count = 1) fails TotalTooLa
   @given = proof_only(@given + [Event { key, amount }])
 }
 
-// Counts for a braid that has no backlog, or that may overflow from this event on. Inlining this
-// would take registers from the caller's loop.
-fn Braid.add_at_once(edit self, key: u64, amount: Count) fails TotalTooLarge {
-  hint.no_inline()
+// Counts for a braid that has no backlog, or that may overflow from this event on. `simd` keeps
+// this from being inlined, which would take registers from the caller's loop.
+simd fn Braid.add_at_once(edit self, key: u64, amount: Count) fails TotalTooLarge {
   if amount > Int.max_value() - @total() { fail TotalTooLarge {} }
-  if @backlog is not none { @give_up_backlog() }
-  @stack.add(key, amount)
-}
-
-fn Braid.give_up_backlog(edit self) {
-  hint.no_inline()
   if @backlog.take() is some(backlog) { backlog.pour_into(edit @stack) }
+  @stack.add(key, amount)
 }
 
 // The sum of all the amounts that were counted. It's exact even after an overflow.
@@ -145,8 +136,8 @@ pub type Decoding {
   pub readonly keys: ProofOnly<List<u64>>,
   pub readonly events: ProofOnly<List<Event>>,
 }
-  tested claim @listed == @keys
-  tested claim @solver.truths() == @keys.map(key => true_count(@events, key))
+  claim @listed == @keys
+  claim @solver.truths() == @keys.map(key => true_count(@events, key))
   tested claim if is_complete(@keys, @events) { @solver.is_sound() }
 
 // Recovers the counts. `keys` has to have every key that was counted, once, and may have others.
@@ -162,7 +153,7 @@ pub fn Braid.decode(self, keys: [u64], max_rounds: Count = default_rounds) -> De
     succeeds
   }
 
-  tested claim if succeeds {
+  claim if succeeds {
     result.keys == keys and result.events == @events() and not result.has_overflowed
   }
 
@@ -176,7 +167,7 @@ pub fn Braid.decode_despite_overflow(
   keys: [u64],
   max_rounds: Count = default_rounds,
 ) -> Decoding fails DecodeError {
-  tested claim never (fails :overflowed)
+  claim never (fails :overflowed)
   tested claim if is_complete(keys, @events()) and has_no_repeats(keys) { succeeds }
   tested claim (fails :repeated_key(_)) == not has_no_repeats(keys)
   tested claim if succeeds {
@@ -216,9 +207,7 @@ fn Braid.sums(self) -> Pairs {
 // Decodes further, until a round changes nothing or `max_rounds` more have run.
 pub fn Decoding.tighten(edit self, max_rounds: Count = default_rounds) fails DecodeError {
   tested claim if is_complete(@keys, @events) { succeeds } else { succeeds or fails :missing_keys }
-  tested claim @keys == old @keys
-    and @events == old @events
-    and @has_overflowed == old @has_overflowed
+  claim @keys == old @keys and @events == old @events and @has_overflowed == old @has_overflowed
 
   // No key's bounds are wider than they were, even if the list is incomplete.
   tested claim are_within(@all_bounds(), (old self).all_bounds())

@@ -2,7 +2,6 @@
 
 part proofs/cells
 
-import hint
 import cursor/low_bits { bit_at, number_at }
 
 // A cell is reached by one load of eight bytes, and may start at the last bit of the first of them.
@@ -103,7 +102,6 @@ pub inline fn Increases.set_eight(
 
 // Makes the increases from `from` on, and returns the position of the first that doesn't fit.
 pub fn Cells.increase_while_fitting(edit self, increases: Increases, from: Size) -> Size? {
-  hint.no_inline()
   edit bytes = @bytes[..]
   if from == 0 {
     for at in 0..lookahead { bytes.prefetch(Int.wrap(increases.offsets[at])) }

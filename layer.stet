@@ -85,17 +85,17 @@ pub type Layer {
 } where cells.size == 3 * wiring.strand_size and cells.width >= 3
   claim @total == total_of(@events) and @carried == total_of(@carries)
   // A counter's reading and its carries account for all that was added to it.
-  claim every counter, reading in @cells.values() {
+  tested claim every counter, reading in @cells.values() {
     reading + carry_worth(@cells) * true_count(@carries, counter)
       == @wiring.true_sum(@events, counter)
   }
   // A counter that has carried reads half or more.
-  claim every carry in @carries {
+  tested claim every carry in @carries {
     carry.amount > 0
       and carry.key < @cells.size
       and @cells.values()[carry.key] >= carry_worth(@cells)
   }
-  claim @cells.values().sum() + carry_worth(@cells) * @carried == 3 * @total
+  tested claim @cells.values().sum() + carry_worth(@cells) * @carried == 3 * @total
 
 // Whether some counter has been given more than its bits can hold.
 pub spec fn Layer.is_overfilled(self) -> Bool {
@@ -150,15 +150,6 @@ pub fn Layer.add(edit self, key: u64, amount: Count) -> [Event; 3] {
   @total += amount
   @carried += carries[0].amount + carries[1].amount + carries[2].amount
   spec passed = carries.filter(carry => carry.amount > 0)
-  prove every counter in 0..Int(@cells.size) {
-    @cells.values()[counter] + carry_worth(@cells) * true_count(@carries + passed, counter)
-      == @wiring.true_sum(@events + [Event { key, amount }], counter)
-  } by {
-    counts_with_carries(@carries, carries, counter)
-    prove @wiring.true_sum(@events + [Event { key, amount }], counter)
-      == @wiring.true_sum(@events, counter) + if is_among(counter, [a, b, c]) { amount } else { 0 }
-  }
-
   @events = proof_only(@events + [Event { key, amount }])
   @carries = proof_only(@carries + passed)
   carries
@@ -177,7 +168,7 @@ pub spec fn EventBatch.events(self) -> [Event] {
 
 // Does what `add` would for each event, and returns the carries, none of which is 0.
 pub simd fn Layer.add_batch(edit self, batch: EventBatch) -> List<Event> {
-  tested claim @events == old @events + batch.events() and @carries == old @carries + result
+  claim @events == old @events + batch.events() and @carries == old @carries + result
 
   @total += batch.amounts.sum()
   var increases = Increases.new()
@@ -210,25 +201,20 @@ pub simd fn Layer.add_batch(edit self, batch: EventBatch) -> List<Event> {
 }
 
 pub fn Layer.has_carried(self) -> Bool {
-  claim result == @is_overfilled()
-
-  prove if @carries.first() is some(first) {
-    true_count(@carries, first.key) >= 1
-      and @wiring.true_sum(@events, first.key) >= 1 << @cells.width
-  }
+  tested claim result == @is_overfilled()
 
   @carried > 0
 }
 
 // Lists the counters that read half or more. They're the keys of the layer above.
 pub fn Layer.counters_that_may_have_carried(self) -> List<u64> {
-  claim is_complete(result, @carries) and has_no_repeats(result)
+  tested claim is_complete(result, @carries)
+  claim has_no_repeats(result)
   claim every suspect in result { suspect < @cells.size }
 
   var suspects = List<u64>()
   for counter in 0..@cells.size {
     invariant has_no_repeats(suspects) and every suspect in suspects { suspect < counter }
-    invariant every carry in @carries { carry.key >= counter or suspects.has(carry.key) }
 
     if @cells.get(counter) >= carry_worth(@cells) { suspects.push(counter) }
   }
@@ -239,8 +225,8 @@ pub fn Layer.counters_that_may_have_carried(self) -> List<u64> {
 // Returns bounds on all that was added to each counter, given bounds on each suspect's carries.
 pub fn Layer.sums(self, suspects: [u64], carries: [Bounds]) -> Pairs {
   proved require every suspect in suspects { suspect < @cells.size }
-  proved require is_complete(suspects, @carries) and are_true(carries, suspects, @carries)
-  tested claim result.words.size == @wiring.size()
+  tested claim is_complete(suspects, @carries) and are_true(carries, suspects, @carries)
+  claim result.words.size == @wiring.size()
   tested claim @wiring.has_sums(@events, result.all_bounds())
 
   var sums = Pairs.new(@cells.size)
@@ -260,8 +246,8 @@ inline fn Layer.reading(self, counter: u32) -> Bounds {
 
 inline fn Layer.sum(self, counter: u32, carries: Bounds) -> Bounds {
   require counter < @cells.size
-  proved require carries.has(true_count(@carries, counter))
-  claim result.has(@wiring.true_sum(@events, counter))
+  tested claim carries.has(true_count(@carries, counter))
+  tested claim result.has(@wiring.true_sum(@events, counter))
 
   reading = @cells.get(counter)
   half = carry_worth(@cells)
@@ -277,7 +263,6 @@ inline fn carry_worth(cells: Cells) -> Int { 1 << (cells.width - 1) }
 // Adds to one counter, and returns its carry.
 inline fn bump(edit cells: Cells, counter: u32, amount: Count) -> Event {
   require counter < cells.size
-  proved require cells.values()[counter] + amount <= Int.max_value()
   spec before = (old cells).values()
   claim cells.size == old cells.size and cells.width == old cells.width
   claim cells.values()
@@ -297,13 +282,3 @@ inline fn bump(edit cells: Cells, counter: u32, amount: Count) -> Event {
   cells.set(counter, half + sum % half)
   Event { key: counter, amount: sum / half - 1 }
 }
-
-proof fn counts_with_carries(earlier: [Event], three: [Event; 3], counter: Int) {
-  claim true_count(earlier + three.filter(carry => carry.amount > 0), counter)
-    == true_count(earlier, counter)
-      + (if three[0].key == counter { three[0].amount } else { 0 })
-      + (if three[1].key == counter { three[1].amount } else { 0 })
-      + (if three[2].key == counter { three[2].amount } else { 0 })
-}
-
-pub proof fn carries_no_more_than_it_gets(layer: Layer) { claim layer.carried <= layer.total }

@@ -4,7 +4,6 @@
 // A key has one bucket of 16 slots, which are all compared at once. The one key in 200 whose bucket
 // is full goes in a Map. Keys that an attacker has chosen to share a bucket just go there too.
 
-import hint
 import masks
 import splitmix
 import ./events { has_no_repeats }
@@ -73,13 +72,9 @@ inline fn Positions.put_in_bucket(edit self, position: Size, hash: u64) -> Bool 
   true
 }
 
-fn Positions.find_in_others(self, key: u64) -> Size? {
-  hint.no_inline()
-  @others.get(key)
-}
+fn Positions.find_in_others(self, key: u64) -> Size? { @others.get(key) }
 
 fn Positions.put_in_others(edit self, key: u64, position: Size) fails Repeated {
-  hint.no_inline()
   if @others.put(key, position) is not none { fail Repeated { key } }
 }
 

@@ -4,6 +4,8 @@
 // 3n to its counters, so at most 3n / half of them can reach half, and they carry at most that
 // often. Those are the most keys and events that the next layer can get.
 
+must only panic explicitly
+
 import ./bounds { Count }
 import ./layer { CounterCount, LayerShape }
 

@@ -10,7 +10,6 @@
 
 part proofs/solver
 
-import hint
 import masks
 import ./bounds { Bounds, Count, are_within }
 import ./events { Event, has_no_repeats, is_complete, true_count }
@@ -68,7 +67,7 @@ pub fn Solver.new(
     and has_no_repeats(keys)
     and wiring.has_sums(events, (old sums).all_bounds())
   tested claim if is_true { succeeds and result.is_sound() }
-  tested claim if succeeds { result.keys == keys and result.events == events }
+  claim if succeeds { result.keys == keys and result.events == events }
 
   // Each sum's second number starts as its width, and gets the upper bounds of its keys.
   var key_bounds = Pairs.new(keys.size), batch = Batch {}
@@ -101,7 +100,6 @@ fn start_key(edit sums: Pairs, counters: [u32; 3]) -> Bounds {
 
 // Does `start_key` for the batch's keys from `from`, and returns where it had to stop.
 fn start_small(edit sums: [Int], edit key_bounds: [Int], batch: Batch, from: InBatch) -> InBatch {
-  hint.no_inline()
   for at in from..batch.size {
     batch.prefetch(sums, at + lookahead)
     [a, b, c] = batch.counters_at(at)
@@ -147,7 +145,7 @@ pub inline fn Solver.bounds(self, position: Size) -> Bounds {
 }
 
 pub fn Solver.all_bounds(self) -> List<Bounds> {
-  tested claim result == @known()
+  claim result == @known()
 
   @key_bounds.all_bounds()
 }

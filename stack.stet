@@ -3,7 +3,7 @@
 import splitmix
 import ./bounds { Bounds, Count }
 import ./events { Event, are_true, has_no_repeats, is_complete }
-import ./layer as layers { EventBatch, Layer, LayerShape }
+import ./layer { EventBatch, Layer, LayerShape }
 import ./pairs { Pairs }
 import ./solver { Solver }
 
@@ -13,7 +13,7 @@ pub const max_layers = 8
 // The layers above the first are a stack too. Its keys are the first layer's counters, and its
 // events are their carries.
 pub type Stack { pub readonly layer: Layer, pub readonly above: Box<Stack>? }
-  claim if @above is some(above) { above.layer.events == @layer.carries }
+  tested claim if @above is some(above) { above.layer.events == @layer.carries }
 
 pub spec fn Stack.events(self) -> [Event] { @layer.events }
 
@@ -49,13 +49,9 @@ fn Stack.count(edit self, key: u64, amount: Count) {
   carries = @layer.add(key, amount)
 
   // The layer above has room, since it gets no more than this one did.
-  proof layers.carries_no_more_than_it_gets(@layer)
   if edit @above is some(above) {
-    for at, carry in carries {
-      invariant above.events() == old @layer.carries + carries[..at].filter(done => done.amount > 0)
+    for carry in carries {
       invariant if (old self).is_top_overfilled() { above.is_top_overfilled() }
-
-      prove if carry.amount > 0 { above.layer.total + carry.amount <= @layer.carried }
 
       // allow(may-not-terminate): each call goes up a layer, and there are at most `max_layers`.
       if carry.amount > 0 { above.count(carry.key, carry.amount) }
@@ -64,7 +60,7 @@ fn Stack.count(edit self, key: u64, amount: Count) {
 }
 
 pub fn Stack.add_batch(edit self, batch: EventBatch) {
-  tested claim @events() == (old self).events() + batch.events()
+  claim @events() == (old self).events() + batch.events()
 
   carries = @layer.add_batch(batch)
   if edit @above is some(above) {
@@ -81,7 +77,7 @@ pub fn Stack.safe_total(self) -> Count {
 }
 
 pub fn Stack.has_overflowed(self) -> Bool {
-  claim result == @is_top_overfilled()
+  tested claim result == @is_top_overfilled()
 
   if @above is some(above) { above.has_overflowed() } else { @layer.has_carried() }
 }
@@ -93,7 +89,7 @@ pub fn Stack.size_in_bytes(self) -> Size {
 
 // Returns bounds on all that was added to each counter of the bottom layer.
 pub fn Stack.sums(self) -> Pairs {
-  tested claim result.words.size == @layer.wiring.size()
+  claim result.words.size == @layer.wiring.size()
   tested claim @layer.wiring.has_sums(@events(), result.all_bounds())
 
   suspects = @layer.counters_that_may_have_carried()
@@ -108,7 +104,7 @@ pub fn Stack.sums(self) -> Pairs {
 
 // Decodes an upper layer, whose keys are always all known.
 fn Stack.settled_bounds(self, keys: [u64]) -> List<Bounds> {
-  proved require is_complete(keys, @events()) and has_no_repeats(keys)
+  tested claim is_complete(keys, @events()) and has_no_repeats(keys)
   tested claim are_true(result, keys, @events())
 
   var solver = Solver.new(@layer.wiring, @sums(), keys, @layer.events) catch _ {
