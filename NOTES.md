@@ -3,6 +3,7 @@
 ## Open questions
 - **Does "later" include another process?** SPEC.md doesn't ask for a saved form, so there's none: a braid is decoded by the program that filled it.
 - **What should happen after the top layer overflows?** SPEC.md says only that it's reported. Here counting goes on, decoding is refused, and a call with another name decodes anyway, to bounds that are still true.
+- **Does the decoder have to pass bounds in rounds?** SPEC.md says that it repeatedly tightens them, so it does. Solving each key once, when it's the last open one on a counter, would probably be faster on a well-sized braid, but it's another method.
 
 ## Rules that must always hold
 1. If I list every key that I counted, each key's true count is within its bounds, however small the braid is.
@@ -19,3 +20,4 @@
 - Reaching `max_rounds` isn't a failure: the bounds are true, and `is_settled()` is false.
 - A layer's number of counters is rounded up to a multiple of three, and is at most 2^32 - 1. `sized_for` takes at most three billion keys.
 - An amount may be 0, and is never negative.
+- A round tightens the keys in the list's order, so the bounds after a given number of rounds depend on that order. The settled ones don't.

@@ -1,5 +1,5 @@
 # braid
-Counts events for many keys in a few shared layers of tiny counters, and recovers each key's total afterward. It stores no keys, so a million of them with ten million events take 1.5 MB. Use it where counting has to be quick and small, and where you'll have time and a list of the keys later. It's the counter braid of Lu, Montanari, Prabhakar, Dharmapurikar and Kabbani (2008).
+Counts events for many keys in a few shared layers of tiny counters, and recovers each key's total afterward. It keeps no list of keys, so a million of them with ten million events take 1.5 MB. Use it where counting has to be quick and small, and where you'll have time and a list of the keys later. It's the counter braid of Lu, Montanari, Prabhakar, Dharmapurikar and Kabbani (2008).
 
 Add it to a project with `stet add PATH/TO/THIS/FOLDER local/braid`.
 
@@ -36,7 +36,7 @@ A key is a `u64`. Use a number as it is, and `key_of(name)` for text or bytes.
 | `Braid.sized_for(keys, total, seed = 0)` | Chooses layers for a list of up to `keys` keys, and amounts that add up to at most `total`, however they're spread. |
 | `Braid.new(shapes, seed = 0)` | Uses 1 to 8 layers of your own, bottom first, such as `LayerShape { counters: 9000, bits: 8 }`. A counter has 3 to 56 bits. |
 | `add(key, amount = 1)` | Counts an event. It fails only if the total would pass 2^63 - 1. |
-| `total()`, `size_in_bytes()` | The sum of the amounts, and the memory that the counters take. |
+| `total()`, `size_in_bytes()` | The sum of the amounts, and the memory that the counters take, without the backlog that's described below. |
 | `has_overflowed()` | Whether a counter in the top layer has ever passed its largest value. Counting goes on after that. |
 | `decode(keys, max_rounds = 1000)` | Returns a `Decoding`, or fails with `:overflowed`, `:repeated_key(key)` or `:missing_keys`. |
 | `decode_despite_overflow(keys, max_rounds = 1000)` | The same, but accepts an overflow. The bounds are still true, and `decoding.has_overflowed` is set. |
@@ -49,30 +49,45 @@ Each key adds to three counters of the bottom layer, which it shares with other 
 
 Exact counts take a little over 1.22 counters for each key in the bottom layer, and in each other layer for each counter below it that's at least half full. With fewer, the bounds stay true but many don't meet. Even with enough, two keys may share all three counters. That leaves two intervals in about 1 in 1,000 braids of a few thousand keys, and fewer large ones. Someone who knows the seed can choose such keys, so pass a random one if the keys come from outside.
 
+A braid of 16 KB or more also has a backlog, which holds a few keys for a while. It queues 256 events to count them together, and sums the amounts of the busiest keys. That takes 4 KB, plus a 32nd of the counters' size up to 128 KB, and changes no answer. It lasts while the total is too small to overflow the top layer however it's spread, which covers the total given to `sized_for`. After that, events are counted singly, and a large braid gets slower.
+
 ## Speed
-bench/main.stet measured these on one core of a shared server, with ten or more events for each key. Decoding takes about 100 bytes a key while it runs.
+These are from one core of a shared server with AVX-512, whose times vary by up to half. bench/traffic meters two million flows with 100 million packets, of which a few flows have millions.
+
+| Amount | Counters | Adding | `decode` | Reading every count |
+|-|-:|-:|-:|-:|
+| 1 | 3.7 MB | 0.6 s | 0.2 s | 0.02 s |
+| The packet's length | 7.0 MB | 0.9 s | 0.2 s | 0.02 s |
+
+bench/main.stet spreads ten events for each key more evenly.
 
 | Keys | Counters | `add` | A Map's `increment` | `decode` |
 |-:|-:|-:|-:|-:|
-| 10,000 | 31 KB | 11 ns | 8 ns | 2 ms |
-| 1,000,000 | 1.5 MB | 15 ns | 45 ns | 0.4 s |
-| 10,000,000 | 15 MB | 25 ns | 110 ns | 6 s |
+| 10,000 | 18 KB | 6 ns | 8 ns | 0.5 ms |
+| 1,000,000 | 1.5 MB | 7 ns | 80 ns | 0.07 s |
+| 10,000,000 | 15 MB | 9 ns | 80 ns | 0.8 s |
+
+Decoding takes about 30 bytes a key while it runs, and a settled `Decoding` keeps about 23. Each sum or bound that passes 2^31 takes 24 more, and is several times slower.
 
 ## What's proved
-These hold for any layers, seed and events, from the packed bits up. The claims are in braid.stet and bounds.stet, and proved.stet states the first over a whole run.
+The main promises were proved before the package was tuned, and are now only tested. These are still proved:
+- `exact()` returns a count exactly when the bounds meet.
+- An `add` that fails changes nothing.
+- Reading or writing one packed counter gives that counter's value, or leaves the others alone. Writing a batch of them is only tested.
+- No index or sum goes out of range in choosing the layers for `sized_for`.
+
+## What's only tested
+agreement.tests compares every answer, round for round, with a plain braid that shares no code with the package. These are tested too:
 - Given a complete list with no repeats, every key's true count lies within its bounds, after any number of rounds, and even after an overflow. So a count that's called exact is the true one.
 - Such a list is never refused, except by `decode` after an overflow.
 - Decoding further never widens a key's bounds, even if the list is incomplete.
-- `exact()` returns a count exactly when the bounds meet.
 - `has_overflowed()` is true, and `decode` fails with `:overflowed`, exactly when a top counter has been given more than its bits can hold. Later counting never undoes that.
-- `add` counts the event once, or fails and changes nothing.
-- No index is out of range, and no 64-bit sum overflows.
-
-## What's only tested
-The proofs say that the bounds are true, and not that they're narrow. These are tested:
+- `add` counts the event once, and fails only if the total would pass 2^63 - 1.
 - The decoder of one layer settles on the same bounds as a plain version of the paper's.
 - A braid from `sized_for` doesn't overflow within its total, and recovers every count, for even and skewed counts and for a million keys.
-- A braid has the layers that were asked for, and takes the memory that they need.
+- A braid has the layers that were asked for, and its counters take the memory that they need.
 - The hash spreads keys evenly, and a missing key is noticed where the others can't explain the counters.
 
-The number of layers, and the ranges of a shape and an amount, are checked at run time, and a call that breaks them panics. The decoder's 128-bit sum of a counter's upper bounds is checked at run time too, though no list that fits in memory could fill it.
+The source states the first five as `tested` claims. Most of those read values that exist only in proofs, so no test runs them, and they're there to be proved again.
+
+Other indexes and sums are checked at run time, as are the number of layers and the ranges of a shape and an amount. A call that breaks one panics.
