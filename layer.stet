@@ -173,6 +173,8 @@ pub simd fn Layer.add_batch(edit self, batch: EventBatch) -> List<Event> {
   @total += batch.amounts.sum()
   var increases = Increases.new()
   (wiring, width) = (@wiring, @cells.width)
+
+  // A `for` here would be unrolled, and run out of registers.
   var start: Size = 0
   while start + 8 <= batch_size {
     var hashes = [u64(0); 8], amounts = [u64(0); 8], counters = [u64(0); 8]

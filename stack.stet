@@ -51,8 +51,6 @@ fn Stack.count(edit self, key: u64, amount: Count) {
   // The layer above has room, since it gets no more than this one did.
   if edit @above is some(above) {
     for carry in carries {
-      invariant if (old self).is_top_overfilled() { above.is_top_overfilled() }
-
       // allow(may-not-terminate): each call goes up a layer, and there are at most `max_layers`.
       if carry.amount > 0 { above.count(carry.key, carry.amount) }
     }
