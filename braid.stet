@@ -196,7 +196,7 @@ pub fn Braid.decode_despite_overflow(
 
 // Returns bounds on all that was added to each counter of the bottom layer.
 fn Braid.sums(self) -> Pairs {
-  tested claim @stack.layer.wiring.has_sums(@events(), result.all_bounds())
+  tested claim @stack.layer.wiring.has_sums(@events(), result.as_bounds())
 
   backlog = @backlog else return @stack.sums()
   var caught_up = copy @stack

@@ -229,7 +229,7 @@ pub fn Layer.sums(self, suspects: [u64], carries: [Bounds]) -> Pairs {
   proved require every suspect in suspects { suspect < @cells.size }
   tested claim is_complete(suspects, @carries) and are_true(carries, suspects, @carries)
   claim result.words.size == @wiring.size()
-  tested claim @wiring.has_sums(@events, result.all_bounds())
+  tested claim @wiring.has_sums(@events, result.as_bounds())
 
   var sums = Pairs.new(@cells.size)
   for counter in 0..@cells.size { sums.set_bounds(counter, @reading(counter)) }

@@ -49,7 +49,7 @@ type Batch {
 type InBatch = Int where 0 <= it <= batch_size
 
 // Each key's bounds, and its true count.
-pub spec fn Solver.known(self) -> [Bounds] { @key_bounds.all_bounds() }
+pub spec fn Solver.known(self) -> [Bounds] { @key_bounds.as_bounds() }
 pub spec fn Solver.truths(self) -> [Int] { @keys.map(key => true_count(@events, key)) }
 
 // Whether each true count is within its bounds, and each counter has the slack to keep it there.
@@ -65,7 +65,7 @@ pub fn Solver.new(
   require sums.words.size == wiring.size()
   spec is_true = is_complete(keys, events)
     and has_no_repeats(keys)
-    and wiring.has_sums(events, (old sums).all_bounds())
+    and wiring.has_sums(events, (old sums).as_bounds())
   tested claim if is_true { succeeds and result.is_sound() }
   claim if succeeds { result.keys == keys and result.events == events }
 
@@ -78,7 +78,7 @@ pub fn Solver.new(
 
     var at = 0
     while at < batch.size {
-      at = start_small(edit sums.words, edit key_bounds.words[start..], batch, at)
+      at = start_small(edit sums, edit key_bounds, batch, start, at)
       if at == batch.size { break }
       batch.prefetch_large(sums, at + lookahead / 2)
       key_bounds.set_bounds(start + at, start_key(edit sums, batch.counters_at(at)))
@@ -99,21 +99,27 @@ fn start_key(edit sums: Pairs, counters: [u32; 3]) -> Bounds {
 }
 
 // Does `start_key` for the batch's keys from `from`, and returns where it had to stop.
-fn start_small(edit sums: [Int], edit key_bounds: [Int], batch: Batch, from: InBatch) -> InBatch {
+fn start_small(
+  edit sums: Pairs,
+  edit key_bounds: Pairs,
+  batch: Batch,
+  start: Size,
+  from: InBatch,
+) -> InBatch {
   for at in from..batch.size {
-    batch.prefetch(sums, at + lookahead)
+    batch.prefetch(sums.words, at + lookahead)
     [a, b, c] = batch.counters_at(at)
-    (x, y, z) = (sums[a], sums[b], sums[c])
+    (x, y, z) = (sums.word(a), sums.word(b), sums.word(c))
     least = min(x, min(y, z))
     if least < 0 { return at }
 
     upper = first_in(least)
     if (((x + upper) | (y + upper) | (z + upper)) & (1 << 31)) != 0 { return at }
 
-    sums[a] = x + upper
-    sums[b] = y + upper
-    sums[c] = z + upper
-    key_bounds[at] = word_of(upper, upper)
+    sums.set_word(a, x + upper)
+    sums.set_word(b, y + upper)
+    sums.set_word(c, z + upper)
+    key_bounds.set_word(start + at, word_of(upper, upper))
   }
 
   batch.size
@@ -122,9 +128,9 @@ fn start_small(edit sums: [Int], edit key_bounds: [Int], batch: Batch, from: InB
 // Takes each counter's upper bound from its second number, which leaves its excess.
 fn slacks_from(take sums: Pairs) -> Pairs fails Contradiction {
   for counter in 0..sums.words.size {
-    word = sums.words[counter]
+    word = sums.word(counter)
     if word >= 0 and second_in(word) >= first_in(word) {
-      sums.words[counter] = word - first_in(word)
+      sums.set_word(counter, word - first_in(word))
       continue
     }
 
@@ -175,8 +181,7 @@ fn Solver.run_round(edit self, keys: [u64], edit batch: Batch) fails Contradicti
 
     var at = 0
     while at < batch.size {
-      (stop, has_moved) =
-        narrow_small(edit @slacks.words, edit @key_bounds.words, edit @open, batch, at)
+      (stop, has_moved) = narrow_small(edit @slacks, edit @key_bounds, edit @open, batch, at)
       if has_moved { has_changed = true }
       if stop == batch.size { break }
       batch.prefetch_large(@slacks, stop + lookahead / 2)
@@ -204,19 +209,19 @@ fn Solver.narrow(edit self, position: Size, counters: [u32; 3]) -> Bool fails Co
 // Does `narrow` for the batch's keys from `from`. Returns where it had to stop, and whether any
 // bounds moved. It has no branch on whether they did, since that can't be predicted.
 simd fn narrow_small(
-  edit slacks: [Int],
-  edit key_bounds: [Int],
+  edit slacks: Pairs,
+  edit key_bounds: Pairs,
   edit open: [u64],
   batch: Batch,
   from: InBatch,
 ) -> (InBatch, Bool) {
   var all_moves = 0
   for at in from..batch.size {
-    batch.prefetch(slacks, at + lookahead)
-    key_bounds.prefetch(batch.positions[at + lookahead])
+    batch.prefetch(slacks.words, at + lookahead)
+    key_bounds.words.prefetch(batch.positions[at + lookahead])
     position = batch.positions[at]
     [a, b, c] = batch.counters_at(at)
-    (x, y, z, own) = (slacks[a], slacks[b], slacks[c], key_bounds[position])
+    (x, y, z, own) = (slacks.word(a), slacks.word(b), slacks.word(c), key_bounds.word(position))
     least = min(x, min(y, z))
     if least < 0 or own < 0 { return (at, all_moves != 0) }
 
@@ -226,10 +231,10 @@ simd fn narrow_small(
     if rise + fall > width { return (at, all_moves != 0) }
 
     change = word_of(rise, fall)
-    slacks[a] = x - change
-    slacks[b] = y - change
-    slacks[c] = z - change
-    key_bounds[position] = own - word_of(fall, rise + fall)
+    slacks.set_word(a, x - change)
+    slacks.set_word(b, y - change)
+    slacks.set_word(c, z - change)
+    key_bounds.set_word(position, own - word_of(fall, rise + fall))
     open[position >> 6] &= ~(u64(rise + fall == width) << (position & 63))
     all_moves |= change
   }

@@ -88,7 +88,7 @@ pub fn Stack.size_in_bytes(self) -> Size {
 // Returns bounds on all that was added to each counter of the bottom layer.
 pub fn Stack.sums(self) -> Pairs {
   claim result.words.size == @layer.wiring.size()
-  tested claim @layer.wiring.has_sums(@events(), result.all_bounds())
+  tested claim @layer.wiring.has_sums(@events(), result.as_bounds())
 
   suspects = @layer.counters_that_may_have_carried()
   carries = if @above is some(above) {
