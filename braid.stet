@@ -136,7 +136,7 @@ pub type Decoding {
   pub readonly keys: ProofOnly<List<u64>>,
   pub readonly events: ProofOnly<List<Event>>,
 }
-  claim @listed == @keys
+  claim @listed == @keys and @positions.are_for(@listed)
   claim @solver.truths() == @keys.map(key => true_count(@events, key))
   tested claim if is_complete(@keys, @events) { @solver.is_sound() }
 
