@@ -1,8 +1,11 @@
 // A row of small numbers of one width, packed end to end with no bits between them.
 
+must only panic explicitly
+
 part proofs/cells
 
 import cursor/low_bits { bit_at, number_at }
+import ./events { Event, total_of, true_count }
 
 // A cell is reached by one load of eight bytes, and may start at the last bit of the first of them.
 pub type Width = Int where 1 <= it <= 56
@@ -76,6 +79,33 @@ pub type Increases {
   bits_above: [u64; most_increases] = [0; most_increases],
 }
 
+// Whether the increase at this position adds the amount to the cell at that index.
+pub spec fn Increases.has(self, at: Int, width: Width, index: Int, amount: Int) -> Bool {
+  opaque
+
+  0 <= at < most_increases
+    and index >= 0
+    and amount >= 0
+    and @offsets[at] == index * width / 8
+    and @addends[at] == u64(min(amount, 1 << width)) <<% (index * width % 8)
+    and @bits_above[at] == (u64(1) <<% width) <<% (index * width % 8)
+}
+
+pub spec fn Increases.agrees_with(self, other: Increases, at: Int) -> Bool {
+  require 0 <= at < most_increases
+
+  @offsets[at] == other.offsets[at]
+    and @addends[at] == other.addends[at]
+    and @bits_above[at] == other.bits_above[at]
+}
+
+// Whether these are the planned increases, each of whose keys is the index of one of the cells.
+pub spec fn Increases.are(self, planned: [Event], size: Int, width: Width) -> Bool {
+  planned.size == most_increases and every at, increase in planned {
+    increase.key < size and @has(at, width, increase.key, increase.amount)
+  }
+}
+
 pub fn Increases.new() -> Increases { Increases {} }
 
 // Sets eight increases for cells of this width, in a form that compiles to vector instructions.
@@ -87,6 +117,9 @@ pub inline fn Increases.set_eight(
   amounts: [u64; 8],
 ) {
   require at + 8 <= most_increases
+  proved require every index in indexes { index < 1 << 32 }
+  claim every k in 0..8 { @has(at + k, width, indexes[k], amounts[k]) }
+  claim every other in 0..most_increases { at <= other < at + 8 or @agrees_with(old self, other) }
 
   // Any amount from here up flips the bit above, as this one does.
   too_large = u64(1) << width
@@ -101,22 +134,69 @@ pub inline fn Increases.set_eight(
 }
 
 // Makes the increases from `from` on, and returns the position of the first that doesn't fit.
-pub fn Cells.increase_while_fitting(edit self, increases: Increases, from: Size) -> Size? {
-  edit bytes = @bytes[..]
+pub fn Cells.increase_while_fitting(
+  edit self,
+  increases: Increases,
+  from: Size,
+  planned: ProofOnly<List<Event>>,
+) -> Size? {
+  require from <= most_increases
+  proved require increases.are(planned, @size, @width)
+  claim @size == old @size and @width == old @width
+  claim if result is some(full) {
+    from <= full < most_increases
+      and @values()[planned[full].key] + planned[full].amount >= 1 << @width
+  }
+
+  claim are_increased((old self).values(), @values(), planned[from..(result else most_increases)])
+
   if from == 0 {
-    for at in 0..lookahead { bytes.prefetch(Int.wrap(increases.offsets[at])) }
+    for at in 0..lookahead { @bytes.prefetch(Int.wrap(increases.offsets[at])) }
   }
 
   for at in from..most_increases {
-    bytes.prefetch(Int.wrap(increases.offsets[at + lookahead]))
-    offset = Int.wrap(increases.offsets[at])
-    word = bytes.load_le64(offset)
-    sum = word +% increases.addends[at]
-    if ((word ^ sum) & increases.bits_above[at]) != 0 { return at }
-    bytes.store_le64(offset, sum)
+    invariant @size == old @size and @width == old @width
+    invariant are_increased((old self).values(), @values(), planned[from..at])
+
+    @bytes.prefetch(Int.wrap(increases.offsets[at + lookahead]))
+    if not @increase_if_fitting(increases, at, proof_only(planned[at])) { return at }
   }
 
   none
+}
+
+// Whether each value has had its events added to it, and nothing else.
+pub spec fn are_increased(before: [Int], after: [Int], events: [Event]) -> Bool {
+  after.size == before.size
+    and after.sum() == before.sum() + total_of(events)
+    and every index, value in after { value == before[index] + true_count(events, index) }
+}
+
+inline fn Cells.increase_if_fitting(
+  edit self,
+  increases: Increases,
+  at: Size,
+  planned: ProofOnly<Event>,
+) -> Bool {
+  require at < most_increases
+  proved require planned.key < @size and increases.has(at, @width, planned.key, planned.amount)
+  spec before = (old self).values()
+  spec wanted = before[planned.key] + planned.amount
+  claim @size == old @size and @width == old @width
+  claim result == (wanted < 1 << @width)
+  claim @values() == if result { before.with_item_at(planned.key, wanted) } else { before }
+
+  spec start = planned.key * @width
+  prove increases.offsets[at] == start / 8 and start / 8 + 8 <= @bytes.size
+  offset = Int.wrap(increases.offsets[at])
+  word = @bytes.load_le64(offset)
+  sum = word +% increases.addends[at]
+  proof field_is_in_word(@bytes, start, @width)
+  proof flip_shows_overflow(word, start % 8, @width, u64(min(planned.amount, 1 << @width)))
+  if ((word ^ sum) & increases.bits_above[at]) != 0 { return false }
+  @bytes.store_le64(offset, sum)
+  proof one_cell_changed(old self, self, u32(planned.key), sum)
+  true
 }
 
 pub fn Cells.size_in_bytes(self) -> Size { @bytes.size }

@@ -4,9 +4,13 @@
 // So all that was ever added to it is its reading plus 8 for each carry. Going back to half, and
 // not to 0, tells the decoder that a counter which reads less than half has never carried.
 
+must only panic explicitly
+
+part proofs/layer
+
 import splitmix
 import ./bounds { Bounds, Count }
-import ./cells { Cells, Increases, most_increases }
+import ./cells { Cells, Increases, Width, are_increased, most_increases }
 import ./events { Event, are_true, has_no_repeats, is_complete, total_of, true_count }
 import ./pairs { Pairs }
 
@@ -45,6 +49,7 @@ const strand_factors: [u64; 3] = [1, 0xd6e8_feb8_6659_fd93, 0xa076_1d64_78bd_642
 // One of `counters_of`, from the key's hash. Vectors have no `mul_high`, so this works by halves.
 pub inline fn Wiring.counter_in(self, strand: Int, hash: u64) -> u64 {
   require 0 <= strand < 3
+  claim result == strand * @strand_size + @place(hash *% strand_factors[strand])
 
   size = u64(u32(@strand_size))
   spread = hash *% strand_factors[strand]
@@ -85,17 +90,17 @@ pub type Layer {
 } where cells.size == 3 * wiring.strand_size and cells.width >= 3
   claim @total == total_of(@events) and @carried == total_of(@carries)
   // A counter's reading and its carries account for all that was added to it.
-  tested claim every counter, reading in @cells.values() {
+  claim every counter, reading in @cells.values() {
     reading + carry_worth(@cells) * true_count(@carries, counter)
       == @wiring.true_sum(@events, counter)
   }
   // A counter that has carried reads half or more.
-  tested claim every carry in @carries {
+  claim every carry in @carries {
     carry.amount > 0
       and carry.key < @cells.size
       and @cells.values()[carry.key] >= carry_worth(@cells)
   }
-  tested claim @cells.values().sum() + carry_worth(@cells) * @carried == 3 * @total
+  claim @cells.values().sum() + carry_worth(@cells) * @carried == 3 * @total
 
 // Whether some counter has been given more than its bits can hold.
 pub spec fn Layer.is_overfilled(self) -> Bool {
@@ -150,6 +155,15 @@ pub fn Layer.add(edit self, key: u64, amount: Count) -> [Event; 3] {
   @total += amount
   @carried += carries[0].amount + carries[1].amount + carries[2].amount
   spec passed = carries.filter(carry => carry.amount > 0)
+  prove every counter in 0..Int(@cells.size) {
+    @cells.values()[counter] + carry_worth(@cells) * true_count(@carries + passed, counter)
+      == @wiring.true_sum(@events + [Event { key, amount }], counter)
+  } by {
+    counts_with_carries(@carries, carries, counter)
+    prove @wiring.true_sum(@events + [Event { key, amount }], counter)
+      == @wiring.true_sum(@events, counter) + if is_among(counter, [a, b, c]) { amount } else { 0 }
+  }
+
   @events = proof_only(@events + [Event { key, amount }])
   @carries = proof_only(@carries + passed)
   carries
@@ -168,55 +182,130 @@ pub spec fn EventBatch.events(self) -> [Event] {
 
 // Does what `add` would for each event, and returns the carries, none of which is 0.
 pub simd fn Layer.add_batch(edit self, batch: EventBatch) -> List<Event> {
+  proved require @total + total_of(batch.events()) <= Int.max_value()
   claim @events == old @events + batch.events() and @carries == old @carries + result
 
-  @total += batch.amounts.sum()
+  prove batch.amounts.sum() == total_of(batch.events())
+  total = @total + batch.amounts.sum()
   var increases = Increases.new()
-  (wiring, width) = (@wiring, @cells.width)
+  @wiring.plan(edit increases, batch, @cells.width)
 
-  // A `for` here would be unrolled, and run out of registers.
-  var start: Size = 0
-  while start + 8 <= batch_size {
-    var hashes = [u64(0); 8], amounts = [u64(0); 8], counters = [u64(0); 8]
-    for k in 0..8 { hashes[k] = wiring.hash(batch.keys[start + k]) }
-    for k in 0..8 { amounts[k] = u64(batch.amounts[start + k]) }
-    for strand in 0..3 {
-      for k in 0..8 { counters[k] = wiring.counter_in(strand, hashes[k]) }
-      increases.set_eight(strand * batch_size + start, width, counters, amounts)
-    }
+  proof batch_fits(self, batch)
+  carries = @wiring.make(edit @cells, edit @carried, increases, batch)
+  proof batch_is_accounted_for(old self, @cells, batch, carries)
 
-    start += 8
-  }
-
-  var carries = List<Event>(), from: Size = 0
-  while @cells.increase_while_fitting(increases, from) is some(full) {
-    (strand, at) = (full / batch_size, full % batch_size)
-    carry = bump(edit @cells, wiring.counters_of(batch.keys[at])[strand], batch.amounts[at])
-    @carried += carry.amount
-    carries.push(carry)
-    from = full + 1
-  }
-
+  @total = total
   @events = proof_only(@events + batch.events())
   @carries = proof_only(@carries + carries)
   carries
 }
 
+// Makes a batch's increases, and returns their carries.
+inline fn Wiring.make(
+  self,
+  edit cells: Cells,
+  edit carried: Count,
+  increases: Increases,
+  batch: EventBatch,
+) -> List<Event> {
+  spec planned = @increases_for(batch)
+  spec before = (old cells).values()
+  proved require cells.size == @size() and increases.are(planned, @size(), cells.width)
+  proved require have_room(cells, carried, planned)
+  claim cells.size == old cells.size and cells.width == old cells.width
+  claim are_carried(before, cells, planned, result) and carried == old carried + total_of(result)
+
+  var carries = List<Event>(), from: Size = 0
+  loop {
+    invariant from <= most_increases
+      and cells.size == old cells.size
+      and cells.width == old cells.width
+    invariant are_carried(before, cells, planned[..from], carries)
+    invariant carried == old carried + total_of(carries)
+
+    spec earlier = cells
+    stop = cells.increase_while_fitting(increases, from, proof_only(planned))
+    proof fitting_increases_carry_nothing(
+      before,
+      earlier,
+      cells,
+      planned,
+      from,
+      stop else most_increases,
+      carries,
+    )
+    full = stop else return carries
+
+    spec filled = cells
+    proof next_increase_has_room(old cells, old carried, cells, planned, full, carries)
+    (strand, at) = (full / batch_size, full % batch_size)
+    carry = bump(edit cells, @counters_of(batch.keys[at])[strand], batch.amounts[at])
+    proof bump_is_carried(before, filled, cells, planned, full, carries, carry)
+    proof carries_have_room(old cells, old carried, cells, planned, full + 1, carries + [carry])
+    carried += carry.amount
+    carries.push(carry)
+    from = full + 1
+  }
+}
+
+// Works out a batch's increases, for one strand after another.
+inline fn Wiring.plan(self, edit increases: Increases, batch: EventBatch, width: Width) {
+  spec planned = @increases_for(batch)
+  claim increases.are(planned, @size(), width)
+
+  // A `for` here would be unrolled, and run out of registers.
+  var start: Size = 0
+  while start + 8 <= batch_size {
+    invariant start % 8 == 0 and start <= batch_size
+    invariant every at, increase in planned {
+      at % batch_size >= start or increases.has(at, width, increase.key, increase.amount)
+    }
+
+    var hashes = [u64(0); 8], amounts = [u64(0); 8], counters = [u64(0); 8]
+    for k in 0..8 { hashes[k] = @hash(batch.keys[start + k]) }
+    for k in 0..8 { amounts[k] = u64(batch.amounts[start + k]) }
+    for strand in 0..3 {
+      invariant every at, increase in planned {
+        if at % batch_size < start + (if at / batch_size < strand { 8 } else { 0 }) {
+          increases.has(at, width, increase.key, increase.amount)
+        }
+      }
+
+      for k in 0..8 { counters[k] = @counter_in(strand, hashes[k]) }
+      prove every k in 0..8 { counters[k] == @counters_of(batch.keys[start + k])[strand] }
+      prove every k in 0..8 {
+        planned[strand * batch_size + start + k]
+          == Event { key: counters[k], amount: Int(amounts[k]) }
+      }
+
+      increases.set_eight(strand * batch_size + start, width, counters, amounts)
+    }
+
+    start += 8
+  }
+}
+
 pub fn Layer.has_carried(self) -> Bool {
-  tested claim result == @is_overfilled()
+  claim result == @is_overfilled()
+
+  prove if @carries.first() is some(first) {
+    true_count(@carries, first.key) >= 1
+      and @wiring.true_sum(@events, first.key) >= 1 << @cells.width
+  }
 
   @carried > 0
 }
 
 // Lists the counters that read half or more. They're the keys of the layer above.
 pub fn Layer.counters_that_may_have_carried(self) -> List<u64> {
-  tested claim is_complete(result, @carries)
+  claim is_complete(result, @carries)
   claim has_no_repeats(result)
   claim every suspect in result { suspect < @cells.size }
 
   var suspects = List<u64>()
   for counter in 0..@cells.size {
     invariant has_no_repeats(suspects) and every suspect in suspects { suspect < counter }
+    invariant every carry in @carries { carry.key >= counter or suspects.has(carry.key) }
 
     if @cells.get(counter) >= carry_worth(@cells) { suspects.push(counter) }
   }
@@ -227,13 +316,24 @@ pub fn Layer.counters_that_may_have_carried(self) -> List<u64> {
 // Returns bounds on all that was added to each counter, given bounds on each suspect's carries.
 pub fn Layer.sums(self, suspects: [u64], carries: [Bounds]) -> Pairs {
   proved require every suspect in suspects { suspect < @cells.size }
-  tested claim is_complete(suspects, @carries) and are_true(carries, suspects, @carries)
-  claim result.words.size == @wiring.size()
-  tested claim @wiring.has_sums(@events, result.as_bounds())
+  proved require is_complete(suspects, @carries) and are_true(carries, suspects, @carries)
+  claim result.words.size == @wiring.size() and result.holds_bounds()
+  claim @wiring.has_sums(@events, result.as_bounds())
 
   var sums = Pairs.new(@cells.size)
-  for counter in 0..@cells.size { sums.set_bounds(counter, @reading(counter)) }
+  for counter in 0..@cells.size {
+    invariant sums.words.size == @cells.size and sums.holds_bounds()
+    invariant every done in 0..counter { sums.as_bounds()[done] == @reading(u32(done)) }
+
+    sums.set_bounds(counter, @reading(counter))
+  }
+
   for position, counter in suspects {
+    invariant sums.words.size == @cells.size and sums.holds_bounds()
+    invariant every other, sum in sums.as_bounds() {
+      sum.has(@wiring.true_sum(@events, other)) or suspects[position..].has(u64(other))
+    }
+
     sums.set_bounds(Int(counter), @sum(u32(counter), carries[position]))
   }
 
@@ -248,8 +348,8 @@ inline fn Layer.reading(self, counter: u32) -> Bounds {
 
 inline fn Layer.sum(self, counter: u32, carries: Bounds) -> Bounds {
   require counter < @cells.size
-  tested claim carries.has(true_count(@carries, counter))
-  tested claim result.has(@wiring.true_sum(@events, counter))
+  proved require carries.has(true_count(@carries, counter))
+  claim result.has(@wiring.true_sum(@events, counter))
 
   reading = @cells.get(counter)
   half = carry_worth(@cells)
@@ -265,11 +365,13 @@ inline fn carry_worth(cells: Cells) -> Int { 1 << (cells.width - 1) }
 // Adds to one counter, and returns its carry.
 inline fn bump(edit cells: Cells, counter: u32, amount: Count) -> Event {
   require counter < cells.size
+  proved require cells.values()[counter] + amount <= Int.max_value()
   spec before = (old cells).values()
   claim cells.size == old cells.size and cells.width == old cells.width
   claim cells.values()
     == before.with_item_at(counter, before[counter] + amount - carry_worth(cells) * result.amount)
   claim result.key == counter
+  claim (result.amount > 0) == (before[counter] + amount >= 1 << cells.width)
   claim if result.amount > 0 or before[counter] >= carry_worth(cells) {
     cells.values()[counter] >= carry_worth(cells)
   }

@@ -68,3 +68,18 @@ proof fn one_cell_changed(before: Cells, after: Cells, index: u32, word: u64) {
     other_field_is_same(before.bytes, after.bytes, start, width, word, other * width)
   }
 }
+
+// An amount that's at most one too large for a field flips the bit above exactly when it doesn't
+// fit.
+proof fn flip_shows_overflow(word: u64, shift: Shift, width: Width, amount: u64) {
+  require amount <= u64(1) <<% width
+
+  spec sum = word +% (amount <<% shift)
+  spec fits = amount <= mask(width) -% field(word, shift, width)
+  claim ((word ^ sum) & ((u64(1) <<% width) <<% shift) == 0) == fits by bits
+  claim if fits {
+    field(sum, shift, width) == field(word, shift, width) +% amount
+  } by bits
+
+  claim if fits { differ_only_in_field(word, sum, shift, width) } by bits
+}
