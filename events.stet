@@ -13,6 +13,11 @@ pub spec fn true_count(events: [Event], key: Int) -> Int {
 
 pub spec fn total_of(events: [Event]) -> Int { events.sum(event => event.amount) }
 
+// Whether two runs give each key the same count.
+pub spec fn have_same_counts(a: [Event], b: [Event]) -> Bool {
+  every key: u64 { true_count(a, key) == true_count(b, key) }
+}
+
 // Whether the list has every key that was counted.
 pub spec fn is_complete(keys: [u64], events: [Event]) -> Bool {
   every event in events { keys.has(event.key) }

@@ -11,7 +11,9 @@ part proofs/layer
 import splitmix
 import ./bounds { Bounds, Count }
 import ./cells { Cells, Increases, Width, are_increased, most_increases }
-import ./events { Event, are_true, has_no_repeats, is_complete, total_of, true_count }
+import ./events {
+  Event, are_true, has_no_repeats, have_same_counts, is_complete, total_of, true_count,
+}
 import ./pairs { Pairs }
 
 // A counter's position is a u32.
@@ -109,6 +111,7 @@ pub spec fn Layer.is_overfilled(self) -> Bool {
 
 pub fn Layer.new(shape: LayerShape, seed: u64) -> Layer {
   claim result.events == [] and result.carries == [] and not result.is_overfilled()
+  claim result.wiring.size() == shape.counters.round_up(3) and result.cells.width == shape.bits
 
   strand_size = shape.counters.ceil_div(3)
   Layer { wiring: Wiring { strand_size, seed }, cells: Cells.new(u32(3 * strand_size), shape.bits) }

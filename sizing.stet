@@ -8,6 +8,7 @@ must only panic explicitly
 
 import ./bounds { Count }
 import ./layer { CounterCount, LayerShape }
+import ./overflow { can_hold }
 
 // The counters for this many keys still fit in one layer.
 pub type KeyCount = Int where 0 <= it <= 3_000_000_000
@@ -20,6 +21,7 @@ const most_layers = 4
 // exact counts for `keys` keys nearly every time.
 pub fn shapes_for(keys: KeyCount, events: Count) -> List<LayerShape> {
   claim 1 <= result.size <= most_layers
+  claim can_hold(result.map(shape => shape.bits), events)
 
   cheapest(keys, events, most_layers) else panic("two of the widest layers can hold any Count")
 }
@@ -28,11 +30,17 @@ pub fn shapes_for(keys: KeyCount, events: Count) -> List<LayerShape> {
 fn cheapest(keys: Size, events: Count, layers: Int) -> List<LayerShape>? {
   require layers >= 1
   decreases layers
-  claim if result is some(shapes) { 1 <= shapes.size <= layers }
+  claim if result is some(shapes) {
+    1 <= shapes.size <= layers and can_hold(shapes.map(shape => shape.bits), events)
+  }
 
   counters = try CounterCount.of(counters_for(keys))
   var choices = List<List<LayerShape>>()
   for bits in 3..=56 {
+    invariant every choice in choices {
+      1 <= choice.size <= layers and can_hold(choice.map(each => each.bits), events)
+    }
+
     shape = LayerShape { counters, bits }
     if events < 1 << bits {
       choices.push([shape])
@@ -45,6 +53,7 @@ fn cheapest(keys: Size, events: Count, layers: Int) -> List<LayerShape>? {
 
     // allow(deep-input): each call has one layer fewer, and starts from `most_layers`.
     if cheapest(min(counters, carries), carries, layers - 1) is some(above) {
+      prove ([shape] + above).map(each => each.bits)[1..] == above.map(each => each.bits)
       choices.push([shape] + above)
     }
   }

@@ -1,9 +1,12 @@
 // A braid's layers, each of which counts the carries of the one below.
 
+must only panic explicitly
+
 import splitmix
 import ./bounds { Bounds, Count }
-import ./events { Event, are_true, has_no_repeats, is_complete }
-import ./layer { EventBatch, Layer, LayerShape }
+import ./events { Event, are_true, has_no_repeats, is_complete, total_of }
+import ./layer as layers { EventBatch, Layer, LayerShape }
+import ./overflow { Layout, can_hold, have_shapes, layout_of, overfills, widths_of }
 import ./pairs { Pairs }
 import ./solver { Solver }
 
@@ -13,19 +16,31 @@ pub const max_layers = 8
 // The layers above the first are a stack too. Its keys are the first layer's counters, and its
 // events are their carries.
 pub type Stack { pub readonly layer: Layer, pub readonly above: Box<Stack>? }
-  tested claim if @above is some(above) { above.layer.events == @layer.carries }
+  claim if @above is some(above) { above.layer.events == @layer.carries }
 
 pub spec fn Stack.events(self) -> [Event] { @layer.events }
 
+// The layers' layouts, the bottom one first.
+pub spec fn Stack.layouts(self) -> [Layout] {
+  claim result.size > 0 and result[0] == layout_of(@layer)
+
+  if @above is some(above) { [layout_of(@layer)] + above.layouts() } else { [layout_of(@layer)] }
+}
+
 // Whether some counter in the top layer has been given more than its bits can hold.
 pub spec fn Stack.is_top_overfilled(self) -> Bool {
-  if @above is some(above) { above.is_top_overfilled() } else { @layer.is_overfilled() }
+  claim result == overfills(@layouts(), @events())
+
+  above = @above else return @layer.is_overfilled()
+  proof overflow.carries_overfill_alike(@layer, above.layouts())
+  above.is_top_overfilled()
 }
 
 pub fn Stack.new(shapes: [LayerShape], seed: u64) -> Stack {
   require 1 <= shapes.size <= max_layers
   decreases shapes.size
   claim result.events() == [] and not result.is_top_overfilled()
+  claim have_shapes(result.layouts(), shapes)
 
   layer_seed = splitmix.mix(seed +% splitmix.increment)
   layer = Layer.new(shapes[0], layer_seed)
@@ -36,6 +51,7 @@ pub fn Stack.new(shapes: [LayerShape], seed: u64) -> Stack {
 pub inline fn Stack.add(edit self, key: u64, amount: Count) {
   require amount <= Int.max_value() - @layer.total
   claim @events() == (old self).events() + [Event { key, amount }]
+  claim @layouts() == (old self).layouts()
   claim if (old self).is_top_overfilled() { @is_top_overfilled() }
 
   if not @layer.add_without_carrying(key, amount) { @count(key, amount) }
@@ -44,13 +60,22 @@ pub inline fn Stack.add(edit self, key: u64, amount: Count) {
 fn Stack.count(edit self, key: u64, amount: Count) {
   require amount <= Int.max_value() - @layer.total
   claim @events() == (old self).events() + [Event { key, amount }]
+  claim @layouts() == (old self).layouts()
   claim if (old self).is_top_overfilled() { @is_top_overfilled() }
 
   carries = @layer.add(key, amount)
 
   // The layer above has room, since it gets no more than this one did.
+  proof layers.carries_no_more_than_it_gets(@layer)
   if edit @above is some(above) {
-    for carry in carries {
+    spec before = above
+    for at, carry in carries {
+      invariant above.events() == old @layer.carries + carries[..at].filter(done => done.amount > 0)
+      invariant above.layouts() == before.layouts()
+      invariant if before.is_top_overfilled() { above.is_top_overfilled() }
+
+      prove if carry.amount > 0 { above.layer.total + carry.amount <= @layer.carried }
+
       // allow(may-not-terminate): each call goes up a layer, and there are at most `max_layers`.
       if carry.amount > 0 { above.count(carry.key, carry.amount) }
     }
@@ -58,24 +83,36 @@ fn Stack.count(edit self, key: u64, amount: Count) {
 }
 
 pub fn Stack.add_batch(edit self, batch: EventBatch) {
+  proved require @layer.total + total_of(batch.events()) <= Int.max_value()
   claim @events() == (old self).events() + batch.events()
+  claim @layouts() == (old self).layouts()
 
   carries = @layer.add_batch(batch)
+  proof layers.carries_no_more_than_it_gets(@layer)
   if edit @above is some(above) {
-    for carry in carries { above.add(carry.key, carry.amount) }
+    spec before = above
+    for at, carry in carries {
+      invariant above.events() == old @layer.carries + carries[..at]
+      invariant above.layouts() == before.layouts()
+
+      prove above.layer.total + carry.amount <= @layer.carried
+      above.add(carry.key, carry.amount)
+    }
   }
 }
 
-// The largest total that can't overflow the top layer, however it's spread. A layer that gets n
-// adds 3n to its counters, and each carry takes away half of a counter's range.
+// The largest total that the layers are sure to hold, however it's spread.
 pub fn Stack.safe_total(self) -> Count {
+  claim every total: Count { can_hold(widths_of(@layouts()), total) == (total <= result) }
+
   range = 1 << @layer.cells.width
   above = @above else return range - 1
+  prove widths_of(@layouts())[1..] == widths_of(above.layouts())
   Int(min(((i128(above.safe_total()) + 1) * (range / 2) - 1) / 3, Int.max_value()))
 }
 
 pub fn Stack.has_overflowed(self) -> Bool {
-  tested claim result == @is_top_overfilled()
+  claim result == @is_top_overfilled()
 
   if @above is some(above) { above.has_overflowed() } else { @layer.has_carried() }
 }

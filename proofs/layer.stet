@@ -186,3 +186,41 @@ proof fn batch_is_accounted_for(layer: Layer, cells: Cells, batch: EventBatch, c
 
   increases_add_up(layer.wiring, batch)
 }
+
+proof fn sum_without_key(wiring: Wiring, events: [Event], key: u64, counter: Int) {
+  claim wiring.true_sum(events, counter)
+    == wiring.true_sum(events.filter(event => event.key != key), counter)
+      + if is_among(counter, wiring.counters_of(key)) { true_count(events, key) } else { 0 }
+}
+
+proof fn count_without_key(events: [Event], key: u64, other: u64) {
+  claim true_count(events.filter(event => event.key != key), other)
+    == if other == key { 0 } else { true_count(events, other) }
+}
+
+// This is why events can be counted in any order, and a key's amounts can be summed first.
+pub proof fn same_counts_give_same_sums(wiring: Wiring, a: [Event], b: [Event]) {
+  require have_same_counts(a, b)
+  decreases a.size + b.size
+  claim every counter in 0..wiring.size() {
+    wiring.true_sum(a, counter) == wiring.true_sum(b, counter)
+  }
+
+  if a.size + b.size > 0 {
+    key = if a.size > 0 { a[0].key } else { b[0].key }
+    (rest_of_a, rest_of_b) =
+      (a.filter(event => event.key != key), b.filter(event => event.key != key))
+    prove every other: u64 { true_count(rest_of_a, other) == true_count(rest_of_b, other) } by {
+      count_without_key(a, key, other)
+      count_without_key(b, key, other)
+    }
+
+    same_counts_give_same_sums(wiring, rest_of_a, rest_of_b)
+    prove every counter in 0..wiring.size() {
+      wiring.true_sum(a, counter) == wiring.true_sum(b, counter)
+    } by {
+      sum_without_key(wiring, a, key, counter)
+      sum_without_key(wiring, b, key, counter)
+    }
+  }
+}

@@ -1,0 +1,101 @@
+// What it means for the top layer to overflow. This depends only on the layers' layouts and on each
+// key's total, and not on the events' order or on whether they've reached the counters yet.
+
+part proofs/overflow
+
+import ./events { Event, have_same_counts, total_of, true_count }
+import ./layer { Bits, Layer, LayerShape, Wiring }
+
+// What never changes about a layer.
+pub spec data Layout { wiring: Wiring, bits: Bits }
+
+pub spec fn layout_of(layer: Layer) -> Layout {
+  Layout { wiring: layer.wiring, bits: layer.cells.width }
+}
+
+// Whether these are the layers that were asked for.
+pub spec fn have_shapes(layouts: [Layout], shapes: [LayerShape]) -> Bool {
+  layouts.size == shapes.size and every level, shape in shapes {
+    layouts[level].bits == shape.bits and layouts[level].wiring.size() == shape.counters.round_up(3)
+  }
+}
+
+// Whether the events would give some counter of the top layer more than its bits can hold.
+pub spec fn overfills(layouts: [Layout], events: [Event]) -> Bool {
+  decreases layouts.size
+
+  bottom = layouts.first() else return false
+  if layouts.size > 1 { return overfills(layouts[1..], bottom.carries_from(events)) }
+  any counter in 0..bottom.wiring.size() {
+    bottom.wiring.true_sum(events, counter) >= 1 << bottom.bits
+  }
+}
+
+// What each counter would carry in all, as events for the layer above. No braid's total is large
+// enough to reach the limit here.
+spec fn Layout.carries_from(self, events: [Event]) -> [Event] {
+  range_list(0, @wiring.size()).map(counter => Event {
+    key: u64(counter),
+    amount: min(@carries_of(@wiring.true_sum(events, counter)), Int.max_value()),
+  })
+}
+
+// A counter first carries when it's given its whole range, and again for each further half.
+spec fn Layout.carries_of(self, sum: Int) -> Int {
+  claim result >= 0
+
+  max(sum / (1 << (@bits - 1)) - 1, 0)
+}
+
+// Whether layers of these widths are sure to hold a total. A layer that gets n adds 3n to its
+// counters, and each carry takes away half of a counter's range.
+pub spec fn can_hold(widths: [Bits], total: Int) -> Bool {
+  decreases widths.size
+
+  bits = widths.first() else return false
+  if widths.size > 1 {
+    can_hold(widths[1..], 3 * total / (1 << (bits - 1)))
+  } else {
+    total < 1 << bits
+  }
+}
+
+pub spec fn widths_of(layouts: [Layout]) -> [Bits] { layouts.map(layout => layout.bits) }
+
+// Layers that can hold a total never overflow within it, however it's spread.
+pub proof fn held_total_never_overfills(layouts: [Layout], total: Int, events: [Event]) {
+  require can_hold(widths_of(layouts), total), total_of(events) <= total
+  decreases layouts.size
+  claim not overfills(layouts, events)
+
+  if layouts.size > 1 {
+    bottom = layouts[0]
+    carries_are_few(bottom, events, total)
+    prove widths_of(layouts)[1..] == widths_of(layouts[1..])
+    held_total_never_overfills(
+      layouts[1..],
+      3 * total / (1 << (bottom.bits - 1)),
+      bottom.carries_from(events),
+    )
+  }
+}
+
+pub proof fn same_counts_overfill_alike(layouts: [Layout], a: [Event], b: [Event]) {
+  require have_same_counts(a, b)
+  claim overfills(layouts, a) == overfills(layouts, b)
+
+  if layouts.first() is some(bottom) {
+    layer.same_counts_give_same_sums(bottom.wiring, a, b)
+    prove bottom.carries_from(a) == bottom.carries_from(b)
+  }
+}
+
+// A real layer's carries do to the layers above what this module says that they would.
+pub proof fn carries_overfill_alike(bottom: Layer, above: [Layout]) {
+  require above.size > 0
+  claim overfills([layout_of(bottom)] + above, bottom.events) == overfills(above, bottom.carries)
+
+  carries_are_as_expected(bottom)
+  same_counts_overfill_alike(above, layout_of(bottom).carries_from(bottom.events), bottom.carries)
+  prove ([layout_of(bottom)] + above)[1..] == above
+}

@@ -1,0 +1,89 @@
+part of overflow
+
+// Each event goes to three counters.
+proof fn sums_add_up(wiring: Wiring, events: [Event]) {
+  decreases events.size
+  claim range_list(0, wiring.size()).sum(counter => wiring.true_sum(events, counter))
+    == 3 * total_of(events)
+
+  if events.last() is some(last) {
+    earlier = events[..events.size - 1]
+    [a, b, c] = wiring.counters_of(last.key)
+    sums_add_up(wiring, earlier)
+    all = range_list(0, wiring.size())
+    sum_differs_at(
+      all,
+      a,
+      counter => wiring.true_sum(earlier, counter),
+      counter => wiring.true_sum(earlier, counter) + if counter == a { last.amount } else { 0 },
+    )
+    sum_differs_at(
+      all,
+      b,
+      counter => wiring.true_sum(earlier, counter) + if counter == a { last.amount } else { 0 },
+      counter => wiring.true_sum(earlier, counter)
+        + if counter == a or counter == b { last.amount } else { 0 },
+    )
+    sum_differs_at(
+      all,
+      c,
+      counter => wiring.true_sum(earlier, counter)
+        + if counter == a or counter == b { last.amount } else { 0 },
+      counter => wiring.true_sum(events, counter),
+    )
+  }
+}
+
+proof fn carries_are_few(layout: Layout, events: [Event], total: Int) {
+  require total_of(events) <= total
+
+  spec half = 1 << (layout.bits - 1)
+  claim total_of(layout.carries_from(events)) <= 3 * total / half
+
+  all = range_list(0, layout.wiring.size())
+  sums_add_up(layout.wiring, events)
+  prove total_of(layout.carries_from(events))
+    <= all.sum(counter => layout.carries_of(layout.wiring.true_sum(events, counter)))
+  sum_scaled(
+    all,
+    half,
+    counter => layout.carries_of(layout.wiring.true_sum(events, counter)),
+    counter => half * layout.carries_of(layout.wiring.true_sum(events, counter)),
+  )
+  sum_le(
+    all,
+    counter => half * layout.carries_of(layout.wiring.true_sum(events, counter)),
+    counter => layout.wiring.true_sum(events, counter),
+  )
+  prove half * total_of(layout.carries_from(events)) <= 3 * total
+}
+
+proof fn counter_carried_as_expected(bottom: Layer, counter: Int) {
+  require 0 <= counter < bottom.cells.size
+  claim true_count(bottom.carries, counter)
+    == layout_of(bottom).carries_of(bottom.wiring.true_sum(bottom.events, counter))
+
+  half = 1 << (bottom.cells.width - 1)
+  reading = bottom.cells.values()[counter]
+  carried = true_count(bottom.carries, counter)
+  prove reading + half * carried == bottom.wiring.true_sum(bottom.events, counter)
+  prove 0 <= reading < 2 * half and (carried == 0 or reading >= half)
+  cases reading >= half
+}
+
+proof fn carries_are_as_expected(bottom: Layer) {
+  spec expected = layout_of(bottom).carries_from(bottom.events)
+  claim have_same_counts(expected, bottom.carries)
+
+  prove every key: u64 { true_count(expected, key) == true_count(bottom.carries, key) } by {
+    if key < bottom.cells.size {
+      counter_carried_as_expected(bottom, key)
+      sum_differs_at(
+        expected,
+        key,
+        event => if event.key == key { event.amount } else { 0 },
+        _ => 0,
+      )
+    }
+  }
+}
