@@ -4,10 +4,13 @@
 // counters, since those depend only on each key's total. For the same reason, the busiest keys can
 // each have a tally that sums their amounts, and reaches the counters now and then as one event.
 
+must only panic explicitly
+
 import splitmix
 import ./bounds { Count }
-import ./events { Event }
+import ./events { Event, have_same_counts, total_of, true_count }
 import ./layer { EventBatch, batch_size }
+import ./overflow { can_hold, widths_of }
 import ./stack { Stack }
 
 pub type Backlog {
@@ -21,6 +24,20 @@ pub type Backlog {
   tallies: List<Event>,
 } where allowance <= safe_total and tallies.size > 0
 
+// The events that haven't reached the counters.
+pub spec fn Backlog.waiting(self) -> [Event] { @queue.events()[..@queued] + @tallies }
+
+// Whether the stack and this backlog have each of these events between them, and nothing else.
+pub spec fn Backlog.completes(self, stack: Stack, events: [Event]) -> Bool {
+  are_all(stack.events(), @waiting(), events) and @total() == total_of(events)
+}
+
+spec fn are_all(counted: [Event], waiting: [Event], events: [Event]) -> Bool {
+  total_of(counted) + total_of(waiting) == total_of(events) and every key: u64 {
+    true_count(counted, key) + true_count(waiting, key) == true_count(events, key)
+  }
+}
+
 // A backlog would add over a quarter to a braid that's smaller than this.
 const least_bytes = 16 * 1024
 
@@ -33,6 +50,11 @@ const candidates = 4
 
 // Returns a backlog for layers that are still empty, or none if they're too small for one.
 pub fn Backlog.sized_for(stack: Stack) -> Box<Backlog>? {
+  proved require stack.events() == []
+  claim if result is some(backlog) {
+    backlog.completes(stack, []) and can_hold(widths_of(stack.layouts()), backlog.safe_total)
+  }
+
   if stack.size_in_bytes() < least_bytes { return none }
   safe_total = stack.safe_total()
   tally_count = min(stack.size_in_bytes() / bytes_per_tally, most_tallies)
@@ -46,8 +68,17 @@ pub fn Backlog.sized_for(stack: Stack) -> Box<Backlog>? {
 // All that has been added, whether or not it has reached the counters.
 pub fn Backlog.total(self) -> Count { @safe_total - @allowance }
 
-pub inline fn Backlog.add(edit self, edit stack: Stack, key: u64, amount: Count) {
+pub inline fn Backlog.add(
+  edit self,
+  edit stack: Stack,
+  key: u64,
+  amount: Count,
+  earlier: ProofOnly<List<Event>>,
+) {
   require amount <= @allowance
+  proved require @completes(stack, earlier)
+  claim @completes(stack, earlier + [Event { key, amount }])
+  claim @safe_total == old @safe_total and stack.layouts() == (old stack).layouts()
 
   @allowance -= amount
 
@@ -55,24 +86,45 @@ pub inline fn Backlog.add(edit self, edit stack: Stack, key: u64, amount: Count)
   // written to the queue, but only stays there if it wasn't tallied.
   edit tally = @tallies[@tally_for(key)]
   is_queued = Int(tally.key != key)
+  prove tally.amount <= total_of(earlier)
   tally.amount += amount & (is_queued - 1)
   at = @queued
   @queue.keys[at] = key
   @queue.amounts[at] = amount
-  if at + is_queued < batch_size { @queued = at + is_queued } else { @count_queue(edit stack) }
+  spec events = earlier + [Event { key, amount }]
+  prove @queue.events()[..at + is_queued]
+    == (old @queue).events()[..at] + if is_queued == 1 { [Event { key, amount }] } else { [] }
+  prove are_all(stack.events(), @queue.events()[..at + is_queued] + @tallies, events)
+  if at + is_queued < batch_size {
+    @queued = at + is_queued
+  } else {
+    @count_queue(edit stack, proof_only(events))
+  }
 }
 
 inline fn Backlog.tally_for(self, key: u64) -> Int {
+  claim 0 <= result < @tallies.size
+
   Int((key *% splitmix.increment).mul_high(u64(@tallies.size)))
 }
 
-fn Backlog.count_queue(edit self, edit stack: Stack) {
+fn Backlog.count_queue(edit self, edit stack: Stack, events: ProofOnly<List<Event>>) {
+  proved require are_all(stack.events(), @queue.events() + @tallies, events)
+    and @total() == total_of(events)
+  claim @completes(stack, events)
+  claim @safe_total == old @safe_total and stack.layouts() == (old stack).layouts()
+
   stack.add_batch(@queue)
 
   // A candidate takes a tally that's at 0. Otherwise it sends the tally's amount to the next batch,
   // so that the tally goes to the next candidate unless its key has another event first.
   var queued = 0
   for at in batch_size - candidates..batch_size {
+    invariant 0 <= queued <= at - (batch_size - candidates)
+    invariant are_all(stack.events(), @queue.events()[..queued] + @tallies, events)
+
+    spec before = self
+    spec kept = @queue.events()[..queued]
     key = @queue.keys[at]
     edit tally = @tallies[@tally_for(key)]
     is_idle = tally.amount == 0
@@ -80,15 +132,32 @@ fn Backlog.count_queue(edit self, edit stack: Stack) {
     @queue.amounts[queued] = tally.amount
     queued += Int(not is_idle)
     tally = Event { key: if is_idle { key } else { tally.key }, amount: 0 }
+    prove @queue.events()[..queued]
+      == kept + if is_idle { [] } else { [before.tallies[before.tally_for(key)]] }
   }
 
   @queued = queued
 }
 
 // Adds all that's waiting to the stack, which mustn't be used with this backlog again.
-pub fn Backlog.pour_into(self, edit stack: Stack) {
-  for at in 0..@queued { stack.add(@queue.keys[at], @queue.amounts[at]) }
-  for tally in @tallies {
+pub fn Backlog.pour_into(self, edit stack: Stack, events: ProofOnly<List<Event>>) {
+  proved require @completes(stack, events)
+  claim have_same_counts(stack.events(), events) and stack.layer.total == total_of(events)
+  claim stack.layouts() == (old stack).layouts()
+
+  spec queued = @queue.events()[..@queued]
+  for at in 0..@queued {
+    invariant stack.events() == (old stack).events() + queued[..at]
+    invariant stack.layouts() == (old stack).layouts()
+
+    prove total_of(queued[..at]) + @queue.amounts[at] <= total_of(queued)
+    stack.add(@queue.keys[at], @queue.amounts[at])
+  }
+
+  for at, tally in @tallies {
+    invariant are_all(stack.events(), @tallies[at..], events)
+    invariant stack.layouts() == (old stack).layouts()
+
     if tally.amount > 0 { stack.add(tally.key, tally.amount) }
   }
 }

@@ -4,11 +4,16 @@
 
 pub module
 
+part proofs/braid
+
 import xxh
 import ./backlog { Backlog }
 import ./bounds as counts { are_within }
-import ./events as history { are_true, has_no_repeats, is_complete, total_of, true_count }
+import ./events as history {
+  are_true, has_no_repeats, have_same_counts, is_complete, total_of, true_count,
+}
 import ./layer as layers
+import ./overflow { Layout, can_hold, have_shapes, overfills, widths_of }
 import ./pairs { Pairs }
 import ./positions { Positions }
 import ./sizing
@@ -26,12 +31,27 @@ pub type LayerShape = layers.LayerShape
 pub const max_layers = stack.max_layers
 
 pub type Braid { stack: Stack, backlog: Box<Backlog>?, given: ProofOnly<List<Event>> }
+  // Every event that was accepted has reached the counters or is waiting, and nothing else has.
+  claim if @backlog is some(backlog) {
+    backlog.completes(@stack, @given)
+  } else {
+    have_same_counts(@stack.events(), @given) and @stack.layer.total == total_of(@given)
+  }
+  // Nothing waits once an overflow is possible.
+  claim if @backlog is some(backlog) { can_hold(widths_of(@stack.layouts()), backlog.safe_total) }
 
-// Every event that was counted, in order.
+// Every event that was accepted, in order.
 pub spec fn Braid.events(self) -> [Event] { @given }
 
-// Whether some counter in the top layer has been given more than its bits can hold.
-pub spec fn Braid.is_top_overfilled(self) -> Bool { @stack.is_top_overfilled() }
+// Each layer's wiring and width, the bottom one first.
+internal spec fn Braid.layouts(self) -> [Layout] { @stack.layouts() }
+
+// Whether the accepted events, with any that are waiting, give some counter in the top layer more
+// than its bits can hold.
+pub spec fn Braid.is_top_overfilled(self) -> Bool { overfills(@layouts(), @events()) }
+
+// Whether the layers are sure to hold this total, however it's spread.
+pub spec fn Braid.is_safe_for(self, total: Int) -> Bool { can_hold(widths_of(@layouts()), total) }
 
 // The amounts that one braid counts have to add up to an Int.
 pub data TotalTooLarge {}
@@ -50,6 +70,7 @@ pub fn key_of(name: [u8]) -> u64 { xxh.xxh64(name) }
 pub fn Braid.new(shapes: [LayerShape], seed: u64 = 0) -> Braid {
   require 1 <= shapes.size <= max_layers
   claim result.events() == [] and not result.is_top_overfilled()
+  claim have_shapes(result.layouts(), shapes)
 
   empty = Stack.new(shapes, seed)
   backlog = Backlog.sized_for(empty)
@@ -61,50 +82,75 @@ pub fn Braid.new(shapes: [LayerShape], seed: u64 = 0) -> Braid {
 // exactly.
 pub fn Braid.sized_for(keys: KeyCount, total: Count, seed: u64 = 0) -> Braid {
   claim result.events() == [] and not result.is_top_overfilled()
+  claim result.is_safe_for(total)
 
-  Braid.new(sizing.shapes_for(keys, total), seed)
+  shapes = sizing.shapes_for(keys, total)
+  sized = Braid.new(shapes, seed)
+  prove widths_of(sized.layouts()) == shapes.map(shape => shape.bits)
+  sized
 }
 
 // Counts an event. If it fails, nothing is counted.
 pub inline fn Braid.add(edit self, key: u64, amount: Count = 1) fails TotalTooLarge {
-  tested claim fails == (total_of((old self).events()) + amount > Int.max_value())
+  claim fails == (total_of((old self).events()) + amount > Int.max_value())
   claim if succeeds {
     @events() == (old self).events() + [Event { key, amount }]
   } else {
     identical(self, old self)
   }
 
-  // An overflow is never forgotten.
-  tested claim if (old self).is_top_overfilled() { @is_top_overfilled() }
+  claim @layouts() == (old self).layouts()
 
+  // An overflow is never forgotten.
+  claim if (old self).is_top_overfilled() { @is_top_overfilled() }
+
+  proof stack_shows_overflow(self)
   if edit @backlog is some(backlog) and amount <= backlog.allowance {
-    backlog.add(edit @stack, key, amount)
+    backlog.add(edit @stack, key, amount, @given)
+    @given = proof_only(@given + [Event { key, amount }])
   } else {
     @add_at_once(key, amount)
   }
-
-  @given = proof_only(@given + [Event { key, amount }])
 }
 
 // Counts for a braid that has no backlog, or that may overflow from this event on. `simd` keeps
 // this from being inlined, which would take registers from the caller's loop.
 simd fn Braid.add_at_once(edit self, key: u64, amount: Count) fails TotalTooLarge {
+  claim fails == (total_of((old self).events()) + amount > Int.max_value())
+  claim if succeeds {
+    @events() == (old self).events() + [Event { key, amount }]
+  } else {
+    identical(self, old self)
+  }
+
+  claim @layouts() == (old self).layouts()
+  claim if (old self).is_top_overfilled() { @is_top_overfilled() }
+
   if amount > Int.max_value() - @total() { fail TotalTooLarge {} }
-  if @backlog.take() is some(backlog) { backlog.pour_into(edit @stack) }
+  if @backlog.take() is some(backlog) { backlog.pour_into(edit @stack, @given) }
+  proof stack_shows_overflow(self)
   @stack.add(key, amount)
+  @given = proof_only(@given + [Event { key, amount }])
+  proof stack_shows_overflow(self)
 }
 
 // The sum of all the amounts that were counted. It's exact even after an overflow.
 pub fn Braid.total(self) -> Count {
-  tested claim result == total_of(@events())
+  claim result == total_of(@events())
 
   if @backlog is some(backlog) { backlog.total() } else { @stack.layer.total }
 }
 
 // Whether a counter in the top layer has ever passed its largest value.
 pub fn Braid.has_overflowed(self) -> Bool {
-  tested claim result == @is_top_overfilled()
+  claim result == @is_top_overfilled()
+  claim every total: Count {
+    if @is_safe_for(total) and total_of(@events()) <= total { not result }
+  } by {
+    overflow.held_total_never_overfills(@layouts(), total, @events())
+  }
 
+  proof stack_shows_overflow(self)
   @stack.has_overflowed()
 }
 
@@ -200,7 +246,7 @@ fn Braid.sums(self) -> Pairs {
 
   backlog = @backlog else return @stack.sums()
   var caught_up = copy @stack
-  backlog.pour_into(edit caught_up)
+  backlog.pour_into(edit caught_up, @given)
   caught_up.sums()
 }
 
