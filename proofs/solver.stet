@@ -40,36 +40,3 @@ spec fn are_sound(unknowns: [Unknown], slacks: [Pair]) -> Bool {
         and below_upper(unknowns, counter) <= slack.second
     }
 }
-
-// What the listed keys added to a counter.
-spec fn listed_sum(wiring: Wiring, keys: [u64], events: [Event], counter: Int) -> Int {
-  keys.sum(key => if is_among(counter, wiring.counters_of(key)) {
-    true_count(events, key)
-  } else {
-    0
-  })
-}
-
-// This is why the list has to be complete.
-pub proof fn listed_sum_is_true_sum(wiring: Wiring, keys: [u64], events: [Event], counter: Int) {
-  require is_complete(keys, events), has_no_repeats(keys)
-  decreases events.size
-  claim listed_sum(wiring, keys, events, counter) == wiring.true_sum(events, counter)
-
-  if events.last() is some(last) and keys.find(last.key) is some(position) {
-    earlier = events[..events.size - 1]
-    listed_sum_is_true_sum(wiring, keys, earlier, counter)
-    sum_differs_at(
-      keys,
-      position,
-      key => if is_among(counter, wiring.counters_of(key)) { true_count(events, key) } else { 0 },
-      key => if is_among(counter, wiring.counters_of(key)) { true_count(earlier, key) } else { 0 },
-    )
-  }
-}
-
-pub proof fn count_is_at_most_sums(wiring: Wiring, events: [Event], key: u64) {
-  claim every counter in wiring.counters_of(key) {
-    true_count(events, key) <= wiring.true_sum(events, counter)
-  }
-}
