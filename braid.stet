@@ -183,8 +183,8 @@ pub type Decoding {
   pub readonly events: ProofOnly<List<Event>>,
 }
   claim @listed == @keys and @positions.are_for(@listed)
-  claim @solver.truths() == @keys.map(key => true_count(@events, key))
-  tested claim if is_complete(@keys, @events) { @solver.is_sound() }
+  claim @solver.puzzle.keys == @keys and @solver.events == @events
+  tested claim @solver.puzzle.wiring.has_sums(@events, @solver.puzzle.sums)
 
 // Recovers the counts. `keys` has to have every key that was counted, once, and may have others.
 //

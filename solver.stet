@@ -6,15 +6,18 @@
 // differences for all of its keys together, so a key's step reads only its own three counters.
 //
 // Each kind of step has a general form, and a fast loop for small numbers, which stops at any key
-// that needs the general one.
+// that needs the general one. Both are proved to take the steps that rounds.stet describes.
+
+must only panic explicitly
 
 part proofs/solver
 
 import masks
 import ./bounds { Bounds, Count, are_within }
-import ./events { Event, has_no_repeats, is_complete, true_count }
+import ./events { Event, are_true }
 import ./layer { Wiring, is_among }
-import ./pairs { Pair, Pairs, first_in, second_in, word_of }
+import ./pairs { Pair, Pairs, first_in, is_small, second_in, word_of }
+import ./rounds { Puzzle }
 
 // No counts for these keys could have made these sums.
 pub data Contradiction {}
@@ -29,9 +32,18 @@ pub type Solver {
   open: List<u64>,
   // Whether the last round changed nothing, so that no later one will.
   pub readonly is_settled: Bool = false,
-  pub readonly keys: ProofOnly<List<u64>>,
+  pub readonly puzzle: ProofOnly<Puzzle>,
   pub readonly events: ProofOnly<List<Event>>,
 }
+  claim @wiring == @puzzle.wiring and @key_bounds.words.size == @puzzle.keys.size
+  claim @key_bounds.holds_bounds() and are_open(@open, @key_bounds.as_bounds())
+  // The slacks are given back once they can't narrow any key.
+  claim if @is_settled {
+    @puzzle.is_settled(@key_bounds.as_bounds())
+  } else {
+    are_slacks(@slacks.values(), @puzzle, @key_bounds.as_bounds())
+  }
+  claim if @puzzle.is_made_by(@events) { are_true(@key_bounds.as_bounds(), @puzzle.keys, @events) }
 
 const batch_size = 512
 
@@ -48,12 +60,8 @@ type Batch {
 
 type InBatch = Int where 0 <= it <= batch_size
 
-// Each key's bounds, and its true count.
+// Each key's bounds.
 pub spec fn Solver.known(self) -> [Bounds] { @key_bounds.as_bounds() }
-pub spec fn Solver.truths(self) -> [Int] { @keys.map(key => true_count(@events, key)) }
-
-// Whether each true count is within its bounds, and each counter has the slack to keep it there.
-pub spec fn Solver.is_sound(self) -> Bool { are_sound(@unknowns(), @all_slacks()) }
 
 // Starts each key between 0 and the smallest of its sums. `sums` has bounds for each counter.
 pub fn Solver.new(
@@ -63,71 +71,155 @@ pub fn Solver.new(
   events: ProofOnly<List<Event>>,
 ) -> Solver fails Contradiction {
   require sums.words.size == wiring.size()
-  spec is_true = is_complete(keys, events)
-    and has_no_repeats(keys)
-    and wiring.has_sums(events, (old sums).as_bounds())
-  tested claim if is_true { succeeds and result.is_sound() }
-  claim if succeeds { result.keys == keys and result.events == events }
+  proved require sums.holds_bounds()
+  spec puzzle = Puzzle { wiring, keys, sums: (old sums).as_bounds() }
+  claim fails == any counter in 0..puzzle.sums.size { puzzle.excess(puzzle.start(), counter) < 0 }
+  claim if puzzle.is_made_by(events) { succeeds }
+  claim if succeeds {
+    result.puzzle == puzzle
+      and result.events == events
+      and result.known() == puzzle.start()
+      and not result.is_settled
+  }
 
   // Each sum's second number starts as its width, and gets the upper bounds of its keys.
-  var key_bounds = Pairs.new(keys.size), batch = Batch {}
-  for start in 0..keys.size by batch_size {
+  var key_bounds = Pairs.new(keys.size), batch = Batch {}, start: Size = 0
+  proof none_have_started(puzzle, sums, key_bounds)
+  while start < keys.size {
+    invariant start <= keys.size and have_started(puzzle, sums, key_bounds, start)
+
     batch.size = min(batch_size, keys.size - start)
     batch.keys[..batch.size].copy_from(keys[start..start + batch.size])
     batch.find_counters(wiring, sums.words)
+    prove batch.has_counters(puzzle, range_list(start, start + batch.size))
 
-    var at = 0
+    var at: InBatch = 0
     while at < batch.size {
-      at = start_small(edit sums, edit key_bounds, batch, start, at)
+      invariant at <= batch.size and have_started(puzzle, sums, key_bounds, start + at)
+
+      at = start_small(edit sums, edit key_bounds, batch, start, at, proof_only(puzzle))
       if at == batch.size { break }
       batch.prefetch_large(sums, at + lookahead / 2)
-      key_bounds.set_bounds(start + at, start_key(edit sums, batch.counters_at(at)))
+      start_key(edit sums, edit key_bounds, start + at, batch.counters_at(at), proof_only(puzzle))
       at += 1
     }
+
+    start += batch.size
   }
 
-  var open = List.filled(keys.size / 64, u64.max_value())
-  open.push((u64(1) << (keys.size % 64)) - 1)
-  Solver { wiring, key_bounds, slacks: slacks_from(sums), open, keys: proof_only(keys), events }
+  proof all_have_started(puzzle, sums, key_bounds)
+  proof if puzzle.is_made_by(events) {
+    rounds.start_is_true(puzzle, events)
+    rounds.true_bounds_leave_no_shortfall(puzzle, events, puzzle.start())
+  }
+
+  open = all_open(keys.size)
+  Solver { wiring, key_bounds, slacks: slacks_from(sums), open, puzzle: proof_only(puzzle), events }
 }
 
-// Returns a key's first bounds, and tells its counters.
-fn start_key(edit sums: Pairs, counters: [u32; 3]) -> Bounds {
+fn all_open(size: Size) -> List<u64> {
+  claim result.size == size / 64 + 1
+  claim every position in 0..64 * result.size { is_open(result, position) == (position < size) }
+
+  var open = List.filled(size / 64, u64.max_value())
+  open.push((u64(1) << (size % 64)) - 1)
+  open
+}
+
+// Gives a key its first bounds, and tells its counters.
+fn start_key(
+  edit sums: Pairs,
+  edit key_bounds: Pairs,
+  position: Size,
+  counters: [u32; 3],
+  puzzle: ProofOnly<Puzzle>,
+) {
+  proved require position < puzzle.keys.size and counters == puzzle.counters(position)
+  proved require have_started(puzzle, sums, key_bounds, position)
+  claim have_started(puzzle, sums, key_bounds, position + 1)
+
   upper = least_slack(sums, counters).first
+  prove upper == puzzle.first_bounds(position).upper and key_bounds.holds_bounds()
   shift(edit sums, counters, 0, upper)
-  Bounds { lower: 0, upper }
+  key_bounds.set_bounds(position, Bounds { lower: 0, upper })
+  proof one_more_has_started(puzzle, position, old sums, old key_bounds, sums, key_bounds)
 }
 
-// Does `start_key` for the batch's keys from `from`, and returns where it had to stop.
+// Does `start_key` for the batch's keys from `from`, and returns where it had to stop. The batch
+// begins at `start` in the list.
 fn start_small(
   edit sums: Pairs,
   edit key_bounds: Pairs,
   batch: Batch,
   start: Size,
   from: InBatch,
+  puzzle: ProofOnly<Puzzle>,
 ) -> InBatch {
+  proved require from <= batch.size
+    and batch.has_counters(puzzle, range_list(start, start + batch.size))
+  proved require have_started(puzzle, sums, key_bounds, start + from)
+  claim from <= result <= batch.size and have_started(puzzle, sums, key_bounds, start + result)
+
   for at in from..batch.size {
+    invariant have_started(puzzle, sums, key_bounds, start + at)
+
     batch.prefetch(sums.words, at + lookahead)
-    [a, b, c] = batch.counters_at(at)
-    (x, y, z) = (sums.word(a), sums.word(b), sums.word(c))
-    least = min(x, min(y, z))
-    if least < 0 { return at }
-
-    upper = first_in(least)
-    if (((x + upper) | (y + upper) | (z + upper)) & (1 << 31)) != 0 { return at }
-
-    sums.set_word(a, x + upper)
-    sums.set_word(b, y + upper)
-    sums.set_word(c, z + upper)
-    key_bounds.set_word(start + at, word_of(upper, upper))
+    if not start_if_small(edit sums, edit key_bounds, start + at, batch.counters_at(at), puzzle) {
+      return at
+    }
   }
 
   batch.size
 }
 
+// Does `start_key` if all its numbers are small. Otherwise it does nothing, and returns false.
+inline fn start_if_small(
+  edit sums: Pairs,
+  edit key_bounds: Pairs,
+  position: Int,
+  counters: [u32; 3],
+  puzzle: ProofOnly<Puzzle>,
+) -> Bool {
+  proved require 0 <= position < puzzle.keys.size and counters == puzzle.counters(position)
+  proved require have_started(puzzle, sums, key_bounds, position)
+  claim have_started(puzzle, sums, key_bounds, position + Int(result))
+
+  [a, b, c] = counters
+  (x, y, z) = (sums.word(a), sums.word(b), sums.word(c))
+  least = min(x, min(y, z))
+  if least < 0 { return false }
+
+  upper = first_in(least)
+  prove upper == puzzle.first_bounds(position).upper and key_bounds.holds_bounds()
+  if (((x + upper) | (y + upper) | (z + upper)) & (1 << 31)) != 0 { return false }
+
+  prove is_small(x + upper) and is_small(y + upper) and is_small(z + upper)
+  sums.set_word(a, x + upper)
+  sums.set_word(b, y + upper)
+  sums.set_word(c, z + upper)
+  key_bounds.set_word(position, word_of(upper, upper))
+  prove is_shifted((old sums).values(), sums.values(), counters, 0, upper)
+  proof one_more_has_started(puzzle, position, old sums, old key_bounds, sums, key_bounds)
+  true
+}
+
 // Takes each counter's upper bound from its second number, which leaves its excess.
 fn slacks_from(take sums: Pairs) -> Pairs fails Contradiction {
+  spec given = (old sums).values()
+  claim fails == any pair in given { pair.second < pair.first }
+  claim if succeeds {
+    result.words.size == given.size and every counter, slack in result.values() {
+      slack.first == given[counter].first and slack.second == given[counter].second - slack.first
+    }
+  }
+
   for counter in 0..sums.words.size {
+    invariant sums.words.size == given.size
+    invariant every other, pair in sums.values() {
+      pair.first == given[other].first
+        and pair.second == given[other].second - if other < counter { pair.first } else { 0 }
+    }
+
     word = sums.word(counter)
     if word >= 0 and second_in(word) >= first_in(word) {
       sums.set_word(counter, word - first_in(word))
@@ -145,7 +237,7 @@ fn slacks_from(take sums: Pairs) -> Pairs fails Contradiction {
 // Returns the bounds of the key at this position in the list.
 pub inline fn Solver.bounds(self, position: Size) -> Bounds {
   require position < @key_bounds.words.size
-  tested claim result == @known()[position]
+  claim result == @known()[position]
 
   @key_bounds.bounds(position)
 }
@@ -160,8 +252,8 @@ pub fn Solver.all_bounds(self) -> List<Bounds> {
 // solver began with.
 pub fn Solver.tighten(edit self, keys: [u64], max_rounds: Count) fails Contradiction {
   require keys.size == @key_bounds.words.size
-  tested claim if (old self).is_sound() { succeeds and @is_sound() }
-  tested claim @truths() == (old self).truths() and are_within(@known(), (old self).known())
+  tested claim if @puzzle.is_made_by(@events) { succeeds }
+  tested claim are_within(@known(), (old self).known())
 
   var batch = Batch {}
   for _ in 0..max_rounds {
@@ -262,6 +354,14 @@ inline fn least_slack(slacks: Pairs, counters: [u32; 3]) -> Pair {
 
 // Tells a key's counters how far its bounds have moved.
 inline fn shift(edit slacks: Pairs, counters: [u32; 3], lower_change: Int, upper_change: Int) {
+  proved require counters[0] < counters[1] < counters[2] < slacks.words.size
+  proved require every counter in counters {
+    0 <= lower_change <= slacks.values()[counter].first
+      and slacks.values()[counter].second + upper_change >= 0
+  }
+
+  claim is_shifted((old slacks).values(), slacks.values(), counters, lower_change, upper_change)
+
   for counter in counters {
     Pair { first, second } = slacks.get(counter)
     slacks.set(counter, Pair { first: first - lower_change, second: second + upper_change })
@@ -290,12 +390,31 @@ simd fn Batch.gather(edit self, keys: [u64], open: [u64], first_group: Size) -> 
 
 // Works out each key's counters, and asks for the first few from memory.
 simd fn Batch.find_counters(edit self, wiring: Wiring, words: [Int]) {
-  for start in 0..@size by 8 {
+  claim every at in 0..@size { @counters_at(at) == wiring.counters_of(@keys[at]) }
+
+  for group in 0..(@size + 7) / 8 {
+    invariant every strand in 0..3 { @has_strand(wiring, strand, 8 * group) }
+
+    start = 8 * group
     var hashes = [u64(0); 8]
     for k in 0..8 { hashes[k] = wiring.hash(@keys[start + k]) }
+    prove every k in 0..8 { hashes[k] == wiring.hash(@keys[start + k]) }
     for strand in 0..3 {
+      invariant every other in 0..3 {
+        @has_strand(wiring, other, if other < strand { start + 8 } else { start })
+      }
+
       for k in 0..8 {
+        invariant every other in 0..3 {
+          @has_strand(
+            wiring,
+            other,
+            start + if other < strand { 8 } else if other == strand { k } else { 0 },
+          )
+        }
+
         @counters[strand][start + k] = u32.wrap(wiring.counter_in(strand, hashes[k]))
+        prove @counters[strand][start + k] == counter_of(wiring, @keys[start + k], strand)
       }
     }
   }
