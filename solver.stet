@@ -251,13 +251,36 @@ pub fn Solver.all_bounds(self) -> List<Bounds> {
 // Runs rounds until one changes nothing, or `max_rounds` have run. `keys` is the list that the
 // solver began with.
 pub fn Solver.tighten(edit self, keys: [u64], max_rounds: Count) fails Contradiction {
-  require keys.size == @key_bounds.words.size
-  tested claim if @puzzle.is_made_by(@events) { succeeds }
-  tested claim are_within(@known(), (old self).known())
+  proved require keys == @puzzle.keys
+  spec before = (old self).known()
+  claim if @puzzle.is_made_by(@events) { succeeds }
+  claim are_within(@known(), before)
+  claim if succeeds {
+    @known() == @puzzle.after_rounds(before, max_rounds)
+  } else {
+    any position in 0..keys.size { @puzzle.would_cross(@known(), position) }
+  }
+
+  // It's settled as soon as a round finds nothing to narrow.
+  claim if old @is_settled { succeeds and @is_settled and @known() == before }
+  claim if succeeds and max_rounds > 0 {
+    @is_settled == @puzzle.is_settled(@puzzle.after_rounds(before, max_rounds - 1))
+  }
 
   var batch = Batch {}
-  for _ in 0..max_rounds {
-    if @is_settled { break }
+  for done in 0..max_rounds {
+    invariant @known() == @puzzle.after_rounds(before, done) and are_within(@known(), before)
+    invariant if old @is_settled { done == 0 and @is_settled }
+    invariant if done > 0 {
+      @is_settled == @puzzle.is_settled(@puzzle.after_rounds(before, done - 1))
+    }
+
+    if @is_settled {
+      proof rounds.settled_bounds_stay(@puzzle, before, done, max_rounds)
+      proof rounds.settled_bounds_stay(@puzzle, before, done, max_rounds - 1)
+      break
+    }
+
     @run_round(keys, edit batch)
   }
 
@@ -266,35 +289,139 @@ pub fn Solver.tighten(edit self, keys: [u64], max_rounds: Count) fails Contradic
 
 // Tightens each open key in turn, so that what one learns is used by those after it.
 fn Solver.run_round(edit self, keys: [u64], edit batch: Batch) fails Contradiction {
-  var has_changed = false, group = 0
-  while group < @open.size {
-    group = batch.gather(keys, @open, group)
-    batch.find_counters(@wiring, @slacks.words)
-
-    var at = 0
-    while at < batch.size {
-      (stop, has_moved) = narrow_small(edit @slacks, edit @key_bounds, edit @open, batch, at)
-      if has_moved { has_changed = true }
-      if stop == batch.size { break }
-      batch.prefetch_large(@slacks, stop + lookahead / 2)
-      if @narrow(batch.positions[stop], batch.counters_at(stop)) { has_changed = true }
-      at = stop + 1
-    }
+  proved require keys == @puzzle.keys and not @is_settled
+  spec before = (old self).known()
+  claim if @puzzle.is_made_by(@events) { succeeds }
+  claim are_within(@known(), before)
+  claim if succeeds {
+    @known() == @puzzle.round(before) and @is_settled == @puzzle.is_settled(before)
+  } else {
+    any position in 0..keys.size { @puzzle.would_cross(@known(), position) }
   }
 
+  var has_changed = false, group: Size = 0
+  proof no_keys_lead_nowhere(@puzzle, before)
+  while group < @open.size {
+    invariant not @is_settled and group <= @open.size
+    invariant leads_to(@puzzle, before, range_list(0, 64 * group), @known(), has_changed)
+
+    spec earlier = self
+    next = batch.gather(keys, @open, group)
+    batch.find_counters(@wiring, @slacks.words)
+    prove batch.has_counters(@puzzle, batch.positions[..batch.size])
+    has_moved = @narrow_batch(batch)
+
+    proof {
+      closed_keys_can_be_skipped(earlier, 64 * group, 64 * next, @known(), has_moved)
+      more_keys(
+        @puzzle,
+        before,
+        range_list(0, 64 * group),
+        earlier.known(),
+        has_changed,
+        range_list(64 * group, 64 * next),
+        @known(),
+        has_moved,
+      )
+      prove range_list(0, 64 * group) + range_list(64 * group, 64 * next)
+        == range_list(0, 64 * next)
+    }
+
+    if has_moved { has_changed = true }
+    group = next
+  }
+
+  proof groups_make_a_round(@puzzle, before, 64 * group, @known(), has_changed)
   @is_settled = not has_changed
+}
+
+// Tightens each of the batch's keys, and returns whether any bounds moved.
+inline fn Solver.narrow_batch(edit self, batch: Batch) -> Bool fails Contradiction {
+  spec positions = batch.positions[..batch.size]
+  spec before = (old self).known()
+  proved require batch.has_counters(@puzzle, positions) and not @is_settled
+  claim if @puzzle.is_made_by(@events) { succeeds }
+  claim are_within(@known(), before)
+  claim if succeeds {
+    leads_to(@puzzle, before, positions, @known(), result)
+  } else {
+    any position in 0..@puzzle.keys.size { @puzzle.would_cross(@known(), position) }
+  }
+
+  var has_changed = false, at: InBatch = 0
+  proof no_keys_lead_nowhere(@puzzle, before)
+  while at < batch.size {
+    invariant at <= batch.size and leads_to(@puzzle, before, positions[..at], @known(), has_changed)
+
+    spec earlier = @known()
+    (stop, has_moved) = narrow_small(edit @slacks, edit @key_bounds, edit @open, batch, at, @puzzle)
+    proof {
+      if @puzzle.is_made_by(@events) {
+        truth_is_kept(
+          @puzzle,
+          @events,
+          earlier,
+          positions[at..stop],
+          @key_bounds.as_bounds(),
+          has_moved,
+        )
+      }
+
+      more_keys(
+        @puzzle,
+        before,
+        positions[..at],
+        earlier,
+        has_changed,
+        positions[at..stop],
+        @key_bounds.as_bounds(),
+        has_moved,
+      )
+      prove positions[..at] + positions[at..stop] == positions[..stop]
+    }
+
+    if has_moved { has_changed = true }
+    if stop == batch.size { break }
+
+    proof one_more_key(@puzzle, before, positions[..stop], @known(), has_changed, positions[stop])
+    prove positions[..stop] + [positions[stop]] == positions[..stop + 1]
+    batch.prefetch_large(@slacks, stop + lookahead / 2)
+    if @narrow(batch.positions[stop], batch.counters_at(stop)) { has_changed = true }
+    at = stop + 1
+  }
+
+  has_changed
 }
 
 // Tightens one key, and returns whether its bounds moved.
 fn Solver.narrow(edit self, position: Size, counters: [u32; 3]) -> Bool fails Contradiction {
+  proved require position < @puzzle.keys.size
+    and counters == @puzzle.counters(position)
+    and not @is_settled
+  spec before = (old self).known()
+  claim if @puzzle.is_made_by(@events) { succeeds }
+  claim fails == @puzzle.would_cross(before, position)
+  claim @known() == @puzzle.narrow(before, position)
+  claim if succeeds { result == not @puzzle.is_tight(before, position) }
+
+  proof if @puzzle.is_made_by(@events) {
+    rounds.narrowing_keeps_truth(@puzzle, @events, before, position)
+  }
+
+  spec rise = @puzzle.rise(before, position)
+  spec fall = @puzzle.fall(before, position)
   bounds = @key_bounds.bounds(position)
   least = least_slack(@slacks, counters)
+  prove rise == max(bounds.upper - bounds.lower - least.second, 0)
+    and fall == max(bounds.upper - bounds.lower - least.first, 0)
   narrower = narrowed(bounds, least.first, least.second)
-  @open[position >> 6] &= ~(u64(narrower.lower == narrower.upper) << (position & 63))
+  prove narrower.lower == bounds.lower + rise and narrower.upper == bounds.upper - fall
+  close_if(edit @open, position, narrower.lower == narrower.upper)
   if narrower == bounds { return false }
 
   shift(edit @slacks, counters, narrower.lower - bounds.lower, narrower.upper - bounds.upper)
   @key_bounds.set_bounds(position, narrower)
+  proof slacks_follow_bounds(@puzzle, before, position, (old @slacks).values(), @slacks.values())
   true
 }
 
@@ -306,32 +433,102 @@ simd fn narrow_small(
   edit open: [u64],
   batch: Batch,
   from: InBatch,
+  puzzle: ProofOnly<Puzzle>,
 ) -> (InBatch, Bool) {
+  spec positions = batch.positions[..batch.size]
+  spec before = (old key_bounds).as_bounds()
+  proved require from <= batch.size and batch.has_counters(puzzle, positions)
+  proved require are_in_step(puzzle, slacks, key_bounds, open)
+  claim are_in_step(puzzle, slacks, key_bounds, open)
+  claim from <= result.0 <= batch.size
+    and leads_to(puzzle, before, positions[from..result.0], key_bounds.as_bounds(), result.1)
+
   var all_moves = 0
+  proof no_keys_lead_nowhere(puzzle, before)
   for at in from..batch.size {
+    invariant are_in_step(puzzle, slacks, key_bounds, open)
+    invariant leads_to(puzzle, before, positions[from..at], key_bounds.as_bounds(), all_moves != 0)
+
+    proof one_more_key(
+      puzzle,
+      before,
+      positions[from..at],
+      key_bounds.as_bounds(),
+      all_moves != 0,
+      positions[at],
+    )
+    prove positions[from..at] + [positions[at]] == positions[from..at + 1]
     batch.prefetch(slacks.words, at + lookahead)
     key_bounds.words.prefetch(batch.positions[at + lookahead])
-    position = batch.positions[at]
-    [a, b, c] = batch.counters_at(at)
-    (x, y, z, own) = (slacks.word(a), slacks.word(b), slacks.word(c), key_bounds.word(position))
-    least = min(x, min(y, z))
-    if least < 0 or own < 0 { return (at, all_moves != 0) }
-
-    width = second_in(own)
-    rise = max(width - min(second_in(x), min(second_in(y), second_in(z))), 0)
-    fall = max(width - first_in(least), 0)
-    if rise + fall > width { return (at, all_moves != 0) }
-
-    change = word_of(rise, fall)
-    slacks.set_word(a, x - change)
-    slacks.set_word(b, y - change)
-    slacks.set_word(c, z - change)
-    key_bounds.set_word(position, own - word_of(fall, rise + fall))
-    open[position >> 6] &= ~(u64(rise + fall == width) << (position & 63))
+    change = narrow_if_small(
+      edit slacks,
+      edit key_bounds,
+      edit open,
+      batch.positions[at],
+      batch.counters_at(at),
+      puzzle,
+    ) else return (at, all_moves != 0)
+    prove ((all_moves | change) != 0) == (all_moves != 0 or change != 0)
     all_moves |= change
   }
 
   (batch.size, all_moves != 0)
+}
+
+// Does `narrow` if all its numbers are small and the bounds don't cross, and returns 0 unless they
+// moved. Otherwise it does nothing, and returns none.
+inline fn narrow_if_small(
+  edit slacks: Pairs,
+  edit key_bounds: Pairs,
+  edit open: [u64],
+  position: Int,
+  counters: [u32; 3],
+  puzzle: ProofOnly<Puzzle>,
+) -> Int? {
+  spec before = (old key_bounds).as_bounds()
+  proved require 0 <= position < puzzle.keys.size and counters == puzzle.counters(position)
+  proved require are_in_step(puzzle, slacks, key_bounds, open)
+  claim are_in_step(puzzle, slacks, key_bounds, open)
+  claim if result is some(change) {
+    not puzzle.would_cross(before, position)
+      and key_bounds.as_bounds() == puzzle.narrow(before, position)
+      and (change == 0) == puzzle.is_tight(before, position)
+  } else {
+    key_bounds.as_bounds() == before
+  }
+
+  [a, b, c] = counters
+  (x, y, z, own) = (slacks.word(a), slacks.word(b), slacks.word(c), key_bounds.word(position))
+  least = min(x, min(y, z))
+  if least < 0 or own < 0 { return none }
+
+  width = second_in(own)
+  rise = max(width - min(second_in(x), min(second_in(y), second_in(z))), 0)
+  fall = max(width - first_in(least), 0)
+  prove width == before[position].upper - before[position].lower
+  prove first_in(least) == min(first_in(x), min(first_in(y), first_in(z)))
+  prove rise == puzzle.rise(before, position) and fall == puzzle.fall(before, position)
+  if rise + fall > width { return none }
+
+  change = word_of(rise, fall)
+  slacks.set_word(a, x - change)
+  slacks.set_word(b, y - change)
+  slacks.set_word(c, z - change)
+  prove is_shifted((old slacks).values(), slacks.values(), counters, rise, -fall)
+  key_bounds.set_word(position, own - word_of(fall, rise + fall))
+  proof slacks_follow_bounds(puzzle, before, position, (old slacks).values(), slacks.values())
+  prove key_bounds.holds_bounds() and key_bounds.as_bounds() == puzzle.narrow(before, position)
+  close_if(edit open, position, rise + fall == width)
+  change
+}
+
+inline fn close_if(edit open: [u64], position: Int, has_met: Bool) {
+  proved require 0 <= position < 64 * open.size
+  claim every other in 0..64 * open.size {
+    is_open(open, other) == (is_open(old open, other) and not (has_met and other == position))
+  }
+
+  open[position >> 6] &= ~(u64(has_met) << (position & 63))
 }
 
 // A count is at most `room` above its lower bound, and at most `excess` below its upper one.
@@ -370,17 +567,42 @@ inline fn shift(edit slacks: Pairs, counters: [u32; 3], lower_change: Int, upper
 
 // Refills the batch with the open keys of whole groups of 64, and returns the next group.
 simd fn Batch.gather(edit self, keys: [u64], open: [u64], first_group: Size) -> Size {
-  var size = 0, group = first_group
+  proved require first_group < open.size
+  proved require every position in keys.size..64 * open.size { not is_open(open, position) }
+  claim first_group < result <= open.size
+  claim @positions[..@size] == open_among(open, 64 * first_group, 64 * result)
+  claim @has_keys(keys, @size)
+
+  var size: InBatch = 0, group = first_group
   while group < open.size and size <= batch_size - 64 {
+    invariant first_group <= group <= open.size and (group > first_group or size == 0)
+    invariant @positions[..size] == open_among(open, 64 * first_group, 64 * group)
+      and @has_keys(keys, size)
+
     var bits = open[group]
+    spec var from = 0
     while bits != 0 {
+      invariant 0 <= from <= 64 and size <= batch_size - 64 + from
+      invariant every k in 0..64 {
+        has_bit(bits, k) == (k >= from and is_open(open, 64 * group + k))
+      }
+
+      invariant @positions[..size] == open_among(open, 64 * first_group, 64 * group + from)
+        and @has_keys(keys, size)
+
+      spec bit = masks.first_set_bit(bits)
       position = 64 * group + masks.first_set_bit(bits)
+      proof gap_is_closed(open, 64 * first_group, group, bits, from, bit)
+      prove is_open(open, position)
+      prove open_among(open, 64 * first_group, position + 1) == @positions[..size] + [position]
       @positions[size] = position
       @keys[size] = keys[position]
       size += 1
       bits = masks.clear_first_set_bit(bits)
+      spec from = bit + 1
     }
 
+    proof gap_is_closed(open, 64 * first_group, group, bits, from, 64)
     group += 1
   }
 

@@ -165,3 +165,238 @@ spec fn are_open(open: [u64], bounds: [Bounds]) -> Bool {
     and (every position in bounds.size..64 * open.size { not is_open(open, position) })
     and every position, own in bounds { is_open(open, position) or own.lower == own.upper }
 }
+
+// What holds of a solver's parts between the steps of a round.
+spec fn are_in_step(puzzle: Puzzle, slacks: Pairs, key_bounds: Pairs, open: [u64]) -> Bool {
+  key_bounds.words.size == puzzle.keys.size
+    and key_bounds.holds_bounds()
+    and are_open(open, key_bounds.as_bounds())
+    and are_slacks(slacks.values(), puzzle, key_bounds.as_bounds())
+}
+
+proof fn slacks_follow_bounds(
+  puzzle: Puzzle,
+  bounds: [Bounds],
+  position: Int,
+  before: [Pair],
+  after: [Pair],
+) {
+  require 0 <= position < bounds.size, not puzzle.would_cross(bounds, position)
+
+  spec rise = puzzle.rise(bounds, position)
+  spec fall = puzzle.fall(bounds, position)
+
+  require are_slacks(before, puzzle, bounds),
+    is_shifted(before, after, puzzle.counters(position), rise, -fall)
+
+  spec narrower = Bounds {
+    lower: bounds[position].lower + rise,
+    upper: bounds[position].upper - fall,
+  }
+
+  claim puzzle.narrow(bounds, position) == bounds.with_item_at(position, narrower)
+  claim are_slacks(after, puzzle, bounds.with_item_at(position, narrower))
+
+  prove every counter, slack in after {
+    slack.first == puzzle.room(bounds.with_item_at(position, narrower), counter)
+      and slack.second == puzzle.excess(bounds.with_item_at(position, narrower), counter)
+  } by {
+    one_key_moved(puzzle, bounds, position, narrower, counter)
+  }
+}
+
+// Whether narrowing these keys in turn gives those bounds, and whether that moves any.
+spec fn leads_to(
+  puzzle: Puzzle,
+  before: [Bounds],
+  positions: [Int],
+  after: [Bounds],
+  has_moved: Bool,
+) -> Bool {
+  opaque
+
+  claim if result { are_within(after, before) }
+
+  after == puzzle.narrow_each(before, positions)
+    and has_moved == not every position in positions { puzzle.is_tight(before, position) }
+}
+
+proof fn no_keys_lead_nowhere(puzzle: Puzzle, bounds: [Bounds]) {
+  claim leads_to(puzzle, bounds, [], bounds, false)
+}
+
+proof fn one_more_key(
+  puzzle: Puzzle,
+  first: [Bounds],
+  positions: [Int],
+  before: [Bounds],
+  has_moved: Bool,
+  position: Int,
+) {
+  require leads_to(puzzle, first, positions, before, has_moved)
+  claim leads_to(
+    puzzle,
+    first,
+    positions + [position],
+    puzzle.narrow(before, position),
+    has_moved or not puzzle.is_tight(before, position),
+  )
+
+  unfold leads_to(puzzle, first, positions, before, has_moved)
+  if not has_moved { rounds.tight_keys_stay(puzzle, first, positions) }
+  prove (positions + [position])[..positions.size] == positions
+  prove puzzle.narrow_each(first, positions + [position]) == puzzle.narrow(before, position)
+}
+
+proof fn narrowings_join(puzzle: Puzzle, bounds: [Bounds], earlier: [Int], later: [Int]) {
+  decreases later.size
+  claim puzzle.narrow_each(bounds, earlier + later)
+    == puzzle.narrow_each(puzzle.narrow_each(bounds, earlier), later)
+
+  if later.size > 0 {
+    narrowings_join(puzzle, bounds, earlier, later[..later.size - 1])
+    prove (earlier + later)[..earlier.size + later.size - 1] == earlier + later[..later.size - 1]
+  }
+}
+
+proof fn more_keys(
+  puzzle: Puzzle,
+  first: [Bounds],
+  earlier: [Int],
+  middle: [Bounds],
+  had_moved: Bool,
+  later: [Int],
+  last: [Bounds],
+  has_moved: Bool,
+) {
+  require leads_to(puzzle, first, earlier, middle, had_moved),
+    leads_to(puzzle, middle, later, last, has_moved)
+  claim leads_to(puzzle, first, earlier + later, last, had_moved or has_moved)
+
+  unfold leads_to(puzzle, first, earlier, middle, had_moved)
+  unfold leads_to(puzzle, middle, later, last, has_moved)
+  narrowings_join(puzzle, first, earlier, later)
+  if not had_moved { rounds.tight_keys_stay(puzzle, first, earlier) }
+}
+
+spec fn open_among(open: [u64], from: Int, to: Int) -> [Int] {
+  range_list(from, to).filter(position => is_open(open, position))
+}
+
+proof fn closed_keys_stay(puzzle: Puzzle, bounds: [Bounds], open: [u64], positions: [Int]) {
+  require are_open(open, bounds)
+  decreases positions.size
+  claim puzzle.narrow_each(bounds, positions)
+    == puzzle.narrow_each(bounds, positions.filter(position => is_open(open, position)))
+
+  if positions.last() is some(last) {
+    earlier = positions[..positions.size - 1]
+    kept = earlier.filter(position => is_open(open, position))
+    closed_keys_stay(puzzle, bounds, open, earlier)
+    if is_open(open, last) {
+      prove positions.filter(position => is_open(open, position)) == kept + [last]
+      prove (kept + [last])[..kept.size] == kept
+    } else {
+      prove positions.filter(position => is_open(open, position)) == kept
+      prove puzzle.narrow(puzzle.narrow_each(bounds, earlier), last)
+        == puzzle.narrow_each(bounds, earlier)
+    }
+  }
+}
+
+// This is why a round can leave out the keys whose bounds have met.
+proof fn closed_keys_can_be_skipped(
+  solver: Solver,
+  from: Int,
+  to: Int,
+  after: [Bounds],
+  has_moved: Bool,
+) {
+  require not solver.is_settled
+  require leads_to(
+    solver.puzzle,
+    solver.known(),
+    open_among(solver.open, from, to),
+    after,
+    has_moved,
+  )
+  claim leads_to(solver.puzzle, solver.known(), range_list(from, to), after, has_moved)
+
+  unfold leads_to(
+    solver.puzzle,
+    solver.known(),
+    open_among(solver.open, from, to),
+    after,
+    has_moved,
+  )
+  closed_keys_stay(solver.puzzle, solver.known(), solver.open, range_list(from, to))
+  prove every position in from..to {
+    is_open(solver.open, position) or solver.puzzle.is_tight(solver.known(), position)
+  } by {
+    unfold solver.puzzle.is_tight(solver.known(), position)
+    prove every counter in solver.puzzle.counters(position) {
+      solver.slacks.values()[counter].first >= 0 and solver.slacks.values()[counter].second >= 0
+    }
+  }
+}
+
+// The last group of 64 runs past the end of the list.
+proof fn groups_make_a_round(
+  puzzle: Puzzle,
+  before: [Bounds],
+  end: Int,
+  after: [Bounds],
+  has_moved: Bool,
+) {
+  require end >= before.size, leads_to(puzzle, before, range_list(0, end), after, has_moved)
+  claim after == puzzle.round(before) and has_moved == not puzzle.is_settled(before)
+  claim has_moved or after == before
+
+  unfold leads_to(puzzle, before, range_list(0, end), after, has_moved)
+  prove range_list(0, end) == range_list(0, before.size) + range_list(before.size, end)
+  narrowings_join(puzzle, before, range_list(0, before.size), range_list(before.size, end))
+  prove every position in before.size..end {
+    puzzle.is_tight(before, position) and puzzle.is_tight(puzzle.round(before), position)
+  }
+
+  rounds.tight_keys_stay(puzzle, puzzle.round(before), range_list(before.size, end))
+  if not has_moved { rounds.tight_keys_stay(puzzle, before, range_list(0, end)) }
+}
+
+proof fn truth_is_kept(
+  puzzle: Puzzle,
+  events: [Event],
+  before: [Bounds],
+  positions: [Int],
+  after: [Bounds],
+  has_moved: Bool,
+) {
+  require leads_to(puzzle, before, positions, after, has_moved)
+  require puzzle.is_made_by(events), are_true(before, puzzle.keys, events)
+  claim are_true(after, puzzle.keys, events)
+
+  rounds.narrowing_each_keeps_truth(puzzle, events, before, positions)
+}
+
+// Whether the batch's first positions are in the list, and have their keys beside them.
+spec fn Batch.has_keys(self, keys: [u64], size: Int) -> Bool {
+  every at in 0..min(size, batch_size) {
+    0 <= @positions[at] < keys.size and @keys[at] == keys[@positions[at]]
+  }
+}
+
+// A run of clear bits adds no open keys.
+proof fn gap_is_closed(open: [u64], start: Int, group: Int, bits: u64, from: Int, to: Int) {
+  require start <= 64 * group, 0 <= from <= to <= 64
+  require every k in from..to {
+    has_bit(bits, k) == is_open(open, 64 * group + k) and not has_bit(bits, k)
+  }
+
+  decreases to
+  claim open_among(open, start, 64 * group + to) == open_among(open, start, 64 * group + from)
+
+  if from < to {
+    gap_is_closed(open, start, group, bits, from, to - 1)
+    prove not has_bit(bits, to - 1) and not is_open(open, 64 * group + to - 1)
+  }
+}
