@@ -4,6 +4,8 @@
 
 pub module
 
+must only panic explicitly
+
 part proofs/braid
 
 import xxh
@@ -16,6 +18,7 @@ import ./layer as layers
 import ./overflow { Layout, can_hold, have_shapes, overfills, widths_of }
 import ./pairs { Pairs }
 import ./positions { Positions }
+import ./rounds { Puzzle }
 import ./sizing
 import ./solver { Solver }
 import ./stack { Stack }
@@ -184,7 +187,15 @@ pub type Decoding {
 }
   claim @listed == @keys and @positions.are_for(@listed)
   claim @solver.puzzle.keys == @keys and @solver.events == @events
-  tested claim @solver.puzzle.wiring.has_sums(@events, @solver.puzzle.sums)
+  claim @solver.puzzle.wiring.has_sums(@events, @solver.puzzle.sums)
+
+// The listed keys and the bottom layer's sums, which are all that the rounds go by.
+internal spec fn Decoding.puzzle(self) -> Puzzle { @solver.puzzle }
+
+// Whether these are the plain decoder's bounds after that many rounds.
+pub spec fn Decoding.has_run(self, round_count: Int) -> Bool {
+  @solver.known() == @puzzle().after_rounds(@puzzle().start(), round_count)
+}
 
 // Recovers the counts. `keys` has to have every key that was counted, once, and may have others.
 //
@@ -192,16 +203,16 @@ pub type Decoding {
 // other keys' bounds may be wrong.
 pub fn Braid.decode(self, keys: [u64], max_rounds: Count = default_rounds) -> Decoding
     fails DecodeError {
-  tested claim (fails :overflowed) == @is_top_overfilled()
-  tested claim if is_complete(keys, @events())
-      and has_no_repeats(keys)
-      and not @is_top_overfilled() {
+  claim (fails :overflowed) == @is_top_overfilled()
+  claim if is_complete(keys, @events()) and has_no_repeats(keys) and not @is_top_overfilled() {
     succeeds
   }
 
   claim if succeeds {
     result.keys == keys and result.events == @events() and not result.has_overflowed
   }
+
+  claim if succeeds { has_no_repeats(keys) and result.has_run(max_rounds) }
 
   if @has_overflowed() { fail :overflowed }
   @decode_despite_overflow(keys, max_rounds)
@@ -214,13 +225,15 @@ pub fn Braid.decode_despite_overflow(
   max_rounds: Count = default_rounds,
 ) -> Decoding fails DecodeError {
   claim never (fails :overflowed)
-  tested claim if is_complete(keys, @events()) and has_no_repeats(keys) { succeeds }
-  tested claim (fails :repeated_key(_)) == not has_no_repeats(keys)
-  tested claim if succeeds {
+  claim if is_complete(keys, @events()) and has_no_repeats(keys) { succeeds }
+  claim (fails :repeated_key(_)) == not has_no_repeats(keys)
+  claim if succeeds {
     result.keys == keys
       and result.events == @events()
       and result.has_overflowed == @is_top_overfilled()
   }
+
+  claim if succeeds { result.has_run(max_rounds) }
 
   // A repeat is refused because it may be two names with one hash, and each would get the total of
   // both.
@@ -242,37 +255,63 @@ pub fn Braid.decode_despite_overflow(
 
 // Returns bounds on all that was added to each counter of the bottom layer.
 fn Braid.sums(self) -> Pairs {
-  tested claim @stack.layer.wiring.has_sums(@events(), result.as_bounds())
+  claim result.words.size == @stack.layer.wiring.size() and result.holds_bounds()
+  claim @stack.layer.wiring.has_sums(@events(), result.as_bounds())
 
-  backlog = @backlog else return @stack.sums()
+  backlog = @backlog else {
+    proof layers.same_counts_give_same_sums(@stack.layer.wiring, @stack.events(), @given)
+    return @stack.sums()
+  }
+
   var caught_up = copy @stack
   backlog.pour_into(edit caught_up, @given)
+  prove caught_up.layer.wiring == @stack.layer.wiring
+  proof layers.same_counts_give_same_sums(@stack.layer.wiring, caught_up.events(), @given)
   caught_up.sums()
 }
 
 // Decodes further, until a round changes nothing or `max_rounds` more have run.
 pub fn Decoding.tighten(edit self, max_rounds: Count = default_rounds) fails DecodeError {
-  tested claim if is_complete(@keys, @events) { succeeds } else { succeeds or fails :missing_keys }
+  claim if is_complete(@keys, @events) { succeeds } else { succeeds or fails :missing_keys }
   claim @keys == old @keys and @events == old @events and @has_overflowed == old @has_overflowed
 
   // No key's bounds are wider than they were, even if the list is incomplete.
-  tested claim are_within(@all_bounds(), (old self).all_bounds())
-  tested claim every key: u64 {
+  claim are_within(@all_bounds(), (old self).all_bounds())
+  claim every key: u64 {
     if (old self).bounds(key) is some(before) {
       @bounds(key) is some(now) and before.lower <= now.lower and now.upper <= before.upper
     }
+  }
+
+  // It runs the plain decoder's rounds, which leave a settled decoding as it is.
+  claim @puzzle() == (old self).puzzle()
+  claim if succeeds {
+    @all_bounds() == @puzzle().after_rounds((old self).all_bounds(), max_rounds)
+  }
+
+  claim if (old self).is_settled() {
+    succeeds and @is_settled() and @all_bounds() == (old self).all_bounds()
   }
 
   @solver.tighten(@listed, max_rounds) catch _ { fail :missing_keys }
 }
 
 // Whether a round has changed nothing, so that more of them wouldn't help.
-pub fn Decoding.is_settled(self) -> Bool { @solver.is_settled }
+pub fn Decoding.is_settled(self) -> Bool {
+  // No counter would move either bound of any key.
+  claim if result { @puzzle().is_settled(@all_bounds()) }
+
+  @solver.is_settled
+}
 
 // Returns none if the key wasn't in the list.
 pub inline fn Decoding.bounds(self, key: u64) -> Bounds? {
-  tested claim (result is not none) == @keys.has(key)
-  tested claim if is_complete(@keys, @events) and result is some(bounds) {
+  claim (result is not none) == @keys.has(key)
+  claim every position, listed in @keys {
+    if listed == key { result == @all_bounds()[position] }
+  }
+
+  claim if is_complete(@keys, @events) and result is some(bounds) {
     bounds.has(true_count(@events, key))
   }
 
@@ -281,7 +320,8 @@ pub inline fn Decoding.bounds(self, key: u64) -> Bounds? {
 
 // Returns the bounds of all the keys, in the list's order.
 pub fn Decoding.all_bounds(self) -> List<Bounds> {
-  tested claim if is_complete(@keys, @events) { are_true(result, @keys, @events) }
+  claim result.size == @keys.size
+  claim if is_complete(@keys, @events) { are_true(result, @keys, @events) }
 
   @solver.all_bounds()
 }

@@ -21,20 +21,21 @@ pub fn count_and_decode(
   spec count = events.sum(event => if event.key == key { event.amount } else { 0 })
 
   // Given a complete key list, nothing is refused, and every true count lies within its bounds.
-  tested claim if is_fair and keys.has(key) {
+  claim if is_fair and keys.has(key) {
     succeeds and result is some(bounds) and bounds.lower <= count <= bounds.upper
   }
 
   // A count that's called exact is the true one.
-  tested claim if is_fair
-      and succeeds
-      and result is some(bounds)
-      and bounds.exact() is some(exact) {
+  claim if is_fair and succeeds and result is some(bounds) and bounds.exact() is some(exact) {
     exact == count
   }
 
   var counted = Braid.new(shapes, seed)
-  for event in events { counted.add(event.key, event.amount) }
+  for at, event in events {
+    invariant counted.events() == events[..at]
+
+    counted.add(event.key, event.amount)
+  }
 
   var decoding = counted.decode_despite_overflow(keys, max_rounds: 0)
   for rounds in stages { decoding.tighten(rounds) }

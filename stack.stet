@@ -124,8 +124,8 @@ pub fn Stack.size_in_bytes(self) -> Size {
 
 // Returns bounds on all that was added to each counter of the bottom layer.
 pub fn Stack.sums(self) -> Pairs {
-  claim result.words.size == @layer.wiring.size()
-  tested claim @layer.wiring.has_sums(@events(), result.as_bounds())
+  claim result.words.size == @layer.wiring.size() and result.holds_bounds()
+  claim @layer.wiring.has_sums(@events(), result.as_bounds())
 
   suspects = @layer.counters_that_may_have_carried()
   carries = if @above is some(above) {
@@ -139,13 +139,10 @@ pub fn Stack.sums(self) -> Pairs {
 
 // Decodes an upper layer, whose keys are always all known.
 fn Stack.settled_bounds(self, keys: [u64]) -> List<Bounds> {
-  tested claim is_complete(keys, @events()) and has_no_repeats(keys)
-  tested claim are_true(result, keys, @events())
+  proved require is_complete(keys, @events()) and has_no_repeats(keys)
+  claim are_true(result, keys, @events())
 
-  var solver = Solver.new(@layer.wiring, @sums(), keys, @layer.events) catch _ {
-    panic("an upper layer's keys are all known")
-  }
-
-  solver.tighten(keys, Int.max_value()) catch _ { panic("an upper layer's keys are all known") }
+  var solver = Solver.new(@layer.wiring, @sums(), keys, @layer.events) catch _ { never }
+  solver.tighten(keys, Int.max_value()) catch _ { never }
   solver.all_bounds()
 }
