@@ -1,6 +1,7 @@
-// The package's main promise, stated over a whole run that makes only public calls. This file is
+// The package's main promises, stated over whole runs that make only public calls. This file is
 // here for its claims, and users can't import it.
-import ./braid { Bounds, Braid, Count, Event, LayerShape }
+import ./braid { Bounds, Braid, Count, Event, KeyCount, LayerShape }
+import ./overflow
 
 // Counts the events, decodes them in stages of these many rounds, and returns one key's bounds.
 pub fn count_and_decode(
@@ -41,4 +42,44 @@ pub fn count_and_decode(
   for rounds in stages { decoding.tighten(rounds) }
 
   decoding.bounds(key)
+}
+
+// Counts the events, and returns whether `decode` gives any counts out.
+pub fn is_decoded(shapes: [LayerShape], seed: u64, events: [Event], keys: [u64], key: u64) -> Bool {
+  require 1 <= shapes.size <= braid.max_layers
+  spec count = events.sum(event => if event.key == key { event.amount } else { 0 })
+
+  // A count that the layers have too few bits for is never passed over in silence.
+  claim if succeeds and count >= 1 << shapes.sum(shape => shape.bits) { not result }
+
+  var counted = Braid.new(shapes, seed)
+  for at, event in events {
+    invariant counted.events() == events[..at] and overflow.have_shapes(counted.layouts(), shapes)
+
+    counted.add(event.key, event.amount)
+  }
+
+  prove overflow.widths_of(counted.layouts()) == shapes.map(shape => shape.bits)
+  prove overflow.widths_of(counted.layouts()).sum() == shapes.sum(shape => shape.bits)
+  proof if count >= 1 << shapes.sum(shape => shape.bits) {
+    overflow.huge_count_overfills(counted.layouts(), events, key)
+  }
+
+  _ = counted.decode(keys) catch _ { return false }
+  true
+}
+
+// Counts the events in a braid from `sized_for`, and returns whether it overflowed.
+pub fn overflows_when_sized(keys: KeyCount, total: Count, seed: u64, events: [Event]) -> Bool {
+  // Within the total, nothing is refused and nothing overflows, however many keys there really are.
+  claim if events.sum(event => event.amount) <= total { succeeds and not result }
+
+  var counted = Braid.sized_for(keys, total, seed)
+  for at, event in events {
+    invariant counted.events() == events[..at] and counted.is_safe_for(total)
+
+    counted.add(event.key, event.amount)
+  }
+
+  counted.has_overflowed()
 }

@@ -13,3 +13,14 @@ test "the promise holds over whole runs with a complete list" (
   rounds = stages.map(stage => Count(stage % 4))
   expect count_and_decode(layers, seed, events, keys, rounds, keys[keys.size - 1]) is not none
 }
+
+test "a count with too many bits isn't decoded, and a small one is" {
+  shapes = [LayerShape { counters: 30, bits: 4 }, LayerShape { counters: 30, bits: 5 }]
+  expect not is_decoded(shapes, 0, [Event { key: 1, amount: 1 << 9 }], [1], 1)
+  expect is_decoded(shapes, 0, [Event { key: 1, amount: 20 }], [1], 1)
+}
+
+test "a sized braid holds its total, and can overflow past it" {
+  expect not overflows_when_sized(100, 255, 0, [Event { key: 1, amount: 255 }])
+  expect overflows_when_sized(100, 255, 0, [Event { key: 1, amount: 256 }])
+}

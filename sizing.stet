@@ -23,7 +23,7 @@ pub fn shapes_for(keys: KeyCount, events: Count) -> List<LayerShape> {
   claim 1 <= result.size <= most_layers
   claim can_hold(result.map(shape => shape.bits), events)
 
-  cheapest(keys, events, most_layers) else panic("two of the widest layers can hold any Count")
+  cheapest(keys, events, most_layers) else never
 }
 
 // Returns none if that many layers can't hold the keys and events.
@@ -34,9 +34,13 @@ fn cheapest(keys: Size, events: Count, layers: Int) -> List<LayerShape>? {
     1 <= shapes.size <= layers and can_hold(shapes.map(shape => shape.bits), events)
   }
 
+  // Two of the widest layers can hold any Count.
+  claim if keys <= 3_000_000_000 and (layers > 1 or events < 1 << 56) { result is not none }
+
   counters = try CounterCount.of(counters_for(keys))
   var choices = List<List<LayerShape>>()
-  for bits in 3..=56 {
+  for bits in 3..57 {
+    invariant if bits == 57 { events >= 1 << 56 and (layers == 1 or choices.size > 0) }
     invariant every choice in choices {
       1 <= choice.size <= layers and can_hold(choice.map(each => each.bits), events)
     }
