@@ -192,9 +192,18 @@ pub type Decoding {
 // The listed keys and the bottom layer's sums, which are all that the rounds go by.
 internal spec fn Decoding.puzzle(self) -> Puzzle { @solver.puzzle }
 
-// Whether these are the plain decoder's bounds after that many rounds.
+// Whether that many of the plain decoder's rounds lead from those bounds to these, and this is
+// settled exactly if the last of them found nothing to narrow.
+pub spec fn Decoding.follows(self, before: [Bounds], round_count: Int) -> Bool {
+  @solver.known() == @puzzle().after_rounds(before, round_count)
+    and (round_count == 0
+      or @solver.is_settled
+        == @puzzle().is_settled(@puzzle().after_rounds(before, round_count - 1)))
+}
+
+// The same, from the bounds that the plain decoder starts with.
 pub spec fn Decoding.has_run(self, round_count: Int) -> Bool {
-  @solver.known() == @puzzle().after_rounds(@puzzle().start(), round_count)
+  @follows(@puzzle().start(), round_count)
 }
 
 // Recovers the counts. `keys` has to have every key that was counted, once, and may have others.
@@ -285,10 +294,7 @@ pub fn Decoding.tighten(edit self, max_rounds: Count = default_rounds) fails Dec
 
   // It runs the plain decoder's rounds, which leave a settled decoding as it is.
   claim @puzzle() == (old self).puzzle()
-  claim if succeeds {
-    @all_bounds() == @puzzle().after_rounds((old self).all_bounds(), max_rounds)
-  }
-
+  claim if succeeds { @follows((old self).all_bounds(), max_rounds) }
   claim if (old self).is_settled() {
     succeeds and @is_settled() and @all_bounds() == (old self).all_bounds()
   }
@@ -298,6 +304,8 @@ pub fn Decoding.tighten(edit self, max_rounds: Count = default_rounds) fails Dec
 
 // Whether a round has changed nothing, so that more of them wouldn't help.
 pub fn Decoding.is_settled(self) -> Bool {
+  claim result == @solver.is_settled
+
   // No counter would move either bound of any key.
   claim if result { @puzzle().is_settled(@all_bounds()) }
 
@@ -306,6 +314,8 @@ pub fn Decoding.is_settled(self) -> Bool {
 
 // Returns none if the key wasn't in the list.
 pub inline fn Decoding.bounds(self, key: u64) -> Bounds? {
+  claim never panics
+  claim terminates
   claim (result is not none) == @keys.has(key)
   claim every position, listed in @keys {
     if listed == key { result == @all_bounds()[position] }
@@ -320,7 +330,7 @@ pub inline fn Decoding.bounds(self, key: u64) -> Bounds? {
 
 // Returns the bounds of all the keys, in the list's order.
 pub fn Decoding.all_bounds(self) -> List<Bounds> {
-  claim result.size == @keys.size
+  claim result == @solver.known() and result.size == @keys.size
   claim if is_complete(@keys, @events) { are_true(result, @keys, @events) }
 
   @solver.all_bounds()

@@ -52,6 +52,9 @@ const strand_factors: [u64; 3] = [1, 0xd6e8_feb8_6659_fd93, 0xa076_1d64_78bd_642
 pub inline fn Wiring.counter_in(self, strand: Int, hash: u64) -> u64 {
   require 0 <= strand < 3
   claim result == strand * @strand_size + @place(hash *% strand_factors[strand])
+  claim every key: u64 {
+    if hash == @hash(key) { result == @counters_of(key)[strand] }
+  }
 
   size = u64(u32(@strand_size))
   spread = hash *% strand_factors[strand]
@@ -120,6 +123,10 @@ pub fn Layer.new(shape: LayerShape, seed: u64) -> Layer {
 // Does what `add` does if no counter would carry. Otherwise it does nothing, and returns false.
 pub inline fn Layer.add_without_carrying(edit self, key: u64, amount: Count) -> Bool {
   require amount <= Int.max_value() - @total
+  claim result == every counter in @wiring.counters_of(key) {
+    (old @cells).values()[counter] + amount < 1 << @cells.width
+  }
+
   claim if result {
     @events == old @events + [Event { key, amount }]
   } else {

@@ -74,6 +74,7 @@ pub fn Solver.new(
   proved require sums.holds_bounds()
   spec puzzle = Puzzle { wiring, keys, sums: (old sums).as_bounds() }
   claim fails == any counter in 0..puzzle.sums.size { puzzle.excess(puzzle.start(), counter) < 0 }
+  claim terminates
   claim if puzzle.is_made_by(events) { succeeds }
   claim if succeeds {
     result.puzzle == puzzle
@@ -96,6 +97,7 @@ pub fn Solver.new(
     var at: InBatch = 0
     while at < batch.size {
       invariant at <= batch.size and have_started(puzzle, sums, key_bounds, start + at)
+      decreases batch.size - at
 
       at = start_small(edit sums, edit key_bounds, batch, start, at, proof_only(puzzle))
       if at == batch.size { break }
@@ -253,6 +255,7 @@ pub fn Solver.all_bounds(self) -> List<Bounds> {
 pub fn Solver.tighten(edit self, keys: [u64], max_rounds: Count) fails Contradiction {
   proved require keys == @puzzle.keys
   spec before = (old self).known()
+  claim terminates
   claim if @puzzle.is_made_by(@events) { succeeds }
   claim are_within(@known(), before)
   claim if succeeds {
@@ -304,6 +307,7 @@ fn Solver.run_round(edit self, keys: [u64], edit batch: Batch) fails Contradicti
   while group < @open.size {
     invariant not @is_settled and group <= @open.size
     invariant leads_to(@puzzle, before, range_list(0, 64 * group), @known(), has_changed)
+    decreases @open.size - group
 
     spec earlier = self
     next = batch.gather(keys, @open, group)
@@ -352,6 +356,7 @@ inline fn Solver.narrow_batch(edit self, batch: Batch) -> Bool fails Contradicti
   proof no_keys_lead_nowhere(@puzzle, before)
   while at < batch.size {
     invariant at <= batch.size and leads_to(@puzzle, before, positions[..at], @known(), has_changed)
+    decreases batch.size - at
 
     spec earlier = @known()
     (stop, has_moved) = narrow_small(edit @slacks, edit @key_bounds, edit @open, batch, at, @puzzle)
