@@ -1,3 +1,4 @@
+import random
 import ./cells { Cells }
 
 // Every key has all three counters of this layer.
@@ -150,6 +151,40 @@ test "whatever the layers, each round's bounds hold the true counts and are no w
   } else {
     expect braid.decode(keys).all_bounds() == decoding.all_bounds()
   }
+}
+
+test "settled bounds don't depend on the list's order, and more rounds don't move them" (
+  counters: FewCounters,
+  events: List<(Key, u8)>,
+  seed: u64,
+) {
+  var braid = Braid.new(
+    [LayerShape { counters, bits: 5 }, LayerShape { counters: 9, bits: each(4, 30) }],
+    seed,
+  )
+  for (key, amount) in events { braid.add(key, amount) }
+
+  keys = List.filled_by(12, key => u64(key))
+  var shuffled = copy keys, rng = random.new(seed)
+  rng.shuffle(edit shuffled)
+  in_order = braid.decode_despite_overflow(keys, Int.max_value())
+  var reordered = braid.decode_despite_overflow(shuffled, Int.max_value())
+  expect in_order.is_settled() and reordered.is_settled()
+
+  reordered.tighten()
+  expect reordered.is_settled()
+  for key in keys { expect reordered.bounds(key) == in_order.bounds(key) }
+}
+
+test "a round that narrows the last open key doesn't settle a decoding, and the next one does" {
+  var braid = Braid.new(roomy)
+  braid.add(1, 100)
+  var decoding = braid.decode([1], max_rounds: 0)
+  expect decoding.bounds(1) == Bounds { lower: 0, upper: 100 } and not decoding.is_settled()
+  decoding.tighten(1)
+  expect decoding.bounds(1) == exactly(100) and not decoding.is_settled()
+  decoding.tighten(1)
+  expect decoding.is_settled()
 }
 
 type Spread = even | one_key | harmonic | a_tenth

@@ -13,6 +13,7 @@ test "a pair takes one word exactly when both of its numbers are small" {
   pairs.set(0, Pair { first, second })
   expect pairs.get(0) == Pair { first, second }
   expect pairs.large.is_empty() == (max(first, second) < 1 << 31)
+  expect (pairs.word(0) >= 0) == (max(first, second) < 1 << 31)
 }
 
 test "bounds come back as they were set" (bounds: Bounds) {

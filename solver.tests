@@ -17,10 +17,14 @@ fn sums_for(wiring: Wiring, size: Size, counts: [Int], blur: Int = 0) -> List<Bo
   sums.map(sum => Bounds { lower: max(sum - blur, 0), upper: sum + blur })
 }
 
-fn start(wiring: Wiring, sums: [Bounds], keys: [u64]) -> Solver {
+fn pairs_of(sums: [Bounds]) -> Pairs {
   var packed = Pairs.new(sums.size)
   for counter, sum in sums { packed.set_bounds(counter, sum) }
-  Solver.new(wiring, packed, keys, proof_only([]))
+  packed
+}
+
+fn start(wiring: Wiring, sums: [Bounds], keys: [u64]) -> Solver {
+  Solver.new(wiring, pairs_of(sums), keys, proof_only([]))
 }
 
 fn Solver.run(edit self, max_rounds: Count) {
@@ -118,4 +122,26 @@ test "bounds that creep toward a distant contradiction stop at the round limit, 
   var solver = start(wiring_for(3, 0), sums, [0, 1])
   solver.run(1000)
   expect not solver.is_settled
+}
+
+// The claims would allow fast loops that left every key to the general steps.
+test "the fast loops take every key whose numbers are small, and stop at one that isn't" {
+  (count, stop) = each((7, 100), (1 << 40, 0))
+  counts = List.filled(100, count)
+  wiring = wiring_for(300, 0)
+  sums = sums_for(wiring, 300, counts)
+  var solver = start(wiring, sums, keys_for(counts)), batch = Batch {}
+  _ = batch.gather(keys_for(counts), solver.open, 0)
+  batch.find_counters(wiring, solver.slacks.words)
+
+  var packed = pairs_of(sums), key_bounds = Pairs.new(100)
+  expect start_small(edit packed, edit key_bounds, batch, 0, 0, solver.puzzle) == stop
+  expect narrow_small(
+    edit solver.slacks,
+    edit solver.key_bounds,
+    edit solver.open,
+    batch,
+    0,
+    solver.puzzle,
+  ).0 == stop
 }
