@@ -274,7 +274,6 @@ fn Braid.sums(self) -> Pairs {
 
   var caught_up = copy @stack
   backlog.pour_into(edit caught_up, @given)
-  prove caught_up.layer.wiring == @stack.layer.wiring
   proof layers.same_counts_give_same_sums(@stack.layer.wiring, caught_up.events(), @given)
   caught_up.sums()
 }

@@ -155,7 +155,6 @@ pub fn Cells.increase_while_fitting(
   }
 
   for at in from..most_increases {
-    invariant @size == old @size and @width == old @width
     invariant are_increased((old self).values(), @values(), planned[from..at])
 
     @bytes.prefetch(Int.wrap(increases.offsets[at + lookahead]))

@@ -162,6 +162,13 @@ pub fn Layer.add(edit self, key: u64, amount: Count) -> [Event; 3] {
     bump(edit @cells, c, amount),
   ]
 
+  // A carry is worth at least 4, so the layer carries less than it gets.
+  spec carried = @carried + carries[0].amount + carries[1].amount + carries[2].amount
+  prove @cells.values().sum() + carry_worth(@cells) * carried == 3 * (@total + amount)
+  prove carried <= @total + amount by {
+    prove @cells.values().sum() >= 0 and 4 * carried <= carry_worth(@cells) * carried
+  }
+
   @total += amount
   @carried += carries[0].amount + carries[1].amount + carries[2].amount
   spec passed = carries.filter(carry => carry.amount > 0)
@@ -267,6 +274,8 @@ inline fn Wiring.plan(self, edit increases: Increases, batch: EventBatch, width:
   var start: Size = 0
   while start + 8 <= batch_size {
     invariant start % 8 == 0 and start <= batch_size
+
+    // The events before `start` have their increases in every strand.
     invariant every at, increase in planned {
       at % batch_size >= start or increases.has(at, width, increase.key, increase.amount)
     }
@@ -283,10 +292,6 @@ inline fn Wiring.plan(self, edit increases: Increases, batch: EventBatch, width:
 
       for k in 0..8 { counters[k] = @counter_in(strand, hashes[k]) }
       prove every k in 0..8 { counters[k] == @counters_of(batch.keys[start + k])[strand] }
-      prove every k in 0..8 {
-        planned[strand * batch_size + start + k]
-          == Event { key: counters[k], amount: Int(amounts[k]) }
-      }
 
       increases.set_eight(strand * batch_size + start, width, counters, amounts)
     }
@@ -332,14 +337,12 @@ pub fn Layer.sums(self, suspects: [u64], carries: [Bounds]) -> Pairs {
 
   var sums = Pairs.new(@cells.size)
   for counter in 0..@cells.size {
-    invariant sums.words.size == @cells.size and sums.holds_bounds()
     invariant every done in 0..counter { sums.as_bounds()[done] == @reading(u32(done)) }
 
     sums.set_bounds(counter, @reading(counter))
   }
 
   for position, counter in suspects {
-    invariant sums.words.size == @cells.size and sums.holds_bounds()
     invariant every other, sum in sums.as_bounds() {
       sum.has(@wiring.true_sum(@events, other)) or suspects[position..].has(u64(other))
     }

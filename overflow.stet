@@ -113,10 +113,7 @@ pub proof fn same_counts_overfill_alike(layouts: [Layout], a: [Event], b: [Event
   require have_same_counts(a, b)
   claim overfills(layouts, a) == overfills(layouts, b)
 
-  if layouts.first() is some(bottom) {
-    layer.same_counts_give_same_sums(bottom.wiring, a, b)
-    prove bottom.carries_from(a) == bottom.carries_from(b)
-  }
+  if layouts.first() is some(bottom) { layer.same_counts_give_same_sums(bottom.wiring, a, b) }
 }
 
 // A real layer's carries do to the layers above what this module says that they would.
@@ -126,5 +123,4 @@ pub proof fn carries_overfill_alike(bottom: Layer, above: [Layout]) {
 
   carries_are_as_expected(bottom)
   same_counts_overfill_alike(above, layout_of(bottom).carries_from(bottom.events), bottom.carries)
-  prove ([layout_of(bottom)] + above)[1..] == above
 }

@@ -135,7 +135,6 @@ pub inline fn Pairs.bounds(self, index: Int) -> Bounds {
   }
 
   pair = @large[~word]
-  prove pair == @values()[index]
   Bounds { lower: Int(pair.first - pair.second), upper: pair.first }
 }
 

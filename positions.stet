@@ -146,7 +146,6 @@ inline fn Positions.put_in_bucket(edit self, position: Size, hash: u64) -> Bool 
   if free == 0 or position >= @position_mask { return false }
 
   @buckets[bucket][free.trailing_zeros()] = @tag_for(hash) | u32(position + 1)
-  prove (old self).has_filled(self, bucket, free.trailing_zeros(), position, hash)
   true
 }
 

@@ -60,7 +60,6 @@ pub fn is_decoded(shapes: [LayerShape], seed: u64, events: [Event], keys: [u64],
   }
 
   prove overflow.widths_of(counted.layouts()) == shapes.map(shape => shape.bits)
-  prove overflow.widths_of(counted.layouts()).sum() == shapes.sum(shape => shape.bits)
   proof if count >= 1 << shapes.sum(shape => shape.bits) {
     overflow.huge_count_overfills(counted.layouts(), events, key)
   }

@@ -139,9 +139,6 @@ pub proof fn start_is_true(puzzle: Puzzle, events: [Event]) {
 
   prove every position, key in puzzle.keys {
     puzzle.first_bounds(position).has(true_count(events, key))
-  } by {
-    count_is_at_most_sums(puzzle.wiring, events, key)
-    prove puzzle.counters(position) == puzzle.wiring.counters_of(key)
   }
 }
 
@@ -167,10 +164,6 @@ pub proof fn narrowing_keeps_truth(
     count_fits_slacks(puzzle, events, bounds, position, a)
     count_fits_slacks(puzzle, events, bounds, position, b)
     count_fits_slacks(puzzle, events, bounds, position, c)
-    count = true_count(events, puzzle.keys[position])
-    prove bounds[position].lower + puzzle.rise(bounds, position)
-      <= count
-      <= bounds[position].upper - puzzle.fall(bounds, position)
   }
 }
 
@@ -199,8 +192,6 @@ pub proof fn tight_keys_stay(puzzle: Puzzle, bounds: [Bounds], positions: [Int])
 
   if positions.last() is some(last) {
     tight_keys_stay(puzzle, bounds, positions[..positions.size - 1])
-    prove puzzle.is_tight(bounds, last)
-    prove puzzle.narrow(bounds, last) == bounds
   }
 }
 

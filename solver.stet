@@ -92,10 +92,10 @@ pub fn Solver.new(
     batch.size = min(batch_size, keys.size - start)
     batch.keys[..batch.size].copy_from(keys[start..start + batch.size])
     batch.find_counters(wiring, sums.words)
-    prove batch.has_counters(puzzle, range_list(start, start + batch.size))
 
     var at: InBatch = 0
     while at < batch.size {
+      // The fast loop and the general step take turns at starting the next key.
       invariant at <= batch.size and have_started(puzzle, sums, key_bounds, start + at)
       decreases batch.size - at
 
@@ -141,7 +141,6 @@ fn start_key(
   claim have_started(puzzle, sums, key_bounds, position + 1)
 
   upper = least_slack(sums, counters).first
-  prove upper == puzzle.first_bounds(position).upper and key_bounds.holds_bounds()
   shift(edit sums, counters, 0, upper)
   key_bounds.set_bounds(position, Bounds { lower: 0, upper })
   proof one_more_has_started(puzzle, position, old sums, old key_bounds, sums, key_bounds)
@@ -163,8 +162,6 @@ fn start_small(
   claim from <= result <= batch.size and have_started(puzzle, sums, key_bounds, start + result)
 
   for at in from..batch.size {
-    invariant have_started(puzzle, sums, key_bounds, start + at)
-
     batch.prefetch(sums.words, at + lookahead)
     if not start_if_small(edit sums, edit key_bounds, start + at, batch.counters_at(at), puzzle) {
       return at
@@ -216,7 +213,6 @@ fn slacks_from(take sums: Pairs) -> Pairs fails Contradiction {
   }
 
   for counter in 0..sums.words.size {
-    invariant sums.words.size == given.size
     invariant every other, pair in sums.values() {
       pair.first == given[other].first
         and pair.second == given[other].second - if other < counter { pair.first } else { 0 }
@@ -273,14 +269,12 @@ pub fn Solver.tighten(edit self, keys: [u64], max_rounds: Count) fails Contradic
   var batch = Batch {}
   for done in 0..max_rounds {
     invariant @known() == @puzzle.after_rounds(before, done) and are_within(@known(), before)
-    invariant if old @is_settled { done == 0 and @is_settled }
     invariant if done > 0 {
       @is_settled == @puzzle.is_settled(@puzzle.after_rounds(before, done - 1))
     }
 
     if @is_settled {
       proof rounds.settled_bounds_stay(@puzzle, before, done, max_rounds)
-      proof rounds.settled_bounds_stay(@puzzle, before, done, max_rounds - 1)
       break
     }
 
@@ -303,16 +297,13 @@ fn Solver.run_round(edit self, keys: [u64], edit batch: Batch) fails Contradicti
   }
 
   var has_changed = false, group: Size = 0
-  proof no_keys_lead_nowhere(@puzzle, before)
   while group < @open.size {
-    invariant not @is_settled and group <= @open.size
     invariant leads_to(@puzzle, before, range_list(0, 64 * group), @known(), has_changed)
     decreases @open.size - group
 
     spec earlier = self
     next = batch.gather(keys, @open, group)
     batch.find_counters(@wiring, @slacks.words)
-    prove batch.has_counters(@puzzle, batch.positions[..batch.size])
     has_moved = @narrow_batch(batch)
 
     proof {
@@ -327,8 +318,6 @@ fn Solver.run_round(edit self, keys: [u64], edit batch: Batch) fails Contradicti
         @known(),
         has_moved,
       )
-      prove range_list(0, 64 * group) + range_list(64 * group, 64 * next)
-        == range_list(0, 64 * next)
     }
 
     if has_moved { has_changed = true }
@@ -353,7 +342,6 @@ inline fn Solver.narrow_batch(edit self, batch: Batch) -> Bool fails Contradicti
   }
 
   var has_changed = false, at: InBatch = 0
-  proof no_keys_lead_nowhere(@puzzle, before)
   while at < batch.size {
     invariant at <= batch.size and leads_to(@puzzle, before, positions[..at], @known(), has_changed)
     decreases batch.size - at
@@ -382,14 +370,12 @@ inline fn Solver.narrow_batch(edit self, batch: Batch) -> Bool fails Contradicti
         @key_bounds.as_bounds(),
         has_moved,
       )
-      prove positions[..at] + positions[at..stop] == positions[..stop]
     }
 
     if has_moved { has_changed = true }
     if stop == batch.size { break }
 
     proof one_more_key(@puzzle, before, positions[..stop], @known(), has_changed, positions[stop])
-    prove positions[..stop] + [positions[stop]] == positions[..stop + 1]
     batch.prefetch_large(@slacks, stop + lookahead / 2)
     if @narrow(batch.positions[stop], batch.counters_at(stop)) { has_changed = true }
     at = stop + 1
@@ -417,6 +403,8 @@ fn Solver.narrow(edit self, position: Size, counters: [u32; 3]) -> Bool fails Co
   spec fall = @puzzle.fall(before, position)
   bounds = @key_bounds.bounds(position)
   least = least_slack(@slacks, counters)
+
+  // The least slacks give the plain decoder's step.
   prove rise == max(bounds.upper - bounds.lower - least.second, 0)
     and fall == max(bounds.upper - bounds.lower - least.first, 0)
   narrower = narrowed(bounds, least.first, least.second)
@@ -449,9 +437,7 @@ simd fn narrow_small(
     and leads_to(puzzle, before, positions[from..result.0], key_bounds.as_bounds(), result.1)
 
   var all_moves = 0
-  proof no_keys_lead_nowhere(puzzle, before)
   for at in from..batch.size {
-    invariant are_in_step(puzzle, slacks, key_bounds, open)
     invariant leads_to(puzzle, before, positions[from..at], key_bounds.as_bounds(), all_moves != 0)
 
     proof one_more_key(
@@ -462,7 +448,6 @@ simd fn narrow_small(
       all_moves != 0,
       positions[at],
     )
-    prove positions[from..at] + [positions[at]] == positions[from..at + 1]
     batch.prefetch(slacks.words, at + lookahead)
     key_bounds.words.prefetch(batch.positions[at + lookahead])
     change = narrow_if_small(
@@ -580,14 +565,12 @@ simd fn Batch.gather(edit self, keys: [u64], open: [u64], first_group: Size) -> 
 
   var size: InBatch = 0, group = first_group
   while group < open.size and size <= batch_size - 64 {
-    invariant first_group <= group <= open.size and (group > first_group or size == 0)
     invariant @positions[..size] == open_among(open, 64 * first_group, 64 * group)
       and @has_keys(keys, size)
 
     var bits = open[group]
     spec var from = 0
     while bits != 0 {
-      invariant 0 <= from <= 64 and size <= batch_size - 64 + from
       invariant every k in 0..64 {
         has_bit(bits, k) == (k >= from and is_open(open, 64 * group + k))
       }
@@ -598,7 +581,6 @@ simd fn Batch.gather(edit self, keys: [u64], open: [u64], first_group: Size) -> 
       spec bit = masks.first_set_bit(bits)
       position = 64 * group + masks.first_set_bit(bits)
       proof gap_is_closed(open, 64 * first_group, group, bits, from, bit)
-      prove is_open(open, position)
       prove open_among(open, 64 * first_group, position + 1) == @positions[..size] + [position]
       @positions[size] = position
       @keys[size] = keys[position]
@@ -625,12 +607,7 @@ simd fn Batch.find_counters(edit self, wiring: Wiring, words: [Int]) {
     start = 8 * group
     var hashes = [u64(0); 8]
     for k in 0..8 { hashes[k] = wiring.hash(@keys[start + k]) }
-    prove every k in 0..8 { hashes[k] == wiring.hash(@keys[start + k]) }
     for strand in 0..3 {
-      invariant every other in 0..3 {
-        @has_strand(wiring, other, if other < strand { start + 8 } else { start })
-      }
-
       for k in 0..8 {
         invariant every other in 0..3 {
           @has_strand(

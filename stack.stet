@@ -74,6 +74,10 @@ fn Stack.count(edit self, key: u64, amount: Count) {
       invariant above.layouts() == before.layouts()
       invariant if before.is_top_overfilled() { above.is_top_overfilled() }
 
+      // These steps only make the proof quicker.
+      prove total_of(carries.filter(done => done.amount > 0)) == total_of(carries)
+      prove total_of(carries[..at].filter(done => done.amount > 0)) == total_of(carries[..at])
+      prove total_of(carries[..at]) + carry.amount <= total_of(carries)
       prove if carry.amount > 0 { above.layer.total + carry.amount <= @layer.carried }
 
       // allow(may-not-terminate): each call goes up a layer, and there are at most `max_layers`.

@@ -8,11 +8,6 @@ proof fn stack_shows_overflow(counted: Braid) {
 
   if counted.backlog is some(backlog) {
     overflow.held_total_never_overfills(counted.layouts(), backlog.safe_total, counted.given)
-    overflow.held_total_never_overfills(
-      counted.layouts(),
-      backlog.safe_total,
-      counted.stack.events(),
-    )
   } else {
     overflow.same_counts_overfill_alike(counted.layouts(), counted.stack.events(), counted.given)
   }

@@ -31,19 +31,10 @@ spec fn Wiring.increases_for(self, batch: EventBatch) -> [Event] {
     + @increases_in(2, batch.events())
 }
 
-proof fn strands_add_up(wiring: Wiring, events: [Event], counter: Int) {
-  claim true_count(wiring.increases_in(0, events), counter)
-      + true_count(wiring.increases_in(1, events), counter)
-      + true_count(wiring.increases_in(2, events), counter)
-    == wiring.true_sum(events, counter)
-}
-
 proof fn increases_add_up(wiring: Wiring, batch: EventBatch) {
   claim total_of(wiring.increases_for(batch)) == 3 * total_of(batch.events())
   claim every counter in 0..wiring.size() {
     true_count(wiring.increases_for(batch), counter) == wiring.true_sum(batch.events(), counter)
-  } by {
-    strands_add_up(wiring, batch.events(), counter)
   }
 }
 
@@ -80,8 +71,6 @@ proof fn batch_fits(layer: Layer, batch: EventBatch) {
   claim have_room(layer.cells, layer.carried, layer.wiring.increases_for(batch))
 
   increases_add_up(layer.wiring, batch)
-  prove 4 * layer.carried <= carry_worth(layer.cells) * layer.carried
-  prove every reading in layer.cells.values() { reading <= layer.total }
 }
 
 proof fn fitting_increases_carry_nothing(
@@ -97,8 +86,6 @@ proof fn fitting_increases_carry_nothing(
   require are_carried(before, earlier, planned[..from], carries)
   require are_increased(earlier.values(), now.values(), planned[from..to])
   claim are_carried(before, now, planned[..to], carries)
-
-  prove planned[..to] == planned[..from] + planned[from..to]
 }
 
 proof fn next_increase_has_room(
@@ -113,10 +100,6 @@ proof fn next_increase_has_room(
   require have_room(before, carried, planned),
     are_carried(before.values(), now, planned[..at], carries)
   claim now.values()[planned[at].key] + planned[at].amount <= Int.max_value()
-
-  counter = planned[at].key
-  prove true_count(planned[..at], counter) + planned[at].amount <= true_count(planned, counter)
-  prove carry_worth(now) * true_count(carries, counter) >= 0
 }
 
 proof fn carries_have_room(
@@ -133,7 +116,6 @@ proof fn carries_have_room(
   claim carried + total_of(carries) <= Int.max_value()
 
   prove total_of(planned[..at]) <= total_of(planned)
-  prove 4 * total_of(carries) <= carry_worth(now) * total_of(carries)
   prove now.values().sum() >= 0
 }
 
@@ -157,12 +139,9 @@ proof fn bump_is_carried(
   claim are_carried(before, now, planned[..at + 1], carries + [carry])
 
   prove planned[..at + 1] == planned[..at] + [planned[at]]
-  prove total_of(carries + [carry]) == total_of(carries) + carry.amount
   prove every counter in 0..Int(now.size) {
     now.values()[counter] + carry_worth(now) * true_count(carries + [carry], counter)
       == before[counter] + true_count(planned[..at + 1], counter)
-  } by {
-    cases counter == carry.key
   }
 }
 
@@ -193,11 +172,6 @@ proof fn sum_without_key(wiring: Wiring, events: [Event], key: u64, counter: Int
       + if is_among(counter, wiring.counters_of(key)) { true_count(events, key) } else { 0 }
 }
 
-proof fn count_without_key(events: [Event], key: u64, other: u64) {
-  claim true_count(events.filter(event => event.key != key), other)
-    == if other == key { 0 } else { true_count(events, other) }
-}
-
 // This is why events can be counted in any order, and a key's amounts can be summed first.
 pub proof fn same_counts_give_same_sums(wiring: Wiring, a: [Event], b: [Event]) {
   require have_same_counts(a, b)
@@ -210,10 +184,6 @@ pub proof fn same_counts_give_same_sums(wiring: Wiring, a: [Event], b: [Event]) 
     key = if a.size > 0 { a[0].key } else { b[0].key }
     (rest_of_a, rest_of_b) =
       (a.filter(event => event.key != key), b.filter(event => event.key != key))
-    prove every other: u64 { true_count(rest_of_a, other) == true_count(rest_of_b, other) } by {
-      count_without_key(a, key, other)
-      count_without_key(b, key, other)
-    }
 
     same_counts_give_same_sums(wiring, rest_of_a, rest_of_b)
     prove every counter in 0..wiring.size() {

@@ -44,18 +44,11 @@ proof fn carries_are_few(layout: Layout, events: [Event], total: Int) {
   sums_add_up(layout.wiring, events)
   prove total_of(layout.carries_from(events))
     <= all.sum(counter => layout.carries_of(layout.wiring.true_sum(events, counter)))
-  sum_scaled(
-    all,
-    half,
-    counter => layout.carries_of(layout.wiring.true_sum(events, counter)),
-    counter => half * layout.carries_of(layout.wiring.true_sum(events, counter)),
-  )
   sum_le(
     all,
     counter => half * layout.carries_of(layout.wiring.true_sum(events, counter)),
     counter => layout.wiring.true_sum(events, counter),
   )
-  prove half * total_of(layout.carries_from(events)) <= 3 * total
 }
 
 proof fn counter_carried_as_expected(bottom: Layer, counter: Int) {
@@ -66,9 +59,7 @@ proof fn counter_carried_as_expected(bottom: Layer, counter: Int) {
   half = 1 << (bottom.cells.width - 1)
   reading = bottom.cells.values()[counter]
   carried = true_count(bottom.carries, counter)
-  prove reading + half * carried == bottom.wiring.true_sum(bottom.events, counter)
   prove 0 <= reading < 2 * half and (carried == 0 or reading >= half)
-  cases reading >= half
 }
 
 proof fn carries_are_as_expected(bottom: Layer) {

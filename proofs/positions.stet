@@ -73,9 +73,7 @@ proof fn filling_keeps_keys(
 
   claim after.are_for_first(keys, done + 1)
 
-  prove after.slots_are_below(done + 1)
   prove after.leads_to(after.buckets[after.bucket_for(hash)][lane], keys, keys[done], hash)
-  prove after.can_find(keys, keys[done], done + 1)
   prove every position in 0..done { after.can_find(keys, keys[position], done + 1) } by {
     other = splitmix.mix(keys[position])
     prove before.can_find(keys, keys[position], done)

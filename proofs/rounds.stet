@@ -27,12 +27,6 @@ proof fn listed_sum_is_true_sum(wiring: Wiring, keys: [u64], events: [Event], co
   }
 }
 
-proof fn count_is_at_most_sums(wiring: Wiring, events: [Event], key: u64) {
-  claim every counter in wiring.counters_of(key) {
-    true_count(events, key) <= wiring.true_sum(events, counter)
-  }
-}
-
 // How far a counter's keys truly are above their lower bounds, and below their upper ones, in all.
 spec fn above_lower(puzzle: Puzzle, events: [Event], bounds: [Bounds], counter: Int) -> Int {
   require bounds.size == puzzle.keys.size
@@ -91,5 +85,4 @@ proof fn count_fits_slacks(
 
   slacks_cover_gaps(puzzle, events, bounds, counter)
   prove count - bounds[position].lower <= above_lower(puzzle, events, bounds, counter)
-  prove bounds[position].upper - count <= below_upper(puzzle, events, bounds, counter)
 }

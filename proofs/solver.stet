@@ -58,12 +58,6 @@ proof fn one_key_moved(puzzle: Puzzle, bounds: [Bounds], position: Int, now: Bou
     at => if is_among(counter, puzzle.counters(at)) { after[at].lower } else { 0 },
     at => if is_among(counter, puzzle.counters(at)) { bounds[at].lower } else { 0 },
   )
-  sum_differs_at(
-    range_list(0, bounds.size),
-    position,
-    at => if is_among(counter, puzzle.counters(at)) { after[at].upper } else { 0 },
-    at => if is_among(counter, puzzle.counters(at)) { bounds[at].upper } else { 0 },
-  )
 }
 
 // Whether just the first keys have their first bounds, and have told their counters.
@@ -93,8 +87,6 @@ proof fn none_have_started(puzzle: Puzzle, sums: Pairs, key_bounds: Pairs) {
     key_bounds.words.size == puzzle.keys.size
   require every pair in key_bounds.values() { pair.first == 0 and pair.second == 0 }
   claim have_started(puzzle, sums, key_bounds, 0)
-
-  prove every counter in 0..puzzle.sums.size { puzzle.uppers(key_bounds.as_bounds(), counter) == 0 }
 }
 
 // Whether the key at this position has been started, and nothing else has changed.
@@ -125,7 +117,6 @@ proof fn one_more_has_started(
   require is_start(puzzle, position, old_sums, old_bounds, sums, key_bounds)
   claim have_started(puzzle, sums, key_bounds, position + 1)
 
-  unfold have_started(puzzle, old_sums, old_bounds, position)
   prove every counter, pair in sums.values() {
     pair.second == pair.first + puzzle.excess(key_bounds.as_bounds(), counter)
   } by {
@@ -141,7 +132,6 @@ proof fn all_have_started(puzzle: Puzzle, sums: Pairs, key_bounds: Pairs) {
       and pair.second == pair.first + puzzle.excess(puzzle.start(), counter)
   }
 
-  unfold have_started(puzzle, sums, key_bounds, puzzle.keys.size)
   prove key_bounds.as_bounds() == puzzle.start()
   prove every counter in 0..puzzle.sums.size { puzzle.lowers(puzzle.start(), counter) == 0 }
 }
@@ -221,10 +211,6 @@ spec fn leads_to(
     and has_moved == not every position in positions { puzzle.is_tight(before, position) }
 }
 
-proof fn no_keys_lead_nowhere(puzzle: Puzzle, bounds: [Bounds]) {
-  claim leads_to(puzzle, bounds, [], bounds, false)
-}
-
 proof fn one_more_key(
   puzzle: Puzzle,
   first: [Bounds],
@@ -242,10 +228,7 @@ proof fn one_more_key(
     has_moved or not puzzle.is_tight(before, position),
   )
 
-  unfold leads_to(puzzle, first, positions, before, has_moved)
   if not has_moved { rounds.tight_keys_stay(puzzle, first, positions) }
-  prove (positions + [position])[..positions.size] == positions
-  prove puzzle.narrow_each(first, positions + [position]) == puzzle.narrow(before, position)
 }
 
 proof fn narrowings_join(puzzle: Puzzle, bounds: [Bounds], earlier: [Int], later: [Int]) {
@@ -255,7 +238,6 @@ proof fn narrowings_join(puzzle: Puzzle, bounds: [Bounds], earlier: [Int], later
 
   if later.size > 0 {
     narrowings_join(puzzle, bounds, earlier, later[..later.size - 1])
-    prove (earlier + later)[..earlier.size + later.size - 1] == earlier + later[..later.size - 1]
   }
 }
 
@@ -273,9 +255,6 @@ proof fn more_keys(
     leads_to(puzzle, middle, later, last, has_moved)
   claim leads_to(puzzle, first, earlier + later, last, had_moved or has_moved)
 
-  unfold leads_to(puzzle, first, earlier, middle, had_moved)
-  unfold leads_to(puzzle, middle, later, last, has_moved)
-  narrowings_join(puzzle, first, earlier, later)
   if not had_moved { rounds.tight_keys_stay(puzzle, first, earlier) }
 }
 
@@ -291,16 +270,7 @@ proof fn closed_keys_stay(puzzle: Puzzle, bounds: [Bounds], open: [u64], positio
 
   if positions.last() is some(last) {
     earlier = positions[..positions.size - 1]
-    kept = earlier.filter(position => is_open(open, position))
     closed_keys_stay(puzzle, bounds, open, earlier)
-    if is_open(open, last) {
-      prove positions.filter(position => is_open(open, position)) == kept + [last]
-      prove (kept + [last])[..kept.size] == kept
-    } else {
-      prove positions.filter(position => is_open(open, position)) == kept
-      prove puzzle.narrow(puzzle.narrow_each(bounds, earlier), last)
-        == puzzle.narrow_each(bounds, earlier)
-    }
   }
 }
 
@@ -352,15 +322,9 @@ proof fn groups_make_a_round(
   claim after == puzzle.round(before) and has_moved == not puzzle.is_settled(before)
   claim has_moved or after == before
 
-  unfold leads_to(puzzle, before, range_list(0, end), after, has_moved)
-  prove range_list(0, end) == range_list(0, before.size) + range_list(before.size, end)
   narrowings_join(puzzle, before, range_list(0, before.size), range_list(before.size, end))
-  prove every position in before.size..end {
-    puzzle.is_tight(before, position) and puzzle.is_tight(puzzle.round(before), position)
-  }
 
   rounds.tight_keys_stay(puzzle, puzzle.round(before), range_list(before.size, end))
-  if not has_moved { rounds.tight_keys_stay(puzzle, before, range_list(0, end)) }
 }
 
 proof fn truth_is_kept(
