@@ -9,9 +9,11 @@
 1. If I list every key that I counted, each key's true count is within its bounds, however small the braid is.
 2. Decoding further never widens a key's bounds.
 3. A count is called exact only when its bounds meet.
-4. If the top layer overflows, I'm told, and I can't get counts out without knowing it.
+4. If the top layer overflows, I'm told, and I can't get counts out without knowing it. That goes for every event that was accepted, even one that hasn't reached the counters yet.
 5. A complete key list is never refused as incomplete.
 6. A call that's refused counts nothing.
+7. A braid from `sized_for` doesn't overflow within its total.
+8. Once a decoding is settled, no further round would narrow it.
 
 ## Other rules
 - A key that's listed twice is refused, and not merged, since it may be two names with one hash.

@@ -70,24 +70,27 @@ bench/main.stet spreads ten events for each key more evenly.
 Decoding takes about 30 bytes a key while it runs, and a settled `Decoding` keeps about 23. Each sum or bound that passes 2^31 takes 24 more, and is several times slower.
 
 ## What's proved
-The main promises were proved before the package was tuned, and are now only tested. These are still proved:
-- `exact()` returns a count exactly when the bounds meet.
-- An `add` that fails changes nothing.
-- Reading or writing one packed counter gives that counter's value, or leaves the others alone. Writing a batch of them is only tested.
-- No index or sum goes out of range in choosing the layers for `sized_for`.
+These hold for any layers, seed and events, from the packed bits up, and cover the backlog and the other fast paths. The claims are in braid.stet and bounds.stet, and proved.stet states the main ones over whole runs.
+- Given a complete list with no repeats, every key's true count lies within its bounds, after any number of rounds, and even after an overflow. So a count that's called exact is the true one.
+- Such a list is never refused, except by `decode` after an overflow. A list with a repeat is always refused.
+- Decoding further never widens a key's bounds, even if the list is incomplete.
+- `exact()` returns a count exactly when the bounds meet, and `bounds(key)` returns bounds exactly when the key was listed.
+- `has_overflowed()` is true, and `decode` fails with `:overflowed`, exactly when the accepted events give a top counter more than its bits can hold. That includes any events in the backlog, and later counting never undoes it. A decoding's `has_overflowed` says the same. overflow.stet defines this from the events alone.
+- A count that needs more bits than one counter from each layer has in all is always reported as an overflow.
+- A braid from `sized_for` doesn't overflow within its total, however that's spread.
+- `add` counts the event once. It fails exactly when the total would pass 2^63 - 1, and then changes nothing. `total()` is the sum of the accepted amounts.
+- From the bottom layer's sums, a decoding that isn't refused gives the bounds of the plain decoder in rounds.stet, round for round.
+- A decoding is settled as soon as a round finds nothing to narrow. No counter would then move any key's bounds, and `tighten` leaves them as they are.
+- A braid has the layers that were asked for.
+- No index is out of range, and no 64-bit sum overflows.
+
+The proofs say that the bounds are true, and not that they're narrow. In particular, the sums that the layers above recover are only proved to be true bounds. Settled bounds are those that the rounds can't improve, and another method might.
 
 ## What's only tested
-agreement.tests compares every answer, round for round, with a plain braid that shares no code with the package. These are tested too:
-- Given a complete list with no repeats, every key's true count lies within its bounds, after any number of rounds, and even after an overflow. So a count that's called exact is the true one.
-- Such a list is never refused, except by `decode` after an overflow.
-- Decoding further never widens a key's bounds, even if the list is incomplete.
-- `has_overflowed()` is true, and `decode` fails with `:overflowed`, exactly when a top counter has been given more than its bits can hold. Later counting never undoes that.
-- `add` counts the event once, and fails only if the total would pass 2^63 - 1.
-- The decoder of one layer settles on the same bounds as a plain version of the paper's.
-- A braid from `sized_for` doesn't overflow within its total, and recovers every count, for even and skewed counts and for a million keys.
-- A braid has the layers that were asked for, and its counters take the memory that they need.
+- A braid from `sized_for` recovers every count, for even and skewed counts and for a million keys.
+- Every answer is that of a plain braid that shares no code with the package (agreement.tests). That covers how narrow the upper layers' sums are, and when an incomplete list is refused.
+- The decoder of one layer settles on the same bounds as a plain version of the paper's, and settled bounds don't depend on the list's order.
+- The counters take the memory that they need, and small numbers take the fast paths.
 - The hash spreads keys evenly, and a missing key is noticed where the others can't explain the counters.
 
-The source states the first five as `tested` claims. Most of those read values that exist only in proofs, so no test runs them, and they're there to be proved again.
-
-Other indexes and sums are checked at run time, as are the number of layers and the ranges of a shape and an amount. A call that breaks one panics.
+The number of layers, and the ranges of a shape, a number of keys, an amount and a number of rounds, are checked at run time, and a call that breaks one panics. The decoder's 128-bit sum of a counter's upper bounds and the sum in `size_in_bytes()` are checked at run time too, though nothing that fits in memory could fill them.
