@@ -233,6 +233,19 @@ test "another seed separates keys that shared all their counters" {
   expect Set.of(outcomes) == Set.of(["[2, 3]", "[0 to 5, 0 to 5]"])
 }
 
+fn wirings_of(upper: Stack) -> List<layers.Wiring> {
+  [upper.layer.wiring] + if upper.above is some(above) { wirings_of(above) } else { [] }
+}
+
+test "a sized braid's seed decides which counters a key has in every layer" {
+  first = Braid.sized_for(100_000, 1 << 40, seed: each(0, 1))
+  second = Braid.sized_for(100_000, 1 << 40, seed: each(2, 1 << 63))
+  expect wirings_of(first.stack).size > 1
+  for level, wiring in wirings_of(first.stack) {
+    expect wiring.counters_of(1) != wirings_of(second.stack)[level].counters_of(1)
+  }
+}
+
 test "a decoding isn't changed by later counting" {
   var braid = Braid.new(roomy)
   braid.add(1, 100)
