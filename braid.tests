@@ -209,6 +209,17 @@ test "a braid that's sized for its work recovers every count, however they're sp
   expect decoding.all_bounds() == counts.map(count => exactly(count))
 }
 
+test "an upper layer with only just enough counters is decoded in full, whatever `max_rounds` is" {
+  // About 26,000 counters carry, and the layer above needs over a dozen rounds to recover them.
+  var braid =
+    Braid.new([LayerShape { counters: 30_000, bits: 4 }, LayerShape { counters: 31_900, bits: 20 }])
+  for key in 0..20_000 { braid.add(u64(key), 1000) }
+
+  var decoding = braid.decode(List.filled_by(20_000, key => u64(key)), max_rounds: 0)
+  decoding.tighten()
+  expect decoding.all_bounds() == List.filled(20_000, exactly(1000))
+}
+
 test "a braid never overflows within the total that it's sized for" (
   keys: u16,
   events: List<(u64, Count)>,
