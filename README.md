@@ -7,12 +7,14 @@ Add it to a project with `stet add PATH/TO/THIS/FOLDER local/braid`.
 import local/braid { Braid, key_of }
 
 fn main() {
-  var views = Braid.sized_for(keys: 1000, total: 1_000_000)
+  // Visitors choose the pages, so the seed is one that they can't guess.
+  seed = u64(Random.below(Int.max_value()))
+  var views = Braid.sized_for(keys: 1000, total: 1_000_000, seed: seed)
   views.add(key_of("/home"))
   views.add(key_of("/home"))
   views.add(key_of("/news"), 500)
 
-  // Later, list every page that was counted. It's fine to list others too.
+  // Later, list every page that was counted. Others are fine too, up to `keys` in all.
   pages = ["/home", "/news", "/about"]
   decoding = views.decode(pages.map(page => key_of(page)))
   for position, bounds in decoding.all_bounds() { Console.print("{pages[position]} {bounds}") }
@@ -26,7 +28,11 @@ fn main() {
 
 Each key gets a `Bounds`, with a `lower` and an `upper`. If they meet, `exact()` returns the count, and otherwise it returns none and the bounds print as `80 to 107`. demo/main.stet shows both, and an overflow.
 
-**The list has to be complete.** If a key that was counted is missing, decoding usually fails with `:missing_keys`. But that can go unnoticed, and then other keys' bounds may be wrong, even where they meet.
+**The list has to be complete.** If a key that was counted is missing, a braid with enough counters nearly always fails with `:missing_keys`. But it often goes unnoticed if there are too few counters, or too few rounds. Then other keys' bounds may be wrong, even where they meet. They may also take billions of rounds to settle, so keep a limit on the rounds unless you're sure of the list.
+
+**Keys that were never counted take room too.** Size the braid for the whole list. Listing 5% more keys than a large braid was sized for can turn half of its counts into intervals.
+
+**If the keys come from outside, pass a random seed.** Someone who knows the seed can choose keys whose counts can't be told apart, or that make `decode` hundreds of times slower whatever `max_rounds` is. The seed doesn't cover `key_of`, so anyone can make up a name that has another name's key. The two then share one count, and a list with both fails with `:repeated_key`.
 
 ## Calls
 A key is a `u64`. Use a number as it is, and `key_of(name)` for text or bytes.
@@ -47,7 +53,7 @@ A key is a `u64`. Use a number as it is, and `key_of(name)` for text or bytes.
 ## How it works
 Each key adds to three counters of the bottom layer, which it shares with other keys. A counter that fills carries to three counters of the next layer, as if it were a key there. The decoder starts at the top. A key has at most what a counter holds less its neighbors' lower bounds, and at least what it holds less their upper bounds. Repeating that recovers the carries of the layer below, and in the end the counts.
 
-Exact counts take a little over 1.22 counters for each key in the bottom layer, and in each other layer for each counter below it that's at least half full. With fewer, the bounds stay true but many don't meet. Even with enough, two keys may share all three counters. That leaves two intervals in about 1 in 1,000 braids of a few thousand keys, and fewer large ones. Someone who knows the seed can choose such keys, so pass a random one if the keys come from outside.
+Exact counts take a little over 1.22 counters for each key in the bottom layer, and in each other layer for each counter below it that's at least half full. With fewer, the bounds stay true but many don't meet. Even with enough, two keys may share all three counters. That leaves two intervals in about 1 in 1,000 braids of a few thousand keys, and fewer large ones.
 
 A braid of 16 KB or more also has a backlog, which holds a few keys for a while. It queues 256 events to count them together, and sums the amounts of the busiest keys. That takes 4 KB, plus a 32nd of the counters' size up to 128 KB, and changes no answer. It lasts while the total is too small to overflow the top layer however it's spread, which covers the total given to `sized_for`. After that, events are counted singly, and a large braid gets slower.
 
@@ -67,10 +73,10 @@ bench/main.stet spreads ten events for each key more evenly.
 | 1,000,000 | 1.5 MB | 7 ns | 80 ns | 0.07 s |
 | 10,000,000 | 15 MB | 9 ns | 80 ns | 0.8 s |
 
-Decoding takes about 30 bytes a key while it runs, and a settled `Decoding` keeps about 23. Each sum or bound that passes 2^31 takes 24 more, and is several times slower.
+Decoding takes about 30 bytes a key while it runs, and a settled `Decoding` keeps about 23. The 30 include 8 for each bottom counter, which even a short list needs. Each sum or bound that passes 2^31 takes 24 more, and is several times slower.
 
 ## What's proved
-These hold for any layers, seed and events, from the packed bits up, and cover the backlog and the other fast paths. The claims are in braid.stet and bounds.stet, and proved.stet states the main ones over whole runs.
+These hold for any layers, seed and events, from the packed bits up, and cover the backlog and the other fast paths. They're about keys, and not about the names that `key_of` makes them from. The claims are in braid.stet and bounds.stet, and proved.stet states the main ones over whole runs.
 - Given a complete list with no repeats, every key's true count lies within its bounds, after any number of rounds, and even after an overflow. So a count that's called exact is the true one.
 - Such a list is never refused, except by `decode` after an overflow. A list with a repeat is always refused.
 - Decoding further never widens a key's bounds, even if the list is incomplete.
@@ -87,7 +93,8 @@ These hold for any layers, seed and events, from the packed bits up, and cover t
 The proofs say that the bounds are true, and not that they're narrow. In particular, the sums that the layers above recover are only proved to be true bounds. Settled bounds are those that the rounds can't improve, and another method might.
 
 ## What's only tested
-- A braid from `sized_for` recovers every count, for even and skewed counts and for a million keys.
+- A braid from `sized_for` nearly always recovers every count, for even and skewed counts and for a million keys.
+- The seed decides which counters a key has, in every layer.
 - Every answer is that of a plain braid that shares no code with the package (agreement.tests). That covers how narrow the upper layers' sums are, and when an incomplete list is refused.
 - The decoder of one layer settles on the same bounds as a plain version of the paper's, and settled bounds don't depend on the list's order.
 - The counters take the memory that they need, and small numbers take the fast paths.

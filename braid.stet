@@ -69,7 +69,7 @@ TotalTooLarge is Shown {
 pub fn key_of(name: [u8]) -> u64 { xxh.xxh64(name) }
 
 // Returns an empty braid with these layers, the bottom one first. The seed decides which keys share
-// counters.
+// counters, so pass a random one if other people choose the keys.
 pub fn Braid.new(shapes: [LayerShape], seed: u64 = 0) -> Braid {
   require 1 <= shapes.size <= max_layers
   claim result.events() == [] and not result.is_top_overfilled()
@@ -82,7 +82,7 @@ pub fn Braid.new(shapes: [LayerShape], seed: u64 = 0) -> Braid {
 
 // Returns an empty braid for a list of up to `keys` keys, and amounts that add up to at most
 // `total`. Within those limits it can't overflow, and every count is nearly always recovered
-// exactly.
+// exactly. Pass a random seed if other people choose the keys.
 pub fn Braid.sized_for(keys: KeyCount, total: Count, seed: u64 = 0) -> Braid {
   claim result.events() == [] and not result.is_top_overfilled()
   claim result.is_safe_for(total)
@@ -208,8 +208,8 @@ pub spec fn Decoding.has_run(self, round_count: Int) -> Bool {
 
 // Recovers the counts. `keys` has to have every key that was counted, once, and may have others.
 //
-// Careful: a missing key usually fails with `:missing_keys`, but it can go unnoticed, and then
-// other keys' bounds may be wrong.
+// Careful: a missing key fails with `:missing_keys` if it's noticed. In a braid with too few
+// counters it often isn't, and then other keys' bounds may be wrong.
 pub fn Braid.decode(self, keys: [u64], max_rounds: Count = default_rounds) -> Decoding
     fails DecodeError {
   claim (fails :overflowed) == @is_top_overfilled()
