@@ -233,6 +233,13 @@ test "a braid never overflows within the total that it's sized for" (
 expect key_of("") == 0xef46_db37_51d8_e999
 expect key_of("a") == 0xd24e_c4f1_a98c_6e5b
 
+test "a made-up name doesn't spoil the counts" {
+  var views = Braid.sized_for(keys: 1000, total: 1_000_000, seed: u64(each(1..=20)))
+  keys = ["/news/today.html", "/home", "/00495902XRKkPJH"].map(page => key_of(page))
+  for position, count in [500, 2, 1] { views.add(keys[position], count) }
+  expect views.decode(keys).all_bounds() == [exactly(500), exactly(2), exactly(1)]
+}
+
 test "another seed separates keys that shared all their counters" {
   outcomes = List.filled_by(40, seed => {
     var braid = Braid.new([LayerShape { counters: 6, bits: 8 }], u64(seed))
