@@ -4,19 +4,19 @@ Counts events for many keys in a few shared layers of tiny counters, and recover
 Add it to a project with `stet add PATH/TO/THIS/FOLDER local/braid`.
 
 ```stet
-import local/braid { Braid, key_of }
+import local/braid { Braid }
 
 fn main() {
   // Visitors choose the pages, so the seed is one that they can't guess.
   seed = u64(Random.below(Int.max_value()))
   var views = Braid.sized_for(keys: 1000, total: 1_000_000, seed: seed)
-  views.add(key_of("/home"))
-  views.add(key_of("/home"))
-  views.add(key_of("/news"), 500)
+  views.add(views.key_of("/home"))
+  views.add(views.key_of("/home"))
+  views.add(views.key_of("/news"), 500)
 
   // Later, list every page that was counted. Others are fine too, up to `keys` in all.
   pages = ["/home", "/news", "/about"]
-  decoding = views.decode(pages.map(page => key_of(page)))
+  decoding = views.decode(pages.map(page => views.key_of(page)))
   for position, bounds in decoding.all_bounds() { Console.print("{pages[position]} {bounds}") }
 }
 ```
@@ -35,7 +35,7 @@ Each key gets a `Bounds`, with a `lower` and an `upper`. If they meet, `exact()`
 **If the keys come from outside, pass a random seed.** Someone who knows the seed can choose keys whose counts can't be told apart, or that make `decode` hundreds of times slower whatever `max_rounds` is. The seed doesn't cover `key_of`, so anyone can make up a name that has another name's key. The two then share one count, and a list with both fails with `:repeated_key`.
 
 ## Calls
-A key is a `u64`. Use a number as it is, and `key_of(name)` for text or bytes.
+A key is a `u64`. Use a number as it is, and the braid's `key_of(name)` for text or bytes.
 
 | Call | What it does |
 |-|-|

@@ -63,11 +63,6 @@ TotalTooLarge is Shown {
   fn text(self) -> Text { "a braid can't count more than 2^63 - 1 in all" }
 }
 
-// Returns the key for a name, such as a path or an address. It's the name's XXH64 hash.
-//
-// Careful: an attacker can find two names with one key. A list that has both is then refused.
-pub fn key_of(name: [u8]) -> u64 { xxh.xxh64(name) }
-
 // Returns an empty braid with these layers, the bottom one first. The seed decides which keys share
 // counters, so pass a random one if other people choose the keys.
 pub fn Braid.new(shapes: [LayerShape], seed: u64 = 0) -> Braid {
@@ -92,6 +87,11 @@ pub fn Braid.sized_for(keys: KeyCount, total: Count, seed: u64 = 0) -> Braid {
   prove widths_of(sized.layouts()) == shapes.map(shape => shape.bits)
   sized
 }
+
+// Returns the key for a name, such as a path or an address. It's the name's XXH64 hash.
+//
+// Careful: an attacker can find two names with one key. A list that has both is then refused.
+pub fn Braid.key_of(self, name: [u8]) -> u64 { xxh.xxh64(name) }
 
 // Counts an event. If it fails, nothing is counted.
 pub inline fn Braid.add(edit self, key: u64, amount: Count = 1) fails TotalTooLarge {

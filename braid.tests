@@ -1,4 +1,5 @@
 import random
+import xxh
 import ./cells { Cells }
 
 // Every key has all three counters of this layer.
@@ -230,14 +231,72 @@ test "a braid never overflows within the total that it's sized for" (
   expect not braid.has_overflowed()
 }
 
-expect key_of("") == 0xef46_db37_51d8_e999
-expect key_of("a") == 0xd24e_c4f1_a98c_6e5b
+expect Braid.new([tiny], 0).key_of("") == 0xef46_db37_51d8_e999
+expect Braid.new([tiny], 0).key_of("a") == 0xd24e_c4f1_a98c_6e5b
 
 test "a made-up name doesn't spoil the counts" {
   var views = Braid.sized_for(keys: 1000, total: 1_000_000, seed: u64(each(1..=20)))
-  keys = ["/news/today.html", "/home", "/00495902XRKkPJH"].map(page => key_of(page))
+  keys = ["/news/today.html", "/home", "/00495902XRKkPJH"].map(page => views.key_of(page))
   for position, count in [500, 2, 1] { views.add(keys[position], count) }
   expect views.decode(keys).all_bounds() == [exactly(500), exactly(2), exactly(1)]
+}
+
+// XXH64 multiplies a word by a constant, which takes this step to bit 32, and then rotates that to
+// the top bit. So one step up or down is undone by flipping the top bit of the word 32 bytes later.
+const xxh64_step: u64 = 0x168d_4baf_0000_0000
+
+// A name, and two others that are made from it with no knowledge of any seed.
+fn with_forgeries(word: u64, rest: [u8]) -> List<List<u8>> {
+  [(word, 0), (word +% xxh64_step, 0x80), (word -% xxh64_step, 0x80)].map(((first, top)) => {
+    var name = concat([first.le_bytes(), [u8(0); 56], rest])
+    name[39] = u8(top)
+    name
+  })
+}
+
+test "names that are made to collide under any seed of a fast hash are counted apart" (
+  word: u64,
+  rest: List<u8>,
+  seed: u64,
+) {
+  names = with_forgeries(word, rest)
+  expect Set.of(names.map(name => xxh.xxh64(name, seed))).size == 2
+
+  var views = Braid.sized_for(keys: 1000, total: 1_000_000, seed: seed)
+  keys = names.map(name => views.key_of(name))
+  for position, count in [500, 2, 1] { views.add(keys[position], count) }
+  expect views.decode(keys).all_bounds() == [exactly(500), exactly(2), exactly(1)]
+}
+
+test "every bit of the seed changes a name's key, and how it differs from another's" (
+  name: List<u8>,
+  other: List<u8>,
+  seed: u64,
+) {
+  first = Braid.new([tiny], seed)
+  for bit in 0..64 {
+    second = Braid.new([tiny], seed ^ (u64(1) << bit))
+    expect first.key_of(name) != second.key_of(name)
+    if other != name {
+      expect first.key_of(name) ^ first.key_of(other) != second.key_of(name) ^ second.key_of(other)
+      expect first.key_of(name) -% first.key_of(other)
+        != second.key_of(name) -% second.key_of(other)
+    }
+  }
+}
+
+test "changing any byte of a name, or adding one, changes its key" (
+  name: List<u8>,
+  byte: u8,
+  seed: u64,
+) {
+  braid = Braid.new([tiny], seed)
+  expect braid.key_of(name + [byte]) != braid.key_of(name)
+  for at, was in name {
+    var changed = copy name
+    changed[at] = byte
+    expect (braid.key_of(changed) == braid.key_of(name)) == (byte == was)
+  }
 }
 
 test "another seed separates keys that shared all their counters" {
