@@ -5,7 +5,6 @@
 - **What should happen after the top layer overflows?** SPEC.md says only that it's reported. Here counting goes on, decoding is refused, and a call with another name decodes anyway, to bounds that are still true.
 - **Does the decoder have to pass bounds in rounds?** SPEC.md says that it repeatedly tightens them, so it does. Solving each key once, when it's the last open one on a counter, would probably be faster on a well-sized braid, but it's another method.
 - **Must `decode` stay quick for keys that an attacker chose?** The upper layers have no limit on their rounds. With the seed known, and the default is 0, 126,000 chosen keys make `decode(keys, max_rounds: 1)` take 26 s, against 0.04 s with another seed. Here the caller has to pass a random seed. The alternatives are to require a seed, or to limit the upper rounds, which would leave intervals that `tighten` can't narrow.
-- **Should `key_of` take a secret?** It's plain XXH64, so anyone can make two names with one key, such as `/news/today.html` and `/00495902XRKkPJH`. A list with both is refused, and with one of them it gets both counts. A keyed hash would stop that, but callers would have to keep its secret until they decode.
 - **How much is owed to an incomplete list?** SPEC.md promises nothing. A braid with twice the keys that it was sized for overlooked a missing key in 98 of 100 tries, and 15 of those had a wrong count that was called exact. Bounds can also creep: with no limit on the rounds, 1,000 keys of ten million each in 1,200 counters took 35 s to refuse, and that grows with the counts. The alternative is for `decode` to fail unless it settles with every count exact, and to leave intervals to a call with another name.
 
 ## Rules that must always hold
@@ -17,6 +16,8 @@
 6. A call that's refused counts nothing.
 7. A braid from `sized_for` doesn't overflow within its total.
 8. Once a decoding is settled, no further round would narrow it.
+9. A name has the same key in every braid with the same seed.
+10. Knowing how the package works, but not my seed, doesn't help anyone to give two names one key.
 
 ## Other rules
 - A key that's listed twice is refused, and not merged, since it may be two names with one hash.

@@ -8,7 +8,7 @@ must only panic explicitly
 
 part proofs/braid
 
-import xxh
+import siphash
 import ./backlog { Backlog }
 import ./bounds as counts { are_within }
 import ./events as history {
@@ -33,7 +33,7 @@ pub type LayerShape = layers.LayerShape
 
 pub const max_layers = stack.max_layers
 
-pub type Braid { stack: Stack, backlog: Box<Backlog>?, given: ProofOnly<List<Event>> }
+pub type Braid { seed: u64, stack: Stack, backlog: Box<Backlog>?, given: ProofOnly<List<Event>> }
   // Every event that was accepted has reached the counters or is waiting, and nothing else has.
   claim if @backlog is some(backlog) {
     backlog.completes(@stack, @given)
@@ -72,7 +72,7 @@ pub fn Braid.new(shapes: [LayerShape], seed: u64 = 0) -> Braid {
 
   empty = Stack.new(shapes, seed)
   backlog = Backlog.sized_for(empty)
-  Braid { stack: empty, backlog, given: proof_only([]) }
+  Braid { seed, stack: empty, backlog, given: proof_only([]) }
 }
 
 // Returns an empty braid for a list of up to `keys` keys, and amounts that add up to at most
@@ -88,10 +88,14 @@ pub fn Braid.sized_for(keys: KeyCount, total: Count, seed: u64 = 0) -> Braid {
   sized
 }
 
-// Returns the key for a name, such as a path or an address. It's the name's XXH64 hash.
-//
-// Careful: an attacker can find two names with one key. A list that has both is then refused.
-pub fn Braid.key_of(self, name: [u8]) -> u64 { xxh.xxh64(name) }
+// Returns the key for a name, such as a path or an address. It's the name's SipHash-2-4, with the
+// seed and eight zero bytes as the secret. So braids with one seed agree on it, and someone who
+// doesn't know the seed can only give two names one key by chance.
+pub fn Braid.key_of(self, name: [u8]) -> u64 {
+  var secret_key = [u8(0); 16]
+  secret_key[..8].copy_from(@seed.le_bytes())
+  siphash.siphash(secret_key, name)
+}
 
 // Counts an event. If it fails, nothing is counted.
 pub inline fn Braid.add(edit self, key: u64, amount: Count = 1) fails TotalTooLarge {

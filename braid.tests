@@ -231,8 +231,37 @@ test "a braid never overflows within the total that it's sized for" (
   expect not braid.has_overflowed()
 }
 
-expect Braid.new([tiny], 0).key_of("") == 0xef46_db37_51d8_e999
-expect Braid.new([tiny], 0).key_of("a") == 0xd24e_c4f1_a98c_6e5b
+// These come from another SipHash-2-4, which is Rust's `SipHasher::new_with_keys(seed, 0)`.
+expect Braid.new([tiny], 0).key_of("") == 0x1e92_4b9d_7377_00d7
+expect Braid.new([tiny], 7).key_of("/home") == 0x6bb5_6652_18f5_5730
+
+expect Braid.new([tiny], 0x0123_4567_89ab_cdef).key_of("/news/today.html?page=2")
+  == 0x150b_2f3f_0380_aae2
+
+test "braids with one seed agree on a name's key, whatever their layers or counts" {
+  home = Braid.sized_for(10, 1000, seed: 7).key_of("/home")
+  var large = Braid.sized_for(100_000, 1_000_000, seed: 7)
+  expect large.key_of("/home") == home
+  large.add(home, each(3, Int.max_value()))
+  expect large.key_of("/home") == home
+  expect Braid.sized_for(10, 1000, seed: each(8, 7 + (1 << 63))).key_of("/home") != home
+}
+
+test "empty, zero and very long names have different keys" {
+  long = List.filled(1_000_000, u8('a'))
+  var ends_in_b = copy long
+  ends_in_b[999_999] = 'b'
+  names: List<List<u8>> = [[], [0], [0, 0], long, ends_in_b]
+  braid = Braid.new([tiny], seed: 7)
+  expect Set.of(names.map(name => braid.key_of(name))).size == 5
+}
+
+test "a name that's listed twice is refused by its key" {
+  var views = Braid.sized_for(keys: 1000, total: 1_000_000, seed: 7)
+  for _ in 0..2 { views.add(views.key_of("/home")) }
+  keys = ["/home", "/news", "/home"].map(page => views.key_of(page))
+  expect views.decode(keys) fails :repeated_key(key) and key == views.key_of("/home")
+}
 
 test "a made-up name doesn't spoil the counts" {
   var views = Braid.sized_for(keys: 1000, total: 1_000_000, seed: u64(each(1..=20)))
