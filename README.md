@@ -77,7 +77,7 @@ bench/main.stet spreads ten events for each key more evenly.
 Decoding takes about 30 bytes a key while it runs, and a settled `Decoding` keeps about 23. The 30 include 8 for each bottom counter, which even a short list needs. Each sum or bound that passes 2^31 takes 24 more, and is several times slower.
 
 ## What's proved
-These hold for any layers, seed and events, from the packed bits up, and cover the backlog and the other fast paths. They're about keys, and not about the names that `key_of` makes them from. The claims are in braid.stet and bounds.stet, and proved.stet states the main ones over whole runs.
+These hold for any layers, seed and events, from the packed bits up, and cover the backlog and the other fast paths. What they say of counts is about keys, so two names with one key would share a count. The claims are in braid.stet and bounds.stet, and proved.stet states the main ones over whole runs.
 - Given a complete list with no repeats, every key's true count lies within its bounds, after any number of rounds, and even after an overflow. So a count that's called exact is the true one.
 - Such a list is never refused, except by `decode` after an overflow. A list with a repeat is always refused.
 - Decoding further never widens a key's bounds, even if the list is incomplete.
@@ -89,6 +89,7 @@ These hold for any layers, seed and events, from the packed bits up, and cover t
 - From the bottom layer's sums, a decoding that isn't refused gives the bounds of the plain decoder in rounds.stet, round for round.
 - A decoding is settled as soon as a round finds nothing to narrow. No counter would then move any key's bounds, and `tighten` leaves them as they are.
 - A braid has the layers that were asked for.
+- A name has the same key in every braid with the same seed, whatever its layers or counts.
 - No index is out of range, and no 64-bit sum overflows.
 
 The proofs say that the bounds are true, and not that they're narrow. In particular, the sums that the layers above recover are only proved to be true bounds. Settled bounds are those that the rounds can't improve, and another method might.

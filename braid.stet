@@ -46,6 +46,9 @@ pub type Braid { seed: u64, stack: Stack, backlog: Box<Backlog>?, given: ProofOn
 // Every event that was accepted, in order.
 pub spec fn Braid.events(self) -> [Event] { @given }
 
+// Whether the braid was made with this seed.
+pub spec fn Braid.has_seed(self, seed: u64) -> Bool { @seed == seed }
+
 // Each layer's wiring and width, the bottom one first.
 internal spec fn Braid.layouts(self) -> [Layout] { @stack.layouts() }
 
@@ -68,7 +71,7 @@ TotalTooLarge is Shown {
 pub fn Braid.new(shapes: [LayerShape], seed: u64 = 0) -> Braid {
   require 1 <= shapes.size <= max_layers
   claim result.events() == [] and not result.is_top_overfilled()
-  claim have_shapes(result.layouts(), shapes)
+  claim have_shapes(result.layouts(), shapes) and result.has_seed(seed)
 
   empty = Stack.new(shapes, seed)
   backlog = Backlog.sized_for(empty)
@@ -80,7 +83,7 @@ pub fn Braid.new(shapes: [LayerShape], seed: u64 = 0) -> Braid {
 // exactly. Pass a random seed if other people choose the keys.
 pub fn Braid.sized_for(keys: KeyCount, total: Count, seed: u64 = 0) -> Braid {
   claim result.events() == [] and not result.is_top_overfilled()
-  claim result.is_safe_for(total)
+  claim result.is_safe_for(total) and result.has_seed(seed)
 
   shapes = sizing.shapes_for(keys, total)
   sized = Braid.new(shapes, seed)
@@ -91,10 +94,12 @@ pub fn Braid.sized_for(keys: KeyCount, total: Count, seed: u64 = 0) -> Braid {
 // Returns the key for a name, such as a path or an address. It's the name's SipHash-2-4, with the
 // seed and eight zero bytes as the secret. So braids with one seed agree on it, and someone who
 // doesn't know the seed can only give two names one key by chance.
-pub fn Braid.key_of(self, name: [u8]) -> u64 {
-  var secret_key = [u8(0); 16]
-  secret_key[..8].copy_from(@seed.le_bytes())
-  siphash.siphash(secret_key, name)
+pub fn Braid.key_of(self, name: [u8]) -> u64 { siphash.siphash(padded(@seed), name) }
+
+fn padded(seed: u64) -> [u8; 16] {
+  var bytes = [u8(0); 16]
+  bytes[..8].copy_from(seed.le_bytes())
+  bytes
 }
 
 // Counts an event. If it fails, nothing is counted.

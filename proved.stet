@@ -82,3 +82,28 @@ pub fn overflows_when_sized(keys: KeyCount, total: Count, seed: u64, events: [Ev
 
   counted.has_overflowed()
 }
+
+// Returns a name's key in an empty braid from `sized_for`, and in one with the same seed and these
+// layers that has been given these events.
+pub fn keys_in_two_braids(
+  name: [u8],
+  seed: u64,
+  keys: KeyCount,
+  total: Count,
+  shapes: [LayerShape],
+  events: [Event],
+) -> (u64, u64) {
+  require 1 <= shapes.size <= braid.max_layers
+
+  // A name has the same key in every braid with the same seed.
+  claim result.0 == result.1
+
+  var counted = Braid.new(shapes, seed)
+  for event in events {
+    invariant counted.has_seed(seed)
+
+    counted.add(event.key, event.amount) catch _ {}
+  }
+
+  (Braid.sized_for(keys, total, seed).key_of(name), counted.key_of(name))
+}

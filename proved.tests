@@ -24,3 +24,10 @@ test "a sized braid holds its total, and can overflow past it" {
   expect not overflows_when_sized(100, 255, 0, [Event { key: 1, amount: 255 }])
   expect overflows_when_sized(100, 255, 0, [Event { key: 1, amount: 256 }])
 }
+
+test "a name keeps its key through an overflow and a refused event" (name: List<u8>, seed: u64) {
+  events = [Event { key: 1, amount: Int.max_value() }, Event { key: 2, amount: 1 }]
+  shapes = [LayerShape { counters: 30, bits: 4 }]
+  (sized, counted) = keys_in_two_braids(name, seed, 100, 255, shapes, events)
+  expect sized == counted
+}
