@@ -4,7 +4,6 @@
 - **Does "later" include another process?** SPEC.md doesn't ask for a saved form, so there's none: a braid is decoded by the program that filled it.
 - **What should happen after the top layer overflows?** SPEC.md says only that it's reported. Here counting goes on, decoding is refused, and a call with another name decodes anyway, to bounds that are still true.
 - **Does the decoder have to pass bounds in rounds?** SPEC.md says that it repeatedly tightens them, so it does. Solving each key once, when it's the last open one on a counter, would probably be faster on a well-sized braid, but it's another method.
-- **Must `decode` stay quick for keys that an attacker chose?** The upper layers have no limit on their rounds. With the seed known, and the default is 0, 126,000 chosen keys make `decode(keys, max_rounds: 1)` take 26 s, against 0.04 s with another seed. Here the caller has to pass a random seed. The alternatives are to require a seed, or to limit the upper rounds, which would leave intervals that `tighten` can't narrow.
 - **How much is owed to an incomplete list?** SPEC.md promises nothing. A braid with twice the keys that it was sized for overlooked a missing key in 98 of 100 tries, and 15 of those had a wrong count that was called exact. Bounds can also creep: with no limit on the rounds, 1,000 keys of ten million each in 1,200 counters took 35 s to refuse, and that grows with the counts. The alternative is for `decode` to fail unless it settles with every count exact, and to leave intervals to a call with another name.
 
 ## Rules that must always hold
@@ -22,7 +21,7 @@
 ## Other rules
 - A key that's listed twice is refused, and not merged, since it may be two names with one hash.
 - Decoding leaves the braid as it was, and later counting doesn't change a decoding that has begun.
-- `max_rounds` counts rounds of the bottom layer. The layers above are always decoded in full first.
+- `max_rounds` counts rounds of the bottom layer. The layers above are always decoded in full first, with no limit on their rounds. The defense against keys that would stall them is the seed, which is required.
 - Reaching `max_rounds` isn't a failure: the bounds are true, and `is_settled()` is false.
 - A layer's number of counters is rounded up to a multiple of three, and is at most 2^32 - 1. `sized_for` takes at most three billion keys.
 - An amount may be 0, and is never negative.

@@ -35,12 +35,12 @@ Each key gets a `Bounds`, with a `lower` and an `upper`. If they meet, `exact()`
 **Where others choose the keys or names, the seed has to be random and stay secret.** Someone who knows it can make two names with one key. Those share one count, and a list with both fails with `:repeated_key`. They can also choose keys whose counts can't be told apart, or that make `decode` hundreds of times slower whatever `max_rounds` is. Without the seed, two names have one key only by chance, which is 1 in 2^64 for each pair. Keep the keys from `key_of` to yourself too, since with one of them a guess at the seed can be checked.
 
 ## Calls
-A key is a `u64`. Use a number as it is, and the braid's `key_of(name)` for text or bytes.
+A key is a `u64`. Use a number as it is, and the braid's `key_of(name)` for text or bytes. A seed is any `u64`, 0 too, and has no default.
 
 | Call | What it does |
 |-|-|
-| `Braid.sized_for(keys, total, seed = 0)` | Chooses layers for a list of up to `keys` keys, and amounts that add up to at most `total`, however they're spread. |
-| `Braid.new(shapes, seed = 0)` | Uses 1 to 8 layers of your own, bottom first, such as `LayerShape { counters: 9000, bits: 8 }`. A counter has 3 to 56 bits. |
+| `Braid.sized_for(keys, total, seed)` | Chooses layers for a list of up to `keys` keys, and amounts that add up to at most `total`, however they're spread. |
+| `Braid.new(shapes, seed)` | Uses 1 to 8 layers of your own, bottom first, such as `LayerShape { counters: 9000, bits: 8 }`. A counter has 3 to 56 bits. |
 | `key_of(name)` | Returns the key for any text or bytes, even none. It's the name's SipHash-2-4, with the seed as the secret, so braids with one seed agree on it. |
 | `add(key, amount = 1)` | Counts an event. It fails only if the total would pass 2^63 - 1. |
 | `total()`, `size_in_bytes()` | The sum of the amounts, and the memory that the counters take, without the backlog that's described below. |
@@ -100,6 +100,7 @@ The proofs say that the bounds are true, and not that they're narrow. In particu
 - A name's key is its SipHash-2-4, and depends on every byte of the name and every bit of the seed. Names that are made to collide in a fast hash are counted apart. That nobody can do better than chance rests on SipHash's design, and no test or proof here shows it.
 - Every answer is that of a plain braid that shares no code with the package (agreement.tests). That covers how narrow the upper layers' sums are, and when an incomplete list is refused.
 - The decoder of one layer settles on the same bounds as a plain version of the paper's, and settled bounds don't depend on the list's order.
+- A program that makes a braid with no seed doesn't compile.
 - The counters take the memory that they need, and small numbers take the fast paths.
 - The hash spreads keys evenly, and a missing key is noticed where the others can't explain the counters.
 

@@ -67,8 +67,8 @@ TotalTooLarge is Shown {
 }
 
 // Returns an empty braid with these layers, the bottom one first. The seed decides which keys share
-// counters, so pass a random one if other people choose the keys.
-pub fn Braid.new(shapes: [LayerShape], seed: u64 = 0) -> Braid {
+// counters, and each name's key. If others choose those, it has to be random and stay secret.
+pub fn Braid.new(shapes: [LayerShape], seed: u64) -> Braid {
   require 1 <= shapes.size <= max_layers
   claim result.events() == [] and not result.is_top_overfilled()
   claim have_shapes(result.layouts(), shapes) and result.has_seed(seed)
@@ -80,8 +80,8 @@ pub fn Braid.new(shapes: [LayerShape], seed: u64 = 0) -> Braid {
 
 // Returns an empty braid for a list of up to `keys` keys, and amounts that add up to at most
 // `total`. Within those limits it can't overflow, and every count is nearly always recovered
-// exactly. Pass a random seed if other people choose the keys.
-pub fn Braid.sized_for(keys: KeyCount, total: Count, seed: u64 = 0) -> Braid {
+// exactly. If others choose the keys or names, the seed has to be random and stay secret.
+pub fn Braid.sized_for(keys: KeyCount, total: Count, seed: u64) -> Braid {
   claim result.events() == [] and not result.is_top_overfilled()
   claim result.is_safe_for(total) and result.has_seed(seed)
 

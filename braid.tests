@@ -6,7 +6,7 @@ import ./cells { Cells }
 const tiny = LayerShape { counters: 3, bits: 4 }
 
 test "one layer overflows when a counter passes its largest value, and that's never forgotten" {
-  var braid = Braid.new([tiny])
+  var braid = Braid.new([tiny], 0)
   braid.add(1, 15)
   expect not braid.has_overflowed()
   for _ in 0..40 {
@@ -19,7 +19,7 @@ test "one layer overflows when a counter passes its largest value, and that's ne
 
 test "a carry that a layer above can hold isn't an overflow" {
   // Each counter below carries at 16, 24, 32 and so on. Their sixth carries make 18 above.
-  var braid = Braid.new([tiny, tiny])
+  var braid = Braid.new([tiny, tiny], 0)
   braid.add(1, 55)
   expect not braid.has_overflowed()
   braid.add(1)
@@ -47,7 +47,7 @@ test "an amount is the same as that many single events" (events: List<(u8, u8)>,
 }
 
 test "an amount that would take the total past an Int is refused, and counts nothing" {
-  var braid = Braid.new(List.filled(each(1, max_layers), LayerShape { counters: 3, bits: 3 }))
+  var braid = Braid.new(List.filled(each(1, max_layers), LayerShape { counters: 3, bits: 3 }), 0)
   braid.add(1, Int.max_value() - 1)
   before = braid.state()
   expect braid.add(2, 2) fails TotalTooLarge {}
@@ -58,7 +58,7 @@ test "an amount that would take the total past an Int is refused, and counts not
 
 test "a braid takes the bits of its counters, and eight bytes for each layer" {
   shapes = [LayerShape { counters: 1200, bits: 6 }, LayerShape { counters: 120, bits: 10 }]
-  expect Braid.new(shapes).size_in_bytes() == 900 + 150 + 16
+  expect Braid.new(shapes, 0).size_in_bytes() == 900 + 150 + 16
 }
 
 const roomy = [LayerShape { counters: 300, bits: 4 }, LayerShape { counters: 90, bits: 20 }]
@@ -66,7 +66,7 @@ const roomy = [LayerShape { counters: 300, bits: 4 }, LayerShape { counters: 90,
 fn exactly(count: Count) -> Bounds { Bounds { lower: count, upper: count } }
 
 test "counts are recovered through the layers, and an uncounted key gets 0" {
-  var braid = Braid.new(roomy)
+  var braid = Braid.new(roomy, 0)
   braid.add(10)
   braid.add(20, 100_000)
   braid.add(10, 2)
@@ -76,10 +76,12 @@ test "counts are recovered through the layers, and an uncounted key gets 0" {
   expect decoding.is_settled() and not decoding.has_overflowed
 }
 
-test "an empty braid decodes with no keys" { expect Braid.new(roomy).decode([]).all_bounds() == [] }
+test "an empty braid decodes with no keys" {
+  expect Braid.new(roomy, 0).decode([]).all_bounds() == []
+}
 
 test "an overflowed braid is decoded only on request, and its light keys are still exact" {
-  var braid = Braid.new(roomy)
+  var braid = Braid.new(roomy, 0)
   braid.add(1, 5)
   braid.add(2, 1 << 40)
   expect braid.decode([1, 2]) fails :overflowed
@@ -90,11 +92,11 @@ test "an overflowed braid is decoded only on request, and its light keys are sti
 }
 
 test "a key that's listed twice is refused" {
-  expect Braid.new(roomy).decode([1, 2, 3, 2]) fails :repeated_key(2)
+  expect Braid.new(roomy, 0).decode([1, 2, 3, 2]) fails :repeated_key(2)
 }
 
 test "a missing key is noticed where the listed ones can't explain the counters" {
-  var braid = Braid.new(roomy)
+  var braid = Braid.new(roomy, 0)
   for key in 0..150 { braid.add(u64(key), 1 + key % 3) }
   missing = each(0..150)
   keys = List.filled_by(150, key => u64(key)).filter(key => key != missing)
@@ -102,7 +104,7 @@ test "a missing key is noticed where the listed ones can't explain the counters"
 }
 
 test "a missing key goes unnoticed if a listed key has the same counters" {
-  var braid = Braid.new([tiny])
+  var braid = Braid.new([tiny], 0)
   braid.add(1, 2)
   braid.add(2, 3)
   expect braid.decode([1]).bounds(1) == exactly(5)
@@ -178,7 +180,7 @@ test "settled bounds don't depend on the list's order, and more rounds don't mov
 }
 
 test "a round that narrows the last open key doesn't settle a decoding, and the next one does" {
-  var braid = Braid.new(roomy)
+  var braid = Braid.new(roomy, 0)
   braid.add(1, 100)
   var decoding = braid.decode([1], max_rounds: 0)
   expect decoding.bounds(1) == Bounds { lower: 0, upper: 100 } and not decoding.is_settled()
@@ -203,7 +205,7 @@ test "a braid that's sized for its work recovers every count, however they're sp
   total = each(5000, 100_000, Int.max_value())
   spread = each(Spread.all)
   counts = List.filled_by(5000, key => share(spread, key, 5000, total))
-  var braid = Braid.sized_for(5000, total)
+  var braid = Braid.sized_for(5000, total, 0)
   for key, count in counts { braid.add(u64(key), count) }
 
   decoding = braid.decode(List.filled_by(5000, key => u64(key)))
@@ -212,8 +214,8 @@ test "a braid that's sized for its work recovers every count, however they're sp
 
 test "an upper layer with only just enough counters is decoded in full, whatever `max_rounds` is" {
   // About 26,000 counters carry, and the layer above needs over a dozen rounds to recover them.
-  var braid =
-    Braid.new([LayerShape { counters: 30_000, bits: 4 }, LayerShape { counters: 31_900, bits: 20 }])
+  shapes = [LayerShape { counters: 30_000, bits: 4 }, LayerShape { counters: 31_900, bits: 20 }]
+  var braid = Braid.new(shapes, 0)
   for key in 0..20_000 { braid.add(u64(key), 1000) }
 
   var decoding = braid.decode(List.filled_by(20_000, key => u64(key)), max_rounds: 0)
@@ -226,7 +228,7 @@ test "a braid never overflows within the total that it's sized for" (
   events: List<(u64, Count)>,
 ) {
   kept = events.map(((key, amount)) => (key, amount / events.size))
-  var braid = Braid.sized_for(keys, kept.sum(event => event.1))
+  var braid = Braid.sized_for(keys, kept.sum(event => event.1), 0)
   for (key, amount) in kept { braid.add(key, amount) }
   expect not braid.has_overflowed()
 }
@@ -353,7 +355,7 @@ test "a sized braid's seed decides which counters a key has in every layer" {
 }
 
 test "a decoding isn't changed by later counting" {
-  var braid = Braid.new(roomy)
+  var braid = Braid.new(roomy, 0)
   braid.add(1, 100)
   var earlier = braid.decode([1], max_rounds: 0)
   braid.add(1, 100)

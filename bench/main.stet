@@ -24,10 +24,10 @@ fn run(key_count: KeyCount, event_count: Int) {
   var truth = Map<u64, Int>()
   timed("Map.increment", event_count, () => for key in events { truth.increment(key) })
 
-  var braid = Braid.sized_for(key_count, event_count)
+  var braid = Braid.sized_for(key_count, event_count, seed: 0)
   timed("Braid.add", event_count, () => for key in events { braid.add(key) })
 
-  var decoding = Braid.sized_for(0, 0).decode([])
+  var decoding = Braid.sized_for(0, 0, seed: 0).decode([])
   timed("Braid.decode", key_count, () => { decoding = braid.decode(keys) })
 
   bits = F64(braid.size_in_bytes()) * 8.0 / F64(key_count)

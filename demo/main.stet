@@ -33,9 +33,11 @@ fn report(title: Str, take views: Braid) {
 }
 
 fn main() {
-  report("Sized for the job", Braid.sized_for(keys: page_count, total: 100_000))
+  // These pages are our own. If visitors chose them, the seed would have to be random and secret.
+  seed: u64 = 0
+  report("Sized for the job", Braid.sized_for(keys: page_count, total: 100_000, seed: seed))
 
   top = LayerShape { counters: 1500, bits: 10 }
-  report("Too few counters", Braid.new([LayerShape { counters: 9000, bits: 8 }, top]))
-  report("No layer to carry to", Braid.new([LayerShape { counters: 13_500, bits: 8 }]))
+  report("Too few counters", Braid.new([LayerShape { counters: 9000, bits: 8 }, top], seed))
+  report("No layer to carry to", Braid.new([LayerShape { counters: 13_500, bits: 8 }], seed))
 }

@@ -9,7 +9,7 @@ data NotRecovered { key: Int }
 data TooLarge { bytes: Size }
 
 fn main() {
-  var counted = Braid.sized_for(key_count, event_count)
+  var counted = Braid.sized_for(key_count, event_count, seed: 0)
   var truth = List.filled(key_count, 0), rng = random.new(2008)
   for _ in 0..event_count {
     // The count of key n falls off about as 1 / n, so the first keys carry through every layer.

@@ -31,7 +31,7 @@ fn meter(unit: Unit, flow_count: KeyCount, packet_count: Int) {
   var adding = 0s, decoding = 0s, reading = 0s
 
   total = if unit is :packets { packet_count } else { packet_count * longest_packet }
-  var counted = Braid.sized_for(flow_count, total)
+  var counted = Braid.sized_for(flow_count, total, seed: 0)
   for start in 0..packet_count by batch_size {
     batch.clear()
     for _ in start..min(start + batch_size, packet_count) {
@@ -48,7 +48,7 @@ fn meter(unit: Unit, flow_count: KeyCount, packet_count: Int) {
     })
   }
 
-  var decoded = Braid.sized_for(0, 0).decode([]), wrong = 0
+  var decoded = Braid.sized_for(0, 0, seed: 0).decode([]), wrong = 0
   timed(edit decoding, () => { decoded = counted.decode(flows) })
   timed(
     edit reading,
