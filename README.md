@@ -87,12 +87,13 @@ These hold for any layers, seed and events, from the packed bits up, and cover t
 - A braid from `sized_for` doesn't overflow within its total, however that's spread.
 - `add` counts the event once. It fails exactly when the total would pass 2^63 - 1, and then changes nothing. `total()` is the sum of the accepted amounts.
 - From the bottom layer's sums, a decoding that isn't refused gives the bounds of the plain decoder in rounds.stet, round for round.
+- Each layer above gets that decoder's rounds too, with no limit short of 2^63 - 1 (stack.stet).
 - A decoding is settled as soon as a round finds nothing to narrow. No counter would then move any key's bounds, and `tighten` leaves them as they are.
 - A braid has the layers that were asked for.
 - A name has the same key in every braid with the same seed, whatever its layers or counts.
 - No index is out of range, and no 64-bit sum overflows.
 
-The proofs say that the bounds are true, and not that they're narrow. In particular, the sums that the layers above recover are only proved to be true bounds. Settled bounds are those that the rounds can't improve, and another method might.
+The proofs say that the bounds are true, and not that they're narrow. In particular, the sums that each layer's decoding starts from are only proved to be true bounds. Settled bounds are those that the rounds can't improve, and another method might.
 
 ## What's only tested
 - A braid from `sized_for` nearly always recovers every count, for even and skewed counts and for a million keys.

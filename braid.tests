@@ -223,6 +223,15 @@ test "an upper layer with only just enough counters is decoded in full, whatever
   expect decoding.all_bounds() == List.filled(20_000, exactly(1000))
 }
 
+test "an upper layer that needs over 30 rounds gets them all" {
+  shapes = [LayerShape { counters: 30_000, bits: 4 }, LayerShape { counters: 31_800, bits: 20 }]
+  var braid = Braid.new(shapes, 0)
+  for key in 0..20_000 { braid.add(u64(key), 1000) }
+
+  decoding = braid.decode(List.filled_by(20_000, key => u64(key)))
+  expect decoding.all_bounds() == List.filled(20_000, exactly(1000))
+}
+
 test "a braid never overflows within the total that it's sized for" (
   keys: u16,
   events: List<(u64, Count)>,

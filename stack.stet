@@ -8,6 +8,7 @@ import ./events { Event, are_true, has_no_repeats, is_complete, total_of }
 import ./layer as layers { EventBatch, Layer, LayerShape }
 import ./overflow { Layout, can_hold, have_shapes, layout_of, overfills, widths_of }
 import ./pairs { Pairs }
+import ./rounds { Puzzle }
 import ./solver { Solver }
 
 // A large amount may carry from three counters in every layer, so each one can triple its work.
@@ -149,4 +150,12 @@ fn Stack.settled_bounds(self, keys: [u64]) -> List<Bounds> {
   var solver = Solver.new(@layer.wiring, @sums(), keys, @layer.events) catch _ { never }
   solver.tighten(keys, Int.max_value()) catch _ { never }
   solver.all_bounds()
+}
+
+// An upper layer's rounds are never cut short.
+pub proof fn is_decoded_in_full(upper: Stack, keys: [u64]) {
+  require is_complete(keys, upper.events()) and has_no_repeats(keys)
+
+  spec puzzle = Puzzle { wiring: upper.layer.wiring, keys, sums: upper.sums().as_bounds() }
+  claim upper.settled_bounds(keys) == puzzle.after_rounds(puzzle.start(), Int.max_value())
 }
