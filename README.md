@@ -101,6 +101,7 @@ The proofs say that the bounds are true, and not that they're narrow. In particu
 - A name's key is its SipHash-2-4, and depends on every byte of the name and every bit of the seed. Names that are made to collide in a fast hash are counted apart. That nobody can do better than chance rests on SipHash's design, and no test or proof here shows it.
 - Every answer is that of a plain braid that shares no code with the package (agreement.tests). That covers how narrow the upper layers' sums are, and when an incomplete list is refused.
 - The decoder of one layer settles on the same bounds as a plain version of the paper's, and settled bounds don't depend on the list's order.
+- Decoding runs up to 1,000 rounds unless it's given a number.
 - A program that makes a braid with no seed doesn't compile.
 - The counters take the memory that they need, and small numbers take the fast paths.
 - The hash spreads keys evenly, and a missing key is noticed where the others can't explain the counters.

@@ -190,6 +190,30 @@ test "a round that narrows the last open key doesn't settle a decoding, and the 
   expect decoding.is_settled()
 }
 
+test "a nearly full layer settles within the default rounds" {
+  var braid = Braid.new([LayerShape { counters: 24_900, bits: 16 }], 0)
+  for key in 0..20_400 { braid.add(u64(key), 1 + key % 7) }
+
+  decoding = braid.decode(List.filled_by(20_400, key => u64(key)))
+  expect decoding.is_settled()
+  expect decoding.all_bounds() == List.filled_by(20_400, key => exactly(1 + key % 7))
+}
+
+test "every way to decode runs 1,000 rounds unless it's told otherwise" {
+  // With this seed and the last key left out, the bounds creep in each round.
+  var braid = Braid.new([LayerShape { counters: 9, bits: 30 }], 45)
+  for key in 0..8 { braid.add(u64(key), 10_000_000 + key) }
+  keys = List.filled_by(7, key => u64(key))
+  expected = braid.decode(keys, 1000).all_bounds()
+  for rounds in [999, 1001] { expect braid.decode(keys, rounds).all_bounds() != expected }
+
+  var tightened = braid.decode(keys, max_rounds: 0)
+  tightened.tighten()
+  expect tightened.all_bounds() == expected
+  expect braid.decode(keys).all_bounds() == expected
+  expect braid.decode_despite_overflow(keys).all_bounds() == expected
+}
+
 type Spread = even | one_key | harmonic | a_tenth
 
 fn share(spread: Spread, key: Int, keys: Int, total: Int) -> Int {
