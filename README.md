@@ -74,6 +74,8 @@ bench/main.stet spreads ten events for each key more evenly.
 | 1,000,000 | 1.5 MB | 7 ns | 80 ns | 0.07 s |
 | 10,000,000 | 15 MB | 9 ns | 80 ns | 0.8 s |
 
+It also times `key_of`, which takes 15 ns for a name of 16 bytes.
+
 Decoding takes about 30 bytes a key while it runs, and a settled `Decoding` keeps about 23. The 30 include 8 for each bottom counter, which even a short list needs. Each sum or bound that passes 2^31 takes 24 more, and is several times slower.
 
 ## What's proved

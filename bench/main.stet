@@ -1,4 +1,5 @@
-// Times counting and decoding beside a Map, and fails unless every count is recovered exactly.
+// Times counting and decoding beside a Map, and making the keys of short names. It fails unless
+// every count is recovered exactly.
 //
 //     bench KEYS EVENTS
 import braid { Braid, KeyCount }
@@ -29,6 +30,10 @@ fn run(key_count: KeyCount, event_count: Int) {
 
   var decoding = Braid.sized_for(0, 0, seed: 0).decode([])
   timed("Braid.decode", key_count, () => { decoding = braid.decode(keys) })
+
+  names = List.filled_by(key_count, i => "/page/{i.zero_pad(10)}")
+  var name_keys = List.filled(key_count, u64(0))
+  timed("Braid.key_of", key_count, () => for i, name in names { name_keys[i] = braid.key_of(name) })
 
   bits = F64(braid.size_in_bytes()) * 8.0 / F64(key_count)
   Console.print("{braid.size_in_bytes()} bytes, which is {bits.to_fixed(1)} bits a key")
