@@ -1,10 +1,7 @@
 # Notes
 
 ## Open questions
-- **Does "later" include another process?** SPEC.md doesn't ask for a saved form, so there's none: a braid is decoded by the program that filled it.
-- **What should happen after the top layer overflows?** SPEC.md says only that it's reported. Here counting goes on, decoding is refused, and a call with another name decodes anyway, to bounds that are still true.
-- **Does the decoder have to pass bounds in rounds?** SPEC.md says that it repeatedly tightens them, so it does. Solving each key once, when it's the last open one on a counter, would probably be faster on a well-sized braid, but it's another method.
-- **How much is owed to an incomplete list?** SPEC.md promises nothing. A braid with twice the keys that it was sized for overlooked a missing key in 98 of 100 tries, and 15 of those had a wrong count that was called exact. Bounds can also creep: with no limit on the rounds, 1,000 keys of ten million each in 1,200 counters took 35 s to refuse, and that grows with the counts. The alternative is for `decode` to fail unless it settles with every count exact, and to leave intervals to a call with another name.
+None.
 
 ## Rules that must always hold
 1. If I list every key that I counted, each key's true count is within its bounds, however small the braid is.
@@ -26,3 +23,6 @@
 - A layer's number of counters is rounded up to a multiple of three, and is at most 2^32 - 1. `sized_for` takes at most three billion keys.
 - An amount may be 0, and is never negative.
 - A round tightens the keys in the list's order, so the bounds after a given number of rounds depend on that order. The settled ones don't.
+- The decoder passes bounds in rounds, and not by another method that might be faster.
+- An incomplete list is owed nothing more than README.md says. `decode` returns intervals, and doesn't fail because some counts aren't exact.
+- "Later" includes another process, but there's no saved form until the owner asks for one. Until then, a braid is decoded by the program that filled it.

@@ -30,7 +30,7 @@ Each key gets a `Bounds`, with a `lower` and an `upper`. If they meet, `exact()`
 
 **The list has to be complete.** If a key that was counted is missing, a braid with enough counters nearly always fails with `:missing_keys`. But it often goes unnoticed if there are too few counters, or too few rounds. Then other keys' bounds may be wrong, even where they meet. They may also take billions of rounds to settle, so keep a limit on the rounds unless you're sure of the list.
 
-**Keys that were never counted take room too.** Size the braid for the whole list. Listing 5% more keys than a large braid was sized for can turn half of its counts into intervals.
+**Keys that were never counted take room too.** Size the braid for the whole list. Listing 5% more keys than a large braid was sized for can turn half of its counts into intervals. No seed stops visitors from crowding a braid with new names, so if there could be more than `keys` of those, count only the pages that exist.
 
 **Where others choose the keys or names, the seed has to be random and stay secret.** Someone who knows it can make two names with one key. Those share one count, and a list with both fails with `:repeated_key`. They can also choose keys whose counts can't be told apart, or that make `decode` hundreds of times slower whatever `max_rounds` is. Without the seed, two names have one key only by chance, which is 1 in 2^64 for each pair. Keep the keys from `key_of` to yourself too, since with one of them a guess at the seed can be checked.
 
