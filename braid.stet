@@ -46,9 +46,6 @@ pub type Braid { seed: u64, stack: Stack, backlog: Box<Backlog>?, given: ProofOn
 // Every event that was accepted, in order.
 pub spec fn Braid.events(self) -> [Event] { @given }
 
-// Whether the braid was made with this seed.
-pub spec fn Braid.has_seed(self, seed: u64) -> Bool { @seed == seed }
-
 // Each layer's wiring and width, the bottom one first.
 internal spec fn Braid.layouts(self) -> [Layout] { @stack.layouts() }
 
@@ -71,7 +68,7 @@ TotalTooLarge is Shown {
 pub fn Braid.new(shapes: [LayerShape], seed: u64) -> Braid {
   require 1 <= shapes.size <= max_layers
   claim result.events() == [] and not result.is_top_overfilled()
-  claim have_shapes(result.layouts(), shapes) and result.has_seed(seed)
+  claim have_shapes(result.layouts(), shapes) and result.seed == seed
 
   empty = Stack.new(shapes, seed)
   backlog = Backlog.sized_for(empty)
@@ -83,7 +80,7 @@ pub fn Braid.new(shapes: [LayerShape], seed: u64) -> Braid {
 // exactly. If others choose the keys or names, the seed has to be random and stay secret.
 pub fn Braid.sized_for(keys: KeyCount, total: Count, seed: u64) -> Braid {
   claim result.events() == [] and not result.is_top_overfilled()
-  claim result.is_safe_for(total) and result.has_seed(seed)
+  claim result.is_safe_for(total) and result.seed == seed
 
   shapes = sizing.shapes_for(keys, total)
   sized = Braid.new(shapes, seed)

@@ -100,8 +100,6 @@ pub fn keys_in_two_braids(
 
   var counted = Braid.new(shapes, seed)
   for event in events {
-    invariant counted.has_seed(seed)
-
     counted.add(event.key, event.amount) catch _ {}
   }
 
