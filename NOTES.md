@@ -14,6 +14,14 @@ None.
 8. Once a decoding is settled, no further round would narrow it.
 9. A name has the same key in every braid with the same seed.
 10. Knowing how the package works, but not my seed, doesn't help anyone to give two names one key.
+11. However I split my events among braids, and then save, load and merge them, every answer is that of one braid that counted them all.
+12. Damaged bytes are refused, and no bytes crash my program.
+13. Saving, loading or merging never hides an overflow.
+14. The saved bytes depend only on the seed, the layers and each key's total.
+15. Later releases still read version 1 of the saved form. So its layout is fixed, and so are a name's key and a key's counters.
+16. No failure shows a seed.
+
+Bytes that someone forged with care may load. A braid that came from them is owed no true counts and no quick decoding.
 
 ## Other rules
 - A key that's listed twice is refused, and not merged, since it may be two names with one hash.
@@ -25,4 +33,7 @@ None.
 - A round tightens the keys in the list's order, so the bounds after a given number of rounds depend on that order. The settled ones don't.
 - The decoder passes bounds in rounds, and not by another method that might be faster.
 - An incomplete list is owed nothing more than README.md says. `decode` returns intervals, and doesn't fail because some counts aren't exact.
-- "Later" includes another process, but there's no saved form until the owner asks for one. Until then, a braid is decoded by the program that filled it.
+- Loading looks at the mark, then the version, and then the check, since a later version may have another check. So damage to the mark is reported as not a saved braid, and damage to the version as an unknown version. Bytes that end inside the mark aren't a saved braid, and any longer cut is damage.
+- Bytes with a right check are still refused as damaged if no braid could have their sizes, or if their counters don't add up to their total.
+- If forged layers contradict each other, decoding fails with `:missing_keys`, whatever the list.
+- Merging a braid twice, or into itself, counts its events twice.
