@@ -5,7 +5,7 @@ import ./braid { Braid, DecodeError, Event, LayerShape }
 import ./plain { PlainBraid, PlainError }
 
 // Both kinds of braid, which get the same events.
-type Twins { fast: Braid, plain: PlainBraid }
+type Twins { fast: Braid, plain: PlainBraid, accepted: List<Event> = [] }
 
 fn Twins.new(shapes: [LayerShape], seed: u64) -> Twins {
   Twins { fast: Braid.new(shapes, seed), plain: PlainBraid.new(shapes, seed) }
@@ -17,6 +17,7 @@ fn Twins.add(edit self, key: u64, amount: Int) {
   } else {
     @fast.add(key, amount)
     @plain.add(key, amount)
+    @accepted.push(Event { key, amount })
   }
 
   expect @fast.total() == @plain.total() and @fast.has_overflowed() == @plain.has_overflowed()
@@ -141,4 +142,59 @@ test "a braid with a backlog refuses too large a total, and loses nothing" {
   }
 
   twins.expect_same_decoding([5, u64(Int.max_value() - 6), 1])
+}
+
+// Counts these events in another braid, and merges that in. The plain braid just counts them.
+fn Twins.merge_in(edit self, shapes: [LayerShape], seed: u64, events: [Event]) {
+  var part = Twins.new(shapes, seed)
+  for event in events { part.add(event.key, event.amount) }
+  if @plain.total().checked_add(part.plain.total()) is none {
+    expect @fast.merge(part.fast) fails :total_too_large
+  } else {
+    @fast.merge(part.fast)
+    for event in part.accepted { @plain.add(event.key, event.amount) }
+  }
+
+  expect @fast.total() == @plain.total() and @fast.has_overflowed() == @plain.has_overflowed()
+}
+
+test "tiny braids agree, however their events are split and merged" (
+  drawn: Shapes,
+  parts: List<(Bool, List<(Key, braid.Count)>)>,
+  listed: List<Key>,
+  seed: u64,
+) {
+  (widest, limit) = each((4, 10), (7, 1000), (56, Int.max_value()))
+  shapes = drawn.map(((counters, bits)) => LayerShape { counters, bits: min(bits, widest) })
+  var twins = Twins.new(shapes, seed)
+  for (is_merged, counted) in parts {
+    events = counted.map(((key, amount)) => Event { key, amount: amount % limit })
+    if is_merged {
+      twins.merge_in(shapes, seed, events)
+    } else {
+      for event in events { twins.add(event.key, event.amount) }
+    }
+  }
+
+  twins.expect_same_decoding(List.filled_by(12, key => u64(key)))
+  twins.expect_same_decoding(Set.of(listed).map(key => u64(key)))
+}
+
+test "braids with a backlog agree when they're merged, within their safe total and past it" {
+  set_time_limit(120s)
+  (bits, limit) = each((10, 3), (13, 1500), (56, 1 << 50))
+  shapes = [large_layer(bits), LayerShape { counters: 90, bits: each(5, 30) }]
+  var twins = Twins.new(shapes, 7), rng = random.new(bits)
+  keys = List.filled_by(300, _ => rng.next())
+  for size in [100, 700, 2000] {
+    twins.add_skewed(keys, size, limit, edit rng)
+    events = List.filled_by(size, _ => Event {
+      key: keys[rng.below(rng.below(keys.size) + 1)],
+      amount: rng.below(limit),
+    })
+
+    twins.merge_in(shapes, 7, events)
+  }
+
+  twins.expect_same_decoding(keys)
 }

@@ -48,18 +48,19 @@ const most_tallies = 8192
 // How many keys of each batch try to get a tally. A busier key is likelier to be among them.
 const candidates = 4
 
-// Returns a backlog for layers that are still empty, or none if they're too small for one.
+// Returns an empty backlog, or none if the layers are too small for one or past their safe total.
 pub fn Backlog.sized_for(stack: Stack) -> Box<Backlog>? {
-  proved require stack.events() == []
   claim if result is some(backlog) {
-    backlog.completes(stack, []) and can_hold(widths_of(stack.layouts()), backlog.safe_total)
+    backlog.completes(stack, stack.events())
+      and can_hold(widths_of(stack.layouts()), backlog.safe_total)
   }
 
   if stack.size_in_bytes() < least_bytes { return none }
   safe_total = stack.safe_total()
+  if stack.layer.total > safe_total { return none }
   tally_count = min(stack.size_in_bytes() / bytes_per_tally, most_tallies)
   Box.of(Backlog {
-    allowance: safe_total,
+    allowance: safe_total - stack.layer.total,
     safe_total,
     tallies: List.filled(tally_count, Event { key: 0, amount: 0 }),
   })

@@ -166,6 +166,32 @@ pub fn Braid.has_overflowed(self) -> Bool {
 // The memory that the counters take, which never changes.
 pub fn Braid.size_in_bytes(self) -> Size { @stack.size_in_bytes() }
 
+// None of these holds a seed, so they're safe to show.
+pub type MergeError = different_seeds | different_layers | total_too_large
+
+MergeError is Shown {
+  fn text(self) -> Text {
+    match self {
+      :different_seeds => "the braids have different seeds"
+      :different_layers => "the braids have different layers"
+      :total_too_large => "the braids have counted more than 2^63 - 1 between them"
+    }
+  }
+}
+
+// Adds the other braid's events to this one's. If it fails, nothing changes. An overflow isn't a
+// failure: the result has one if either braid had, or if their sum causes one.
+pub fn Braid.merge(edit self, other: Braid) fails MergeError {
+  if @seed != other.seed { fail :different_seeds }
+  if not @stack.is_laid_out_like(other.stack) { fail :different_layers }
+  if other.total() > Int.max_value() - @total() { fail :total_too_large }
+
+  if @backlog.take() is some(backlog) { backlog.pour_into(edit @stack, @given) }
+  @stack.merge(other.stack)
+  if other.backlog is some(backlog) { backlog.pour_into(edit @stack, other.given) }
+  @backlog = Backlog.sized_for(@stack)
+}
+
 // A list with a key missing can make bounds creep by 1 in each round, so decoding stops somewhere.
 // A complete one usually settles in under 100 rounds.
 pub const default_rounds = 1000

@@ -400,3 +400,13 @@ expect "{DecodeError.overflowed}" == "the braid's top layer overflowed"
 expect "{DecodeError.repeated_key(7)}" == "the key 7 is listed twice"
 expect "{DecodeError.missing_keys}" == "a key that was counted isn't in the list"
 expect "{TotalTooLarge {}}" == "a braid can't count more than 2^63 - 1 in all"
+
+test "a merged braid has a backlog while it's within its safe total" {
+  var braid = Braid.new([LayerShape { counters: 30_000, bits: 8 }], 7)
+  var other = copy braid
+  other.add(1, 255)
+  braid.merge(other)
+  expect braid.backlog?.allowance == 0
+  braid.merge(other)
+  expect braid.backlog is none
+}

@@ -300,6 +300,24 @@ inline fn Wiring.plan(self, edit increases: Increases, batch: EventBatch, width:
   }
 }
 
+// Adds the other layer's readings and total to these, and returns how often that made each counter
+// carry. Two readings carry at most twice, so a list of events would take far more memory.
+pub fn Layer.merge(edit self, other: Layer) -> Cells {
+  require other.wiring == @wiring, other.cells.width == @cells.width
+  require other.total <= Int.max_value() - @total
+
+  var carries = Cells.new(@cells.size, 2), carried = @carried + other.carried
+  for counter in 0..@cells.size {
+    carry = bump(edit @cells, counter, other.cells.get(counter))
+    carries.set(counter, carry.amount)
+    carried += carry.amount
+  }
+
+  @total += other.total
+  @carried = carried
+  carries
+}
+
 pub fn Layer.has_carried(self) -> Bool {
   claim result == @is_overfilled()
 

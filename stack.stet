@@ -106,6 +106,31 @@ pub fn Stack.add_batch(edit self, batch: EventBatch) {
   }
 }
 
+// Whether the two have the same layers, with the same wiring.
+pub fn Stack.is_laid_out_like(self, other: Stack) -> Bool {
+  if @layer.wiring != other.layer.wiring or @layer.cells.width != other.layer.cells.width {
+    return false
+  }
+
+  above = @above else return other.above is none
+  other.above is some(other_above) and above.is_laid_out_like(other_above)
+}
+
+// Leaves the counters as if they had been given the other's events too. Each layer above gets what
+// both had carried to it, and then what the two readings carry together.
+pub fn Stack.merge(edit self, other: Stack) {
+  require other.layer.total <= Int.max_value() - @layer.total
+
+  carries = @layer.merge(other.layer)
+  if edit @above is some(above) {
+    above.merge(other.above else never)
+    for counter in 0..carries.size {
+      carry = carries.get(counter)
+      if carry > 0 { above.add(counter, carry) }
+    }
+  }
+}
+
 // The largest total that the layers are sure to hold, however it's spread.
 pub fn Stack.safe_total(self) -> Count {
   claim every total: Count { can_hold(widths_of(@layouts()), total) == (total <= result) }
