@@ -176,6 +176,7 @@ test "tiny braids agree, however their events are split and merged" (
     }
   }
 
+  expect twins.fast.save() == twins.plain.save()
   twins.expect_same_decoding(List.filled_by(12, key => u64(key)))
   twins.expect_same_decoding(Set.of(listed).map(key => u64(key)))
 }
@@ -196,5 +197,7 @@ test "braids with a backlog agree when they're merged, within their safe total a
     twins.merge_in(shapes, 7, events)
   }
 
+  twins.add_skewed(keys, 500, limit, edit rng)
+  expect twins.fast.save() == twins.plain.save()
   twins.expect_same_decoding(keys)
 }

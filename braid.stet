@@ -19,6 +19,7 @@ import ./overflow { Layout, can_hold, have_shapes, overfills, widths_of }
 import ./pairs { Pairs }
 import ./positions { Positions }
 import ./rounds { Puzzle }
+import ./saved_form
 import ./sizing
 import ./solver { Solver }
 import ./stack { Stack }
@@ -165,6 +166,15 @@ pub fn Braid.has_overflowed(self) -> Bool {
 
 // The memory that the counters take, which never changes.
 pub fn Braid.size_in_bytes(self) -> Size { @stack.size_in_bytes() }
+
+// Returns the saved form, which depends only on the seed, the layers and each key's total. It holds
+// the seed, so keep it as secret as that.
+pub fn Braid.save(self) -> List<u8> {
+  backlog = @backlog else return saved_form.write(@seed, @stack)
+  var caught_up = copy @stack
+  backlog.pour_into(edit caught_up, @given)
+  saved_form.write(@seed, caught_up)
+}
 
 // None of these holds a seed, so they're safe to show.
 pub type MergeError = different_seeds | different_layers | total_too_large

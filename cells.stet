@@ -200,6 +200,12 @@ inline fn Cells.increase_if_fitting(
 
 pub fn Cells.size_in_bytes(self) -> Size { @bytes.size }
 
+// The number of bytes that a row's bits reach.
+pub fn packed_size(size: u32, width: Width) -> Size { (Int(size) * width + 7) / 8 }
+
+// The row without its spare bytes, lowest bit first.
+pub fn Cells.packed(self) -> [u8] { @bytes[..packed_size(@size, @width)] }
+
 // Where a cell starts in its first byte.
 type Shift = Int where 0 <= it < 8
 

@@ -71,8 +71,9 @@ const thirty = LayerShape { counters: 30, bits: 4 }
 
 fn expect_refused(other: Braid, reason: MergeError) {
   var counted = braid_with(1 << 62, [thirty], 7)
+  before = counted.save()
   expect counted.merge(other) fails found and found == reason
-  expect counted.total() == 1 << 62
+  expect counted.total() == 1 << 62 and counted.save() == before
 }
 
 test "a merge is refused for the seeds, then the layers, and then the total" {

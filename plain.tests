@@ -6,7 +6,7 @@ import ./bounds { Bounds }
 import ./layer { LayerShape }
 
 type PlainLayer { readings: List<Int>, half: Int, seed: u64, total: Int = 0, carried: Int = 0 }
-pub type PlainBraid { layers: List<PlainLayer> }
+pub type PlainBraid { seed: u64, layers: List<PlainLayer> }
 
 pub type PlainDecoding {
   counters: List<[Int; 3]>,
@@ -26,7 +26,7 @@ pub fn PlainBraid.new(shapes: [LayerShape], seed: u64) -> PlainBraid {
     layers.push(PlainLayer { readings, half: 1 << (shape.bits - 1), seed: state })
   }
 
-  PlainBraid { layers }
+  PlainBraid { seed, layers }
 }
 
 fn PlainLayer.counters_of(self, key: u64) -> [Int; 3] {
@@ -55,6 +55,32 @@ pub fn PlainBraid.add(edit self, key: u64, amount: Int, level: Int = 0) {
 
 pub fn PlainBraid.total(self) -> Int { @layers[0].total }
 pub fn PlainBraid.has_overflowed(self) -> Bool { @layers[@layers.size - 1].carried > 0 }
+
+// Writes the layout that README.md gives, a bit at a time.
+pub fn PlainBraid.save(self) -> List<u8> {
+  var out = concat(["CNTBRAID", u32(1).le_bytes(), @seed.le_bytes(), u64(@total()).le_bytes()])
+  out.push(u8(@layers.size))
+  for layer in @layers {
+    bits = layer.half.bit_width()
+    out.extend(u32(layer.readings.size).le_bytes())
+    out.push(u8(bits))
+    for counter, reading in layer.readings {
+      for bit in 0..bits {
+        at = (counter * bits + bit) % 8
+        if at == 0 { out.push(0) }
+        out[out.size - 1] |= u8(((reading >> bit) & 1) << at)
+      }
+    }
+  }
+
+  var check = u64.max_value()
+  for byte in out {
+    check ^= u64(byte)
+    for _ in 0..8 { check = (check >> 1) ^ ((check & 1) * 0xc96c_5795_d787_0f42) }
+  }
+
+  concat([out, (~check).le_bytes()])
+}
 
 fn PlainBraid.sums(self, level: Int) -> List<Bounds> {
   layer = @layers[level]

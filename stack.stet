@@ -147,6 +147,10 @@ pub fn Stack.has_overflowed(self) -> Bool {
   if @above is some(above) { above.has_overflowed() } else { @layer.has_carried() }
 }
 
+pub fn Stack.layer_count(self) -> Size {
+  if @above is some(above) { above.layer_count() + 1 } else { 1 }
+}
+
 pub fn Stack.size_in_bytes(self) -> Size {
   upper_bytes = if @above is some(above) { above.size_in_bytes() } else { 0 }
   Size.of(@layer.cells.size_in_bytes() + upper_bytes) else panic("the layers are all in memory")
