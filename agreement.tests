@@ -144,10 +144,16 @@ test "a braid with a backlog refuses too large a total, and loses nothing" {
   twins.expect_same_decoding([5, u64(Int.max_value() - 6), 1])
 }
 
-// Counts these events in another braid, and merges that in. The plain braid just counts them.
-fn Twins.merge_in(edit self, shapes: [LayerShape], seed: u64, events: [Event]) {
+type Loaded = neither | mine | other | both
+
+// Counts these events in another braid, and merges that in, perhaps after saving and loading either
+// braid. The plain braid just counts them.
+fn Twins.merge_in(edit self, shapes: [LayerShape], seed: u64, events: [Event], loaded: Loaded) {
   var part = Twins.new(shapes, seed)
   for event in events { part.add(event.key, event.amount) }
+  if loaded is :mine | :both { @fast = Braid.load(@fast.save()) }
+  if loaded is :other | :both { part.fast = Braid.load(part.fast.save()) }
+
   if @plain.total().checked_add(part.plain.total()) is none {
     expect @fast.merge(part.fast) fails :total_too_large
   } else {
@@ -158,19 +164,19 @@ fn Twins.merge_in(edit self, shapes: [LayerShape], seed: u64, events: [Event]) {
   expect @fast.total() == @plain.total() and @fast.has_overflowed() == @plain.has_overflowed()
 }
 
-test "tiny braids agree, however their events are split and merged" (
+test "tiny braids agree, however their events are split, saved, loaded and merged" (
   drawn: Shapes,
-  parts: List<(Bool, List<(Key, braid.Count)>)>,
+  parts: List<(Loaded?, List<(Key, braid.Count)>)>,
   listed: List<Key>,
   seed: u64,
 ) {
   (widest, limit) = each((4, 10), (7, 1000), (56, Int.max_value()))
   shapes = drawn.map(((counters, bits)) => LayerShape { counters, bits: min(bits, widest) })
   var twins = Twins.new(shapes, seed)
-  for (is_merged, counted) in parts {
+  for (merge, counted) in parts {
     events = counted.map(((key, amount)) => Event { key, amount: amount % limit })
-    if is_merged {
-      twins.merge_in(shapes, seed, events)
+    if merge is some(loaded) {
+      twins.merge_in(shapes, seed, events, loaded)
     } else {
       for event in events { twins.add(event.key, event.amount) }
     }
@@ -181,20 +187,20 @@ test "tiny braids agree, however their events are split and merged" (
   twins.expect_same_decoding(Set.of(listed).map(key => u64(key)))
 }
 
-test "braids with a backlog agree when they're merged, within their safe total and past it" {
+test "braids with a backlog agree when they're loaded and merged, within their safe total and past it" {
   set_time_limit(120s)
   (bits, limit) = each((10, 3), (13, 1500), (56, 1 << 50))
   shapes = [large_layer(bits), LayerShape { counters: 90, bits: each(5, 30) }]
   var twins = Twins.new(shapes, 7), rng = random.new(bits)
   keys = List.filled_by(300, _ => rng.next())
-  for size in [100, 700, 2000] {
+  for (size, loaded) in [(100, Loaded.neither), (300, :mine), (700, :other), (2000, :both)] {
     twins.add_skewed(keys, size, limit, edit rng)
     events = List.filled_by(size, _ => Event {
       key: keys[rng.below(rng.below(keys.size) + 1)],
       amount: rng.below(limit),
     })
 
-    twins.merge_in(shapes, 7, events)
+    twins.merge_in(shapes, 7, events, loaded)
   }
 
   twins.add_skewed(keys, 500, limit, edit rng)

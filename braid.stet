@@ -31,6 +31,7 @@ pub type CounterCount = layers.CounterCount
 pub type Event = history.Event
 pub type KeyCount = sizing.KeyCount
 pub type LayerShape = layers.LayerShape
+pub type LoadError = saved_form.LoadError
 
 pub const max_layers = stack.max_layers
 
@@ -174,6 +175,14 @@ pub fn Braid.save(self) -> List<u8> {
   var caught_up = copy @stack
   backlog.pour_into(edit caught_up, @given)
   saved_form.write(@seed, caught_up)
+}
+
+// Returns a braid that answers as the saved one did. Damaged bytes are refused. Bytes that were
+// forged with care may load, and then the counts may be false and decoding may not end.
+pub fn Braid.load(bytes: [u8]) -> Braid fails LoadError {
+  (seed, loaded) = saved_form.read(bytes)
+  backlog = Backlog.sized_for(loaded)
+  Braid { seed, stack: loaded, backlog, given: proof_only([]) }
 }
 
 // None of these holds a seed, so they're safe to show.

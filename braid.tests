@@ -401,12 +401,12 @@ expect "{DecodeError.repeated_key(7)}" == "the key 7 is listed twice"
 expect "{DecodeError.missing_keys}" == "a key that was counted isn't in the list"
 expect "{TotalTooLarge {}}" == "a braid can't count more than 2^63 - 1 in all"
 
-test "a merged braid has a backlog while it's within its safe total" {
+test "a merged or loaded braid has a backlog while it's within its safe total" {
   var braid = Braid.new([LayerShape { counters: 30_000, bits: 8 }], 7)
   var other = copy braid
   other.add(1, 255)
   braid.merge(other)
-  expect braid.backlog?.allowance == 0
+  expect braid.backlog?.allowance == 0 and Braid.load(braid.save()).backlog?.allowance == 0
   braid.merge(other)
-  expect braid.backlog is none
+  expect braid.backlog is none and Braid.load(braid.save()).backlog is none
 }

@@ -206,6 +206,17 @@ pub fn packed_size(size: u32, width: Width) -> Size { (Int(size) * width + 7) / 
 // The row without its spare bytes, lowest bit first.
 pub fn Cells.packed(self) -> [u8] { @bytes[..packed_size(@size, @width)] }
 
+// Undoes `packed`. Returns none if a bit after the last cell is set.
+pub fn Cells.unpack(size: u32, width: Width, packed: [u8]) -> Cells? {
+  require packed.size == packed_size(size, width)
+
+  bits = Int(size) * width
+  var bytes = List.filled(bits / 8 + 8, u8(0))
+  bytes[..packed.size].copy_from(packed)
+  if (bytes[bits / 8] >> (bits % 8)) != 0 { return none }
+  Cells { bytes, size, width }
+}
+
 // Where a cell starts in its first byte.
 type Shift = Int where 0 <= it < 8
 

@@ -120,6 +120,24 @@ pub fn Layer.new(shape: LayerShape, seed: u64) -> Layer {
   Layer { wiring: Wiring { strand_size, seed }, cells: Cells.new(u32(3 * strand_size), shape.bits) }
 }
 
+// Returns the layer that has these readings after that total, or none if it's plain that none
+// could. What the readings lack of three times the total is what was carried.
+pub fn Layer.restore(take cells: Cells, seed: u64, total: Count) -> Layer? {
+  if cells.size == 0 or cells.size % 3 != 0 or cells.width < 3 { return none }
+
+  var lacking = 3 * i128(total)
+  for counter in 0..cells.size {
+    reading = cells.get(counter)
+    if reading > total { return none }
+    lacking -= reading
+  }
+
+  half = carry_worth(cells)
+  if lacking < 0 or lacking % half != 0 { return none }
+  wiring = Wiring { strand_size: cells.size / 3, seed }
+  Layer { wiring, cells, total, carried: Int(lacking / half) }
+}
+
 // Does what `add` does if no counter would carry. Otherwise it does nothing, and returns false.
 pub inline fn Layer.add_without_carrying(edit self, key: u64, amount: Count) -> Bool {
   require amount <= Int.max_value() - @total

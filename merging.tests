@@ -48,23 +48,44 @@ fn expect_overflow_at_56(counted: Braid) {
   expect counted.decode_despite_overflow([1]).bounds(1) == Bounds { lower: 8, upper: 56 }
 }
 
-test "an overflow that a merge causes is reported, and later merges keep it" {
+test "an overflow that a merge causes is reported, and saving, loading and merging keep it" {
   var counted = braid_with(30, [tiny, tiny], 0), empty = Braid.new([tiny, tiny], 0)
   counted.merge(braid_with(26, [tiny, tiny], 0))
   expect_overflow_at_56(counted)
+  expect_overflow_at_56(Braid.load(counted.save()))
   counted.merge(empty)
   expect_overflow_at_56(counted)
   empty.merge(counted)
   expect_overflow_at_56(empty)
 }
 
-test "a merged braid with a backlog reports an overflow at the very event that causes it" {
+test "a merged or loaded braid with a backlog reports an overflow at the very event" {
   shapes = [LayerShape { counters: 30_000, bits: 8 }]
   var counted = braid_with(200, shapes, 7)
   counted.merge(braid_with(55, shapes, 7))
+  if each(false, true) { counted = Braid.load(counted.save()) }
   expect not counted.has_overflowed() and counted.decode([1]).bounds(1) == exactly(255)
   counted.add(1)
   expect counted.has_overflowed()
+}
+
+// Returns a braid that has counted this many times 1 + k mod 50, for each key k.
+fn shares(times: Int) -> Braid {
+  var counted = Braid.sized_for(20_000, 10_000_000, seed: 7)
+  for key in 0..20_000 { counted.add(u64(key), times * (1 + key % 50)) }
+  counted
+}
+
+test "four braids, two of them loaded, merge in any order as one that counted it all" {
+  set_time_limit(120s)
+  var parts = List.filled_by(4, at => shares(at + 1))
+  for at in [1, 3] { parts[at] = Braid.load(parts[at].save()) }
+  var merged = parts.remove(each(0..4))
+  while not parts.is_empty() { merged.merge(parts.remove(each(0..parts.size))) }
+
+  expect merged.total() == 5_100_000 and merged.save() == shares(10).save()
+  expect merged.decode(List.filled_by(20_000, key => u64(key))).all_bounds()
+    == List.filled_by(20_000, key => exactly(10 * (1 + key % 50)))
 }
 
 const thirty = LayerShape { counters: 30, bits: 4 }

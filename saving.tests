@@ -1,6 +1,6 @@
 // Saves and loads braids, through public calls alone.
 
-import ./braid { Bits, Bounds, Braid, LayerShape }
+import ./braid { Bits, Bounds, Braid, LayerShape, LoadError }
 
 fn exactly(count: Int) -> Bounds { Bounds { lower: count, upper: count } }
 
@@ -15,6 +15,11 @@ test "the bytes don't depend on the events' order, or on which of them are still
 
   bytes = first.save()
   expect bytes == second.save() and bytes.size <= 151_796
+
+  loaded = Braid.load(bytes)
+  expect loaded.total() == 10_000 and loaded.save() == bytes
+  expect loaded.decode(List.filled_by(10, key => u64(key))).all_bounds()
+    == List.filled(10, exactly(1000))
 }
 
 test "saving leaves a braid as it was" {
@@ -31,3 +36,76 @@ test "the bytes are at most 256 longer than the braid's size" (shapes: Shapes) {
   counted = Braid.new(shapes.map(((extra, bits)) => LayerShape { counters: 1 + extra, bits }), 0)
   expect counted.save().size <= counted.size_in_bytes() + 256
 }
+
+fn saved_views() -> List<u8> {
+  var views = Braid.sized_for(keys: 1000, total: 1_000_000, seed: 7)
+  views.add(views.key_of("/home"), 2)
+  views.add(views.key_of("/news"), 500)
+  views.save()
+}
+
+test "a loaded braid answers as the saved one did, and goes on counting" {
+  var views = Braid.load(saved_views())
+  keys = ["/home", "/news", "/about"].map(page => views.key_of(page))
+  expect views.total() == 502 and views.size_in_bytes() == 5464
+  expect views.decode(keys).all_bounds() == [exactly(2), exactly(500), exactly(0)]
+  views.add(views.key_of("/home"), 3)
+  expect views.decode(keys).all_bounds() == [exactly(5), exactly(500), exactly(0)]
+}
+
+test "any layers load as they were saved" (shapes: Shapes, seed: u64, events: List<(u64, u32)>) {
+  var counted =
+    Braid.new(shapes.map(((extra, bits)) => LayerShape { counters: 1 + extra, bits }), seed)
+  for (key, amount) in events { counted.add(key, amount) }
+
+  loaded = Braid.load(counted.save())
+  expect loaded.save() == counted.save() and loaded.key_of("a") == counted.key_of("a")
+  expect loaded.total() == counted.total() and loaded.size_in_bytes() == counted.size_in_bytes()
+  expect loaded.has_overflowed() == counted.has_overflowed()
+}
+
+test "bytes that are cut short, or have more after their end, are refused" {
+  bytes = saved_views()
+  for size in 0..8 { expect Braid.load(bytes[..size]) fails :not_a_braid }
+  for size in 8..bytes.size { expect Braid.load(bytes[..size]) fails :damaged }
+  expect Braid.load(bytes + [0]) fails :damaged
+  expect Braid.load(bytes + bytes) fails :damaged
+}
+
+// The mark has the first eight bytes, and the version the next four.
+fn error_for_damage(at: Int) -> LoadError {
+  if at < 8 { :not_a_braid } else if at < 12 { :unknown_version } else { :damaged }
+}
+
+test "bytes with any one bit flipped are refused" {
+  set_time_limit(120s)
+  var bytes = saved_views()
+  flip = u8(1) << each(0..8)
+  for at in 0..bytes.size {
+    bytes[at] ^= flip
+    expect Braid.load(bytes) fails found and found == error_for_damage(at)
+    bytes[at] ^= flip
+  }
+}
+
+test "bytes with any one byte changed to any other are refused" {
+  var counted = Braid.new(List.filled(2, LayerShape { counters: 9, bits: 5 }), 7)
+  counted.add(1, 100)
+  var bytes = counted.save()
+  for at, was in counted.save() {
+    for change in 1..=255 {
+      bytes[at] = was ^ u8(change)
+      expect Braid.load(bytes) fails found and found == error_for_damage(at)
+    }
+
+    bytes[at] = was
+  }
+}
+
+expect Braid.load("hello, this is not a braid at all") fails :not_a_braid
+
+expect "{LoadError.not_a_braid}" == "the bytes aren't a saved braid"
+expect "{LoadError.damaged}" == "the saved braid is damaged"
+
+expect "{LoadError.unknown_version}"
+  == "the braid was saved in a version that this release doesn't know"

@@ -4,6 +4,7 @@ must only panic explicitly
 
 import splitmix
 import ./bounds { Bounds, Count }
+import ./cells { Cells }
 import ./events { Event, are_true, has_no_repeats, is_complete, total_of }
 import ./layer as layers { EventBatch, Layer, LayerShape }
 import ./overflow { Layout, can_hold, have_shapes, layout_of, overfills, widths_of }
@@ -43,11 +44,26 @@ pub fn Stack.new(shapes: [LayerShape], seed: u64) -> Stack {
   claim result.events() == [] and not result.is_top_overfilled()
   claim have_shapes(result.layouts(), shapes)
 
-  layer_seed = splitmix.mix(seed +% splitmix.increment)
+  layer_seed = next_seed(seed)
   layer = Layer.new(shapes[0], layer_seed)
   if shapes.size == 1 { return Stack { layer, above: none } }
   Stack { layer, above: Box.of(Stack.new(shapes[1..], layer_seed)) }
 }
+
+// Returns the stack that has these readings after that total, or none if they don't add up to it.
+pub fn Stack.restore(take rows: List<Cells>, seed: u64, total: Count) -> Stack? {
+  require rows.size > 0
+  decreases rows.size
+
+  layer_seed = next_seed(seed)
+  layer = try Layer.restore(rows.remove(0), layer_seed, total)
+  if rows.is_empty() { return Stack { layer, above: none } }
+  above = try Stack.restore(rows, layer_seed, layer.carried)
+  Stack { layer, above: Box.of(above) }
+}
+
+// The bottom layer's seed comes from the braid's, and each other's from the one below.
+fn next_seed(seed: u64) -> u64 { splitmix.mix(seed +% splitmix.increment) }
 
 pub inline fn Stack.add(edit self, key: u64, amount: Count) {
   require amount <= Int.max_value() - @layer.total
