@@ -298,7 +298,10 @@ pub fn Braid.decode_despite_overflow(
   // A repeat is refused because it may be two names with one hash, and each would get the total of
   // both.
   positions = Positions.of(keys) catch repeat { fail :repeated_key(repeat.key) }
-  var solver = Solver.new(@stack.layer.wiring, @sums(), keys, @given) catch _ { fail :missing_keys }
+
+  // No list could explain forged layers that contradict each other.
+  sums = @sums() else fail :missing_keys
+  var solver = Solver.new(@stack.layer.wiring, sums, keys, @given) catch _ { fail :missing_keys }
 
   solver.tighten(keys, max_rounds) catch _ { fail :missing_keys }
 
@@ -314,9 +317,10 @@ pub fn Braid.decode_despite_overflow(
 }
 
 // Returns bounds on all that was added to each counter of the bottom layer.
-fn Braid.sums(self) -> Pairs {
-  claim result.words.size == @stack.layer.wiring.size() and result.holds_bounds()
-  claim @stack.layer.wiring.has_sums(@events(), result.as_bounds())
+fn Braid.sums(self) -> Pairs? {
+  claim result is some(sums) and sums.words.size == @stack.layer.wiring.size()
+  claim result is some(sums) and sums.holds_bounds()
+  claim result is some(sums) and @stack.layer.wiring.has_sums(@events(), sums.as_bounds())
 
   backlog = @backlog else {
     proof layers.same_counts_give_same_sums(@stack.layer.wiring, @stack.events(), @given)

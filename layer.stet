@@ -365,11 +365,12 @@ pub fn Layer.counters_that_may_have_carried(self) -> List<u64> {
 }
 
 // Returns bounds on all that was added to each counter, given bounds on each suspect's carries.
-pub fn Layer.sums(self, suspects: [u64], carries: [Bounds]) -> Pairs {
+// Returns none if a counter would have got more than the whole layer did.
+pub fn Layer.sums(self, suspects: [u64], carries: [Bounds]) -> Pairs? {
   proved require every suspect in suspects { suspect < @cells.size }
   proved require is_complete(suspects, @carries) and are_true(carries, suspects, @carries)
-  claim result.words.size == @wiring.size() and result.holds_bounds()
-  claim @wiring.has_sums(@events, result.as_bounds())
+  claim result is some(sums) and sums.words.size == @wiring.size() and sums.holds_bounds()
+  claim result is some(sums) and @wiring.has_sums(@events, sums.as_bounds())
 
   var sums = Pairs.new(@cells.size)
   for counter in 0..@cells.size {
@@ -383,7 +384,7 @@ pub fn Layer.sums(self, suspects: [u64], carries: [Bounds]) -> Pairs {
       sum.has(@wiring.true_sum(@events, other)) or suspects[position..].has(u64(other))
     }
 
-    sums.set_bounds(Int(counter), @sum(u32(counter), carries[position]))
+    sums.set_bounds(Int(counter), try @sum(u32(counter), carries[position]))
   }
 
   sums
@@ -395,16 +396,17 @@ inline fn Layer.reading(self, counter: u32) -> Bounds {
   Bounds { lower: reading, upper: reading }
 }
 
-inline fn Layer.sum(self, counter: u32, carries: Bounds) -> Bounds {
+inline fn Layer.sum(self, counter: u32, carries: Bounds) -> Bounds? {
   require counter < @cells.size
   proved require carries.has(true_count(@carries, counter))
-  claim result.has(@wiring.true_sum(@events, counter))
+  claim result is some(sum) and sum.has(@wiring.true_sum(@events, counter))
 
   reading = @cells.get(counter)
   half = carry_worth(@cells)
 
   // No counter got more than the whole layer did.
   most = min(carries.upper, (@total - reading) / half)
+  if carries.lower > most { return none }
   Bounds { lower: reading + half * carries.lower, upper: reading + half * most }
 }
 

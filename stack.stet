@@ -172,14 +172,15 @@ pub fn Stack.size_in_bytes(self) -> Size {
   Size.of(@layer.cells.size_in_bytes() + upper_bytes) else panic("the layers are all in memory")
 }
 
-// Returns bounds on all that was added to each counter of the bottom layer.
-pub fn Stack.sums(self) -> Pairs {
-  claim result.words.size == @layer.wiring.size() and result.holds_bounds()
-  claim @layer.wiring.has_sums(@events(), result.as_bounds())
+// Returns bounds on all that was added to each counter of the bottom layer, or none if the layers
+// contradict each other, as only forged ones can.
+pub fn Stack.sums(self) -> Pairs? {
+  claim result is some(sums) and sums.words.size == @layer.wiring.size() and sums.holds_bounds()
+  claim result is some(sums) and @layer.wiring.has_sums(@events(), sums.as_bounds())
 
   suspects = @layer.counters_that_may_have_carried()
   carries = if @above is some(above) {
-    above.settled_bounds(suspects)
+    try above.settled_bounds(suspects)
   } else {
     List.filled(suspects.size, Bounds { lower: 0, upper: @layer.carried })
   }
@@ -188,12 +189,12 @@ pub fn Stack.sums(self) -> Pairs {
 }
 
 // Decodes an upper layer, whose keys are always all known.
-fn Stack.settled_bounds(self, keys: [u64]) -> List<Bounds> {
+fn Stack.settled_bounds(self, keys: [u64]) -> List<Bounds>? {
   proved require is_complete(keys, @events()) and has_no_repeats(keys)
-  claim are_true(result, keys, @events())
+  claim result is some(bounds) and are_true(bounds, keys, @events())
 
-  var solver = Solver.new(@layer.wiring, @sums(), keys, @layer.events) catch _ { never }
-  solver.tighten(keys, Int.max_value()) catch _ { never }
+  var solver = Solver.new(@layer.wiring, try @sums(), keys, @layer.events) catch _ { return none }
+  solver.tighten(keys, Int.max_value()) catch _ { return none }
   solver.all_bounds()
 }
 
@@ -201,6 +202,8 @@ fn Stack.settled_bounds(self, keys: [u64]) -> List<Bounds> {
 pub proof fn is_decoded_in_full(upper: Stack, keys: [u64]) {
   require is_complete(keys, upper.events()) and has_no_repeats(keys)
 
-  spec puzzle = Puzzle { wiring: upper.layer.wiring, keys, sums: upper.sums().as_bounds() }
-  claim upper.settled_bounds(keys) == puzzle.after_rounds(puzzle.start(), Int.max_value())
+  claim if upper.sums() is some(sums) and upper.settled_bounds(keys) is some(bounds) {
+    puzzle = Puzzle { wiring: upper.layer.wiring, keys, sums: sums.as_bounds() }
+    bounds == puzzle.after_rounds(puzzle.start(), Int.max_value())
+  }
 }
