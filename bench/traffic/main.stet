@@ -1,5 +1,6 @@
 // Meters network traffic, once in packets and once in bytes, and fails unless every flow's count is
 // recovered exactly. The packets arrive in batches, and the time to make them up isn't counted.
+// Halfway through, the braid is saved and a new one takes over. The two are merged at the end.
 //
 //     traffic FLOWS PACKETS
 import braid { Braid, KeyCount }
@@ -29,10 +30,17 @@ fn meter(unit: Unit, flow_count: KeyCount, packet_count: Int) {
   flows = List.filled_by(flow_count, _ => rng.next())
   var truth = List.filled(flow_count, 0), batch = List<Packet>()
   var adding = 0s, decoding = 0s, reading = 0s
+  var saving = 0s, loading = 0s, merging = 0s
 
   total = if unit is :packets { packet_count } else { packet_count * longest_packet }
-  var counted = Braid.sized_for(flow_count, total, seed: 0)
+  var counted = Braid.sized_for(flow_count, total, seed: 0), saved = List<u8>()
+  halfway = packet_count / batch_size / 2 * batch_size
   for start in 0..packet_count by batch_size {
+    if start == halfway {
+      timed(edit saving, () => { saved = counted.save() })
+      counted = Braid.sized_for(flow_count, total, seed: 0)
+    }
+
     batch.clear()
     for _ in start..min(start + batch_size, packet_count) {
       // The multiplier is prime, and scatters the heavy flows through the list.
@@ -48,6 +56,10 @@ fn meter(unit: Unit, flow_count: KeyCount, packet_count: Int) {
     })
   }
 
+  var earlier = Braid.sized_for(0, 0, seed: 0)
+  timed(edit loading, () => { earlier = Braid.load(saved) })
+  timed(edit merging, () => counted.merge(earlier))
+
   var decoded = Braid.sized_for(0, 0, seed: 0).decode([]), wrong = 0
   timed(edit decoding, () => { decoded = counted.decode(flows) })
   timed(
@@ -60,6 +72,7 @@ fn meter(unit: Unit, flow_count: KeyCount, packet_count: Int) {
   if wrong > 0 { fail WrongCounts {} }
   Console.print("{unit}: {flow_count} exact counts from {counted.size_in_bytes()} bytes")
   Log.line("  add {adding.ms()} ms, decode {decoding.ms()} ms, read {reading.ms()} ms")
+  Log.line("  save {saving.ms()} ms, load {loading.ms()} ms, merge {merging.ms()} ms")
 }
 
 fn main() -> u8 {
