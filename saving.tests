@@ -1,5 +1,6 @@
 // Saves and loads braids, through public calls alone.
 
+import codec
 import ./braid { Bits, Bounds, Braid, LayerShape, LoadError }
 
 fn exactly(count: Int) -> Bounds { Bounds { lower: count, upper: count } }
@@ -51,6 +52,21 @@ test "a loaded braid answers as the saved one did, and goes on counting" {
   expect views.decode(keys).all_bounds() == [exactly(2), exactly(500), exactly(0)]
   views.add(views.key_of("/home"), 3)
   expect views.decode(keys).all_bounds() == [exactly(5), exactly(500), exactly(0)]
+}
+
+// The first release to save wrote these: a header, two layers and a check. Never change them.
+const version_1 = [
+  "434e54425241494401000000efcdab8967452301430200000000000002",
+  "1500000005827600000000d80e80000000da01",
+  "0f000000090306f0001062400800213c840030208407",
+  "633f650720563574",
+]
+
+test "bytes that version 1 saved still load, with the same keys and counts" {
+  bytes = codec.from_hex(version_1.join("")) else panic("they're hex")
+  views = Braid.load(bytes)
+  expect views.decode([views.key_of("/home"), views.key_of("/news"), 42]).all_bounds()
+    == [exactly(2), exactly(500), exactly(77)]
 }
 
 test "any layers load as they were saved" (shapes: Shapes, seed: u64, events: List<(u64, u32)>) {
