@@ -237,7 +237,7 @@ pub type Decoding {
   pub readonly events: ProofOnly<List<Event>>,
 }
   claim @listed == @keys and @positions.are_for(@listed)
-  claim @solver.puzzle.keys == @keys and @solver.events == @events
+  claim @solver.puzzle.keys == @keys
   claim @solver.puzzle.wiring.has_sums(@events, @solver.puzzle.sums)
 
 // The listed keys and the bottom layer's sums, which are all that the rounds go by.
@@ -301,7 +301,7 @@ pub fn Braid.decode_despite_overflow(
 
   // No list could explain forged layers that contradict each other.
   sums = @sums() else fail :missing_keys
-  var solver = Solver.new(@stack.layer.wiring, sums, keys, @given) catch _ { fail :missing_keys }
+  var solver = Solver.new(@stack.layer.wiring, sums, keys) catch _ { fail :missing_keys }
 
   solver.tighten(keys, max_rounds) catch _ { fail :missing_keys }
 

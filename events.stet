@@ -4,6 +4,9 @@ import ./bounds { Bounds, Count }
 
 pub data Event { key: u64, amount: Count }
 
+// Any list of events, even one that's too long to store.
+pub spec data History { events: List<Event> }
+
 // A key's true count.
 pub spec fn true_count(events: [Event], key: Int) -> Int {
   claim 0 <= result <= total_of(events)

@@ -4,7 +4,7 @@
 part proofs/rounds
 
 import ./bounds { Bounds, are_within }
-import ./events { Event, are_true, has_no_repeats, is_complete, true_count }
+import ./events { Event, History, are_true, has_no_repeats, is_complete, true_count }
 import ./layer { Wiring, is_among }
 
 // What a decoder is given: the listed keys, and bounds on all that was added to each counter.
@@ -14,6 +14,22 @@ pub spec data Puzzle { wiring: Wiring, keys: List<u64>, sums: List<Bounds> }
 // Whether these events made the sums, and the list has each of their keys once.
 pub spec fn Puzzle.is_made_by(self, events: [Event]) -> Bool {
   is_complete(@keys, events) and has_no_repeats(@keys) and @wiring.has_sums(events, @sums)
+}
+
+// Whether some events did.
+pub spec fn Puzzle.is_solvable(self) -> Bool {
+  opaque
+
+  any history: History { @is_made_by(history.events) }
+}
+
+// Whether the bounds are true of all the events that could have.
+pub spec fn Puzzle.are_sound(self, bounds: [Bounds]) -> Bool {
+  opaque
+
+  every history: History {
+    if @is_made_by(history.events) { are_true(bounds, @keys, history.events) }
+  }
 }
 
 // The counters of the key at this position in the list.
@@ -167,20 +183,57 @@ pub proof fn narrowing_keeps_truth(
   }
 }
 
-pub proof fn narrowing_each_keeps_truth(
-  puzzle: Puzzle,
-  events: [Event],
-  bounds: [Bounds],
-  positions: [Int],
-) {
-  require puzzle.is_made_by(events), are_true(bounds, puzzle.keys, events)
+// What's known of all the events that could have made a puzzle is known of any that did.
+pub proof fn is_solved_by(puzzle: Puzzle, events: [Event], bounds: [Bounds]) {
+  require puzzle.is_made_by(events)
+  claim puzzle.is_solvable()
+  claim if puzzle.are_sound(bounds) { are_true(bounds, puzzle.keys, events) }
+
+  history = History { events }
+  prove puzzle.is_made_by(history.events)
+}
+
+pub proof fn start_is_sound(puzzle: Puzzle) {
+  claim puzzle.are_sound(puzzle.start())
+  claim if puzzle.is_solvable() {
+    every counter in 0..puzzle.sums.size { puzzle.excess(puzzle.start(), counter) >= 0 }
+  }
+
+  prove every history: History {
+    if puzzle.is_made_by(history.events) {
+      are_true(puzzle.start(), puzzle.keys, history.events)
+        and every counter in 0..puzzle.sums.size { puzzle.excess(puzzle.start(), counter) >= 0 }
+    }
+  } by {
+    start_is_true(puzzle, history.events)
+    true_bounds_leave_no_shortfall(puzzle, history.events, puzzle.start())
+  }
+}
+
+pub proof fn narrowing_is_sound(puzzle: Puzzle, bounds: [Bounds], position: Int) {
+  require puzzle.are_sound(bounds)
+  claim puzzle.are_sound(puzzle.narrow(bounds, position))
+  claim if puzzle.is_solvable() { not puzzle.would_cross(bounds, position) }
+
+  prove every history: History {
+    if puzzle.is_made_by(history.events) {
+      are_true(puzzle.narrow(bounds, position), puzzle.keys, history.events)
+        and not puzzle.would_cross(bounds, position)
+    }
+  } by {
+    narrowing_keeps_truth(puzzle, history.events, bounds, position)
+  }
+}
+
+pub proof fn narrowing_each_is_sound(puzzle: Puzzle, bounds: [Bounds], positions: [Int]) {
+  require puzzle.are_sound(bounds)
   decreases positions.size
-  claim are_true(puzzle.narrow_each(bounds, positions), puzzle.keys, events)
+  claim puzzle.are_sound(puzzle.narrow_each(bounds, positions))
 
   if positions.last() is some(last) {
     earlier = positions[..positions.size - 1]
-    narrowing_each_keeps_truth(puzzle, events, bounds, earlier)
-    narrowing_keeps_truth(puzzle, events, puzzle.narrow_each(bounds, earlier), last)
+    narrowing_each_is_sound(puzzle, bounds, earlier)
+    narrowing_is_sound(puzzle, puzzle.narrow_each(bounds, earlier), last)
   }
 }
 

@@ -14,7 +14,6 @@ part proofs/solver
 
 import masks
 import ./bounds { Bounds, Count, are_within }
-import ./events { Event, are_true }
 import ./layer { Wiring, is_among }
 import ./pairs { Pair, Pairs, first_in, is_small, second_in, word_of }
 import ./rounds { Puzzle }
@@ -33,7 +32,6 @@ pub type Solver {
   // Whether the last round changed nothing, so that no later one will.
   pub readonly is_settled: Bool = false,
   pub readonly puzzle: ProofOnly<Puzzle>,
-  pub readonly events: ProofOnly<List<Event>>,
 }
   claim @wiring == @puzzle.wiring and @key_bounds.words.size == @puzzle.keys.size
   claim @key_bounds.holds_bounds() and are_open(@open, @key_bounds.as_bounds())
@@ -43,7 +41,7 @@ pub type Solver {
   } else {
     are_slacks(@slacks.values(), @puzzle, @key_bounds.as_bounds())
   }
-  claim if @puzzle.is_made_by(@events) { are_true(@key_bounds.as_bounds(), @puzzle.keys, @events) }
+  claim @puzzle.are_sound(@key_bounds.as_bounds())
 
 const batch_size = 512
 
@@ -64,23 +62,15 @@ type InBatch = Int where 0 <= it <= batch_size
 pub spec fn Solver.known(self) -> [Bounds] { @key_bounds.as_bounds() }
 
 // Starts each key between 0 and the smallest of its sums. `sums` has bounds for each counter.
-pub fn Solver.new(
-  wiring: Wiring,
-  take sums: Pairs,
-  keys: [u64],
-  events: ProofOnly<List<Event>>,
-) -> Solver fails Contradiction {
+pub fn Solver.new(wiring: Wiring, take sums: Pairs, keys: [u64]) -> Solver fails Contradiction {
   require sums.words.size == wiring.size()
   proved require sums.holds_bounds()
   spec puzzle = Puzzle { wiring, keys, sums: (old sums).as_bounds() }
   claim fails == any counter in 0..puzzle.sums.size { puzzle.excess(puzzle.start(), counter) < 0 }
   claim terminates
-  claim if puzzle.is_made_by(events) { succeeds }
+  claim if puzzle.is_solvable() { succeeds }
   claim if succeeds {
-    result.puzzle == puzzle
-      and result.events == events
-      and result.known() == puzzle.start()
-      and not result.is_settled
+    result.puzzle == puzzle and result.known() == puzzle.start() and not result.is_settled
   }
 
   // Each sum's second number starts as its width, and gets the upper bounds of its keys.
@@ -110,13 +100,10 @@ pub fn Solver.new(
   }
 
   proof all_have_started(puzzle, sums, key_bounds)
-  proof if puzzle.is_made_by(events) {
-    rounds.start_is_true(puzzle, events)
-    rounds.true_bounds_leave_no_shortfall(puzzle, events, puzzle.start())
-  }
+  proof rounds.start_is_sound(puzzle)
 
   open = all_open(keys.size)
-  Solver { wiring, key_bounds, slacks: slacks_from(sums), open, puzzle: proof_only(puzzle), events }
+  Solver { wiring, key_bounds, slacks: slacks_from(sums), open, puzzle: proof_only(puzzle) }
 }
 
 fn all_open(size: Size) -> List<u64> {
@@ -252,7 +239,7 @@ pub fn Solver.tighten(edit self, keys: [u64], max_rounds: Count) fails Contradic
   proved require keys == @puzzle.keys
   spec before = (old self).known()
   claim terminates
-  claim if @puzzle.is_made_by(@events) { succeeds }
+  claim if @puzzle.is_solvable() { succeeds }
   claim are_within(@known(), before)
   claim if succeeds {
     @known() == @puzzle.after_rounds(before, max_rounds)
@@ -288,7 +275,7 @@ pub fn Solver.tighten(edit self, keys: [u64], max_rounds: Count) fails Contradic
 fn Solver.run_round(edit self, keys: [u64], edit batch: Batch) fails Contradiction {
   proved require keys == @puzzle.keys and not @is_settled
   spec before = (old self).known()
-  claim if @puzzle.is_made_by(@events) { succeeds }
+  claim if @puzzle.is_solvable() { succeeds }
   claim are_within(@known(), before)
   claim if succeeds {
     @known() == @puzzle.round(before) and @is_settled == @puzzle.is_settled(before)
@@ -333,7 +320,7 @@ inline fn Solver.narrow_batch(edit self, batch: Batch) -> Bool fails Contradicti
   spec positions = batch.positions[..batch.size]
   spec before = (old self).known()
   proved require batch.has_counters(@puzzle, positions) and not @is_settled
-  claim if @puzzle.is_made_by(@events) { succeeds }
+  claim if @puzzle.is_solvable() { succeeds }
   claim are_within(@known(), before)
   claim if succeeds {
     leads_to(@puzzle, before, positions, @known(), result)
@@ -349,17 +336,7 @@ inline fn Solver.narrow_batch(edit self, batch: Batch) -> Bool fails Contradicti
     spec earlier = @known()
     (stop, has_moved) = narrow_small(edit @slacks, edit @key_bounds, edit @open, batch, at, @puzzle)
     proof {
-      if @puzzle.is_made_by(@events) {
-        truth_is_kept(
-          @puzzle,
-          @events,
-          earlier,
-          positions[at..stop],
-          @key_bounds.as_bounds(),
-          has_moved,
-        )
-      }
-
+      truth_is_kept(@puzzle, earlier, positions[at..stop], @key_bounds.as_bounds(), has_moved)
       more_keys(
         @puzzle,
         before,
@@ -390,14 +367,12 @@ fn Solver.narrow(edit self, position: Size, counters: [u32; 3]) -> Bool fails Co
     and counters == @puzzle.counters(position)
     and not @is_settled
   spec before = (old self).known()
-  claim if @puzzle.is_made_by(@events) { succeeds }
+  claim if @puzzle.is_solvable() { succeeds }
   claim fails == @puzzle.would_cross(before, position)
   claim @known() == @puzzle.narrow(before, position)
   claim if succeeds { result == not @puzzle.is_tight(before, position) }
 
-  proof if @puzzle.is_made_by(@events) {
-    rounds.narrowing_keeps_truth(@puzzle, @events, before, position)
-  }
+  proof rounds.narrowing_is_sound(@puzzle, before, position)
 
   spec rise = @puzzle.rise(before, position)
   spec fall = @puzzle.fall(before, position)

@@ -24,7 +24,7 @@ fn pairs_of(sums: [Bounds]) -> Pairs {
 }
 
 fn start(wiring: Wiring, sums: [Bounds], keys: [u64]) -> Solver {
-  Solver.new(wiring, pairs_of(sums), keys, proof_only([]))
+  Solver.new(wiring, pairs_of(sums), keys)
 }
 
 fn Solver.run(edit self, max_rounds: Count) {

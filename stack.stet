@@ -193,7 +193,7 @@ fn Stack.settled_bounds(self, keys: [u64]) -> List<Bounds>? {
   proved require is_complete(keys, @events()) and has_no_repeats(keys)
   claim result is some(bounds) and are_true(bounds, keys, @events())
 
-  var solver = Solver.new(@layer.wiring, try @sums(), keys, @layer.events) catch _ { return none }
+  var solver = Solver.new(@layer.wiring, try @sums(), keys) catch _ { return none }
   solver.tighten(keys, Int.max_value()) catch _ { return none }
   solver.all_bounds()
 }

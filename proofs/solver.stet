@@ -329,17 +329,16 @@ proof fn groups_make_a_round(
 
 proof fn truth_is_kept(
   puzzle: Puzzle,
-  events: [Event],
   before: [Bounds],
   positions: [Int],
   after: [Bounds],
   has_moved: Bool,
 ) {
   require leads_to(puzzle, before, positions, after, has_moved)
-  require puzzle.is_made_by(events), are_true(before, puzzle.keys, events)
-  claim are_true(after, puzzle.keys, events)
+  require puzzle.are_sound(before)
+  claim puzzle.are_sound(after)
 
-  rounds.narrowing_each_keeps_truth(puzzle, events, before, positions)
+  rounds.narrowing_each_is_sound(puzzle, before, positions)
 }
 
 // Whether the batch's first positions are in the list, and have their keys beside them.
