@@ -6,12 +6,14 @@
 
 must only panic explicitly
 
+part proofs/backlog
+
 import splitmix
 import ./bounds { Count }
-import ./events { Event, have_same_counts, total_of, true_count }
+import ./events { Event, History, have_same_counts, total_of, true_count }
 import ./layer { EventBatch, batch_size }
 import ./overflow { can_hold, widths_of }
-import ./stack { Stack }
+import ./stack as stacks { Stack }
 
 pub type Backlog {
   // How much more the braid can take and be sure not to overflow. A backlog lasts only that long,
@@ -27,12 +29,21 @@ pub type Backlog {
 // The events that haven't reached the counters.
 pub spec fn Backlog.waiting(self) -> [Event] { @queue.events()[..@queued] + @tallies }
 
-// Whether the stack and this backlog have each of these events between them, and nothing else.
-pub spec fn Backlog.completes(self, stack: Stack, events: [Event]) -> Bool {
-  are_all(stack.events(), @waiting(), events) and @total() == total_of(events)
+// Whether the stack's total and what's waiting add up to this backlog's total.
+pub spec fn Backlog.completes(self, stack: Stack) -> Bool {
+  stack.layer.total + total_of(@waiting()) == @total()
 }
 
-spec fn are_all(counted: [Event], waiting: [Event], events: [Event]) -> Bool {
+// Whether the stack and what's waiting have each of these events between them, and nothing else.
+pub spec fn hold_between_them(stack: Stack, waiting: [Event], events: [Event]) -> Bool {
+  opaque
+
+  any counted: History {
+    stack.holds(counted.events) and are_all(counted.events, waiting, events)
+  }
+}
+
+pub spec fn are_all(counted: [Event], waiting: [Event], events: [Event]) -> Bool {
   total_of(counted) + total_of(waiting) == total_of(events) and every key: u64 {
     true_count(counted, key) + true_count(waiting, key) == true_count(events, key)
   }
@@ -51,7 +62,8 @@ const candidates = 4
 // Returns an empty backlog, or none if the layers are too small for one or past their safe total.
 pub fn Backlog.sized_for(stack: Stack) -> Box<Backlog>? {
   claim if result is some(backlog) {
-    backlog.completes(stack, stack.events())
+    backlog.completes(stack)
+      and total_of(backlog.waiting()) == 0
       and can_hold(widths_of(stack.layouts()), backlog.safe_total)
   }
 
@@ -69,17 +81,18 @@ pub fn Backlog.sized_for(stack: Stack) -> Box<Backlog>? {
 // All that has been added, whether or not it has reached the counters.
 pub fn Backlog.total(self) -> Count { @safe_total - @allowance }
 
+// Returns, for proofs, the events that this made reach the counters.
 pub inline fn Backlog.add(
   edit self,
   edit stack: Stack,
   key: u64,
   amount: Count,
-  earlier: ProofOnly<List<Event>>,
-) {
+) -> ProofOnly<List<Event>> {
   require amount <= @allowance
-  proved require @completes(stack, earlier)
-  claim @completes(stack, earlier + [Event { key, amount }])
-  claim @safe_total == old @safe_total and stack.layouts() == (old stack).layouts()
+  proved require @completes(stack)
+  spec events = (old self).waiting() + [Event { key, amount }]
+  claim stack.has_added(old stack, result) and are_all(result, @waiting(), events)
+  claim @completes(stack) and @safe_total == old @safe_total
 
   @allowance -= amount
 
@@ -87,19 +100,22 @@ pub inline fn Backlog.add(
   // written to the queue, but only stays there if it wasn't tallied.
   edit tally = @tallies[@tally_for(key)]
   is_queued = Int(tally.key != key)
-  prove tally.amount <= total_of(earlier)
+  prove tally.amount <= total_of((old self).waiting())
   tally.amount += amount & (is_queued - 1)
   at = @queued
   @queue.keys[at] = key
   @queue.amounts[at] = amount
-  spec events = earlier + [Event { key, amount }]
   prove @queue.events()[..at + is_queued]
     == (old @queue).events()[..at] + if is_queued == 1 { [Event { key, amount }] } else { [] }
-  prove are_all(stack.events(), @queue.events()[..at + is_queued] + @tallies, events)
+  prove are_all([], @queue.events()[..at + is_queued] + @tallies, events)
   if at + is_queued < batch_size {
     @queued = at + is_queued
+    proof stacks.adds_nothing(stack, [])
+    proof_only([])
   } else {
-    @count_queue(edit stack, proof_only(events))
+    spec counted = @queue.events()
+    @count_queue(edit stack)
+    proof_only(counted)
   }
 }
 
@@ -109,11 +125,10 @@ inline fn Backlog.tally_for(self, key: u64) -> Int {
   Int((key *% splitmix.increment).mul_high(u64(@tallies.size)))
 }
 
-fn Backlog.count_queue(edit self, edit stack: Stack, events: ProofOnly<List<Event>>) {
-  proved require are_all(stack.events(), @queue.events() + @tallies, events)
-    and @total() == total_of(events)
-  claim @completes(stack, events)
-  claim @safe_total == old @safe_total and stack.layouts() == (old stack).layouts()
+fn Backlog.count_queue(edit self, edit stack: Stack) {
+  proved require stack.layer.total + total_of(@queue.events() + @tallies) == @total()
+  claim stack.has_added(old stack, (old @queue).events()) and are_all([], @waiting(), old @tallies)
+  claim @completes(stack) and @safe_total == old @safe_total
 
   stack.add_batch(@queue)
 
@@ -122,7 +137,7 @@ fn Backlog.count_queue(edit self, edit stack: Stack, events: ProofOnly<List<Even
   var queued = 0
   for at in batch_size - candidates..batch_size {
     invariant 0 <= queued <= at - (batch_size - candidates)
-    invariant are_all(stack.events(), @queue.events()[..queued] + @tallies, events)
+    invariant are_all([], @queue.events()[..queued] + @tallies, old @tallies)
 
     spec before = self
     spec kept = @queue.events()[..queued]
@@ -140,25 +155,31 @@ fn Backlog.count_queue(edit self, edit stack: Stack, events: ProofOnly<List<Even
   @queued = queued
 }
 
-// Adds all that's waiting to the stack, which mustn't be used with this backlog again.
-pub fn Backlog.pour_into(self, edit stack: Stack, events: ProofOnly<List<Event>>) {
-  proved require @completes(stack, events)
-  claim have_same_counts(stack.events(), events) and stack.layer.total == total_of(events)
-  claim stack.layouts() == (old stack).layouts()
+// Adds all that's waiting to a stack. After that, this backlog mustn't be used with it again.
+pub fn Backlog.pour_into(self, edit stack: Stack) {
+  proved require stack.layer.total + total_of(@waiting()) <= Int.max_value()
+  claim stack.has_added(old stack, @waiting())
 
   spec queued = @queue.events()[..@queued]
+  proof stacks.adds_nothing(stack, [])
   for at in 0..@queued {
-    invariant stack.events() == (old stack).events() + queued[..at]
-    invariant stack.layouts() == (old stack).layouts()
+    invariant stack.has_added(old stack, queued[..at])
 
+    spec earlier = stack
     prove total_of(queued[..at]) + @queue.amounts[at] <= total_of(queued)
     stack.add(@queue.keys[at], @queue.amounts[at])
+    proof stacks.additions_join(old stack, earlier, stack, queued[..at], [queued[at]])
+    prove queued[..at] + [queued[at]] == queued[..at + 1]
   }
 
   for at, tally in @tallies {
-    invariant are_all(stack.events(), @tallies[at..], events)
-    invariant stack.layouts() == (old stack).layouts()
+    invariant stack.has_added(old stack, queued + @tallies[..at])
 
+    spec earlier = stack
+    prove total_of(@tallies[..at]) + tally.amount <= total_of(@tallies)
     if tally.amount > 0 { stack.add(tally.key, tally.amount) }
+    proof if tally.amount == 0 { stacks.adds_nothing(stack, [tally]) }
+    proof stacks.additions_join(old stack, earlier, stack, queued + @tallies[..at], [tally])
+    prove queued + @tallies[..at] + [tally] == queued + @tallies[..at + 1]
   }
 }

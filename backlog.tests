@@ -10,12 +10,12 @@ test "a backlog and its layers always add up to what counting singly leaves" {
     // Other keys become the busy ones in each phase, so tallies change hands.
     for _ in 0..3000 {
       (key, amount) = (u64(50 * phase + rng.below(2 << rng.below(9))), rng.below(20))
-      backlog.add(edit stack, key, amount, proof_only([]))
+      _ = backlog.add(edit stack, key, amount)
       singly.add(key, amount)
     }
 
     var caught_up = copy stack
-    backlog.pour_into(edit caught_up, proof_only([]))
+    backlog.pour_into(edit caught_up)
     expect backlog.total() == singly.layer.total and caught_up.layer.total == singly.layer.total
     expect caught_up.layer.cells == singly.layer.cells
     expect caught_up.above?.layer.cells == singly.above?.layer.cells
@@ -25,7 +25,7 @@ test "a backlog and its layers always add up to what counting singly leaves" {
 test "a busy key gets a tally, and then stops filling the queue" {
   var stack = Stack.new(shapes, 1)
   var backlog = Backlog.sized_for(stack) else panic("these layers are large enough")
-  for _ in 0..5000 { backlog.add(edit stack, 7, 1, proof_only([])) }
+  for _ in 0..5000 { _ = backlog.add(edit stack, 7, 1) }
   expect backlog.tallies[backlog.tally_for(7)] == Event { key: 7, amount: 5000 - batch_size }
 }
 

@@ -9,11 +9,9 @@ must only panic explicitly
 part proofs/braid
 
 import siphash
-import ./backlog { Backlog }
+import ./backlog as backlogs { Backlog, are_all, hold_between_them }
 import ./bounds as counts { are_within }
-import ./events as history {
-  are_true, has_no_repeats, have_same_counts, is_complete, total_of, true_count,
-}
+import ./events as histories { are_true, has_no_repeats, is_complete, total_of, true_count }
 import ./layer as layers
 import ./overflow { Layout, can_hold, have_shapes, overfills, widths_of }
 import ./pairs { Pairs }
@@ -28,32 +26,63 @@ pub type Bits = layers.Bits
 pub type Bounds = counts.Bounds
 pub type Count = counts.Count
 pub type CounterCount = layers.CounterCount
-pub type Event = history.Event
+pub type Event = histories.Event
+pub type History = histories.History
 pub type KeyCount = sizing.KeyCount
 pub type LayerShape = layers.LayerShape
 pub type LoadError = saved_form.LoadError
 
 pub const max_layers = stack.max_layers
 
-pub type Braid { seed: u64, stack: Stack, backlog: Box<Backlog>?, given: ProofOnly<List<Event>> }
-  // Every event that was accepted has reached the counters or is waiting, and nothing else has.
-  claim if @backlog is some(backlog) {
-    backlog.completes(@stack, @given)
-  } else {
-    have_same_counts(@stack.events(), @given) and @stack.layer.total == total_of(@given)
-  }
+pub type Braid { seed: u64, stack: Stack, backlog: Box<Backlog>? }
+  claim @stack.layouts().size <= max_layers
   // Nothing waits once an overflow is possible.
-  claim if @backlog is some(backlog) { can_hold(widths_of(@stack.layouts()), backlog.safe_total) }
+  claim if @backlog is some(backlog) {
+    backlog.completes(@stack) and can_hold(widths_of(@stack.layouts()), backlog.safe_total)
+  }
 
-// Every event that was accepted, in order.
-pub spec fn Braid.events(self) -> [Event] { @given }
+// Whether each of these events has reached the counters or is waiting, and nothing else has.
+//
+// A braid holds the events that it accepted, and those of any that it was loaded from or merged
+// with. It also holds any others that it can't tell from those, so the claims below are about every
+// history that it holds. One that came from forged bytes may hold none.
+pub spec fn Braid.holds(self, events: [Event]) -> Bool {
+  hold_between_them(@stack, @waiting(), events)
+}
+
+spec fn Braid.waiting(self) -> [Event] {
+  if @backlog is some(backlog) { backlog.waiting() } else { [] }
+}
+
+// Whether this is the earlier braid after one more event.
+pub spec fn Braid.has_added(self, before: Braid, event: Event) -> Bool {
+  @has_grown(before, event.amount) and every history: History {
+    if before.holds(history.events) { @holds(history.events + [event]) }
+  }
+}
+
+// Whether this is the earlier braid after a merge with the other.
+pub spec fn Braid.has_merged(self, before: Braid, other: Braid) -> Bool {
+  @has_grown(before, other.total())
+    and @has_grown(other, before.total())
+    and every a: History, b: History {
+      if before.holds(a.events) and other.holds(b.events) { @holds(a.events + b.events) }
+    }
+}
+
+// Whether this has the earlier braid's seed, layers and any overflow, and that much more in all.
+pub spec fn Braid.has_grown(self, before: Braid, amount: Int) -> Bool {
+  @seed == before.seed
+    and @layouts() == before.layouts()
+    and @total() == before.total() + amount
+    and if before.stack.has_top_carried() { @stack.has_top_carried() }
+}
 
 // Each layer's wiring and width, the bottom one first.
 internal spec fn Braid.layouts(self) -> [Layout] { @stack.layouts() }
 
-// Whether the accepted events, with any that are waiting, give some counter in the top layer more
-// than its bits can hold.
-pub spec fn Braid.is_top_overfilled(self) -> Bool { overfills(@layouts(), @events()) }
+// Whether these events give some counter in the top layer more than its bits can hold.
+pub spec fn Braid.is_overfilled_by(self, events: [Event]) -> Bool { overfills(@layouts(), events) }
 
 // Whether the layers are sure to hold this total, however it's spread.
 pub spec fn Braid.is_safe_for(self, total: Int) -> Bool { can_hold(widths_of(@layouts()), total) }
@@ -69,19 +98,30 @@ TotalTooLarge is Shown {
 // counters, and each name's key. If others choose those, it has to be random and stay secret.
 pub fn Braid.new(shapes: [LayerShape], seed: u64) -> Braid {
   require 1 <= shapes.size <= max_layers
-  claim result.events() == [] and not result.is_top_overfilled()
+  claim result.holds([]) and not result.has_overflowed()
   claim have_shapes(result.layouts(), shapes) and result.seed == seed
 
-  empty = Stack.new(shapes, seed)
-  backlog = Backlog.sized_for(empty)
-  Braid { seed, stack: empty, backlog, given: proof_only([]) }
+  empty = Braid.of(seed, Stack.new(shapes, seed))
+  proof backlogs.stack_holds_all_if_none_wait(empty.stack, empty.waiting(), [])
+  empty
+}
+
+// Returns a braid with these counters, and nothing waiting.
+fn Braid.of(seed: u64, take counters: Stack) -> Braid {
+  proved require counters.layouts().size <= max_layers
+  claim result.seed == seed
+    and identical(result.stack, old counters)
+    and total_of(result.waiting()) == 0
+
+  backlog = Backlog.sized_for(counters)
+  Braid { seed, stack: counters, backlog }
 }
 
 // Returns an empty braid for a list of up to `keys` keys, and amounts that add up to at most
 // `total`. Within those limits it can't overflow, and every count is nearly always recovered
 // exactly. If others choose the keys or names, the seed has to be random and stay secret.
 pub fn Braid.sized_for(keys: KeyCount, total: Count, seed: u64) -> Braid {
-  claim result.events() == [] and not result.is_top_overfilled()
+  claim result.holds([]) and not result.has_overflowed()
   claim result.is_safe_for(total) and result.seed == seed
 
   shapes = sizing.shapes_for(keys, total)
@@ -103,22 +143,16 @@ fn padded(seed: u64) -> [u8; 16] {
 
 // Counts an event. If it fails, nothing is counted.
 pub inline fn Braid.add(edit self, key: u64, amount: Count = 1) fails TotalTooLarge {
-  claim fails == (total_of((old self).events()) + amount > Int.max_value())
+  claim fails == ((old self).total() + amount > Int.max_value())
   claim if succeeds {
-    @events() == (old self).events() + [Event { key, amount }]
+    @has_added(old self, Event { key, amount })
   } else {
     identical(self, old self)
   }
 
-  claim @layouts() == (old self).layouts()
-
-  // An overflow is never forgotten.
-  claim if (old self).is_top_overfilled() { @is_top_overfilled() }
-
-  proof stack_shows_overflow(self)
   if edit @backlog is some(backlog) and amount <= backlog.allowance {
-    backlog.add(edit @stack, key, amount, @given)
-    @given = proof_only(@given + [Event { key, amount }])
+    _moved = backlog.add(edit @stack, key, amount)
+    proof event_is_added(old self, self, Event { key, amount }, _moved)
   } else {
     @add_at_once(key, amount)
   }
@@ -127,41 +161,80 @@ pub inline fn Braid.add(edit self, key: u64, amount: Count = 1) fails TotalTooLa
 // Counts for a braid that has no backlog, or that may overflow from this event on. `simd` keeps
 // this from being inlined, which would take registers from the caller's loop.
 simd fn Braid.add_at_once(edit self, key: u64, amount: Count) fails TotalTooLarge {
-  claim fails == (total_of((old self).events()) + amount > Int.max_value())
+  claim fails == ((old self).total() + amount > Int.max_value())
   claim if succeeds {
-    @events() == (old self).events() + [Event { key, amount }]
+    @has_added(old self, Event { key, amount })
   } else {
     identical(self, old self)
   }
 
-  claim @layouts() == (old self).layouts()
-  claim if (old self).is_top_overfilled() { @is_top_overfilled() }
-
   if amount > Int.max_value() - @total() { fail TotalTooLarge {} }
-  if @backlog.take() is some(backlog) { backlog.pour_into(edit @stack, @given) }
-  proof stack_shows_overflow(self)
+  @end_backlog()
+  spec poured = @stack
   @stack.add(key, amount)
-  @given = proof_only(@given + [Event { key, amount }])
-  proof stack_shows_overflow(self)
+  proof {
+    (waited, event) = ((old self).waiting(), Event { key, amount })
+    stack.additions_join(old @stack, poured, @stack, waited, [event])
+    event_is_added(old self, self, event, waited + [event])
+  }
+}
+
+// Counts all that's waiting, and goes on without a backlog.
+inline fn Braid.end_backlog(edit self) {
+  claim @seed == old @seed
+    and @backlog is none
+    and @stack.has_added(old @stack, (old self).waiting())
+
+  proof stack.adds_nothing(@stack, [])
+  if @backlog.take() is some(backlog) { backlog.pour_into(edit @stack) }
+}
+
+// Returns a copy of the counters, with all that's waiting added.
+fn Braid.caught_up(self) -> Stack {
+  claim result.has_added(@stack, @waiting()) and if @backlog is none { identical(result, @stack) }
+  claim every history: History {
+    if @holds(history.events) { result.holds(history.events) }
+  } by {
+    if @holds(history.events) {
+      backlogs.pouring_catches_up(@stack, @waiting(), history.events, result)
+    }
+  }
+
+  var counters = copy @stack
+  proof stack.adds_nothing(counters, [])
+  if @backlog is some(backlog) { backlog.pour_into(edit counters) }
+  counters
 }
 
 // The sum of all the amounts that were counted. It's exact even after an overflow.
 pub fn Braid.total(self) -> Count {
-  claim result == total_of(@events())
+  claim every history: History {
+    if @holds(history.events) { result == total_of(history.events) }
+  }
 
   if @backlog is some(backlog) { backlog.total() } else { @stack.layer.total }
 }
 
 // Whether a counter in the top layer has ever passed its largest value.
 pub fn Braid.has_overflowed(self) -> Bool {
-  claim result == @is_top_overfilled()
-  claim every total: Count {
-    if @is_safe_for(total) and total_of(@events()) <= total { not result }
+  claim result == @stack.has_top_carried()
+  claim every history: History {
+    if @holds(history.events) { result == @is_overfilled_by(history.events) }
   } by {
-    overflow.held_total_never_overfills(@layouts(), total, @events())
+    if @holds(history.events) { stack_shows_overflow(self, history.events) }
   }
 
-  proof stack_shows_overflow(self)
+  claim every history: History, total: Count {
+    if @holds(history.events) and @is_safe_for(total) and total_of(history.events) <= total {
+      not result
+    }
+  } by {
+    if @holds(history.events) and @is_safe_for(total) and total_of(history.events) <= total {
+      stack_shows_overflow(self, history.events)
+      overflow.held_total_never_overfills(@layouts(), total, history.events)
+    }
+  }
+
   @stack.has_overflowed()
 }
 
@@ -171,18 +244,15 @@ pub fn Braid.size_in_bytes(self) -> Size { @stack.size_in_bytes() }
 // Returns the saved form, which depends only on the seed, the layers and each key's total. It holds
 // the seed, so keep it as secret as that.
 pub fn Braid.save(self) -> List<u8> {
-  backlog = @backlog else return saved_form.write(@seed, @stack)
-  var caught_up = copy @stack
-  backlog.pour_into(edit caught_up, @given)
-  saved_form.write(@seed, caught_up)
+  if @backlog is none { return saved_form.write(@seed, @stack) }
+  saved_form.write(@seed, @caught_up())
 }
 
 // Returns a braid that answers as the saved one did. Damaged bytes are refused. Bytes that were
 // forged with care may load, and then the counts may be false and decoding may not end.
 pub fn Braid.load(bytes: [u8]) -> Braid fails LoadError {
   (seed, loaded) = saved_form.read(bytes)
-  backlog = Backlog.sized_for(loaded)
-  Braid { seed, stack: loaded, backlog, given: proof_only([]) }
+  Braid.of(seed, loaded)
 }
 
 // None of these holds a seed, so they're safe to show.
@@ -201,14 +271,26 @@ MergeError is Shown {
 // Adds the other braid's events to this one's. If it fails, nothing changes. An overflow isn't a
 // failure: the result has one if either braid had, or if their sum causes one.
 pub fn Braid.merge(edit self, other: Braid) fails MergeError {
+  spec same_seeds = old @seed == other.seed
+  spec same_layers = (old self).layouts() == other.layouts()
+  claim (fails :different_seeds) == not same_seeds
+  claim (fails :different_layers) == (same_seeds and not same_layers)
+  claim (fails :total_too_large)
+    == (same_seeds and same_layers and (old self).total() + other.total() > Int.max_value())
+  claim if succeeds { @has_merged(old self, other) } else { identical(self, old self) }
+
   if @seed != other.seed { fail :different_seeds }
   if not @stack.is_laid_out_like(other.stack) { fail :different_layers }
   if other.total() > Int.max_value() - @total() { fail :total_too_large }
 
-  if @backlog.take() is some(backlog) { backlog.pour_into(edit @stack, @given) }
+  @end_backlog()
+  spec poured = @stack
   @stack.merge(other.stack)
-  if other.backlog is some(backlog) { backlog.pour_into(edit @stack, other.given) }
+  spec merged = @stack
+  proof stack.adds_nothing(@stack, [])
+  if other.backlog is some(backlog) { backlog.pour_into(edit @stack) }
   @backlog = Backlog.sized_for(@stack)
+  proof braids_are_merged(old self, other, poured, merged, self)
 }
 
 // A list with a key missing can make bounds creep by 1 in each round, so decoding stops somewhere.
@@ -234,11 +316,14 @@ pub type Decoding {
   solver: Solver,
   pub readonly has_overflowed: Bool,
   pub readonly keys: ProofOnly<List<u64>>,
-  pub readonly events: ProofOnly<List<Event>>,
 }
   claim @listed == @keys and @positions.are_for(@listed)
   claim @solver.puzzle.keys == @keys
-  claim @solver.puzzle.wiring.has_sums(@events, @solver.puzzle.sums)
+
+// Whether the decoding began from true bounds on what these events gave each bottom counter.
+pub spec fn Decoding.is_of(self, events: [Event]) -> Bool {
+  @puzzle().wiring.has_sums(events, @puzzle().sums)
+}
 
 // The listed keys and the bottom layer's sums, which are all that the rounds go by.
 internal spec fn Decoding.puzzle(self) -> Puzzle { @solver.puzzle }
@@ -263,13 +348,17 @@ pub spec fn Decoding.has_run(self, round_count: Int) -> Bool {
 // counters it often isn't, and then other keys' bounds may be wrong.
 pub fn Braid.decode(self, keys: [u64], max_rounds: Count = default_rounds) -> Decoding
     fails DecodeError {
-  claim (fails :overflowed) == @is_top_overfilled()
-  claim if is_complete(keys, @events()) and has_no_repeats(keys) and not @is_top_overfilled() {
-    succeeds
-  }
-
-  claim if succeeds {
-    result.keys == keys and result.events == @events() and not result.has_overflowed
+  claim (fails :overflowed) == @has_overflowed()
+  claim if succeeds { result.keys == keys and not result.has_overflowed }
+  claim every history: History {
+    if @holds(history.events) {
+      if succeeds {
+        result.is_of(history.events)
+      } else {
+        @is_overfilled_by(history.events)
+          or not (is_complete(keys, history.events) and has_no_repeats(keys))
+      }
+    }
   }
 
   claim if succeeds { has_no_repeats(keys) and result.has_run(max_rounds) }
@@ -285,12 +374,19 @@ pub fn Braid.decode_despite_overflow(
   max_rounds: Count = default_rounds,
 ) -> Decoding fails DecodeError {
   claim never (fails :overflowed)
-  claim if is_complete(keys, @events()) and has_no_repeats(keys) { succeeds }
   claim (fails :repeated_key(_)) == not has_no_repeats(keys)
   claim if succeeds {
-    result.keys == keys
-      and result.events == @events()
-      and result.has_overflowed == @is_top_overfilled()
+    result.keys == keys and result.has_overflowed == @has_overflowed()
+  }
+
+  claim every history: History {
+    if @holds(history.events) {
+      if succeeds {
+        result.is_of(history.events)
+      } else {
+        not (is_complete(keys, history.events) and has_no_repeats(keys))
+      }
+    }
   }
 
   claim if succeeds { result.has_run(max_rounds) }
@@ -312,31 +408,36 @@ pub fn Braid.decode_despite_overflow(
     solver,
     has_overflowed: @has_overflowed(),
     keys: proof_only(keys),
-    events: @given,
   }
 }
 
 // Returns bounds on all that was added to each counter of the bottom layer.
 fn Braid.sums(self) -> Pairs? {
-  claim result is some(sums) and sums.words.size == @stack.layer.wiring.size()
-  claim result is some(sums) and sums.holds_bounds()
-  claim result is some(sums) and @stack.layer.wiring.has_sums(@events(), sums.as_bounds())
-
-  backlog = @backlog else {
-    proof layers.same_counts_give_same_sums(@stack.layer.wiring, @stack.events(), @given)
-    return @stack.sums()
+  claim if result is some(sums) {
+    sums.words.size == @stack.layer.wiring.size() and sums.holds_bounds()
   }
 
-  var caught_up = copy @stack
-  backlog.pour_into(edit caught_up, @given)
-  proof layers.same_counts_give_same_sums(@stack.layer.wiring, caught_up.events(), @given)
-  caught_up.sums()
+  claim every history: History {
+    if @holds(history.events) {
+      result is some(sums) and @stack.layer.wiring.has_sums(history.events, sums.as_bounds())
+    }
+  } by {
+    if @backlog is none {
+      backlogs.stack_holds_all_if_none_wait(@stack, [], history.events)
+    }
+  }
+
+  if @backlog is none { @stack.sums() } else { @caught_up().sums() }
 }
 
 // Decodes further, until a round changes nothing or `max_rounds` more have run.
 pub fn Decoding.tighten(edit self, max_rounds: Count = default_rounds) fails DecodeError {
-  claim if is_complete(@keys, @events) { succeeds } else { succeeds or fails :missing_keys }
-  claim @keys == old @keys and @events == old @events and @has_overflowed == old @has_overflowed
+  claim succeeds or fails :missing_keys
+  claim every history: History {
+    if @is_of(history.events) and is_complete(@keys, history.events) { succeeds }
+  }
+
+  claim @keys == old @keys and @has_overflowed == old @has_overflowed
 
   // No key's bounds are wider than they were, even if the list is incomplete.
   claim are_within(@all_bounds(), (old self).all_bounds())
@@ -375,8 +476,10 @@ pub inline fn Decoding.bounds(self, key: u64) -> Bounds? {
     if listed == key { result == @all_bounds()[position] }
   }
 
-  claim if is_complete(@keys, @events) and result is some(bounds) {
-    bounds.has(true_count(@events, key))
+  claim every history: History {
+    if @is_of(history.events) and is_complete(@keys, history.events) and result is some(bounds) {
+      bounds.has(true_count(history.events, key))
+    }
   }
 
   @solver.bounds(try @positions.find(@listed, key))
@@ -385,7 +488,11 @@ pub inline fn Decoding.bounds(self, key: u64) -> Bounds? {
 // Returns the bounds of all the keys, in the list's order.
 pub fn Decoding.all_bounds(self) -> List<Bounds> {
   claim result == @solver.known() and result.size == @keys.size
-  claim if is_complete(@keys, @events) { are_true(result, @keys, @events) }
+  claim every history: History {
+    if @is_of(history.events) and is_complete(@keys, history.events) {
+      are_true(result, @keys, history.events)
+    }
+  }
 
   @solver.all_bounds()
 }

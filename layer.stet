@@ -12,7 +12,7 @@ import splitmix
 import ./bounds { Bounds, Count }
 import ./cells { Cells, Increases, Width, are_increased, most_increases }
 import ./events {
-  Event, are_true, has_no_repeats, have_same_counts, is_complete, total_of, true_count,
+  Event, History, are_true, has_no_repeats, have_same_counts, is_complete, total_of, true_count,
 }
 import ./pairs { Pairs }
 
@@ -89,31 +89,58 @@ pub type Layer {
   pub readonly cells: Cells,
   pub readonly total: Count = 0,
   pub readonly carried: Count = 0,
-  pub readonly events: ProofOnly<List<Event>> = proof_only([]),
-  // Each carry's key is the counter that it came from.
-  pub readonly carries: ProofOnly<List<Event>> = proof_only([]),
 } where cells.size == 3 * wiring.strand_size and cells.width >= 3
-  claim @total == total_of(@events) and @carried == total_of(@carries)
-  // A counter's reading and its carries account for all that was added to it.
-  claim every counter, reading in @cells.values() {
-    reading + carry_worth(@cells) * true_count(@carries, counter)
-      == @wiring.true_sum(@events, counter)
-  }
-  // A counter that has carried reads half or more.
-  claim every carry in @carries {
-    carry.amount > 0
-      and carry.key < @cells.size
-      and @cells.values()[carry.key] >= carry_worth(@cells)
-  }
+  // These hold even of a forged layer, and keep every sum within an Int.
+  claim every reading in @cells.values() { reading <= @total }
   claim @cells.values().sum() + carry_worth(@cells) * @carried == 3 * @total
 
-// Whether some counter has been given more than its bits can hold.
-pub spec fn Layer.is_overfilled(self) -> Bool {
-  any counter in 0..Int(@cells.size) { @wiring.true_sum(@events, counter) >= 1 << @cells.width }
+// Whether an empty layer that's given these events would be this one, and make these carries. Each
+// carry's key is the counter that it came from.
+pub spec fn Layer.holds(self, events: [Event], carries: [Event]) -> Bool {
+  opaque
+
+  @total == total_of(events)
+    and @carried == total_of(carries)
+    and could_have_carried(@cells, carries)
+    and every counter, reading in @cells.values() {
+      reading + carry_worth(@cells) * true_count(carries, counter)
+        == @wiring.true_sum(events, counter)
+    }
+}
+
+// A counter that has carried reads half or more.
+spec fn could_have_carried(cells: Cells, carries: [Event]) -> Bool {
+  every carry in carries {
+    carry.amount > 0 and carry.key < cells.size and cells.values()[carry.key] >= carry_worth(cells)
+  }
+}
+
+// Whether this is the earlier layer after these events, which made these carries.
+pub spec fn Layer.has_added(self, before: Layer, events: [Event], carries: [Event]) -> Bool {
+  opaque
+
+  claim if result {
+    @wiring == before.wiring
+      and @cells.width == before.cells.width
+      and @total == before.total + total_of(events)
+      and @carried == before.carried + total_of(carries)
+  }
+
+  half = carry_worth(@cells)
+  @wiring == before.wiring
+    and @cells.width == before.cells.width
+    and @total == before.total + total_of(events)
+    and @carried == before.carried + total_of(carries)
+    and could_have_carried(@cells, carries)
+    and every counter, reading in @cells.values() {
+      reading + half * true_count(carries, counter)
+          == before.cells.values()[counter] + @wiring.true_sum(events, counter)
+        and (before.cells.values()[counter] < half or reading >= half)
+    }
 }
 
 pub fn Layer.new(shape: LayerShape, seed: u64) -> Layer {
-  claim result.events == [] and result.carries == [] and not result.is_overfilled()
+  claim result.holds([], []) and result.total == 0 and result.carried == 0
   claim result.wiring.size() == shape.counters.round_up(3) and result.cells.width == shape.bits
 
   strand_size = shape.counters.ceil_div(3)
@@ -123,10 +150,15 @@ pub fn Layer.new(shape: LayerShape, seed: u64) -> Layer {
 // Returns the layer that has these readings after that total, or none if it's plain that none
 // could. What the readings lack of three times the total is what was carried.
 pub fn Layer.restore(take cells: Cells, seed: u64, total: Count) -> Layer? {
+  claim if result is some(layer) { layer.total == total }
+
   if cells.size == 0 or cells.size % 3 != 0 or cells.width < 3 { return none }
 
   var lacking = 3 * i128(total)
   for counter in 0..cells.size {
+    invariant lacking == 3 * total - cells.values()[..counter].sum()
+    invariant every done in 0..Int(counter) { cells.values()[done] <= total }
+
     reading = cells.get(counter)
     if reading > total { return none }
     lacking -= reading
@@ -146,13 +178,10 @@ pub inline fn Layer.add_without_carrying(edit self, key: u64, amount: Count) -> 
   }
 
   claim if result {
-    @events == old @events + [Event { key, amount }]
+    @has_added(old self, [Event { key, amount }], [])
   } else {
     identical(self, old self)
   }
-
-  claim @carries == old @carries
-  claim if (old self).is_overfilled() { @is_overfilled() }
 
   [a, b, c] = @wiring.counters_of(key)
   (x, y, z) = (@cells.get(a), @cells.get(b), @cells.get(c))
@@ -162,16 +191,13 @@ pub inline fn Layer.add_without_carrying(edit self, key: u64, amount: Count) -> 
   @cells.increase(b, amount)
   @cells.increase(c, amount)
   @total += amount
-  @events = proof_only(@events + [Event { key, amount }])
   true
 }
 
 // Adds the amount to each of the key's counters, and returns their carries, any of which may be 0.
 pub fn Layer.add(edit self, key: u64, amount: Count) -> [Event; 3] {
   require amount <= Int.max_value() - @total
-  claim @events == old @events + [Event { key, amount }]
-  claim @carries == old @carries + result.filter(carry => carry.amount > 0)
-  claim if (old self).is_overfilled() { @is_overfilled() }
+  claim @has_added(old self, [Event { key, amount }], result.filter(carry => carry.amount > 0))
 
   [a, b, c] = @wiring.counters_of(key)
   carries = [
@@ -191,16 +217,15 @@ pub fn Layer.add(edit self, key: u64, amount: Count) -> [Event; 3] {
   @carried += carries[0].amount + carries[1].amount + carries[2].amount
   spec passed = carries.filter(carry => carry.amount > 0)
   prove every counter in 0..Int(@cells.size) {
-    @cells.values()[counter] + carry_worth(@cells) * true_count(@carries + passed, counter)
-      == @wiring.true_sum(@events + [Event { key, amount }], counter)
+    @cells.values()[counter] + carry_worth(@cells) * true_count(passed, counter)
+      == (old @cells).values()[counter] + @wiring.true_sum([Event { key, amount }], counter)
   } by {
-    counts_with_carries(@carries, carries, counter)
-    prove @wiring.true_sum(@events + [Event { key, amount }], counter)
-      == @wiring.true_sum(@events, counter) + if is_among(counter, [a, b, c]) { amount } else { 0 }
+    counts_of_carries(carries, counter)
+    prove @wiring.true_sum([Event { key, amount }], counter)
+      == if is_among(counter, [a, b, c]) { amount } else { 0 }
   }
 
-  @events = proof_only(@events + [Event { key, amount }])
-  @carries = proof_only(@carries + passed)
+  prove total_of(passed) == total_of(carries)
   carries
 }
 
@@ -218,7 +243,7 @@ pub spec fn EventBatch.events(self) -> [Event] {
 // Does what `add` would for each event, and returns the carries, none of which is 0.
 pub simd fn Layer.add_batch(edit self, batch: EventBatch) -> List<Event> {
   proved require @total + total_of(batch.events()) <= Int.max_value()
-  claim @events == old @events + batch.events() and @carries == old @carries + result
+  claim @has_added(old self, batch.events(), result)
 
   prove batch.amounts.sum() == total_of(batch.events())
   total = @total + batch.amounts.sum()
@@ -230,8 +255,6 @@ pub simd fn Layer.add_batch(edit self, batch: EventBatch) -> List<Event> {
   proof batch_is_accounted_for(old self, @cells, batch, carries)
 
   @total = total
-  @events = proof_only(@events + batch.events())
-  @carries = proof_only(@carries + carries)
   carries
 }
 
@@ -318,45 +341,95 @@ inline fn Wiring.plan(self, edit increases: Increases, batch: EventBatch, width:
   }
 }
 
+// Each counter's carries, as an event for the layer above.
+pub spec fn carries_in(carries: Cells) -> [Event] {
+  range_list(0, carries.size)
+    .map(counter => Event { key: u64(counter), amount: carries.values()[counter] })
+}
+
+// Whether this is the earlier layer after a merge with the other, which made these carries.
+pub spec fn Layer.has_merged(self, before: Layer, other: Layer, carries: [Event]) -> Bool {
+  opaque
+
+  claim if result {
+    @wiring == before.wiring
+      and @wiring == other.wiring
+      and @cells.width == before.cells.width
+      and @cells.width == other.cells.width
+      and @total == before.total + other.total
+      and @carried == before.carried + other.carried + total_of(carries)
+  }
+
+  @wiring == before.wiring
+    and @wiring == other.wiring
+    and @cells.width == before.cells.width
+    and @cells.width == other.cells.width
+    and @total == before.total + other.total
+    and @carried == before.carried + other.carried + total_of(carries)
+    and could_have_carried(@cells, carries)
+    and every counter, reading in @cells.values() {
+      is_sum(
+        reading,
+        true_count(carries, counter),
+        before.cells.values()[counter],
+        other.cells.values()[counter],
+        carry_worth(@cells),
+      )
+    }
+}
+
 // Adds the other layer's readings and total to these, and returns how often that made each counter
 // carry. Two readings carry at most twice, so a list of events would take far more memory.
 pub fn Layer.merge(edit self, other: Layer) -> Cells {
   require other.wiring == @wiring, other.cells.width == @cells.width
   require other.total <= Int.max_value() - @total
+  claim result.size == @cells.size
+  claim @has_merged(old self, other, carries_in(result).filter(carry => carry.amount > 0))
 
-  var carries = Cells.new(@cells.size, 2), carried = @carried + other.carried
+  var carries = Cells.new(@cells.size, 2), carried = 0
   for counter in 0..@cells.size {
+    invariant carried == carries.values().sum() and carried <= 2 * counter
+    invariant are_summed(old @cells, other.cells, @cells, carries, counter)
+
+    spec earlier = @cells
+    spec earlier_carries = carries
     carry = bump(edit @cells, counter, other.cells.get(counter))
+    prove carry.amount <= 2
     carries.set(counter, carry.amount)
     carried += carry.amount
+    proof next_is_summed(
+      old @cells,
+      other.cells,
+      earlier,
+      earlier_carries,
+      @cells,
+      carries,
+      counter,
+      carry.amount,
+    )
   }
 
+  proof merge_is_accounted_for(old self, other, @cells, carries)
   @total += other.total
-  @carried = carried
+  @carried += other.carried + carried
   carries
-}
-
-pub fn Layer.has_carried(self) -> Bool {
-  claim result == @is_overfilled()
-
-  prove if @carries.first() is some(first) {
-    true_count(@carries, first.key) >= 1
-      and @wiring.true_sum(@events, first.key) >= 1 << @cells.width
-  }
-
-  @carried > 0
 }
 
 // Lists the counters that read half or more. They're the keys of the layer above.
 pub fn Layer.counters_that_may_have_carried(self) -> List<u64> {
-  claim is_complete(result, @carries)
+  claim every counter, reading in @cells.values() {
+    reading < carry_worth(@cells) or result.has(u64(counter))
+  }
+
   claim has_no_repeats(result)
   claim every suspect in result { suspect < @cells.size }
 
   var suspects = List<u64>()
   for counter in 0..@cells.size {
     invariant has_no_repeats(suspects) and every suspect in suspects { suspect < counter }
-    invariant every carry in @carries { carry.key >= counter or suspects.has(carry.key) }
+    invariant every done in 0..Int(counter) {
+      @cells.values()[done] < carry_worth(@cells) or suspects.has(u64(done))
+    }
 
     if @cells.get(counter) >= carry_worth(@cells) { suspects.push(counter) }
   }
@@ -368,9 +441,13 @@ pub fn Layer.counters_that_may_have_carried(self) -> List<u64> {
 // Returns none if a counter would have got more than the whole layer did.
 pub fn Layer.sums(self, suspects: [u64], carries: [Bounds]) -> Pairs? {
   proved require every suspect in suspects { suspect < @cells.size }
-  proved require is_complete(suspects, @carries) and are_true(carries, suspects, @carries)
-  claim result is some(sums) and sums.words.size == @wiring.size() and sums.holds_bounds()
-  claim result is some(sums) and @wiring.has_sums(@events, sums.as_bounds())
+  proved require carries.size == suspects.size
+  claim if result is some(sums) { sums.words.size == @wiring.size() and sums.holds_bounds() }
+  claim every history: History {
+    if @is_explained_by(history.events, suspects, carries) {
+      result is some(sums) and @wiring.has_sums(history.events, sums.as_bounds())
+    }
+  }
 
   var sums = Pairs.new(@cells.size)
   for counter in 0..@cells.size {
@@ -380,14 +457,37 @@ pub fn Layer.sums(self, suspects: [u64], carries: [Bounds]) -> Pairs? {
   }
 
   for position, counter in suspects {
-    invariant every other, sum in sums.as_bounds() {
-      sum.has(@wiring.true_sum(@events, other)) or suspects[position..].has(u64(other))
+    invariant every history: History {
+      if @is_explained_by(history.events, suspects, carries) {
+        every other, sum in sums.as_bounds() {
+          sum.has(@wiring.true_sum(history.events, other)) or suspects[position..].has(u64(other))
+        }
+      }
     }
 
     sums.set_bounds(Int(counter), try @sum(u32(counter), carries[position]))
   }
 
   sums
+}
+
+// Whether the events gave each counter its reading, and each suspect some carries within its
+// bounds.
+pub spec fn Layer.is_explained_by(
+  self,
+  events: [Event],
+  suspects: [u64],
+  carries: [Bounds],
+) -> Bool {
+  @total == total_of(events)
+    and carries.size == suspects.size
+    and (every counter, reading in @cells.values() {
+      suspects.has(u64(counter)) or reading == @wiring.true_sum(events, counter)
+    })
+    and every position, suspect in suspects {
+      suspect < @cells.size
+        and @could_sum_to(@wiring.true_sum(events, suspect), suspect, carries[position])
+    }
 }
 
 // The sum of a counter that has never carried.
@@ -398,8 +498,9 @@ inline fn Layer.reading(self, counter: u32) -> Bounds {
 
 inline fn Layer.sum(self, counter: u32, carries: Bounds) -> Bounds? {
   require counter < @cells.size
-  proved require carries.has(true_count(@carries, counter))
-  claim result is some(sum) and sum.has(@wiring.true_sum(@events, counter))
+  claim every sum: Int {
+    if @could_sum_to(sum, counter, carries) { result is some(bounds) and bounds.has(sum) }
+  }
 
   reading = @cells.get(counter)
   half = carry_worth(@cells)
@@ -408,6 +509,18 @@ inline fn Layer.sum(self, counter: u32, carries: Bounds) -> Bounds? {
   most = min(carries.upper, (@total - reading) / half)
   if carries.lower > most { return none }
   Bounds { lower: reading + half * carries.lower, upper: reading + half * most }
+}
+
+spec fn Layer.could_sum_to(self, sum: Int, counter: Int, carries: Bounds) -> Bool {
+  opaque
+
+  require 0 <= counter < @cells.size
+
+  carried = sum - @cells.values()[counter]
+  0 <= carried
+    and sum <= @total
+    and carried % carry_worth(@cells) == 0
+    and carries.has(carried / carry_worth(@cells))
 }
 
 // What one carry is worth, which is half of a counter's range.

@@ -40,6 +40,13 @@ spec fn Layout.carries_from(self, events: [Event]) -> [Event] {
   })
 }
 
+// The same, without the counters that wouldn't carry.
+pub spec fn Layout.carried_by(self, events: [Event]) -> [Event] {
+  opaque
+
+  @carries_from(events).filter(carry => carry.amount > 0)
+}
+
 // A counter first carries when it's given its whole range, and again for each further half.
 spec fn Layout.carries_of(self, sum: Int) -> Int {
   claim result >= 0
@@ -116,11 +123,39 @@ pub proof fn same_counts_overfill_alike(layouts: [Layout], a: [Event], b: [Event
   if layouts.first() is some(bottom) { layer.same_counts_give_same_sums(bottom.wiring, a, b) }
 }
 
-// A real layer's carries do to the layers above what this module says that they would.
-pub proof fn carries_overfill_alike(bottom: Layer, above: [Layout]) {
-  require above.size > 0
-  claim overfills([layout_of(bottom)] + above, bottom.events) == overfills(above, bottom.carries)
+pub proof fn same_counts_carry_alike(layout: Layout, a: [Event], b: [Event]) {
+  require have_same_counts(a, b)
+  claim layout.carried_by(a) == layout.carried_by(b)
 
-  carries_are_as_expected(bottom)
-  same_counts_overfill_alike(above, layout_of(bottom).carries_from(bottom.events), bottom.carries)
+  layer.same_counts_give_same_sums(layout.wiring, a, b)
+  prove layout.carries_from(a) == layout.carries_from(b)
+}
+
+// A real layer carries what this module says that it would.
+pub proof fn carries_as_laid_out(bottom: Layer, events: [Event], carries: [Event]) {
+  require bottom.holds(events, carries)
+
+  spec expected = layout_of(bottom).carried_by(events)
+  claim have_same_counts(carries, expected) and bottom.holds(events, expected)
+
+  carries_are_as_expected(bottom, events, carries)
+  prove every key: u64 {
+    true_count(expected, key) == true_count(layout_of(bottom).carries_from(events), key)
+  }
+
+  layer.holds_same_carries(bottom, events, carries, expected)
+}
+
+// A real layer's carries do to the layers above what this module says that they would.
+pub proof fn carries_overfill_alike(
+  bottom: Layer,
+  events: [Event],
+  carries: [Event],
+  above: [Layout],
+) {
+  require bottom.holds(events, carries), above.size > 0
+  claim overfills([layout_of(bottom)] + above, events) == overfills(above, carries)
+
+  carries_are_as_expected(bottom, events, carries)
+  same_counts_overfill_alike(above, layout_of(bottom).carries_from(events), carries)
 }

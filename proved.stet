@@ -33,7 +33,7 @@ pub fn count_and_decode(
 
   var counted = Braid.new(shapes, seed)
   for at, event in events {
-    invariant counted.events() == events[..at]
+    invariant counted.holds(events[..at])
 
     counted.add(event.key, event.amount)
   }
@@ -54,11 +54,12 @@ pub fn is_decoded(shapes: [LayerShape], seed: u64, events: [Event], keys: [u64],
 
   var counted = Braid.new(shapes, seed)
   for at, event in events {
-    invariant counted.events() == events[..at] and overflow.have_shapes(counted.layouts(), shapes)
+    invariant counted.holds(events[..at]) and overflow.have_shapes(counted.layouts(), shapes)
 
     counted.add(event.key, event.amount)
   }
 
+  prove counted.holds(events) and count <= counted.total()
   prove overflow.widths_of(counted.layouts()) == shapes.map(shape => shape.bits)
   proof if count >= 1 << shapes.sum(shape => shape.bits) {
     overflow.huge_count_overfills(counted.layouts(), events, key)
@@ -75,7 +76,7 @@ pub fn overflows_when_sized(keys: KeyCount, total: Count, seed: u64, events: [Ev
 
   var counted = Braid.sized_for(keys, total, seed)
   for at, event in events {
-    invariant counted.events() == events[..at] and counted.is_safe_for(total)
+    invariant counted.holds(events[..at]) and counted.is_safe_for(total)
 
     counted.add(event.key, event.amount)
   }

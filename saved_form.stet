@@ -18,6 +18,8 @@ const shape_size = 5
 const check_size = 8
 
 pub fn write(seed: u64, stack: Stack) -> List<u8> {
+  proved require stack.layouts().size <= max_layers
+
   var out = List<u8>()
 
   // A layer's spare bytes in memory are more than its shape takes here.
@@ -56,6 +58,8 @@ LoadError is Shown {
 
 // Returns the seed and the layers.
 pub fn read(bytes: [u8]) -> (u64, Stack) fails LoadError {
+  claim if succeeds { result.1.layouts().size <= max_layers }
+
   if not bytes.starts_with(mark) { fail :not_a_braid }
 
   // This comes before the check, which another version may make differently.

@@ -2,10 +2,14 @@
 
 must only panic explicitly
 
+part proofs/stack
+
 import splitmix
 import ./bounds { Bounds, Count }
 import ./cells { Cells }
-import ./events { Event, are_true, has_no_repeats, is_complete, total_of }
+import ./events {
+  Event, History, are_true, has_no_repeats, have_same_counts, is_complete, total_of,
+}
 import ./layer as layers { EventBatch, Layer, LayerShape }
 import ./overflow { Layout, can_hold, have_shapes, layout_of, overfills, widths_of }
 import ./pairs { Pairs }
@@ -18,9 +22,52 @@ pub const max_layers = 8
 // The layers above the first are a stack too. Its keys are the first layer's counters, and its
 // events are their carries.
 pub type Stack { pub readonly layer: Layer, pub readonly above: Box<Stack>? }
-  claim if @above is some(above) { above.layer.events == @layer.carries }
+  claim if @above is some(above) { above.layer.total == @layer.carried }
 
-pub spec fn Stack.events(self) -> [Event] { @layer.events }
+// Whether the counters are those that these events leave in empty layers. A stack holds many lists
+// of events, since it can't tell them apart, and a forged one may hold none.
+pub spec fn Stack.holds(self, events: [Event]) -> Bool {
+  opaque
+
+  carries = layout_of(@layer).carried_by(events)
+  @layer.holds(events, carries) and if @above is some(above) { above.holds(carries) }
+}
+
+// Whether this is the earlier stack after these events.
+pub spec fn Stack.has_added(self, before: Stack, events: [Event]) -> Bool {
+  @has_grown(before, total_of(events)) and @holds_more(before, events)
+}
+
+// Whether this has the earlier stack's layers and any overflow, and that much more in its total.
+pub spec fn Stack.has_grown(self, before: Stack, amount: Int) -> Bool {
+  @layouts() == before.layouts()
+    and @layer.total == before.layer.total + amount
+    and if before.has_top_carried() { @has_top_carried() }
+}
+
+// Whether this holds whatever the earlier stack did, and then these events.
+pub spec fn Stack.holds_more(self, before: Stack, events: [Event]) -> Bool {
+  opaque
+
+  every history: History {
+    if before.holds(history.events) { @holds(history.events + events) }
+  }
+}
+
+// Whether this is the earlier stack after a merge with the other.
+pub spec fn Stack.has_merged(self, before: Stack, other: Stack) -> Bool {
+  @has_grown(before, other.layer.total)
+    and @has_grown(other, before.layer.total)
+    and @holds_both(before, other)
+}
+
+pub spec fn Stack.holds_both(self, first: Stack, second: Stack) -> Bool {
+  opaque
+
+  every a: History, b: History {
+    if first.holds(a.events) and second.holds(b.events) { @holds(a.events + b.events) }
+  }
+}
 
 // The layers' layouts, the bottom one first.
 pub spec fn Stack.layouts(self) -> [Layout] {
@@ -29,35 +76,41 @@ pub spec fn Stack.layouts(self) -> [Layout] {
   if @above is some(above) { [layout_of(@layer)] + above.layouts() } else { [layout_of(@layer)] }
 }
 
-// Whether some counter in the top layer has been given more than its bits can hold.
-pub spec fn Stack.is_top_overfilled(self) -> Bool {
-  claim result == overfills(@layouts(), @events())
-
-  above = @above else return @layer.is_overfilled()
-  proof overflow.carries_overfill_alike(@layer, above.layouts())
-  above.is_top_overfilled()
+pub spec fn Stack.has_top_carried(self) -> Bool {
+  if @above is some(above) { above.has_top_carried() } else { @layer.carried > 0 }
 }
 
 pub fn Stack.new(shapes: [LayerShape], seed: u64) -> Stack {
   require 1 <= shapes.size <= max_layers
   decreases shapes.size
-  claim result.events() == [] and not result.is_top_overfilled()
+  claim result.holds([]) and result.layer.total == 0 and not result.has_top_carried()
   claim have_shapes(result.layouts(), shapes)
 
   layer_seed = next_seed(seed)
   layer = Layer.new(shapes[0], layer_seed)
-  if shapes.size == 1 { return Stack { layer, above: none } }
-  Stack { layer, above: Box.of(Stack.new(shapes[1..], layer_seed)) }
+  empty = if shapes.size == 1 {
+    Stack { layer, above: none }
+  } else {
+    Stack { layer, above: Box.of(Stack.new(shapes[1..], layer_seed)) }
+  }
+
+  proof holds_with_carries(empty, [], [])
+  empty
 }
 
 // Returns the stack that has these readings after that total, or none if they don't add up to it.
 pub fn Stack.restore(take rows: List<Cells>, seed: u64, total: Count) -> Stack? {
-  require rows.size > 0
+  require 1 <= rows.size <= max_layers
   decreases rows.size
+  claim if result is some(stack) {
+    stack.layer.total == total and stack.layouts().size == old rows.size
+  }
 
   layer_seed = next_seed(seed)
   layer = try Layer.restore(rows.remove(0), layer_seed, total)
   if rows.is_empty() { return Stack { layer, above: none } }
+
+  // allow(deep-input): each call takes a row, and there are at most `max_layers`.
   above = try Stack.restore(rows, layer_seed, layer.carried)
   Stack { layer, above: Box.of(above) }
 }
@@ -67,18 +120,19 @@ fn next_seed(seed: u64) -> u64 { splitmix.mix(seed +% splitmix.increment) }
 
 pub inline fn Stack.add(edit self, key: u64, amount: Count) {
   require amount <= Int.max_value() - @layer.total
-  claim @events() == (old self).events() + [Event { key, amount }]
-  claim @layouts() == (old self).layouts()
-  claim if (old self).is_top_overfilled() { @is_top_overfilled() }
+  claim @has_added(old self, [Event { key, amount }])
 
-  if not @layer.add_without_carrying(key, amount) { @count(key, amount) }
+  if @layer.add_without_carrying(key, amount) {
+    proof if @above is some(above) { adds_nothing(above, []) }
+    proof each_layer_has_added(old self, self, [Event { key, amount }], [])
+  } else {
+    @count(key, amount)
+  }
 }
 
 fn Stack.count(edit self, key: u64, amount: Count) {
   require amount <= Int.max_value() - @layer.total
-  claim @events() == (old self).events() + [Event { key, amount }]
-  claim @layouts() == (old self).layouts()
-  claim if (old self).is_top_overfilled() { @is_top_overfilled() }
+  claim @has_added(old self, [Event { key, amount }])
 
   carries = @layer.add(key, amount)
 
@@ -86,44 +140,61 @@ fn Stack.count(edit self, key: u64, amount: Count) {
   proof layers.carries_no_more_than_it_gets(@layer)
   if edit @above is some(above) {
     spec before = above
+    proof adds_nothing(above, [])
     for at, carry in carries {
-      invariant above.events() == old @layer.carries + carries[..at].filter(done => done.amount > 0)
-      invariant above.layouts() == before.layouts()
-      invariant if before.is_top_overfilled() { above.is_top_overfilled() }
+      invariant above.has_added(before, carries[..at].filter(done => done.amount > 0))
 
       // These steps only make the proof quicker.
       prove total_of(carries.filter(done => done.amount > 0)) == total_of(carries)
       prove total_of(carries[..at].filter(done => done.amount > 0)) == total_of(carries[..at])
       prove total_of(carries[..at]) + carry.amount <= total_of(carries)
       prove if carry.amount > 0 { above.layer.total + carry.amount <= @layer.carried }
+      spec earlier = above
 
       // allow(may-not-terminate): each call goes up a layer, and there are at most `max_layers`.
       if carry.amount > 0 { above.count(carry.key, carry.amount) }
+      proof next_is_added_unless_zero(before, earlier, above, carries, at)
     }
   }
+
+  proof each_layer_has_added(
+    old self,
+    self,
+    [Event { key, amount }],
+    carries.filter(carry => carry.amount > 0),
+  )
 }
 
 pub fn Stack.add_batch(edit self, batch: EventBatch) {
   proved require @layer.total + total_of(batch.events()) <= Int.max_value()
-  claim @events() == (old self).events() + batch.events()
-  claim @layouts() == (old self).layouts()
+  claim @has_added(old self, batch.events())
 
   carries = @layer.add_batch(batch)
   proof layers.carries_no_more_than_it_gets(@layer)
   if edit @above is some(above) {
     spec before = above
+    proof adds_nothing(above, [])
     for at, carry in carries {
-      invariant above.events() == old @layer.carries + carries[..at]
-      invariant above.layouts() == before.layouts()
+      invariant above.has_added(before, carries[..at])
 
+      spec earlier = above
       prove above.layer.total + carry.amount <= @layer.carried
       above.add(carry.key, carry.amount)
+      proof additions_join(before, earlier, above, carries[..at], [carry])
     }
   }
+
+  proof each_layer_has_added(old self, self, batch.events(), carries)
 }
 
 // Whether the two have the same layers, with the same wiring.
 pub fn Stack.is_laid_out_like(self, other: Stack) -> Bool {
+  claim result == (@layouts() == other.layouts())
+
+  prove if @above is some(mine) and other.above is some(others) {
+    @layouts()[1..] == mine.layouts() and other.layouts()[1..] == others.layouts()
+  }
+
   if @layer.wiring != other.layer.wiring or @layer.cells.width != other.layer.cells.width {
     return false
   }
@@ -136,15 +207,39 @@ pub fn Stack.is_laid_out_like(self, other: Stack) -> Bool {
 // both had carried to it, and then what the two readings carry together.
 pub fn Stack.merge(edit self, other: Stack) {
   require other.layer.total <= Int.max_value() - @layer.total
+  proved require other.layouts() == @layouts()
+  claim @has_merged(old self, other)
+
+  prove if @above is some(mine) and other.above is some(others) {
+    @layouts()[1..] == mine.layouts() and other.layouts()[1..] == others.layouts()
+  }
 
   carries = @layer.merge(other.layer)
+  proof layers.carries_no_more_than_it_gets(@layer)
+  spec each_carry = layers.carries_in(carries)
+  spec passed = each_carry.filter(carry => carry.amount > 0)
+  prove total_of(passed) == total_of(each_carry)
+  spec var merged_above = other
   if edit @above is some(above) {
     above.merge(other.above else never)
+    spec merged_above = above
+    proof adds_nothing(above, [])
     for counter in 0..carries.size {
+      invariant above.has_added(merged_above, each_carry[..counter].filter(done => done.amount > 0))
+
       carry = carries.get(counter)
+      prove total_of(each_carry[..counter].filter(done => done.amount > 0))
+        == total_of(each_carry[..counter])
+      prove total_of(each_carry[..counter]) + carry <= total_of(each_carry)
+      spec earlier = above
       if carry > 0 { above.add(counter, carry) }
+      proof next_is_added_unless_zero(merged_above, earlier, above, each_carry, counter)
     }
+
+    prove each_carry[..carries.size] == each_carry
   }
+
+  proof each_layer_has_merged(old self, other, self, merged_above, passed)
 }
 
 // The largest total that the layers are sure to hold, however it's spread.
@@ -158,12 +253,15 @@ pub fn Stack.safe_total(self) -> Count {
 }
 
 pub fn Stack.has_overflowed(self) -> Bool {
-  claim result == @is_top_overfilled()
+  claim result == @has_top_carried()
 
-  if @above is some(above) { above.has_overflowed() } else { @layer.has_carried() }
+  if @above is some(above) { above.has_overflowed() } else { @layer.carried > 0 }
 }
 
 pub fn Stack.layer_count(self) -> Size {
+  proved require @layouts().size <= max_layers
+  claim result == @layouts().size
+
   if @above is some(above) { above.layer_count() + 1 } else { 1 }
 }
 
@@ -175,14 +273,44 @@ pub fn Stack.size_in_bytes(self) -> Size {
 // Returns bounds on all that was added to each counter of the bottom layer, or none if the layers
 // contradict each other, as only forged ones can.
 pub fn Stack.sums(self) -> Pairs? {
-  claim result is some(sums) and sums.words.size == @layer.wiring.size() and sums.holds_bounds()
-  claim result is some(sums) and @layer.wiring.has_sums(@events(), sums.as_bounds())
+  claim if result is some(sums) {
+    sums.words.size == @layer.wiring.size() and sums.holds_bounds()
+  }
+
+  claim every history: History {
+    if @holds(history.events) {
+      result is some(sums) and @layer.wiring.has_sums(history.events, sums.as_bounds())
+    }
+  }
 
   suspects = @layer.counters_that_may_have_carried()
+  prove every history: History {
+    if @holds(history.events) { is_complete(suspects, @carried_by(history.events)) }
+  }
+
+  prove every history: History {
+    if @holds(history.events) and @above is some(above) {
+      carried = History { events: @carried_by(history.events) }
+      above.holds(carried.events) and is_complete(suspects, carried.events)
+    }
+  }
+
   carries = if @above is some(above) {
     try above.settled_bounds(suspects)
   } else {
     List.filled(suspects.size, Bounds { lower: 0, upper: @layer.carried })
+  }
+
+  prove every history: History {
+    if @holds(history.events) { @layer.is_explained_by(history.events, suspects, carries) }
+  } by {
+    layers.true_carries_explain(
+      @layer,
+      history.events,
+      @carried_by(history.events),
+      suspects,
+      carries,
+    )
   }
 
   @layer.sums(suspects, carries)
@@ -190,8 +318,13 @@ pub fn Stack.sums(self) -> Pairs? {
 
 // Decodes an upper layer, whose keys are always all known.
 fn Stack.settled_bounds(self, keys: [u64]) -> List<Bounds>? {
-  proved require is_complete(keys, @events()) and has_no_repeats(keys)
-  claim result is some(bounds) and are_true(bounds, keys, @events())
+  proved require has_no_repeats(keys)
+  claim if result is some(bounds) { bounds.size == keys.size }
+  claim every history: History {
+    if @holds(history.events) and is_complete(keys, history.events) {
+      result is some(bounds) and are_true(bounds, keys, history.events)
+    }
+  }
 
   var solver = Solver.new(@layer.wiring, try @sums(), keys) catch _ { return none }
   solver.tighten(keys, Int.max_value()) catch _ { return none }
@@ -200,8 +333,7 @@ fn Stack.settled_bounds(self, keys: [u64]) -> List<Bounds>? {
 
 // An upper layer's rounds are never cut short.
 pub proof fn is_decoded_in_full(upper: Stack, keys: [u64]) {
-  require is_complete(keys, upper.events()) and has_no_repeats(keys)
-
+  require has_no_repeats(keys)
   claim if upper.sums() is some(sums) and upper.settled_bounds(keys) is some(bounds) {
     puzzle = Puzzle { wiring: upper.layer.wiring, keys, sums: sums.as_bounds() }
     bounds == puzzle.after_rounds(puzzle.start(), Int.max_value())

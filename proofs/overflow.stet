@@ -51,24 +51,31 @@ proof fn carries_are_few(layout: Layout, events: [Event], total: Int) {
   )
 }
 
-proof fn counter_carried_as_expected(bottom: Layer, counter: Int) {
-  require 0 <= counter < bottom.cells.size
-  claim true_count(bottom.carries, counter)
-    == layout_of(bottom).carries_of(bottom.wiring.true_sum(bottom.events, counter))
+proof fn counter_carried_as_expected(
+  bottom: Layer,
+  events: [Event],
+  carries: [Event],
+  counter: Int,
+) {
+  require bottom.holds(events, carries), 0 <= counter < bottom.cells.size
+  claim true_count(carries, counter)
+    == layout_of(bottom).carries_of(bottom.wiring.true_sum(events, counter))
 
   half = 1 << (bottom.cells.width - 1)
   reading = bottom.cells.values()[counter]
-  carried = true_count(bottom.carries, counter)
+  carried = true_count(carries, counter)
   prove 0 <= reading < 2 * half and (carried == 0 or reading >= half)
 }
 
-proof fn carries_are_as_expected(bottom: Layer) {
-  spec expected = layout_of(bottom).carries_from(bottom.events)
-  claim have_same_counts(expected, bottom.carries)
+proof fn carries_are_as_expected(bottom: Layer, events: [Event], carries: [Event]) {
+  require bottom.holds(events, carries)
 
-  prove every key: u64 { true_count(expected, key) == true_count(bottom.carries, key) } by {
+  spec expected = layout_of(bottom).carries_from(events)
+  claim have_same_counts(expected, carries)
+
+  prove every key: u64 { true_count(expected, key) == true_count(carries, key) } by {
     if key < bottom.cells.size {
-      counter_carried_as_expected(bottom, key)
+      counter_carried_as_expected(bottom, events, carries, key)
       sum_differs_at(
         expected,
         key,
