@@ -11,7 +11,9 @@ part proofs/braid
 import siphash
 import ./backlog as backlogs { Backlog, are_all, hold_between_them }
 import ./bounds as counts { are_within }
-import ./events as histories { are_true, has_no_repeats, is_complete, total_of, true_count }
+import ./events as histories {
+  are_true, has_no_repeats, have_same_counts, is_complete, total_of, true_count,
+}
 import ./layer as layers
 import ./overflow { Layout, can_hold, have_shapes, overfills, widths_of }
 import ./pairs { Pairs }
@@ -495,4 +497,41 @@ pub fn Decoding.all_bounds(self) -> List<Bounds> {
   }
 
   @solver.all_bounds()
+}
+
+// Whether two braids have the same seed and layers, and hold events that give each key one total.
+pub spec fn are_alike(a: Braid, b: Braid, in_a: [Event], in_b: [Event]) -> Bool {
+  a.seed == b.seed
+    and a.layouts() == b.layouts()
+    and a.holds(in_a)
+    and b.holds(in_b)
+    and have_same_counts(in_a, in_b)
+}
+
+// A braid's answers depend only on its seed, its layers and each key's total.
+pub proof fn alike_braids_agree(a: Braid, b: Braid, in_a: [Event], in_b: [Event], name: [u8]) {
+  require are_alike(a, b, in_a, in_b)
+  claim a.total() == b.total() and a.has_overflowed() == b.has_overflowed()
+  claim a.key_of(name) == b.key_of(name)
+  claim if a.size_in_bytes() returns first and b.size_in_bytes() returns second { first == second }
+  claim if a.save() returns first and b.save() returns second { first == second }
+
+  alike_braids_catch_up_alike(a, b, in_a, in_b)
+}
+
+// So does a decoding, or the reason that it's refused, with any list and any number of rounds.
+pub proof fn alike_braids_decode_alike(
+  a: Braid,
+  b: Braid,
+  in_a: [Event],
+  in_b: [Event],
+  keys: [u64],
+  rounds: Count,
+) {
+  require are_alike(a, b, in_a, in_b)
+  claim if a.outcome(keys, rounds) returns first and b.outcome(keys, rounds) returns second {
+    identical(first, second)
+  }
+
+  alike_braids_catch_up_alike(a, b, in_a, in_b)
 }

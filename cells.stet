@@ -13,6 +13,8 @@ pub type Width = Int where 1 <= it <= 56
 pub type Cells { bytes: List<u8>, pub readonly size: u32, pub readonly width: Width }
   // The spare bytes let the last cell be loaded like any other.
   where bytes.size == Int(size) * width / 8 + 8
+  // So two rows with the same numbers have the same bytes.
+  claim is_clear_from(@bytes, @size * @width)
 
 // The numbers in the row.
 pub spec fn Cells.values(self) -> [Int] {
@@ -49,6 +51,7 @@ pub inline fn Cells.set(edit self, index: u32, value: Int) {
   start = Int(index) * @width
   word = with_field(@bytes.load_le64(start >> 3), start & 7, @width, u64(value))
   @bytes.store_le64(start >> 3, word)
+  proof spare_bits_stay_clear(old self, @bytes, index, word)
   proof one_cell_changed(old self, self, index, word)
 }
 
@@ -63,6 +66,7 @@ pub inline fn Cells.increase(edit self, index: u32, amount: Size) {
   proof field_is_in_word(@bytes, start, @width)
   word = with_field_increased(@bytes.load_le64(start >> 3), start & 7, @width, u64(amount))
   @bytes.store_le64(start >> 3, word)
+  proof spare_bits_stay_clear(old self, @bytes, index, word)
   proof one_cell_changed(old self, self, index, word)
 }
 
@@ -194,6 +198,7 @@ inline fn Cells.increase_if_fitting(
   proof flip_shows_overflow(word, start % 8, @width, u64(min(planned.amount, 1 << @width)))
   if ((word ^ sum) & increases.bits_above[at]) != 0 { return false }
   @bytes.store_le64(offset, sum)
+  proof spare_bits_stay_clear(old self, @bytes, u32(planned.key), sum)
   proof one_cell_changed(old self, self, u32(planned.key), sum)
   true
 }
@@ -209,10 +214,22 @@ pub fn Cells.packed(self) -> [u8] { @bytes[..packed_size(@size, @width)] }
 // Undoes `packed`. Returns none if a bit after the last cell is set.
 pub fn Cells.unpack(size: u32, width: Width, packed: [u8]) -> Cells? {
   require packed.size == packed_size(size, width)
+  claim every row: Cells {
+    if row.size == size and row.width == width and row.packed() == packed {
+      result is some(unpacked) and identical(unpacked, row)
+    }
+  }
 
   bits = Int(size) * width
   var bytes = List.filled(bits / 8 + 8, u8(0))
   bytes[..packed.size].copy_from(packed)
+  proof clear_bits_are_clear_bytes(bytes, bits)
+  prove every row: Cells {
+    if row.size == size and row.width == width and row.packed() == packed { row.bytes == bytes }
+  } by {
+    clear_bits_are_clear_bytes(row.bytes, bits)
+  }
+
   if (bytes[bits / 8] >> (bits % 8)) != 0 { return none }
   Cells { bytes, size, width }
 }

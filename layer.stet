@@ -10,7 +10,7 @@ part proofs/layer
 
 import splitmix
 import ./bounds { Bounds, Count }
-import ./cells { Cells, Increases, Width, are_increased, most_increases }
+import ./cells as rows { Cells, Increases, Width, are_increased, most_increases }
 import ./events {
   Event, History, are_true, has_no_repeats, have_same_counts, is_complete, total_of, true_count,
 }

@@ -20,6 +20,11 @@ pub spec fn have_shapes(layouts: [Layout], shapes: [LayerShape]) -> Bool {
   }
 }
 
+// The memory that these layers' counters take.
+pub spec fn bytes_for(layouts: [Layout]) -> Int {
+  layouts.sum(layout => layout.wiring.size() * layout.bits / 8 + 8)
+}
+
 // Whether the events would give some counter of the top layer more than its bits can hold.
 pub spec fn overfills(layouts: [Layout], events: [Event]) -> Bool {
   decreases layouts.size

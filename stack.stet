@@ -11,7 +11,7 @@ import ./events {
   Event, History, are_true, has_no_repeats, have_same_counts, is_complete, total_of,
 }
 import ./layer as layers { EventBatch, Layer, LayerShape }
-import ./overflow { Layout, can_hold, have_shapes, layout_of, overfills, widths_of }
+import ./overflow { Layout, bytes_for, can_hold, have_shapes, layout_of, overfills, widths_of }
 import ./pairs { Pairs }
 import ./rounds { Puzzle }
 import ./solver { Solver }
@@ -266,6 +266,9 @@ pub fn Stack.layer_count(self) -> Size {
 }
 
 pub fn Stack.size_in_bytes(self) -> Size {
+  claim result == bytes_for(@layouts())
+
+  prove if @above is some(above) { @layouts()[1..] == above.layouts() }
   upper_bytes = if @above is some(above) { above.size_in_bytes() } else { 0 }
   Size.of(@layer.cells.size_in_bytes() + upper_bytes) else panic("the layers are all in memory")
 }

@@ -64,3 +64,34 @@ proof fn braids_are_merged(
     backlogs.stack_holds_all_if_none_wait(after.stack, after.waiting(), a.events + b.events)
   }
 }
+
+proof fn alike_braids_catch_up_alike(a: Braid, b: Braid, in_a: [Event], in_b: [Event]) {
+  require are_alike(a, b, in_a, in_b)
+  claim a.stack.has_top_carried() == b.stack.has_top_carried()
+  claim every x: Stack, y: Stack {
+    if x.has_added(a.stack, a.waiting()) and y.has_added(b.stack, b.waiting()) { identical(x, y) }
+  } by {
+    if x.has_added(a.stack, a.waiting()) and y.has_added(b.stack, b.waiting()) {
+      backlogs.pouring_catches_up(a.stack, a.waiting(), in_a, x)
+      backlogs.pouring_catches_up(b.stack, b.waiting(), in_b, y)
+      stack.holds_same_counts(x, in_a, in_b)
+      stack.same_events_leave_same_stack(x, y, in_b)
+    }
+  }
+
+  // A braid with no backlog has caught up already.
+  claim a.stack.has_added(a.stack, []) and b.stack.has_added(b.stack, [])
+
+  stack.adds_nothing(a.stack, [])
+  stack.adds_nothing(b.stack, [])
+  stack_shows_overflow(a, in_a)
+  stack_shows_overflow(b, in_b)
+  overflow.same_counts_overfill_alike(a.layouts(), in_a, in_b)
+}
+
+// How a call of `decode_despite_overflow` ends, as a value that a claim can compare.
+type Outcome = decoded(Decoding) | refused(DecodeError)
+
+fn Braid.outcome(self, keys: [u64], rounds: Count) -> Outcome {
+  :decoded(@decode_despite_overflow(keys, rounds) catch reason { return :refused(reason) })
+}

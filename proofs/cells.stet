@@ -83,3 +83,79 @@ proof fn flip_shows_overflow(word: u64, shift: Shift, width: Width, amount: u64)
 
   claim if fits { differ_only_in_field(word, sum, shift, width) } by bits
 }
+
+spec fn is_clear_from(bytes: [u8], start: Int) -> Bool {
+  opaque
+
+  every bit in start..8 * bytes.size { bit_at(bytes, bit) == 0 }
+}
+
+proof fn spare_bits_stay_clear(before: Cells, after: [u8], index: u32, word: u64) {
+  spec start = index * before.width
+  spec end = before.size * before.width
+
+  require index < before.size, is_field_stored(before.bytes, after, start, before.width, word)
+
+  claim is_clear_from(after, end)
+
+  prove start + before.width <= end
+  prove every bit in end..8 * after.size { bit_at(after, bit) == 0 } by {
+    other_bit_is_same(before.bytes, after, start, before.width, word, bit)
+  }
+}
+
+proof fn clear_bits_are_clear_byte(bytes: [u8], at: Int, shift: Shift) {
+  require 0 <= at < bytes.size
+  claim (bytes[at] >> shift == 0) == every k in shift..8 { bit_at(bytes, 8 * at + k) == 0 }
+
+  byte = bytes[at]
+  prove every k in 0..8 { bit_at(bytes, 8 * at + k) == Int(byte >> k) % 2 }
+  prove (byte >> shift == 0) == every k in 0..8 { k < shift or (byte >> k) % 2 == 0 } by bits
+}
+
+proof fn clear_bits_are_clear_bytes(bytes: [u8], start: Int) {
+  require 0 <= start < 8 * bytes.size
+  claim is_clear_from(bytes, start)
+    == (bytes[start / 8] >> (start % 8) == 0
+      and every at in start / 8 + 1..bytes.size { bytes[at] == 0 })
+
+  clear_bits_are_clear_byte(bytes, start / 8, start % 8)
+  if is_clear_from(bytes, start) {
+    prove every at in start / 8 + 1..bytes.size { bytes[at] == 0 } by {
+      clear_bits_are_clear_byte(bytes, at, 0)
+    }
+  } else if bytes[start / 8] >> (start % 8) == 0
+      and every at in start / 8 + 1..bytes.size { bytes[at] == 0 } {
+    prove every bit in start..8 * bytes.size { bit_at(bytes, bit) == 0 } by {
+      prove bit == 8 * (bit / 8) + bit % 8
+      cases bit / 8 == start / 8
+    }
+  }
+}
+
+proof fn same_number_has_same_bits(a: [u8], b: [u8], start: Int, width: Int, bit: Int) {
+  require number_at(a, start, width) == number_at(b, start, width), start <= bit < start + width
+  decreases width
+  claim bit_at(a, bit) == bit_at(b, bit)
+
+  if bit > start { same_number_has_same_bits(a, b, start + 1, width - 1, bit) }
+}
+
+pub proof fn same_values_are_identical(a: Cells, b: Cells) {
+  require a.width == b.width, a.values() == b.values()
+  claim identical(a, b)
+
+  prove every bit in 0..8 * a.bytes.size { bit_at(a.bytes, bit) == bit_at(b.bytes, bit) } by {
+    if bit < a.size * a.width {
+      index = bit / a.width
+      prove index < a.size and a.values()[index] == b.values()[index]
+      same_number_has_same_bits(a.bytes, b.bytes, index * a.width, a.width, bit)
+    }
+  }
+
+  prove every at in 0..a.bytes.size { a.bytes[at] == b.bytes[at] } by {
+    low_bits.same_bits_give_same_number(a.bytes, 8 * at, b.bytes, 8 * at, 8)
+    low_bits.byte_is_number(a.bytes, at)
+    low_bits.byte_is_number(b.bytes, at)
+  }
+}

@@ -386,3 +386,13 @@ pub proof fn holds_what_was_merged(
       == after.wiring.true_sum(a + b, counter)
   }
 }
+
+pub proof fn same_events_leave_same_layer(a: Layer, b: Layer, events: [Event], carries: [Event]) {
+  require a.wiring == b.wiring, a.cells.width == b.cells.width
+  require a.holds(events, carries), b.holds(events, carries)
+  claim identical(a, b)
+
+  prove a.cells.values() == b.cells.values()
+
+  rows.same_values_are_identical(a.cells, b.cells)
+}

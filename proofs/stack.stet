@@ -161,3 +161,14 @@ proof fn each_layer_has_merged(
     holds_with_carries(after, a.events + b.events, from_a + from_b + carries)
   }
 }
+
+pub proof fn same_events_leave_same_stack(a: Stack, b: Stack, events: [Event]) {
+  require a.layouts() == b.layouts(), a.holds(events), b.holds(events)
+  claim identical(a, b)
+
+  layers.same_events_leave_same_layer(a.layer, b.layer, events, a.carried_by(events))
+  if a.above is some(above_a) and b.above is some(above_b) {
+    prove a.layouts()[1..] == above_a.layouts() and b.layouts()[1..] == above_b.layouts()
+    same_events_leave_same_stack(above_a, above_b, a.carried_by(events))
+  }
+}
