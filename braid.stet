@@ -15,14 +15,14 @@ import ./events as histories {
   are_true, has_no_repeats, have_same_counts, is_complete, total_of, true_count,
 }
 import ./layer as layers
-import ./overflow { Layout, can_hold, have_shapes, overfills, widths_of }
+import ./overflow { Layout, bytes_for, can_hold, have_shapes, overfills, widths_of }
 import ./pairs { Pairs }
 import ./positions { Positions }
 import ./rounds { Puzzle }
 import ./saved_form
 import ./sizing
 import ./solver { Solver }
-import ./stack { Stack }
+import ./stack { Stack, are_seeded_by }
 
 pub type Bits = layers.Bits
 pub type Bounds = counts.Bounds
@@ -37,7 +37,7 @@ pub type LoadError = saved_form.LoadError
 pub const max_layers = stack.max_layers
 
 pub type Braid { seed: u64, stack: Stack, backlog: Box<Backlog>? }
-  claim @stack.layouts().size <= max_layers
+  claim @stack.layouts().size <= max_layers and are_seeded_by(@stack.layouts(), @seed)
   // Nothing waits once an overflow is possible.
   claim if @backlog is some(backlog) {
     backlog.completes(@stack) and can_hold(widths_of(@stack.layouts()), backlog.safe_total)
@@ -70,6 +70,20 @@ pub spec fn Braid.has_merged(self, before: Braid, other: Braid) -> Bool {
     and every a: History, b: History {
       if before.holds(a.events) and other.holds(b.events) { @holds(a.events + b.events) }
     }
+}
+
+// Whether these bytes have the seed and the counters, with all that's waiting added.
+pub spec fn Braid.is_saved_as(self, bytes: [u8]) -> Bool {
+  any counters: Stack {
+    counters.has_added(@stack, @waiting()) and saved_form.is_form_of(bytes, @seed, counters)
+  }
+}
+
+// Whether this holds all that the saved braid did.
+pub spec fn Braid.stands_for(self, saved: Braid) -> Bool {
+  @has_grown(saved, 0) and every history: History {
+    if saved.holds(history.events) { @holds(history.events) }
+  }
 }
 
 // Whether this has the earlier braid's seed, layers and any overflow, and that much more in all.
@@ -110,7 +124,7 @@ pub fn Braid.new(shapes: [LayerShape], seed: u64) -> Braid {
 
 // Returns a braid with these counters, and nothing waiting.
 fn Braid.of(seed: u64, take counters: Stack) -> Braid {
-  proved require counters.layouts().size <= max_layers
+  proved require counters.layouts().size <= max_layers and are_seeded_by(counters.layouts(), seed)
   claim result.seed == seed
     and identical(result.stack, old counters)
     and total_of(result.waiting()) == 0
@@ -241,11 +255,18 @@ pub fn Braid.has_overflowed(self) -> Bool {
 }
 
 // The memory that the counters take, which never changes.
-pub fn Braid.size_in_bytes(self) -> Size { @stack.size_in_bytes() }
+pub fn Braid.size_in_bytes(self) -> Size {
+  claim result == bytes_for(@layouts())
+
+  @stack.size_in_bytes()
+}
 
 // Returns the saved form, which depends only on the seed, the layers and each key's total. It holds
 // the seed, so keep it as secret as that.
 pub fn Braid.save(self) -> List<u8> {
+  claim @is_saved_as(result) and result.size <= bytes_for(@layouts()) + 256
+
+  proof stack.adds_nothing(@stack, [])
   if @backlog is none { return saved_form.write(@seed, @stack) }
   saved_form.write(@seed, @caught_up())
 }
@@ -253,8 +274,19 @@ pub fn Braid.save(self) -> List<u8> {
 // Returns a braid that answers as the saved one did. Damaged bytes are refused. Bytes that were
 // forged with care may load, and then the counts may be false and decoding may not end.
 pub fn Braid.load(bytes: [u8]) -> Braid fails LoadError {
+  claim every saved: Braid {
+    if saved.is_saved_as(bytes) { succeeds and result.stands_for(saved) }
+  }
+
   (seed, loaded) = saved_form.read(bytes)
-  Braid.of(seed, loaded)
+  restored = Braid.of(seed, loaded)
+  prove every saved: Braid {
+    if saved.is_saved_as(bytes) { restored.stands_for(saved) }
+  } by {
+    caught_up_stands_for(saved, restored)
+  }
+
+  restored
 }
 
 // None of these holds a seed, so they're safe to show.

@@ -26,7 +26,7 @@ pub type Bits = Int where 3 <= it <= 56
 pub data LayerShape { counters: CounterCount, bits: Bits }
 
 // Which counters a key has.
-pub type Wiring { strand_size: StrandSize, seed: u64 }
+pub type Wiring { strand_size: StrandSize, pub readonly seed: u64 }
 
 type StrandSize = Int where 1 <= it <= 0xffff_ffff / 3
 
@@ -142,6 +142,7 @@ pub spec fn Layer.has_added(self, before: Layer, events: [Event], carries: [Even
 pub fn Layer.new(shape: LayerShape, seed: u64) -> Layer {
   claim result.holds([], []) and result.total == 0 and result.carried == 0
   claim result.wiring.size() == shape.counters.round_up(3) and result.cells.width == shape.bits
+  claim result.wiring.seed == seed
 
   strand_size = shape.counters.ceil_div(3)
   Layer { wiring: Wiring { strand_size, seed }, cells: Cells.new(u32(3 * strand_size), shape.bits) }
@@ -150,7 +151,15 @@ pub fn Layer.new(shape: LayerShape, seed: u64) -> Layer {
 // Returns the layer that has these readings after that total, or none if it's plain that none
 // could. What the readings lack of three times the total is what was carried.
 pub fn Layer.restore(take cells: Cells, seed: u64, total: Count) -> Layer? {
-  claim if result is some(layer) { layer.total == total }
+  claim if result is some(layer) {
+    identical(layer.cells, old cells) and layer.wiring.seed == seed and layer.total == total
+  }
+
+  claim every saved: Layer {
+    if identical(saved.cells, old cells) and saved.wiring.seed == seed and saved.total == total {
+      result is some(layer) and identical(layer, saved)
+    }
+  }
 
   if cells.size == 0 or cells.size % 3 != 0 or cells.width < 3 { return none }
 

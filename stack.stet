@@ -76,6 +76,21 @@ pub spec fn Stack.layouts(self) -> [Layout] {
   if @above is some(above) { [layout_of(@layer)] + above.layouts() } else { [layout_of(@layer)] }
 }
 
+// Each layer's readings, the bottom one first.
+pub spec fn Stack.rows(self) -> [Cells] {
+  claim result.size == @layouts().size and identical(result[0], @layer.cells)
+
+  if @above is some(above) { [@layer.cells] + above.rows() } else { [@layer.cells] }
+}
+
+// Whether these layers are wired as a braid with this seed wires them.
+pub spec fn are_seeded_by(layouts: [Layout], seed: u64) -> Bool {
+  decreases layouts.size
+
+  bottom = layouts.first() else return true
+  bottom.wiring.seed == next_seed(seed) and are_seeded_by(layouts[1..], next_seed(seed))
+}
+
 pub spec fn Stack.has_top_carried(self) -> Bool {
   if @above is some(above) { above.has_top_carried() } else { @layer.carried > 0 }
 }
@@ -84,7 +99,7 @@ pub fn Stack.new(shapes: [LayerShape], seed: u64) -> Stack {
   require 1 <= shapes.size <= max_layers
   decreases shapes.size
   claim result.holds([]) and result.layer.total == 0 and not result.has_top_carried()
-  claim have_shapes(result.layouts(), shapes)
+  claim have_shapes(result.layouts(), shapes) and are_seeded_by(result.layouts(), seed)
 
   layer_seed = next_seed(seed)
   layer = Layer.new(shapes[0], layer_seed)
@@ -95,6 +110,7 @@ pub fn Stack.new(shapes: [LayerShape], seed: u64) -> Stack {
   }
 
   proof holds_with_carries(empty, [], [])
+  proof seeds_go_up(empty, seed)
   empty
 }
 
@@ -103,7 +119,30 @@ pub fn Stack.restore(take rows: List<Cells>, seed: u64, total: Count) -> Stack? 
   require 1 <= rows.size <= max_layers
   decreases rows.size
   claim if result is some(stack) {
-    stack.layer.total == total and stack.layouts().size == old rows.size
+    stack.layer.total == total
+      and stack.layouts().size == old rows.size
+      and are_seeded_by(stack.layouts(), seed)
+  }
+
+  claim every saved: Stack {
+    if identical(saved.rows(), old rows)
+        and are_seeded_by(saved.layouts(), seed)
+        and saved.layer.total == total {
+      result is some(stack) and identical(stack, saved)
+    }
+  }
+
+  prove every saved: Stack {
+    if identical(saved.rows(), rows) and are_seeded_by(saved.layouts(), seed) {
+      saved.layer.wiring.seed == next_seed(seed)
+        and if saved.above is some(above) {
+          identical(above.rows(), rows[1..]) and are_seeded_by(above.layouts(), next_seed(seed))
+        } else {
+          rows.size == 1
+        }
+    }
+  } by {
+    seeds_go_up(saved, seed)
   }
 
   layer_seed = next_seed(seed)
@@ -112,7 +151,9 @@ pub fn Stack.restore(take rows: List<Cells>, seed: u64, total: Count) -> Stack? 
 
   // allow(deep-input): each call takes a row, and there are at most `max_layers`.
   above = try Stack.restore(rows, layer_seed, layer.carried)
-  Stack { layer, above: Box.of(above) }
+  restored = Stack { layer, above: Box.of(above) }
+  proof seeds_go_up(restored, seed)
+  restored
 }
 
 // The bottom layer's seed comes from the braid's, and each other's from the one below.

@@ -95,3 +95,16 @@ type Outcome = decoded(Decoding) | refused(DecodeError)
 fn Braid.outcome(self, keys: [u64], rounds: Count) -> Outcome {
   :decoded(@decode_despite_overflow(keys, rounds) catch reason { return :refused(reason) })
 }
+
+proof fn caught_up_stands_for(saved: Braid, loaded: Braid) {
+  require loaded.seed == saved.seed, total_of(loaded.waiting()) == 0
+  require loaded.stack.has_added(saved.stack, saved.waiting())
+  claim loaded.stands_for(saved)
+
+  prove every history: History {
+    if saved.holds(history.events) { loaded.holds(history.events) }
+  } by {
+    backlogs.pouring_catches_up(saved.stack, saved.waiting(), history.events, loaded.stack)
+    backlogs.stack_holds_all_if_none_wait(loaded.stack, loaded.waiting(), history.events)
+  }
+}

@@ -172,3 +172,32 @@ pub proof fn same_events_leave_same_stack(a: Stack, b: Stack, events: [Event]) {
     same_events_leave_same_stack(above_a, above_b, a.carried_by(events))
   }
 }
+
+proof fn seeds_go_up(stack: Stack, seed: u64) {
+  claim are_seeded_by(stack.layouts(), seed)
+    == (stack.layer.wiring.seed == next_seed(seed)
+      and if stack.above is some(above) { are_seeded_by(above.layouts(), next_seed(seed)) })
+
+  prove if stack.above is some(above) { stack.layouts()[1..] == above.layouts() }
+}
+
+// Layers with one seed that were made from the same shapes are the same.
+pub proof fn seed_and_shapes_give_layouts(
+  a: [Layout],
+  b: [Layout],
+  seed: u64,
+  shapes: [LayerShape],
+) {
+  require are_seeded_by(a, seed),
+    are_seeded_by(b, seed),
+    have_shapes(a, shapes),
+    have_shapes(b, shapes)
+  decreases a.size
+  claim a == b
+
+  if a.size > 0 {
+    seed_and_shapes_give_layouts(a[1..], b[1..], next_seed(seed), shapes[1..])
+    prove a[0] == b[0]
+    prove a == [a[0]] + a[1..] and b == [b[0]] + b[1..]
+  }
+}
