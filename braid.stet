@@ -94,6 +94,8 @@ pub spec fn Braid.has_grown(self, before: Braid, amount: Int) -> Bool {
     and if before.stack.has_top_carried() { @stack.has_top_carried() }
 }
 
+internal spec fn Braid.has_seed(self, seed: u64) -> Bool { @seed == seed }
+
 // Each layer's wiring and width, the bottom one first.
 internal spec fn Braid.layouts(self) -> [Layout] { @stack.layouts() }
 

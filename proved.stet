@@ -1,7 +1,9 @@
 // The package's main promises, stated over whole runs that make only public calls. This file is
 // here for its claims, and users can't import it.
-import ./braid { Bounds, Braid, Count, Event, KeyCount, LayerShape }
+import ./braid { Bounds, Braid, Count, Decoding, Event, KeyCount, LayerShape }
 import ./overflow
+import ./solver
+import ./stack
 
 // Counts the events, decodes them in stages of these many rounds, and returns one key's bounds.
 pub fn count_and_decode(
@@ -105,4 +107,81 @@ pub fn keys_in_two_braids(
   }
 
   (Braid.sized_for(keys, total, seed).key_of(name), counted.key_of(name))
+}
+
+// Counts each part in a braid of its own, which is saved, loaded and merged with those before it.
+// Returns their sum, and one braid that counted every part.
+pub fn count_in_parts(shapes: [LayerShape], seed: u64, parts: [List<Event>]) -> (Braid, Braid) {
+  require 1 <= shapes.size <= braid.max_layers
+  spec all = parts.flat_map(events => events)
+
+  // Nothing is refused, and the two are alike. So they give the same answers, as braid.stet proves.
+  claim if all.sum(event => event.amount) <= Int.max_value() {
+    succeeds and braid.are_alike(result.0, result.1, all, all)
+  }
+
+  var merged = Braid.new(shapes, seed), whole = Braid.new(shapes, seed)
+  for done, events in parts {
+    spec earlier = parts[..done].flat_map(each => each)
+
+    invariant merged.holds(earlier) and whole.holds(earlier)
+    invariant is_made_with(merged, shapes, seed) and is_made_with(whole, shapes, seed)
+
+    prove parts[..done + 1].flat_map(each => each) == earlier + events
+    prove all == earlier + events + parts[done + 1..].flat_map(each => each)
+    var counted = Braid.new(shapes, seed)
+    for at, event in events {
+      invariant counted.holds(events[..at]) and whole.holds(earlier + events[..at])
+      invariant is_made_with(counted, shapes, seed) and is_made_with(whole, shapes, seed)
+
+      counted.add(event.key, event.amount)
+      whole.add(event.key, event.amount)
+      prove earlier + events[..at] + [event] == earlier + events[..at + 1]
+    }
+
+    loaded = Braid.load(counted.save())
+    prove loaded.holds(events)
+    proof stack.seed_and_shapes_give_layouts(merged.layouts(), loaded.layouts(), seed, shapes)
+    merged.merge(loaded)
+  }
+
+  proof stack.seed_and_shapes_give_layouts(merged.layouts(), whole.layouts(), seed, shapes)
+  (merged, whole)
+}
+
+spec fn is_made_with(counted: Braid, shapes: [LayerShape], seed: u64) -> Bool {
+  counted.has_seed(seed) and overflow.have_shapes(counted.layouts(), shapes)
+}
+
+// No bytes make loading panic. It recurses once for each layer, and there are at most eight.
+pub fn load_any_bytes(bytes: [u8]) -> Braid {
+  // The sizes of the layers could only overflow if they didn't fit in memory.
+  claim never panics except ["deep recursion", stack.Stack.size_in_bytes]
+
+  Braid.load(bytes)
+}
+
+// Nor does any later call, since this is proved for every value of each type, forged or not.
+pub fn use_any_braid(
+  counted: Braid,
+  other: Braid,
+  take decoding: Decoding,
+  event: Event,
+  name: [u8],
+  keys: [u64],
+  rounds: Count,
+) {
+  // The sum in `shift` has 128 bits, and no list of keys is long enough to fill it.
+  claim never panics except ["deep recursion", stack.Stack.size_in_bytes, solver.shift]
+
+  _ = (counted.key_of(name), counted.total(), counted.has_overflowed(), counted.size_in_bytes())
+  _ = counted.save()
+  var added = copy counted, merged = copy counted
+  added.add(event.key, event.amount) catch _ {}
+  merged.merge(other) catch _ {}
+
+  _ = counted.decode(keys, rounds) catch _ {}
+  _ = counted.decode_despite_overflow(keys, rounds) catch _ {}
+  _ = (decoding.bounds(event.key), decoding.all_bounds(), decoding.is_settled())
+  decoding.tighten(rounds) catch _ {}
 }

@@ -31,3 +31,14 @@ test "a name keeps its key through an overflow and a refused event" (name: List<
   (sized, counted) = keys_in_two_braids(name, seed, 100, 255, shapes, events)
   expect sized == counted
 }
+
+test "parts that are saved, loaded and merged save as the braid that counted them all" (
+  shapes: Shapes,
+  seed: u64,
+  counted: List<List<(u8, u32)>>,
+) {
+  parts = counted.map(part => part.map(((key, amount)) => Event { key, amount }))
+  layers = shapes.map(((counters, bits)) => LayerShape { counters, bits })
+  (merged, whole) = count_in_parts(layers, seed, parts)
+  expect merged.save() == whole.save()
+}
