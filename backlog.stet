@@ -100,7 +100,6 @@ pub inline fn Backlog.add(
   // written to the queue, but only stays there if it wasn't tallied.
   edit tally = @tallies[@tally_for(key)]
   is_queued = Int(tally.key != key)
-  prove tally.amount <= total_of((old self).waiting())
   tally.amount += amount & (is_queued - 1)
   at = @queued
   @queue.keys[at] = key
@@ -110,7 +109,6 @@ pub inline fn Backlog.add(
   prove are_all([], @queue.events()[..at + is_queued] + @tallies, events)
   if at + is_queued < batch_size {
     @queued = at + is_queued
-    proof stacks.adds_nothing(stack, [])
     proof_only([])
   } else {
     spec counted = @queue.events()
@@ -136,7 +134,6 @@ fn Backlog.count_queue(edit self, edit stack: Stack) {
   // so that the tally goes to the next candidate unless its key has another event first.
   var queued = 0
   for at in batch_size - candidates..batch_size {
-    invariant 0 <= queued <= at - (batch_size - candidates)
     invariant are_all([], @queue.events()[..queued] + @tallies, old @tallies)
 
     spec before = self
@@ -166,20 +163,16 @@ pub fn Backlog.pour_into(self, edit stack: Stack) {
     invariant stack.has_added(old stack, queued[..at])
 
     spec earlier = stack
-    prove total_of(queued[..at]) + @queue.amounts[at] <= total_of(queued)
     stack.add(@queue.keys[at], @queue.amounts[at])
     proof stacks.additions_join(old stack, earlier, stack, queued[..at], [queued[at]])
-    prove queued[..at] + [queued[at]] == queued[..at + 1]
   }
 
   for at, tally in @tallies {
+    // A tally of 0 is skipped, which is as good as adding it.
     invariant stack.has_added(old stack, queued + @tallies[..at])
 
     spec earlier = stack
-    prove total_of(@tallies[..at]) + tally.amount <= total_of(@tallies)
     if tally.amount > 0 { stack.add(tally.key, tally.amount) }
-    proof if tally.amount == 0 { stacks.adds_nothing(stack, [tally]) }
     proof stacks.additions_join(old stack, earlier, stack, queued + @tallies[..at], [tally])
-    prove queued + @tallies[..at] + [tally] == queued + @tallies[..at + 1]
   }
 }

@@ -119,9 +119,7 @@ pub fn Braid.new(shapes: [LayerShape], seed: u64) -> Braid {
   claim result.holds([]) and not result.has_overflowed()
   claim have_shapes(result.layouts(), shapes) and result.seed == seed
 
-  empty = Braid.of(seed, Stack.new(shapes, seed))
-  proof backlogs.stack_holds_all_if_none_wait(empty.stack, empty.waiting(), [])
-  empty
+  Braid.of(seed, Stack.new(shapes, seed))
 }
 
 // Returns a braid with these counters, and nothing waiting.
@@ -188,13 +186,9 @@ simd fn Braid.add_at_once(edit self, key: u64, amount: Count) fails TotalTooLarg
 
   if amount > Int.max_value() - @total() { fail TotalTooLarge {} }
   @end_backlog()
-  spec poured = @stack
   @stack.add(key, amount)
-  proof {
-    (waited, event) = ((old self).waiting(), Event { key, amount })
-    stack.additions_join(old @stack, poured, @stack, waited, [event])
-    event_is_added(old self, self, event, waited + [event])
-  }
+  spec event = Event { key, amount }
+  proof event_is_added(old self, self, event, (old self).waiting() + [event])
 }
 
 // Counts all that's waiting, and goes on without a backlog.
@@ -203,7 +197,6 @@ inline fn Braid.end_backlog(edit self) {
     and @backlog is none
     and @stack.has_added(old @stack, (old self).waiting())
 
-  proof stack.adds_nothing(@stack, [])
   if @backlog.take() is some(backlog) { backlog.pour_into(edit @stack) }
 }
 
@@ -219,7 +212,6 @@ fn Braid.caught_up(self) -> Stack {
   }
 
   var counters = copy @stack
-  proof stack.adds_nothing(counters, [])
   if @backlog is some(backlog) { backlog.pour_into(edit counters) }
   counters
 }
@@ -248,7 +240,6 @@ pub fn Braid.has_overflowed(self) -> Bool {
     }
   } by {
     if @holds(history.events) and @is_safe_for(total) and total_of(history.events) <= total {
-      stack_shows_overflow(self, history.events)
       overflow.held_total_never_overfills(@layouts(), total, history.events)
     }
   }
@@ -268,7 +259,6 @@ pub fn Braid.size_in_bytes(self) -> Size {
 pub fn Braid.save(self) -> List<u8> {
   claim @is_saved_as(result) and result.size <= bytes_for(@layouts()) + 256
 
-  proof stack.adds_nothing(@stack, [])
   if @backlog is none { return saved_form.write(@seed, @stack) }
   saved_form.write(@seed, @caught_up())
 }

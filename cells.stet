@@ -223,7 +223,6 @@ pub fn Cells.unpack(size: u32, width: Width, packed: [u8]) -> Cells? {
   bits = Int(size) * width
   var bytes = List.filled(bits / 8 + 8, u8(0))
   bytes[..packed.size].copy_from(packed)
-  proof clear_bits_are_clear_bytes(bytes, bits)
   prove every row: Cells {
     if row.size == size and row.width == width and row.packed() == packed { row.bytes == bytes }
   } by {

@@ -436,9 +436,6 @@ pub fn Layer.counters_that_may_have_carried(self) -> List<u64> {
   var suspects = List<u64>()
   for counter in 0..@cells.size {
     invariant has_no_repeats(suspects) and every suspect in suspects { suspect < counter }
-    invariant every done in 0..Int(counter) {
-      @cells.values()[done] < carry_worth(@cells) or suspects.has(u64(done))
-    }
 
     if @cells.get(counter) >= carry_worth(@cells) { suspects.push(counter) }
   }

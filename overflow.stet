@@ -133,7 +133,6 @@ pub proof fn same_counts_carry_alike(layout: Layout, a: [Event], b: [Event]) {
   claim layout.carried_by(a) == layout.carried_by(b)
 
   layer.same_counts_give_same_sums(layout.wiring, a, b)
-  prove layout.carries_from(a) == layout.carries_from(b)
 }
 
 // A real layer carries what this module says that it would.
@@ -144,9 +143,6 @@ pub proof fn carries_as_laid_out(bottom: Layer, events: [Event], carries: [Event
   claim have_same_counts(carries, expected) and bottom.holds(events, expected)
 
   carries_are_as_expected(bottom, events, carries)
-  prove every key: u64 {
-    true_count(expected, key) == true_count(layout_of(bottom).carries_from(events), key)
-  }
 
   layer.holds_same_carries(bottom, events, carries, expected)
 }

@@ -62,7 +62,6 @@ pub fn is_decoded(shapes: [LayerShape], seed: u64, events: [Event], keys: [u64],
   }
 
   prove counted.holds(events) and count <= counted.total()
-  prove overflow.widths_of(counted.layouts()) == shapes.map(shape => shape.bits)
   proof if count >= 1 << shapes.sum(shape => shape.bits) {
     overflow.huge_count_overfills(counted.layouts(), events, key)
   }
@@ -136,7 +135,6 @@ pub fn count_in_parts(shapes: [LayerShape], seed: u64, parts: [List<Event>]) -> 
 
       counted.add(event.key, event.amount)
       whole.add(event.key, event.amount)
-      prove earlier + events[..at] + [event] == earlier + events[..at + 1]
     }
 
     loaded = Braid.load(counted.save())

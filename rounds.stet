@@ -183,16 +183,6 @@ pub proof fn narrowing_keeps_truth(
   }
 }
 
-// What's known of all the events that could have made a puzzle is known of any that did.
-pub proof fn is_solved_by(puzzle: Puzzle, events: [Event], bounds: [Bounds]) {
-  require puzzle.is_made_by(events)
-  claim puzzle.is_solvable()
-  claim if puzzle.are_sound(bounds) { are_true(bounds, puzzle.keys, events) }
-
-  history = History { events }
-  prove puzzle.is_made_by(history.events)
-}
-
 pub proof fn start_is_sound(puzzle: Puzzle) {
   claim puzzle.are_sound(puzzle.start())
   claim if puzzle.is_solvable() {
@@ -205,6 +195,7 @@ pub proof fn start_is_sound(puzzle: Puzzle) {
         and every counter in 0..puzzle.sums.size { puzzle.excess(puzzle.start(), counter) >= 0 }
     }
   } by {
+    // The first bounds are true, and true bounds leave no counter short.
     start_is_true(puzzle, history.events)
     true_bounds_leave_no_shortfall(puzzle, history.events, puzzle.start())
   }

@@ -121,7 +121,6 @@ fn read_rows(bytes: [u8], count: u8) -> List<Cells>? {
 
   var rest = bytes, rows = List<Cells>()
   for at in 0..Int(count) {
-    invariant rows.size == at
     invariant every saved: Stack {
       if saved.rows().size == count and bytes == saved.rows().flat_map(row_bytes) {
         identical(rows, saved.rows()[..at]) and rest == saved.rows()[at..].flat_map(row_bytes)

@@ -110,7 +110,6 @@ pub fn Stack.new(shapes: [LayerShape], seed: u64) -> Stack {
   }
 
   proof holds_with_carries(empty, [], [])
-  proof seeds_go_up(empty, seed)
   empty
 }
 
@@ -132,28 +131,13 @@ pub fn Stack.restore(take rows: List<Cells>, seed: u64, total: Count) -> Stack? 
     }
   }
 
-  prove every saved: Stack {
-    if identical(saved.rows(), rows) and are_seeded_by(saved.layouts(), seed) {
-      saved.layer.wiring.seed == next_seed(seed)
-        and if saved.above is some(above) {
-          identical(above.rows(), rows[1..]) and are_seeded_by(above.layouts(), next_seed(seed))
-        } else {
-          rows.size == 1
-        }
-    }
-  } by {
-    seeds_go_up(saved, seed)
-  }
-
   layer_seed = next_seed(seed)
   layer = try Layer.restore(rows.remove(0), layer_seed, total)
   if rows.is_empty() { return Stack { layer, above: none } }
 
   // allow(deep-input): each call takes a row, and there are at most `max_layers`.
   above = try Stack.restore(rows, layer_seed, layer.carried)
-  restored = Stack { layer, above: Box.of(above) }
-  proof seeds_go_up(restored, seed)
-  restored
+  Stack { layer, above: Box.of(above) }
 }
 
 // The bottom layer's seed comes from the braid's, and each other's from the one below.
@@ -164,7 +148,6 @@ pub inline fn Stack.add(edit self, key: u64, amount: Count) {
   claim @has_added(old self, [Event { key, amount }])
 
   if @layer.add_without_carrying(key, amount) {
-    proof if @above is some(above) { adds_nothing(above, []) }
     proof each_layer_has_added(old self, self, [Event { key, amount }], [])
   } else {
     @count(key, amount)
@@ -181,15 +164,11 @@ fn Stack.count(edit self, key: u64, amount: Count) {
   proof layers.carries_no_more_than_it_gets(@layer)
   if edit @above is some(above) {
     spec before = above
-    proof adds_nothing(above, [])
     for at, carry in carries {
       invariant above.has_added(before, carries[..at].filter(done => done.amount > 0))
 
-      // These steps only make the proof quicker.
+      // This step only makes the proof quicker.
       prove total_of(carries.filter(done => done.amount > 0)) == total_of(carries)
-      prove total_of(carries[..at].filter(done => done.amount > 0)) == total_of(carries[..at])
-      prove total_of(carries[..at]) + carry.amount <= total_of(carries)
-      prove if carry.amount > 0 { above.layer.total + carry.amount <= @layer.carried }
       spec earlier = above
 
       // allow(may-not-terminate): each call goes up a layer, and there are at most `max_layers`.
@@ -211,17 +190,12 @@ pub fn Stack.add_batch(edit self, batch: EventBatch) {
   claim @has_added(old self, batch.events())
 
   carries = @layer.add_batch(batch)
-  proof layers.carries_no_more_than_it_gets(@layer)
   if edit @above is some(above) {
     spec before = above
-    proof adds_nothing(above, [])
     for at, carry in carries {
       invariant above.has_added(before, carries[..at])
 
-      spec earlier = above
-      prove above.layer.total + carry.amount <= @layer.carried
       above.add(carry.key, carry.amount)
-      proof additions_join(before, earlier, above, carries[..at], [carry])
     }
   }
 
@@ -231,10 +205,6 @@ pub fn Stack.add_batch(edit self, batch: EventBatch) {
 // Whether the two have the same layers, with the same wiring.
 pub fn Stack.is_laid_out_like(self, other: Stack) -> Bool {
   claim result == (@layouts() == other.layouts())
-
-  prove if @above is some(mine) and other.above is some(others) {
-    @layouts()[1..] == mine.layouts() and other.layouts()[1..] == others.layouts()
-  }
 
   if @layer.wiring != other.layer.wiring or @layer.cells.width != other.layer.cells.width {
     return false
@@ -328,9 +298,6 @@ pub fn Stack.sums(self) -> Pairs? {
   }
 
   suspects = @layer.counters_that_may_have_carried()
-  prove every history: History {
-    if @holds(history.events) { is_complete(suspects, @carried_by(history.events)) }
-  }
 
   prove every history: History {
     if @holds(history.events) and @above is some(above) {

@@ -1,18 +1,9 @@
 part of backlog
 
-proof fn hold_with_counted(stack: Stack, counted: [Event], waiting: [Event], events: [Event]) {
-  require stack.holds(counted), are_all(counted, waiting, events)
-  claim hold_between_them(stack, waiting, events)
-
-  history = History { events: counted }
-  prove stack.holds(history.events)
-}
-
 pub proof fn stack_holds_all_if_none_wait(stack: Stack, waiting: [Event], events: [Event]) {
   require total_of(waiting) == 0
   claim hold_between_them(stack, waiting, events) == stack.holds(events)
 
-  if stack.holds(events) { hold_with_counted(stack, events, waiting, events) }
   prove every counted: History {
     if stack.holds(counted.events) and are_all(counted.events, waiting, events) {
       stack.holds(events)
@@ -42,7 +33,6 @@ pub proof fn none_is_lost(
     }
   } by {
     stacks.holds_what_was_added(before, after, counted.events, moved)
-    hold_with_counted(after, counted.events + moved, waiting, earlier + arrived)
   }
 }
 
@@ -73,6 +63,5 @@ pub proof fn merging_keeps_waiting(
     }
   } by {
     stacks.holds_both_parts(first, second, merged, a, counted.events)
-    hold_with_counted(merged, a + counted.events, waiting, a + b)
   }
 }

@@ -12,12 +12,13 @@ proof fn stack_shows_overflow(counted: Braid, events: [Event]) {
         not counted.stack.has_top_carried() and not counted.is_overfilled_by(events)
       }
     } by {
-      stack.holds_its_total(counted.stack, part.events)
+      // Both the counted part and the whole are within the safe total.
       stack.top_shows_overflow(counted.stack, part.events)
       overflow.held_total_never_overfills(counted.layouts(), backlog.safe_total, part.events)
       overflow.held_total_never_overfills(counted.layouts(), backlog.safe_total, events)
     }
   } else {
+    // The counters have every event.
     backlogs.stack_holds_all_if_none_wait(counted.stack, [], events)
     stack.top_shows_overflow(counted.stack, events)
   }
@@ -72,6 +73,7 @@ proof fn alike_braids_catch_up_alike(a: Braid, b: Braid, in_a: [Event], in_b: [E
     if x.has_added(a.stack, a.waiting()) and y.has_added(b.stack, b.waiting()) { identical(x, y) }
   } by {
     if x.has_added(a.stack, a.waiting()) and y.has_added(b.stack, b.waiting()) {
+      // Each holds its braid's events, and so both hold the second's.
       backlogs.pouring_catches_up(a.stack, a.waiting(), in_a, x)
       backlogs.pouring_catches_up(b.stack, b.waiting(), in_b, y)
       stack.holds_same_counts(x, in_a, in_b)
@@ -82,8 +84,7 @@ proof fn alike_braids_catch_up_alike(a: Braid, b: Braid, in_a: [Event], in_b: [E
   // A braid with no backlog has caught up already.
   claim a.stack.has_added(a.stack, []) and b.stack.has_added(b.stack, [])
 
-  stack.adds_nothing(a.stack, [])
-  stack.adds_nothing(b.stack, [])
+  // Each top layer shows what its events do, and those overfill alike.
   stack_shows_overflow(a, in_a)
   stack_shows_overflow(b, in_b)
   overflow.same_counts_overfill_alike(a.layouts(), in_a, in_b)

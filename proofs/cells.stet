@@ -98,7 +98,6 @@ proof fn spare_bits_stay_clear(before: Cells, after: [u8], index: u32, word: u64
 
   claim is_clear_from(after, end)
 
-  prove start + before.width <= end
   prove every bit in end..8 * after.size { bit_at(after, bit) == 0 } by {
     other_bit_is_same(before.bytes, after, start, before.width, word, bit)
   }
@@ -107,10 +106,6 @@ proof fn spare_bits_stay_clear(before: Cells, after: [u8], index: u32, word: u64
 proof fn clear_bits_are_clear_byte(bytes: [u8], at: Int, shift: Shift) {
   require 0 <= at < bytes.size
   claim (bytes[at] >> shift == 0) == every k in shift..8 { bit_at(bytes, 8 * at + k) == 0 }
-
-  byte = bytes[at]
-  prove every k in 0..8 { bit_at(bytes, 8 * at + k) == Int(byte >> k) % 2 }
-  prove (byte >> shift == 0) == every k in 0..8 { k < shift or (byte >> k) % 2 == 0 } by bits
 }
 
 proof fn clear_bits_are_clear_bytes(bytes: [u8], start: Int) {
@@ -123,12 +118,6 @@ proof fn clear_bits_are_clear_bytes(bytes: [u8], start: Int) {
   if is_clear_from(bytes, start) {
     prove every at in start / 8 + 1..bytes.size { bytes[at] == 0 } by {
       clear_bits_are_clear_byte(bytes, at, 0)
-    }
-  } else if bytes[start / 8] >> (start % 8) == 0
-      and every at in start / 8 + 1..bytes.size { bytes[at] == 0 } {
-    prove every bit in start..8 * bytes.size { bit_at(bytes, bit) == 0 } by {
-      prove bit == 8 * (bit / 8) + bit % 8
-      cases bit / 8 == start / 8
     }
   }
 }
@@ -155,7 +144,5 @@ pub proof fn same_values_are_identical(a: Cells, b: Cells) {
 
   prove every at in 0..a.bytes.size { a.bytes[at] == b.bytes[at] } by {
     low_bits.same_bits_give_same_number(a.bytes, 8 * at, b.bytes, 8 * at, 8)
-    low_bits.byte_is_number(a.bytes, at)
-    low_bits.byte_is_number(b.bytes, at)
   }
 }

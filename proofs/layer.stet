@@ -198,7 +198,6 @@ pub proof fn same_counts_give_same_total(a: [Event], b: [Event]) {
   // Every key has each counter of the smallest layer.
   smallest = Wiring { strand_size: 1, seed: 0 }
   same_counts_give_same_sums(smallest, a, b)
-  prove smallest.true_sum(a, 0) == total_of(a) and smallest.true_sum(b, 0) == total_of(b)
 }
 
 pub proof fn holds_same_counts(layer: Layer, a: [Event], b: [Event], carries: [Event]) {
@@ -217,8 +216,6 @@ pub proof fn holds_same_carries(layer: Layer, events: [Event], a: [Event], b: [E
   prove every carry in b {
     true_count(b, carry.key) > 0 and true_count(a, carry.key) > 0
   }
-
-  prove could_have_carried(layer.cells, b)
 }
 
 pub proof fn holds_what_was_added(
@@ -261,10 +258,6 @@ pub proof fn true_carries_explain(
   require layer.holds(events, carries), every suspect in suspects { suspect < layer.cells.size }
   require is_complete(suspects, carries), are_true(bounds, suspects, carries)
   claim layer.is_explained_by(events, suspects, bounds)
-
-  prove every position, suspect in suspects {
-    layer.could_sum_to(layer.wiring.true_sum(events, suspect), suspect, bounds[position])
-  }
 }
 
 // Whether a reading and that many carries are what two readings make together.
@@ -391,8 +384,6 @@ pub proof fn same_events_leave_same_layer(a: Layer, b: Layer, events: [Event], c
   require a.wiring == b.wiring, a.cells.width == b.cells.width
   require a.holds(events, carries), b.holds(events, carries)
   claim identical(a, b)
-
-  prove a.cells.values() == b.cells.values()
 
   rows.same_values_are_identical(a.cells, b.cells)
 }

@@ -11,11 +11,6 @@ proof fn holds_with_carries(stack: Stack, events: [Event], carries: [Event]) {
   if stack.above is some(above) { holds_same_counts(above, carries, stack.carried_by(events)) }
 }
 
-pub proof fn holds_its_total(stack: Stack, events: [Event]) {
-  require stack.holds(events)
-  claim stack.layer.total == total_of(events)
-}
-
 pub proof fn holds_same_counts(stack: Stack, a: [Event], b: [Event]) {
   require stack.holds(a), have_same_counts(a, b)
   claim stack.holds(b)
@@ -27,9 +22,6 @@ pub proof fn holds_same_counts(stack: Stack, a: [Event], b: [Event]) {
 pub proof fn holds_what_was_added(before: Stack, after: Stack, earlier: [Event], events: [Event]) {
   require before.holds(earlier), after.holds_more(before, events)
   claim after.holds(earlier + events)
-
-  history = History { events: earlier }
-  prove before.holds(history.events)
 }
 
 pub proof fn adds_nothing(stack: Stack, events: [Event]) {
@@ -46,14 +38,6 @@ pub proof fn adds_nothing(stack: Stack, events: [Event]) {
 pub proof fn additions_join(first: Stack, middle: Stack, last: Stack, a: [Event], b: [Event]) {
   require middle.has_added(first, a), last.has_added(middle, b)
   claim last.has_added(first, a + b)
-
-  prove every history: History {
-    if first.holds(history.events) { last.holds(history.events + (a + b)) }
-  } by {
-    holds_what_was_added(first, middle, history.events, a)
-    holds_what_was_added(middle, last, history.events + a, b)
-    prove history.events + a + b == history.events + (a + b)
-  }
 }
 
 proof fn next_is_added_unless_zero(
@@ -95,9 +79,6 @@ proof fn each_layer_has_added(before: Stack, after: Stack, events: [Event], carr
   } by {
     (earlier, carried) = (history.events, before.carried_by(history.events))
     layers.holds_what_was_added(before.layer, after.layer, earlier, carried, events, carries)
-    if before.above is some(was) and after.above is some(now) {
-      holds_what_was_added(was, now, carried, carries)
-    }
 
     holds_with_carries(after, earlier + events, carried + carries)
   }
@@ -120,9 +101,6 @@ pub proof fn top_shows_overflow(stack: Stack, events: [Event]) {
 pub proof fn holds_both_parts(before: Stack, other: Stack, after: Stack, a: [Event], b: [Event]) {
   require before.holds(a), other.holds(b), after.holds_both(before, other)
   claim after.holds(a + b)
-
-  (first, second) = (History { events: a }, History { events: b })
-  prove before.holds(first.events) and other.holds(second.events)
 }
 
 // A stack has merged another if its bottom layer has, and those above have merged theirs and then
@@ -155,7 +133,6 @@ proof fn each_layer_has_merged(
     )
     if before.above is some(was) and other.above is some(other_above) and after.above is some(now) {
       holds_both_parts(was, other_above, merged_above, from_a, from_b)
-      holds_what_was_added(merged_above, now, from_a + from_b, carries)
     }
 
     holds_with_carries(after, a.events + b.events, from_a + from_b + carries)
@@ -168,17 +145,8 @@ pub proof fn same_events_leave_same_stack(a: Stack, b: Stack, events: [Event]) {
 
   layers.same_events_leave_same_layer(a.layer, b.layer, events, a.carried_by(events))
   if a.above is some(above_a) and b.above is some(above_b) {
-    prove a.layouts()[1..] == above_a.layouts() and b.layouts()[1..] == above_b.layouts()
     same_events_leave_same_stack(above_a, above_b, a.carried_by(events))
   }
-}
-
-proof fn seeds_go_up(stack: Stack, seed: u64) {
-  claim are_seeded_by(stack.layouts(), seed)
-    == (stack.layer.wiring.seed == next_seed(seed)
-      and if stack.above is some(above) { are_seeded_by(above.layouts(), next_seed(seed)) })
-
-  prove if stack.above is some(above) { stack.layouts()[1..] == above.layouts() }
 }
 
 // Layers with one seed that were made from the same shapes are the same.
@@ -197,7 +165,5 @@ pub proof fn seed_and_shapes_give_layouts(
 
   if a.size > 0 {
     seed_and_shapes_give_layouts(a[1..], b[1..], next_seed(seed), shapes[1..])
-    prove a[0] == b[0]
-    prove a == [a[0]] + a[1..] and b == [b[0]] + b[1..]
   }
 }
