@@ -7,7 +7,7 @@ program=tmp/views
 saved=tmp/views.braid
 trap 'rm -f "$program" "$saved"' EXIT
 
-stet build test/programs/views.stet --dev -o "$program" > /dev/null
+stet build demo/views/main.stet --dev -o "$program" > /dev/null
 "$program" save "$saved"
 output=$("$program" load "$saved")
 
