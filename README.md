@@ -34,6 +34,48 @@ Each key gets a `Bounds`, with a `lower` and an `upper`. If they meet, `exact()`
 
 **Where others choose the keys or names, the seed has to be random and stay secret.** Someone who knows it can make two names with one key. Those share one count, and a list with both fails with `:repeated_key`. They can also choose keys whose counts can't be told apart, or that make `decode` hundreds of times slower whatever `max_rounds` is. Without the seed, two names have one key only by chance, which is 1 in 2^64 for each pair. Keep the keys from `key_of` to yourself too, since with one of them a guess at the seed can be checked.
 
+## Saving and merging
+To count on several cores or machines, give each a braid with the same seed and layers. Save those as bytes, and load and merge them wherever and whenever you like. The sum answers just as one braid would that had counted every event.
+
+```stet
+import local/braid { Braid }
+
+// Returns the saved braid of one machine's hour.
+fn count(pages: [Str], seed: u64) -> List<u8> {
+  // These are the keys and the total of all the parts together.
+  var views = Braid.sized_for(keys: 1000, total: 1_000_000, seed: seed)
+  for page in pages { views.add(views.key_of(page)) }
+  views.save()
+}
+
+fn main() {
+  seed = Random.bytes(8).le64(0) else panic("eight bytes make a u64")
+  first = count(["/home", "/news", "/home"], seed)
+  second = count(["/home", "/about"], seed)
+
+  // Later and elsewhere, the bytes are all that's needed.
+  var views = Braid.load(first)
+  views.merge(Braid.load(second))
+
+  pages = ["/home", "/news", "/about"]
+  decoding = views.decode(pages.map(page => views.key_of(page)))
+  for position, bounds in decoding.all_bounds() { Console.print("{pages[position]} {bounds}") }
+}
+```
+```text
+/home 3
+/news 1
+/about 1
+```
+
+The package touches no files. demo/views/main.stet keeps the bytes in one.
+
+**Size every part for the keys and the total of the whole.** A merge adds no counters, so layers that only suit one part give intervals, or overflow. To decode the sum, list the keys of every part.
+
+**The bytes hold the seed, so keep them as secret as the seed.**
+
+**Load only bytes that you trust.** Damage is refused: always if the bytes are cut short, have more after their end or have one byte changed, and otherwise except by a chance of about 1 in 2^64. But anyone can forge bytes with a right check, and those may load. They can't crash your program, in loading or in any later call. But their counts may be false, and `decode` may take practically forever whatever `max_rounds` is, or fail with `:missing_keys` whatever the list. That also goes for any braid that they're merged into.
+
 ## Calls
 A key is a `u64`. Use a number as it is, and the braid's `key_of(name)` for text or bytes. A seed is any `u64`, 0 too, and has no default.
 
@@ -45,6 +87,9 @@ A key is a `u64`. Use a number as it is, and the braid's `key_of(name)` for text
 | `add(key, amount = 1)` | Counts an event. It fails only if the total would pass 2^63 - 1. |
 | `total()`, `size_in_bytes()` | The sum of the amounts, and the memory that the counters take, without the backlog that's described below. |
 | `has_overflowed()` | Whether a counter in the top layer has ever passed its largest value. Counting goes on after that. |
+| `save()` | Returns the saved form, with every accepted event. It depends only on the seed, the layers and each key's total, and is at most 256 bytes longer than `size_in_bytes()`. |
+| `Braid.load(bytes)` | Returns a braid that answers as the saved one did, or fails with `:not_a_braid`, `:unknown_version` or `:damaged`. It takes about as much memory as the bytes do, whatever sizes they state. |
+| `merge(other)` | Adds the other braid's events. It fails with the first that applies of `:different_seeds`, `:different_layers` (after rounding) and `:total_too_large`, and then changes nothing. An overflow in either braid, or in their sum, isn't a failure, and is reported by the result. |
 | `decode(keys, max_rounds = 1000)` | Returns a `Decoding`, or fails with `:overflowed`, `:repeated_key(key)` or `:missing_keys`. |
 | `decode_despite_overflow(keys, max_rounds = 1000)` | The same, but accepts an overflow. The bounds are still true, and `decoding.has_overflowed` is set. |
 | `decoding.bounds(key)` | One key's bounds, or none if it wasn't listed. |
@@ -58,13 +103,34 @@ Exact counts take a little over 1.22 counters for each key in the bottom layer, 
 
 A braid of 16 KB or more also has a backlog, which holds a few keys for a while. It queues 256 events to count them together, and sums the amounts of the busiest keys. That takes 4 KB, plus a 32nd of the counters' size up to 128 KB, and changes no answer. It lasts while the total is too small to overflow the top layer however it's spread, which covers the total given to `sized_for`. After that, events are counted singly, and a large braid gets slower.
 
-## Speed
-These are from one core of a shared server with AVX-512, whose times vary by up to half. bench/traffic meters two million flows with 100 million packets, of which a few flows have millions.
+## The saved form
+This is version 1, which later releases must still read. Numbers are unsigned and little-endian.
 
-| Amount | Counters | Adding | `decode` | Reading every count |
-|-|-:|-:|-:|-:|
-| 1 | 3.7 MB | 0.6 s | 0.2 s | 0.02 s |
-| The packet's length | 7.0 MB | 0.9 s | 0.2 s | 0.02 s |
+| Bytes | What |
+|-:|-|
+| 8 | The mark, which is `CNTBRAID` in ASCII |
+| 4 | The version, which is 1 |
+| 8 | The seed |
+| 8 | The total, which is at most 2^63 - 1 |
+| 1 | The number of layers, from 1 to 8 |
+| | Then for each layer, bottom first: |
+| 4 | Its number of counters, n, which is a multiple of three and isn't 0 |
+| 1 | The bits in each, b, from 3 to 56 |
+| n × b / 8, rounded up | The counters, end to end, from the lowest bit of the first byte up. Any bits after the last are 0 |
+| | And at the end: |
+| 8 | The CRC-64 of all the bytes before it, as xz computes it |
+
+With h = 2^(b - 1), a counter that was given s in all has carried max(s / h - 1, 0) times, rounded down, and reads s less h for each carry. So a layer's readings, plus h for each of its carries, add up to three times its total, and those carries are the total of the layer above. The top layer's are an overflow.
+
+A layer's seed is mix(p + 0x9e3779b97f4a7c15), where mix is SplitMix64's finalizer and p is the seed of the layer below, or the braid's for the bottom one. A key's hash is mix(key xor the layer's seed). Its counter in third i of the layer is i × n/3 plus the high 64 bits of x × n/3, where x is the hash times 1, 0xd6e8feb86659fd93 or 0xa0761d6478bd642f for i = 0, 1 or 2. That product and the sum for a seed wrap at 64 bits. A carry's key is the position of the counter that made it.
+
+## Speed
+These are from one core of a shared server with AVX-512, whose times vary by up to half. bench/traffic meters two million flows with 100 million packets, of which a few flows have millions. It saves the first half of the packets, and loads and merges that with the second.
+
+| Amount | Counters | Adding | `save` | `load` | `merge` | `decode` | Reading every count |
+|-|-:|-:|-:|-:|-:|-:|-:|
+| 1 | 3.7 MB | 0.6 s | 0.005 s | 0.005 s | 0.02 s | 0.2 s | 0.02 s |
+| The packet's length | 7.0 MB | 0.9 s | 0.01 s | 0.003 s | 0.02 s | 0.2 s | 0.02 s |
 
 bench/main.stet spreads ten events for each key more evenly.
 
@@ -78,8 +144,10 @@ It also times `key_of`, which takes 15 ns for a name of 16 bytes.
 
 Decoding takes about 30 bytes a key while it runs, and a settled `Decoding` keeps about 23. The 30 include 8 for each bottom counter, which even a short list needs. Each sum or bound that passes 2^31 takes 24 more, and is several times slower.
 
+A loaded or merged braid counts and decodes as fast as any other. While they run, `save` takes a copy of the counters if there's a backlog, and `merge` takes 2 bits for each counter.
+
 ## What's proved
-These hold for any layers, seed and events, from the packed bits up, and cover the backlog and the other fast paths. What they say of counts is about keys, so two names with one key would share a count. The claims are in braid.stet and bounds.stet, and proved.stet states the main ones over whole runs.
+These hold for any layers, seed and events, from the packed bits up, and cover the backlog and the other fast paths. They hold just the same for a braid that was loaded from bytes that `save` gave, or merged with others, whose events are then those of all its parts. What they say of counts is about keys, so two names with one key would share a count. The claims are in braid.stet and bounds.stet, and proved.stet states the main ones over whole runs.
 - Given a complete list with no repeats, every key's true count lies within its bounds, after any number of rounds, and even after an overflow. So a count that's called exact is the true one.
 - Such a list is never refused, except by `decode` after an overflow. A list with a repeat is always refused.
 - Decoding further never widens a key's bounds, even if the list is incomplete.
@@ -93,7 +161,11 @@ These hold for any layers, seed and events, from the packed bits up, and cover t
 - A decoding is settled as soon as a round finds nothing to narrow. No counter would then move any key's bounds, and `tighten` leaves them as they are.
 - A braid has the layers that were asked for.
 - A name has the same key in every braid with the same seed, whatever its layers or counts.
-- No index is out of range, and no 64-bit sum overflows.
+- The bytes from `save` are at most 256 more than `size_in_bytes()`. They're never refused, and load as a braid with the same seed, layers and accepted events.
+- `merge` leaves a braid with the events of both. It fails exactly for the three reasons above, in that order, and then changes nothing. Two braids from `Braid.new` with one seed and the same shapes have the same layers.
+- Two braids with the same seed, layers and total for each key have the same bytes, total, size, overflow and names' keys. They give the same decoding, or the same refusal, for any list and any number of rounds. So it makes no difference how events are split, ordered, saved, loaded and merged.
+- A braid that reports an overflow still does after it's saved and loaded, and so does the result of any merge with it.
+- No index is out of range, and no 64-bit sum overflows. No bytes make a call panic, even forged ones, in loading or later. That leaves out the checks in the last paragraph below, and running out of memory, or of stack in a recursion over the eight layers.
 
 The proofs say that the bounds are true, and not that they're narrow. In particular, the sums that each layer's decoding starts from are only proved to be true bounds. Settled bounds are those that the rounds can't improve, and another method might.
 
@@ -101,7 +173,11 @@ The proofs say that the bounds are true, and not that they're narrow. In particu
 - A braid from `sized_for` nearly always recovers every count, for even and skewed counts and for a million keys.
 - The seed decides which counters a key has, in every layer.
 - A name's key is its SipHash-2-4, and depends on every byte of the name and every bit of the seed. Names that are made to collide in a fast hash are counted apart. That nobody can do better than chance rests on SipHash's design, and no test or proof here shows it.
-- Every answer is that of a plain braid that shares no code with the package (agreement.tests). That covers how narrow the upper layers' sums are, and when an incomplete list is refused.
+- Every answer is that of a plain braid that shares no code with the package (agreement.tests). That covers how narrow the upper layers' sums are, and when an incomplete list is refused, for loaded and merged braids too. The plain braid also writes the layout above, and the bytes are the same.
+- Damaged bytes are refused, with the right reason. The tests try every cut and every flipped bit of one braid, and every change of one byte of another. For other damage, the chance of 1 in 2^64 rests on the CRC's design.
+- Bytes that the first release saved still load, with the same keys and counts, and another process can load what one saves.
+- A layer that states more counters than the bytes hold is refused. That the memory isn't taken first was measured by hand.
+- Shapes that round to the same number of counters can be merged, and a loaded or merged braid has a backlog.
 - The decoder of one layer settles on the same bounds as a plain version of the paper's, and settled bounds don't depend on the list's order.
 - Decoding runs up to 1,000 rounds unless it's given a number.
 - A program that makes a braid with no seed doesn't compile.
