@@ -1,6 +1,7 @@
 // The package's main promises, stated over whole runs that make only public calls. This file is
 // here for its claims, and users can't import it.
 import ./braid { Bounds, Braid, Count, Decoding, Event, KeyCount, LayerShape }
+import ./events { total_of }
 import ./overflow
 import ./solver
 import ./stack
@@ -133,12 +134,20 @@ pub fn count_in_parts(shapes: [LayerShape], seed: u64, parts: [List<Event>]) -> 
       invariant counted.holds(events[..at]) and whole.holds(earlier + events[..at])
       invariant is_made_with(counted, shapes, seed) and is_made_with(whole, shapes, seed)
 
+      // The totals show that both have room.
+      prove counted.total() == total_of(events[..at])
+      prove whole.total() == total_of(earlier) + total_of(events[..at])
+      prove total_of(earlier) + total_of(events[..at]) + event.amount <= total_of(all)
       counted.add(event.key, event.amount)
       whole.add(event.key, event.amount)
     }
 
     loaded = Braid.load(counted.save())
     prove loaded.holds(events)
+
+    // The totals show that the merge has room.
+    prove merged.total() == total_of(earlier) and loaded.total() == total_of(events)
+    prove total_of(earlier) + total_of(events) <= total_of(all)
     proof stack.seed_and_shapes_give_layouts(merged.layouts(), loaded.layouts(), seed, shapes)
     merged.merge(loaded)
   }
