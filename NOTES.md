@@ -1,7 +1,8 @@
 # Notes
 
 ## Open questions
-None.
+- Should `ceiling` answer after an overflow? It was asked for "at any moment", but rule 4 says that no counts come out of an overflowed braid unnoticed. So it fails then, as `decode` does, and `ceiling_despite_overflow` always answers.
+- In a braid of one layer, a ceiling was to be the least that the key's counters were given. After an overflow the braid no longer knows that, since it doesn't record which counters carried. Rule 17 comes first, so the ceiling may then be higher.
 
 ## Rules that must always hold
 1. If I list every key that I counted, each key's true count is within its bounds, however small the braid is.
@@ -20,6 +21,8 @@ None.
 14. The saved bytes depend only on the seed, the layers and each key's total.
 15. Later releases still read version 1 of the saved form. So its layout is fixed, and so are a name's key and a key's counters.
 16. No failure shows a seed.
+17. A key's ceiling is never below its true count, and never above the braid's total.
+18. Asking for a ceiling changes no other answer, and no saved bytes.
 
 Bytes that someone forged with care may load. A braid that came from them is owed no true counts and no quick decoding.
 
@@ -37,3 +40,4 @@ Bytes that someone forged with care may load. A braid that came from them is owe
 - Bytes with a right check are still refused as damaged if no braid could have their sizes, or if their counters don't add up to their total.
 - If forged layers contradict each other, decoding fails with `:missing_keys`, whatever the list.
 - Merging a braid twice, or into itself, counts its events twice.
+- A ceiling is an answer like any other, so rule 11 covers it. It doesn't depend on which events are still in the backlog, or on what was asked before.
