@@ -176,3 +176,12 @@ pub fn Backlog.pour_into(self, edit stack: Stack) {
     proof stacks.additions_join(old stack, earlier, stack, queued + @tallies[..at], [tally])
   }
 }
+
+// Moves all that's waiting to the stack, and goes on. The busy keys keep their tallies.
+pub fn Backlog.empty_into(edit self, edit stack: Stack) {
+  proved require @completes(stack)
+
+  @pour_into(edit stack)
+  @queued = 0
+  for edit tally in @tallies { tally.amount = 0 }
+}

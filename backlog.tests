@@ -29,4 +29,21 @@ test "a busy key gets a tally, and then stops filling the queue" {
   expect backlog.tallies[backlog.tally_for(7)] == Event { key: 7, amount: 5000 - batch_size }
 }
 
+test "a backlog that's emptied leaves nothing waiting, and goes on counting" {
+  var stack = Stack.new(shapes, 1), singly = Stack.new(shapes, 1), rng = random.new(1)
+  var backlog = Backlog.sized_for(stack) else panic("these layers are large enough")
+  for events in [0, 1, batch_size - 1, batch_size, 3000, 1, 0, 3000] {
+    for _ in 0..events {
+      (key, amount) = (u64(rng.below(2 << rng.below(9))), rng.below(20))
+      _ = backlog.add(edit stack, key, amount)
+      singly.add(key, amount)
+    }
+
+    backlog.empty_into(edit stack)
+    expect backlog.total() == singly.layer.total and stack.layer.total == singly.layer.total
+    expect stack.layer.cells == singly.layer.cells
+    expect stack.above?.layer.cells == singly.above?.layer.cells
+  }
+}
+
 expect Backlog.sized_for(Stack.new([LayerShape { counters: 9000, bits: 8 }], 0)) is none
