@@ -254,6 +254,26 @@ pub fn Braid.size_in_bytes(self) -> Size {
   @stack.size_in_bytes()
 }
 
+pub type CeilingError = | overflowed
+
+CeilingError is Shown {
+  fn text(self) -> Text { "the braid's top layer overflowed" }
+}
+
+// Returns a number that the key's count doesn't exceed. It isn't an exact count, and a key that was
+// never counted may have one above 0. This edits the braid only to count what's in its backlog,
+// which changes no answer.
+pub fn Braid.ceiling(edit self, key: u64) -> Count fails CeilingError {
+  if @has_overflowed() { fail :overflowed }
+  @ceiling_despite_overflow(key)
+}
+
+// Returns a ceiling even if the braid has overflowed. It's still true, but may be far too high.
+pub fn Braid.ceiling_despite_overflow(edit self, key: u64) -> Count {
+  if edit @backlog is some(backlog) { backlog.empty_into(edit @stack) }
+  @stack.ceiling(key)
+}
+
 // Returns the saved form, which depends only on the seed, the layers and each key's total. It holds
 // the seed, so keep it as secret as that.
 pub fn Braid.save(self) -> List<u8> {

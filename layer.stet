@@ -496,6 +496,22 @@ pub spec fn Layer.is_explained_by(
     }
 }
 
+// Whether a counter reads half or more, as any does that has carried.
+pub fn Layer.may_have_carried(self, counter: u32) -> Bool {
+  require counter < @cells.size
+
+  @cells.get(counter) >= carry_worth(@cells)
+}
+
+// The most that a counter can have been given, if it has carried no more often than this.
+pub fn Layer.most_given(self, counter: u32, most_carries: Count) -> Count {
+  require counter < @cells.size
+
+  // It may not have carried at all, so there's no contradiction to find.
+  sum = @sum(counter, Bounds { lower: 0, upper: most_carries }) else never
+  sum.upper
+}
+
 // The sum of a counter that has never carried.
 inline fn Layer.reading(self, counter: u32) -> Bounds {
   reading = @cells.get(counter)

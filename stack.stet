@@ -284,6 +284,25 @@ pub fn Stack.size_in_bytes(self) -> Size {
   Size.of(@layer.cells.size_in_bytes() + upper_bytes) else panic("the layers are all in memory")
 }
 
+// Returns a number that the key's count doesn't exceed, from its own counters and those that they
+// carry to. A counter's carries are at most its own ceiling, as a key of the layer above.
+pub fn Stack.ceiling(self, key: u64) -> Count {
+  var least = @layer.total
+  for counter in @layer.wiring.counters_of(key) {
+    most_carries = if not @layer.may_have_carried(counter) {
+      0
+    } else if @above is some(above) {
+      above.ceiling(counter)
+    } else {
+      @layer.carried
+    }
+
+    least = min(least, @layer.most_given(counter, most_carries))
+  }
+
+  least
+}
+
 // Returns bounds on all that was added to each counter of the bottom layer, or none if the layers
 // contradict each other, as only forged ones can.
 pub fn Stack.sums(self) -> Pairs? {
