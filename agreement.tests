@@ -159,6 +159,7 @@ fn Twins.merge_in(edit self, shapes: [LayerShape], seed: u64, events: [Event], l
   } else {
     @fast.merge(part.fast)
     for event in part.accepted { @plain.add(event.key, event.amount) }
+    @accepted.append(part.accepted)
   }
 
   expect @fast.total() == @plain.total() and @fast.has_overflowed() == @plain.has_overflowed()
@@ -204,6 +205,63 @@ test "braids with a backlog agree when they're loaded and merged, within their s
   }
 
   twins.add_skewed(keys, 500, limit, edit rng)
+  expect twins.fast.save() == twins.plain.save()
+  twins.expect_same_decoding(keys)
+}
+
+fn Twins.expect_same_ceilings(edit self, keys: [u64]) {
+  var counts = Map<u64, Int>()
+  for event in @accepted { counts.get_or_insert(event.key, 0) += event.amount }
+
+  for position, ceiling in @plain.ceilings(keys) {
+    key = keys[position]
+    if @plain.has_overflowed() {
+      expect @fast.ceiling(key) fails :overflowed
+    } else {
+      expect @fast.ceiling(key) == ceiling
+    }
+
+    expect @fast.ceiling_despite_overflow(key) == ceiling
+    limits = @plain.ceiling_limits(key)
+    expect (counts.get(key) else 0) <= limits.lower <= ceiling <= limits.upper
+  }
+}
+
+test "tiny braids agree on ceilings between any events, loads and merges" (
+  drawn: Shapes,
+  steps: List<(Loaded?, Key, braid.Count)>,
+  seed: u64,
+) {
+  (widest, limit) = each((4, 10), (7, 100), (56, Int.max_value()))
+  shapes = drawn.map(((counters, bits)) => LayerShape { counters, bits: min(bits, widest) })
+  keys = List.filled_by(14, key => u64(key))
+  var twins = Twins.new(shapes, seed)
+  for (merge, key, amount) in steps {
+    if merge is some(loaded) {
+      twins.merge_in(shapes, seed, [Event { key, amount: amount % limit }], loaded)
+    } else {
+      twins.add(key, amount % limit)
+    }
+
+    twins.expect_same_ceilings(keys)
+  }
+
+  expect twins.fast.save() == twins.plain.save()
+  twins.expect_same_decoding(keys)
+}
+
+test "braids with a backlog agree on ceilings, whatever is waiting, and asking changes nothing" {
+  set_time_limit(120s)
+  (bits, limit) = each((6, 3), (13, 1500), (21, 1500), (56, 1 << 50))
+  shapes = [large_layer(bits), LayerShape { counters: 90, bits: 5 }, large_layer(30)]
+  var twins = Twins.new(shapes[..each(1, 2, 3)], 7), rng = random.new(bits)
+  keys = List.filled_by(300, key => if key == 0 { 0 } else { rng.next() })
+  for events in [1, 100, 0, 2000, 255, 256, 2000] {
+    twins.add_skewed(keys[..250], events, limit, edit rng)
+    twins.expect_same_ceilings(keys)
+  }
+
+  twins.add_skewed(keys, 100, limit, edit rng)
   expect twins.fast.save() == twins.plain.save()
   twins.expect_same_decoding(keys)
 }

@@ -118,7 +118,15 @@ fn use_fully(take forged: Braid, amounts: [Count]) {
 
     forged.merge(forged) catch :total_too_large {}
     expect forged.has_overflowed() or not had_overflowed
-    expect Braid.load(forged.save()).save() == forged.save()
+    saved = forged.save()
+    expect Braid.load(saved).save() == saved
+
+    for key in keys {
+      expect forged.ceiling_despite_overflow(key) <= forged.total()
+    }
+
+    _ = forged.ceiling(0) catch :overflowed {}
+    expect forged.save() == saved
 
     var decoding = forged.decode_despite_overflow(keys, 3) catch :missing_keys { continue }
     decoding.tighten(30) catch :missing_keys {}

@@ -5,7 +5,16 @@ import splitmix
 import ./bounds { Bounds }
 import ./layer { LayerShape }
 
-type PlainLayer { readings: List<Int>, half: Int, seed: u64, total: Int = 0, carried: Int = 0 }
+type PlainLayer {
+  readings: List<Int>,
+  // All that was added to each counter, which a real braid doesn't keep.
+  given: List<Int>,
+  half: Int,
+  seed: u64,
+  total: Int = 0,
+  carried: Int = 0,
+}
+
 pub type PlainBraid { seed: u64, layers: List<PlainLayer> }
 
 pub type PlainDecoding {
@@ -23,7 +32,7 @@ pub fn PlainBraid.new(shapes: [LayerShape], seed: u64) -> PlainBraid {
   for shape in shapes {
     state = splitmix.mix(state +% splitmix.increment)
     readings = List.filled(shape.counters.round_up(3), 0)
-    layers.push(PlainLayer { readings, half: 1 << (shape.bits - 1), seed: state })
+    layers.push(PlainLayer { readings, given: readings, half: 1 << (shape.bits - 1), seed: state })
   }
 
   PlainBraid { seed, layers }
@@ -45,6 +54,7 @@ pub fn PlainBraid.add(edit self, key: u64, amount: Int, level: Int = 0) {
   @layers[level].total += amount
   half = @layers[level].half
   for counter in @layers[level].counters_of(key) {
+    @layers[level].given[counter] += amount
     sum = @layers[level].readings[counter] + amount
     carry = max(sum / half - 1, 0)
     @layers[level].readings[counter] = sum - carry * half
@@ -55,6 +65,36 @@ pub fn PlainBraid.add(edit self, key: u64, amount: Int, level: Int = 0) {
 
 pub fn PlainBraid.total(self) -> Int { @layers[0].total }
 pub fn PlainBraid.has_overflowed(self) -> Bool { @layers[@layers.size - 1].carried > 0 }
+
+// Returns the least and the most that the key's ceiling may be.
+pub fn PlainBraid.ceiling_limits(self, key: u64) -> Bounds {
+  bottom = @layers[0]
+  least = bottom.least_of(bottom.given, key)
+  is_known = least < bottom.half or (@layers.size == 1 and not @has_overflowed())
+  Bounds { lower: least, upper: if is_known { least } else { @total() } }
+}
+
+// Works out the most that any counter can have been given, from the top layer down.
+pub fn PlainBraid.ceilings(self, keys: [u64]) -> List<Int> {
+  var most = List<Int>()
+  for level, layer in reverse @layers {
+    most = List.filled_by(layer.readings.size, counter => {
+      reading = layer.readings[counter]
+      if reading < layer.half { return reading }
+
+      var carries = layer.carried
+      if @layers.get(level + 1) is some(above) { carries = above.least_of(most, u64(counter)) }
+      reading + layer.half * min(carries, (layer.total - reading) / layer.half)
+    })
+  }
+
+  keys.map(key => @layers[0].least_of(most, key))
+}
+
+fn PlainLayer.least_of(self, numbers: [Int], key: u64) -> Int {
+  [a, b, c] = @counters_of(key)
+  min(numbers[a], min(numbers[b], numbers[c]))
+}
 
 // Writes the layout that README.md gives, a bit at a time.
 pub fn PlainBraid.save(self) -> List<u8> {
