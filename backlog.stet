@@ -157,29 +157,27 @@ pub fn Backlog.pour_into(self, edit stack: Stack) {
   proved require stack.layer.total + total_of(@waiting()) <= Int.max_value()
   claim stack.has_added(old stack, @waiting())
 
-  spec queued = @queue.events()[..@queued]
-  proof stacks.adds_nothing(stack, [])
-  for at in 0..@queued {
-    invariant stack.has_added(old stack, queued[..at])
-
-    spec earlier = stack
-    stack.add(@queue.keys[at], @queue.amounts[at])
-    proof stacks.additions_join(old stack, earlier, stack, queued[..at], [queued[at]])
+  // Thousands of tallies may be waiting, so they're counted in batches too.
+  var batch = copy @queue, size: Size = @queued
+  for tally in @tallies {
+    // A tally of 0 is written over, which is as good as adding it.
+    batch.keys[size] = tally.key
+    batch.amounts[size] = tally.amount
+    size += Int(tally.amount > 0)
+    if size == batch_size {
+      stack.add_batch(batch)
+      size = 0
+    }
   }
 
-  for at, tally in @tallies {
-    // A tally of 0 is skipped, which is as good as adding it.
-    invariant stack.has_added(old stack, queued + @tallies[..at])
-
-    spec earlier = stack
-    if tally.amount > 0 { stack.add(tally.key, tally.amount) }
-    proof stacks.additions_join(old stack, earlier, stack, queued + @tallies[..at], [tally])
-  }
+  for at in 0..size { stack.add(batch.keys[at], batch.amounts[at]) }
 }
 
 // Moves all that's waiting to the stack, and goes on. The busy keys keep their tallies.
 pub fn Backlog.empty_into(edit self, edit stack: Stack) {
   proved require @completes(stack)
+
+  if stack.layer.total == @total() { return }
 
   @pour_into(edit stack)
   @queued = 0

@@ -46,4 +46,26 @@ test "a backlog that's emptied leaves nothing waiting, and goes on counting" {
   }
 }
 
+test "tallies are poured in full, whether they fill no batch, just one or several" {
+  large = [LayerShape { counters: 450_000, bits: 9 }, LayerShape { counters: 300, bits: 30 }]
+  var stack = Stack.new(large, 1), singly = Stack.new(large, 1)
+  var backlog = Backlog.sized_for(stack) else panic("these layers are large enough")
+  queued = each(0, 1, batch_size - 1)
+  for key in 1..=queued {
+    _ = backlog.add(edit stack, u64(key), key)
+    singly.add(u64(key), key)
+  }
+
+  // Every other tally is idle.
+  for at in 0..each(0, 1, batch_size - 1, batch_size, batch_size + 1, 490) {
+    backlog.tallies[2 * at] = Event { key: u64(at), amount: 5 * at + 1 }
+    backlog.allowance -= 5 * at + 1
+    singly.add(u64(at), 5 * at + 1)
+  }
+
+  backlog.pour_into(edit stack)
+  expect stack.layer.total == singly.layer.total and stack.layer.cells == singly.layer.cells
+  expect stack.above?.layer.cells == singly.above?.layer.cells
+}
+
 expect Backlog.sized_for(Stack.new([LayerShape { counters: 9000, bits: 8 }], 0)) is none
