@@ -159,27 +159,55 @@ pub fn Backlog.pour_into(self, edit stack: Stack) {
 
   // Thousands of tallies may be waiting, so they're counted in batches too.
   var batch = copy @queue, size: Size = @queued
-  for tally in @tallies {
+  spec queued = @queue.events()[..@queued]
+  spec var moved: [Event] = []
+  proof stacks.adds_nothing(stack, [])
+  for at, tally in @tallies {
+    invariant size < batch_size and stack.has_added(old stack, moved)
+    invariant are_all(moved, batch.events()[..size], queued + @tallies[..at])
+
     // A tally of 0 is written over, which is as good as adding it.
+    spec kept = batch.events()[..size]
     batch.keys[size] = tally.key
     batch.amounts[size] = tally.amount
     size += Int(tally.amount > 0)
+    prove batch.events()[..size] == kept + if tally.amount > 0 { [tally] } else { [] }
+    prove are_all(moved, batch.events()[..size], queued + @tallies[..at + 1])
     if size == batch_size {
+      spec earlier = stack
       stack.add_batch(batch)
+      proof stacks.additions_join(old stack, earlier, stack, moved, batch.events())
+      spec moved = moved + batch.events()
       size = 0
     }
   }
 
-  for at in 0..size { stack.add(batch.keys[at], batch.amounts[at]) }
+  spec rest = batch.events()[..size]
+  for at in 0..size {
+    invariant stack.has_added(old stack, moved + rest[..at])
+
+    spec earlier = stack
+    stack.add(batch.keys[at], batch.amounts[at])
+    proof stacks.additions_join(old stack, earlier, stack, moved + rest[..at], [rest[at]])
+  }
+
+  proof stacks.adds_same_counts(old stack, stack, moved + rest, @waiting())
 }
 
 // Moves all that's waiting to the stack, and goes on. The busy keys keep their tallies.
 pub fn Backlog.empty_into(edit self, edit stack: Stack) {
   proved require @completes(stack)
+  claim stack.has_added(old stack, (old self).waiting()) and total_of(@waiting()) == 0
+  claim @completes(stack) and @safe_total == old @safe_total
 
+  proof if stack.layer.total == @total() { stacks.adds_nothing(stack, @waiting()) }
   if stack.layer.total == @total() { return }
 
   @pour_into(edit stack)
   @queued = 0
-  for edit tally in @tallies { tally.amount = 0 }
+  for at in 0..@tallies.size {
+    invariant every done in 0..at { @tallies[done].amount == 0 }
+
+    @tallies[at].amount = 0
+  }
 }

@@ -35,6 +35,19 @@ pub proof fn adds_nothing(stack: Stack, events: [Event]) {
   }
 }
 
+pub proof fn adds_same_counts(before: Stack, after: Stack, a: [Event], b: [Event]) {
+  require after.has_added(before, a), have_same_counts(a, b)
+  claim after.has_added(before, b)
+
+  layers.same_counts_give_same_total(a, b)
+  prove every history: History {
+    if before.holds(history.events) { after.holds(history.events + b) }
+  } by {
+    holds_what_was_added(before, after, history.events, a)
+    holds_same_counts(after, history.events + a, history.events + b)
+  }
+}
+
 pub proof fn additions_join(first: Stack, middle: Stack, last: Stack, a: [Event], b: [Event]) {
   require middle.has_added(first, a), last.has_added(middle, b)
   claim last.has_added(first, a + b)
