@@ -15,7 +15,9 @@ import ./events as histories {
   are_true, has_no_repeats, have_same_counts, is_complete, total_of, true_count,
 }
 import ./layer as layers
-import ./overflow { Layout, bytes_for, can_hold, have_shapes, overfills, widths_of }
+import ./overflow {
+  Layout, bytes_for, can_hold, have_shapes, is_close_ceiling, overfills, widths_of,
+}
 import ./pairs { Pairs }
 import ./positions { Positions }
 import ./rounds { Puzzle }
@@ -83,6 +85,16 @@ pub spec fn Braid.is_saved_as(self, bytes: [u8]) -> Bool {
 pub spec fn Braid.stands_for(self, saved: Braid) -> Bool {
   @has_grown(saved, 0) and every history: History {
     if saved.holds(history.events) { @holds(history.events) }
+  }
+}
+
+// Whether this is the earlier braid after it gave that ceiling for the key.
+pub spec fn Braid.has_answered(self, before: Braid, key: u64, ceiling: Int) -> Bool {
+  @stands_for(before) and ceiling <= before.total() and every history: History {
+    if before.holds(history.events) {
+      true_count(history.events, key) <= ceiling
+        and is_close_ceiling(ceiling, @layouts(), history.events, key)
+    }
   }
 }
 
@@ -264,13 +276,26 @@ CeilingError is Shown {
 // never counted may have one above 0. This edits the braid only to count what's in its backlog,
 // which changes no answer.
 pub fn Braid.ceiling(edit self, key: u64) -> Count fails CeilingError {
+  claim fails == (old self).has_overflowed()
+  claim if succeeds { @has_answered(old self, key, result) } else { identical(self, old self) }
+
   if @has_overflowed() { fail :overflowed }
   @ceiling_despite_overflow(key)
 }
 
 // Returns a ceiling even if the braid has overflowed. It's still true, but may be far too high.
 pub fn Braid.ceiling_despite_overflow(edit self, key: u64) -> Count {
+  claim @has_answered(old self, key, result)
+
+  proof if @backlog is none { stack.adds_nothing(@stack, []) }
   if edit @backlog is some(backlog) { backlog.empty_into(edit @stack) }
+  proof caught_up_stands_for(old self, self)
+  prove every history: History {
+    if (old self).holds(history.events) { @stack.holds(history.events) }
+  } by {
+    backlogs.pouring_catches_up(old @stack, (old self).waiting(), history.events, @stack)
+  }
+
   @stack.ceiling(key)
 }
 

@@ -79,6 +79,14 @@ pub spec fn Wiring.true_sum(self, events: [Event], counter: Int) -> Int {
   events.sum(event => if is_among(counter, @counters_of(event.key)) { event.amount } else { 0 })
 }
 
+// The least that any of the key's counters was given.
+pub spec fn Wiring.least_sum(self, events: [Event], key: u64) -> Int {
+  claim true_count(events, key) <= result
+
+  [a, b, c] = @counters_of(key)
+  min(@true_sum(events, a), min(@true_sum(events, b), @true_sum(events, c)))
+}
+
 // Whether each counter's true sum is within its bounds.
 pub spec fn Wiring.has_sums(self, events: [Event], sums: [Bounds]) -> Bool {
   every counter, sum in sums { sum.has(@true_sum(events, counter)) }
@@ -496,16 +504,21 @@ pub spec fn Layer.is_explained_by(
     }
 }
 
-// Whether a counter reads half or more, as any does that has carried.
-pub fn Layer.may_have_carried(self, counter: u32) -> Bool {
-  require counter < @cells.size
-
-  @cells.get(counter) >= carry_worth(@cells)
+// Returns the least that any of the key's counters was given, if the readings alone show it. They
+// do if one is below half, since that counter has never carried.
+pub fn Layer.least_sum(self, key: u64) -> Count? {
+  [a, b, c] = @wiring.counters_of(key)
+  least = min(@cells.get(a), min(@cells.get(b), @cells.get(c)))
+  if least < carry_worth(@cells) { least } else { none }
 }
 
 // The most that a counter can have been given, if it has carried no more often than this.
 pub fn Layer.most_given(self, counter: u32, most_carries: Count) -> Count {
   require counter < @cells.size
+  spec reading = @cells.values()[counter]
+  spec half = carry_worth(@cells)
+  claim result == reading + half * min(most_carries, (@total - reading) / half)
+  claim reading <= result <= @total
 
   // It may not have carried at all, so there's no contradiction to find.
   sum = @sum(counter, Bounds { lower: 0, upper: most_carries }) else never

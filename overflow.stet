@@ -13,6 +13,18 @@ pub spec fn layout_of(layer: Layer) -> Layout {
   Layout { wiring: layer.wiring, bits: layer.cells.width }
 }
 
+// Whether this is the least that the events gave any of the key's bottom counters, or is more only
+// where carries hide that.
+pub spec fn is_close_ceiling(ceiling: Int, layouts: [Layout], events: [Event], key: u64) -> Bool {
+  bottom = layouts.first() else return false
+  least = bottom.wiring.least_sum(events, key)
+  if least < 1 << (bottom.bits - 1) or (layouts.size == 1 and not overfills(layouts, events)) {
+    ceiling == least
+  } else {
+    ceiling >= least
+  }
+}
+
 // Whether these are the layers that were asked for.
 pub spec fn have_shapes(layouts: [Layout], shapes: [LayerShape]) -> Bool {
   layouts.size == shapes.size and every level, shape in shapes {

@@ -8,10 +8,12 @@ import splitmix
 import ./bounds { Bounds, Count }
 import ./cells { Cells }
 import ./events {
-  Event, History, are_true, has_no_repeats, have_same_counts, is_complete, total_of,
+  Event, History, are_true, has_no_repeats, have_same_counts, is_complete, total_of, true_count,
 }
 import ./layer as layers { EventBatch, Layer, LayerShape }
-import ./overflow { Layout, bytes_for, can_hold, have_shapes, layout_of, overfills, widths_of }
+import ./overflow {
+  Layout, bytes_for, can_hold, have_shapes, is_close_ceiling, layout_of, overfills, widths_of,
+}
 import ./pairs { Pairs }
 import ./rounds { Puzzle }
 import ./solver { Solver }
@@ -287,20 +289,54 @@ pub fn Stack.size_in_bytes(self) -> Size {
 // Returns a number that the key's count doesn't exceed, from its own counters and those that they
 // carry to. A counter's carries are at most its own ceiling, as a key of the layer above.
 pub fn Stack.ceiling(self, key: u64) -> Count {
-  var least = @layer.total
-  for counter in @layer.wiring.counters_of(key) {
-    most_carries = if not @layer.may_have_carried(counter) {
-      0
-    } else if @above is some(above) {
-      above.ceiling(counter)
-    } else {
-      @layer.carried
+  claim result <= @layer.total
+  claim every history: History {
+    if @holds(history.events) {
+      true_count(history.events, key) <= result
+        and is_close_ceiling(result, @layouts(), history.events, key)
     }
-
-    least = min(least, @layer.most_given(counter, most_carries))
   }
 
-  least
+  prove every history: History {
+    if @holds(history.events) { @has_top_carried() == overfills(@layouts(), history.events) }
+  } by {
+    top_shows_overflow(self, history.events)
+  }
+
+  if @layer.least_sum(key) is some(least) {
+    prove every history: History {
+      if @holds(history.events) { least == @layer.wiring.least_sum(history.events, key) }
+    } by {
+      layers.readings_show_least_sum(@layer, history.events, @carried_by(history.events), key)
+    }
+
+    return least
+  }
+
+  [a, b, c] = @layer.wiring.counters_of(key)
+  [from_a, from_b, from_c] = if @above is some(above) {
+    // allow(deep-input): each call goes up a layer, and there are at most `max_layers`.
+    [above.ceiling(a), above.ceiling(b), above.ceiling(c)]
+  } else {
+    [@layer.carried; 3]
+  }
+
+  ceiling = min(
+    @layer.most_given(a, from_a),
+    min(@layer.most_given(b, from_b), @layer.most_given(c, from_c)),
+  )
+
+  prove every history: History {
+    if @holds(history.events) { is_close_ceiling(ceiling, @layouts(), history.events, key) }
+  } by {
+    carried = History { events: @carried_by(history.events) }
+    prove if @above is some(above) { above.holds(carried.events) }
+    layers.most_given_is_true(@layer, history.events, carried.events, a, from_a)
+    layers.most_given_is_true(@layer, history.events, carried.events, b, from_b)
+    layers.most_given_is_true(@layer, history.events, carried.events, c, from_c)
+  }
+
+  ceiling
 }
 
 // Returns bounds on all that was added to each counter of the bottom layer, or none if the layers
