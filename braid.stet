@@ -278,6 +278,7 @@ CeilingError is Shown {
 pub fn Braid.ceiling(edit self, key: u64) -> Count fails CeilingError {
   claim fails == (old self).has_overflowed()
   claim if succeeds { @has_answered(old self, key, result) } else { identical(self, old self) }
+  claim if succeeds { result == (old self).ceiling_of_copy(key) }
 
   if @has_overflowed() { fail :overflowed }
   @ceiling_despite_overflow(key)
@@ -601,6 +602,20 @@ pub proof fn alike_braids_decode_alike(
   claim if a.outcome(keys, rounds) returns first and b.outcome(keys, rounds) returns second {
     identical(first, second)
   }
+
+  alike_braids_catch_up_alike(a, b, in_a, in_b)
+}
+
+// And so does every key's ceiling, whatever each braid still has in its backlog.
+pub proof fn alike_braids_give_one_ceiling(
+  a: Braid,
+  b: Braid,
+  in_a: [Event],
+  in_b: [Event],
+  key: u64,
+) {
+  require are_alike(a, b, in_a, in_b)
+  claim a.ceiling_of_copy(key) == b.ceiling_of_copy(key)
 
   alike_braids_catch_up_alike(a, b, in_a, in_b)
 }

@@ -109,6 +109,49 @@ pub fn keys_in_two_braids(
   (Braid.sized_for(keys, total, seed).key_of(name), counted.key_of(name))
 }
 
+// Counts the events in two braids, and asks the first about a key after each. Returns the two, and
+// the ceilings.
+pub fn count_and_ask(
+  shapes: [LayerShape],
+  seed: u64,
+  events: [Event],
+  key: u64,
+) -> (Braid, Braid, List<Count>) {
+  require 1 <= shapes.size <= braid.max_layers
+
+  // Nothing is refused, and the two are alike. So asking changes no answer, as braid.stet proves.
+  claim if events.sum(event => event.amount) <= Int.max_value() {
+    succeeds and braid.are_alike(result.0, result.1, events, events)
+  }
+
+  // No ceiling is below the key's count at that moment, or above the total.
+  claim if succeeds {
+    result.2.size == events.size and are_ceilings(result.2, events, key)
+  }
+
+  var asked = Braid.new(shapes, seed), ceilings = List<Count>()
+  var never_asked = copy asked
+  for at, event in events {
+    invariant braid.are_alike(asked, never_asked, events[..at], events[..at])
+    invariant ceilings.size == at and are_ceilings(ceilings, events, key)
+
+    asked.add(event.key, event.amount)
+    never_asked.add(event.key, event.amount)
+    ceilings.push(asked.ceiling_despite_overflow(key))
+  }
+
+  (asked, never_asked, ceilings)
+}
+
+spec fn are_ceilings(ceilings: [Count], events: [Event], key: u64) -> Bool {
+  ceilings.size <= events.size and every at, ceiling in ceilings {
+    so_far = events[..at + 1]
+    so_far.sum(event => if event.key == key { event.amount } else { 0 })
+      <= ceiling
+      <= so_far.sum(event => event.amount)
+  }
+}
+
 // Counts each part in a braid of its own, which is saved, loaded and merged with those before it.
 // Returns their sum, and one braid that counted every part.
 pub fn count_in_parts(shapes: [LayerShape], seed: u64, parts: [List<Event>]) -> (Braid, Braid) {
@@ -183,9 +226,11 @@ pub fn use_any_braid(
 
   _ = (counted.key_of(name), counted.total(), counted.has_overflowed(), counted.size_in_bytes())
   _ = counted.save()
-  var added = copy counted, merged = copy counted
+  var added = copy counted, merged = copy counted, asked = copy counted
   added.add(event.key, event.amount) catch _ {}
   merged.merge(other) catch _ {}
+  _ = asked.ceiling(event.key) catch _ {}
+  _ = asked.ceiling_despite_overflow(event.key)
 
   _ = counted.decode(keys, rounds) catch _ {}
   _ = counted.decode_despite_overflow(keys, rounds) catch _ {}

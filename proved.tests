@@ -42,3 +42,15 @@ test "parts that are saved, loaded and merged save as the braid that counted the
   (merged, whole) = count_in_parts(layers, seed, parts)
   expect merged.save() == whole.save()
 }
+
+test "a braid that's asked after each event saves as one that's never asked" (
+  shapes: Shapes,
+  seed: u64,
+  counted: List<(u8, u32)>,
+  key: u8,
+) {
+  events = counted.map(((counted_key, amount)) => Event { key: counted_key, amount })
+  layers = shapes.map(((counters, bits)) => LayerShape { counters, bits })
+  (asked, never_asked, ceilings) = count_and_ask(layers, seed, events, key)
+  expect asked.save() == never_asked.save() and ceilings.size == events.size
+}

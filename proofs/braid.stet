@@ -97,6 +97,12 @@ fn Braid.outcome(self, keys: [u64], rounds: Count) -> Outcome {
   :decoded(@decode_despite_overflow(keys, rounds) catch reason { return :refused(reason) })
 }
 
+// What `ceiling_despite_overflow` returns, as a call that a claim can make.
+fn Braid.ceiling_of_copy(self, key: u64) -> Count {
+  var asked = copy self
+  asked.ceiling_despite_overflow(key)
+}
+
 proof fn caught_up_stands_for(saved: Braid, loaded: Braid) {
   require loaded.seed == saved.seed, total_of(loaded.waiting()) == 0
   require loaded.stack.has_added(saved.stack, saved.waiting())
