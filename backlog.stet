@@ -205,9 +205,5 @@ pub fn Backlog.empty_into(edit self, edit stack: Stack) {
 
   @pour_into(edit stack)
   @queued = 0
-  for at in 0..@tallies.size {
-    invariant every done in 0..at { @tallies[done].amount == 0 }
-
-    @tallies[at].amount = 0
-  }
+  for edit tally in @tallies { tally.amount = 0 }
 }

@@ -288,14 +288,8 @@ pub fn Braid.ceiling(edit self, key: u64) -> Count fails CeilingError {
 pub fn Braid.ceiling_despite_overflow(edit self, key: u64) -> Count {
   claim @has_answered(old self, key, result)
 
-  proof if @backlog is none { stack.adds_nothing(@stack, []) }
   if edit @backlog is some(backlog) { backlog.empty_into(edit @stack) }
   proof caught_up_stands_for(old self, self)
-  prove every history: History {
-    if (old self).holds(history.events) { @stack.holds(history.events) }
-  } by {
-    backlogs.pouring_catches_up(old @stack, (old self).waiting(), history.events, @stack)
-  }
 
   @stack.ceiling(key)
 }

@@ -43,7 +43,6 @@ pub proof fn adds_same_counts(before: Stack, after: Stack, a: [Event], b: [Event
   prove every history: History {
     if before.holds(history.events) { after.holds(history.events + b) }
   } by {
-    holds_what_was_added(before, after, history.events, a)
     holds_same_counts(after, history.events + a, history.events + b)
   }
 }
