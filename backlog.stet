@@ -123,7 +123,8 @@ inline fn Backlog.tally_for(self, key: u64) -> Int {
   Int((key *% splitmix.increment).mul_high(u64(@tallies.size)))
 }
 
-fn Backlog.count_queue(edit self, edit stack: Stack) {
+// `simd` keeps this from being inlined, which would take registers from the caller's loop.
+simd fn Backlog.count_queue(edit self, edit stack: Stack) {
   proved require stack.layer.total + total_of(@queue.events() + @tallies) == @total()
   claim stack.has_added(old stack, (old @queue).events()) and are_all([], @waiting(), old @tallies)
   claim @completes(stack) and @safe_total == old @safe_total
