@@ -34,6 +34,36 @@ Each key gets a `Bounds`, with a `lower` and an `upper`. If they meet, `exact()`
 
 **Where others choose the keys or names, the seed has to be random and stay secret.** Someone who knows it can make two names with one key. Those share one count, and a list with both fails with `:repeated_key`. They can also choose keys whose counts can't be told apart, or that make `decode` hundreds of times slower whatever `max_rounds` is. Without the seed, two names have one key only by chance, which is 1 in 2^64 for each pair. Keep the keys from `key_of` to yourself too, since with one of them a guess at the seed can be checked.
 
+## Asking about one key
+A key's *ceiling* is a number that its count doesn't exceed. You can ask for one while you count, with no list, to see whether a key could have passed its quota.
+
+```stet
+import local/braid { Braid }
+
+fn main() {
+  seed = Random.bytes(8).le64(0) else panic("eight bytes make a u64")
+  var views = Braid.sized_for(keys: 1000, total: 1_000_000, seed: seed)
+  views.add(views.key_of("/home"), 2)
+  views.add(views.key_of("/news"), 500)
+
+  for page in ["/home", "/news"] {
+    ceiling = views.ceiling(views.key_of(page))
+    if ceiling > 100 { Console.print("{page} may be over its quota, with up to {ceiling}") }
+  }
+}
+```
+```text
+/news may be over its quota, with up to 500
+```
+
+**A ceiling isn't an exact count, and a key that was never counted may have one above 0.** It includes what other keys gave the same counters. So it can show that a key is within its quota, but only decoding can show that it's over.
+
+However crowded the braid is, a ceiling is never below the key's count or above the total. It's the least that any of the key's three bottom counters was given, if that's under half of a counter's range, or if the braid has one layer and hasn't overflowed. Otherwise it may be higher, since carries are shared too.
+
+**After an overflow, `ceiling` fails with `:overflowed`,** as `decode` does. `ceiling_despite_overflow` always answers. Its ceilings are still true, but a busy key's may be as high as the total.
+
+Asking changes no later answer and no saved bytes. It does need a braid that you can edit, such as a `var`, since it first counts what's in the backlog.
+
 ## Saving and merging
 To count on several cores or machines, give each a braid with the same seed and layers. Save those as bytes, and load and merge them wherever and whenever you like. The sum answers just as one braid would that had counted every event.
 
@@ -87,6 +117,8 @@ A key is a `u64`. Use a number as it is, and the braid's `key_of(name)` for text
 | `add(key, amount = 1)` | Counts an event. It fails only if the total would pass 2^63 - 1. |
 | `total()`, `size_in_bytes()` | The sum of the amounts, and the memory that the counters take, without the backlog that's described below. |
 | `has_overflowed()` | Whether a counter in the top layer has ever passed its largest value. Counting goes on after that. |
+| `ceiling(key)` | Returns a number that the key's count doesn't exceed, or fails with `:overflowed`. |
+| `ceiling_despite_overflow(key)` | The same, but accepts an overflow, and never fails. |
 | `save()` | Returns the saved form, with every accepted event. It depends only on the seed, the layers and each key's total, and is at most 256 bytes longer than `size_in_bytes()`. |
 | `Braid.load(bytes)` | Returns a braid that answers as the saved one did, or fails with `:not_a_braid`, `:unknown_version` or `:damaged`. It takes about as much memory as the bytes do, whatever sizes they state. |
 | `merge(other)` | Adds the other braid's events. It fails with the first that applies of `:different_seeds`, `:different_layers` (after rounding) and `:total_too_large`, and then changes nothing. An overflow in either braid, or in their sum, isn't a failure, and is reported by the result. |
@@ -142,6 +174,14 @@ bench/main.stet spreads ten events for each key more evenly.
 
 It also times `key_of`, which takes 15 ns for a name of 16 bytes.
 
+bench/asking asks for a thousand ceilings among two million flows, with 100,000 packets between each question and the next. Nearly all of a question's time goes to counting the backlog, so with no counting between them, a thousand take under 0.5 ms.
+
+| The packets | 1,000 calls of `ceiling` | One `decode` |
+|-|-:|-:|
+| Are spread evenly | 0.01 s | 0.2 s |
+| Are skewed, as in bench/traffic | 0.05 s | 0.2 s |
+| Mostly belong to 8,192 flows, which fill the backlog | 0.05 s | 0.12 s |
+
 Decoding takes about 30 bytes a key while it runs, and a settled `Decoding` keeps about 23. The 30 include 8 for each bottom counter, which even a short list needs. Each sum or bound that passes 2^31 takes 24 more, and is several times slower.
 
 A loaded or merged braid counts and decodes as fast as any other. While they run, `save` takes a copy of the counters if there's a backlog, and `merge` takes 2 bits for each counter.
@@ -159,21 +199,25 @@ These hold for any layers, seed and events, from the packed bits up, and cover t
 - From the bottom layer's sums, a decoding that isn't refused gives the bounds of the plain decoder in rounds.stet, round for round.
 - Each layer above gets that decoder's rounds too, with no limit short of 2^63 - 1 (stack.stet).
 - A decoding is settled as soon as a round finds nothing to narrow. No counter would then move any key's bounds, and `tighten` leaves them as they are.
+- A key's ceiling is never below its true count or above the total, even after an overflow. It's exactly the least that the key's bottom counters were given, if that's under half of their range, or if there's one layer and it hasn't overflowed.
+- `ceiling` fails exactly when `has_overflowed()` is true, and otherwise gives what `ceiling_despite_overflow` does.
+- After either call, a braid has the same seed, layers and accepted events. So asking changes no other answer, and no saved bytes.
 - A braid has the layers that were asked for.
 - A name has the same key in every braid with the same seed, whatever its layers or counts.
 - The bytes from `save` are at most 256 more than `size_in_bytes()`. They're never refused, and load as a braid with the same seed, layers and accepted events.
 - `merge` leaves a braid with the events of both. It fails exactly for the three reasons above, in that order, and then changes nothing. Two braids from `Braid.new` with one seed and the same shapes have the same layers.
-- Two braids with the same seed, layers and total for each key have the same bytes, total, size, overflow and names' keys. They give the same decoding, or the same refusal, for any list and any number of rounds. So it makes no difference how events are split, ordered, saved, loaded and merged.
+- Two braids with the same seed, layers and total for each key have the same bytes, total, size, overflow, ceilings and names' keys. They give the same decoding, or the same refusal, for any list and any number of rounds. So it makes no difference how events are split, ordered, saved, loaded and merged.
 - A braid that reports an overflow still does after it's saved and loaded, and so does the result of any merge with it.
 - No index is out of range, and no 64-bit sum overflows. No bytes make a call panic, even forged ones, in loading or later. That leaves out the checks in the last paragraph below, and running out of memory, or of stack in a recursion over the eight layers.
 
-The proofs say that the bounds are true, and not that they're narrow. In particular, the sums that each layer's decoding starts from are only proved to be true bounds. Settled bounds are those that the rounds can't improve, and another method might.
+The proofs say that the bounds are true, and not that they're narrow. In particular, the sums that each layer's decoding starts from are only proved to be true bounds. Settled bounds are those that the rounds can't improve, and another method might. Where carries hide what a key's counters were given, its ceiling is only proved to be from the least of that to the total.
 
 ## What's only tested
 - A braid from `sized_for` nearly always recovers every count, for even and skewed counts and for a million keys.
+- Ceilings are close enough to pick out the busy keys, in a braid with twice the keys that it was sized for.
 - The seed decides which counters a key has, in every layer.
 - A name's key is its SipHash-2-4, and depends on every byte of the name and every bit of the seed. Names that are made to collide in a fast hash are counted apart. That nobody can do better than chance rests on SipHash's design, and no test or proof here shows it.
-- Every answer is that of a plain braid that shares no code with the package (agreement.tests). That covers how narrow the upper layers' sums are, and when an incomplete list is refused, for loaded and merged braids too. The plain braid also writes the layout above, and the bytes are the same.
+- Every answer is that of a plain braid that shares no code with the package (agreement.tests). That covers how narrow the upper layers' sums are, how close a ceiling is, and when an incomplete list is refused, for loaded and merged braids too. The plain braid also writes the layout above, and the bytes are the same.
 - Damaged bytes are refused, with the right reason. The tests try every cut and every flipped bit of one braid, and every change of one byte of another. For other damage, the chance of 1 in 2^64 rests on the CRC's design.
 - Bytes that the first release saved still load, with the same keys and counts, and another process can load what one saves.
 - A layer that states more counters than the bytes hold is refused. That the memory isn't taken first was measured by hand.
