@@ -187,30 +187,46 @@ Decoding takes about 30 bytes a key while it runs, and a settled `Decoding` keep
 A loaded or merged braid counts and decodes as fast as any other. While they run, `save` takes a copy of the counters if there's a backlog, and `merge` takes 2 bits for each counter.
 
 ## What's proved
-These hold for any layers, seed and events, from the packed bits up, and cover the backlog and the other fast paths. They hold just the same for a braid that was loaded from bytes that `save` gave, or merged with others, whose events are then those of all its parts. What they say of counts is about keys, so two names with one key would share a count. The claims are in braid.stet and bounds.stet, and proved.stet states the main ones over whole runs.
+These hold for any layers, seed and events, and cover the packed counters, the backlog and the other fast paths. They also hold for a braid that was loaded from bytes that `save` gave, and for a merged one, whose events are those of all its parts. The claims are in braid.stet and bounds.stet, and proved.stet states the main ones over whole runs.
+
+**Counting**
+- A braid from `Braid.new` has the layers that were asked for.
+- A name has the same key in every braid with the same seed.
+- `add` counts the event once. It fails exactly when the total would pass 2^63 - 1, and then changes nothing. `total()` is the sum of the accepted amounts.
+
+**Overflow**
+- `has_overflowed()` is true exactly when the accepted events give a top counter more than its bits can hold, even if some are still in the backlog. `decode` and `ceiling` fail with `:overflowed` exactly then, and a decoding's `has_overflowed` says the same.
+- Counting, saving, loading and merging never undo an overflow.
+- If the layers' `bits` add up to b, a count of 2^b or more is always reported as an overflow.
+- A braid from `sized_for` doesn't overflow within its total, however that's spread.
+
+**Decoding**
 - Given a complete list with no repeats, every key's true count lies within its bounds, after any number of rounds, and even after an overflow. So a count that's called exact is the true one.
 - Such a list is never refused, except by `decode` after an overflow. A list with a repeat is always refused.
 - Decoding further never widens a key's bounds, even if the list is incomplete.
 - `exact()` returns a count exactly when the bounds meet, and `bounds(key)` returns bounds exactly when the key was listed.
-- `has_overflowed()` is true, and `decode` fails with `:overflowed`, exactly when the accepted events give a top counter more than its bits can hold. That includes any events in the backlog, and later counting never undoes it. A decoding's `has_overflowed` says the same. overflow.stet defines this from the events alone.
-- A count that needs more bits than one counter from each layer has in all is always reported as an overflow.
-- A braid from `sized_for` doesn't overflow within its total, however that's spread.
-- `add` counts the event once. It fails exactly when the total would pass 2^63 - 1, and then changes nothing. `total()` is the sum of the accepted amounts.
-- From the bottom layer's sums, a decoding that isn't refused gives the bounds of the plain decoder in rounds.stet, round for round.
-- Each layer above gets that decoder's rounds too, with no limit short of 2^63 - 1 (stack.stet).
-- A decoding is settled as soon as a round finds nothing to narrow. No counter would then move any key's bounds, and `tighten` leaves them as they are.
-- A key's ceiling is never below its true count or above the total, even after an overflow. It's exactly the least that the key's bottom counters were given, if that's under half of their range, or if there's one layer and it hasn't overflowed.
-- `ceiling` fails exactly when `has_overflowed()` is true, and otherwise gives what `ceiling_despite_overflow` does.
-- After either call, a braid has the same seed, layers and accepted events. So asking changes no other answer, and no saved bytes.
-- A braid has the layers that were asked for.
-- A name has the same key in every braid with the same seed, whatever its layers or counts.
-- The bytes from `save` are at most 256 more than `size_in_bytes()`. They're never refused, and load as a braid with the same seed, layers and accepted events.
-- `merge` leaves a braid with the events of both. It fails exactly for the three reasons above, in that order, and then changes nothing. Two braids from `Braid.new` with one seed and the same shapes have the same layers.
-- Two braids with the same seed, layers and total for each key have the same bytes, total, size, overflow, ceilings and names' keys. They give the same decoding, or the same refusal, for any list and any number of rounds. So it makes no difference how events are split, ordered, saved, loaded and merged.
-- A braid that reports an overflow still does after it's saved and loaded, and so does the result of any merge with it.
-- No index is out of range, and no 64-bit sum overflows. No bytes make a call panic, even forged ones, in loading or later. That leaves out the checks in the last paragraph below, and running out of memory, or of stack in a recursion over the eight layers.
+- Unless the list is refused, each round narrows the bounds just as the plain decoder in rounds.stet does. When a layer above the bottom is decoded, its only limit is 2^63 - 1 rounds.
+- A decoding is settled as soon as a round finds nothing to narrow, and `tighten` then leaves it as it is.
 
-The proofs say that the bounds are true, and not that they're narrow. In particular, the sums that each layer's decoding starts from are only proved to be true bounds. Settled bounds are those that the rounds can't improve, and another method might. Where carries hide what a key's counters were given, its ceiling is only proved to be from the least of that to the total.
+**Ceilings**
+- A key's ceiling is never below its true count or above the total, even after an overflow.
+- It's exactly the least that any of the key's three bottom counters was given, if that's under half of a counter's range, or if there's one layer and it hasn't overflowed.
+- If there's no overflow, `ceiling` gives what `ceiling_despite_overflow` does.
+- Asking changes no other answer, and no saved bytes.
+
+**Saving and merging**
+- The bytes from `save` always load, as a braid with the same seed, layers and events. They're at most 256 longer than `size_in_bytes()`.
+- `merge` leaves a braid with the events of both. It fails exactly when the seeds differ, the layers differ or the total would pass 2^63 - 1. It reports the first of those, and changes nothing. Two braids from `Braid.new` with one seed and the same shapes have the same layers.
+- It makes no difference how events are split, ordered, saved, loaded and merged. Two braids with the same seed, layers and total for each key have the same bytes, total, size, overflow and ceilings. For any list and number of rounds, `decode_despite_overflow` gives them the same decoding or the same refusal. `decode` just calls that if there's no overflow, though no claim says so.
+
+**Crashes**
+- No index is out of range, and no 64-bit sum overflows. No bytes, even forged ones, make loading or any later call panic. That leaves out running out of memory or stack, and the run-time checks at the end of this page.
+
+**What the proofs leave out**
+- They say that the bounds are true, and not that they're narrow. The rounds start from bounds on what each counter was given, and it's only tested that those are as narrow as the layers above allow. Another method might improve even settled bounds.
+- Outside the two exact cases above, a ceiling could be as high as the total. How close it comes is only tested.
+- They're about keys, so two names with one key would share a count.
+- They say nothing about how long a call takes.
 
 ## What's only tested
 - A braid from `sized_for` nearly always recovers every count, for even and skewed counts and for a million keys.
