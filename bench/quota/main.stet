@@ -1,0 +1,84 @@
+// Checks quotas while it counts a million packets. It fails if a ceiling is wrong, or if that takes
+// over three times as long as in a braid that's too full to have a backlog.
+import braid { Braid }
+
+const packets = 1_000_000
+const most_slowdown = 3
+
+// A busy machine only makes a run slower, so a braid is judged by the best of these.
+const tries = 5
+
+// Packet i belongs to flow (i * stride) mod flows, and a question follows every `gap` of them.
+data Traffic { flows: Int, stride: Int, gap: Int }
+
+data Run { time: Duration, ceilings: Int }
+data TooSlow {}
+data WrongCeilings { traffic: Traffic, sum: Int }
+data WrongCeiling { key: Int, ceiling: Int }
+data WrongBytes {}
+
+fn meter(start: Braid, traffic: Traffic) -> Run {
+  var counted = copy start, ceilings = 0, flow = 0, until_question = traffic.gap
+  began = Clock.monotonic()
+  for _ in 0..packets {
+    counted.add(u64(flow))
+    until_question -= 1
+    if until_question == 0 {
+      ceilings += counted.ceiling(u64(flow))
+      until_question = traffic.gap
+    }
+
+    flow += traffic.stride
+    if flow >= traffic.flows { flow -= traffic.flows }
+  }
+
+  Run { time: Clock.monotonic() - began, ceilings }
+}
+
+// Returns the sum of the ceilings.
+fn expect_quick(start: Braid, traffic: Traffic) -> Int {
+  var fuller = copy start
+  fuller.add(2_000_000, 160_000_000)
+
+  var best = meter(start, traffic), time_if_fuller = meter(fuller, traffic).time
+  for _ in 1..tries {
+    best.time = min(best.time, meter(start, traffic).time)
+    time_if_fuller = min(time_if_fuller, meter(fuller, traffic).time)
+  }
+
+  Log.line("{traffic}: {best.time}, and {time_if_fuller} in the fuller braid")
+  if best.time > time_if_fuller * most_slowdown { fail TooSlow {} }
+  best.ceilings
+}
+
+fn empty() -> Braid { Braid.sized_for(2_000_000, 100_000_000, seed: 7) }
+
+fn check_many_flows() {
+  for (gap, expected) in [(1, 1_127_160), (10, 112_657), (100, 11_292)] {
+    traffic = Traffic { flows: 2_000_000, stride: 7919, gap }
+    sum = expect_quick(empty(), traffic)
+    if sum != expected { fail WrongCeilings { traffic, sum } }
+  }
+}
+
+fn check_busy_flows() {
+  var asked = empty(), never_asked = empty()
+  for packet in 0..packets { asked.add(u64(packet % 1000)) }
+  _ = expect_quick(asked, Traffic { flows: 1000, stride: 1, gap: 1 })
+
+  for count in 1001..=2000 {
+    for key in 0..1000 {
+      asked.add(u64(key))
+      ceiling = asked.ceiling(u64(key))
+      if ceiling != count { fail WrongCeiling { key, ceiling } }
+    }
+  }
+
+  for key in 0..1000 { never_asked.add(u64(key), 2000) }
+  if asked.save() != never_asked.save() { fail WrongBytes {} }
+}
+
+fn main() {
+  check_many_flows()
+  check_busy_flows()
+}
