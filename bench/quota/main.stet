@@ -1,15 +1,14 @@
-// Checks quotas while it counts a million packets. It fails if a ceiling is wrong, or if that takes
-// over three times as long as in a braid that's too full to have a backlog.
-import braid { Braid }
+// Checks quotas while it counts packets. It fails if a ceiling is wrong, or if the two take over
+// three times as long as in a braid that's too full to have a backlog.
+import braid { Braid, KeyCount }
 
-const packets = 1_000_000
 const most_slowdown = 3
 
 // A busy machine only makes a run slower, so a braid is judged by the best of these.
 const tries = 5
 
 // Packet i belongs to flow (i * stride) mod flows, and a question follows every `gap` of them.
-data Traffic { flows: Int, stride: Int, gap: Int }
+data Traffic { packets: Int = 1_000_000, flows: Int, stride: Int = 1, gap: Int }
 
 data Run { time: Duration, ceilings: Int }
 data TooSlow {}
@@ -20,11 +19,11 @@ data WrongBytes {}
 fn meter(start: Braid, traffic: Traffic) -> Run {
   var counted = copy start, ceilings = 0, flow = 0, until_question = traffic.gap
   began = Clock.monotonic()
-  for _ in 0..packets {
+  for _ in 0..traffic.packets {
     counted.add(u64(flow))
     until_question -= 1
     if until_question == 0 {
-      ceilings += counted.ceiling(u64(flow))
+      ceilings += counted.ceiling_despite_overflow(u64(flow))
       until_question = traffic.gap
     }
 
@@ -63,8 +62,8 @@ fn check_many_flows() {
 
 fn check_busy_flows() {
   var asked = empty(), never_asked = empty()
-  for packet in 0..packets { asked.add(u64(packet % 1000)) }
-  _ = expect_quick(asked, Traffic { flows: 1000, stride: 1, gap: 1 })
+  for packet in 0..1_000_000 { asked.add(u64(packet % 1000)) }
+  _ = expect_quick(asked, Traffic { flows: 1000, gap: 1 })
 
   for count in 1001..=2000 {
     for key in 0..1000 {
@@ -78,7 +77,20 @@ fn check_busy_flows() {
   if asked.save() != never_asked.save() { fail WrongBytes {} }
 }
 
+// The flows have been counted for a while, so that the busy ones have their tallies.
+fn check_every_gap(keys: KeyCount, flows: Int) {
+  var start = Braid.sized_for(keys, 100_000_000, seed: 7)
+  for packet in 0..4_000_000 { start.add(u64(packet % flows)) }
+  for bits in 0..=14 {
+    _ = expect_quick(start, Traffic { packets: 200_000, flows, gap: 1 << bits })
+  }
+}
+
 fn main() {
+  for keys in [10_000, 200_000, 2_000_000] {
+    for flows in [1, 10, 1000, 8192, keys] { check_every_gap(KeyCount(keys), flows) }
+  }
+
   check_many_flows()
   check_busy_flows()
 }
