@@ -23,6 +23,7 @@
 16. No failure shows a seed.
 17. A key's ceiling is never below its true count, and never above the braid's total.
 18. Asking for a ceiling changes no other answer, and no saved bytes.
+19. However often I ask, counting and asking take at most about three times as long as in a braid that's too full to have a backlog.
 
 Bytes that someone forged with care may load. A braid that came from them is owed no true counts and no quick decoding.
 

@@ -133,7 +133,7 @@ Each key adds to three counters of the bottom layer, which it shares with other 
 
 Exact counts take a little over 1.22 counters for each key in the bottom layer, and in each other layer for each counter below it that's at least half full. With fewer, the bounds stay true but many don't meet. Even with enough, two keys may share all three counters. That leaves two intervals in about 1 in 1,000 braids of a few thousand keys, and fewer large ones.
 
-A braid of 16 KB or more also has a backlog, which holds a few keys for a while. It queues 256 events to count them together, and sums the amounts of the busiest keys. That takes 4 KB, plus a 32nd of the counters' size up to 128 KB, and changes no answer. It lasts while the total is too small to overflow the top layer however it's spread, which covers the total given to `sized_for`. After that, events are counted singly, and a large braid gets slower.
+A braid of 16 KB or more also has a backlog, which holds a few keys for a while. It queues 256 events to count them together, and sums the amounts of the busiest keys. That takes 4 KB, plus a 31st of the counters' size up to 132 KB, and changes no answer. It lasts while the total is too small to overflow the top layer however it's spread, which covers the total given to `sized_for`. After that, events are counted singly, and a large braid gets slower.
 
 ## The saved form
 This is version 1, which later releases must still read. Numbers are unsigned and little-endian.
@@ -173,6 +173,8 @@ bench/main.stet spreads ten events for each key more evenly.
 | 10,000,000 | 15 MB | 9 ns | 80 ns | 0.8 s |
 
 It also times `key_of`, which takes 15 ns for a name of 16 bytes.
+
+**You can ask after every packet.** bench/quota does that for two million flows in a braid from `sized_for`, where a packet and its question take about 25 ns together. A busier flow's question looks through more layers, and takes about 40 ns for one of a thousand busy flows, or up to 250 ns for the very busiest. However often you ask, counting and asking take at most about 1.5 times as long as they would with no backlog.
 
 bench/asking asks for a thousand ceilings among two million flows, with 100,000 packets between each question and the next. Nearly all of a question's time goes to counting the backlog, so with no counting between them, a thousand take under 0.5 ms.
 

@@ -8,6 +8,7 @@ must only panic explicitly
 
 part proofs/backlog
 
+import hint
 import splitmix
 import ./bounds { Count }
 import ./events { Event, History, have_same_counts, total_of, true_count }
@@ -24,7 +25,17 @@ pub type Backlog {
   queue: EventBatch = EventBatch {},
   // A key can only have the tally that its hash picks.
   tallies: List<Event>,
-} where allowance <= safe_total and tallies.size > 0
+  // Which tallies the first events since the last emptying picked, so that the next needn't search
+  // them all. It fills from its end.
+  trail: List<u16>,
+  trail_room: Size,
+} where allowance <= safe_total and 0 < tallies.size <= most_tallies and trail_room <= trail.size
+  // Until the trail is full, it leads to every tally that has an amount.
+  claim if @trail_room > 0 {
+    every position, tally in @tallies {
+      tally.amount == 0 or any at in @trail_room..@trail.size { @trail[at] == position }
+    }
+  }
 
 // The events that haven't reached the counters.
 pub spec fn Backlog.waiting(self) -> [Event] { @queue.events()[..@queued] + @tallies }
@@ -56,6 +67,10 @@ const least_bytes = 16 * 1024
 const bytes_per_tally = 512
 const most_tallies = 8192
 
+// Searching this many tallies takes no longer than counting one event. So by the time that the
+// trail is full, a search is cheap beside the counting.
+const tallies_per_event = 4
+
 // How many keys of each batch try to get a tally. A busier key is likelier to be among them.
 const candidates = 4
 
@@ -71,10 +86,13 @@ pub fn Backlog.sized_for(stack: Stack) -> Box<Backlog>? {
   safe_total = stack.safe_total()
   if stack.layer.total > safe_total { return none }
   tally_count = min(stack.size_in_bytes() / bytes_per_tally, most_tallies)
+  trail_size = tally_count / tallies_per_event
   Box.of(Backlog {
     allowance: safe_total - stack.layer.total,
     safe_total,
     tallies: List.filled(tally_count, Event { key: 0, amount: 0 }),
+    trail: List.filled(trail_size, u16(0)),
+    trail_room: trail_size,
   })
 }
 
@@ -96,9 +114,16 @@ pub inline fn Backlog.add(
 
   @allowance -= amount
 
+  position = @tally_for(key)
+  if @trail_room > 0 {
+    hint.cold_path()
+    @trail_room -= 1
+    @trail[@trail_room] = u16(position)
+  }
+
   // Whether a key has a tally can't be predicted, so nothing branches on it. The event is always
   // written to the queue, but only stays there if it wasn't tallied.
-  edit tally = @tallies[@tally_for(key)]
+  edit tally = @tallies[position]
   is_queued = Int(tally.key != key)
   tally.amount += amount & (is_queued - 1)
   at = @queued
@@ -158,53 +183,43 @@ pub fn Backlog.pour_into(self, edit stack: Stack) {
   proved require stack.layer.total + total_of(@waiting()) <= Int.max_value()
   claim stack.has_added(old stack, @waiting())
 
-  // Thousands of tallies may be waiting, so they're counted in batches too.
-  var batch = copy @queue, size: Size = @queued
-  spec queued = @queue.events()[..@queued]
-  spec var moved: [Event] = []
-  proof stacks.adds_nothing(stack, [])
-  for at, tally in @tallies {
-    invariant size < batch_size and stack.has_added(old stack, moved)
-    invariant are_all(moved, batch.events()[..size], queued + @tallies[..at])
-
-    // A tally of 0 is written over, which is as good as adding it.
-    spec kept = batch.events()[..size]
-    batch.keys[size] = tally.key
-    batch.amounts[size] = tally.amount
-    size += Int(tally.amount > 0)
-    prove batch.events()[..size] == kept + if tally.amount > 0 { [tally] } else { [] }
-    prove are_all(moved, batch.events()[..size], queued + @tallies[..at + 1])
-    if size == batch_size {
-      spec earlier = stack
-      stack.add_batch(batch)
-      proof stacks.additions_join(old stack, earlier, stack, moved, batch.events())
-      spec moved = moved + batch.events()
-      size = 0
-    }
-  }
-
-  spec rest = batch.events()[..size]
-  for at in 0..size {
-    invariant stack.has_added(old stack, moved + rest[..at])
-
-    spec earlier = stack
-    stack.add(batch.keys[at], batch.amounts[at])
-    proof stacks.additions_join(old stack, earlier, stack, moved + rest[..at], [rest[at]])
-  }
-
-  proof stacks.adds_same_counts(old stack, stack, moved + rest, @waiting())
+  var poured = copy self
+  poured.empty_into(edit stack)
 }
 
 // Moves all that's waiting to the stack, and goes on. The busy keys keep their tallies.
 pub fn Backlog.empty_into(edit self, edit stack: Stack) {
-  proved require @completes(stack)
+  proved require stack.layer.total + total_of(@waiting()) <= Int.max_value()
   claim stack.has_added(old stack, (old self).waiting()) and total_of(@waiting()) == 0
-  claim @completes(stack) and @safe_total == old @safe_total
+  claim @allowance == old @allowance and @safe_total == old @safe_total
 
-  proof if stack.layer.total == @total() { stacks.adds_nothing(stack, @waiting()) }
-  if stack.layer.total == @total() { return }
+  if @trail_room > 0 {
+    for at in @trail_room..@trail.size { @queue_tally(edit stack, @trail[at]) }
+  } else {
+    for position in 0..@tallies.size { @queue_tally(edit stack, position) }
+  }
 
-  @pour_into(edit stack)
+  for at in 0..@queued { stack.add(@queue.keys[at], @queue.amounts[at]) }
   @queued = 0
-  for edit tally in @tallies { tally.amount = 0 }
+  @trail_room = @trail.size
+}
+
+// Moves a tally's amount to the queue. Thousands may be waiting, so they're counted in batches too.
+inline fn Backlog.queue_tally(edit self, edit stack: Stack, position: Int) {
+  require 0 <= position < @tallies.size
+
+  // A tally of 0 is written over, which is as good as adding it.
+  Event { key, amount } = @tallies[position]
+  at = @queued
+  @queue.keys[at] = key
+  @queue.amounts[at] = amount
+  @tallies[position].amount = 0
+  size = at + Int(amount > 0)
+  if size < batch_size {
+    @queued = size
+  } else {
+    hint.cold_path()
+    stack.add_batch(@queue)
+    @queued = 0
+  }
 }
