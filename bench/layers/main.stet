@@ -94,4 +94,13 @@ fn main() {
   four = with_layers([(2_600_000, 8), (600_000, 4), (600_000, 4), (800_000, 32)])
   _ = ask_and_decode("four", four)
   expect_quick(() => is_quicker_than_singly(four))
+
+  // The bottom is large enough for every flow to have a tally, and the flows carry to the top.
+  for depth in 2..=5 {
+    for counters in [30_000, 600_000] {
+      layers = [(4_200_000, 8)] + List.filled(depth - 2, (counters, 3)) + [(counters, 40)]
+      Log.line("{layers}")
+      expect_quick(() => is_quicker_than_singly(with_layers(layers)))
+    }
+  }
 }
