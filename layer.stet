@@ -257,6 +257,20 @@ pub spec fn EventBatch.events(self) -> [Event] {
   range_list(0, batch_size).map(at => Event { key: @keys[at], amount: @amounts[at] })
 }
 
+// Returns a batch of these events, and then ones that add nothing.
+pub inline fn EventBatch.of(events: [Event]) -> EventBatch {
+  require events.size <= batch_size
+  claim have_same_counts(result.events(), events) and total_of(result.events()) == total_of(events)
+
+  var batch = EventBatch {}
+  for at, event in events {
+    batch.keys[at] = event.key
+    batch.amounts[at] = event.amount
+  }
+
+  batch
+}
+
 // Does what `add` would for each event, and returns the carries, none of which is 0.
 pub simd fn Layer.add_batch(edit self, batch: EventBatch) -> List<Event> {
   proved require @total + total_of(batch.events()) <= Int.max_value()

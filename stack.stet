@@ -10,7 +10,7 @@ import ./cells { Cells }
 import ./events {
   Event, History, are_true, has_no_repeats, have_same_counts, is_complete, total_of, true_count,
 }
-import ./layer as layers { EventBatch, Layer, LayerShape }
+import ./layer as layers { EventBatch, Layer, LayerShape, batch_size }
 import ./overflow {
   Layout, bytes_for, can_hold, have_shapes, is_close_ceiling, layout_of, overfills, widths_of,
 }
@@ -192,16 +192,32 @@ pub fn Stack.add_batch(edit self, batch: EventBatch) {
   claim @has_added(old self, batch.events())
 
   carries = @layer.add_batch(batch)
-  if edit @above is some(above) {
-    spec before = above
-    for at, carry in carries {
-      invariant above.has_added(before, carries[..at])
-
-      above.add(carry.key, carry.amount)
-    }
-  }
+  if edit @above is some(above) { above.add_all(carries) }
 
   proof each_layer_has_added(old self, self, batch.events(), carries)
+}
+
+// A batch takes as long however few events it has, so fewer than this are quicker singly.
+const least_batch = batch_size / 2
+
+fn Stack.add_all(edit self, events: [Event]) {
+  proved require @layer.total + total_of(events) <= Int.max_value()
+  claim @has_added(old self, events)
+
+  var done: Size = 0
+  while events.size - done >= least_batch {
+    invariant done <= events.size and @has_added(old self, events[..done])
+
+    next = min(done + batch_size, events.size)
+    @add_batch(EventBatch.of(events[done..next]))
+    done = next
+  }
+
+  for at in done..events.size {
+    invariant @has_added(old self, events[..at])
+
+    @add(events[at].key, events[at].amount)
+  }
 }
 
 // Whether the two have the same layers, with the same wiring.

@@ -1,4 +1,5 @@
-import ./layer { Bits, batch_size }
+import random
+import ./layer { Bits }
 import ./sizing
 
 type FewBits = List<Bits> where 1 <= it.size <= 4
@@ -32,4 +33,22 @@ test "a batch leaves the counters as its events would singly" (
   at_once.add_batch(batch)
   expect at_once.layer.cells == singly.layer.cells and at_once.layer.carried == singly.layer.carried
   expect at_once.above?.layer.cells == singly.above?.layer.cells
+}
+
+fn Stack.state(self) -> List<(Cells, Count, Count)> {
+  [(@layer.cells, @layer.total, @layer.carried)]
+    + if @above is some(above) { above.state() } else { [] }
+}
+
+test "any number of events leave every layer as they would singly, however many of them carry" {
+  size = each(0, 1, least_batch - 1, least_batch, batch_size, batch_size + 1, 3 * least_batch, 768)
+  limit = each(2, 10, 100, 1 << 50)
+  shapes = [7, 4, 3, each(3, 56)].map(bits => LayerShape { counters: 600, bits })
+  var at_once = Stack.new(shapes, 7), singly = Stack.new(shapes, 7), rng = random.new(size)
+  for _ in 0..4 {
+    events = List.filled_by(size, _ => Event { key: u64(rng.below(500)), amount: rng.below(limit) })
+    at_once.add_all(events)
+    for event in events { singly.add(event.key, event.amount) }
+    expect at_once.state() == singly.state()
+  }
 }
