@@ -161,11 +161,18 @@ pub fn Cells.increase_while_fitting(
   for at in from..most_increases {
     invariant are_increased((old self).values(), @values(), planned[from..at])
 
-    @bytes.prefetch(Int.wrap(increases.offsets[at + lookahead]))
+    @prefetch_after(increases, at)
     if not @increase_if_fitting(increases, at, proof_only(planned[at])) { return at }
   }
 
   none
+}
+
+// Asks for the bytes of an increase that's some way after this one.
+pub inline fn Cells.prefetch_after(self, increases: Increases, at: Size) {
+  require at < most_increases
+
+  @bytes.prefetch(Int.wrap(increases.offsets[at + lookahead]))
 }
 
 // Whether each value has had its events added to it, and nothing else.

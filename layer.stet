@@ -325,6 +325,12 @@ inline fn Wiring.make(
     )
     full = stop else return carries
 
+    if 8 * carries.size > full + 32 {
+      // Over one in eight have carried, so stopping for each would be slower.
+      from = full
+      break
+    }
+
     spec filled = cells
     proof next_increase_has_room(old cells, old carried, cells, planned, full, carries)
     (strand, at) = (full / batch_size, full % batch_size)
@@ -335,6 +341,36 @@ inline fn Wiring.make(
     carries.push(carry)
     from = full + 1
   }
+
+  // The rest take no branch on whether they carry.
+  counters = @counters_for(batch)
+  carries.reserve(most_increases - from)
+  for at in from..most_increases {
+    cells.prefetch_after(increases, at)
+    carry = bump(edit cells, counters[at], batch.amounts[at % batch_size])
+    carried += carry.amount
+    carries.push(carry)
+  }
+
+  carries.retain(carry => carry.amount > 0)
+  carries
+}
+
+// The counter that each of a batch's increases is for.
+inline fn Wiring.counters_for(self, batch: EventBatch) -> [u32; most_increases] {
+  claim every at, counter in result {
+    counter == @counters_of(batch.keys[at % batch_size])[at / batch_size]
+  }
+
+  var counters = [u32(0); most_increases]
+  for at in 0..batch_size {
+    hash = @hash(batch.keys[at])
+    counters[at] = u32.wrap(@counter_in(0, hash))
+    counters[batch_size + at] = u32.wrap(@counter_in(1, hash))
+    counters[2 * batch_size + at] = u32.wrap(@counter_in(2, hash))
+  }
+
+  counters
 }
 
 // Works out a batch's increases, for one strand after another.
@@ -589,13 +625,8 @@ inline fn bump(edit cells: Cells, counter: u32, amount: Count) -> Event {
     cells.values()[counter] >= carry_worth(cells)
   }
 
-  half = carry_worth(cells)
   sum = cells.get(counter) + amount
-  if sum < 2 * half {
-    cells.set(counter, sum)
-    return Event { key: counter, amount: 0 }
-  }
-
-  cells.set(counter, half + sum % half)
-  Event { key: counter, amount: sum / half - 1 }
+  carry = max((sum >> (cells.width - 1)) - 1, 0)
+  cells.set(counter, sum - (carry << (cells.width - 1)))
+  Event { key: counter, amount: carry }
 }
