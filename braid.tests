@@ -298,6 +298,16 @@ test "a name that's listed twice is refused by its key" {
   expect views.decode(keys) fails :repeated_key(key) and key == views.key_of("/home")
 }
 
+test "the failure for a repeated name holds its key, and its message doesn't show it" {
+  var views = Braid.sized_for(keys: 1000, total: 1_000_000, seed: 7)
+  views.add(views.key_of("/home"), 2)
+  keys = ["/home", "/news", "/home"].map(page => views.key_of(page))
+  refusal = DecodeError.repeated_key(7_761_222_035_635_001_136)
+  expect views.decode(keys) fails found and found == refusal
+  expect views.decode_despite_overflow(keys) fails found and found == refusal
+  expect "{refusal}" == "a key is listed twice"
+}
+
 test "a made-up name doesn't spoil the counts" {
   var views = Braid.sized_for(keys: 1000, total: 1_000_000, seed: u64(each(1..=20)))
   keys = ["/news/today.html", "/home", "/00495902XRKkPJH"].map(page => views.key_of(page))
@@ -397,7 +407,7 @@ test "a decoding isn't changed by later counting" {
 }
 
 expect "{DecodeError.overflowed}" == "the braid's top layer overflowed"
-expect "{DecodeError.repeated_key(7)}" == "the key 7 is listed twice"
+expect "{DecodeError.repeated_key(7)}" == "a key is listed twice"
 expect "{DecodeError.missing_keys}" == "a key that was counted isn't in the list"
 expect "{TotalTooLarge {}}" == "a braid can't count more than 2^63 - 1 in all"
 
