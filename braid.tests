@@ -420,3 +420,28 @@ test "a merged or loaded braid has a backlog while it's within its safe total" {
   braid.merge(other)
   expect braid.backlog is none and Braid.load(braid.save()).backlog is none
 }
+
+const messages: List<Text> = [
+  "a braid can't count more than 2^63 - 1 in all",
+  "the braid's top layer overflowed",
+  "the bytes aren't a saved braid",
+  "the braid was saved in a version that this release doesn't know",
+  "the saved braid is damaged",
+  "the braids have different seeds",
+  "the braids have different layers",
+  "the braids have counted more than 2^63 - 1 between them",
+  "a key is listed twice",
+  "a key that was counted isn't in the list",
+]
+
+test "whatever a failure holds, its message is a fixed sentence, and so shows no seed or key" (
+  adding: TotalTooLarge,
+  asking: CeilingError,
+  loading: LoadError,
+  merging: MergeError,
+  decoding: DecodeError,
+) {
+  for message in ["{adding}", "{asking}", "{loading}", "{merging}", "{decoding}"] {
+    expect messages.has(message)
+  }
+}
