@@ -20,7 +20,7 @@
 13. Saving, loading or merging never hides an overflow.
 14. The saved bytes depend only on the seed, the layers and each key's total.
 15. Later releases still read version 1 of the saved form. So its layout is fixed, and so are a name's key and a key's counters.
-16. No failure shows a seed.
+16. No failure's message shows a seed or a key.
 17. A key's ceiling is never below its true count, and never above the braid's total.
 18. Asking for a ceiling changes no other answer, and no saved bytes.
 19. However often I ask, counting and asking take at most about three times as long as in a braid that's too full to have a backlog.

@@ -32,7 +32,7 @@ Each key gets a `Bounds`, with a `lower` and an `upper`. If they meet, `exact()`
 
 **Keys that were never counted take room too.** Size the braid for the whole list. Listing 5% more keys than a large braid was sized for can turn half of its counts into intervals. No seed stops visitors from crowding a braid with new names, so if there could be more than `keys` of those, count only the pages that exist.
 
-**Where others choose the keys or names, the seed has to be random and stay secret.** Someone who knows it can make two names with one key. Those share one count, and a list with both fails with `:repeated_key`. They can also choose keys whose counts can't be told apart, or that make `decode` hundreds of times slower whatever `max_rounds` is. Without the seed, two names have one key only by chance, which is 1 in 2^64 for each pair. Keep the keys from `key_of` to yourself too, since with one of them a guess at the seed can be checked.
+**Where others choose the keys or names, the seed has to be random and stay secret.** Someone who knows it can make two names with one key. Those share one count, and a list with both fails with `:repeated_key`. They can also choose keys whose counts can't be told apart, or that make `decode` hundreds of times slower whatever `max_rounds` is. Without the seed, two names have one key only by chance, which is 1 in 2^64 for each pair. Keep the keys from `key_of` to yourself too, since with one of them a guess at the seed can be checked. No failure's message shows a seed or a key, though `:repeated_key` holds its key for a caller who catches it.
 
 ## Asking about one key
 A key's *ceiling* is a number that its count doesn't exceed. You can ask for one while you count, with no list, to see whether a key could have passed its quota.
@@ -243,6 +243,7 @@ These hold for any layers, seed and events, and cover the packed counters, the b
 - The decoder of one layer settles on the same bounds as a plain version of the paper's, and settled bounds don't depend on the list's order.
 - Decoding runs up to 1,000 rounds unless it's given a number.
 - A program that makes a braid with no seed doesn't compile.
+- Every failure's message is a fixed sentence, so it shows no seed or key.
 - The counters take the memory that they need, and small numbers take the fast paths.
 - The hash spreads keys evenly, and a missing key is noticed where the others can't explain the counters.
 

@@ -365,11 +365,12 @@ pub const default_rounds = 1000
 
 pub type DecodeError = overflowed | repeated_key(u64) | missing_keys
 
+// The message leaves the key out, since a guess at the seed can be checked with a name's key.
 DecodeError is Shown {
   fn text(self) -> Text {
     match self {
       :overflowed => "the braid's top layer overflowed"
-      :repeated_key(key) => "the key {key} is listed twice"
+      :repeated_key(_) => "a key is listed twice"
       :missing_keys => "a key that was counted isn't in the list"
     }
   }
