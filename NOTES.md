@@ -1,8 +1,7 @@
 # Notes
 
 ## Open questions
-- Should `ceiling` answer after an overflow? It was asked for "at any moment", but rule 4 says that no counts come out of an overflowed braid unnoticed. So it fails then, as `decode` does, and `ceiling_despite_overflow` always answers.
-- In a braid of one layer, a ceiling was to be the least that the key's counters were given. After an overflow the braid no longer knows that, since it doesn't record which counters carried. Rule 17 comes first, so the ceiling may then be higher.
+None.
 
 ## Rules that must always hold
 1. If I list every key that I counted, each key's true count is within its bounds, however small the braid is.
