@@ -503,12 +503,12 @@ pub fn Layer.counters_that_may_have_carried(self) -> List<u64> {
 
 // Returns bounds on all that was added to each counter, given bounds on each suspect's carries.
 // Returns none if a counter would have got more than the whole layer did.
-pub fn Layer.sums(self, suspects: [u64], carries: [Bounds]) -> Pairs? {
+pub fn Layer.sums(self, suspects: [u64], carries: Pairs) -> Pairs? {
   proved require every suspect in suspects { suspect < @cells.size }
-  proved require carries.size == suspects.size
+  proved require carries.words.size == suspects.size and carries.holds_bounds()
   claim if result is some(sums) { sums.words.size == @wiring.size() and sums.holds_bounds() }
   claim every history: History {
-    if @is_explained_by(history.events, suspects, carries) {
+    if @is_explained_by(history.events, suspects, carries.as_bounds()) {
       result is some(sums) and @wiring.has_sums(history.events, sums.as_bounds())
     }
   }
@@ -522,14 +522,14 @@ pub fn Layer.sums(self, suspects: [u64], carries: [Bounds]) -> Pairs? {
 
   for position, counter in suspects {
     invariant every history: History {
-      if @is_explained_by(history.events, suspects, carries) {
+      if @is_explained_by(history.events, suspects, carries.as_bounds()) {
         every other, sum in sums.as_bounds() {
           sum.has(@wiring.true_sum(history.events, other)) or suspects[position..].has(u64(other))
         }
       }
     }
 
-    sums.set_bounds(Int(counter), try @sum(u32(counter), carries[position]))
+    sums.set_bounds(Int(counter), try @sum(u32(counter), carries.bounds(position)))
   }
 
   sums

@@ -146,6 +146,22 @@ pub inline fn Pairs.set_bounds(edit self, index: Int, bounds: Bounds) {
   @set(index, Pair { first: bounds.upper, second: bounds.upper - bounds.lower })
 }
 
+// Returns a list that has the same bounds this many times.
+pub fn Pairs.filled(size: Size, bounds: Bounds) -> Pairs {
+  claim result.words.size == size and result.holds_bounds()
+  claim every each in result.as_bounds() { each == bounds }
+
+  var pairs = Pairs.new(size)
+  for index in 0..size {
+    invariant pairs.words.size == size and pairs.holds_bounds()
+    invariant every done in 0..index { pairs.as_bounds()[done] == bounds }
+
+    pairs.set_bounds(index, bounds)
+  }
+
+  pairs
+}
+
 pub fn Pairs.all_bounds(self) -> List<Bounds> {
   proved require @holds_bounds()
   claim result == @as_bounds()

@@ -21,3 +21,8 @@ test "bounds come back as they were set" (bounds: Bounds) {
   pairs.set_bounds(0, bounds)
   expect pairs.all_bounds() == [bounds]
 }
+
+test "a filled list has those bounds at every index" (bounds: Bounds) {
+  size = each(0, 1, 5)
+  expect Pairs.filled(size, bounds).all_bounds() == List.filled(size, bounds)
+}

@@ -233,6 +233,14 @@ pub fn Solver.all_bounds(self) -> List<Bounds> {
   @key_bounds.all_bounds()
 }
 
+// The same, in half the memory, for a solver that's finished with.
+pub fn Solver.into_bounds(take self) -> Pairs {
+  claim result.holds_bounds() and result.as_bounds() == (old self).known()
+
+  Solver { key_bounds, .. } = take self
+  key_bounds
+}
+
 // Runs rounds until one changes nothing, or `max_rounds` have run. `keys` is the list that the
 // solver began with.
 pub fn Solver.tighten(edit self, keys: [u64], max_rounds: Count) fails Contradiction {

@@ -380,18 +380,20 @@ pub fn Stack.sums(self) -> Pairs? {
   carries = if @above is some(above) {
     try above.settled_bounds(suspects)
   } else {
-    List.filled(suspects.size, Bounds { lower: 0, upper: @layer.carried })
+    Pairs.filled(suspects.size, Bounds { lower: 0, upper: @layer.carried })
   }
 
   prove every history: History {
-    if @holds(history.events) { @layer.is_explained_by(history.events, suspects, carries) }
+    if @holds(history.events) {
+      @layer.is_explained_by(history.events, suspects, carries.as_bounds())
+    }
   } by {
     layers.true_carries_explain(
       @layer,
       history.events,
       @carried_by(history.events),
       suspects,
-      carries,
+      carries.as_bounds(),
     )
   }
 
@@ -399,18 +401,18 @@ pub fn Stack.sums(self) -> Pairs? {
 }
 
 // Decodes an upper layer, whose keys are always all known.
-fn Stack.settled_bounds(self, keys: [u64]) -> List<Bounds>? {
+fn Stack.settled_bounds(self, keys: [u64]) -> Pairs? {
   proved require has_no_repeats(keys)
-  claim if result is some(bounds) { bounds.size == keys.size }
+  claim if result is some(bounds) { bounds.words.size == keys.size and bounds.holds_bounds() }
   claim every history: History {
     if @holds(history.events) and is_complete(keys, history.events) {
-      result is some(bounds) and are_true(bounds, keys, history.events)
+      result is some(bounds) and are_true(bounds.as_bounds(), keys, history.events)
     }
   }
 
   var solver = Solver.new(@layer.wiring, try @sums(), keys) catch _ { return none }
   solver.tighten(keys, Int.max_value()) catch _ { return none }
-  solver.all_bounds()
+  solver.into_bounds()
 }
 
 // An upper layer's rounds are never cut short.
@@ -418,6 +420,6 @@ pub proof fn is_decoded_in_full(upper: Stack, keys: [u64]) {
   require has_no_repeats(keys)
   claim if upper.sums() is some(sums) and upper.settled_bounds(keys) is some(bounds) {
     puzzle = Puzzle { wiring: upper.layer.wiring, keys, sums: sums.as_bounds() }
-    bounds == puzzle.after_rounds(puzzle.start(), Int.max_value())
+    bounds.as_bounds() == puzzle.after_rounds(puzzle.start(), Int.max_value())
   }
 }
