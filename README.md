@@ -184,9 +184,25 @@ bench/asking asks for a thousand ceilings among two million flows, with 100,000 
 | Are skewed, as in bench/traffic | 0.05 s | 0.2 s |
 | Mostly belong to 8,192 flows, which fill the backlog | 0.05 s | 0.12 s |
 
-Decoding takes about 30 bytes a key while it runs, and a settled `Decoding` keeps about 23. The 30 include 8 for each bottom counter, which even a short list needs. Each sum or bound that passes 2^31 takes 24 more, and is several times slower.
-
 A loaded or merged braid counts and decodes as fast as any other. While they run, `save` takes a copy of the counters if there's a backlog, and `merge` takes 2 bits for each counter.
+
+## Memory for decoding
+Beside the braid and your list, a decoding takes at most the sum of:
+- 32 bytes for each listed key, or for each counter of the largest layer if those are more
+- 8 bytes for each counter of the other layers
+- the braid's `size_in_bytes()`, and 4 MB
+
+That holds for any layers and up to four billion keys, as long as no count or upper bound passes 50 million. **If they may, allow four times as much,** which holds whatever was counted. An upper bound can be as high as the total if a braid is crowded or has overflowed. The extra is for each number in the decoder that passes 2^31, which is also several times slower, so a few very busy keys cost little.
+
+For a braid from `sized_for`, the rule comes to at most about 50 bytes for each key that it was sized for, and the 4 MB. These are for two million keys, with counts of about 50,000.
+
+| Layers, as counters × bits | The rule | Measured |
+|-|-:|-:|
+| From `sized_for` | 98 MB | 52 MB |
+| 2,600,000 × 8 and 3,300,000 × 32 | 146 MB | 96 MB |
+| 2,600,000 × 8, 3,300,000 × 8 and 4,200,000 × 16 | 200 MB | 115 MB |
+
+A settled `Decoding` keeps about 23 bytes a key, or 47 for one whose bounds were ever past 2^31. The list from `all_bounds()` takes another 16.
 
 ## What's proved
 These hold for any layers, seed and events, and cover the packed counters, the backlog and the other fast paths. They also hold for a braid that was loaded from bytes that `save` gave, and for a merged one, whose events are those of all its parts. The claims are in braid.stet and bounds.stet, and proved.stet states the main ones over whole runs.
@@ -244,6 +260,7 @@ These hold for any layers, seed and events, and cover the packed counters, the b
 - Decoding runs up to 1,000 rounds unless it's given a number.
 - A program that makes a braid with no seed doesn't compile.
 - Every failure's message is a fixed sentence, so it shows no seed or key.
+- Decoding keeps to the rule for its memory, in the 520 braids of slow/memory.sh, which is run by hand.
 - The counters take the memory that they need, and small numbers take the fast paths.
 - The hash spreads keys evenly, and a missing key is noticed where the others can't explain the counters.
 

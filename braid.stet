@@ -460,7 +460,9 @@ pub fn Braid.decode_despite_overflow(
 
   // A repeat is refused because it may be two names with one hash, and each would get the total of
   // both.
-  positions = Positions.of(keys) catch repeat { fail :repeated_key(repeat.key) }
+  positions = Positions.of(keys, @stack.layer.wiring.seed) catch repeat {
+    fail :repeated_key(repeat.key)
+  }
 
   // No list could explain forged layers that contradict each other.
   sums = @sums() else fail :missing_keys

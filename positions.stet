@@ -2,7 +2,7 @@
 // keys.
 //
 // A key has one bucket of 16 slots, which are all compared at once. The one key in 200 whose bucket
-// is full goes in a Map. Keys that an attacker has chosen to share a bucket just go there too.
+// is full goes in a Map, which takes far more room. The seed keeps others from choosing such keys.
 
 must only panic explicitly
 
@@ -21,7 +21,7 @@ const lookahead = 32
 // A slot has 0, or one more than a position in its low bits and some of the key's hash in the rest.
 type Bucket = [u32; bucket_size]
 
-pub type Positions { buckets: List<Bucket>, position_mask: u32, others: Map<u64, Size> }
+pub type Positions { seed: u64, buckets: List<Bucket>, position_mask: u32, others: Map<u64, Size> }
   where buckets.size > 0
 
 // Whether these are the positions of just these keys.
@@ -34,7 +34,7 @@ pub spec fn Positions.are_for(self, keys: [u64]) -> Bool {
 // This is the first key in the list that's the same as an earlier one.
 pub data Repeated { key: u64 }
 
-pub simd fn Positions.of(keys: [u64]) -> Positions fails Repeated {
+pub simd fn Positions.of(keys: [u64], seed: u64) -> Positions fails Repeated {
   claim succeeds == has_no_repeats(keys)
   claim if succeeds { result.are_for(keys) }
   claim if fails Repeated { key } {
@@ -44,6 +44,7 @@ pub simd fn Positions.of(keys: [u64]) -> Positions fails Repeated {
   }
 
   var positions = Positions {
+    seed,
     buckets: List.filled(keys.size / keys_per_bucket + 1, [u32(0); bucket_size]),
     position_mask: u32((1 << min(keys.size.bit_width(), 32)) - 1),
     others: Map(),
@@ -68,7 +69,7 @@ inline fn Positions.put(edit self, keys: [u64], position: Size, key: u64) fails 
     @are_for_first(keys, position + 1)
   }
 
-  hash = splitmix.mix(key)
+  hash = @hash(key)
   prove if keys[..position].has(key) { @can_find(keys, key, position) }
   if @find_in_bucket(keys, key, hash) is not none { fail Repeated { key } }
   if @put_in_bucket(position, hash) {
@@ -94,7 +95,7 @@ pub inline fn Positions.find(self, keys: [u64], key: u64) -> Size? {
     not keys.has(key)
   }
 
-  position = @find_in_bucket(keys, key, splitmix.mix(key)) else return @find_in_others(key)
+  position = @find_in_bucket(keys, key, @hash(key)) else return @find_in_others(key)
 
   // Callers often go through the list in order.
   @prefetch(keys, position + lookahead)
@@ -156,8 +157,10 @@ fn Positions.put_in_others(edit self, key: u64, position: Size) fails Repeated {
 }
 
 inline fn Positions.prefetch(self, keys: [u64], position: Int) {
-  if keys.get(position) is some(key) { @buckets.prefetch(@bucket_for(splitmix.mix(key))) }
+  if keys.get(position) is some(key) { @buckets.prefetch(@bucket_for(@hash(key))) }
 }
+
+inline fn Positions.hash(self, key: u64) -> u64 { splitmix.mix(key ^ @seed) }
 
 inline fn Positions.bucket_for(self, hash: u64) -> Int {
   claim 0 <= result < @buckets.size

@@ -21,7 +21,7 @@ spec fn Positions.slots_are_below(self, limit: Int) -> Bool {
 
 // A key only goes in the Map if a repeat of it would have to go there too.
 spec fn Positions.can_find(self, keys: [u64], key: u64, done: Int) -> Bool {
-  hash = splitmix.mix(key)
+  hash = @hash(key)
   bucket = @buckets[@bucket_for(hash)]
   (any slot in bucket { @leads_to(slot, keys, key, hash) })
     or (@others.has(key) and (done >= @position_mask or every slot in bucket { slot != 0 }))
@@ -46,6 +46,7 @@ spec fn Positions.has_filled(
   0 <= bucket < @buckets.size
     and 0 <= lane < bucket_size
     and after.buckets.size == @buckets.size
+    and after.seed == @seed
     and after.position_mask == @position_mask
     and identical(after.others, @others)
     and @buckets[bucket][lane] == 0
@@ -67,7 +68,7 @@ proof fn filling_keeps_keys(
 ) {
   require 0 <= done < keys.size, before.are_for_first(keys, done)
 
-  spec hash = splitmix.mix(keys[done])
+  spec hash = before.hash(keys[done])
 
   require before.has_filled(after, before.bucket_for(hash), lane, done, hash)
 
@@ -75,7 +76,7 @@ proof fn filling_keeps_keys(
 
   prove after.leads_to(after.buckets[after.bucket_for(hash)][lane], keys, keys[done], hash)
   prove every position in 0..done { after.can_find(keys, keys[position], done + 1) } by {
-    other = splitmix.mix(keys[position])
+    other = before.hash(keys[position])
     prove before.can_find(keys, keys[position], done)
     prove every k in 0..bucket_size {
       if before.leads_to(before.buckets[before.bucket_for(other)][k], keys, keys[position], other) {
