@@ -30,7 +30,7 @@ Each key gets a `Bounds`, with a `lower` and an `upper`. If they meet, `exact()`
 
 **The list has to be complete.** If a key that was counted is missing, a braid with enough counters nearly always fails with `:missing_keys`. But it often goes unnoticed if there are too few counters, or too few rounds. Then other keys' bounds may be wrong, even where they meet. They may also take billions of rounds to settle, so keep a limit on the rounds unless you're sure of the list.
 
-**Keys that were never counted take room too.** Size the braid for the whole list. Listing 5% more keys than a large braid was sized for can turn half of its counts into intervals. No seed stops visitors from crowding a braid with new names, so if there could be more than `keys` of those, count only the pages that exist.
+**Keys that were never counted take room too.** Size the braid for the whole list. Within its total, **a large braid has room for only 2% more keys than it was sized for, and the loss beyond that is sudden.** One for two million keys is exact with 2,040,000, but with 2,050,000, two fifths of its counts are intervals. The edge is near 2.3%, and 5% loses half. No seed stops visitors from crowding a braid with new names, so if there could be more than `keys` of those, count only the pages that exist.
 
 **Where others choose the keys or names, the seed has to be random and stay secret.** Someone who knows it can make two names with one key. Those share one count, and a list with both fails with `:repeated_key`. They can also choose keys whose counts can't be told apart, or that make `decode` hundreds of times slower whatever `max_rounds` is. Without the seed, two names have one key only by chance, which is 1 in 2^64 for each pair. Keep the keys from `key_of` to yourself too, since with one of them a guess at the seed can be checked. No failure's message shows a seed or a key, though `:repeated_key` holds its key for a caller who catches it.
 
@@ -247,7 +247,7 @@ These hold for any layers, seed and events, and cover the packed counters, the b
 - They say nothing about how long a call takes.
 
 ## What's only tested
-- A braid from `sized_for` nearly always recovers every count, for even and skewed counts and for a million keys.
+- A braid from `sized_for` nearly always recovers every count, for even and skewed counts and for a million keys. It still does with 2% more keys than it was sized for, and a large one doesn't with 2.5%.
 - Ceilings are close enough to pick out the busy keys, in a braid with twice the keys that it was sized for.
 - The seed decides which counters a key has, in every layer.
 - A name's key is its SipHash-2-4, and depends on every byte of the name and every bit of the seed. Names that are made to collide in a fast hash are counted apart. That nobody can do better than chance rests on SipHash's design, and no test or proof here shows it.
