@@ -30,12 +30,15 @@ pub type Backlog {
   trail: List<u16>,
   trail_room: Size,
 } where allowance <= safe_total and 0 < tallies.size <= most_tallies and trail_room <= trail.size
+  claim every position in @trail { position < @tallies.size }
   // Until the trail is full, it leads to every tally that has an amount.
-  claim if @trail_room > 0 {
-    every position, tally in @tallies {
-      tally.amount == 0 or any at in @trail_room..@trail.size { @trail[at] == position }
-    }
+  claim if @trail_room > 0 { leads_to_all(@trail, @trail_room, @tallies) }
+
+spec fn leads_to_all(trail: [u16], from: Int, tallies: [Event]) -> Bool {
+  0 <= from and every position, tally in tallies {
+    tally.amount == 0 or any at in from..trail.size { trail[at] == position }
   }
+}
 
 // The events that haven't reached the counters.
 pub spec fn Backlog.waiting(self) -> [Event] { @queue.events()[..@queued] + @tallies }
@@ -193,20 +196,60 @@ pub fn Backlog.empty_into(edit self, edit stack: Stack) {
   claim stack.has_added(old stack, (old self).waiting()) and total_of(@waiting()) == 0
   claim @allowance == old @allowance and @safe_total == old @safe_total
 
+  spec waited = (old self).waiting()
+  spec var moved: [Event] = []
+  proof stacks.adds_nothing(stack, [])
   if @trail_room > 0 {
-    for at in @trail_room..@trail.size { @queue_tally(edit stack, @trail[at]) }
+    for at in @trail_room..@trail.size {
+      invariant stack.has_added(old stack, moved) and are_all(moved, @waiting(), waited)
+      invariant leads_to_all(@trail, at, @tallies)
+
+      spec earlier = stack
+      _batch = @queue_tally(edit stack, @trail[at])
+      proof stacks.additions_join(old stack, earlier, stack, moved, _batch)
+      spec moved = moved + _batch
+    }
   } else {
-    for position in 0..@tallies.size { @queue_tally(edit stack, position) }
+    for position in 0..@tallies.size {
+      invariant stack.has_added(old stack, moved) and are_all(moved, @waiting(), waited)
+      invariant every done in 0..position { @tallies[done].amount == 0 }
+
+      spec earlier = stack
+      _batch = @queue_tally(edit stack, position)
+      proof stacks.additions_join(old stack, earlier, stack, moved, _batch)
+      spec moved = moved + _batch
+    }
   }
 
-  for at in 0..@queued { stack.add(@queue.keys[at], @queue.amounts[at]) }
+  prove every tally in @tallies { tally.amount == 0 }
+  prove total_of(@tallies) == 0
+  spec rest = @queue.events()[..@queued]
+  prove are_all(moved, rest, waited)
+  for at in 0..@queued {
+    invariant stack.has_added(old stack, moved + rest[..at])
+
+    spec earlier = stack
+    stack.add(@queue.keys[at], @queue.amounts[at])
+    proof stacks.additions_join(old stack, earlier, stack, moved + rest[..at], [rest[at]])
+  }
+
+  proof stacks.adds_same_counts(old stack, stack, moved + rest, waited)
   @queued = 0
   @trail_room = @trail.size
 }
 
 // Moves a tally's amount to the queue. Thousands may be waiting, so they're counted in batches too.
-inline fn Backlog.queue_tally(edit self, edit stack: Stack, position: Int) {
+// Returns, for proofs, the events that this made reach the counters.
+inline fn Backlog.queue_tally(
+  edit self,
+  edit stack: Stack,
+  position: Int,
+) -> ProofOnly<List<Event>> {
   require 0 <= position < @tallies.size
+  proved require stack.layer.total + total_of(@waiting()) <= Int.max_value()
+  claim stack.has_added(old stack, result) and are_all(result, @waiting(), (old self).waiting())
+  claim @tallies
+    == (old @tallies).with_item_at(position, Event { key: (old @tallies)[position].key, amount: 0 })
 
   // A tally of 0 is written over, which is as good as adding it.
   Event { key, amount } = @tallies[position]
@@ -215,11 +258,17 @@ inline fn Backlog.queue_tally(edit self, edit stack: Stack, position: Int) {
   @queue.amounts[at] = amount
   @tallies[position].amount = 0
   size = at + Int(amount > 0)
+  prove @queue.events()[..size]
+    == (old @queue).events()[..at] + if amount > 0 { [Event { key, amount }] } else { [] }
+  prove are_all([], @queue.events()[..size] + @tallies, (old self).waiting())
   if size < batch_size {
     @queued = size
+    proof stacks.adds_nothing(stack, [])
+    proof_only([])
   } else {
     hint.cold_path()
     stack.add_batch(@queue)
     @queued = 0
+    proof_only(@queue.events())
   }
 }

@@ -612,7 +612,9 @@ pub proof fn alike_braids_give_one_ceiling(
   key: u64,
 ) {
   require are_alike(a, b, in_a, in_b)
-  claim a.ceiling_of_copy(key) == b.ceiling_of_copy(key)
+  claim if a.ceiling_of_copy(key) returns first and b.ceiling_of_copy(key) returns second {
+    first == second
+  }
 
   alike_braids_catch_up_alike(a, b, in_a, in_b)
 }

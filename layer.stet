@@ -264,10 +264,18 @@ pub inline fn EventBatch.of(events: [Event]) -> EventBatch {
 
   var batch = EventBatch {}
   for at, event in events {
+    invariant every done in 0..at {
+      batch.keys[done] == events[done].key and batch.amounts[done] == events[done].amount
+    }
+
+    invariant every later in at..batch_size { batch.amounts[later] == 0 }
+
     batch.keys[at] = event.key
     batch.amounts[at] = event.amount
   }
 
+  prove batch.events() == events + batch.events()[events.size..]
+  prove total_of(batch.events()[events.size..]) == 0
   batch
 }
 
@@ -345,9 +353,28 @@ inline fn Wiring.make(
   // The rest take no branch on whether they carry.
   counters = @counters_for(batch)
   carries.reserve(most_increases - from)
+  prove carries.filter(each => each.amount > 0) == carries
   for at in from..most_increases {
+    spec made = carries.filter(each => each.amount > 0)
+
+    invariant cells.size == old cells.size and cells.width == old cells.width
+    invariant are_carried(before, cells, planned[..at], made)
+    invariant carried == old carried + total_of(made)
+
+    spec earlier = cells
+    proof next_increase_has_room(old cells, old carried, cells, planned, at, made)
     cells.prefetch_after(increases, at)
     carry = bump(edit cells, counters[at], batch.amounts[at % batch_size])
+    spec now_made = if carry.amount > 0 { made + [carry] } else { made }
+    proof if carry.amount > 0 {
+      bump_is_carried(before, earlier, cells, planned, at, made, carry)
+    } else {
+      prove planned[at..at + 1] == [planned[at]]
+      fitting_increases_carry_nothing(before, earlier, cells, planned, at, at + 1, made)
+    }
+
+    proof carries_have_room(old cells, old carried, cells, planned, at + 1, now_made)
+    prove (carries + [carry]).filter(each => each.amount > 0) == now_made
     carried += carry.amount
     carries.push(carry)
   }

@@ -192,6 +192,8 @@ pub fn Stack.add_batch(edit self, batch: EventBatch) {
   claim @has_added(old self, batch.events())
 
   carries = @layer.add_batch(batch)
+
+  // allow(may-not-terminate): each call goes up a layer, and there are at most `max_layers`.
   if edit @above is some(above) { above.add_all(carries) }
 
   proof each_layer_has_added(old self, self, batch.events(), carries)
@@ -205,18 +207,26 @@ fn Stack.add_all(edit self, events: [Event]) {
   claim @has_added(old self, events)
 
   var done: Size = 0
+  proof adds_nothing(self, [])
   while events.size - done >= least_batch {
     invariant done <= events.size and @has_added(old self, events[..done])
 
     next = min(done + batch_size, events.size)
-    @add_batch(EventBatch.of(events[done..next]))
+    batch = EventBatch.of(events[done..next])
+    spec earlier = self
+    prove events[..next] == events[..done] + events[done..next]
+    @add_batch(batch)
+    proof adds_same_counts(earlier, self, batch.events(), events[done..next])
+    proof additions_join(old self, earlier, self, events[..done], events[done..next])
     done = next
   }
 
   for at in done..events.size {
     invariant @has_added(old self, events[..at])
 
+    spec earlier = self
     @add(events[at].key, events[at].amount)
+    proof additions_join(old self, earlier, self, events[..at], [events[at]])
   }
 }
 
