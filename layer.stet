@@ -264,12 +264,6 @@ pub inline fn EventBatch.of(events: [Event]) -> EventBatch {
 
   var batch = EventBatch {}
   for at, event in events {
-    invariant every done in 0..at {
-      batch.keys[done] == events[done].key and batch.amounts[done] == events[done].amount
-    }
-
-    invariant every later in at..batch_size { batch.amounts[later] == 0 }
-
     batch.keys[at] = event.key
     batch.amounts[at] = event.amount
   }

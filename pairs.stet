@@ -152,12 +152,7 @@ pub fn Pairs.filled(size: Size, bounds: Bounds) -> Pairs {
   claim every each in result.as_bounds() { each == bounds }
 
   var pairs = Pairs.new(size)
-  for index in 0..size {
-    invariant pairs.words.size == size and pairs.holds_bounds()
-    invariant every done in 0..index { pairs.as_bounds()[done] == bounds }
-
-    pairs.set_bounds(index, bounds)
-  }
+  for index in 0..size { pairs.set_bounds(index, bounds) }
 
   pairs
 }

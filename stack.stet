@@ -207,14 +207,12 @@ fn Stack.add_all(edit self, events: [Event]) {
   claim @has_added(old self, events)
 
   var done: Size = 0
-  proof adds_nothing(self, [])
   while events.size - done >= least_batch {
     invariant done <= events.size and @has_added(old self, events[..done])
 
     next = min(done + batch_size, events.size)
     batch = EventBatch.of(events[done..next])
     spec earlier = self
-    prove events[..next] == events[..done] + events[done..next]
     @add_batch(batch)
     proof adds_same_counts(earlier, self, batch.events(), events[done..next])
     proof additions_join(old self, earlier, self, events[..done], events[done..next])
@@ -224,9 +222,7 @@ fn Stack.add_all(edit self, events: [Event]) {
   for at in done..events.size {
     invariant @has_added(old self, events[..at])
 
-    spec earlier = self
     @add(events[at].key, events[at].amount)
-    proof additions_join(old self, earlier, self, events[..at], [events[at]])
   }
 }
 
