@@ -481,7 +481,16 @@ pub fn Layer.merge(edit self, other: Layer) -> Cells {
 
     spec earlier = @cells
     spec earlier_carries = carries
-    carry = bump(edit @cells, counter, other.cells.get(counter))
+
+    // Neighbors share bytes, so each waits for the last, and a plain increase is the quickest.
+    amount = other.cells.get(counter)
+    carry = if @cells.get(counter) + amount < 1 << @cells.width {
+      @cells.increase(counter, amount)
+      Event { key: counter, amount: 0 }
+    } else {
+      bump(edit @cells, counter, amount)
+    }
+
     prove carry.amount <= 2
     carries.set(counter, carry.amount)
     carried += carry.amount
