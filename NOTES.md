@@ -1,7 +1,7 @@
 # Notes
 
 ## Open questions
-None.
+- May the rule for decoding's memory have a second figure for large counts? It was to come from the keys and the layers alone, and be at most twice what counts of about 50,000 take. But in the same layers, counts past 2^31 take over three times as much as those. So README.md's rule holds while no count or bound passes 50 million, and four times the rule always holds.
 
 ## Rules that must always hold
 1. If I list every key that I counted, each key's true count is within its bounds, however small the braid is.
@@ -23,6 +23,8 @@ None.
 17. A key's ceiling is never below its true count, and never above the braid's total.
 18. Asking for a ceiling changes no other answer, and no saved bytes.
 19. However often I ask, counting and asking take at most about three times as long as in a braid that's too full to have a backlog.
+20. In a braid from `sized_for` for two million flows, a thousand questions take less time than one decoding.
+21. The limits that README.md gives for time, memory and spare keys are true.
 
 Bytes that someone forged with care may load. A braid that came from them is owed no true counts and no quick decoding.
 

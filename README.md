@@ -62,7 +62,7 @@ However crowded the braid is, a ceiling is never below the key's count or above 
 
 **After an overflow, `ceiling` fails with `:overflowed`,** as `decode` does. `ceiling_despite_overflow` always answers. Its ceilings are still true, but a busy key's may be as high as the total.
 
-Asking changes no later answer and no saved bytes. It does need a braid that you can edit, such as a `var`, since it first counts what's in the backlog.
+Asking changes no later answer and no saved bytes. It does need a braid that you can edit, such as a `var`, since it first counts what's in the backlog. You can ask after every event, and [Speed](#speed) has the times.
 
 ## Saving and merging
 To count on several cores or machines, give each a braid with the same seed and layers. Save those as bytes, and load and merge them wherever and whenever you like. The sum answers just as one braid would that had counted every event.
@@ -174,15 +174,31 @@ bench/main.stet spreads ten events for each key more evenly.
 
 It also times `key_of`, which takes 15 ns for a name of 16 bytes.
 
-**You can ask after every packet.** bench/quota does that for two million flows in a braid from `sized_for`, where a packet and its question take about 25 ns together. A busier flow's question looks through more layers, and takes about 40 ns for one of a thousand busy flows, or up to 250 ns for the very busiest. However often you ask, counting and asking take at most about 1.5 times as long as they would with no backlog.
+**You can ask after every packet.** bench/quota does that for two million flows in a braid from `sized_for`, where a packet and its question take about 25 ns together. A busier flow's question looks through more layers, and takes about 40 ns for one of a thousand busy flows, or 300 ns for one that has most of the packets. However often you ask, counting and asking take at most about 1.5 times as long as they would with no backlog.
 
-bench/asking asks for a thousand ceilings among two million flows, with 100,000 packets between each question and the next. Nearly all of a question's time goes to counting the backlog, so with no counting between them, a thousand take under 0.5 ms.
+bench/asking asks for a thousand ceilings among two million flows, with 100,000 packets between each question and the next. Nearly all of a question's time goes to counting the backlog, so with no counting between them, a thousand take under 1 ms.
 
 | The packets | 1,000 calls of `ceiling` | One `decode` |
 |-|-:|-:|
 | Are spread evenly | 0.01 s | 0.2 s |
 | Are skewed, as in bench/traffic | 0.05 s | 0.2 s |
 | Mostly belong to 8,192 flows, which fill the backlog | 0.05 s | 0.12 s |
+
+So in a braid from `sized_for` for two million flows, a thousand questions take less time than one decoding. **With layers of your own, they can take far longer.** A question counts what each of up to 8,192 busy flows has had since the last one. That's slow if those sums carry, which most do once they reach half of a bottom counter's range. To see how far a sum goes, divide it by half of each layer's range in turn, until it's under 1.
+
+| Layers that the sums reach | 1 | 2 | 3 | 4 | 6 | 8 |
+|-|-:|-:|-:|-:|-:|-:|
+| One question, with 8,192 busy flows | 0.05 ms | 0.3 ms | 1.1 ms | 5 ms | 45 ms | 360 ms |
+
+Fewer busy flows take less in proportion. From two layers on, a thousand such questions outlast a decoding, so make the bottom counters wider than what a busy flow gets between questions. Even with nothing waiting, a question reads three times as many counters in each further layer that its key has reached, which is about 10,000 in eight.
+
+bench/layers gives 8,192 flows 100 million packets of 40 to 1,500 bytes, which is about 9,400 for each between questions. Then it decodes two million flows. The slow questions mostly wait for memory, and can take twice as long when other programs crowd the cache.
+
+| Layers, as counters × bits | 1,000 calls of `ceiling` | One `decode` |
+|-|-:|-:|
+| From `sized_for`, whose bottom has 21 bits | 0.04 s | 0.08 s |
+| 2,600,000 × 8 and 3,300,000 × 32 | 0.2 s | 0.08 s |
+| 2,600,000 × 8, 600,000 × 4, 600,000 × 4 and 800,000 × 32 | 2 s | 0.08 s |
 
 A loaded or merged braid counts and decodes as fast as any other. While they run, `save` takes a copy of the counters if there's a backlog, and `merge` takes 2 bits for each counter.
 
@@ -261,6 +277,7 @@ These hold for any layers, seed and events, and cover the packed counters, the b
 - A program that makes a braid with no seed doesn't compile.
 - Every failure's message is a fixed sentence, so it shows no seed or key.
 - Decoding keeps to the rule for its memory, in the 520 braids of slow/memory.sh, which is run by hand.
+- However often it's asked, a braid takes at most three times as long as one with no backlog (test/quota.sh). A thousand questions beat a decoding in the braid from `sized_for` in bench/layers.
 - The counters take the memory that they need, and small numbers take the fast paths.
 - The hash spreads keys evenly, and a missing key is noticed where the others can't explain the counters.
 
