@@ -174,7 +174,7 @@ bench/main.stet spreads ten events for each key more evenly.
 
 It also times `key_of`, which takes 15 ns for a name of 16 bytes.
 
-**You can ask after every packet.** bench/quota does that for two million flows in a braid from `sized_for`, where a packet and its question take about 25 ns together. A busier flow's question looks through more layers, and takes about 40 ns for one of a thousand busy flows, or 300 ns for one that has most of the packets. However often you ask, counting and asking take at most about 1.5 times as long as they would with no backlog.
+**You can ask after every packet.** bench/quota does that for two million flows in a braid from `sized_for`, where a packet and its question take about 25 ns together. A busier flow's question looks through more layers, and takes about 40 ns for one of a thousand busy flows, or 300 ns for one that has most of the packets. However often you ask, counting and asking take at most about twice as long as they would with no backlog.
 
 bench/asking asks for a thousand ceilings among two million flows, with 100,000 packets between each question and the next. Nearly all of a question's time goes to counting the backlog, so with no counting between them, a thousand take under 1 ms.
 

@@ -8,7 +8,6 @@ must only panic explicitly
 
 part proofs/backlog
 
-import hint
 import splitmix
 import ./bounds { Count }
 import ./events { Event, History, have_same_counts, total_of, true_count }
@@ -29,10 +28,15 @@ pub type Backlog {
   // them all. It fills from its end.
   trail: List<u16>,
   trail_room: Size,
+  // An event needs no more attention if it leaves the queue shorter than this. It's 0 until the
+  // trail is full, so that the trail costs later events nothing.
+  quick_limit: Int where 0 <= it <= batch_size = 0,
 } where allowance <= safe_total and 0 < tallies.size <= most_tallies and trail_room <= trail.size
   claim every position in @trail { position < @tallies.size }
   // Until the trail is full, it leads to every tally that has an amount.
-  claim if @trail_room > 0 { leads_to_all(@trail, @trail_room, @tallies) }
+  claim if @trail_room > 0 {
+    @quick_limit == 0 and leads_to_all(@trail, @trail_room, @tallies)
+  }
 
 spec fn leads_to_all(trail: [u16], from: Int, tallies: [Event]) -> Bool {
   0 <= from and every position, tally in tallies {
@@ -115,14 +119,63 @@ pub inline fn Backlog.add(
   claim stack.has_added(old stack, result) and are_all(result, @waiting(), events)
   claim @completes(stack) and @safe_total == old @safe_total
 
-  @allowance -= amount
+  position = @tally_for(key)
+  if @queued + Int(@tallies[position].key != key) < @quick_limit {
+    @queued = @put(key, amount, position)
+    proof stacks.adds_nothing(stack, [])
+    proof_only([])
+  } else {
+    @add_slowly(edit stack, key, amount)
+  }
+}
+
+// Adds an event that goes on the trail, or that fills the queue. `simd` keeps this from being
+// inlined, which would take registers from the caller's loop.
+simd fn Backlog.add_slowly(
+  edit self,
+  edit stack: Stack,
+  key: u64,
+  amount: Count,
+) -> ProofOnly<List<Event>> {
+  proved require amount <= @allowance and @completes(stack)
+  spec events = (old self).waiting() + [Event { key, amount }]
+  claim stack.has_added(old stack, result) and are_all(result, @waiting(), events)
+  claim @completes(stack) and @safe_total == old @safe_total
 
   position = @tally_for(key)
   if @trail_room > 0 {
-    hint.cold_path()
     @trail_room -= 1
     @trail[@trail_room] = u16(position)
   }
+
+  if @trail_room == 0 { @quick_limit = batch_size }
+
+  size = @put(key, amount, position)
+  if size < batch_size {
+    @queued = size
+    proof stacks.adds_nothing(stack, [])
+    proof_only([])
+  } else {
+    spec counted = @queue.events()
+    @count_queue(edit stack)
+    proof_only(counted)
+  }
+}
+
+// Gives an event to the tally at its position, or else to the queue. Returns the queue's new size.
+inline fn Backlog.put(edit self, key: u64, amount: Count, position: Int) -> Size {
+  proved require amount <= @allowance and total_of(@waiting()) <= @total()
+  proved require 0 <= position < @tallies.size
+  proved require @trail_room == 0 or @trail.get(@trail_room) == u16(position)
+  claim result == @queued + Int((old @tallies)[position].key != key)
+  claim are_all(
+    [],
+    @queue.events()[..result] + @tallies,
+    (old self).waiting() + [Event { key, amount }],
+  )
+  claim @allowance == old @allowance - amount
+
+  @allowance -= amount
 
   // Whether a key has a tally can't be predicted, so nothing branches on it. The event is always
   // written to the queue, but only stays there if it wasn't tallied.
@@ -134,15 +187,7 @@ pub inline fn Backlog.add(
   @queue.amounts[at] = amount
   prove @queue.events()[..at + is_queued]
     == (old @queue).events()[..at] + if is_queued == 1 { [Event { key, amount }] } else { [] }
-  prove are_all([], @queue.events()[..at + is_queued] + @tallies, events)
-  if at + is_queued < batch_size {
-    @queued = at + is_queued
-    proof_only([])
-  } else {
-    spec counted = @queue.events()
-    @count_queue(edit stack)
-    proof_only(counted)
-  }
+  at + is_queued
 }
 
 inline fn Backlog.tally_for(self, key: u64) -> Int {
@@ -151,7 +196,6 @@ inline fn Backlog.tally_for(self, key: u64) -> Int {
   Int((key *% splitmix.increment).mul_high(u64(@tallies.size)))
 }
 
-// `simd` keeps this from being inlined, which would take registers from the caller's loop.
 simd fn Backlog.count_queue(edit self, edit stack: Stack) {
   proved require stack.layer.total + total_of(@queue.events() + @tallies) == @total()
   claim stack.has_added(old stack, (old @queue).events()) and are_all([], @waiting(), old @tallies)
@@ -236,6 +280,7 @@ pub fn Backlog.empty_into(edit self, edit stack: Stack) {
   proof stacks.adds_same_counts(old stack, stack, moved + rest, waited)
   @queued = 0
   @trail_room = @trail.size
+  @quick_limit = 0
 }
 
 // Moves a tally's amount to the queue. Thousands may be waiting, so they're counted in batches too.
@@ -266,7 +311,6 @@ inline fn Backlog.queue_tally(
     proof stacks.adds_nothing(stack, [])
     proof_only([])
   } else {
-    hint.cold_path()
     stack.add_batch(@queue)
     @queued = 0
     proof_only(@queue.events())
