@@ -122,7 +122,6 @@ pub inline fn Backlog.add(
   position = @tally_for(key)
   if @queued + Int(@tallies[position].key != key) < @quick_limit {
     @queued = @put(key, amount, position)
-    proof stacks.adds_nothing(stack, [])
     proof_only([])
   } else {
     @add_slowly(edit stack, key, amount)
@@ -153,7 +152,6 @@ simd fn Backlog.add_slowly(
   size = @put(key, amount, position)
   if size < batch_size {
     @queued = size
-    proof stacks.adds_nothing(stack, [])
     proof_only([])
   } else {
     spec counted = @queue.events()
