@@ -196,9 +196,9 @@ bench/layers gives 8,192 flows 100 million packets of 40 to 1,500 bytes, which i
 
 | Layers, as counters × bits | 1,000 calls of `ceiling` | One `decode` |
 |-|-:|-:|
-| From `sized_for`, whose bottom has 21 bits | 0.04 s | 0.08 s |
-| 2,600,000 × 8 and 3,300,000 × 32 | 0.2 s | 0.08 s |
-| 2,600,000 × 8, 600,000 × 4, 600,000 × 4 and 800,000 × 32 | 2 s | 0.08 s |
+| From `sized_for`, whose bottom has 21 bits | 0.04 s | 0.07 s |
+| 2,600,000 × 8 and 3,300,000 × 32 | 0.2 s | 0.07 s |
+| 2,600,000 × 8, 600,000 × 4, 600,000 × 4 and 800,000 × 32 | 2 s | 0.07 s |
 
 A loaded or merged braid counts and decodes as fast as any other. While they run, `save` takes a copy of the counters if there's a backlog, and `merge` takes 2 bits for each counter.
 

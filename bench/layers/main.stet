@@ -2,6 +2,7 @@
 // It fails if an answer is wrong. It also fails unless the questions are quicker than a decoding in
 // a braid from `sized_for`, and much quicker in the others than counting their backlog singly.
 import braid { Braid, LayerShape }
+import unix { Process }
 
 const flows = 2_000_000
 const busy_flows = 8192
@@ -13,6 +14,12 @@ const tries = 5
 data WrongAnswers {}
 data TooSlow {}
 
+// Unlike the clock, this leaves out any time that other programs had the core.
+fn cpu_time() -> Duration {
+  :ok(user, kernel, _) = Process.resource_usage() else panic("a process can read its own time")
+  1us * (user + kernel)
+}
+
 // Packet i gives 40 + (i mod 1,461) to flow i mod 8,192.
 type Meter { counted: Braid, packets: Int = 0, ceilings: Int = 0, asking: Duration = 0s }
 
@@ -23,9 +30,9 @@ fn Meter.ask(edit self, questions: Int) {
     }
 
     @packets += gap
-    began = Clock.monotonic()
+    began = cpu_time()
     @ceilings += @counted.ceiling(u64(question))
-    @asking += Clock.monotonic() - began
+    @asking += cpu_time() - began
   }
 }
 
@@ -35,9 +42,9 @@ fn ask_and_decode(title: Str, empty: Braid) -> Bool {
   meter.ask(1000)
 
   keys = List.filled_by(flows, key => u64(key))
-  began = Clock.monotonic()
+  began = cpu_time()
   decoding = meter.counted.decode(keys)
-  time = Clock.monotonic() - began
+  time = cpu_time() - began
   Log.line("{title}: ask {meter.asking.ms()} ms, decode {time.ms()} ms")
 
   is_right = meter.ceilings == 4_704_688_602
@@ -62,12 +69,12 @@ fn is_quicker_than_singly(empty: Braid) -> Bool {
   meter.asking = 0s
   meter.ask(questions)
 
-  began = Clock.monotonic()
+  began = cpu_time()
   for _ in 0..questions {
     for flow in 0..busy_flows { fuller.add(u64(flow), 770 * gap / busy_flows) }
   }
 
-  singly = Clock.monotonic() - began
+  singly = cpu_time() - began
   Log.line("  a question {meter.asking / questions}, singly {singly / questions}")
   meter.asking * 3 < singly * 2
 }

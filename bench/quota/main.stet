@@ -1,6 +1,7 @@
 // Checks quotas while it counts packets. It fails if a ceiling is wrong, or if the two take over
 // three times as long as in a braid that's too full to have a backlog.
 import braid { Braid, KeyCount }
+import unix { Process }
 
 const most_slowdown = 3
 
@@ -16,9 +17,15 @@ data WrongCeilings { traffic: Traffic, sum: Int }
 data WrongCeiling { key: Int, ceiling: Int }
 data WrongBytes {}
 
+// Unlike the clock, this leaves out any time that other programs had the core.
+fn cpu_time() -> Duration {
+  :ok(user, kernel, _) = Process.resource_usage() else panic("a process can read its own time")
+  1us * (user + kernel)
+}
+
 fn meter(start: Braid, traffic: Traffic) -> Run {
   var counted = copy start, ceilings = 0, flow = 0, until_question = traffic.gap
-  began = Clock.monotonic()
+  began = cpu_time()
   for _ in 0..traffic.packets {
     counted.add(u64(flow))
     until_question -= 1
@@ -31,7 +38,7 @@ fn meter(start: Braid, traffic: Traffic) -> Run {
     if flow >= traffic.flows { flow -= traffic.flows }
   }
 
-  Run { time: Clock.monotonic() - began, ceilings }
+  Run { time: cpu_time() - began, ceilings }
 }
 
 // Returns the sum of the ceilings.
