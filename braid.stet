@@ -25,11 +25,12 @@ import ./saved_form
 import ./sizing
 import ./solver { Solver }
 import ./stack { Stack, are_seeded_by }
+import ./wiring as wirings
 
 pub type Bits = layers.Bits
 pub type Bounds = counts.Bounds
 pub type Count = counts.Count
-pub type CounterCount = layers.CounterCount
+pub type CounterCount = wirings.CounterCount
 pub type Event = histories.Event
 pub type History = histories.History
 pub type KeyCount = sizing.KeyCount

@@ -384,7 +384,7 @@ test "another seed separates keys that shared all their counters" {
   expect Set.of(outcomes) == Set.of(["[2, 3]", "[0 to 5, 0 to 5]"])
 }
 
-fn wirings_of(upper: Stack) -> List<layers.Wiring> {
+fn wirings_of(upper: Stack) -> List<wirings.Wiring> {
   [upper.layer.wiring] + if upper.above is some(above) { wirings_of(above) } else { [] }
 }
 

@@ -1,4 +1,4 @@
-// One layer of shared counters. It has three equal strands, and each key has a counter in each.
+// One layer of shared counters, of which each key has three.
 //
 // A counter of 4 bits runs from 0 to 15, and then goes back to 8 and carries 1 to the layer above.
 // So all that was ever added to it is its reading plus 8 for each carry. Going back to half, and
@@ -8,89 +8,19 @@ must only panic explicitly
 
 part proofs/layer
 
-import splitmix
 import ./bounds { Bounds, Count }
 import ./cells as rows { Cells, Increases, Width, are_increased, most_increases }
 import ./events {
   Event, History, are_true, has_no_repeats, have_same_counts, is_complete, total_of, true_count,
 }
 import ./pairs { Pairs }
-
-// A counter's position is a u32.
-pub type CounterCount = Int where 1 <= it <= 0xffff_ffff
+import ./wiring as wirings { CounterCount, Wiring, is_among }
 
 // Each event goes to three counters, so narrower ones would pass up more than the layer was given.
 pub type Bits = Int where 3 <= it <= 56
 
 // The number of counters is rounded up to a multiple of three.
 pub data LayerShape { counters: CounterCount, bits: Bits }
-
-// Which counters a key has.
-pub type Wiring { strand_size: StrandSize, pub readonly seed: u64 }
-
-type StrandSize = Int where 1 <= it <= 0xffff_ffff / 3
-
-// The number of counters.
-pub fn Wiring.size(self) -> Int { 3 * @strand_size }
-
-pub inline fn Wiring.counters_of(self, key: u64) -> [u32; 3] {
-  claim result[0] < @strand_size <= result[1] < 2 * @strand_size <= result[2] < 3 * @strand_size
-
-  hash = @hash(key)
-  [
-    u32(@place(hash)),
-    u32(@strand_size + @place(hash *% strand_factors[1])),
-    u32(2 * @strand_size + @place(hash *% strand_factors[2])),
-  ]
-}
-
-pub inline fn Wiring.hash(self, key: u64) -> u64 { splitmix.mix(key ^ @seed) }
-
-const strand_factors: [u64; 3] = [1, 0xd6e8_feb8_6659_fd93, 0xa076_1d64_78bd_642f]
-
-// One of `counters_of`, from the key's hash. Vectors have no `mul_high`, so this works by halves.
-pub inline fn Wiring.counter_in(self, strand: Int, hash: u64) -> u64 {
-  require 0 <= strand < 3
-  claim result == strand * @strand_size + @place(hash *% strand_factors[strand])
-  claim every key: u64 {
-    if hash == @hash(key) { result == @counters_of(key)[strand] }
-  }
-
-  size = u64(u32(@strand_size))
-  spread = hash *% strand_factors[strand]
-  place = ((spread >> 32) * size + (((spread & 0xffff_ffff) * size) >> 32)) >> 32
-  u64(strand) * size + place
-}
-
-inline fn Wiring.place(self, hash: u64) -> Int {
-  claim 0 <= result < @strand_size
-
-  Int(hash.mul_high(u64(@strand_size)))
-}
-
-pub spec fn is_among(counter: Int, counters: [u32; 3]) -> Bool {
-  counter == counters[0] or counter == counters[1] or counter == counters[2]
-}
-
-// What a counter would hold if it had no limit.
-pub spec fn Wiring.true_sum(self, events: [Event], counter: Int) -> Int {
-  claim 0 <= result <= total_of(events)
-
-  events.sum(event => if is_among(counter, @counters_of(event.key)) { event.amount } else { 0 })
-}
-
-// The least that any of the key's counters was given.
-pub spec fn Wiring.least_sum(self, events: [Event], key: u64) -> Int {
-  claim true_count(events, key) <= result
-
-  [a, b, c] = @counters_of(key)
-  min(@true_sum(events, a), min(@true_sum(events, b), @true_sum(events, c)))
-}
-
-// Whether each counter's true sum is within its bounds.
-pub spec fn Wiring.has_sums(self, events: [Event], sums: [Bounds]) -> Bool {
-  every counter, sum in sums { sum.has(@true_sum(events, counter)) }
-}
 
 pub type Layer {
   pub readonly wiring: Wiring,
@@ -152,8 +82,8 @@ pub fn Layer.new(shape: LayerShape, seed: u64) -> Layer {
   claim result.wiring.size() == shape.counters.round_up(3) and result.cells.width == shape.bits
   claim result.wiring.seed == seed
 
-  strand_size = shape.counters.ceil_div(3)
-  Layer { wiring: Wiring { strand_size, seed }, cells: Cells.new(u32(3 * strand_size), shape.bits) }
+  wiring = Wiring.new(shape.counters, seed)
+  Layer { wiring, cells: Cells.new(u32(wiring.size()), shape.bits) }
 }
 
 // Returns the layer that has these readings after that total, or none if it's plain that none
@@ -183,7 +113,7 @@ pub fn Layer.restore(take cells: Cells, seed: u64, total: Count) -> Layer? {
 
   half = carry_worth(cells)
   if lacking < 0 or lacking % half != 0 { return none }
-  wiring = Wiring { strand_size: cells.size / 3, seed }
+  wiring = Wiring.new(cells.size, seed)
   Layer { wiring, cells, total, carried: Int(lacking / half) }
 }
 
@@ -281,10 +211,10 @@ pub simd fn Layer.add_batch(edit self, batch: EventBatch) -> List<Event> {
   prove batch.amounts.sum() == total_of(batch.events())
   total = @total + batch.amounts.sum()
   var increases = Increases.new()
-  @wiring.plan(edit increases, batch, @cells.width)
+  plan_increases(@wiring, edit increases, batch, @cells.width)
 
   proof batch_fits(self, batch)
-  carries = @wiring.make(edit @cells, edit @carried, increases, batch)
+  carries = make_increases(@wiring, edit @cells, edit @carried, increases, batch)
   proof batch_is_accounted_for(old self, @cells, batch, carries)
 
   @total = total
@@ -292,16 +222,16 @@ pub simd fn Layer.add_batch(edit self, batch: EventBatch) -> List<Event> {
 }
 
 // Makes a batch's increases, and returns their carries.
-inline fn Wiring.make(
-  self,
+inline fn make_increases(
+  wiring: Wiring,
   edit cells: Cells,
   edit carried: Count,
   increases: Increases,
   batch: EventBatch,
 ) -> List<Event> {
-  spec planned = @increases_for(batch)
+  spec planned = increases_for(wiring, batch)
   spec before = (old cells).values()
-  proved require cells.size == @size() and increases.are(planned, @size(), cells.width)
+  proved require cells.size == wiring.size() and increases.are(planned, wiring.size(), cells.width)
   proved require have_room(cells, carried, planned)
   claim cells.size == old cells.size and cells.width == old cells.width
   claim are_carried(before, cells, planned, result) and carried == old carried + total_of(result)
@@ -336,7 +266,7 @@ inline fn Wiring.make(
     spec filled = cells
     proof next_increase_has_room(old cells, old carried, cells, planned, full, carries)
     (strand, at) = (full / batch_size, full % batch_size)
-    carry = bump(edit cells, @counters_of(batch.keys[at])[strand], batch.amounts[at])
+    carry = bump(edit cells, wiring.counters_of(batch.keys[at])[strand], batch.amounts[at])
     proof bump_is_carried(before, filled, cells, planned, full, carries, carry)
     proof carries_have_room(old cells, old carried, cells, planned, full + 1, carries + [carry])
     carried += carry.amount
@@ -345,7 +275,7 @@ inline fn Wiring.make(
   }
 
   // The rest take no branch on whether they carry.
-  counters = @counters_for(batch)
+  counters = counters_for(wiring, batch)
   carries.reserve(most_increases - from)
   prove carries.filter(each => each.amount > 0) == carries
   for at in from..most_increases {
@@ -378,26 +308,31 @@ inline fn Wiring.make(
 }
 
 // The counter that each of a batch's increases is for.
-inline fn Wiring.counters_for(self, batch: EventBatch) -> [u32; most_increases] {
+inline fn counters_for(wiring: Wiring, batch: EventBatch) -> [u32; most_increases] {
   claim every at, counter in result {
-    counter == @counters_of(batch.keys[at % batch_size])[at / batch_size]
+    counter == wiring.counters_of(batch.keys[at % batch_size])[at / batch_size]
   }
 
   var counters = [u32(0); most_increases]
   for at in 0..batch_size {
-    hash = @hash(batch.keys[at])
-    counters[at] = u32.wrap(@counter_in(0, hash))
-    counters[batch_size + at] = u32.wrap(@counter_in(1, hash))
-    counters[2 * batch_size + at] = u32.wrap(@counter_in(2, hash))
+    hash = wiring.hash(batch.keys[at])
+    counters[at] = u32.wrap(wiring.counter_in(0, hash))
+    counters[batch_size + at] = u32.wrap(wiring.counter_in(1, hash))
+    counters[2 * batch_size + at] = u32.wrap(wiring.counter_in(2, hash))
   }
 
   counters
 }
 
 // Works out a batch's increases, for one strand after another.
-inline fn Wiring.plan(self, edit increases: Increases, batch: EventBatch, width: Width) {
-  spec planned = @increases_for(batch)
-  claim increases.are(planned, @size(), width)
+inline fn plan_increases(
+  wiring: Wiring,
+  edit increases: Increases,
+  batch: EventBatch,
+  width: Width,
+) {
+  spec planned = increases_for(wiring, batch)
+  claim increases.are(planned, wiring.size(), width)
 
   // A `for` here would be unrolled, and run out of registers.
   var start: Size = 0
@@ -410,7 +345,7 @@ inline fn Wiring.plan(self, edit increases: Increases, batch: EventBatch, width:
     }
 
     var hashes = [u64(0); 8], amounts = [u64(0); 8], counters = [u64(0); 8]
-    for k in 0..8 { hashes[k] = @hash(batch.keys[start + k]) }
+    for k in 0..8 { hashes[k] = wiring.hash(batch.keys[start + k]) }
     for k in 0..8 { amounts[k] = u64(batch.amounts[start + k]) }
     for strand in 0..3 {
       invariant every at, increase in planned {
@@ -419,8 +354,10 @@ inline fn Wiring.plan(self, edit increases: Increases, batch: EventBatch, width:
         }
       }
 
-      for k in 0..8 { counters[k] = @counter_in(strand, hashes[k]) }
-      prove every k in 0..8 { counters[k] == @counters_of(batch.keys[start + k])[strand] }
+      for k in 0..8 { counters[k] = wiring.counter_in(strand, hashes[k]) }
+      prove every k in 0..8 {
+        counters[k] == wiring.counters_of(batch.keys[start + k])[strand]
+      }
 
       increases.set_eight(strand * batch_size + start, width, counters, amounts)
     }

@@ -28,20 +28,6 @@ test "a reading and its carries account for all that a counter got" (
   expect layer.carried == carried.sum()
 }
 
-test "a key has one counter in each strand" (wiring: Wiring, key: u64) {
-  for strand, counter in wiring.counters_of(key) { expect counter / wiring.strand_size == strand }
-}
-
-test "keys in a pattern are spread evenly, and the strands are independent" {
-  stride: u64 = each(1, 1 << 8, 1 << 32, 1 << 48)
-  wiring = Wiring { strand_size: 4, seed: 0 }
-  var keys_with = Map<[u32; 3], Int>()
-  for i in 0..25_600 { keys_with.increment(wiring.counters_of(u64(i) * stride)) }
-
-  // Each of the 64 choices should get 400 keys, with a standard deviation of 20.
-  expect keys_with.size == 64 and keys_with.all((_, keys) => 320 <= keys <= 480)
-}
-
 test "the number of counters is rounded up to fill three strands" {
   expect Layer.new(LayerShape { counters: each(7, 8, 9), bits: 4 }, 0).cells.size == 9
 }
@@ -62,11 +48,5 @@ test "the fast path does what add does, and declines exactly when a counter woul
     has_carried = layer.add(key, amount).any(carry => carry.amount > 0)
     expect fast.add_without_carrying(key, amount) == not has_carried
     expect fast.state() == if has_carried { before.state() } else { layer.state() }
-  }
-}
-
-test "the form for vectors finds the same counters" (wiring: Wiring, key: u64) {
-  for strand, counter in wiring.counters_of(key) {
-    expect wiring.counter_in(strand, wiring.hash(key)) == counter
   }
 }

@@ -4,7 +4,8 @@
 part proofs/overflow
 
 import ./events { Event, have_same_counts, total_of, true_count }
-import ./layer { Bits, Layer, LayerShape, Wiring }
+import ./layer { Bits, Layer, LayerShape }
+import ./wiring as wirings { Wiring }
 
 // What never changes about a layer.
 pub spec data Layout { wiring: Wiring, bits: Bits }
@@ -137,14 +138,14 @@ pub proof fn same_counts_overfill_alike(layouts: [Layout], a: [Event], b: [Event
   require have_same_counts(a, b)
   claim overfills(layouts, a) == overfills(layouts, b)
 
-  if layouts.first() is some(bottom) { layer.same_counts_give_same_sums(bottom.wiring, a, b) }
+  if layouts.first() is some(bottom) { wirings.same_counts_give_same_sums(bottom.wiring, a, b) }
 }
 
 pub proof fn same_counts_carry_alike(layout: Layout, a: [Event], b: [Event]) {
   require have_same_counts(a, b)
   claim layout.carried_by(a) == layout.carried_by(b)
 
-  layer.same_counts_give_same_sums(layout.wiring, a, b)
+  wirings.same_counts_give_same_sums(layout.wiring, a, b)
 }
 
 // A real layer carries what this module says that it would.

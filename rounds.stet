@@ -5,7 +5,7 @@ part proofs/rounds
 
 import ./bounds { Bounds, are_within }
 import ./events { Event, History, are_true, has_no_repeats, is_complete, true_count }
-import ./layer { Wiring, is_among }
+import ./wiring { Wiring, is_among }
 
 // What a decoder is given: the listed keys, and bounds on all that was added to each counter.
 pub spec data Puzzle { wiring: Wiring, keys: List<u64>, sums: List<Bounds> }

@@ -7,8 +7,9 @@
 must only panic explicitly
 
 import ./bounds { Count }
-import ./layer { CounterCount, LayerShape }
+import ./layer { LayerShape }
 import ./overflow { can_hold }
+import ./wiring { CounterCount }
 
 // The counters for this many keys still fit in one layer.
 pub type KeyCount = Int where 0 <= it <= 3_000_000_000

@@ -14,9 +14,9 @@ part proofs/solver
 
 import masks
 import ./bounds { Bounds, Count, are_within }
-import ./layer { Wiring, is_among }
 import ./pairs { Pair, Pairs, first_in, is_small, second_in, word_of }
 import ./rounds { Puzzle }
+import ./wiring { Wiring, is_among }
 
 // No counts for these keys could have made these sums.
 pub data Contradiction {}

@@ -1,9 +1,3 @@
-import ./layer { Layer, LayerShape }
-
-fn wiring_for(counters: Int, seed: u64) -> Wiring {
-  Layer.new(LayerShape { counters, bits: 3 }, seed).wiring
-}
-
 // Each key in these tests is its own position in the list.
 fn keys_for(counts: [Int]) -> List<u64> { List.filled_by(counts.size, i => u64(i)) }
 
@@ -65,7 +59,7 @@ type Blur = Int where 0 <= it <= 2
 test "it settles on the same bounds as the paper's decoder" (few: List<u8>, blur: Blur, seed: u64) {
   counts = few.map(count => Int(count))
   size: Size = each(6, 12, 30)
-  wiring = wiring_for(size, seed)
+  wiring = Wiring.new(size, seed)
   sums = sums_for(wiring, size, counts, blur)
   var solver = start(wiring, sums, keys_for(counts))
   solver.run(1000)
@@ -79,7 +73,7 @@ test "each round keeps the true counts, and widens nothing" (
   seed: u64,
 ) {
   counts = few.map(count => Int(count))
-  wiring = wiring_for(12, seed)
+  wiring = Wiring.new(12, seed)
   var solver = start(wiring, sums_for(wiring, 12, counts, blur), keys_for(counts))
   while not solver.is_settled {
     before = solver.all_bounds()
@@ -91,7 +85,7 @@ test "each round keeps the true counts, and widens nothing" (
 }
 
 test "keys that share all their counters can't be told apart" {
-  wiring = wiring_for(3, 0)
+  wiring = Wiring.new(3, 0)
   var solver = start(wiring, sums_for(wiring, 3, [4, 5]), [0, 1])
   solver.run(1000)
   expect solver.all_bounds().map(bounds => "{bounds}") == ["0 to 9", "0 to 9"]
@@ -99,27 +93,27 @@ test "keys that share all their counters can't be told apart" {
 
 test "upper bounds may add up to more than an Int" {
   counts = [Int.max_value(), 0, 0, 0, 0]
-  wiring = wiring_for(3, 0)
+  wiring = Wiring.new(3, 0)
   var solver = start(wiring, sums_for(wiring, 3, counts), keys_for(counts))
   solver.run(1000)
   expect solver.all_bounds().all(bounds => bounds == Bounds { lower: 0, upper: Int.max_value() })
 }
 
 test "a sum that no key explains is a contradiction" {
-  wiring = wiring_for(3, 0)
+  wiring = Wiring.new(3, 0)
   expect start(wiring, sums_for(wiring, 3, [1]), []) fails Contradiction {}
 }
 
 test "bounds that would cross are a contradiction" {
   sums = [5, 5, 6].map(sum => Bounds { lower: sum, upper: sum })
-  var solver = start(wiring_for(3, 0), sums, [0, 1])
+  var solver = start(Wiring.new(3, 0), sums, [0, 1])
   expect solver.run(1000) fails Contradiction {}
   expect not solver.is_settled
 }
 
 test "bounds that creep toward a distant contradiction stop at the round limit, unsettled" {
   sums = [1 << 50, 1 << 50, (1 << 50) + 1].map(sum => Bounds { lower: sum, upper: sum })
-  var solver = start(wiring_for(3, 0), sums, [0, 1])
+  var solver = start(Wiring.new(3, 0), sums, [0, 1])
   solver.run(1000)
   expect not solver.is_settled
 }
@@ -128,7 +122,7 @@ test "bounds that creep toward a distant contradiction stop at the round limit, 
 test "the fast loops take every key whose numbers are small, and stop at one that isn't" {
   (count, stop) = each((7, 100), (1 << 40, 0))
   counts = List.filled(100, count)
-  wiring = wiring_for(300, 0)
+  wiring = Wiring.new(300, 0)
   sums = sums_for(wiring, 300, counts)
   var solver = start(wiring, sums, keys_for(counts)), batch = Batch {}
   _ = batch.gather(keys_for(counts), solver.open, 0)

@@ -17,6 +17,7 @@ import ./overflow {
 import ./pairs { Pairs }
 import ./rounds { Puzzle }
 import ./solver { Solver }
+import ./wiring as wirings
 
 // A large amount may carry from three counters in every layer, so each one can triple its work.
 pub const max_layers = 8

@@ -10,30 +10,30 @@ proof fn counts_of_carries(three: [Event; 3], counter: Int) {
 pub proof fn carries_no_more_than_it_gets(layer: Layer) { claim layer.carried <= layer.total }
 
 // What the events add to one strand. Each key is a counter.
-spec fn Wiring.increases_in(self, strand: Int, events: [Event]) -> [Event] {
+spec fn increases_in(wiring: Wiring, strand: Int, events: [Event]) -> [Event] {
   require 0 <= strand < 3
 
-  events.map(event => Event { key: @counters_of(event.key)[strand], amount: event.amount })
+  events.map(event => Event { key: wiring.counters_of(event.key)[strand], amount: event.amount })
 }
 
-spec fn Wiring.increases_for(self, batch: EventBatch) -> [Event] {
+spec fn increases_for(wiring: Wiring, batch: EventBatch) -> [Event] {
   opaque
 
   claim result.size == most_increases
   claim every at, increase in result {
-    increase.key == @counters_of(batch.keys[at % batch_size])[at / batch_size]
+    increase.key == wiring.counters_of(batch.keys[at % batch_size])[at / batch_size]
       and increase.amount == batch.amounts[at % batch_size]
   }
 
-  @increases_in(0, batch.events())
-    + @increases_in(1, batch.events())
-    + @increases_in(2, batch.events())
+  increases_in(wiring, 0, batch.events())
+    + increases_in(wiring, 1, batch.events())
+    + increases_in(wiring, 2, batch.events())
 }
 
 proof fn increases_add_up(wiring: Wiring, batch: EventBatch) {
-  claim total_of(wiring.increases_for(batch)) == 3 * total_of(batch.events())
+  claim total_of(increases_for(wiring, batch)) == 3 * total_of(batch.events())
   claim every counter in 0..wiring.size() {
-    true_count(wiring.increases_for(batch), counter) == wiring.true_sum(batch.events(), counter)
+    true_count(increases_for(wiring, batch), counter) == wiring.true_sum(batch.events(), counter)
   }
 }
 
@@ -65,7 +65,7 @@ spec fn have_room(cells: Cells, carried: Int, increases: [Event]) -> Bool {
 
 proof fn batch_fits(layer: Layer, batch: EventBatch) {
   require layer.total + total_of(batch.events()) <= Int.max_value()
-  claim have_room(layer.cells, layer.carried, layer.wiring.increases_for(batch))
+  claim have_room(layer.cells, layer.carried, increases_for(layer.wiring, batch))
 
   increases_add_up(layer.wiring, batch)
 }
@@ -145,7 +145,7 @@ proof fn bump_is_carried(
 // These are Layer's claims and `has_added`, as they'll be after the batch.
 proof fn batch_is_accounted_for(layer: Layer, cells: Cells, batch: EventBatch, carries: [Event]) {
   require cells.size == layer.cells.size, cells.width == layer.cells.width
-  require are_carried(layer.cells.values(), cells, layer.wiring.increases_for(batch), carries)
+  require are_carried(layer.cells.values(), cells, increases_for(layer.wiring, batch), carries)
 
   spec half = carry_worth(cells)
   claim every counter, reading in cells.values() {
@@ -162,57 +162,19 @@ proof fn batch_is_accounted_for(layer: Layer, cells: Cells, batch: EventBatch, c
   increases_add_up(layer.wiring, batch)
 }
 
-proof fn sum_without_key(wiring: Wiring, events: [Event], key: u64, counter: Int) {
-  claim wiring.true_sum(events, counter)
-    == wiring.true_sum(events.filter(event => event.key != key), counter)
-      + if is_among(counter, wiring.counters_of(key)) { true_count(events, key) } else { 0 }
-}
-
-// This is why events can be counted in any order, and a key's amounts can be summed first.
-pub proof fn same_counts_give_same_sums(wiring: Wiring, a: [Event], b: [Event]) {
-  require have_same_counts(a, b)
-  decreases a.size + b.size
-  claim every counter in 0..wiring.size() {
-    wiring.true_sum(a, counter) == wiring.true_sum(b, counter)
-  }
-
-  if a.size + b.size > 0 {
-    key = if a.size > 0 { a[0].key } else { b[0].key }
-    (rest_of_a, rest_of_b) =
-      (a.filter(event => event.key != key), b.filter(event => event.key != key))
-
-    same_counts_give_same_sums(wiring, rest_of_a, rest_of_b)
-    prove every counter in 0..wiring.size() {
-      wiring.true_sum(a, counter) == wiring.true_sum(b, counter)
-    } by {
-      sum_without_key(wiring, a, key, counter)
-      sum_without_key(wiring, b, key, counter)
-    }
-  }
-}
-
-pub proof fn same_counts_give_same_total(a: [Event], b: [Event]) {
-  require have_same_counts(a, b)
-  claim total_of(a) == total_of(b)
-
-  // Every key has each counter of the smallest layer.
-  smallest = Wiring { strand_size: 1, seed: 0 }
-  same_counts_give_same_sums(smallest, a, b)
-}
-
 pub proof fn holds_same_counts(layer: Layer, a: [Event], b: [Event], carries: [Event]) {
   require layer.holds(a, carries), have_same_counts(a, b)
   claim layer.holds(b, carries)
 
-  same_counts_give_same_sums(layer.wiring, a, b)
-  same_counts_give_same_total(a, b)
+  wirings.same_counts_give_same_sums(layer.wiring, a, b)
+  wirings.same_counts_give_same_total(a, b)
 }
 
 pub proof fn holds_same_carries(layer: Layer, events: [Event], a: [Event], b: [Event]) {
   require layer.holds(events, a), have_same_counts(a, b), every carry in b { carry.amount > 0 }
   claim layer.holds(events, b)
 
-  same_counts_give_same_total(a, b)
+  wirings.same_counts_give_same_total(a, b)
   prove every carry in b {
     true_count(b, carry.key) > 0 and true_count(a, carry.key) > 0
   }

@@ -1,39 +1,5 @@
 part of overflow
 
-// Each event goes to three counters.
-proof fn sums_add_up(wiring: Wiring, events: [Event]) {
-  decreases events.size
-  claim range_list(0, wiring.size()).sum(counter => wiring.true_sum(events, counter))
-    == 3 * total_of(events)
-
-  if events.last() is some(last) {
-    earlier = events[..events.size - 1]
-    [a, b, c] = wiring.counters_of(last.key)
-    sums_add_up(wiring, earlier)
-    all = range_list(0, wiring.size())
-    sum_differs_at(
-      all,
-      a,
-      counter => wiring.true_sum(earlier, counter),
-      counter => wiring.true_sum(earlier, counter) + if counter == a { last.amount } else { 0 },
-    )
-    sum_differs_at(
-      all,
-      b,
-      counter => wiring.true_sum(earlier, counter) + if counter == a { last.amount } else { 0 },
-      counter => wiring.true_sum(earlier, counter)
-        + if counter == a or counter == b { last.amount } else { 0 },
-    )
-    sum_differs_at(
-      all,
-      c,
-      counter => wiring.true_sum(earlier, counter)
-        + if counter == a or counter == b { last.amount } else { 0 },
-      counter => wiring.true_sum(events, counter),
-    )
-  }
-}
-
 proof fn carries_are_few(layout: Layout, events: [Event], total: Int) {
   require total_of(events) <= total
 
@@ -41,7 +7,7 @@ proof fn carries_are_few(layout: Layout, events: [Event], total: Int) {
   claim total_of(layout.carries_from(events)) <= 3 * total / half
 
   all = range_list(0, layout.wiring.size())
-  sums_add_up(layout.wiring, events)
+  wirings.sums_add_up(layout.wiring, events)
   prove total_of(layout.carries_from(events))
     <= all.sum(counter => layout.carries_of(layout.wiring.true_sum(events, counter)))
   sum_le(

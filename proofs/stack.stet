@@ -39,7 +39,7 @@ pub proof fn adds_same_counts(before: Stack, after: Stack, a: [Event], b: [Event
   require after.has_added(before, a), have_same_counts(a, b)
   claim after.has_added(before, b)
 
-  layers.same_counts_give_same_total(a, b)
+  wirings.same_counts_give_same_total(a, b)
   prove every history: History {
     if before.holds(history.events) { after.holds(history.events + b) }
   } by {
