@@ -3,10 +3,13 @@
 // A counter of 4 bits runs from 0 to 15, and then goes back to 8 and carries 1 to the layer above.
 // So all that was ever added to it is its reading plus 8 for each carry. Going back to half, and
 // not to 0, tells the decoder that a counter which reads less than half has never carried.
+//
+// This file counts events singly. Its parts in layer/ count batches, merge, and work out sums.
 
 must only panic explicitly
 
-part proofs/layer
+part layer/batches, layer/merging, layer/sums
+part proofs/layer, proofs/layer/batches, proofs/layer/merging, proofs/layer/sums
 
 import ./bounds { Bounds, Count }
 import ./cells as rows { Cells, Increases, Width, are_increased, most_increases }
@@ -174,405 +177,6 @@ pub fn Layer.add(edit self, key: u64, amount: Count) -> [Event; 3] {
 
   prove total_of(passed) == total_of(carries)
   carries
-}
-
-pub const batch_size = most_increases / 3
-
-pub data EventBatch {
-  keys: [u64; batch_size] = [0; batch_size],
-  amounts: [Count; batch_size] = [0; batch_size],
-}
-
-pub spec fn EventBatch.events(self) -> [Event] {
-  range_list(0, batch_size).map(at => Event { key: @keys[at], amount: @amounts[at] })
-}
-
-// Returns a batch of these events, and then ones that add nothing.
-pub inline fn EventBatch.of(events: [Event]) -> EventBatch {
-  require events.size <= batch_size
-  claim have_same_counts(result.events(), events) and total_of(result.events()) == total_of(events)
-
-  var batch = EventBatch {}
-  for at, event in events {
-    batch.keys[at] = event.key
-    batch.amounts[at] = event.amount
-  }
-
-  prove batch.events() == events + batch.events()[events.size..]
-  prove total_of(batch.events()[events.size..]) == 0
-  batch
-}
-
-// Does what `add` would for each event, and returns the carries, none of which is 0.
-pub simd fn Layer.add_batch(edit self, batch: EventBatch) -> List<Event> {
-  proved require @total + total_of(batch.events()) <= Int.max_value()
-  claim @has_added(old self, batch.events(), result)
-
-  prove batch.amounts.sum() == total_of(batch.events())
-  total = @total + batch.amounts.sum()
-  var increases = Increases.new()
-  plan_increases(@wiring, edit increases, batch, @cells.width)
-
-  proof batch_fits(self, batch)
-  carries = make_increases(@wiring, edit @cells, edit @carried, increases, batch)
-  proof batch_is_accounted_for(old self, @cells, batch, carries)
-
-  @total = total
-  carries
-}
-
-// Makes a batch's increases, and returns their carries.
-inline fn make_increases(
-  wiring: Wiring,
-  edit cells: Cells,
-  edit carried: Count,
-  increases: Increases,
-  batch: EventBatch,
-) -> List<Event> {
-  spec planned = increases_for(wiring, batch)
-  spec before = (old cells).values()
-  proved require cells.size == wiring.size() and increases.are(planned, wiring.size(), cells.width)
-  proved require have_room(cells, carried, planned)
-  claim cells.size == old cells.size and cells.width == old cells.width
-  claim are_carried(before, cells, planned, result) and carried == old carried + total_of(result)
-
-  var carries = List<Event>(), from: Size = 0
-  loop {
-    invariant from <= most_increases
-      and cells.size == old cells.size
-      and cells.width == old cells.width
-    invariant are_carried(before, cells, planned[..from], carries)
-    invariant carried == old carried + total_of(carries)
-
-    spec earlier = cells
-    stop = cells.increase_while_fitting(increases, from, proof_only(planned))
-    proof fitting_increases_carry_nothing(
-      before,
-      earlier,
-      cells,
-      planned,
-      from,
-      stop else most_increases,
-      carries,
-    )
-    full = stop else return carries
-
-    if 8 * carries.size > full + 32 {
-      // Over one in eight have carried, so stopping for each would be slower.
-      from = full
-      break
-    }
-
-    spec filled = cells
-    proof next_increase_has_room(old cells, old carried, cells, planned, full, carries)
-    (strand, at) = (full / batch_size, full % batch_size)
-    carry = bump(edit cells, wiring.counters_of(batch.keys[at])[strand], batch.amounts[at])
-    proof bump_is_carried(before, filled, cells, planned, full, carries, carry)
-    proof carries_have_room(old cells, old carried, cells, planned, full + 1, carries + [carry])
-    carried += carry.amount
-    carries.push(carry)
-    from = full + 1
-  }
-
-  // The rest take no branch on whether they carry.
-  counters = counters_for(wiring, batch)
-  carries.reserve(most_increases - from)
-  prove carries.filter(each => each.amount > 0) == carries
-  for at in from..most_increases {
-    spec made = carries.filter(each => each.amount > 0)
-
-    invariant cells.size == old cells.size and cells.width == old cells.width
-    invariant are_carried(before, cells, planned[..at], made)
-    invariant carried == old carried + total_of(made)
-
-    spec earlier = cells
-    proof next_increase_has_room(old cells, old carried, cells, planned, at, made)
-    cells.prefetch_after(increases, at)
-    carry = bump(edit cells, counters[at], batch.amounts[at % batch_size])
-    spec now_made = if carry.amount > 0 { made + [carry] } else { made }
-    proof if carry.amount > 0 {
-      bump_is_carried(before, earlier, cells, planned, at, made, carry)
-    } else {
-      prove planned[at..at + 1] == [planned[at]]
-      fitting_increases_carry_nothing(before, earlier, cells, planned, at, at + 1, made)
-    }
-
-    proof carries_have_room(old cells, old carried, cells, planned, at + 1, now_made)
-    prove (carries + [carry]).filter(each => each.amount > 0) == now_made
-    carried += carry.amount
-    carries.push(carry)
-  }
-
-  carries.retain(carry => carry.amount > 0)
-  carries
-}
-
-// The counter that each of a batch's increases is for.
-inline fn counters_for(wiring: Wiring, batch: EventBatch) -> [u32; most_increases] {
-  claim every at, counter in result {
-    counter == wiring.counters_of(batch.keys[at % batch_size])[at / batch_size]
-  }
-
-  var counters = [u32(0); most_increases]
-  for at in 0..batch_size {
-    hash = wiring.hash(batch.keys[at])
-    counters[at] = u32.wrap(wiring.counter_in(0, hash))
-    counters[batch_size + at] = u32.wrap(wiring.counter_in(1, hash))
-    counters[2 * batch_size + at] = u32.wrap(wiring.counter_in(2, hash))
-  }
-
-  counters
-}
-
-// Works out a batch's increases, for one strand after another.
-inline fn plan_increases(
-  wiring: Wiring,
-  edit increases: Increases,
-  batch: EventBatch,
-  width: Width,
-) {
-  spec planned = increases_for(wiring, batch)
-  claim increases.are(planned, wiring.size(), width)
-
-  // A `for` here would be unrolled, and run out of registers.
-  var start: Size = 0
-  while start + 8 <= batch_size {
-    invariant start % 8 == 0 and start <= batch_size
-
-    // The events before `start` have their increases in every strand.
-    invariant every at, increase in planned {
-      at % batch_size >= start or increases.has(at, width, increase.key, increase.amount)
-    }
-
-    var hashes = [u64(0); 8], amounts = [u64(0); 8], counters = [u64(0); 8]
-    for k in 0..8 { hashes[k] = wiring.hash(batch.keys[start + k]) }
-    for k in 0..8 { amounts[k] = u64(batch.amounts[start + k]) }
-    for strand in 0..3 {
-      invariant every at, increase in planned {
-        if at % batch_size < start + (if at / batch_size < strand { 8 } else { 0 }) {
-          increases.has(at, width, increase.key, increase.amount)
-        }
-      }
-
-      for k in 0..8 { counters[k] = wiring.counter_in(strand, hashes[k]) }
-      prove every k in 0..8 {
-        counters[k] == wiring.counters_of(batch.keys[start + k])[strand]
-      }
-
-      increases.set_eight(strand * batch_size + start, width, counters, amounts)
-    }
-
-    start += 8
-  }
-}
-
-// Each counter's carries, as an event for the layer above.
-pub spec fn carries_in(carries: Cells) -> [Event] {
-  range_list(0, carries.size)
-    .map(counter => Event { key: u64(counter), amount: carries.values()[counter] })
-}
-
-// Whether this is the earlier layer after a merge with the other, which made these carries.
-pub spec fn Layer.has_merged(self, before: Layer, other: Layer, carries: [Event]) -> Bool {
-  opaque
-
-  claim if result {
-    @wiring == before.wiring
-      and @wiring == other.wiring
-      and @cells.width == before.cells.width
-      and @cells.width == other.cells.width
-      and @total == before.total + other.total
-      and @carried == before.carried + other.carried + total_of(carries)
-  }
-
-  @wiring == before.wiring
-    and @wiring == other.wiring
-    and @cells.width == before.cells.width
-    and @cells.width == other.cells.width
-    and @total == before.total + other.total
-    and @carried == before.carried + other.carried + total_of(carries)
-    and could_have_carried(@cells, carries)
-    and every counter, reading in @cells.values() {
-      is_sum(
-        reading,
-        true_count(carries, counter),
-        before.cells.values()[counter],
-        other.cells.values()[counter],
-        carry_worth(@cells),
-      )
-    }
-}
-
-// Adds the other layer's readings and total to these, and returns how often that made each counter
-// carry. Two readings carry at most twice, so a list of events would take far more memory.
-pub fn Layer.merge(edit self, other: Layer) -> Cells {
-  require other.wiring == @wiring, other.cells.width == @cells.width
-  require other.total <= Int.max_value() - @total
-  claim result.size == @cells.size
-  claim @has_merged(old self, other, carries_in(result).filter(carry => carry.amount > 0))
-
-  var carries = Cells.new(@cells.size, 2), carried = 0
-  for counter in 0..@cells.size {
-    invariant carried == carries.values().sum() and carried <= 2 * counter
-    invariant are_summed(old @cells, other.cells, @cells, carries, counter)
-
-    spec earlier = @cells
-    spec earlier_carries = carries
-
-    // Neighbors share bytes, so each waits for the last, and a plain increase is the quickest.
-    amount = other.cells.get(counter)
-    carry = if @cells.get(counter) + amount < 1 << @cells.width {
-      @cells.increase(counter, amount)
-      Event { key: counter, amount: 0 }
-    } else {
-      bump(edit @cells, counter, amount)
-    }
-
-    prove carry.amount <= 2
-    carries.set(counter, carry.amount)
-    carried += carry.amount
-    proof next_is_summed(
-      old @cells,
-      other.cells,
-      earlier,
-      earlier_carries,
-      @cells,
-      carries,
-      counter,
-      carry.amount,
-    )
-  }
-
-  proof merge_is_accounted_for(old self, other, @cells, carries)
-  @total += other.total
-  @carried += other.carried + carried
-  carries
-}
-
-// Lists the counters that read half or more. They're the keys of the layer above.
-pub fn Layer.counters_that_may_have_carried(self) -> List<u64> {
-  claim every counter, reading in @cells.values() {
-    reading < carry_worth(@cells) or result.has(u64(counter))
-  }
-
-  claim has_no_repeats(result)
-  claim every suspect in result { suspect < @cells.size }
-
-  var suspects = List<u64>()
-  for counter in 0..@cells.size {
-    invariant has_no_repeats(suspects) and every suspect in suspects { suspect < counter }
-
-    if @cells.get(counter) >= carry_worth(@cells) { suspects.push(counter) }
-  }
-
-  suspects
-}
-
-// Returns bounds on all that was added to each counter, given bounds on each suspect's carries.
-// Returns none if a counter would have got more than the whole layer did.
-pub fn Layer.sums(self, suspects: [u64], carries: Pairs) -> Pairs? {
-  proved require every suspect in suspects { suspect < @cells.size }
-  proved require carries.words.size == suspects.size and carries.holds_bounds()
-  claim if result is some(sums) { sums.words.size == @wiring.size() and sums.holds_bounds() }
-  claim every history: History {
-    if @is_explained_by(history.events, suspects, carries.as_bounds()) {
-      result is some(sums) and @wiring.has_sums(history.events, sums.as_bounds())
-    }
-  }
-
-  var sums = Pairs.new(@cells.size)
-  for counter in 0..@cells.size {
-    invariant every done in 0..counter { sums.as_bounds()[done] == @reading(u32(done)) }
-
-    sums.set_bounds(counter, @reading(counter))
-  }
-
-  for position, counter in suspects {
-    invariant every history: History {
-      if @is_explained_by(history.events, suspects, carries.as_bounds()) {
-        every other, sum in sums.as_bounds() {
-          sum.has(@wiring.true_sum(history.events, other)) or suspects[position..].has(u64(other))
-        }
-      }
-    }
-
-    sums.set_bounds(Int(counter), try @sum(u32(counter), carries.bounds(position)))
-  }
-
-  sums
-}
-
-// Whether the events gave each counter its reading, and each suspect some carries within its
-// bounds.
-pub spec fn Layer.is_explained_by(
-  self,
-  events: [Event],
-  suspects: [u64],
-  carries: [Bounds],
-) -> Bool {
-  @total == total_of(events)
-    and carries.size == suspects.size
-    and (every counter, reading in @cells.values() {
-      suspects.has(u64(counter)) or reading == @wiring.true_sum(events, counter)
-    })
-    and every position, suspect in suspects {
-      suspect < @cells.size
-        and @could_sum_to(@wiring.true_sum(events, suspect), suspect, carries[position])
-    }
-}
-
-// Returns the least that any of the key's counters was given, if the readings alone show it. They
-// do if one is below half, since that counter has never carried.
-pub fn Layer.least_sum(self, key: u64) -> Count? {
-  [a, b, c] = @wiring.counters_of(key)
-  least = min(@cells.get(a), min(@cells.get(b), @cells.get(c)))
-  if least < carry_worth(@cells) { least } else { none }
-}
-
-// The most that a counter can have been given, if it has carried no more often than this.
-pub fn Layer.most_given(self, counter: u32, most_carries: Count) -> Count {
-  require counter < @cells.size
-  spec reading = @cells.values()[counter]
-  spec half = carry_worth(@cells)
-  claim result == reading + half * min(most_carries, (@total - reading) / half)
-  claim reading <= result <= @total
-
-  // It may not have carried at all, so there's no contradiction to find.
-  sum = @sum(counter, Bounds { lower: 0, upper: most_carries }) else never
-  sum.upper
-}
-
-// The sum of a counter that has never carried.
-inline fn Layer.reading(self, counter: u32) -> Bounds {
-  reading = @cells.get(counter)
-  Bounds { lower: reading, upper: reading }
-}
-
-inline fn Layer.sum(self, counter: u32, carries: Bounds) -> Bounds? {
-  require counter < @cells.size
-  claim every sum: Int {
-    if @could_sum_to(sum, counter, carries) { result is some(bounds) and bounds.has(sum) }
-  }
-
-  reading = @cells.get(counter)
-  half = carry_worth(@cells)
-
-  // No counter got more than the whole layer did.
-  most = min(carries.upper, (@total - reading) / half)
-  if carries.lower > most { return none }
-  Bounds { lower: reading + half * carries.lower, upper: reading + half * most }
-}
-
-spec fn Layer.could_sum_to(self, sum: Int, counter: Int, carries: Bounds) -> Bool {
-  opaque
-
-  require 0 <= counter < @cells.size
-
-  carried = sum - @cells.values()[counter]
-  0 <= carried
-    and sum <= @total
-    and carried % carry_worth(@cells) == 0
-    and carries.has(carried / carry_worth(@cells))
 }
 
 // What one carry is worth, which is half of a counter's range.

@@ -1,0 +1,154 @@
+part of layer
+
+// What the events add to one strand. Each key is a counter.
+spec fn increases_in(wiring: Wiring, strand: Int, events: [Event]) -> [Event] {
+  require 0 <= strand < 3
+
+  events.map(event => Event { key: wiring.counters_of(event.key)[strand], amount: event.amount })
+}
+
+spec fn increases_for(wiring: Wiring, batch: EventBatch) -> [Event] {
+  opaque
+
+  claim result.size == most_increases
+  claim every at, increase in result {
+    increase.key == wiring.counters_of(batch.keys[at % batch_size])[at / batch_size]
+      and increase.amount == batch.amounts[at % batch_size]
+  }
+
+  increases_in(wiring, 0, batch.events())
+    + increases_in(wiring, 1, batch.events())
+    + increases_in(wiring, 2, batch.events())
+}
+
+proof fn increases_add_up(wiring: Wiring, batch: EventBatch) {
+  claim total_of(increases_for(wiring, batch)) == 3 * total_of(batch.events())
+  claim every counter in 0..wiring.size() {
+    true_count(increases_for(wiring, batch), counter) == wiring.true_sum(batch.events(), counter)
+  }
+}
+
+// Whether the cells and these carries account for all that the increases added.
+spec fn are_carried(before: [Int], cells: Cells, increases: [Event], carries: [Event]) -> Bool {
+  opaque
+
+  half = carry_worth(cells)
+  before.size == cells.size
+    and cells.values().sum() + half * total_of(carries) == before.sum() + total_of(increases)
+    and (every counter, reading in cells.values() {
+      reading + half * true_count(carries, counter)
+          == before[counter] + true_count(increases, counter)
+        and (before[counter] < half or reading >= half)
+    })
+    and could_have_carried(cells, carries)
+}
+
+// Whether no counter's sum, nor the total of the carries, would pass an Int.
+spec fn have_room(cells: Cells, carried: Int, increases: [Event]) -> Bool {
+  opaque
+
+  cells.width >= 3
+    and 4 * carried + cells.values().sum() + total_of(increases) <= 3 * Int.max_value()
+    and every counter, reading in cells.values() {
+      reading + true_count(increases, counter) <= Int.max_value()
+    }
+}
+
+proof fn batch_fits(layer: Layer, batch: EventBatch) {
+  require layer.total + total_of(batch.events()) <= Int.max_value()
+  claim have_room(layer.cells, layer.carried, increases_for(layer.wiring, batch))
+
+  increases_add_up(layer.wiring, batch)
+}
+
+proof fn fitting_increases_carry_nothing(
+  before: [Int],
+  earlier: Cells,
+  now: Cells,
+  planned: [Event],
+  from: Int,
+  to: Int,
+  carries: [Event],
+) {
+  require 0 <= from <= to <= planned.size, now.size == earlier.size, now.width == earlier.width
+  require are_carried(before, earlier, planned[..from], carries)
+  require are_increased(earlier.values(), now.values(), planned[from..to])
+  claim are_carried(before, now, planned[..to], carries)
+}
+
+proof fn next_increase_has_room(
+  before: Cells,
+  carried: Int,
+  now: Cells,
+  planned: [Event],
+  at: Int,
+  carries: [Event],
+) {
+  require 0 <= at < planned.size, planned[at].key < now.size
+  require have_room(before, carried, planned),
+    are_carried(before.values(), now, planned[..at], carries)
+  claim now.values()[planned[at].key] + planned[at].amount <= Int.max_value()
+}
+
+proof fn carries_have_room(
+  before: Cells,
+  carried: Int,
+  now: Cells,
+  planned: [Event],
+  at: Int,
+  carries: [Event],
+) {
+  require 0 <= at <= planned.size, now.width == before.width
+  require have_room(before, carried, planned),
+    are_carried(before.values(), now, planned[..at], carries)
+  claim carried + total_of(carries) <= Int.max_value()
+
+  prove total_of(planned[..at]) <= total_of(planned)
+  prove now.values().sum() >= 0
+}
+
+proof fn bump_is_carried(
+  before: [Int],
+  earlier: Cells,
+  now: Cells,
+  planned: [Event],
+  at: Int,
+  carries: [Event],
+  carry: Event,
+) {
+  require 0 <= at < planned.size, now.size == earlier.size, now.width == earlier.width
+  require carry.key == planned[at].key, carry.key < now.size, carry.amount > 0
+  require are_carried(before, earlier, planned[..at], carries)
+  require now.values() == earlier.values().with_item_at(
+    carry.key,
+    earlier.values()[carry.key] + planned[at].amount - carry_worth(now) * carry.amount,
+  )
+  require now.values()[carry.key] >= carry_worth(now)
+  claim are_carried(before, now, planned[..at + 1], carries + [carry])
+
+  prove planned[..at + 1] == planned[..at] + [planned[at]]
+  prove every counter in 0..Int(now.size) {
+    now.values()[counter] + carry_worth(now) * true_count(carries + [carry], counter)
+      == before[counter] + true_count(planned[..at + 1], counter)
+  }
+}
+
+// These are Layer's claims and `has_added`, as they'll be after the batch.
+proof fn batch_is_accounted_for(layer: Layer, cells: Cells, batch: EventBatch, carries: [Event]) {
+  require cells.size == layer.cells.size, cells.width == layer.cells.width
+  require are_carried(layer.cells.values(), cells, increases_for(layer.wiring, batch), carries)
+
+  spec half = carry_worth(cells)
+  claim every counter, reading in cells.values() {
+    reading + half * true_count(carries, counter)
+        == layer.cells.values()[counter] + layer.wiring.true_sum(batch.events(), counter)
+      and (layer.cells.values()[counter] < half or reading >= half)
+      and reading <= layer.total + total_of(batch.events())
+  }
+
+  claim could_have_carried(cells, carries)
+  claim cells.values().sum() + half * (layer.carried + total_of(carries))
+    == 3 * (layer.total + total_of(batch.events()))
+
+  increases_add_up(layer.wiring, batch)
+}
