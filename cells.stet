@@ -81,6 +81,7 @@ pub type Increases {
   offsets: [u64; most_increases + lookahead] = [0; most_increases + lookahead],
   addends: [u64; most_increases] = [0; most_increases],
   bits_above: [u64; most_increases] = [0; most_increases],
+  indexes: [u32; most_increases] = [0; most_increases],
 }
 
 // Whether the increase at this position adds the amount to the cell at that index.
@@ -88,7 +89,7 @@ pub spec fn Increases.has(self, at: Int, width: Width, index: Int, amount: Int) 
   opaque
 
   0 <= at < most_increases
-    and index >= 0
+    and @indexes[at] == index
     and amount >= 0
     and @offsets[at] == index * width / 8
     and @addends[at] == u64(min(amount, 1 << width)) <<% (index * width % 8)
@@ -98,7 +99,8 @@ pub spec fn Increases.has(self, at: Int, width: Width, index: Int, amount: Int) 
 pub spec fn Increases.agrees_with(self, other: Increases, at: Int) -> Bool {
   require 0 <= at < most_increases
 
-  @offsets[at] == other.offsets[at]
+  @indexes[at] == other.indexes[at]
+    and @offsets[at] == other.offsets[at]
     and @addends[at] == other.addends[at]
     and @bits_above[at] == other.bits_above[at]
 }
@@ -111,6 +113,13 @@ pub spec fn Increases.are(self, planned: [Event], size: Int, width: Width) -> Bo
 }
 
 pub fn Increases.new() -> Increases { Increases {} }
+
+// The index of the cell that the increase at this position is for.
+pub inline fn Increases.index(self, at: Size) -> u32 {
+  require at < most_increases
+
+  @indexes[at]
+}
 
 // Sets eight increases for cells of this width, in a form that compiles to vector instructions.
 pub inline fn Increases.set_eight(
@@ -129,6 +138,7 @@ pub inline fn Increases.set_eight(
   too_large = u64(1) << width
   var starts = [u64(0); 8]
   for k in 0..8 { starts[k] = u64(u32.wrap(indexes[k])) * u64(width) }
+  for k in 0..8 { @indexes[at + k] = u32.wrap(indexes[k]) }
   for k in 0..8 { @offsets[at + k] = starts[k] >> 3 }
   for k in 0..8 {
     @addends[at + k] = min(amounts[k], too_large) <<% Int(starts[k] & 7)

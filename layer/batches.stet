@@ -14,6 +14,22 @@ pub spec fn EventBatch.events(self) -> [Event] {
   range_list(0, batch_size).map(at => Event { key: @keys[at], amount: @amounts[at] })
 }
 
+// The sum is known to fit, so wrapping only spares each addition a test.
+inline fn EventBatch.total(self) -> Count {
+  proved require total_of(@events()) <= Int.max_value()
+  claim result == total_of(@events())
+
+  prove @amounts.sum() == total_of(@events())
+  var total = 0
+  for at, amount in @amounts {
+    invariant total == @amounts[..at].sum()
+
+    total +%= amount
+  }
+
+  total
+}
+
 // Returns a batch of these events, and then ones that add nothing.
 pub inline fn EventBatch.of(events: [Event]) -> EventBatch {
   require events.size <= batch_size
@@ -35,16 +51,21 @@ pub simd fn Layer.add_batch(edit self, batch: EventBatch) -> List<Event> {
   proved require @total + total_of(batch.events()) <= Int.max_value()
   claim @has_added(old self, batch.events(), result)
 
-  prove batch.amounts.sum() == total_of(batch.events())
-  total = @total + batch.amounts.sum()
+  total = @total + batch.total()
   var increases = Increases.new()
   plan_increases(@wiring, edit increases, batch, @cells.width)
 
   proof batch_fits(self, batch)
-  carries = make_increases(@wiring, edit @cells, edit @carried, increases, batch)
-  proof batch_is_accounted_for(old self, @cells, batch, carries)
+  before: ProofOnly<Layer> = proof_only(self)
+  var carries = List<Event>()
+  stop = increase_while_carries_are_rare(edit @cells, edit carries, increases, batch, before)
+  if stop is some(from) {
+    increase_without_branching(edit @cells, edit carries, increases, batch, from, before)
+  }
 
+  proof batch_is_accounted_for(old self, @cells, batch, carries)
   @total = total
+  for carry in carries { @carried += carry.amount }
   carries
 }
 
@@ -90,33 +111,39 @@ inline fn plan_increases(
   }
 }
 
-// Makes a batch's increases, and returns their carries.
-inline fn make_increases(
-  wiring: Wiring,
+// Stopping for each carry is the quicker way only while at most one increase in this many carries.
+const increases_per_carry = 8
+
+// This many more are put down to chance, so that a few early ones don't decide for a whole batch.
+const chance_carries = 4
+
+inline fn are_carries_common(carry_count: Size, increases_made: Size) -> Bool {
+  (carry_count - chance_carries) * increases_per_carry > increases_made
+}
+
+// Makes the increases in a fast loop, which stops at each one that carries. If carries turn out to
+// be common, it gives up, and returns the position of the first increase that it hasn't made.
+inline fn increase_while_carries_are_rare(
   edit cells: Cells,
-  edit carried: Count,
+  edit carries: List<Event>,
   increases: Increases,
   batch: EventBatch,
-) -> List<Event> {
-  spec planned = increases_for(wiring, batch)
-  spec before = (old cells).values()
-  proved require cells.size == wiring.size() and increases.are(planned, wiring.size(), cells.width)
-  proved require have_room(cells, carried, planned)
-  claim cells.size == old cells.size and cells.width == old cells.width
-  claim are_carried(before, cells, planned, result) and carried == old carried + total_of(result)
+  before: ProofOnly<Layer>,
+) -> Size? {
+  spec planned = increases_for(before.wiring, batch)
+  proved require is_plan(increases, before.cells, planned)
+  proved require identical(cells, before.cells) and carries.is_empty()
+  claim (result else most_increases) <= most_increases
+    and are_carried(before.cells, cells, planned[..(result else most_increases)], carries)
 
-  var carries = List<Event>(), from: Size = 0
+  var from: Size = 0
   loop {
-    invariant from <= most_increases
-      and cells.size == old cells.size
-      and cells.width == old cells.width
-    invariant are_carried(before, cells, planned[..from], carries)
-    invariant carried == old carried + total_of(carries)
+    invariant from <= most_increases and are_carried(before.cells, cells, planned[..from], carries)
 
     spec earlier = cells
     stop = cells.increase_while_fitting(increases, from, proof_only(planned))
     proof fitting_increases_carry_nothing(
-      before,
+      before.cells,
       earlier,
       cells,
       planned,
@@ -124,71 +151,56 @@ inline fn make_increases(
       stop else most_increases,
       carries,
     )
-    full = stop else return carries
-
-    if 8 * carries.size > full + 32 {
-      // Over one in eight have carried, so stopping for each would be slower.
-      from = full
-      break
-    }
+    full = try stop
+    if are_carries_common(carries.size, full) { return full }
 
     spec filled = cells
-    proof next_increase_has_room(old cells, old carried, cells, planned, full, carries)
-    (strand, at) = (full / batch_size, full % batch_size)
-    carry = bump(edit cells, wiring.counters_of(batch.keys[at])[strand], batch.amounts[at])
-    proof bump_is_carried(before, filled, cells, planned, full, carries, carry)
-    proof carries_have_room(old cells, old carried, cells, planned, full + 1, carries + [carry])
-    carried += carry.amount
+    proof next_increase_has_room(before.cells, cells, planned, full, carries)
+    carry = bump(edit cells, increases.index(full), batch.amounts[full % batch_size])
+    proof bump_is_carried(before.cells, filled, cells, planned, full, carries, carry)
     carries.push(carry)
     from = full + 1
   }
+}
 
-  // The rest take no branch on whether they carry.
-  counters = counters_for(wiring, batch)
+// Makes the increases from `from` on. Each takes longer than in the fast loop, but there's no
+// branch on whether it carries.
+inline fn increase_without_branching(
+  edit cells: Cells,
+  edit carries: List<Event>,
+  increases: Increases,
+  batch: EventBatch,
+  from: Size,
+  before: ProofOnly<Layer>,
+) {
+  spec planned = increases_for(before.wiring, batch)
+  proved require is_plan(increases, before.cells, planned)
+  proved require from <= most_increases
+    and are_carried(before.cells, cells, planned[..from], carries)
+  claim are_carried(before.cells, cells, planned, carries)
+
   carries.reserve(most_increases - from)
   prove carries.filter(each => each.amount > 0) == carries
   for at in from..most_increases {
     spec made = carries.filter(each => each.amount > 0)
 
-    invariant cells.size == old cells.size and cells.width == old cells.width
-    invariant are_carried(before, cells, planned[..at], made)
-    invariant carried == old carried + total_of(made)
+    invariant are_carried(before.cells, cells, planned[..at], made)
 
     spec earlier = cells
-    proof next_increase_has_room(old cells, old carried, cells, planned, at, made)
+    proof next_increase_has_room(before.cells, cells, planned, at, made)
     cells.prefetch_after(increases, at)
-    carry = bump(edit cells, counters[at], batch.amounts[at % batch_size])
+    carry = bump(edit cells, increases.index(at), batch.amounts[at % batch_size])
     spec now_made = if carry.amount > 0 { made + [carry] } else { made }
     proof if carry.amount > 0 {
-      bump_is_carried(before, earlier, cells, planned, at, made, carry)
+      bump_is_carried(before.cells, earlier, cells, planned, at, made, carry)
     } else {
       prove planned[at..at + 1] == [planned[at]]
-      fitting_increases_carry_nothing(before, earlier, cells, planned, at, at + 1, made)
+      fitting_increases_carry_nothing(before.cells, earlier, cells, planned, at, at + 1, made)
     }
 
-    proof carries_have_room(old cells, old carried, cells, planned, at + 1, now_made)
     prove (carries + [carry]).filter(each => each.amount > 0) == now_made
-    carried += carry.amount
     carries.push(carry)
   }
 
   carries.retain(carry => carry.amount > 0)
-  carries
-}
-
-// The counter that each of a batch's increases is for.
-inline fn counters_for(wiring: Wiring, batch: EventBatch) -> [u32; most_increases] {
-  claim every at, counter in result {
-    counter == wiring.counters_of(batch.keys[at % batch_size])[at / batch_size]
-  }
-
-  var counters = [u32(0); most_increases]
-  for at in 0..batch_size {
-    hash = wiring.hash(batch.keys[at])
-    counters[at] = u32.wrap(wiring.counter_in(0, hash))
-    counters[batch_size + at] = u32.wrap(wiring.counter_in(1, hash))
-    counters[2 * batch_size + at] = u32.wrap(wiring.counter_in(2, hash))
-  }
-
-  counters
 }

@@ -29,40 +29,47 @@ proof fn increases_add_up(wiring: Wiring, batch: EventBatch) {
 }
 
 // Whether the cells and these carries account for all that the increases added.
-spec fn are_carried(before: [Int], cells: Cells, increases: [Event], carries: [Event]) -> Bool {
+spec fn are_carried(before: Cells, cells: Cells, increases: [Event], carries: [Event]) -> Bool {
   opaque
 
+  claim if result { cells.size == before.size and cells.width == before.width }
+
   half = carry_worth(cells)
-  before.size == cells.size
-    and cells.values().sum() + half * total_of(carries) == before.sum() + total_of(increases)
+  cells.size == before.size
+    and cells.width == before.width
+    and cells.values().sum() + half * total_of(carries)
+      == before.values().sum() + total_of(increases)
     and (every counter, reading in cells.values() {
       reading + half * true_count(carries, counter)
-          == before[counter] + true_count(increases, counter)
-        and (before[counter] < half or reading >= half)
+          == before.values()[counter] + true_count(increases, counter)
+        and (before.values()[counter] < half or reading >= half)
     })
     and could_have_carried(cells, carries)
 }
 
-// Whether no counter's sum, nor the total of the carries, would pass an Int.
-spec fn have_room(cells: Cells, carried: Int, increases: [Event]) -> Bool {
+// Whether no counter's sum would pass an Int.
+spec fn have_room(cells: Cells, increases: [Event]) -> Bool {
   opaque
 
-  cells.width >= 3
-    and 4 * carried + cells.values().sum() + total_of(increases) <= 3 * Int.max_value()
-    and every counter, reading in cells.values() {
-      reading + true_count(increases, counter) <= Int.max_value()
-    }
+  every counter, reading in cells.values() {
+    reading + true_count(increases, counter) <= Int.max_value()
+  }
+}
+
+// Whether these are the planned increases, and can be made to those cells.
+spec fn is_plan(increases: Increases, cells: Cells, planned: [Event]) -> Bool {
+  increases.are(planned, cells.size, cells.width) and have_room(cells, planned)
 }
 
 proof fn batch_fits(layer: Layer, batch: EventBatch) {
   require layer.total + total_of(batch.events()) <= Int.max_value()
-  claim have_room(layer.cells, layer.carried, increases_for(layer.wiring, batch))
+  claim have_room(layer.cells, increases_for(layer.wiring, batch))
 
   increases_add_up(layer.wiring, batch)
 }
 
 proof fn fitting_increases_carry_nothing(
-  before: [Int],
+  before: Cells,
   earlier: Cells,
   now: Cells,
   planned: [Event],
@@ -78,37 +85,18 @@ proof fn fitting_increases_carry_nothing(
 
 proof fn next_increase_has_room(
   before: Cells,
-  carried: Int,
   now: Cells,
   planned: [Event],
   at: Int,
   carries: [Event],
 ) {
   require 0 <= at < planned.size, planned[at].key < now.size
-  require have_room(before, carried, planned),
-    are_carried(before.values(), now, planned[..at], carries)
+  require have_room(before, planned), are_carried(before, now, planned[..at], carries)
   claim now.values()[planned[at].key] + planned[at].amount <= Int.max_value()
 }
 
-proof fn carries_have_room(
-  before: Cells,
-  carried: Int,
-  now: Cells,
-  planned: [Event],
-  at: Int,
-  carries: [Event],
-) {
-  require 0 <= at <= planned.size, now.width == before.width
-  require have_room(before, carried, planned),
-    are_carried(before.values(), now, planned[..at], carries)
-  claim carried + total_of(carries) <= Int.max_value()
-
-  prove total_of(planned[..at]) <= total_of(planned)
-  prove now.values().sum() >= 0
-}
-
 proof fn bump_is_carried(
-  before: [Int],
+  before: Cells,
   earlier: Cells,
   now: Cells,
   planned: [Event],
@@ -129,14 +117,13 @@ proof fn bump_is_carried(
   prove planned[..at + 1] == planned[..at] + [planned[at]]
   prove every counter in 0..Int(now.size) {
     now.values()[counter] + carry_worth(now) * true_count(carries + [carry], counter)
-      == before[counter] + true_count(planned[..at + 1], counter)
+      == before.values()[counter] + true_count(planned[..at + 1], counter)
   }
 }
 
 // These are Layer's claims and `has_added`, as they'll be after the batch.
 proof fn batch_is_accounted_for(layer: Layer, cells: Cells, batch: EventBatch, carries: [Event]) {
-  require cells.size == layer.cells.size, cells.width == layer.cells.width
-  require are_carried(layer.cells.values(), cells, increases_for(layer.wiring, batch), carries)
+  require are_carried(layer.cells, cells, increases_for(layer.wiring, batch), carries)
 
   spec half = carry_worth(cells)
   claim every counter, reading in cells.values() {
@@ -149,6 +136,9 @@ proof fn batch_is_accounted_for(layer: Layer, cells: Cells, batch: EventBatch, c
   claim could_have_carried(cells, carries)
   claim cells.values().sum() + half * (layer.carried + total_of(carries))
     == 3 * (layer.total + total_of(batch.events()))
+  claim layer.carried + total_of(carries) <= layer.total + total_of(batch.events())
 
   increases_add_up(layer.wiring, batch)
+  spec carried = layer.carried + total_of(carries)
+  prove cells.values().sum() >= 0 and 4 * carried <= half * carried
 }
