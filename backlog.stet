@@ -3,6 +3,9 @@
 // Counting a batch is several times faster than counting its events singly. It leaves the same
 // counters, since those depend only on each key's total. For the same reason, the busiest keys can
 // each have a tally that sums their amounts, and reaches the counters now and then as one event.
+//
+// A question empties the backlog first, and may come after every event. So a trail leads to the
+// tallies that the events since the last emptying picked, and the rest needn't be searched.
 
 must only panic explicitly
 
@@ -14,6 +17,7 @@ import ./events { Event, History, have_same_counts, total_of, true_count }
 import ./layer { EventBatch, batch_size }
 import ./overflow { can_hold, widths_of }
 import ./stack as stacks { Stack }
+import ./trail { Trail }
 
 pub type Backlog {
   // How much more the braid can take and be sure not to overflow. A backlog lasts only that long,
@@ -24,25 +28,9 @@ pub type Backlog {
   queue: EventBatch = EventBatch {},
   // A key can only have the tally that its hash picks.
   tallies: List<Event>,
-  // Which tallies the first events since the last emptying picked, so that the next needn't search
-  // them all. It fills from its end.
-  trail: List<u16>,
-  trail_room: Size,
-  // An event needs no more attention if it leaves the queue shorter than this. It's 0 until the
-  // trail is full, so that the trail costs later events nothing.
-  quick_limit: Int where 0 <= it <= batch_size = 0,
-} where allowance <= safe_total and 0 < tallies.size <= most_tallies and trail_room <= trail.size
-  claim every position in @trail { position < @tallies.size }
-  // Until the trail is full, it leads to every tally that has an amount.
-  claim if @trail_room > 0 {
-    @quick_limit == 0 and leads_to_all(@trail, @trail_room, @tallies)
-  }
-
-spec fn leads_to_all(trail: [u16], from: Int, tallies: [Event]) -> Bool {
-  0 <= from and every position, tally in tallies {
-    tally.amount == 0 or any at in from..trail.size { trail[at] == position }
-  }
-}
+  trail: Trail,
+} where allowance <= safe_total and tallies.size > 0 and trail.tally_count == tallies.size
+  claim every position, tally in @tallies { tally.amount == 0 or @trail.leads_to(position) }
 
 // The events that haven't reached the counters.
 pub spec fn Backlog.waiting(self) -> [Event] { @queue.events()[..@queued] + @tallies }
@@ -74,10 +62,6 @@ const least_bytes = 16 * 1024
 const bytes_per_tally = 512
 const most_tallies = 8192
 
-// Searching this many tallies takes no longer than counting one event. So by the time that the
-// trail is full, a search is cheap beside the counting.
-const tallies_per_event = 4
-
 // How many keys of each batch try to get a tally. A busier key is likelier to be among them.
 const candidates = 4
 
@@ -93,13 +77,11 @@ pub fn Backlog.sized_for(stack: Stack) -> Box<Backlog>? {
   safe_total = stack.safe_total()
   if stack.layer.total > safe_total { return none }
   tally_count = min(stack.size_in_bytes() / bytes_per_tally, most_tallies)
-  trail_size = tally_count / tallies_per_event
   Box.of(Backlog {
     allowance: safe_total - stack.layer.total,
     safe_total,
     tallies: List.filled(tally_count, Event { key: 0, amount: 0 }),
-    trail: List.filled(trail_size, u16(0)),
-    trail_room: trail_size,
+    trail: Trail.new(tally_count),
   })
 }
 
@@ -120,7 +102,7 @@ pub inline fn Backlog.add(
   claim @completes(stack) and @safe_total == old @safe_total
 
   position = @tally_for(key)
-  if @queued + Int(@tallies[position].key != key) < @quick_limit {
+  if @queued + Int(@tallies[position].key != key) < @trail.queue_limit {
     @queued = @put(key, amount, position)
     proof_only([])
   } else {
@@ -142,13 +124,7 @@ simd fn Backlog.add_slowly(
   claim @completes(stack) and @safe_total == old @safe_total
 
   position = @tally_for(key)
-  if @trail_room > 0 {
-    @trail_room -= 1
-    @trail[@trail_room] = u16(position)
-  }
-
-  if @trail_room == 0 { @quick_limit = batch_size }
-
+  @trail.note(position)
   size = @put(key, amount, position)
   if size < batch_size {
     @queued = size
@@ -164,7 +140,7 @@ simd fn Backlog.add_slowly(
 inline fn Backlog.put(edit self, key: u64, amount: Count, position: Int) -> Size {
   proved require amount <= @allowance and total_of(@waiting()) <= @total()
   proved require 0 <= position < @tallies.size
-  proved require @trail_room == 0 or @trail.get(@trail_room) == u16(position)
+  proved require @trail.leads_to(position)
   claim result == @queued + Int((old @tallies)[position].key != key)
   claim are_all(
     [],
@@ -241,26 +217,16 @@ pub fn Backlog.empty_into(edit self, edit stack: Stack) {
   spec waited = (old self).waiting()
   spec var moved: [Event] = []
   proof stacks.adds_nothing(stack, [])
-  if @trail_room > 0 {
-    for at in @trail_room..@trail.size {
-      invariant stack.has_added(old stack, moved) and are_all(moved, @waiting(), waited)
-      invariant leads_to_all(@trail, at, @tallies)
-
-      spec earlier = stack
-      _batch = @queue_tally(edit stack, @trail[at])
-      proof stacks.additions_join(old stack, earlier, stack, moved, _batch)
-      spec moved = moved + _batch
+  for step in 0..@trail.size() {
+    invariant stack.has_added(old stack, moved) and are_all(moved, @waiting(), waited)
+    invariant every position, tally in @tallies {
+      tally.amount == 0 or @trail.leads_from(step, position)
     }
-  } else {
-    for position in 0..@tallies.size {
-      invariant stack.has_added(old stack, moved) and are_all(moved, @waiting(), waited)
-      invariant every done in 0..position { @tallies[done].amount == 0 }
 
-      spec earlier = stack
-      _batch = @queue_tally(edit stack, position)
-      proof stacks.additions_join(old stack, earlier, stack, moved, _batch)
-      spec moved = moved + _batch
-    }
+    spec earlier = stack
+    _batch = @queue_tally(edit stack, @trail.tally_at(step))
+    proof stacks.additions_join(old stack, earlier, stack, moved, _batch)
+    spec moved = moved + _batch
   }
 
   prove every tally in @tallies { tally.amount == 0 }
@@ -277,8 +243,7 @@ pub fn Backlog.empty_into(edit self, edit stack: Stack) {
 
   proof stacks.adds_same_counts(old stack, stack, moved + rest, waited)
   @queued = 0
-  @trail_room = @trail.size
-  @quick_limit = 0
+  @trail.clear()
 }
 
 // Moves a tally's amount to the queue. Thousands may be waiting, so they're counted in batches too.

@@ -50,14 +50,15 @@ test "emptying finds every tally, whether the trail has room, is just full or wa
   var stack = Stack.new(shapes, 1), singly = Stack.new(shapes, 1), rng = random.new(1)
   var backlog = Backlog.sized_for(stack) else panic("these layers are large enough")
   key_count = each(1, 3, 30)
-  for events in [5000] + List.filled_by(20 * backlog.trail.size, at => at / 10) {
+  room = backlog.tallies.size / 4
+  for events in [5000] + List.filled_by(20 * room, at => at / 10) {
     for _ in 0..events {
       (key, amount) = (u64(rng.below(key_count)), rng.below(4))
       _ = backlog.add(edit stack, key, amount)
       singly.add(key, amount)
     }
 
-    expect backlog.trail_room == max(backlog.trail.size - events, 0)
+    expect backlog.trail.size() == if events <= room { events } else { backlog.tallies.size }
     backlog.empty_into(edit stack)
     expect stack.layer.total == singly.layer.total and stack.layer.cells == singly.layer.cells
   }
@@ -73,8 +74,8 @@ test "tallies are poured in full, whether they fill no batch, just one or severa
     singly.add(u64(key), key)
   }
 
-  // Every other tally is idle, and the trail is full.
-  backlog.trail_room = 0
+  // Every other tally is idle, and the trail is outrun.
+  while not backlog.trail.is_outrun() { backlog.trail.note(0) }
   for at in 0..each(0, 1, batch_size - 1, batch_size, batch_size + 1, 490) {
     backlog.tallies[2 * at] = Event { key: u64(at), amount: 5 * at + 1 }
     backlog.allowance -= 5 * at + 1
