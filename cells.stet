@@ -137,7 +137,7 @@ pub inline fn Increases.set_eight(
   // Any amount from here up flips the bit above, as this one does.
   too_large = u64(1) << width
   var starts = [u64(0); 8]
-  for k in 0..8 { starts[k] = u64(u32.wrap(indexes[k])) * u64(width) }
+  for k in 0..8 { starts[k] = indexes[k] *% u64(width) }
   for k in 0..8 { @indexes[at + k] = u32.wrap(indexes[k]) }
   for k in 0..8 { @offsets[at + k] = starts[k] >> 3 }
   for k in 0..8 {
