@@ -233,14 +233,9 @@ pub fn Backlog.empty_into(edit self, edit stack: Stack) {
   prove total_of(@tallies) == 0
   spec rest = @queue.events()[..@queued]
   prove are_all(moved, rest, waited)
-  for at in 0..@queued {
-    invariant stack.has_added(old stack, moved + rest[..at])
-
-    spec earlier = stack
-    stack.add(@queue.keys[at], @queue.amounts[at])
-    proof stacks.additions_join(old stack, earlier, stack, moved + rest[..at], [rest[at]])
-  }
-
+  spec batched = stack
+  stack.add_singly(@queued, at => @queue.event(at), proof_only(rest))
+  proof stacks.additions_join(old stack, batched, stack, moved, rest)
   proof stacks.adds_same_counts(old stack, stack, moved + rest, waited)
   @queued = 0
   @trail.clear()

@@ -220,10 +220,28 @@ fn Stack.add_all(edit self, events: [Event]) {
     done = next
   }
 
-  for at in done..events.size {
+  rest = events[done..]
+  spec batched = self
+  @add_singly(rest.size, at => rest[at], proof_only(rest))
+  proof additions_join(old self, batched, self, events[..done], rest)
+}
+
+// Adds events that are too few for a batch. `event_at` reads them from wherever they're kept.
+pub inline fn Stack.add_singly(
+  edit self,
+  size: Size,
+  event_at: pure fn(Size) -> Event,
+  events: ProofOnly<List<Event>>,
+) {
+  proved require events.size == size and every at in 0..size { event_at(at) == events[at] }
+  proved require @layer.total + total_of(events) <= Int.max_value()
+  claim @has_added(old self, events)
+
+  for at in 0..size {
     invariant @has_added(old self, events[..at])
 
-    @add(events[at].key, events[at].amount)
+    Event { key, amount } = event_at(at)
+    @add(key, amount)
   }
 }
 

@@ -14,6 +14,12 @@ pub spec fn EventBatch.events(self) -> [Event] {
   range_list(0, batch_size).map(at => Event { key: @keys[at], amount: @amounts[at] })
 }
 
+pub inline fn EventBatch.event(self, at: Size) -> Event {
+  require at < batch_size
+
+  Event { key: @keys[at], amount: @amounts[at] }
+}
+
 // The sum is known to fit, so wrapping only spares each addition a test.
 inline fn EventBatch.total(self) -> Count {
   proved require total_of(@events()) <= Int.max_value()
