@@ -199,16 +199,17 @@ simd fn Backlog.count_queue(edit self, edit stack: Stack) {
   @queued = queued
 }
 
-// Adds all that's waiting to a stack. After that, this backlog mustn't be used with it again.
-pub fn Backlog.pour_into(self, edit stack: Stack) {
+// Adds all that's waiting to a stack, and leaves it waiting here too. So this backlog mustn't be
+// used with that stack again.
+pub fn Backlog.copy_waiting_to(self, edit stack: Stack) {
   proved require stack.layer.total + total_of(@waiting()) <= Int.max_value()
   claim stack.has_added(old stack, @waiting())
 
-  var poured = copy self
-  poured.empty_into(edit stack)
+  var spare = copy self
+  spare.empty_into(edit stack)
 }
 
-// Moves all that's waiting to the stack, and goes on. The busy keys keep their tallies.
+// Moves all that's waiting to the stack, which leaves nothing here. Busy keys keep their tallies.
 pub fn Backlog.empty_into(edit self, edit stack: Stack) {
   proved require stack.layer.total + total_of(@waiting()) <= Int.max_value()
   claim stack.has_added(old stack, (old self).waiting()) and total_of(@waiting()) == 0

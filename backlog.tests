@@ -15,7 +15,7 @@ test "a backlog and its layers always add up to what counting singly leaves" {
     }
 
     var caught_up = copy stack
-    backlog.pour_into(edit caught_up)
+    backlog.copy_waiting_to(edit caught_up)
     expect backlog.total() == singly.layer.total and caught_up.layer.total == singly.layer.total
     expect caught_up.layer.cells == singly.layer.cells
     expect caught_up.above?.layer.cells == singly.above?.layer.cells
@@ -64,7 +64,7 @@ test "emptying finds every tally, whether the trail has room, is just full or wa
   }
 }
 
-test "tallies are poured in full, whether they fill no batch, just one or several" {
+test "tallies are copied in full, whether they fill no batch, just one or several" {
   large = [LayerShape { counters: 450_000, bits: 9 }, LayerShape { counters: 300, bits: 30 }]
   var stack = Stack.new(large, 1), singly = Stack.new(large, 1)
   var backlog = Backlog.sized_for(stack) else panic("these layers are large enough")
@@ -82,7 +82,7 @@ test "tallies are poured in full, whether they fill no batch, just one or severa
     singly.add(u64(at), 5 * at + 1)
   }
 
-  backlog.pour_into(edit stack)
+  backlog.copy_waiting_to(edit stack)
   expect stack.layer.total == singly.layer.total and stack.layer.cells == singly.layer.cells
   expect stack.above?.layer.cells == singly.above?.layer.cells
 }

@@ -210,7 +210,7 @@ inline fn Braid.end_backlog(edit self) {
     and @backlog is none
     and @stack.has_added(old @stack, (old self).waiting())
 
-  if @backlog.take() is some(backlog) { backlog.pour_into(edit @stack) }
+  if @backlog.take() is some(backlog) { backlog.copy_waiting_to(edit @stack) }
 }
 
 // Returns a copy of the counters, with all that's waiting added.
@@ -220,12 +220,12 @@ fn Braid.caught_up(self) -> Stack {
     if @holds(history.events) { result.holds(history.events) }
   } by {
     if @holds(history.events) {
-      backlogs.pouring_catches_up(@stack, @waiting(), history.events, result)
+      backlogs.adding_the_rest_catches_up(@stack, @waiting(), history.events, result)
     }
   }
 
   var counters = copy @stack
-  if @backlog is some(backlog) { backlog.pour_into(edit counters) }
+  if @backlog is some(backlog) { backlog.copy_waiting_to(edit counters) }
   counters
 }
 
@@ -351,13 +351,13 @@ pub fn Braid.merge(edit self, other: Braid) fails MergeError {
   if other.total() > Int.max_value() - @total() { fail :total_too_large }
 
   @end_backlog()
-  spec poured = @stack
+  spec caught_up = @stack
   @stack.merge(other.stack)
   spec merged = @stack
   proof stack.adds_nothing(@stack, [])
-  if other.backlog is some(backlog) { backlog.pour_into(edit @stack) }
+  if other.backlog is some(backlog) { backlog.copy_waiting_to(edit @stack) }
   @backlog = Backlog.sized_for(@stack)
-  proof braids_are_merged(old self, other, poured, merged, self)
+  proof braids_are_merged(old self, other, caught_up, merged, self)
 }
 
 // A list with a key missing can make bounds creep by 1 in each round, so decoding stops somewhere.

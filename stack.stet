@@ -146,6 +146,7 @@ pub fn Stack.restore(take rows: List<Cells>, seed: u64, total: Count) -> Stack? 
 // The bottom layer's seed comes from the braid's, and each other's from the one below.
 fn next_seed(seed: u64) -> u64 { splitmix.mix(seed +% splitmix.increment) }
 
+// Adds one event. Most make no carry, and this inlines the quick way to add those.
 pub inline fn Stack.add(edit self, key: u64, amount: Count) {
   require amount <= Int.max_value() - @layer.total
   claim @has_added(old self, [Event { key, amount }])
@@ -153,11 +154,12 @@ pub inline fn Stack.add(edit self, key: u64, amount: Count) {
   if @layer.add_without_carrying(key, amount) {
     proof each_layer_has_added(old self, self, [Event { key, amount }], [])
   } else {
-    @count(key, amount)
+    @add_with_carries(key, amount)
   }
 }
 
-fn Stack.count(edit self, key: u64, amount: Count) {
+// The general way to add one event, which passes any carries up through the layers.
+fn Stack.add_with_carries(edit self, key: u64, amount: Count) {
   require amount <= Int.max_value() - @layer.total
   claim @has_added(old self, [Event { key, amount }])
 
@@ -175,7 +177,7 @@ fn Stack.count(edit self, key: u64, amount: Count) {
       spec earlier = above
 
       // allow(may-not-terminate): each call goes up a layer, and there are at most `max_layers`.
-      if carry.amount > 0 { above.count(carry.key, carry.amount) }
+      if carry.amount > 0 { above.add_with_carries(carry.key, carry.amount) }
       proof next_is_added_unless_zero(before, earlier, above, carries, at)
     }
   }
@@ -188,6 +190,7 @@ fn Stack.count(edit self, key: u64, amount: Count) {
   )
 }
 
+// Adds a whole batch, and passes its carries up together.
 pub fn Stack.add_batch(edit self, batch: EventBatch) {
   proved require @layer.total + total_of(batch.events()) <= Int.max_value()
   claim @has_added(old self, batch.events())
@@ -203,6 +206,7 @@ pub fn Stack.add_batch(edit self, batch: EventBatch) {
 // A batch takes as long however few events it has, so fewer than this are quicker singly.
 const least_batch = batch_size / 2
 
+// Adds any number of events, in batches as far as that's quicker.
 fn Stack.add_all(edit self, events: [Event]) {
   proved require @layer.total + total_of(events) <= Int.max_value()
   claim @has_added(old self, events)

@@ -37,7 +37,12 @@ pub proof fn none_is_lost(
 }
 
 // The counters alone hold all the events, once those that were waiting are added.
-pub proof fn pouring_catches_up(before: Stack, waiting: [Event], events: [Event], after: Stack) {
+pub proof fn adding_the_rest_catches_up(
+  before: Stack,
+  waiting: [Event],
+  events: [Event],
+  after: Stack,
+) {
   require hold_between_them(before, waiting, events), after.has_added(before, waiting)
   claim after.holds(events)
 

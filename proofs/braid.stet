@@ -47,21 +47,29 @@ proof fn event_is_added(before: Braid, after: Braid, event: Event, moved: [Event
 proof fn braids_are_merged(
   before: Braid,
   other: Braid,
-  poured: Stack,
+  caught_up: Stack,
   merged: Stack,
   after: Braid,
 ) {
   require after.seed == before.seed, other.seed == before.seed, total_of(after.waiting()) == 0
-  require poured.has_added(before.stack, before.waiting()), merged.has_merged(poured, other.stack)
+  require caught_up.has_added(before.stack, before.waiting()),
+    merged.has_merged(caught_up, other.stack)
   require after.stack.has_added(merged, other.waiting())
   claim after.has_merged(before, other)
 
   prove every a: History, b: History {
     if before.holds(a.events) and other.holds(b.events) { after.holds(a.events + b.events) }
   } by {
-    backlogs.pouring_catches_up(before.stack, before.waiting(), a.events, poured)
-    backlogs.merging_keeps_waiting(poured, a.events, other.stack, other.waiting(), b.events, merged)
-    backlogs.pouring_catches_up(merged, other.waiting(), a.events + b.events, after.stack)
+    backlogs.adding_the_rest_catches_up(before.stack, before.waiting(), a.events, caught_up)
+    backlogs.merging_keeps_waiting(
+      caught_up,
+      a.events,
+      other.stack,
+      other.waiting(),
+      b.events,
+      merged,
+    )
+    backlogs.adding_the_rest_catches_up(merged, other.waiting(), a.events + b.events, after.stack)
     backlogs.stack_holds_all_if_none_wait(after.stack, after.waiting(), a.events + b.events)
   }
 }
@@ -74,8 +82,8 @@ proof fn alike_braids_catch_up_alike(a: Braid, b: Braid, in_a: [Event], in_b: [E
   } by {
     if x.has_added(a.stack, a.waiting()) and y.has_added(b.stack, b.waiting()) {
       // Each holds its braid's events, and so both hold the second's.
-      backlogs.pouring_catches_up(a.stack, a.waiting(), in_a, x)
-      backlogs.pouring_catches_up(b.stack, b.waiting(), in_b, y)
+      backlogs.adding_the_rest_catches_up(a.stack, a.waiting(), in_a, x)
+      backlogs.adding_the_rest_catches_up(b.stack, b.waiting(), in_b, y)
       stack.holds_same_counts(x, in_a, in_b)
       stack.same_events_leave_same_stack(x, y, in_b)
     }
@@ -111,7 +119,7 @@ proof fn caught_up_stands_for(saved: Braid, loaded: Braid) {
   prove every history: History {
     if saved.holds(history.events) { loaded.holds(history.events) }
   } by {
-    backlogs.pouring_catches_up(saved.stack, saved.waiting(), history.events, loaded.stack)
+    backlogs.adding_the_rest_catches_up(saved.stack, saved.waiting(), history.events, loaded.stack)
     backlogs.stack_holds_all_if_none_wait(loaded.stack, loaded.waiting(), history.events)
   }
 }
