@@ -235,7 +235,7 @@ pub fn Backlog.empty_into(edit self, edit stack: Stack) {
   spec rest = @queue.events()[..@queued]
   prove are_all(moved, rest, waited)
   spec batched = stack
-  stack.add_singly(@queued, at => @queue.event(at), proof_only(rest))
+  stack.add_singly(@queue, @queued)
   proof stacks.additions_join(old stack, batched, stack, moved, rest)
   proof stacks.adds_same_counts(old stack, stack, moved + rest, waited)
   @queued = 0

@@ -212,40 +212,35 @@ fn Stack.add_all(edit self, events: [Event]) {
   claim @has_added(old self, events)
 
   var done: Size = 0
-  while events.size - done >= least_batch {
+  while done < events.size {
     invariant done <= events.size and @has_added(old self, events[..done])
 
     next = min(done + batch_size, events.size)
     batch = EventBatch.of(events[done..next])
     spec earlier = self
-    @add_batch(batch)
-    proof adds_same_counts(earlier, self, batch.events(), events[done..next])
+    if next - done < least_batch {
+      @add_singly(batch, next - done)
+    } else {
+      @add_batch(batch)
+      proof adds_same_counts(earlier, self, batch.events(), events[done..next])
+    }
+
     proof additions_join(old self, earlier, self, events[..done], events[done..next])
     done = next
   }
-
-  rest = events[done..]
-  spec batched = self
-  @add_singly(rest.size, at => rest[at], proof_only(rest))
-  proof additions_join(old self, batched, self, events[..done], rest)
 }
 
-// Adds events that are too few for a batch. `event_at` reads them from wherever they're kept.
-pub inline fn Stack.add_singly(
-  edit self,
-  size: Size,
-  event_at: pure fn(Size) -> Event,
-  events: ProofOnly<List<Event>>,
-) {
-  proved require events.size == size and every at in 0..size { event_at(at) == events[at] }
+// Adds the first events of a batch that wasn't filled.
+pub inline fn Stack.add_singly(edit self, batch: EventBatch, size: Size) {
+  require size <= batch_size
+  spec events = batch.events()[..size]
   proved require @layer.total + total_of(events) <= Int.max_value()
   claim @has_added(old self, events)
 
   for at in 0..size {
     invariant @has_added(old self, events[..at])
 
-    Event { key, amount } = event_at(at)
-    @add(key, amount)
+    @add(batch.keys[at], batch.amounts[at])
   }
 }
 

@@ -14,12 +14,6 @@ pub spec fn EventBatch.events(self) -> [Event] {
   range_list(0, batch_size).map(at => Event { key: @keys[at], amount: @amounts[at] })
 }
 
-pub inline fn EventBatch.event(self, at: Size) -> Event {
-  require at < batch_size
-
-  Event { key: @keys[at], amount: @amounts[at] }
-}
-
 // The sum is known to fit, so wrapping only spares each addition a test.
 inline fn EventBatch.total(self) -> Count {
   proved require total_of(@events()) <= Int.max_value()
@@ -39,6 +33,7 @@ inline fn EventBatch.total(self) -> Count {
 // Returns a batch of these events, and then ones that add nothing.
 pub inline fn EventBatch.of(events: [Event]) -> EventBatch {
   require events.size <= batch_size
+  claim result.events()[..events.size] == events
   claim have_same_counts(result.events(), events) and total_of(result.events()) == total_of(events)
 
   var batch = EventBatch {}
