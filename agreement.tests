@@ -2,6 +2,7 @@
 
 import random
 import ./braid { Braid, DecodeError, Event, LayerShape }
+import ./helpers { SmallKey, SmallLayers, first_keys, shapes_of }
 import ./plain { PlainBraid, PlainError }
 
 // Both kinds of braid, which get the same events.
@@ -56,24 +57,17 @@ fn Twins.expect_same_decoding(self, keys: [u64]) {
   for position, key in keys { expect at_once.bounds(key) == plain.bounds[position] }
 }
 
-type FewCounters = Int where 1 <= it <= 40
-type Shapes = List<(FewCounters, braid.Bits)> where 1 <= it.size <= 4
-type Key = u64 where it < 12
-
 test "tiny braids agree, whether the list is complete, short of keys or has repeats" (
-  shapes: Shapes,
-  events: List<(Key, braid.Count)>,
-  listed: List<Key>,
+  drawn: SmallLayers,
+  events: List<(SmallKey, braid.Count)>,
+  listed: List<SmallKey>,
   seed: u64,
 ) {
   widest = each(4, 56)
-  var twins = Twins.new(
-    shapes.map(((counters, bits)) => LayerShape { counters, bits: min(bits, widest) }),
-    seed,
-  )
+  var twins = Twins.new(shapes_of(drawn, widest), seed)
 
   for (key, amount) in events { twins.add(key, amount) }
-  twins.expect_same_decoding(List.filled_by(12, key => u64(key)))
+  twins.expect_same_decoding(first_keys(12))
   twins.expect_same_decoding(listed.map(key => u64(key)))
   twins.expect_same_decoding(Set.of(listed).map(key => u64(key)))
 }
@@ -130,7 +124,7 @@ test "a braid with a backlog reports an overflow at the very event that causes i
   shapes = [large_layer(10), LayerShape { counters: 3, bits: 7 }]
   var twins = Twins.new(shapes[..each(1, 2)], 7), rng = random.new(1)
   key_count = each(1, 300)
-  keys = List.filled_by(key_count, key => u64(key))
+  keys = first_keys(key_count)
   while not twins.plain.has_overflowed() { twins.add_skewed(keys, 100, 6, edit rng) }
   twins.expect_same_decoding(keys)
 }
@@ -166,13 +160,13 @@ fn Twins.merge_in(edit self, shapes: [LayerShape], seed: u64, events: [Event], l
 }
 
 test "tiny braids agree, however their events are split, saved, loaded and merged" (
-  drawn: Shapes,
-  parts: List<(Loaded?, List<(Key, braid.Count)>)>,
-  listed: List<Key>,
+  drawn: SmallLayers,
+  parts: List<(Loaded?, List<(SmallKey, braid.Count)>)>,
+  listed: List<SmallKey>,
   seed: u64,
 ) {
   (widest, limit) = each((4, 10), (7, 1000), (56, Int.max_value()))
-  shapes = drawn.map(((counters, bits)) => LayerShape { counters, bits: min(bits, widest) })
+  shapes = shapes_of(drawn, widest)
   var twins = Twins.new(shapes, seed)
   for (merge, counted) in parts {
     events = counted.map(((key, amount)) => Event { key, amount: amount % limit })
@@ -184,7 +178,7 @@ test "tiny braids agree, however their events are split, saved, loaded and merge
   }
 
   expect twins.fast.save() == twins.plain.save()
-  twins.expect_same_decoding(List.filled_by(12, key => u64(key)))
+  twins.expect_same_decoding(first_keys(12))
   twins.expect_same_decoding(Set.of(listed).map(key => u64(key)))
 }
 
@@ -228,13 +222,13 @@ fn Twins.expect_same_ceilings(edit self, keys: [u64]) {
 }
 
 test "tiny braids agree on ceilings between any events, loads and merges" (
-  drawn: Shapes,
-  steps: List<(Loaded?, Key, braid.Count)>,
+  drawn: SmallLayers,
+  steps: List<(Loaded?, SmallKey, braid.Count)>,
   seed: u64,
 ) {
   (widest, limit) = each((4, 10), (7, 100), (56, Int.max_value()))
-  shapes = drawn.map(((counters, bits)) => LayerShape { counters, bits: min(bits, widest) })
-  keys = List.filled_by(14, key => u64(key))
+  shapes = shapes_of(drawn, widest)
+  keys = first_keys(14)
   var twins = Twins.new(shapes, seed)
   for (merge, key, amount) in steps {
     if merge is some(loaded) {

@@ -1,16 +1,13 @@
 // Pins the answers and saved bytes of some whole runs, which no change to the code should move.
 
 import ./braid { Bounds, Braid, Count, LayerShape }
+import ./helpers { exactly, first_keys }
 
 const seed: u64 = 7
-
-fn exactly(count: Count) -> Bounds { Bounds { lower: count, upper: count } }
 
 fn with_layers(layers: [(Int, Int)]) -> Braid {
   Braid.new(layers.map(((counters, bits)) => LayerShape { counters, bits }), seed)
 }
-
-fn first_keys(size: Size) -> List<u64> { List.filled_by(size, key => u64(key)) }
 
 fn expect_saved_as(counted: Braid, size: Size, check: u64) {
   bytes = counted.save()

@@ -1,9 +1,8 @@
 import random
 import xxh
-import ./cells { Cells }
-
-// Every key has all three counters of this layer.
-const tiny = LayerShape { counters: 3, bits: 4 }
+import ./helpers {
+  FewCounters, SmallKey, SmallLayers, exactly, first_keys, shapes_of, state_of, tiny,
+}
 
 test "one layer overflows when a counter passes its largest value, and that's never forgotten" {
   var braid = Braid.new([tiny], 0)
@@ -26,15 +25,6 @@ test "a carry that a layer above can hold isn't an overflow" {
   expect braid.has_overflowed()
 }
 
-// All that counting changes in each layer.
-fn Braid.state(self) -> List<(Cells, Count, Count)> { state_of(@stack) }
-
-fn state_of(upper: Stack) -> List<(Cells, Count, Count)> {
-  var state = if upper.above is some(above) { state_of(above) } else { [] }
-  state.push((upper.layer.cells, upper.layer.total, upper.layer.carried))
-  state
-}
-
 test "an amount is the same as that many single events" (events: List<(u8, u8)>, seed: u64) {
   shapes = [LayerShape { counters: 9, bits: 3 }, LayerShape { counters: 6, bits: 5 }, tiny]
   var at_once = Braid.new(shapes, seed), singly = Braid.new(shapes, seed)
@@ -43,15 +33,15 @@ test "an amount is the same as that many single events" (events: List<(u8, u8)>,
     for _ in 0..amount { singly.add(key) }
   }
 
-  expect at_once.state() == singly.state()
+  expect state_of(at_once.stack) == state_of(singly.stack)
 }
 
 test "an amount that would take the total past an Int is refused, and counts nothing" {
   var braid = Braid.new(List.filled(each(1, max_layers), LayerShape { counters: 3, bits: 3 }), 0)
   braid.add(1, Int.max_value() - 1)
-  before = braid.state()
+  before = state_of(braid.stack)
   expect braid.add(2, 2) fails TotalTooLarge {}
-  expect braid.state() == before
+  expect state_of(braid.stack) == before
   braid.add(2)
   expect braid.total() == Int.max_value()
 }
@@ -62,8 +52,6 @@ test "a braid takes the bits of its counters, and eight bytes for each layer" {
 }
 
 const roomy = [LayerShape { counters: 300, bits: 4 }, LayerShape { counters: 90, bits: 20 }]
-
-fn exactly(count: Count) -> Bounds { Bounds { lower: count, upper: count } }
 
 test "counts are recovered through the layers, and an uncounted key gets 0" {
   var braid = Braid.new(roomy, 0)
@@ -99,7 +87,7 @@ test "a missing key is noticed where the listed ones can't explain the counters"
   var braid = Braid.new(roomy, 0)
   for key in 0..150 { braid.add(u64(key), 1 + key % 3) }
   missing = each(0..150)
-  keys = List.filled_by(150, key => u64(key)).filter(key => key != missing)
+  keys = first_keys(150).filter(key => key != missing)
   expect braid.decode(keys) fails :missing_keys
 }
 
@@ -110,22 +98,14 @@ test "a missing key goes unnoticed if a listed key has the same counters" {
   expect braid.decode([1]).bounds(1) == exactly(5)
 }
 
-// Braids this small are often overloaded, and often overflow.
-type FewCounters = Int where 1 <= it <= 40
-type Shapes = List<(FewCounters, Bits)> where 1 <= it.size <= 4
-type Key = u64 where it < 12
-
 test "whatever the layers, each round's bounds hold the true counts and are no wider" (
-  shapes: Shapes,
-  events: List<(Key, Count)>,
+  drawn: SmallLayers,
+  events: List<(SmallKey, Count)>,
   seed: u64,
 ) {
   // The wider counters seldom fill, so each case is also tried with narrow ones.
   widest = each(3, 5, 56)
-  var braid = Braid.new(
-    shapes.map(((counters, bits)) => LayerShape { counters, bits: min(bits, widest) }),
-    seed,
-  )
+  var braid = Braid.new(shapes_of(drawn, widest), seed)
 
   var truth = List.filled(12, 0)
   for (key, amount) in events {
@@ -138,7 +118,7 @@ test "whatever the layers, each round's bounds hold the true counts and are no w
     truth[key] += amount
   }
 
-  keys = List.filled_by(12, key => u64(key))
+  keys = first_keys(12)
   var decoding = braid.decode_despite_overflow(keys, max_rounds: 0)
   expect decoding.has_overflowed == braid.has_overflowed()
   while not decoding.is_settled() {
@@ -158,7 +138,7 @@ test "whatever the layers, each round's bounds hold the true counts and are no w
 
 test "settled bounds don't depend on the list's order, and more rounds don't move them" (
   counters: FewCounters,
-  events: List<(Key, u8)>,
+  events: List<(SmallKey, u8)>,
   seed: u64,
 ) {
   var braid = Braid.new(
@@ -167,7 +147,7 @@ test "settled bounds don't depend on the list's order, and more rounds don't mov
   )
   for (key, amount) in events { braid.add(key, amount) }
 
-  keys = List.filled_by(12, key => u64(key))
+  keys = first_keys(12)
   var shuffled = copy keys, rng = random.new(seed)
   rng.shuffle(edit shuffled)
   in_order = braid.decode_despite_overflow(keys, Int.max_value())
@@ -194,7 +174,7 @@ test "a nearly full layer settles within the default rounds" {
   var braid = Braid.new([LayerShape { counters: 24_900, bits: 16 }], 0)
   for key in 0..20_400 { braid.add(u64(key), 1 + key % 7) }
 
-  decoding = braid.decode(List.filled_by(20_400, key => u64(key)))
+  decoding = braid.decode(first_keys(20_400))
   expect decoding.is_settled()
   expect decoding.all_bounds() == List.filled_by(20_400, key => exactly(1 + key % 7))
 }
@@ -203,7 +183,7 @@ test "every way to decode runs 1,000 rounds unless it's told otherwise" {
   // With this seed and the last key left out, the bounds creep in each round.
   var braid = Braid.new([LayerShape { counters: 9, bits: 30 }], 45)
   for key in 0..8 { braid.add(u64(key), 10_000_000 + key) }
-  keys = List.filled_by(7, key => u64(key))
+  keys = first_keys(7)
   expected = braid.decode(keys, 1000).all_bounds()
   for rounds in [999, 1001] { expect braid.decode(keys, rounds).all_bounds() != expected }
 
@@ -232,7 +212,7 @@ test "a braid that's sized for its work recovers every count, however they're sp
   var braid = Braid.sized_for(5000, total, 0)
   for key, count in counts { braid.add(u64(key), count) }
 
-  decoding = braid.decode(List.filled_by(5000, key => u64(key)))
+  decoding = braid.decode(first_keys(5000))
   expect decoding.all_bounds() == counts.map(count => exactly(count))
 }
 
@@ -242,7 +222,7 @@ test "an upper layer with only just enough counters is decoded in full, whatever
   var braid = Braid.new(shapes, 0)
   for key in 0..20_000 { braid.add(u64(key), 1000) }
 
-  var decoding = braid.decode(List.filled_by(20_000, key => u64(key)), max_rounds: 0)
+  var decoding = braid.decode(first_keys(20_000), max_rounds: 0)
   decoding.tighten()
   expect decoding.all_bounds() == List.filled(20_000, exactly(1000))
 }
@@ -252,7 +232,7 @@ test "an upper layer that needs over 30 rounds gets them all" {
   var braid = Braid.new(shapes, 0)
   for key in 0..20_000 { braid.add(u64(key), 1000) }
 
-  decoding = braid.decode(List.filled_by(20_000, key => u64(key)))
+  decoding = braid.decode(first_keys(20_000))
   expect decoding.all_bounds() == List.filled(20_000, exactly(1000))
 }
 

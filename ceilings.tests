@@ -1,8 +1,7 @@
 // Asks for keys' ceilings, through public calls alone.
 
-import ./braid { Bounds, Braid, Count, LayerShape }
-
-const tiny = LayerShape { counters: 3, bits: 4 }
+import ./braid { Braid, Count, LayerShape }
+import ./helpers { exactly, tiny }
 
 fn ceilings(edit counted: Braid, keys: [u64]) -> List<Count> {
   keys.map(key => counted.ceiling(key))
@@ -19,8 +18,7 @@ test "ceilings follow the counting, and decoding is still exact" {
 
   views.add(pages[0], 3)
   expect ceilings(edit views, pages) == [5, 500, 0]
-  expect views.decode(pages).all_bounds()
-    == [5, 500, 0].map(count => Bounds { lower: count, upper: count })
+  expect views.decode(pages).all_bounds() == [5, 500, 0].map(exactly)
 }
 
 test "keys that share all their counters have one ceiling, counted or not" {

@@ -4,6 +4,7 @@ import crc
 import random
 import cursor/low_bits
 import ./braid { Bits, Braid, Count }
+import ./helpers { first_keys }
 
 // The parts of a saved form.
 data Form { version: u32 = 1, seed: u64, total: u64, layer_count: u8, rows: List<Row> }
@@ -109,7 +110,7 @@ test "a bit that's set after a layer's last counter is refused" {
 
 // Makes every kind of call. Any may be refused, and none may panic.
 fn use_fully(take forged: Braid, amounts: [Count]) {
-  keys = List.filled_by(40, key => u64(key))
+  keys = first_keys(40)
   had_overflowed = forged.has_overflowed()
   for amount in [0] + amounts {
     for key in keys {

@@ -1,8 +1,7 @@
 // Merges braids, through public calls alone.
 
 import ./braid { Bounds, Braid, Count, LayerShape, MergeError }
-
-const tiny = LayerShape { counters: 3, bits: 4 }
+import ./helpers { exactly, first_keys, tiny }
 
 // Returns a braid that has counted this much for key 1.
 fn braid_with(count: Count, shapes: [LayerShape], seed: u64) -> Braid {
@@ -10,8 +9,6 @@ fn braid_with(count: Count, shapes: [LayerShape], seed: u64) -> Braid {
   counted.add(1, count)
   counted
 }
-
-fn exactly(count: Count) -> Bounds { Bounds { lower: count, upper: count } }
 
 test "a merge adds the other braid's events, with those that are waiting, and leaves it alone" {
   var mine = Braid.sized_for(100_000, 1_000_000, seed: 7)
@@ -84,7 +81,7 @@ test "four braids, two of them loaded, merge in any order as one that counted it
   while not parts.is_empty() { merged.merge(parts.remove(each(0..parts.size))) }
 
   expect merged.total() == 5_100_000 and merged.save() == shares(10).save()
-  expect merged.decode(List.filled_by(20_000, key => u64(key))).all_bounds()
+  expect merged.decode(first_keys(20_000)).all_bounds()
     == List.filled_by(20_000, key => exactly(10 * (1 + key % 50)))
 }
 

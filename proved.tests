@@ -1,15 +1,14 @@
-type FewCounters = Int where 1 <= it <= 40
-type Shapes = List<(FewCounters, braid.Bits)> where 1 <= it.size <= 4
+import ./helpers { SmallLayers, shapes_of }
 
 test "the promise holds over whole runs with a complete list" (
-  shapes: Shapes,
+  drawn: SmallLayers,
   seed: u64,
   counted: List<(u8, u32)>,
   stages: List<u8>,
 ) {
   events = counted.map(((key, amount)) => Event { key, amount })
   keys = Set.of([u64(0)] + events.map(event => event.key)).keys()
-  layers = shapes.map(((counters, bits)) => LayerShape { counters, bits })
+  layers = shapes_of(drawn)
   rounds = stages.map(stage => Count(stage % 4))
   expect count_and_decode(layers, seed, events, keys, rounds, keys[keys.size - 1]) is not none
 }
@@ -33,24 +32,24 @@ test "a name keeps its key through an overflow and a refused event" (name: List<
 }
 
 test "parts that are saved, loaded and merged save as the braid that counted them all" (
-  shapes: Shapes,
+  drawn: SmallLayers,
   seed: u64,
   counted: List<List<(u8, u32)>>,
 ) {
   parts = counted.map(part => part.map(((key, amount)) => Event { key, amount }))
-  layers = shapes.map(((counters, bits)) => LayerShape { counters, bits })
+  layers = shapes_of(drawn)
   (merged, whole) = count_in_parts(layers, seed, parts)
   expect merged.save() == whole.save()
 }
 
 test "a braid that's asked after each event saves as one that's never asked" (
-  shapes: Shapes,
+  drawn: SmallLayers,
   seed: u64,
   counted: List<(u8, u32)>,
   key: u8,
 ) {
   events = counted.map(((counted_key, amount)) => Event { key: counted_key, amount })
-  layers = shapes.map(((counters, bits)) => LayerShape { counters, bits })
+  layers = shapes_of(drawn)
   (asked, never_asked, ceilings) = count_and_ask(layers, seed, events, key)
   expect asked.save() == never_asked.save() and ceilings.size == events.size
 }

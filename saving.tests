@@ -1,9 +1,8 @@
 // Saves and loads braids, through public calls alone.
 
 import codec
-import ./braid { Bits, Bounds, Braid, LayerShape, LoadError }
-
-fn exactly(count: Int) -> Bounds { Bounds { lower: count, upper: count } }
+import ./braid { Bits, Braid, LayerShape, LoadError }
+import ./helpers { exactly, first_keys }
 
 test "the bytes don't depend on the events' order, or on which of them are still waiting" {
   var first = Braid.sized_for(100_000, 1_000_000, seed: 7)
@@ -19,8 +18,7 @@ test "the bytes don't depend on the events' order, or on which of them are still
 
   loaded = Braid.load(bytes)
   expect loaded.total() == 10_000 and loaded.save() == bytes
-  expect loaded.decode(List.filled_by(10, key => u64(key))).all_bounds()
-    == List.filled(10, exactly(1000))
+  expect loaded.decode(first_keys(10)).all_bounds() == List.filled(10, exactly(1000))
 }
 
 test "saving leaves a braid as it was" {
@@ -31,10 +29,15 @@ test "saving leaves a braid as it was" {
   expect counted.total() == 7 and counted.decode([1]).bounds(1) == exactly(7)
 }
 
-type Shapes = List<(u8, Bits)> where 1 <= it.size <= braid.max_layers
+// Up to as many layers as a braid can have, each with 1 to 256 counters.
+type DeepLayers = List<(u8, Bits)> where 1 <= it.size <= braid.max_layers
 
-test "the bytes are at most 256 longer than the braid's size" (shapes: Shapes) {
-  counted = Braid.new(shapes.map(((extra, bits)) => LayerShape { counters: 1 + extra, bits }), 0)
+fn empty_braid(layers: DeepLayers, seed: u64) -> Braid {
+  Braid.new(layers.map(((extra, bits)) => LayerShape { counters: 1 + extra, bits }), seed)
+}
+
+test "the bytes are at most 256 longer than the braid's size" (layers: DeepLayers) {
+  counted = empty_braid(layers, 0)
   expect counted.save().size <= counted.size_in_bytes() + 256
 }
 
@@ -69,9 +72,12 @@ test "bytes that version 1 saved still load, with the same keys and counts" {
     == [exactly(2), exactly(500), exactly(77)]
 }
 
-test "any layers load as they were saved" (shapes: Shapes, seed: u64, events: List<(u64, u32)>) {
-  var counted =
-    Braid.new(shapes.map(((extra, bits)) => LayerShape { counters: 1 + extra, bits }), seed)
+test "any layers load as they were saved" (
+  layers: DeepLayers,
+  seed: u64,
+  events: List<(u64, u32)>,
+) {
+  var counted = empty_braid(layers, seed)
   for (key, amount) in events { counted.add(key, amount) }
 
   loaded = Braid.load(counted.save())

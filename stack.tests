@@ -1,4 +1,5 @@
 import random
+import ./helpers { state_of }
 import ./layer { Bits }
 import ./sizing
 
@@ -35,11 +36,6 @@ test "a batch leaves the counters as its events would singly" (
   expect at_once.above?.layer.cells == singly.above?.layer.cells
 }
 
-fn Stack.state(self) -> List<(Cells, Count, Count)> {
-  [(@layer.cells, @layer.total, @layer.carried)]
-    + if @above is some(above) { above.state() } else { [] }
-}
-
 test "any number of events leave every layer as they would singly, however many of them carry" {
   size = each(0, 1, least_batch - 1, least_batch, batch_size, batch_size + 1, 3 * least_batch, 768)
   limit = each(2, 10, 100, 1 << 50)
@@ -49,6 +45,6 @@ test "any number of events leave every layer as they would singly, however many 
     events = List.filled_by(size, _ => Event { key: u64(rng.below(500)), amount: rng.below(limit) })
     at_once.add_all(events)
     for event in events { singly.add(event.key, event.amount) }
-    expect at_once.state() == singly.state()
+    expect state_of(at_once) == state_of(singly)
   }
 }
