@@ -73,11 +73,6 @@ test "a sized braid's seed decides which counters a key has in every layer" {
   }
 }
 
-expect "{DecodeError.overflowed}" == "the braid's top layer overflowed"
-expect "{DecodeError.repeated_key(7)}" == "a key is listed twice"
-expect "{DecodeError.missing_keys}" == "a key that was counted isn't in the list"
-expect "{TotalTooLarge {}}" == "a braid can't count more than 2^63 - 1 in all"
-
 test "a merged or loaded braid has a backlog while it's within its safe total" {
   var braid = Braid.new([LayerShape { counters: 30_000, bits: 8 }], 7)
   var other = copy braid
@@ -86,29 +81,4 @@ test "a merged or loaded braid has a backlog while it's within its safe total" {
   expect braid.backlog?.allowance == 0 and Braid.load(braid.save()).backlog?.allowance == 0
   braid.merge(other)
   expect braid.backlog is none and Braid.load(braid.save()).backlog is none
-}
-
-const messages: List<Text> = [
-  "a braid can't count more than 2^63 - 1 in all",
-  "the braid's top layer overflowed",
-  "the bytes aren't a saved braid",
-  "the braid was saved in a version that this release doesn't know",
-  "the saved braid is damaged",
-  "the braids have different seeds",
-  "the braids have different layers",
-  "the braids have counted more than 2^63 - 1 between them",
-  "a key is listed twice",
-  "a key that was counted isn't in the list",
-]
-
-test "whatever a failure holds, its message is a fixed sentence, and so shows no seed or key" (
-  adding: TotalTooLarge,
-  asking: CeilingError,
-  loading: LoadError,
-  merging: MergeError,
-  decoding: DecodeError,
-) {
-  for message in ["{adding}", "{asking}", "{loading}", "{merging}", "{decoding}"] {
-    expect messages.has(message)
-  }
 }

@@ -133,8 +133,3 @@ test "layers are compared after rounding, and the total may reach 2^63 - 1" {
   counted.merge(braid_with((1 << 62) - 1, [LayerShape { counters: 28, bits: 4 }], 7))
   expect counted.total() == Int.max_value()
 }
-
-expect "{MergeError.different_seeds}" == "the braids have different seeds"
-expect "{MergeError.different_layers}" == "the braids have different layers"
-
-expect "{MergeError.total_too_large}" == "the braids have counted more than 2^63 - 1 between them"

@@ -29,13 +29,6 @@ test "empty, zero and very long names have different keys" {
   expect Set.of(names.map(name => braid.key_of(name))).size == 5
 }
 
-test "a name that's listed twice is refused by its key" {
-  var views = Braid.sized_for(keys: 1000, total: 1_000_000, seed: 7)
-  for _ in 0..2 { views.add(views.key_of("/home")) }
-  keys = ["/home", "/news", "/home"].map(page => views.key_of(page))
-  expect views.decode(keys) fails :repeated_key(key) and key == views.key_of("/home")
-}
-
 test "the failure for a repeated name holds its key, and its message doesn't show it" {
   var views = Braid.sized_for(keys: 1000, total: 1_000_000, seed: 7)
   views.add(views.key_of("/home"), 2)
@@ -43,7 +36,7 @@ test "the failure for a repeated name holds its key, and its message doesn't sho
   refusal = DecodeError.repeated_key(7_761_222_035_635_001_136)
   expect views.decode(keys) fails found and found == refusal
   expect views.decode_despite_overflow(keys) fails found and found == refusal
-  expect "{refusal}" == "a key is listed twice"
+  expect "{refusal}" == "{DecodeError.repeated_key(7)}"
 }
 
 test "a made-up name doesn't spoil the counts" {

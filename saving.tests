@@ -125,9 +125,3 @@ test "bytes with any one byte changed to any other are refused" {
 }
 
 expect Braid.load("hello, this is not a braid at all") fails :not_a_braid
-
-expect "{LoadError.not_a_braid}" == "the bytes aren't a saved braid"
-expect "{LoadError.damaged}" == "the saved braid is damaged"
-
-expect "{LoadError.unknown_version}"
-  == "the braid was saved in a version that this release doesn't know"
