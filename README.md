@@ -174,7 +174,7 @@ bench/main.stet spreads ten events for each key more evenly.
 
 It also times `key_of`, which takes 15 ns for a name of 16 bytes.
 
-**You can ask after every packet.** bench/quota does that for two million flows in a braid from `sized_for`, where a packet and its question take about 25 ns together. A busier flow's question looks through more layers, and takes about 40 ns for one of a thousand busy flows, or 300 ns for one that has most of the packets. However often you ask, counting and asking take at most about twice as long as they would with no backlog.
+**You can ask after every packet.** test/speed/quota.stet does that for two million flows in a braid from `sized_for`, where a packet and its question take about 25 ns together. A busier flow's question looks through more layers, and takes about 40 ns for one of a thousand busy flows, or 300 ns for one that has most of the packets. However often you ask, counting and asking take at most about twice as long as they would with no backlog.
 
 bench/asking asks for a thousand ceilings among two million flows, with 100,000 packets between each question and the next. Nearly all of a question's time goes to counting the backlog, so with no counting between them, a thousand take under 1 ms.
 
@@ -192,7 +192,7 @@ So in a braid from `sized_for` for two million flows, a thousand questions take 
 
 Fewer busy flows take less in proportion. From two layers on, a thousand such questions outlast a decoding, so make the bottom counters wider than what a busy flow gets between questions. Even with nothing waiting, a question reads three times as many counters in each further layer that its key has reached, which is about 10,000 in eight.
 
-bench/layers gives 8,192 flows 100 million packets of 40 to 1,500 bytes, which is about 9,400 for each between questions. Then it decodes two million flows. The slow questions mostly wait for memory, and can take twice as long when other programs crowd the cache.
+test/speed/layers.stet gives 8,192 flows 100 million packets of 40 to 1,500 bytes, which is about 9,400 for each between questions. Then it decodes two million flows. The slow questions mostly wait for memory, and can take twice as long when other programs crowd the cache.
 
 | Layers, as counters × bits | 1,000 calls of `ceiling` | One `decode` |
 |-|-:|-:|
@@ -277,7 +277,7 @@ These hold for any layers, seed and events, and cover the packed counters, the b
 - A program that makes a braid with no seed doesn't compile.
 - Every failure's message is a fixed sentence, so it shows no seed or key.
 - Decoding keeps to the rule for its memory, in the 520 braids of slow/memory.sh, which is run by hand.
-- However often it's asked, a braid takes at most three times as long as one with no backlog (test/quota.sh). A thousand questions beat a decoding in the braid from `sized_for` in bench/layers.
+- However often it's asked, a braid takes at most three times as long as one with no backlog (test/speed.sh). A thousand questions beat a decoding in the braid from `sized_for` in test/speed/layers.stet.
 - The counters take the memory that they need, and small numbers take the fast paths.
 - The hash spreads keys evenly, and a missing key is noticed where the others can't explain the counters.
 

@@ -6,7 +6,7 @@ mkdir -p tmp
 program=tmp/memory
 trap 'rm -f "$program"' EXIT
 
-stet build bench/memory/main.stet -o "$program" > /dev/null
+stet build slow/memory.stet -o "$program" > /dev/null
 
 status=0
 measure() {

@@ -1,27 +1,17 @@
 // Checks quotas while it counts packets. It fails if a ceiling is wrong, or if the two take over
 // three times as long as in a braid that's too full to have a backlog.
 import braid { Braid, KeyCount }
-import unix { Process }
+import ./timing { TooSlow, cpu_time, tries }
 
 const most_slowdown = 3
-
-// A busy machine only makes a run slower, so a braid is judged by the best of these.
-const tries = 5
 
 // Packet i belongs to flow (i * stride) mod flows, and a question follows every `gap` of them.
 data Traffic { packets: Int = 1_000_000, flows: Int, stride: Int = 1, gap: Int }
 
 data Run { time: Duration, ceilings: Int }
-data TooSlow {}
 data WrongCeilings { traffic: Traffic, sum: Int }
 data WrongCeiling { key: Int, ceiling: Int }
 data WrongBytes {}
-
-// Unlike the clock, this leaves out any time that other programs had the core.
-fn cpu_time() -> Duration {
-  :ok(user, kernel, _) = Process.resource_usage() else panic("a process can read its own time")
-  1us * (user + kernel)
-}
 
 fn meter(start: Braid, traffic: Traffic) -> Run {
   var counted = copy start, ceilings = 0, flow = 0, until_question = traffic.gap

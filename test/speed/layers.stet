@@ -2,23 +2,13 @@
 // It fails if an answer is wrong. It also fails unless the questions are quicker than a decoding in
 // a braid from `sized_for`, and much quicker in the others than counting their backlog singly.
 import braid { Braid, LayerShape }
-import unix { Process }
+import ./timing { TooSlow, cpu_time, tries }
 
 const flows = 2_000_000
 const busy_flows = 8192
 const gap = 100_000
 
-// A busy machine only makes a run slower, so a braid gets this many chances.
-const tries = 5
-
 data WrongAnswers {}
-data TooSlow {}
-
-// Unlike the clock, this leaves out any time that other programs had the core.
-fn cpu_time() -> Duration {
-  :ok(user, kernel, _) = Process.resource_usage() else panic("a process can read its own time")
-  1us * (user + kernel)
-}
 
 // Packet i gives 40 + (i mod 1,461) to flow i mod 8,192.
 type Meter { counted: Braid, packets: Int = 0, ceilings: Int = 0, asking: Duration = 0s }
