@@ -5,13 +5,14 @@
 import braid { Braid, KeyCount }
 import random
 import splitmix
+import ./harness { sizes_from_arguments, timed }
 
 data WrongCounts { keys: Int }
 
-fn timed<E>(title: Str, items: Int, work: fn() fails E) fails E {
-  start = Clock.monotonic()
-  work()
-  each_ns = (Clock.monotonic() - start).float_seconds() * 1e9 / F64(items)
+fn print_time<E>(title: Str, items: Int, work: fn() fails E) fails E {
+  var spent = 0s
+  timed(edit spent, work)
+  each_ns = spent.float_seconds() * 1e9 / F64(items)
   Console.print("{title.pad_end(16)} {each_ns.to_fixed(1)} ns each")
 }
 
@@ -23,17 +24,21 @@ fn run(key_count: KeyCount, event_count: Int) {
   for _ in 0..event_count { events.push(keys[Int(rng.below(rng.below(key_count) + 1))]) }
 
   var truth = Map<u64, Int>()
-  timed("Map.increment", event_count, () => for key in events { truth.increment(key) })
+  print_time("Map.increment", event_count, () => for key in events { truth.increment(key) })
 
   var braid = Braid.sized_for(key_count, event_count, seed: 0)
-  timed("Braid.add", event_count, () => for key in events { braid.add(key) })
+  print_time("Braid.add", event_count, () => for key in events { braid.add(key) })
 
   var decoding = Braid.sized_for(0, 0, seed: 0).decode([])
-  timed("Braid.decode", key_count, () => { decoding = braid.decode(keys) })
+  print_time("Braid.decode", key_count, () => { decoding = braid.decode(keys) })
 
   names = List.filled_by(key_count, i => "/page/{i.zero_pad(10)}")
   var name_keys = List.filled(key_count, u64(0))
-  timed("Braid.key_of", key_count, () => for i, name in names { name_keys[i] = braid.key_of(name) })
+  print_time(
+    "Braid.key_of",
+    key_count,
+    () => for i, name in names { name_keys[i] = braid.key_of(name) },
+  )
 
   bits = F64(braid.size_in_bytes()) * 8.0 / F64(key_count)
   Console.print("{braid.size_in_bytes()} bytes, which is {bits.to_fixed(1)} bits a key")
@@ -44,11 +49,7 @@ fn run(key_count: KeyCount, event_count: Int) {
 }
 
 fn main() -> u8 {
-  if Env.args() is [first, second]
-      and KeyCount.of(first.to_int() else 0) is some(keys)
-      and keys > 0
-      and second.to_int() is some(events)
-      and events > 0 {
+  if sizes_from_arguments() is some((keys, events)) {
     run(keys, events)
     return 0
   }

@@ -5,15 +5,13 @@
 //     asking FLOWS PACKETS
 import braid { Braid, KeyCount }
 import random
+import ../harness { Unit, any_length, sizes_from_arguments, skewed_rank, timed }
 
 const questions = 1000
-const shortest_packet = 40
-const longest_packet = 1500
 
 // As many flows as a backlog can tally.
 const busy_flows = 8192
 
-type Unit = packets | bytes
 type Spread = even | skewed | busy
 data Packet { flow: u64, amount: u16 }
 data WrongCounts {}
@@ -21,15 +19,9 @@ data WrongCounts {}
 fn any_rank(edit rng: random.Rng, spread: Spread, flows: Int) -> Int {
   match spread {
     :even => rng.below(flows)
-    :skewed => F64(flows + 1).pow(rng.float()).to_int_clamped(1, flows) - 1
+    :skewed => skewed_rank(edit rng, flows)
     :busy => rng.below(if rng.below(20) == 0 { flows } else { min(busy_flows, flows) })
   }
-}
-
-fn timed<E>(edit spent: Duration, work: fn() fails E) fails E {
-  start = Clock.monotonic()
-  work()
-  spent += Clock.monotonic() - start
 }
 
 fn meter(unit: Unit, spread: Spread, flow_count: KeyCount, packet_count: Int) {
@@ -38,14 +30,14 @@ fn meter(unit: Unit, spread: Spread, flow_count: KeyCount, packet_count: Int) {
   var truth = List.filled(flow_count, 0), batch = List<Packet>()
   var adding = 0s, asking = 0s, asking_again = 0s, decoding = 0s
 
-  total = if unit is :packets { packet_count } else { packet_count * longest_packet }
+  total = unit.most_in(packet_count)
   var counted = Braid.sized_for(flow_count, total, seed: 0), ceiling = 0
   for _ in 0..questions {
     batch.clear()
     for _ in 0..packet_count / questions {
       rank = any_rank(edit rng, spread, flow_count)
-      length = shortest_packet + rng.below(longest_packet - shortest_packet + 1)
-      amount = if unit is :packets { 1 } else { length }
+      length = any_length(edit rng)
+      amount = unit.amount_of(length)
       batch.push(Packet { flow: flows[rank], amount: u16(amount) })
       truth[rank] += amount
     }
@@ -75,11 +67,7 @@ fn meter(unit: Unit, spread: Spread, flow_count: KeyCount, packet_count: Int) {
 }
 
 fn main() -> u8 {
-  if Env.args() is [first, second]
-      and KeyCount.of(first.to_int() else 0) is some(flows)
-      and flows > 0
-      and second.to_int() is some(packets)
-      and packets > 0 {
+  if sizes_from_arguments() is some((flows, packets)) {
     for unit in Unit.all {
       for spread in Spread.all { meter(unit, spread, flows, packets) }
     }

@@ -5,25 +5,12 @@
 //     traffic FLOWS PACKETS
 import braid { Braid, KeyCount }
 import random
+import ../harness { Unit, any_length, sizes_from_arguments, skewed_rank, timed }
 
 const batch_size = 1 << 16
-const shortest_packet = 40
-const longest_packet = 1500
 
-type Unit = packets | bytes
 data Packet { flow: u64, length: u16 }
 data WrongCounts {}
-
-// The flow of rank n gets packets in proportion to about 1 / n.
-fn any_rank(edit rng: random.Rng, flows: Int) -> Int {
-  F64(flows + 1).pow(rng.float()).to_int_clamped(1, flows) - 1
-}
-
-fn timed<E>(edit spent: Duration, work: fn() fails E) fails E {
-  start = Clock.monotonic()
-  work()
-  spent += Clock.monotonic() - start
-}
 
 fn meter(unit: Unit, flow_count: KeyCount, packet_count: Int) {
   var rng = random.new(1)
@@ -32,7 +19,7 @@ fn meter(unit: Unit, flow_count: KeyCount, packet_count: Int) {
   var adding = 0s, decoding = 0s, reading = 0s
   var saving = 0s, loading = 0s, merging = 0s
 
-  total = if unit is :packets { packet_count } else { packet_count * longest_packet }
+  total = unit.most_in(packet_count)
   var counted = Braid.sized_for(flow_count, total, seed: 0), saved = List<u8>()
   halfway = packet_count / batch_size / 2 * batch_size
   for start in 0..packet_count by batch_size {
@@ -44,10 +31,10 @@ fn meter(unit: Unit, flow_count: KeyCount, packet_count: Int) {
     batch.clear()
     for _ in start..min(start + batch_size, packet_count) {
       // The multiplier is prime, and scatters the heavy flows through the list.
-      position = any_rank(edit rng, flow_count) * 2_147_483_647 % flow_count
-      length = shortest_packet + rng.below(longest_packet - shortest_packet + 1)
+      position = skewed_rank(edit rng, flow_count) * 2_147_483_647 % flow_count
+      length = any_length(edit rng)
       batch.push(Packet { flow: flows[position], length: u16(length) })
-      truth[position] += if unit is :packets { 1 } else { length }
+      truth[position] += unit.amount_of(length)
     }
 
     timed(edit adding, () => match unit {
@@ -76,11 +63,7 @@ fn meter(unit: Unit, flow_count: KeyCount, packet_count: Int) {
 }
 
 fn main() -> u8 {
-  if Env.args() is [first, second]
-      and KeyCount.of(first.to_int() else 0) is some(flows)
-      and flows > 0
-      and second.to_int() is some(packets)
-      and packets > 0 {
+  if sizes_from_arguments() is some((flows, packets)) {
     for unit in Unit.all { meter(unit, flows, packets) }
     return 0
   }
