@@ -1,15 +1,21 @@
 #!/bin/sh
-# Asking for ceilings is as quick as README.md says. That takes optimized builds to show.
+# Asking for ceilings is as quick as README.md says. The checks are in speed/, and aren't scripts of
+# their own because they need an optimized build.
 set -eu
 
 mkdir -p tmp
 program=tmp/speed
-trap 'rm -f "$program"' EXIT
+trap 'rm -f "$program" "$program.stet"' EXIT
 
-status=0
-for check in quota layers; do
-  stet build "test/speed/$check.stet" -o "$program" > /dev/null
-  "$program" || { echo "test/speed/$check.stet failed"; status=1; }
-done
+cat > "$program.stet" <<'END'
+import /test/speed/layers
+import /test/speed/quota
 
-exit $status
+fn main() {
+  quota.check()
+  layers.check()
+}
+END
+
+stet build "$program.stet" -o "$program" > /dev/null
+"$program"

@@ -81,7 +81,7 @@ fn with_layers(layers: [(Int, Int)]) -> Braid {
   Braid.new(layers.map(((counters, bits)) => LayerShape { counters, bits }), seed: 7)
 }
 
-fn main() {
+pub fn check() {
   expect_quick(() => ask_and_decode("sized", Braid.sized_for(flows, 150_000_000_000, seed: 7)))
 
   two = with_layers([(2_600_000, 8), (3_300_000, 32)])

@@ -83,7 +83,7 @@ fn check_every_gap(keys: KeyCount, flows: Int) {
   }
 }
 
-fn main() {
+pub fn check() {
   for keys in [10_000, 200_000, 2_000_000] {
     for flows in [1, 10, 1000, 8192, keys] { check_every_gap(KeyCount(keys), flows) }
   }
