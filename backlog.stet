@@ -15,7 +15,8 @@ import splitmix
 import ./bounds { Count }
 import ./events { Event, History, have_same_counts, total_of, true_count }
 import ./layer { EventBatch, batch_size }
-import ./overflow { can_hold, widths_of }
+import ./layout { widths_of }
+import ./overflow { can_hold }
 import ./stack as stacks { Stack }
 import ./trail { Trail }
 

@@ -15,16 +15,15 @@ import ./events as histories {
   are_true, has_no_repeats, have_same_counts, is_complete, total_of, true_count,
 }
 import ./layer as layers
-import ./overflow {
-  Layout, bytes_for, can_hold, have_shapes, is_close_ceiling, overfills, widths_of,
-}
+import ./layout { Layout, bytes_for, have_shapes, widths_of }
+import ./overflow { can_hold, overfills }
 import ./pairs { Pairs }
 import ./positions { Positions }
 import ./rounds { Puzzle }
 import ./saved_form
 import ./sizing
 import ./solver { Solver }
-import ./stack { Stack, are_seeded_by }
+import ./stack { Stack, are_seeded_by, is_close_ceiling }
 import ./wiring as wirings
 
 pub type Bits = layers.Bits

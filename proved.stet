@@ -2,6 +2,7 @@
 // here for its claims, and users can't import it.
 import ./braid { Bounds, Braid, Count, Decoding, Event, KeyCount, LayerShape }
 import ./events { total_of }
+import ./layout { have_shapes }
 import ./overflow
 import ./solver
 import ./stack
@@ -57,7 +58,7 @@ pub fn is_decoded(shapes: [LayerShape], seed: u64, events: [Event], keys: [u64],
 
   var counted = Braid.new(shapes, seed)
   for at, event in events {
-    invariant counted.holds(events[..at]) and overflow.have_shapes(counted.layouts(), shapes)
+    invariant counted.holds(events[..at]) and have_shapes(counted.layouts(), shapes)
 
     counted.add(event.key, event.amount)
   }
@@ -200,7 +201,7 @@ pub fn count_in_parts(shapes: [LayerShape], seed: u64, parts: [List<Event>]) -> 
 }
 
 spec fn is_made_with(counted: Braid, shapes: [LayerShape], seed: u64) -> Bool {
-  counted.has_seed(seed) and overflow.have_shapes(counted.layouts(), shapes)
+  counted.has_seed(seed) and have_shapes(counted.layouts(), shapes)
 }
 
 // No bytes make loading panic. It recurses once for each layer, and there are at most eight.

@@ -5,7 +5,7 @@ must only panic explicitly
 import crc
 import ./bounds { Count }
 import ./cells { Cells, Width, packed_size }
-import ./overflow { bytes_for }
+import ./layout { bytes_for }
 import ./stack { Stack, are_seeded_by, max_layers }
 
 const mark = "CNTBRAID"

@@ -11,9 +11,8 @@ import ./events {
   Event, History, are_true, has_no_repeats, have_same_counts, is_complete, total_of, true_count,
 }
 import ./layer as layers { EventBatch, Layer, LayerShape, batch_size }
-import ./overflow {
-  Layout, bytes_for, can_hold, have_shapes, is_close_ceiling, layout_of, overfills, widths_of,
-}
+import ./layout { Layout, bytes_for, have_shapes, layout_of, widths_of }
+import ./overflow { can_hold, overfills }
 import ./pairs { Pairs }
 import ./rounds { Puzzle }
 import ./solver { Solver }
@@ -324,6 +323,18 @@ pub fn Stack.size_in_bytes(self) -> Size {
   prove if @above is some(above) { @layouts()[1..] == above.layouts() }
   upper_bytes = if @above is some(above) { above.size_in_bytes() } else { 0 }
   Size.of(@layer.cells.size_in_bytes() + upper_bytes) else panic("the layers are all in memory")
+}
+
+// Whether this is the least that the events gave any of the key's bottom counters, or is more only
+// where carries hide that.
+pub spec fn is_close_ceiling(ceiling: Int, layouts: [Layout], events: [Event], key: u64) -> Bool {
+  bottom = layouts.first() else return false
+  least = bottom.wiring.least_sum(events, key)
+  if least < 1 << (bottom.bits - 1) or (layouts.size == 1 and not overfills(layouts, events)) {
+    ceiling == least
+  } else {
+    ceiling >= least
+  }
 }
 
 // Returns a number that the key's count doesn't exceed, from its own counters and those that they

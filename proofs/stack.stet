@@ -7,7 +7,7 @@ proof fn holds_with_carries(stack: Stack, events: [Event], carries: [Event]) {
   require stack.layer.holds(events, carries), if stack.above is some(above) { above.holds(carries) }
   claim stack.holds(events)
 
-  overflow.carries_as_laid_out(stack.layer, events, carries)
+  layout.carries_as_laid_out(stack.layer, events, carries)
   if stack.above is some(above) { holds_same_counts(above, carries, stack.carried_by(events)) }
 }
 
@@ -15,7 +15,7 @@ pub proof fn holds_same_counts(stack: Stack, a: [Event], b: [Event]) {
   require stack.holds(a), have_same_counts(a, b)
   claim stack.holds(b)
 
-  overflow.same_counts_carry_alike(layout_of(stack.layer), a, b)
+  layout.same_counts_carry_alike(layout_of(stack.layer), a, b)
   layers.holds_same_counts(stack.layer, a, b, stack.carried_by(a))
 }
 
