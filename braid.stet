@@ -294,6 +294,12 @@ pub fn Braid.ceiling_despite_overflow(edit self, key: u64) -> Count {
   @stack.ceiling(key)
 }
 
+// What `ceiling_despite_overflow` returns, as a call that a claim can make.
+fn Braid.ceiling_of_copy(self, key: u64) -> Count {
+  var asked = copy self
+  asked.ceiling_despite_overflow(key)
+}
+
 // Returns the saved form, which depends only on the seed, the layers and each key's total. It holds
 // the seed, so keep it as secret as that.
 pub fn Braid.save(self) -> List<u8> {
@@ -478,6 +484,13 @@ pub fn Braid.decode_despite_overflow(
     has_overflowed: @has_overflowed(),
     keys: proof_only(keys),
   }
+}
+
+// How a call of `decode_despite_overflow` ends, as a value that a claim can compare.
+type Outcome = decoded(Decoding) | refused(DecodeError)
+
+fn Braid.outcome(self, keys: [u64], rounds: Count) -> Outcome {
+  :decoded(@decode_despite_overflow(keys, rounds) catch reason { return :refused(reason) })
 }
 
 // Returns bounds on all that was added to each counter of the bottom layer.

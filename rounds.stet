@@ -1,5 +1,6 @@
 // What decoding one layer means, stated as plainly as it can be. None of this is built: solver.stet
-// is proved to take exactly these steps, and they're proved here to keep every true count.
+// is proved to take exactly these steps, and proofs/rounds.stet shows that they keep every true
+// count.
 
 part proofs/rounds
 
@@ -147,107 +148,4 @@ pub spec fn Puzzle.is_tight(self, bounds: [Bounds], position: Int) -> Bool {
 
 pub spec fn Puzzle.is_settled(self, bounds: [Bounds]) -> Bool {
   every position in 0..bounds.size { @is_tight(bounds, position) }
-}
-
-pub proof fn start_is_true(puzzle: Puzzle, events: [Event]) {
-  require puzzle.is_made_by(events)
-  claim are_true(puzzle.start(), puzzle.keys, events)
-
-  prove every position, key in puzzle.keys {
-    puzzle.first_bounds(position).has(true_count(events, key))
-  }
-}
-
-pub proof fn true_bounds_leave_no_shortfall(puzzle: Puzzle, events: [Event], bounds: [Bounds]) {
-  require puzzle.is_made_by(events), are_true(bounds, puzzle.keys, events)
-  claim every counter in 0..puzzle.sums.size { puzzle.excess(bounds, counter) >= 0 } by {
-    slacks_cover_gaps(puzzle, events, bounds, counter)
-  }
-}
-
-pub proof fn narrowing_keeps_truth(
-  puzzle: Puzzle,
-  events: [Event],
-  bounds: [Bounds],
-  position: Int,
-) {
-  require puzzle.is_made_by(events), are_true(bounds, puzzle.keys, events)
-  claim not puzzle.would_cross(bounds, position)
-  claim are_true(puzzle.narrow(bounds, position), puzzle.keys, events)
-
-  if 0 <= position < bounds.size {
-    [a, b, c] = puzzle.counters(position)
-    count_fits_slacks(puzzle, events, bounds, position, a)
-    count_fits_slacks(puzzle, events, bounds, position, b)
-    count_fits_slacks(puzzle, events, bounds, position, c)
-  }
-}
-
-pub proof fn start_is_sound(puzzle: Puzzle) {
-  claim puzzle.are_sound(puzzle.start())
-  claim if puzzle.is_solvable() {
-    every counter in 0..puzzle.sums.size { puzzle.excess(puzzle.start(), counter) >= 0 }
-  }
-
-  prove every history: History {
-    if puzzle.is_made_by(history.events) {
-      are_true(puzzle.start(), puzzle.keys, history.events)
-        and every counter in 0..puzzle.sums.size { puzzle.excess(puzzle.start(), counter) >= 0 }
-    }
-  } by {
-    // The first bounds are true, and true bounds leave no counter short.
-    start_is_true(puzzle, history.events)
-    true_bounds_leave_no_shortfall(puzzle, history.events, puzzle.start())
-  }
-}
-
-pub proof fn narrowing_is_sound(puzzle: Puzzle, bounds: [Bounds], position: Int) {
-  require puzzle.are_sound(bounds)
-  claim puzzle.are_sound(puzzle.narrow(bounds, position))
-  claim if puzzle.is_solvable() { not puzzle.would_cross(bounds, position) }
-
-  prove every history: History {
-    if puzzle.is_made_by(history.events) {
-      are_true(puzzle.narrow(bounds, position), puzzle.keys, history.events)
-        and not puzzle.would_cross(bounds, position)
-    }
-  } by {
-    narrowing_keeps_truth(puzzle, history.events, bounds, position)
-  }
-}
-
-pub proof fn narrowing_each_is_sound(puzzle: Puzzle, bounds: [Bounds], positions: [Int]) {
-  require puzzle.are_sound(bounds)
-  decreases positions.size
-  claim puzzle.are_sound(puzzle.narrow_each(bounds, positions))
-
-  if positions.last() is some(last) {
-    earlier = positions[..positions.size - 1]
-    narrowing_each_is_sound(puzzle, bounds, earlier)
-    narrowing_is_sound(puzzle, puzzle.narrow_each(bounds, earlier), last)
-  }
-}
-
-// Keys that are all tight stay as they are, whatever order they're narrowed in.
-pub proof fn tight_keys_stay(puzzle: Puzzle, bounds: [Bounds], positions: [Int]) {
-  require every position in positions { puzzle.is_tight(bounds, position) }
-  decreases positions.size
-  claim puzzle.narrow_each(bounds, positions) == bounds
-
-  if positions.last() is some(last) {
-    tight_keys_stay(puzzle, bounds, positions[..positions.size - 1])
-  }
-}
-
-// Once bounds have settled, further rounds change nothing.
-pub proof fn settled_bounds_stay(puzzle: Puzzle, bounds: [Bounds], done: Int, rounds: Int) {
-  require 0 <= done <= rounds, puzzle.is_settled(puzzle.after_rounds(bounds, done))
-  decreases rounds
-  claim puzzle.after_rounds(bounds, rounds) == puzzle.after_rounds(bounds, done)
-
-  if rounds > done {
-    settled_bounds_stay(puzzle, bounds, done, rounds - 1)
-    settled = puzzle.after_rounds(bounds, done)
-    tight_keys_stay(puzzle, settled, range_list(0, settled.size))
-  }
 }

@@ -98,19 +98,6 @@ proof fn alike_braids_catch_up_alike(a: Braid, b: Braid, in_a: [Event], in_b: [E
   overflow.same_counts_overfill_alike(a.layouts(), in_a, in_b)
 }
 
-// How a call of `decode_despite_overflow` ends, as a value that a claim can compare.
-type Outcome = decoded(Decoding) | refused(DecodeError)
-
-fn Braid.outcome(self, keys: [u64], rounds: Count) -> Outcome {
-  :decoded(@decode_despite_overflow(keys, rounds) catch reason { return :refused(reason) })
-}
-
-// What `ceiling_despite_overflow` returns, as a call that a claim can make.
-fn Braid.ceiling_of_copy(self, key: u64) -> Count {
-  var asked = copy self
-  asked.ceiling_despite_overflow(key)
-}
-
 proof fn caught_up_stands_for(saved: Braid, loaded: Braid) {
   require loaded.seed == saved.seed, total_of(loaded.waiting()) == 0
   require loaded.stack.has_added(saved.stack, saved.waiting())
