@@ -11,13 +11,13 @@ part proofs/braid
 import siphash
 import ./backlog as backlogs { Backlog, are_all, hold_between_them }
 import ./bounds as counts { are_within }
+import ./bounds_list { BoundsList }
 import ./events as histories {
   are_true, has_no_repeats, have_same_counts, is_complete, total_of, true_count,
 }
 import ./layer as layers
 import ./layout { Layout, bytes_for, have_shapes, widths_of }
 import ./overflow { can_hold, overfills }
-import ./pairs { Pairs }
 import ./positions { Positions }
 import ./rounds { Puzzle }
 import ./saved_form
@@ -494,14 +494,11 @@ fn Braid.outcome(self, keys: [u64], rounds: Count) -> Outcome {
 }
 
 // Returns bounds on all that was added to each counter of the bottom layer.
-fn Braid.sums(self) -> Pairs? {
-  claim if result is some(sums) {
-    sums.words.size == @stack.layer.wiring.size() and sums.holds_bounds()
-  }
-
+fn Braid.sums(self) -> BoundsList? {
+  claim if result is some(sums) { sums.size() == @stack.layer.wiring.size() }
   claim every history: History {
     if @holds(history.events) {
-      result is some(sums) and @stack.layer.wiring.has_sums(history.events, sums.as_bounds())
+      result is some(sums) and @stack.layer.wiring.has_sums(history.events, sums.values())
     }
   } by {
     if @backlog is none {

@@ -12,11 +12,11 @@ part layer/batches, layer/merging, layer/sums
 part proofs/layer, proofs/layer/batches, proofs/layer/merging, proofs/layer/sums
 
 import ./bounds { Bounds, Count }
+import ./bounds_list { BoundsList }
 import ./cells as rows { Cells, Increases, Width, are_increased, most_increases }
 import ./events {
   Event, History, are_true, has_no_repeats, have_same_counts, is_complete, total_of, true_count,
 }
-import ./pairs { Pairs }
 import ./wiring as wirings { CounterCount, Wiring, is_among }
 
 // Each event goes to three counters, so narrower ones would pass up more than the layer was given.

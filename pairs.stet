@@ -5,7 +5,7 @@
 
 must only panic explicitly
 
-import ./bounds { Bounds, Count }
+import ./bounds { Count }
 
 pub data Pair { first: Count, second: i128 } where second >= 0
 
@@ -58,18 +58,6 @@ pub spec fn Pairs.values(self) -> [Pair] {
   @words.map(word => if word < 0 { @large[~word] } else { pair_in(word) })
 }
 
-// Whether each pair is some bounds' upper end and width.
-pub spec fn Pairs.holds_bounds(self) -> Bool {
-  every pair in @values() { pair.second <= pair.first }
-}
-
-pub spec fn bounds_in(pair: Pair) -> Bounds {
-  Bounds { lower: Int(max(pair.first - pair.second, 0)), upper: pair.first }
-}
-
-// The bounds in the list, if it `holds_bounds`.
-pub spec fn Pairs.as_bounds(self) -> [Bounds] { @values().map(pair => bounds_in(pair)) }
-
 // Returns this many pairs of zeros.
 pub fn Pairs.new(size: Size) -> Pairs {
   claim result.words.size == size
@@ -121,45 +109,4 @@ pub inline fn Pairs.set_word(edit self, index: Int, word: Int) {
 // Asks for a large pair from memory. It's only a hint, so the index may be out of range.
 pub inline fn Pairs.prefetch_if_large(self, index: Int) {
   if @words.get(index) is some(word) { @large.prefetch(max(~word, 0)) }
-}
-
-// Bounds are kept as their upper end and their width.
-pub inline fn Pairs.bounds(self, index: Int) -> Bounds {
-  require 0 <= index < @words.size
-  proved require @holds_bounds()
-  claim result == @as_bounds()[index]
-
-  word = @word(index)
-  if word >= 0 {
-    return Bounds { lower: first_in(word) - second_in(word), upper: first_in(word) }
-  }
-
-  pair = @large[~word]
-  Bounds { lower: Int(pair.first - pair.second), upper: pair.first }
-}
-
-pub inline fn Pairs.set_bounds(edit self, index: Int, bounds: Bounds) {
-  require 0 <= index < @words.size
-  claim @as_bounds() == (old self).as_bounds().with_item_at(index, bounds)
-  claim if (old self).holds_bounds() { @holds_bounds() }
-
-  @set(index, Pair { first: bounds.upper, second: bounds.upper - bounds.lower })
-}
-
-// Returns a list that has the same bounds this many times.
-pub fn Pairs.filled(size: Size, bounds: Bounds) -> Pairs {
-  claim result.words.size == size and result.holds_bounds()
-  claim every each in result.as_bounds() { each == bounds }
-
-  var pairs = Pairs.new(size)
-  for index in 0..size { pairs.set_bounds(index, bounds) }
-
-  pairs
-}
-
-pub fn Pairs.all_bounds(self) -> List<Bounds> {
-  proved require @holds_bounds()
-  claim result == @as_bounds()
-
-  List.filled_by(@words.size, i => @bounds(i))
 }

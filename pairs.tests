@@ -15,14 +15,3 @@ test "a pair takes one word exactly when both of its numbers are small" {
   expect pairs.large.is_empty() == (max(first, second) < 1 << 31)
   expect (pairs.word(0) >= 0) == (max(first, second) < 1 << 31)
 }
-
-test "bounds come back as they were set" (bounds: Bounds) {
-  var pairs = Pairs.new(1)
-  pairs.set_bounds(0, bounds)
-  expect pairs.all_bounds() == [bounds]
-}
-
-test "a filled list has those bounds at every index" (bounds: Bounds) {
-  size = each(0, 1, 5)
-  expect Pairs.filled(size, bounds).all_bounds() == List.filled(size, bounds)
-}

@@ -14,6 +14,7 @@ part proofs/solver
 
 import masks
 import ./bounds { Bounds, Count, are_within }
+import ./bounds_list { BoundsList }
 import ./pairs { Pair, Pairs, first_in, is_small, second_in, word_of }
 import ./rounds { Puzzle }
 import ./wiring { Wiring, is_among }
@@ -21,27 +22,33 @@ import ./wiring { Wiring, is_among }
 // No counts for these keys could have made these sums.
 pub data Contradiction {}
 
+// A pair for each counter. The first number is its room: the most that it may hold, less its keys'
+// lower bounds. The second is its excess: its keys' upper bounds, less the least that it may hold.
+type Slacks = Pairs
+
+// An excess may be negative until every key has started, and a pair can't hold that. So until then,
+// each is padded by adding its counter's room.
+type PaddedSlacks = Slacks
+
 pub type Solver {
   wiring: Wiring,
-  key_bounds: Pairs,
-  // A counter's first number is its room: the most that it may hold, less its keys' lower bounds.
-  // The second is its excess: its keys' upper bounds, less the least that it may hold.
-  slacks: Pairs,
+  key_bounds: BoundsList,
+  slacks: Slacks,
   // A bit for each key, which is set unless its bounds are known to have met.
   open: List<u64>,
   // Whether the last round changed nothing, so that no later one will.
   pub readonly is_settled: Bool = false,
   pub readonly puzzle: ProofOnly<Puzzle>,
 }
-  claim @wiring == @puzzle.wiring and @key_bounds.words.size == @puzzle.keys.size
-  claim @key_bounds.holds_bounds() and are_open(@open, @key_bounds.as_bounds())
+  claim @wiring == @puzzle.wiring and @key_bounds.size() == @puzzle.keys.size
+  claim are_open(@open, @key_bounds.values())
   // The slacks are given back once they can't narrow any key.
   claim if @is_settled {
-    @puzzle.is_settled(@key_bounds.as_bounds())
+    @puzzle.is_settled(@key_bounds.values())
   } else {
-    are_slacks(@slacks.values(), @puzzle, @key_bounds.as_bounds())
+    are_slacks(@slacks.values(), @puzzle, @key_bounds.values())
   }
-  claim @puzzle.are_sound(@key_bounds.as_bounds())
+  claim @puzzle.are_sound(@key_bounds.values())
 
 const batch_size = 512
 
@@ -59,13 +66,13 @@ type Batch {
 type InBatch = Int where 0 <= it <= batch_size
 
 // Each key's bounds.
-pub spec fn Solver.known(self) -> [Bounds] { @key_bounds.as_bounds() }
+pub spec fn Solver.known(self) -> [Bounds] { @key_bounds.values() }
 
 // Starts each key between 0 and the smallest of its sums. `sums` has bounds for each counter.
-pub fn Solver.new(wiring: Wiring, take sums: Pairs, keys: [u64]) -> Solver fails Contradiction {
-  require sums.words.size == wiring.size()
-  proved require sums.holds_bounds()
-  spec puzzle = Puzzle { wiring, keys, sums: (old sums).as_bounds() }
+pub fn Solver.new(wiring: Wiring, take sums: BoundsList, keys: [u64]) -> Solver
+    fails Contradiction {
+  require sums.size() == wiring.size()
+  spec puzzle = Puzzle { wiring, keys, sums: (old sums).values() }
   claim fails == any counter in 0..puzzle.sums.size { puzzle.excess(puzzle.start(), counter) < 0 }
   claim terminates
   claim if puzzle.is_solvable() { succeeds }
@@ -73,38 +80,42 @@ pub fn Solver.new(wiring: Wiring, take sums: Pairs, keys: [u64]) -> Solver fails
     result.puzzle == puzzle and result.known() == puzzle.start() and not result.is_settled
   }
 
-  // Each sum's second number starts as its width, and gets the upper bounds of its keys.
-  var key_bounds = Pairs.new(keys.size), batch = Batch {}, start: Size = 0
-  proof none_have_started(puzzle, sums, key_bounds)
+  var padded = first_slacks(sums)
+  var key_bounds = BoundsList.new(keys.size), batch = Batch {}, start: Size = 0
+  proof none_have_started(puzzle, old sums, padded, key_bounds)
   while start < keys.size {
-    invariant start <= keys.size and have_started(puzzle, sums, key_bounds, start)
+    invariant start <= keys.size and have_started(puzzle, padded, key_bounds, start)
 
     batch.size = min(batch_size, keys.size - start)
     batch.keys[..batch.size].copy_from(keys[start..start + batch.size])
-    batch.find_counters(wiring, sums.words)
+    batch.find_counters(wiring, padded.words)
 
     var at: InBatch = 0
     while at < batch.size {
       // The fast loop and the general step take turns at starting the next key.
-      invariant at <= batch.size and have_started(puzzle, sums, key_bounds, start + at)
+      invariant at <= batch.size and have_started(puzzle, padded, key_bounds, start + at)
       decreases batch.size - at
 
-      at = start_small(edit sums, edit key_bounds, batch, start, at, proof_only(puzzle))
+      at = start_small(edit padded, edit key_bounds, batch, start, at, proof_only(puzzle))
       if at == batch.size { break }
-      batch.prefetch_large(sums, at + lookahead / 2)
-      start_key(edit sums, edit key_bounds, start + at, batch.counters_at(at), proof_only(puzzle))
+      batch.prefetch_large(padded, at + lookahead / 2)
+      start_key(edit padded, edit key_bounds, start + at, batch.counters_at(at), proof_only(puzzle))
       at += 1
     }
 
     start += batch.size
   }
 
-  proof all_have_started(puzzle, sums, key_bounds)
+  proof all_have_started(puzzle, padded, key_bounds)
   proof rounds.start_is_sound(puzzle)
 
   open = all_open(keys.size)
-  Solver { wiring, key_bounds, slacks: slacks_from(sums), open, puzzle: proof_only(puzzle) }
+  Solver { wiring, key_bounds, slacks: without_padding(padded), open, puzzle: proof_only(puzzle) }
 }
+
+// Before any key starts, a counter's room is its sum's upper bound, and its padded excess is the
+// sum's width. The sums are packed in just that way, so they needn't be copied.
+inline fn first_slacks(take sums: BoundsList) -> PaddedSlacks { sums.into_pairs() }
 
 fn all_open(size: Size) -> List<u64> {
   claim result.size == size / 64 + 1
@@ -117,27 +128,27 @@ fn all_open(size: Size) -> List<u64> {
 
 // Gives a key its first bounds, and tells its counters.
 fn start_key(
-  edit sums: Pairs,
-  edit key_bounds: Pairs,
+  edit padded: PaddedSlacks,
+  edit key_bounds: BoundsList,
   position: Size,
   counters: [u32; 3],
   puzzle: ProofOnly<Puzzle>,
 ) {
   proved require position < puzzle.keys.size and counters == puzzle.counters(position)
-  proved require have_started(puzzle, sums, key_bounds, position)
-  claim have_started(puzzle, sums, key_bounds, position + 1)
+  proved require have_started(puzzle, padded, key_bounds, position)
+  claim have_started(puzzle, padded, key_bounds, position + 1)
 
-  upper = least_slack(sums, counters).first
-  shift(edit sums, counters, 0, upper)
-  key_bounds.set_bounds(position, Bounds { lower: 0, upper })
-  proof one_more_has_started(puzzle, position, old sums, old key_bounds, sums, key_bounds)
+  upper = least_slack(padded, counters).first
+  shift(edit padded, counters, 0, upper)
+  key_bounds.set(position, Bounds { lower: 0, upper })
+  proof one_more_has_started(puzzle, position, old padded, old key_bounds, padded, key_bounds)
 }
 
 // Does `start_key` for the batch's keys from `from`, and returns where it had to stop. The batch
 // begins at `start` in the list.
 fn start_small(
-  edit sums: Pairs,
-  edit key_bounds: Pairs,
+  edit padded: PaddedSlacks,
+  edit key_bounds: BoundsList,
   batch: Batch,
   start: Size,
   from: InBatch,
@@ -145,12 +156,12 @@ fn start_small(
 ) -> InBatch {
   proved require from <= batch.size
     and batch.has_counters(puzzle, range_list(start, start + batch.size))
-  proved require have_started(puzzle, sums, key_bounds, start + from)
-  claim from <= result <= batch.size and have_started(puzzle, sums, key_bounds, start + result)
+  proved require have_started(puzzle, padded, key_bounds, start + from)
+  claim from <= result <= batch.size and have_started(puzzle, padded, key_bounds, start + result)
 
   for at in from..batch.size {
-    batch.prefetch(sums.words, at + lookahead)
-    if not start_if_small(edit sums, edit key_bounds, start + at, batch.counters_at(at), puzzle) {
+    batch.prefetch(padded.words, at + lookahead)
+    if not start_if_small(edit padded, edit key_bounds, start + at, batch.counters_at(at), puzzle) {
       return at
     }
   }
@@ -160,38 +171,38 @@ fn start_small(
 
 // Does `start_key` if all its numbers are small. Otherwise it does nothing, and returns false.
 inline fn start_if_small(
-  edit sums: Pairs,
-  edit key_bounds: Pairs,
+  edit padded: PaddedSlacks,
+  edit key_bounds: BoundsList,
   position: Int,
   counters: [u32; 3],
   puzzle: ProofOnly<Puzzle>,
 ) -> Bool {
   proved require 0 <= position < puzzle.keys.size and counters == puzzle.counters(position)
-  proved require have_started(puzzle, sums, key_bounds, position)
-  claim have_started(puzzle, sums, key_bounds, position + Int(result))
+  proved require have_started(puzzle, padded, key_bounds, position)
+  claim have_started(puzzle, padded, key_bounds, position + Int(result))
 
   [a, b, c] = counters
-  (x, y, z) = (sums.word(a), sums.word(b), sums.word(c))
+  (x, y, z) = (padded.word(a), padded.word(b), padded.word(c))
   least = min(x, min(y, z))
   if least < 0 { return false }
 
   upper = first_in(least)
-  prove upper == puzzle.first_bounds(position).upper and key_bounds.holds_bounds()
+  prove upper == puzzle.first_bounds(position).upper
   if (((x + upper) | (y + upper) | (z + upper)) & (1 << 31)) != 0 { return false }
 
   prove is_small(x + upper) and is_small(y + upper) and is_small(z + upper)
-  sums.set_word(a, x + upper)
-  sums.set_word(b, y + upper)
-  sums.set_word(c, z + upper)
+  padded.set_word(a, x + upper)
+  padded.set_word(b, y + upper)
+  padded.set_word(c, z + upper)
   key_bounds.set_word(position, word_of(upper, upper))
-  prove is_shifted((old sums).values(), sums.values(), counters, 0, upper)
-  proof one_more_has_started(puzzle, position, old sums, old key_bounds, sums, key_bounds)
+  prove is_shifted((old padded).values(), padded.values(), counters, 0, upper)
+  proof one_more_has_started(puzzle, position, old padded, old key_bounds, padded, key_bounds)
   true
 }
 
-// Takes each counter's upper bound from its second number, which leaves its excess.
-fn slacks_from(take sums: Pairs) -> Pairs fails Contradiction {
-  spec given = (old sums).values()
+// Fails if an excess is negative, since that counter's keys can't reach the least that it holds.
+fn without_padding(take padded: PaddedSlacks) -> Slacks fails Contradiction {
+  spec given = (old padded).values()
   claim fails == any pair in given { pair.second < pair.first }
   claim if succeeds {
     result.words.size == given.size and every counter, slack in result.values() {
@@ -199,43 +210,43 @@ fn slacks_from(take sums: Pairs) -> Pairs fails Contradiction {
     }
   }
 
-  for counter in 0..sums.words.size {
-    invariant every other, pair in sums.values() {
+  for counter in 0..padded.words.size {
+    invariant every other, pair in padded.values() {
       pair.first == given[other].first
         and pair.second == given[other].second - if other < counter { pair.first } else { 0 }
     }
 
-    word = sums.word(counter)
+    word = padded.word(counter)
     if word >= 0 and second_in(word) >= first_in(word) {
-      sums.set_word(counter, word - first_in(word))
+      padded.set_word(counter, word - first_in(word))
       continue
     }
 
-    Pair { first, second } = sums.get(counter)
+    Pair { first, second } = padded.get(counter)
     if second < first { fail Contradiction {} }
-    sums.set(counter, Pair { first, second: second - first })
+    padded.set(counter, Pair { first, second: second - first })
   }
 
-  sums
+  padded
 }
 
 // Returns the bounds of the key at this position in the list.
 pub inline fn Solver.bounds(self, position: Size) -> Bounds {
-  require position < @key_bounds.words.size
+  require position < @key_bounds.size()
   claim result == @known()[position]
 
-  @key_bounds.bounds(position)
+  @key_bounds.get(position)
 }
 
 pub fn Solver.all_bounds(self) -> List<Bounds> {
   claim result == @known()
 
-  @key_bounds.all_bounds()
+  @key_bounds.all()
 }
 
 // The same, in half the memory, for a solver that's finished with.
-pub fn Solver.into_bounds(take self) -> Pairs {
-  claim result.holds_bounds() and result.as_bounds() == (old self).known()
+pub fn Solver.into_bounds(take self) -> BoundsList {
+  claim result.values() == (old self).known()
 
   Solver { key_bounds, .. } = take self
   key_bounds
@@ -344,7 +355,7 @@ inline fn Solver.narrow_batch(edit self, batch: Batch) -> Bool fails Contradicti
     spec earlier = @known()
     (stop, has_moved) = narrow_small(edit @slacks, edit @key_bounds, edit @open, batch, at, @puzzle)
     proof {
-      truth_is_kept(@puzzle, earlier, positions[at..stop], @key_bounds.as_bounds(), has_moved)
+      truth_is_kept(@puzzle, earlier, positions[at..stop], @key_bounds.values(), has_moved)
       more_keys(
         @puzzle,
         before,
@@ -352,7 +363,7 @@ inline fn Solver.narrow_batch(edit self, batch: Batch) -> Bool fails Contradicti
         earlier,
         has_changed,
         positions[at..stop],
-        @key_bounds.as_bounds(),
+        @key_bounds.values(),
         has_moved,
       )
     }
@@ -384,7 +395,7 @@ fn Solver.narrow(edit self, position: Size, counters: [u32; 3]) -> Bool fails Co
 
   spec rise = @puzzle.rise(before, position)
   spec fall = @puzzle.fall(before, position)
-  bounds = @key_bounds.bounds(position)
+  bounds = @key_bounds.get(position)
   least = least_slack(@slacks, counters)
 
   // The least slacks give the plain decoder's step.
@@ -396,7 +407,7 @@ fn Solver.narrow(edit self, position: Size, counters: [u32; 3]) -> Bool fails Co
   if narrower == bounds { return false }
 
   shift(edit @slacks, counters, narrower.lower - bounds.lower, narrower.upper - bounds.upper)
-  @key_bounds.set_bounds(position, narrower)
+  @key_bounds.set(position, narrower)
   proof slacks_follow_bounds(@puzzle, before, position, (old @slacks).values(), @slacks.values())
   true
 }
@@ -404,35 +415,35 @@ fn Solver.narrow(edit self, position: Size, counters: [u32; 3]) -> Bool fails Co
 // Does `narrow` for the batch's keys from `from`. Returns where it had to stop, and whether any
 // bounds moved. It has no branch on whether they did, since that can't be predicted.
 simd fn narrow_small(
-  edit slacks: Pairs,
-  edit key_bounds: Pairs,
+  edit slacks: Slacks,
+  edit key_bounds: BoundsList,
   edit open: [u64],
   batch: Batch,
   from: InBatch,
   puzzle: ProofOnly<Puzzle>,
 ) -> (InBatch, Bool) {
   spec positions = batch.positions[..batch.size]
-  spec before = (old key_bounds).as_bounds()
+  spec before = (old key_bounds).values()
   proved require from <= batch.size and batch.has_counters(puzzle, positions)
   proved require are_in_step(puzzle, slacks, key_bounds, open)
   claim are_in_step(puzzle, slacks, key_bounds, open)
   claim from <= result.0 <= batch.size
-    and leads_to(puzzle, before, positions[from..result.0], key_bounds.as_bounds(), result.1)
+    and leads_to(puzzle, before, positions[from..result.0], key_bounds.values(), result.1)
 
   var all_moves = 0
   for at in from..batch.size {
-    invariant leads_to(puzzle, before, positions[from..at], key_bounds.as_bounds(), all_moves != 0)
+    invariant leads_to(puzzle, before, positions[from..at], key_bounds.values(), all_moves != 0)
 
     proof one_more_key(
       puzzle,
       before,
       positions[from..at],
-      key_bounds.as_bounds(),
+      key_bounds.values(),
       all_moves != 0,
       positions[at],
     )
     batch.prefetch(slacks.words, at + lookahead)
-    key_bounds.words.prefetch(batch.positions[at + lookahead])
+    key_bounds.pairs.words.prefetch(batch.positions[at + lookahead])
     change = narrow_if_small(
       edit slacks,
       edit key_bounds,
@@ -451,27 +462,27 @@ simd fn narrow_small(
 // Does `narrow` if all its numbers are small and the bounds don't cross, and returns 0 unless they
 // moved. Otherwise it does nothing, and returns none.
 inline fn narrow_if_small(
-  edit slacks: Pairs,
-  edit key_bounds: Pairs,
+  edit slacks: Slacks,
+  edit key_bounds: BoundsList,
   edit open: [u64],
   position: Int,
   counters: [u32; 3],
   puzzle: ProofOnly<Puzzle>,
 ) -> Int? {
-  spec before = (old key_bounds).as_bounds()
+  spec before = (old key_bounds).values()
   proved require 0 <= position < puzzle.keys.size and counters == puzzle.counters(position)
   proved require are_in_step(puzzle, slacks, key_bounds, open)
   claim are_in_step(puzzle, slacks, key_bounds, open)
   claim if result is some(change) {
     not puzzle.would_cross(before, position)
-      and key_bounds.as_bounds() == puzzle.narrow(before, position)
+      and key_bounds.values() == puzzle.narrow(before, position)
       and (change == 0) == puzzle.is_tight(before, position)
   } else {
-    key_bounds.as_bounds() == before
+    key_bounds.values() == before
   }
 
   [a, b, c] = counters
-  (x, y, z, own) = (slacks.word(a), slacks.word(b), slacks.word(c), key_bounds.word(position))
+  (x, y, z, own) = (slacks.word(a), slacks.word(b), slacks.word(c), key_bounds.pairs.word(position))
   least = min(x, min(y, z))
   if least < 0 or own < 0 { return none }
 
@@ -490,7 +501,7 @@ inline fn narrow_if_small(
   prove is_shifted((old slacks).values(), slacks.values(), counters, rise, -fall)
   key_bounds.set_word(position, own - word_of(fall, rise + fall))
   proof slacks_follow_bounds(puzzle, before, position, (old slacks).values(), slacks.values())
-  prove key_bounds.holds_bounds() and key_bounds.as_bounds() == puzzle.narrow(before, position)
+  prove key_bounds.values() == puzzle.narrow(before, position)
   close_if(edit open, position, rise + fall == width)
   change
 }
@@ -514,7 +525,7 @@ inline fn narrowed(bounds: Bounds, room: Count, excess: i128) -> Bounds fails Co
 }
 
 // The least room and the least excess among a key's counters.
-inline fn least_slack(slacks: Pairs, counters: [u32; 3]) -> Pair {
+inline fn least_slack(slacks: Slacks, counters: [u32; 3]) -> Pair {
   (x, y, z) = (slacks.get(counters[0]), slacks.get(counters[1]), slacks.get(counters[2]))
   Pair {
     first: min(x.first, min(y.first, z.first)),
@@ -523,7 +534,7 @@ inline fn least_slack(slacks: Pairs, counters: [u32; 3]) -> Pair {
 }
 
 // Tells a key's counters how far its bounds have moved.
-inline fn shift(edit slacks: Pairs, counters: [u32; 3], lower_change: Int, upper_change: Int) {
+inline fn shift(edit slacks: Slacks, counters: [u32; 3], lower_change: Int, upper_change: Int) {
   proved require counters[0] < counters[1] < counters[2] < slacks.words.size
   proved require every counter in counters {
     0 <= lower_change <= slacks.values()[counter].first
@@ -622,8 +633,8 @@ inline fn Batch.prefetch(self, words: [Int], at: Size) {
 }
 
 // This reads the counters' words, so it follows some way behind `prefetch`.
-inline fn Batch.prefetch_large(self, pairs: Pairs, at: Size) {
+inline fn Batch.prefetch_large(self, slacks: Slacks, at: Size) {
   require at < batch_size + lookahead
 
-  for counter in @counters_at(at) { pairs.prefetch_if_large(counter) }
+  for counter in @counters_at(at) { slacks.prefetch_if_large(counter) }
 }

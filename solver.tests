@@ -11,18 +11,18 @@ fn sums_for(wiring: Wiring, size: Size, counts: [Int], blur: Int = 0) -> List<Bo
   sums.map(sum => Bounds { lower: max(sum - blur, 0), upper: sum + blur })
 }
 
-fn pairs_of(sums: [Bounds]) -> Pairs {
-  var packed = Pairs.new(sums.size)
-  for counter, sum in sums { packed.set_bounds(counter, sum) }
+fn list_of(sums: [Bounds]) -> BoundsList {
+  var packed = BoundsList.new(sums.size)
+  for counter, sum in sums { packed.set(counter, sum) }
   packed
 }
 
 fn start(wiring: Wiring, sums: [Bounds], keys: [u64]) -> Solver {
-  Solver.new(wiring, pairs_of(sums), keys)
+  Solver.new(wiring, list_of(sums), keys)
 }
 
 fn Solver.run(edit self, max_rounds: Count) {
-  @tighten(List.filled_by(@key_bounds.words.size, i => u64(i)), max_rounds)
+  @tighten(List.filled_by(@key_bounds.size(), i => u64(i)), max_rounds)
 }
 
 // The paper's decoder, in which each key sends each of its counters what the other two told it.
@@ -128,8 +128,8 @@ test "the fast loops take every key whose numbers are small, and stop at one tha
   _ = batch.gather(keys_for(counts), solver.open, 0)
   batch.find_counters(wiring, solver.slacks.words)
 
-  var packed = pairs_of(sums), key_bounds = Pairs.new(100)
-  expect start_small(edit packed, edit key_bounds, batch, 0, 0, solver.puzzle) == stop
+  var padded = first_slacks(list_of(sums)), key_bounds = BoundsList.new(100)
+  expect start_small(edit padded, edit key_bounds, batch, 0, 0, solver.puzzle) == stop
   expect narrow_small(
     edit solver.slacks,
     edit solver.key_bounds,

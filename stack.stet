@@ -6,6 +6,7 @@ part proofs/stack
 
 import splitmix
 import ./bounds { Bounds, Count }
+import ./bounds_list { BoundsList }
 import ./cells { Cells }
 import ./events {
   Event, History, are_true, has_no_repeats, have_same_counts, is_complete, total_of, true_count,
@@ -13,7 +14,6 @@ import ./events {
 import ./layer as layers { EventBatch, Layer, LayerShape, batch_size }
 import ./layout { Layout, bytes_for, have_shapes, layout_of, widths_of }
 import ./overflow { can_hold, overfills }
-import ./pairs { Pairs }
 import ./rounds { Puzzle }
 import ./solver { Solver }
 import ./wiring as wirings
@@ -392,14 +392,11 @@ pub fn Stack.ceiling(self, key: u64) -> Count {
 
 // Returns bounds on all that was added to each counter of the bottom layer, or none if the layers
 // contradict each other, as only forged ones can.
-pub fn Stack.sums(self) -> Pairs? {
-  claim if result is some(sums) {
-    sums.words.size == @layer.wiring.size() and sums.holds_bounds()
-  }
-
+pub fn Stack.sums(self) -> BoundsList? {
+  claim if result is some(sums) { sums.size() == @layer.wiring.size() }
   claim every history: History {
     if @holds(history.events) {
-      result is some(sums) and @layer.wiring.has_sums(history.events, sums.as_bounds())
+      result is some(sums) and @layer.wiring.has_sums(history.events, sums.values())
     }
   }
 
@@ -415,12 +412,12 @@ pub fn Stack.sums(self) -> Pairs? {
   carries = if @above is some(above) {
     try above.settled_bounds(suspects)
   } else {
-    Pairs.filled(suspects.size, Bounds { lower: 0, upper: @layer.carried })
+    BoundsList.filled(suspects.size, Bounds { lower: 0, upper: @layer.carried })
   }
 
   prove every history: History {
     if @holds(history.events) {
-      @layer.is_explained_by(history.events, suspects, carries.as_bounds())
+      @layer.is_explained_by(history.events, suspects, carries.values())
     }
   } by {
     layers.true_carries_explain(
@@ -428,7 +425,7 @@ pub fn Stack.sums(self) -> Pairs? {
       history.events,
       @carried_by(history.events),
       suspects,
-      carries.as_bounds(),
+      carries.values(),
     )
   }
 
@@ -436,12 +433,12 @@ pub fn Stack.sums(self) -> Pairs? {
 }
 
 // Decodes an upper layer, whose keys are always all known.
-fn Stack.settled_bounds(self, keys: [u64]) -> Pairs? {
+fn Stack.settled_bounds(self, keys: [u64]) -> BoundsList? {
   proved require has_no_repeats(keys)
-  claim if result is some(bounds) { bounds.words.size == keys.size and bounds.holds_bounds() }
+  claim if result is some(bounds) { bounds.size() == keys.size }
   claim every history: History {
     if @holds(history.events) and is_complete(keys, history.events) {
-      result is some(bounds) and are_true(bounds.as_bounds(), keys, history.events)
+      result is some(bounds) and are_true(bounds.values(), keys, history.events)
     }
   }
 
@@ -454,7 +451,7 @@ fn Stack.settled_bounds(self, keys: [u64]) -> Pairs? {
 pub proof fn is_decoded_in_full(upper: Stack, keys: [u64]) {
   require has_no_repeats(keys)
   claim if upper.sums() is some(sums) and upper.settled_bounds(keys) is some(bounds) {
-    puzzle = Puzzle { wiring: upper.layer.wiring, keys, sums: sums.as_bounds() }
-    bounds.as_bounds() == puzzle.after_rounds(puzzle.start(), Int.max_value())
+    puzzle = Puzzle { wiring: upper.layer.wiring, keys, sums: sums.values() }
+    bounds.values() == puzzle.after_rounds(puzzle.start(), Int.max_value())
   }
 }

@@ -24,33 +24,33 @@ pub fn Layer.counters_that_may_have_carried(self) -> List<u64> {
 
 // Returns bounds on all that was added to each counter, given bounds on each suspect's carries.
 // Returns none if a counter would have got more than the whole layer did.
-pub fn Layer.sums(self, suspects: [u64], carries: Pairs) -> Pairs? {
+pub fn Layer.sums(self, suspects: [u64], carries: BoundsList) -> BoundsList? {
   proved require every suspect in suspects { suspect < @cells.size }
-  proved require carries.words.size == suspects.size and carries.holds_bounds()
-  claim if result is some(sums) { sums.words.size == @wiring.size() and sums.holds_bounds() }
+  proved require carries.size() == suspects.size
+  claim if result is some(sums) { sums.size() == @wiring.size() }
   claim every history: History {
-    if @is_explained_by(history.events, suspects, carries.as_bounds()) {
-      result is some(sums) and @wiring.has_sums(history.events, sums.as_bounds())
+    if @is_explained_by(history.events, suspects, carries.values()) {
+      result is some(sums) and @wiring.has_sums(history.events, sums.values())
     }
   }
 
-  var sums = Pairs.new(@cells.size)
+  var sums = BoundsList.new(@cells.size)
   for counter in 0..@cells.size {
-    invariant every done in 0..counter { sums.as_bounds()[done] == @reading(u32(done)) }
+    invariant every done in 0..counter { sums.values()[done] == @reading(u32(done)) }
 
-    sums.set_bounds(counter, @reading(counter))
+    sums.set(counter, @reading(counter))
   }
 
   for position, counter in suspects {
     invariant every history: History {
-      if @is_explained_by(history.events, suspects, carries.as_bounds()) {
-        every other, sum in sums.as_bounds() {
+      if @is_explained_by(history.events, suspects, carries.values()) {
+        every other, sum in sums.values() {
           sum.has(@wiring.true_sum(history.events, other)) or suspects[position..].has(u64(other))
         }
       }
     }
 
-    sums.set_bounds(Int(counter), try @sum(u32(counter), carries.bounds(position)))
+    sums.set(Int(counter), try @sum(u32(counter), carries.get(position)))
   }
 
   sums

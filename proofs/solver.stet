@@ -61,78 +61,85 @@ proof fn one_key_moved(puzzle: Puzzle, bounds: [Bounds], position: Int, now: Bou
 }
 
 // Whether just the first keys have their first bounds, and have told their counters.
-spec fn have_started(puzzle: Puzzle, sums: Pairs, key_bounds: Pairs, done: Int) -> Bool {
+spec fn have_started(
+  puzzle: Puzzle,
+  padded: PaddedSlacks,
+  key_bounds: BoundsList,
+  done: Int,
+) -> Bool {
   opaque
 
   claim if result {
-    sums.words.size == puzzle.sums.size and key_bounds.words.size == puzzle.keys.size
+    padded.words.size == puzzle.sums.size and key_bounds.size() == puzzle.keys.size
   }
 
-  bounds = key_bounds.as_bounds()
-  key_bounds.holds_bounds()
-    and bounds.size == puzzle.keys.size
-    and sums.words.size == puzzle.sums.size
+  bounds = key_bounds.values()
+  bounds.size == puzzle.keys.size
+    and padded.words.size == puzzle.sums.size
     and (every at, own in bounds {
       own == if at < done { puzzle.first_bounds(at) } else { Bounds { lower: 0, upper: 0 } }
     })
-    and every counter, pair in sums.values() {
+    and every counter, pair in padded.values() {
       pair.first == puzzle.sums[counter].upper
         and pair.second == pair.first + puzzle.excess(bounds, counter)
     }
 }
 
-proof fn none_have_started(puzzle: Puzzle, sums: Pairs, key_bounds: Pairs) {
-  require sums.holds_bounds(),
-    puzzle.sums == sums.as_bounds(),
-    key_bounds.words.size == puzzle.keys.size
-  require every pair in key_bounds.values() { pair.first == 0 and pair.second == 0 }
-  claim have_started(puzzle, sums, key_bounds, 0)
+proof fn none_have_started(
+  puzzle: Puzzle,
+  sums: BoundsList,
+  padded: PaddedSlacks,
+  key_bounds: BoundsList,
+) {
+  require puzzle.sums == sums.values(), identical(padded, sums.pairs)
+  require key_bounds.size() == puzzle.keys.size
+  require every own in key_bounds.values() { own == Bounds { lower: 0, upper: 0 } }
+  claim have_started(puzzle, padded, key_bounds, 0)
 }
 
 // Whether the key at this position has been started, and nothing else has changed.
 spec fn is_start(
   puzzle: Puzzle,
   position: Int,
-  old_sums: Pairs,
-  old_bounds: Pairs,
-  sums: Pairs,
-  key_bounds: Pairs,
+  old_padded: PaddedSlacks,
+  old_bounds: BoundsList,
+  padded: PaddedSlacks,
+  key_bounds: BoundsList,
 ) -> Bool {
   first = puzzle.first_bounds(position)
-  0 <= position < old_bounds.words.size
-    and is_shifted(old_sums.values(), sums.values(), puzzle.counters(position), 0, first.upper)
-    and key_bounds.holds_bounds()
-    and key_bounds.as_bounds() == old_bounds.as_bounds().with_item_at(position, first)
+  0 <= position < old_bounds.size()
+    and is_shifted(old_padded.values(), padded.values(), puzzle.counters(position), 0, first.upper)
+    and key_bounds.values() == old_bounds.values().with_item_at(position, first)
 }
 
 proof fn one_more_has_started(
   puzzle: Puzzle,
   position: Int,
-  old_sums: Pairs,
-  old_bounds: Pairs,
-  sums: Pairs,
-  key_bounds: Pairs,
+  old_padded: PaddedSlacks,
+  old_bounds: BoundsList,
+  padded: PaddedSlacks,
+  key_bounds: BoundsList,
 ) {
-  require have_started(puzzle, old_sums, old_bounds, position)
-  require is_start(puzzle, position, old_sums, old_bounds, sums, key_bounds)
-  claim have_started(puzzle, sums, key_bounds, position + 1)
+  require have_started(puzzle, old_padded, old_bounds, position)
+  require is_start(puzzle, position, old_padded, old_bounds, padded, key_bounds)
+  claim have_started(puzzle, padded, key_bounds, position + 1)
 
-  prove every counter, pair in sums.values() {
-    pair.second == pair.first + puzzle.excess(key_bounds.as_bounds(), counter)
+  prove every counter, pair in padded.values() {
+    pair.second == pair.first + puzzle.excess(key_bounds.values(), counter)
   } by {
-    one_key_moved(puzzle, old_bounds.as_bounds(), position, puzzle.first_bounds(position), counter)
+    one_key_moved(puzzle, old_bounds.values(), position, puzzle.first_bounds(position), counter)
   }
 }
 
-proof fn all_have_started(puzzle: Puzzle, sums: Pairs, key_bounds: Pairs) {
-  require have_started(puzzle, sums, key_bounds, puzzle.keys.size)
-  claim key_bounds.holds_bounds() and key_bounds.as_bounds() == puzzle.start()
-  claim every counter, pair in sums.values() {
+proof fn all_have_started(puzzle: Puzzle, padded: PaddedSlacks, key_bounds: BoundsList) {
+  require have_started(puzzle, padded, key_bounds, puzzle.keys.size)
+  claim key_bounds.values() == puzzle.start()
+  claim every counter, pair in padded.values() {
     pair.first == puzzle.room(puzzle.start(), counter)
       and pair.second == pair.first + puzzle.excess(puzzle.start(), counter)
   }
 
-  prove key_bounds.as_bounds() == puzzle.start()
+  prove key_bounds.values() == puzzle.start()
   prove every counter in 0..puzzle.sums.size { puzzle.lowers(puzzle.start(), counter) == 0 }
 }
 
@@ -157,11 +164,10 @@ spec fn are_open(open: [u64], bounds: [Bounds]) -> Bool {
 }
 
 // What holds of a solver's parts between the steps of a round.
-spec fn are_in_step(puzzle: Puzzle, slacks: Pairs, key_bounds: Pairs, open: [u64]) -> Bool {
-  key_bounds.words.size == puzzle.keys.size
-    and key_bounds.holds_bounds()
-    and are_open(open, key_bounds.as_bounds())
-    and are_slacks(slacks.values(), puzzle, key_bounds.as_bounds())
+spec fn are_in_step(puzzle: Puzzle, slacks: Slacks, key_bounds: BoundsList, open: [u64]) -> Bool {
+  key_bounds.size() == puzzle.keys.size
+    and are_open(open, key_bounds.values())
+    and are_slacks(slacks.values(), puzzle, key_bounds.values())
 }
 
 proof fn slacks_follow_bounds(
