@@ -4,7 +4,7 @@
 // counters, since those depend only on each key's total. For the same reason, the busiest keys can
 // each have a tally that sums their amounts, and reaches the counters now and then as one event.
 //
-// A question empties the backlog first, and may come after every event. So a trail leads to the
+// Asking for a ceiling empties the backlog, and may come after every event. So a trail leads to the
 // tallies that the events since the last emptying picked, and the rest needn't be searched.
 
 must only panic explicitly
@@ -14,7 +14,7 @@ part proofs/backlog
 import splitmix
 import ./bounds { Count }
 import ./events { Event, History, have_same_counts, total_of, true_count }
-import ./layer { EventBatch, batch_size }
+import ./layer { EventBatch, events_per_batch }
 import ./layout { widths_of }
 import ./overflow { can_hold }
 import ./stack as stacks { Stack }
@@ -25,7 +25,7 @@ pub type Backlog {
   // so it never hides an overflow.
   pub readonly allowance: Count,
   pub readonly safe_total: Count,
-  queued: Int where 0 <= it < batch_size = 0,
+  queued: Int where 0 <= it < events_per_batch = 0,
   queue: EventBatch = EventBatch {},
   // A key can only have the tally that its hash picks.
   tallies: List<Event>,
@@ -127,7 +127,7 @@ simd fn Backlog.add_slowly(
   position = @tally_for(key)
   @trail.note(position)
   size = @put(key, amount, position)
-  if size < batch_size {
+  if size < events_per_batch {
     @queued = size
     proof_only([])
   } else {
@@ -181,7 +181,7 @@ simd fn Backlog.count_queue(edit self, edit stack: Stack) {
   // A candidate takes a tally that's at 0. Otherwise it sends the tally's amount to the next batch,
   // so that the tally goes to the next candidate unless its key has another event first.
   var queued = 0
-  for at in batch_size - candidates..batch_size {
+  for at in events_per_batch - candidates..events_per_batch {
     invariant are_all([], @queue.events()[..queued] + @tallies, old @tallies)
 
     spec before = self
@@ -266,7 +266,7 @@ inline fn Backlog.queue_tally(
   prove @queue.events()[..size]
     == (old @queue).events()[..at] + if amount > 0 { [Event { key, amount }] } else { [] }
   prove are_all([], @queue.events()[..size] + @tallies, (old self).waiting())
-  if size < batch_size {
+  if size < events_per_batch {
     @queued = size
     proof stacks.adds_nothing(stack, [])
     proof_only([])

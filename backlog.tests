@@ -26,13 +26,13 @@ test "a busy key gets a tally, and then stops filling the queue" {
   var stack = Stack.new(shapes, 1)
   var backlog = Backlog.sized_for(stack) else panic("these layers are large enough")
   for _ in 0..5000 { _ = backlog.add(edit stack, 7, 1) }
-  expect backlog.tallies[backlog.tally_for(7)] == Event { key: 7, amount: 5000 - batch_size }
+  expect backlog.tallies[backlog.tally_for(7)] == Event { key: 7, amount: 5000 - events_per_batch }
 }
 
 test "a backlog that's emptied leaves nothing waiting, and goes on counting" {
   var stack = Stack.new(shapes, 1), singly = Stack.new(shapes, 1), rng = random.new(1)
   var backlog = Backlog.sized_for(stack) else panic("these layers are large enough")
-  for events in [0, 1, batch_size - 1, batch_size, 3000, 1, 0, 3000] {
+  for events in [0, 1, events_per_batch - 1, events_per_batch, 3000, 1, 0, 3000] {
     for _ in 0..events {
       (key, amount) = (u64(rng.below(2 << rng.below(9))), rng.below(20))
       _ = backlog.add(edit stack, key, amount)
@@ -68,7 +68,7 @@ test "tallies are copied in full, whether they fill no batch, just one or severa
   large = [LayerShape { counters: 450_000, bits: 9 }, LayerShape { counters: 300, bits: 30 }]
   var stack = Stack.new(large, 1), singly = Stack.new(large, 1)
   var backlog = Backlog.sized_for(stack) else panic("these layers are large enough")
-  queued = each(0, 1, batch_size - 1)
+  queued = each(0, 1, events_per_batch - 1)
   for key in 1..=queued {
     _ = backlog.add(edit stack, u64(key), key)
     singly.add(u64(key), key)
@@ -76,7 +76,7 @@ test "tallies are copied in full, whether they fill no batch, just one or severa
 
   // Every other tally is idle, and the trail is outrun.
   while not backlog.trail.is_outrun() { backlog.trail.note(0) }
-  for at in 0..each(0, 1, batch_size - 1, batch_size, batch_size + 1, 490) {
+  for at in 0..each(0, 1, events_per_batch - 1, events_per_batch, events_per_batch + 1, 490) {
     backlog.tallies[2 * at] = Event { key: u64(at), amount: 5 * at + 1 }
     backlog.allowance -= 5 * at + 1
     singly.add(u64(at), 5 * at + 1)

@@ -16,9 +16,9 @@ test "the smallest and the largest requests get layers" {
 
 test "a fifth layer would save less than 1%" {
   keys = each(10_000, 1_000_000, 1_000_000_000)
-  events = keys * each(1, 10)
-  expect cheapest(keys, events, 5) is some(deeper)
-    and bits_in(shapes_for(keys, events)) * 99 < bits_in(deeper) * 100
+  total = keys * each(1, 10)
+  expect cheapest(keys, total, 5) is some(deeper)
+    and bits_in(shapes_for(keys, total)) * 99 < bits_in(deeper) * 100
 }
 
 type Spread = even | one_key | harmonic | a_tenth

@@ -50,20 +50,20 @@ pub type Solver {
   }
   claim @puzzle.are_sound(@key_bounds.values())
 
-const batch_size = 512
+const keys_per_batch = 512
 
 // How many keys ahead a loop asks for the counters that it will need.
 const lookahead = 32
 
 // Some keys whose counters are worked out together, so that those can be fetched ahead of time.
-type Batch {
-  size: Int where 0 <= it <= batch_size = 0,
-  positions: [Int; batch_size + lookahead] = [0; batch_size + lookahead],
-  keys: [u64; batch_size] = [0; batch_size],
-  counters: [[u32; batch_size + lookahead]; 3] = [[0; batch_size + lookahead]; 3],
+type KeyBatch {
+  size: Int where 0 <= it <= keys_per_batch = 0,
+  positions: [Int; keys_per_batch + lookahead] = [0; keys_per_batch + lookahead],
+  keys: [u64; keys_per_batch] = [0; keys_per_batch],
+  counters: [[u32; keys_per_batch + lookahead]; 3] = [[0; keys_per_batch + lookahead]; 3],
 }
 
-type InBatch = Int where 0 <= it <= batch_size
+type InBatch = Int where 0 <= it <= keys_per_batch
 
 // Each key's bounds.
 pub spec fn Solver.known(self) -> [Bounds] { @key_bounds.values() }
@@ -81,12 +81,12 @@ pub fn Solver.new(wiring: Wiring, take sums: BoundsList, keys: [u64]) -> Solver
   }
 
   var padded = first_slacks(sums)
-  var key_bounds = BoundsList.new(keys.size), batch = Batch {}, start: Size = 0
+  var key_bounds = BoundsList.new(keys.size), batch = KeyBatch {}, start: Size = 0
   proof none_have_started(puzzle, old sums, padded, key_bounds)
   while start < keys.size {
     invariant start <= keys.size and have_started(puzzle, padded, key_bounds, start)
 
-    batch.size = min(batch_size, keys.size - start)
+    batch.size = min(keys_per_batch, keys.size - start)
     batch.keys[..batch.size].copy_from(keys[start..start + batch.size])
     batch.find_counters(wiring, padded.words)
 
@@ -149,7 +149,7 @@ fn start_key(
 fn start_small(
   edit padded: PaddedSlacks,
   edit key_bounds: BoundsList,
-  batch: Batch,
+  batch: KeyBatch,
   start: Size,
   from: InBatch,
   puzzle: ProofOnly<Puzzle>,
@@ -272,7 +272,7 @@ pub fn Solver.tighten(edit self, keys: [u64], max_rounds: Count) fails Contradic
     @is_settled == @puzzle.is_settled(@puzzle.after_rounds(before, max_rounds - 1))
   }
 
-  var batch = Batch {}
+  var batch = KeyBatch {}
   for done in 0..max_rounds {
     invariant @known() == @puzzle.after_rounds(before, done) and are_within(@known(), before)
     invariant if done > 0 {
@@ -291,7 +291,7 @@ pub fn Solver.tighten(edit self, keys: [u64], max_rounds: Count) fails Contradic
 }
 
 // Tightens each open key in turn, so that what one learns is used by those after it.
-fn Solver.run_round(edit self, keys: [u64], edit batch: Batch) fails Contradiction {
+fn Solver.run_round(edit self, keys: [u64], edit batch: KeyBatch) fails Contradiction {
   proved require keys == @puzzle.keys and not @is_settled
   spec before = (old self).known()
   claim if @puzzle.is_solvable() { succeeds }
@@ -335,7 +335,7 @@ fn Solver.run_round(edit self, keys: [u64], edit batch: Batch) fails Contradicti
 }
 
 // Tightens each of the batch's keys, and returns whether any bounds moved.
-inline fn Solver.narrow_batch(edit self, batch: Batch) -> Bool fails Contradiction {
+inline fn Solver.narrow_batch(edit self, batch: KeyBatch) -> Bool fails Contradiction {
   spec positions = batch.positions[..batch.size]
   spec before = (old self).known()
   proved require batch.has_counters(@puzzle, positions) and not @is_settled
@@ -418,7 +418,7 @@ simd fn narrow_small(
   edit slacks: Slacks,
   edit key_bounds: BoundsList,
   edit open: [u64],
-  batch: Batch,
+  batch: KeyBatch,
   from: InBatch,
   puzzle: ProofOnly<Puzzle>,
 ) -> (InBatch, Bool) {
@@ -550,7 +550,7 @@ inline fn shift(edit slacks: Slacks, counters: [u32; 3], lower_change: Int, uppe
 }
 
 // Refills the batch with the open keys of whole groups of 64, and returns the next group.
-simd fn Batch.gather(edit self, keys: [u64], open: [u64], first_group: Size) -> Size {
+simd fn KeyBatch.gather(edit self, keys: [u64], open: [u64], first_group: Size) -> Size {
   proved require first_group < open.size
   proved require every position in keys.size..64 * open.size { not is_open(open, position) }
   claim first_group < result <= open.size
@@ -558,7 +558,7 @@ simd fn Batch.gather(edit self, keys: [u64], open: [u64], first_group: Size) -> 
   claim @has_keys(keys, @size)
 
   var size: InBatch = 0, group = first_group
-  while group < open.size and size <= batch_size - 64 {
+  while group < open.size and size <= keys_per_batch - 64 {
     invariant @positions[..size] == open_among(open, 64 * first_group, 64 * group)
       and @has_keys(keys, size)
 
@@ -592,7 +592,7 @@ simd fn Batch.gather(edit self, keys: [u64], open: [u64], first_group: Size) -> 
 }
 
 // Works out each key's counters, and asks for the first few from memory.
-simd fn Batch.find_counters(edit self, wiring: Wiring, words: [Int]) {
+simd fn KeyBatch.find_counters(edit self, wiring: Wiring, words: [Int]) {
   claim every at in 0..@size { @counters_at(at) == wiring.counters_of(@keys[at]) }
 
   for group in 0..(@size + 7) / 8 {
@@ -620,21 +620,21 @@ simd fn Batch.find_counters(edit self, wiring: Wiring, words: [Int]) {
   for at in 0..lookahead { @prefetch(words, at) }
 }
 
-inline fn Batch.counters_at(self, at: Size) -> [u32; 3] {
-  require at < batch_size + lookahead
+inline fn KeyBatch.counters_at(self, at: Size) -> [u32; 3] {
+  require at < keys_per_batch + lookahead
 
   [@counters[0][at], @counters[1][at], @counters[2][at]]
 }
 
-inline fn Batch.prefetch(self, words: [Int], at: Size) {
-  require at < batch_size + lookahead
+inline fn KeyBatch.prefetch(self, words: [Int], at: Size) {
+  require at < keys_per_batch + lookahead
 
   for counter in @counters_at(at) { words.prefetch(counter) }
 }
 
 // This reads the counters' words, so it follows some way behind `prefetch`.
-inline fn Batch.prefetch_large(self, slacks: Slacks, at: Size) {
-  require at < batch_size + lookahead
+inline fn KeyBatch.prefetch_large(self, slacks: Slacks, at: Size) {
+  require at < keys_per_batch + lookahead
 
   for counter in @counters_at(at) { slacks.prefetch_if_large(counter) }
 }

@@ -124,7 +124,7 @@ test "the fast loops take every key whose numbers are small, and stop at one tha
   counts = List.filled(100, count)
   wiring = Wiring.new(300, 0)
   sums = sums_for(wiring, 300, counts)
-  var solver = start(wiring, sums, keys_for(counts)), batch = Batch {}
+  var solver = start(wiring, sums, keys_for(counts)), batch = KeyBatch {}
   _ = batch.gather(keys_for(counts), solver.open, 0)
   batch.find_counters(wiring, solver.slacks.words)
 

@@ -11,7 +11,7 @@ import ./cells { Cells }
 import ./events {
   Event, History, are_true, has_no_repeats, have_same_counts, is_complete, total_of, true_count,
 }
-import ./layer as layers { EventBatch, Layer, LayerShape, batch_size }
+import ./layer as layers { EventBatch, Layer, LayerShape, events_per_batch }
 import ./layout { Layout, bytes_for, have_shapes, layout_of, widths_of }
 import ./overflow { can_hold, overfills }
 import ./rounds { Puzzle }
@@ -203,7 +203,7 @@ pub fn Stack.add_batch(edit self, batch: EventBatch) {
 }
 
 // A batch takes as long however few events it has, so fewer than this are quicker singly.
-const least_batch = batch_size / 2
+const least_batch = events_per_batch / 2
 
 // Adds any number of events, in batches as far as that's quicker.
 fn Stack.add_all(edit self, events: [Event]) {
@@ -214,7 +214,7 @@ fn Stack.add_all(edit self, events: [Event]) {
   while done < events.size {
     invariant done <= events.size and @has_added(old self, events[..done])
 
-    next = min(done + batch_size, events.size)
+    next = min(done + events_per_batch, events.size)
     batch = EventBatch.of(events[done..next])
     spec earlier = self
     if next - done < least_batch {
@@ -231,7 +231,7 @@ fn Stack.add_all(edit self, events: [Event]) {
 
 // Adds the first events of a batch that wasn't filled.
 pub inline fn Stack.add_singly(edit self, batch: EventBatch, size: Size) {
-  require size <= batch_size
+  require size <= events_per_batch
   spec events = batch.events()[..size]
   proved require @layer.total + total_of(events) <= Int.max_value()
   claim @has_added(old self, events)

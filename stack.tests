@@ -24,10 +24,10 @@ test "a batch leaves the counters as its events would singly" (
 ) {
   shapes = [LayerShape { counters: 30, bits }, LayerShape { counters: 9, bits: 56 }]
   var at_once = Stack.new(shapes, seed), singly = Stack.new(shapes, seed), batch = EventBatch {}
-  for at in 0..batch_size {
+  for at in 0..events_per_batch {
     (key, amount) = events.get(at % (events.size + 1)) else (u64(at), 1)
     batch.keys[at] = key
-    batch.amounts[at] = amount % (Int.max_value() / batch_size)
+    batch.amounts[at] = amount % (Int.max_value() / events_per_batch)
     singly.add(key, batch.amounts[at])
   }
 
@@ -37,7 +37,16 @@ test "a batch leaves the counters as its events would singly" (
 }
 
 test "any number of events leave every layer as they would singly, however many of them carry" {
-  size = each(0, 1, least_batch - 1, least_batch, batch_size, batch_size + 1, 3 * least_batch, 768)
+  size = each(
+    0,
+    1,
+    least_batch - 1,
+    least_batch,
+    events_per_batch,
+    events_per_batch + 1,
+    3 * least_batch,
+    768,
+  )
   limit = each(2, 10, 100, 1 << 50)
   shapes = [7, 4, 3, each(3, 56)].map(bits => LayerShape { counters: 600, bits })
   var at_once = Stack.new(shapes, 7), singly = Stack.new(shapes, 7), rng = random.new(size)

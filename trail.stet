@@ -5,7 +5,7 @@
 
 must only panic explicitly
 
-import ./layer { batch_size }
+import ./layer { events_per_batch }
 
 // Searching this many tallies takes no longer than counting one event. So by the time that a trail
 // is outrun, a search is cheap beside the counting.
@@ -20,7 +20,7 @@ pub type Trail {
   noted: Size = 0,
   // The backlog can pass the trail by for an event that leaves its queue shorter than this. That's
   // no event until the trail is outrun. A Bool in its place would cost each event a second test.
-  pub readonly queue_limit: Int where it == 0 or it == batch_size = 0,
+  pub readonly queue_limit: Int where it == 0 or it == events_per_batch = 0,
 } where noted <= notes.size
   claim every position in @notes { position < @tally_count }
 
@@ -50,7 +50,7 @@ pub inline fn Trail.note(edit self, position: Int) {
     @notes[@noted] = u16(position)
     @noted += 1
   } else {
-    @queue_limit = batch_size
+    @queue_limit = events_per_batch
   }
 }
 

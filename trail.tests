@@ -8,7 +8,8 @@ test "a trail leads to just the tallies that it noted, until it's outrun, and th
     expect trail.positions() == [11, 0, 11] and trail.queue_limit == 0
 
     trail.note(5)
-    expect trail.positions() == List.filled_by(12, at => at) and trail.queue_limit == batch_size
+    expect trail.positions() == List.filled_by(12, at => at)
+      and trail.queue_limit == events_per_batch
     trail.clear()
   }
 }

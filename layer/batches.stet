@@ -3,15 +3,15 @@
 
 part of layer
 
-pub const batch_size = most_increases / 3
+pub const events_per_batch = most_increases / 3
 
 pub data EventBatch {
-  keys: [u64; batch_size] = [0; batch_size],
-  amounts: [Count; batch_size] = [0; batch_size],
+  keys: [u64; events_per_batch] = [0; events_per_batch],
+  amounts: [Count; events_per_batch] = [0; events_per_batch],
 }
 
 pub spec fn EventBatch.events(self) -> [Event] {
-  range_list(0, batch_size).map(at => Event { key: @keys[at], amount: @amounts[at] })
+  range_list(0, events_per_batch).map(at => Event { key: @keys[at], amount: @amounts[at] })
 }
 
 // The sum is known to fit, so wrapping only spares each addition a test.
@@ -32,7 +32,7 @@ inline fn EventBatch.total(self) -> Count {
 
 // Returns a batch of these events, and then ones that add nothing.
 pub inline fn EventBatch.of(events: [Event]) -> EventBatch {
-  require events.size <= batch_size
+  require events.size <= events_per_batch
   claim result.events()[..events.size] == events
   claim have_same_counts(result.events(), events) and total_of(result.events()) == total_of(events)
 
@@ -82,12 +82,12 @@ inline fn plan_increases(
 
   // A `for` here would be unrolled, and run out of registers.
   var start: Size = 0
-  while start + 8 <= batch_size {
-    invariant start % 8 == 0 and start <= batch_size
+  while start + 8 <= events_per_batch {
+    invariant start % 8 == 0 and start <= events_per_batch
 
     // The events before `start` have their increases in every strand.
     invariant every at, increase in planned {
-      at % batch_size >= start or increases.has(at, width, increase.key, increase.amount)
+      at % events_per_batch >= start or increases.has(at, width, increase.key, increase.amount)
     }
 
     var hashes = [u64(0); 8], amounts = [u64(0); 8], counters = [u64(0); 8]
@@ -95,7 +95,7 @@ inline fn plan_increases(
     for k in 0..8 { amounts[k] = u64(batch.amounts[start + k]) }
     for strand in 0..3 {
       invariant every at, increase in planned {
-        if at % batch_size < start + (if at / batch_size < strand { 8 } else { 0 }) {
+        if at % events_per_batch < start + (if at / events_per_batch < strand { 8 } else { 0 }) {
           increases.has(at, width, increase.key, increase.amount)
         }
       }
@@ -105,7 +105,7 @@ inline fn plan_increases(
         counters[k] == wiring.counters_of(batch.keys[start + k])[strand]
       }
 
-      increases.set_eight(strand * batch_size + start, width, counters, amounts)
+      increases.set_eight(strand * events_per_batch + start, width, counters, amounts)
     }
 
     start += 8
@@ -157,7 +157,7 @@ inline fn increase_while_carries_are_rare(
 
     spec filled = cells
     proof next_increase_has_room(before.cells, cells, planned, full, carries)
-    carry = bump(edit cells, increases.index(full), batch.amounts[full % batch_size])
+    carry = bump(edit cells, increases.index(full), batch.amounts[full % events_per_batch])
     proof bump_is_carried(before.cells, filled, cells, planned, full, carries, carry)
     carries.push(carry)
     from = full + 1
@@ -190,7 +190,7 @@ inline fn increase_without_branching(
     spec earlier = cells
     proof next_increase_has_room(before.cells, cells, planned, at, made)
     cells.prefetch_after(increases, at)
-    carry = bump(edit cells, increases.index(at), batch.amounts[at % batch_size])
+    carry = bump(edit cells, increases.index(at), batch.amounts[at % events_per_batch])
     spec now_made = if carry.amount > 0 { made + [carry] } else { made }
     proof if carry.amount > 0 {
       bump_is_carried(before.cells, earlier, cells, planned, at, made, carry)

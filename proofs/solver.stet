@@ -1,7 +1,7 @@
 part of solver
 
 // Whether the batch has the counters of these positions in the list.
-spec fn Batch.has_counters(self, puzzle: Puzzle, positions: [Int]) -> Bool {
+spec fn KeyBatch.has_counters(self, puzzle: Puzzle, positions: [Int]) -> Bool {
   positions.size == @size and every at in 0..@size {
     0 <= positions[at] < puzzle.keys.size and @counters_at(at) == puzzle.counters(positions[at])
   }
@@ -16,10 +16,10 @@ spec fn counter_of(wiring: Wiring, key: u64, strand: Int) -> u32 {
 }
 
 // Whether the first keys of the batch have their counters in one strand.
-spec fn Batch.has_strand(self, wiring: Wiring, strand: Int, done: Int) -> Bool {
+spec fn KeyBatch.has_strand(self, wiring: Wiring, strand: Int, done: Int) -> Bool {
   require 0 <= strand < 3
 
-  every at in 0..min(done, batch_size) {
+  every at in 0..min(done, keys_per_batch) {
     @counters[strand][at] == counter_of(wiring, @keys[at], strand)
   }
 }
@@ -348,8 +348,8 @@ proof fn truth_is_kept(
 }
 
 // Whether the batch's first positions are in the list, and have their keys beside them.
-spec fn Batch.has_keys(self, keys: [u64], size: Int) -> Bool {
-  every at in 0..min(size, batch_size) {
+spec fn KeyBatch.has_keys(self, keys: [u64], size: Int) -> Bool {
+  every at in 0..min(size, keys_per_batch) {
     0 <= @positions[at] < keys.size and @keys[at] == keys[@positions[at]]
   }
 }

@@ -7,7 +7,7 @@ import braid { Braid, KeyCount }
 import random
 import ../harness { Unit, any_length, sizes_from_arguments, skewed_rank, timed }
 
-const batch_size = 1 << 16
+const packets_per_batch = 1 << 16
 
 data Packet { flow: u64, length: u16 }
 data WrongCounts {}
@@ -21,15 +21,15 @@ fn meter(unit: Unit, flow_count: KeyCount, packet_count: Int) {
 
   total = unit.most_in(packet_count)
   var counted = Braid.sized_for(flow_count, total, seed: 0), saved = List<u8>()
-  halfway = packet_count / batch_size / 2 * batch_size
-  for start in 0..packet_count by batch_size {
+  halfway = packet_count / packets_per_batch / 2 * packets_per_batch
+  for start in 0..packet_count by packets_per_batch {
     if start == halfway {
       timed(edit saving, () => { saved = counted.save() })
       counted = Braid.sized_for(flow_count, total, seed: 0)
     }
 
     batch.clear()
-    for _ in start..min(start + batch_size, packet_count) {
+    for _ in start..min(start + packets_per_batch, packet_count) {
       // The multiplier is prime, and scatters the heavy flows through the list.
       position = skewed_rank(edit rng, flow_count) * 2_147_483_647 % flow_count
       length = any_length(edit rng)

@@ -12,8 +12,8 @@ spec fn increases_for(wiring: Wiring, batch: EventBatch) -> [Event] {
 
   claim result.size == most_increases
   claim every at, increase in result {
-    increase.key == wiring.counters_of(batch.keys[at % batch_size])[at / batch_size]
-      and increase.amount == batch.amounts[at % batch_size]
+    increase.key == wiring.counters_of(batch.keys[at % events_per_batch])[at / events_per_batch]
+      and increase.amount == batch.amounts[at % events_per_batch]
   }
 
   increases_in(wiring, 0, batch.events())
