@@ -268,7 +268,6 @@ inline fn Backlog.queue_tally(
   prove are_all([], @queue.events()[..size] + @tallies, (old self).waiting())
   if size < events_per_batch {
     @queued = size
-    proof stacks.adds_nothing(stack, [])
     proof_only([])
   } else {
     stack.add_batch(@queue)

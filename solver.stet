@@ -195,7 +195,6 @@ inline fn start_if_small(
   padded.set_word(b, y + upper)
   padded.set_word(c, z + upper)
   key_bounds.set_word(position, word_of(upper, upper))
-  prove is_shifted((old padded).values(), padded.values(), counters, 0, upper)
   proof one_more_has_started(puzzle, position, old padded, old key_bounds, padded, key_bounds)
   true
 }
@@ -304,6 +303,7 @@ fn Solver.run_round(edit self, keys: [u64], edit batch: KeyBatch) fails Contradi
 
   var has_changed = false, group: Size = 0
   while group < @open.size {
+    // The bounds are the plain decoder's, after the keys of the groups so far.
     invariant leads_to(@puzzle, before, range_list(0, 64 * group), @known(), has_changed)
     decreases @open.size - group
 
@@ -402,7 +402,6 @@ fn Solver.narrow(edit self, position: Size, counters: [u32; 3]) -> Bool fails Co
   prove rise == max(bounds.upper - bounds.lower - least.second, 0)
     and fall == max(bounds.upper - bounds.lower - least.first, 0)
   narrower = narrowed(bounds, least.first, least.second)
-  prove narrower.lower == bounds.lower + rise and narrower.upper == bounds.upper - fall
   close_if(edit @open, position, narrower.lower == narrower.upper)
   if narrower == bounds { return false }
 
@@ -490,7 +489,6 @@ inline fn narrow_if_small(
   rise = max(width - min(second_in(x), min(second_in(y), second_in(z))), 0)
   fall = max(width - first_in(least), 0)
   prove width == before[position].upper - before[position].lower
-  prove first_in(least) == min(first_in(x), min(first_in(y), first_in(z)))
   prove rise == puzzle.rise(before, position) and fall == puzzle.fall(before, position)
   if rise + fall > width { return none }
 

@@ -169,6 +169,7 @@ fn Stack.add_with_carries(edit self, key: u64, amount: Count) {
   if edit @above is some(above) {
     spec before = above
     for at, carry in carries {
+      // The layers above have had each carry so far.
       invariant above.has_added(before, carries[..at].filter(done => done.amount > 0))
 
       // This step only makes the proof quicker.

@@ -56,7 +56,6 @@ pub simd fn Layer.add_batch(edit self, batch: EventBatch) -> List<Event> {
   var increases = Increases.new()
   plan_increases(@wiring, edit increases, batch, @cells.width)
 
-  proof batch_fits(self, batch)
   before: ProofOnly<Layer> = proof_only(self)
   var carries = List<Event>()
   stop = increase_while_carries_are_rare(edit @cells, edit carries, increases, batch, before)

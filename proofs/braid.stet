@@ -12,9 +12,11 @@ proof fn stack_shows_overflow(counted: Braid, events: [Event]) {
         not counted.stack.has_top_carried() and not counted.is_overfilled_by(events)
       }
     } by {
-      // Both the counted part and the whole are within the safe total.
+      // The counted part is within the safe total.
       stack.top_shows_overflow(counted.stack, part.events)
       overflow.held_total_never_overfills(counted.layouts(), backlog.safe_total, part.events)
+
+      // So is the whole.
       overflow.held_total_never_overfills(counted.layouts(), backlog.safe_total, events)
     }
   } else {

@@ -61,13 +61,6 @@ spec fn is_plan(increases: Increases, cells: Cells, planned: [Event]) -> Bool {
   increases.are(planned, cells.size, cells.width) and have_room(cells, planned)
 }
 
-proof fn batch_fits(layer: Layer, batch: EventBatch) {
-  require layer.total + total_of(batch.events()) <= Int.max_value()
-  claim have_room(layer.cells, increases_for(layer.wiring, batch))
-
-  increases_add_up(layer.wiring, batch)
-}
-
 proof fn fitting_increases_carry_nothing(
   before: Cells,
   earlier: Cells,
