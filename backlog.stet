@@ -217,6 +217,29 @@ pub fn Backlog.empty_into(edit self, edit stack: Stack) {
   claim @allowance == old @allowance and @safe_total == old @safe_total
 
   spec waited = (old self).waiting()
+
+  // The branches are alike on purpose: each inlines a loop that needn't ask this for every tally.
+  _moved = if @trail.is_outrun() { @queue_tallies(edit stack) } else { @queue_tallies(edit stack) }
+
+  prove total_of(@tallies) == 0
+  spec rest = @queue.events()[..@queued]
+  prove are_all(_moved, rest, waited)
+  spec batched = stack
+  stack.add_singly(@queue, @queued)
+  proof stacks.additions_join(old stack, batched, stack, _moved, rest)
+  proof stacks.adds_same_counts(old stack, stack, _moved + rest, waited)
+  @queued = 0
+  @trail.clear()
+}
+
+// Follows the trail, and moves each tally's amount to the queue. Returns, for proofs, the events
+// that this made reach the counters.
+inline fn Backlog.queue_tallies(edit self, edit stack: Stack) -> ProofOnly<List<Event>> {
+  proved require stack.layer.total + total_of(@waiting()) <= Int.max_value()
+  spec waited = (old self).waiting()
+  claim stack.has_added(old stack, result) and are_all(result, @waiting(), waited)
+  claim every tally in @tallies { tally.amount == 0 }
+
   spec var moved: [Event] = []
   proof stacks.adds_nothing(stack, [])
   for step in 0..@trail.size() {
@@ -231,16 +254,7 @@ pub fn Backlog.empty_into(edit self, edit stack: Stack) {
     spec moved = moved + _batch
   }
 
-  prove every tally in @tallies { tally.amount == 0 }
-  prove total_of(@tallies) == 0
-  spec rest = @queue.events()[..@queued]
-  prove are_all(moved, rest, waited)
-  spec batched = stack
-  stack.add_singly(@queue, @queued)
-  proof stacks.additions_join(old stack, batched, stack, moved, rest)
-  proof stacks.adds_same_counts(old stack, stack, moved + rest, waited)
-  @queued = 0
-  @trail.clear()
+  proof_only(moved)
 }
 
 // Moves a tally's amount to the queue. Thousands may be waiting, so they're counted in batches too.
