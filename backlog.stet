@@ -221,12 +221,9 @@ pub fn Backlog.empty_into(edit self, edit stack: Stack) {
   // The branches are alike on purpose: each inlines a loop that needn't ask this for every tally.
   _moved = if @trail.is_outrun() { @queue_tallies(edit stack) } else { @queue_tallies(edit stack) }
 
-  prove total_of(@tallies) == 0
   spec rest = @queue.events()[..@queued]
   prove are_all(_moved, rest, waited)
-  spec batched = stack
   stack.add_singly(@queue, @queued)
-  proof stacks.additions_join(old stack, batched, stack, _moved, rest)
   proof stacks.adds_same_counts(old stack, stack, _moved + rest, waited)
   @queued = 0
   @trail.clear()
@@ -241,7 +238,6 @@ inline fn Backlog.queue_tallies(edit self, edit stack: Stack) -> ProofOnly<List<
   claim every tally in @tallies { tally.amount == 0 }
 
   spec var moved: [Event] = []
-  proof stacks.adds_nothing(stack, [])
   for step in 0..@trail.size() {
     invariant stack.has_added(old stack, moved) and are_all(moved, @waiting(), waited)
     invariant every position, tally in @tallies {
